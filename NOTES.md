@@ -1,0 +1,35 @@
+# Notes
+
+## Open questions
+- **When a pair's latest result is set aside, does their earlier one come back?** We say no. It's older still, and the brief says that only the latest is used. The pair has no result until they agree on a new one.
+- **How old is "an old result"?** We set no minimum age, since a loop of recent results would then be stuck. The coach is shown which is the oldest, and decides.
+- **Does a band that contradicts itself count as a loop?** We say yes. If even games join two players who agreed that one of them is stronger, their band is a loop of one, and is flagged.
+- **May players see the ladder?** We say no. The brief gives it to the coach, and a public rank would be a reason to shade an impression.
+- **May anyone join?** For now, anyone with an email address may, and can then see the players' names and usual times. share/joining.stet makes the club invitation-only.
+
+## Rules that always hold
+Who may see and do what:
+- A visitor sees nothing of the club.
+- A player sees the other players' names and usual times, their own hits, and who is in their own band. They don't see the ladder, or anyone else's hits.
+- A coach also sees the ladder and every agreed result, sets results aside and restores them, and invites or disables players. An admin is a coach who also gives out roles. Both may play.
+
+Hits:
+- Nobody sends an invitation in my name, and nobody but me accepts or declines one that I was sent.
+- The players, the time and the place of a hit never change after the invitation is sent.
+- Only a hit's two players can call it off, and neither can once they've given their impression.
+
+Impressions:
+- Only a hit's two players give an impression of it, once each, after it was accepted and has begun.
+- I don't see my partner's impression before I've given mine, and I can't change mine afterward.
+- Nobody else sees an impression, not even the coach, apart from what an agreed result says.
+
+Results:
+- A hit has a result exactly when both impressions agree: both say even, or one says stronger and the other weaker.
+- Only a pair's latest agreed result is used.
+- Only a coach sets a result aside, and only while it's part of a contradiction. No result is ever edited or deleted.
+
+Bands:
+- Two players are in one band exactly when a chain of even results joins them.
+- A band is never ranked level with or below one that it was agreed to be stronger than.
+- Bands that form a loop are flagged and get no rank. Nothing is flagged unless the results really contradict each other.
+- I'm only suggested players from my own band whom I haven't tried.
