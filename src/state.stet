@@ -1,8 +1,11 @@
 // What the server saves, and the rules that it follows. Rows are held in memory, and each change is
 // synced to a log on disk before the reply is sent.
+part rules
+
 import server/members
 import server/saved_state
 import server/store
+import ./hit { Hit }
 import ./roles { Role }
 
 // A form shows the message that follows each `where`.
@@ -12,9 +15,19 @@ pub type UserName = Text
 // Everyone who has an account is a player, coaches included. The row stays after they've left.
 pub data Player { name: UserName, has_left: Bool = false }
 
+pub data HitIndexes { player: store.Index<Text> }
+
+pub HitIndexes is store.Indexes<Text, Hit> {
+  fn add_keys(edit self, _id: Text, hit: Hit) {
+    @player.add(hit.host)
+    @player.add(hit.guest)
+  }
+}
+
 pub type State {
   // By account id. Show these to others, and not email addresses.
   pub players: store.Table<Text, Player> = store.Table(),
+  pub hits: store.Table<Text, Hit, store.InMemory, HitIndexes> = store.Table(),  // by id
 }
 
 pub State is store.Tables
@@ -44,10 +57,25 @@ pub State is saved_state.Stored {
   // This runs after every change, whichever mutation, job or sign-up made it. If a rule is broken,
   // nothing is saved. state.tests breaks each rule on purpose.
   fn rules(before: State, after: State, edit tx: saved_state.Tx) {
-    State { players } = after
+    State { players, hits: _ } = after
     is_coach = tx.role >= Role.coach.rank()
 
     only_own_row = players.all_changes(before.players, (id, _, _) => id == tx.user_id)
     tx.guard_rule("only a coach can change another player", only_own_row or is_coach)
+
+    kept_names = tx.keeps_rule(
+      "nobody invites in someone else's name",
+      invites_in_own_name(before, after, tx.user_id),
+    )
+    proved require kept_names
+
+    kept_plans = tx.keeps_rule("a hit's players and plan never change", keeps_plans(before, after))
+    proved require kept_plans
+
+    kept_steps = tx.keeps_rule(
+      "only the right player answers or ends a hit",
+      takes_own_steps(before, after, tx.user_id),
+    )
+    proved require kept_steps
   }
 }

@@ -1,0 +1,21 @@
+// A hit is a practice session for two players. It begins as an invitation from host to guest.
+
+pub type Place = Text where it.char_count() <= 60, "Keep the place to 60 characters."
+pub type Note = Text where it.char_count() <= 300, "Keep the note to 300 characters."
+
+// When and where a hit is. It's fixed once it's sent, so nobody accepts a plan they haven't seen.
+pub data Plan { starts: Moment, place: Place = "", note: Note = "" }
+
+pub type Status = invited | accepted | declined | withdrawn | called_off
+
+pub data Hit { host: Text, guest: Text, plan: Plan, sent_at: Moment, status: Status = :invited }
+  where host != guest
+
+pub fn Hit.has_player(self, id: Str) -> Bool { @host == id or @guest == id }
+
+pub fn Hit.partner_of(self, id: Str) -> Str {
+  if @host == id { @guest } else { @host }
+}
+
+// Whether both players agreed to it, and its time has come.
+pub fn Hit.is_played(self, now: Moment) -> Bool { @status is :accepted and @plan.starts <= now }
