@@ -16,13 +16,47 @@ fn keeps_plans(before: State, after: State) -> Bool {
 }
 
 fn takes_own_steps(before: State, after: State, user_id: Str) -> Bool {
-  after.hits.all_changes(before.hits, (_, old_hit, new_hit) => {
+  after.hits.all_changes(before.hits, (id, old_hit, new_hit) => {
     (some(was), some(now)) = (old_hit, new_hit) else return true
     match (was.status, now.status) {
       (:invited, :accepted) | (:invited, :declined) => user_id == was.guest
       (:invited, :withdrawn) => user_id == was.host
-      (:accepted, :called_off) => was.has_player(user_id)
+      (:accepted, :called_off) =>
+        was.has_player(user_id) and not after.impressions.has((id, user_id))
       else => was.status == now.status
     }
   })
+}
+
+fn speaks_for_self(before: State, after: State, user_id: Str, now: Moment) -> Bool {
+  after.impressions.all_changes(before.impressions, ((hit_id, player), _, new_row) => {
+    given = new_row else return true
+    player == user_id
+      and given.owner == user_id
+      and before.hits.get(hit_id) is some(played)
+      and played.has_player(user_id)
+      and played.is_played(now)
+  })
+}
+
+// This can be broken from either side, by saving an impression or by changing a result.
+fn results_match_impressions(before: State, after: State) -> Bool {
+  after.impressions.all_changes(
+    before.impressions,
+    ((hit_id, _), _, _) => has_right_result(after, hit_id),
+  ) and after.results.all_changes(before.results, (hit_id, _, _) => has_right_result(after, hit_id))
+}
+
+fn has_right_result(club: State, hit_id: Str) -> Bool {
+  played = club.hits.get(hit_id) else return false
+  club.results.get(hit_id) == agreed_result(
+    played,
+    unsealed(club, hit_id, played.host),
+    unsealed(club, hit_id, played.guest),
+  )
+}
+
+fn unsealed(club: State, hit_id: Str, player: Str) -> Impression? {
+  sealed = try club.impressions.get((hit_id, player))
+  sealed.read(private_rows.read_as(sealed.owner))
 }

@@ -3,9 +3,12 @@
 part rules
 
 import server/members
+import server/private_rows { Private }
 import server/saved_state
 import server/store
+import ../share/impression { Impression }
 import ./hit { Hit }
+import ./result { Result, agreed_result }
 import ./roles { Role }
 
 // A form shows the message that follows each `where`.
@@ -28,6 +31,12 @@ pub type State {
   // By account id. Show these to others, and not email addresses.
   pub players: store.Table<Text, Player> = store.Table(),
   pub hits: store.Table<Text, Hit, store.InMemory, HitIndexes> = store.Table(),  // by id
+
+  // By hit and by the player who gave it, who is its owner.
+  pub impressions: store.Table<(Text, Text), Private<Impression>> = store.Table(),
+
+  // By hit. The bands are worked out from these alone, so they can't give an impression away.
+  pub results: store.Table<Text, Result> = store.Table(),
 }
 
 pub State is store.Tables
@@ -57,7 +66,7 @@ pub State is saved_state.Stored {
   // This runs after every change, whichever mutation, job or sign-up made it. If a rule is broken,
   // nothing is saved. state.tests breaks each rule on purpose.
   fn rules(before: State, after: State, edit tx: saved_state.Tx) {
-    State { players, hits: _ } = after
+    State { players, hits: _, impressions, results: _ } = after
     is_coach = tx.role >= Role.coach.rank()
 
     only_own_row = players.all_changes(before.players, (id, _, _) => id == tx.user_id)
@@ -77,5 +86,23 @@ pub State is saved_state.Stored {
       takes_own_steps(before, after, tx.user_id),
     )
     proved require kept_steps
+
+    kept_voices = tx.keeps_rule(
+      "a player gives only their own impression, of a hit that they've played",
+      speaks_for_self(before, after, tx.user_id, tx.now),
+    )
+    proved require kept_voices
+
+    kept_impressions = tx.keeps_rule(
+      "an impression is final",
+      impressions.all_old_rows(before.impressions, _ => false),
+    )
+    proved require kept_impressions
+
+    kept_results = tx.keeps_rule(
+      "a hit has a result exactly when both impressions agree",
+      results_match_impressions(before, after),
+    )
+    proved require kept_results
   }
 }

@@ -6,11 +6,19 @@ fn ann_and_bo(status: Status, starts: Moment = Moment.epoch()) -> Hit {
   Hit { host: "ann", guest: "bo", plan: Plan { starts }, sent_at: Moment.epoch(), status }
 }
 
-// Ann has invited Bo several times. Each hit's id is the name of its status.
+// Ann has invited Bo several times. There's a hit under the name of each status, one that's
+// still to come, and one after which Ann has said that Bo was stronger.
 fn sample_club() -> State {
   var club = State {}
   for status in Status.all { club.hits.insert(status.name, ann_and_bo(status)) }
+  club.hits.insert("later", ann_and_bo(:accepted, Moment.epoch() + 1ms))
+  club.hits.insert("half done", ann_and_bo(:accepted))
+  force_impression(edit club, "half done", "ann", :stronger)
   club
+}
+
+fn force_impression(edit club: State, hit_id: Str, player: Str, said: Impression) {
+  club.impressions.put((hit_id, player), Private(player, said))
 }
 
 // Returns whether the rules let `user_id` make this edit to the sample club.
@@ -62,4 +70,44 @@ test "only the right player answers or ends a hit" {
     "ann: accepted to called_off",
     "bo: accepted to called_off",
   ]
+}
+
+test "a player can't call off a hit once they've given their impression" {
+  expect is_allowed("bo", club => club.hits.put("half done", ann_and_bo(:called_off)))
+  expect not is_allowed("ann", club => club.hits.put("half done", ann_and_bo(:called_off)))
+}
+
+test "a player gives only their own impression, of a hit that they've played" {
+  expect is_allowed("bo", club => force_impression(edit club, "accepted", "bo", :even))
+  expect not is_allowed("ann", club => force_impression(edit club, "accepted", "bo", :even))
+  expect not is_allowed("cy", :coach, club => force_impression(edit club, "accepted", "cy", :even))
+  for hit_id in ["invited", "declined", "withdrawn", "called_off", "later", "unknown"] {
+    expect not is_allowed("bo", club => force_impression(edit club, hit_id, "bo", :even))
+  }
+}
+
+test "an impression is final" {
+  expect not is_allowed("ann", club => force_impression(edit club, "half done", "ann", :even))
+  expect not is_allowed("ann", club => club.impressions.remove(("half done", "ann")))
+}
+
+// Whether Bo may answer Ann's "stronger" with `said`, and save this result.
+fn may_bo_finish(said: Impression, saved: Result?) -> Bool {
+  is_allowed("bo", club => {
+    force_impression(edit club, "half done", "bo", said)
+    if saved is some(row) { club.results.put("half done", row) }
+  })
+}
+
+test "a hit has a result exactly when both impressions agree" {
+  bo_stronger = Result { first: "bo", second: "ann", is_even: false, played_at: Moment.epoch() }
+  expect may_bo_finish(:weaker, bo_stronger)
+  expect not may_bo_finish(:weaker, none)
+  expect not may_bo_finish(:weaker, Result { ..bo_stronger, first: "ann", second: "bo" })
+  expect not may_bo_finish(:weaker, Result { ..bo_stronger, is_even: true })
+  for said in [Impression.even, :stronger] {
+    expect may_bo_finish(said, none) and not may_bo_finish(said, bo_stronger)
+  }
+
+  expect not is_allowed("bo", :admin, club => club.results.put("half done", bo_stronger))
 }

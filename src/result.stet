@@ -1,0 +1,37 @@
+// A result is what both players of a hit agreed on.
+import ../share/impression { Impression }
+import ./hit { Hit }
+
+// Unless the game was even, `first` is the stronger player.
+pub data Result { first: Text, second: Text, is_even: Bool, played_at: Moment }
+  where first != second
+
+// Returns the hit's result, or none if an impression is missing or the two don't agree.
+pub fn agreed_result(hit: Hit, host_says: Impression?, guest_says: Impression?) -> Result? {
+  claim (result is not none)
+    == ((host_says == :even and guest_says == :even)
+      or (host_says == :weaker and guest_says == :stronger)
+      or (host_says == :stronger and guest_says == :weaker))
+
+  // A result never says anything about a player that they didn't say themselves.
+  claim if result is some(agreed) {
+    host_says == agreed.as_said_by(hit.host)
+      and guest_says == agreed.as_said_by(hit.guest)
+      and hit.has_player(agreed.first)
+      and hit.has_player(agreed.second)
+      and agreed.played_at == hit.plan.starts
+  }
+
+  (first, second) = match (try host_says, try guest_says) {
+    (:even, :even) | (:weaker, :stronger) => (hit.host, hit.guest)
+    (:stronger, :weaker) => (hit.guest, hit.host)
+    else => return none
+  }
+
+  Result { first, second, is_even: host_says == :even, played_at: hit.plan.starts }
+}
+
+// What one of its two players said of the other.
+pub fn Result.as_said_by(self, player: Str) -> Impression {
+  if @is_even { :even } else if @first == player { :weaker } else { :stronger }
+}
