@@ -1,9 +1,82 @@
 // Who may see and do what. Queries and mutations get their rows from these functions, and don't
 // test the user themselves.
+import calls
 import server/backend { User }
+import ../share/stage { Stage }
+import ./hit { Hit }
 import ./state { Player, State }
 
 // The user's fellow players who are still at the club, with their ids.
 pub fn clubmates(db: State, user: User) -> List<(Text, Player)> {
   db.players.all().to_list().filter(((id, player)) => id != user.id and not player.has_left)
+}
+
+// Fails unless `id` is someone whom the user may invite.
+pub fn check_may_invite(db: State, user: User, id: Str) {
+  if id == user.id {
+    fail calls.invalid("It takes two. Choose someone else to invite.")
+  }
+
+  guest = db.players.get(id) else fail calls.not_found("There's no such player.")
+  if guest.has_left { fail calls.invalid("{guest.name} has left the club.") }
+}
+
+// ## Hits
+
+pub data OwnHit { id: Text, hit: Hit, partner_id: Text, stage: Stage }
+
+pub fn own_hits(db: State, user: User, now: Moment) -> List<OwnHit> {
+  db.hits.all_with_key(it => it.player, user.id).to_list().map(((id, hit)) => OwnHit {
+    id,
+    hit,
+    partner_id: hit.partner_of(user.id),
+    stage: stage_of(db, user, now, id, hit),
+  })
+}
+
+pub type HitAction = accept | decline | withdraw | call_off
+
+// Returns the hit if the user may do `action` to it now. Otherwise the page shows why they may not.
+pub fn hit_for(db: State, user: User, now: Moment, id: Str, action: HitAction) -> Hit {
+  if db.hits.get(id) is some(hit) and hit.has_player(user.id) {
+    if refusal(stage_of(db, user, now, id, hit), action) is some(reason) {
+      fail calls.forbidden(reason)
+    }
+
+    return hit
+  }
+
+  fail calls.not_found("That isn't one of your hits.")
+}
+
+fn stage_of(db: State, user: User, now: Moment, id: Str, hit: Hit) -> Stage {
+  partner_id = hit.partner_of(user.id)
+  has_rated = db.impressions.has((id, user.id))
+  match hit.status {
+    :declined => :declined
+    :withdrawn => :withdrawn
+    :called_off => :called_off
+    :accepted if has_rated and db.impressions.has((id, partner_id)) => :finished
+    _ if db.player(partner_id).has_left => :partner_left
+    :accepted if has_rated => :waiting
+    :accepted => if hit.is_played(now) { :to_rate } else { :booked }
+    :invited if now >= hit.plan.starts => :lapsed
+    :invited => if user.id == hit.guest { :to_answer } else { :sent }
+  }
+}
+
+// The first row that matches wins.
+table refusal(stage: Stage, action: HitAction) -> Str? {
+  :to_answer            | :accept or :decline => none
+  :sent                 | :withdraw           => none
+  :booked or :to_rate   | :call_off           => none
+  :to_answer            | _                   => "Accept or decline this invitation first."
+  :sent                 | _                   => "Your partner has to answer this invitation first."
+  :booked or :to_rate   | _                   => "This invitation has been accepted. You can still call the hit off."
+  :waiting or :finished | _                   => "You've already given your impression of this hit, and it's final."
+  :declined             | _                   => "This invitation was declined."
+  :withdrawn            | _                   => "This invitation was withdrawn."
+  :called_off           | _                   => "This hit was called off."
+  :lapsed               | _                   => "This invitation wasn't answered in time. Send a new one."
+  :partner_left         | _                   => "Your partner has left the club."
 }

@@ -1,0 +1,37 @@
+// What the scenes share: players, and the hits between them.
+import calls { ExportCall }
+import server/scenarios { TestClient }
+import ./hit { Plan }
+import ./hits { ShownHit }
+import ./invitations
+import ./people { invited }
+
+pub type Member { pub client: TestClient, pub id: Text }
+
+pub fn member(name: Str) -> Member {
+  (client, id) = invited(name)
+  Member { client, id }
+}
+
+// Returns the id of a new invitation, for a hit that starts after `delay`.
+pub fn Member.invites(self, guest: Member, delay: Duration = 1h) -> Text {
+  @client.send(invitation_to(guest, delay))
+}
+
+pub fn invitation_to(guest: Member, delay: Duration = 1h) -> ExportCall<Text> {
+  Server.invitations.send(guest.id, Plan { starts: Clock.now() + delay })
+}
+
+pub fn booked(host: Member, guest: Member, delay: Duration = 1h) -> Text {
+  id = host.invites(guest, delay)
+  guest.client.send(Server.invitations.accept(id))
+  id
+}
+
+pub fn Member.hits(self) -> List<ShownHit> { @client.send(Server.hits.mine()) }
+
+// Returns the words that the server refuses this call with.
+pub fn Member.refusal<T: Owned>(self, call: ExportCall<T>) -> Text {
+  _ = @client.send(call) catch error { return error.message }
+  "It wasn't refused."
+}

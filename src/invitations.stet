@@ -1,0 +1,75 @@
+// Arranging a hit: inviting someone, answering, and changing one's mind.
+import calls
+import server/backend { Tx, User }
+import ./access { HitAction, OwnHit }
+import ./hit { Hit, Plan, Status }
+import ./state { State }
+
+const max_days_ahead = 90
+const max_invitations_a_day = 20
+
+// Returns the new hit's id.
+export mutation send(user: User, edit db: State, edit tx: Tx, guest: Text, plan: Plan) -> Text {
+  access.check_may_invite(db, user, guest)
+  check_start(plan.starts, tx.now)
+  invitation = Hit { host: user.id, guest, plan, sent_at: tx.now }
+  check_fits_in(invitation, access.own_hits(db, user, tx.now))
+  id = tx.new_id()
+  db.hits.insert(id, invitation)
+  id
+}
+
+fn check_start(starts: Moment, now: Moment) {
+  if starts <= now { fail calls.invalid("That time has already passed.") }
+  if starts > now + 24h * max_days_ahead {
+    fail calls.invalid("Choose a time in the next {max_days_ahead} days.")
+  }
+}
+
+// Compares a new invitation with its host's other hits.
+fn check_fits_in(invitation: Hit, others: [OwnHit]) {
+  for other in others {
+    if other.partner_id != invitation.guest { continue }
+    if other.stage is :to_answer {
+      fail calls.invalid("They've already invited you. Answer that first.")
+    }
+
+    if other.stage is :sent {
+      fail calls.invalid("They haven't answered your last invitation yet.")
+    }
+
+    if other.hit.status is :accepted and other.hit.plan.starts == invitation.plan.starts {
+      fail calls.invalid("You already have a hit together at that time.")
+    }
+  }
+
+  sent_today = others.count(
+    other => other.hit.host == invitation.host and other.hit.sent_at > invitation.sent_at - 24h
+  )
+  if sent_today >= max_invitations_a_day {
+    fail calls.invalid(
+      "You've sent {max_invitations_a_day} invitations in a day. Try again tomorrow."
+    )
+  }
+}
+
+export mutation accept(user: User, edit db: State, edit tx: Tx, id: Text) {
+  hit = access.hit_for(db, user, tx.now, id, :accept)
+  db.hits.put(id, Hit { ..hit, status: :accepted })
+}
+
+export mutation decline(user: User, edit db: State, edit tx: Tx, id: Text) {
+  hit = access.hit_for(db, user, tx.now, id, :decline)
+  db.hits.put(id, Hit { ..hit, status: :declined })
+}
+
+export mutation withdraw(user: User, edit db: State, edit tx: Tx, id: Text) {
+  hit = access.hit_for(db, user, tx.now, id, :withdraw)
+  db.hits.put(id, Hit { ..hit, status: :withdrawn })
+}
+
+// This is also how a player says, after its time, that a hit didn't happen.
+export mutation call_off(user: User, edit db: State, edit tx: Tx, id: Text) {
+  hit = access.hit_for(db, user, tx.now, id, :call_off)
+  db.hits.put(id, Hit { ..hit, status: :called_off })
+}

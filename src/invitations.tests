@@ -1,0 +1,129 @@
+import tasks
+import server/scenarios { anonymous, kill, start, wait }
+import ./account { signed_in }
+import ./club { booked, invitation_to, member }
+import ./hits
+import ./main { play }
+import ./people
+
+with scenarios
+
+test "an invitation is answered by its guest, or withdrawn by its host" {
+  play(() => {
+    (ann, bo) = (member("ann"), member("bo"))
+    bo.client.send(Server.invitations.decline(ann.invites(bo, 1h)))
+    ann.client.send(Server.invitations.withdraw(ann.invites(bo, 2h)))
+    bo.client.send(Server.invitations.call_off(booked(ann, bo, 3h)))
+    _ = booked(ann, bo, 5h)
+    _ = ann.invites(bo, 4h)
+    kill()
+    start([])
+    expect ann.hits().map(hit => hit.stage) == [:declined, :withdrawn, :called_off, :sent, :booked]
+    expect bo.hits()[3].stage is :to_answer and bo.hits()[3].partner == "ann"
+  })
+}
+
+test "nobody else can see, answer or end a hit, not even a coach" {
+  play(() => {
+    (ann, bo) = (member("ann"), member("bo"))
+    id = ann.invites(bo)
+    expect ann.refusal(Server.invitations.accept(id))
+      == "Your partner has to answer this invitation first."
+    expect bo.refusal(Server.invitations.withdraw(id)) == "Accept or decline this invitation first."
+    expect anonymous().send(Server.invitations.accept(id)) fails e and e.kind is :signed_out
+    for other in [member("cy").client, signed_in("admin")] {
+      expect other.send(Server.hits.mine()).is_empty()
+      expect other.send(Server.invitations.accept(id)) fails e and e.kind is :not_found
+      expect other.send(Server.invitations.decline(id)) fails e and e.kind is :not_found
+      expect other.send(Server.invitations.withdraw(id)) fails e and e.kind is :not_found
+      expect other.send(Server.invitations.call_off(id)) fails e and e.kind is :not_found
+    }
+  })
+}
+
+test "a mistaken invitation is refused with its reason" {
+  play(() => {
+    (ann, bo) = (member("ann"), member("bo"))
+    expect ann.refusal(invitation_to(ann)) == "It takes two. Choose someone else to invite."
+    expect ann.refusal(invitation_to(bo, 0s - 1m)) == "That time has already passed."
+    expect ann.refusal(invitation_to(bo, 24h * 90 + 1m)) == "Choose a time in the next 90 days."
+
+    plan = Plan { starts: Clock.now() + 24h * 90 }
+    expect ann.refusal(Server.invitations.send("nobody", plan)) == "There's no such player."
+    id = ann.client.send(Server.invitations.send(bo.id, plan))
+    expect ann.refusal(invitation_to(bo)) == "They haven't answered your last invitation yet."
+    expect bo.refusal(invitation_to(ann)) == "They've already invited you. Answer that first."
+    bo.client.send(Server.invitations.accept(id))
+    expect bo.refusal(Server.invitations.send(ann.id, plan))
+      == "You already have a hit together at that time."
+  })
+}
+
+test "an invitation lapses at its time, and a new one can then be sent" {
+  play(() => {
+    (ann, bo) = (member("ann"), member("bo"))
+    id = ann.invites(bo, 1m)
+    wait(1m)
+    expect bo.refusal(Server.invitations.accept(id))
+      == "This invitation wasn't answered in time. Send a new one."
+    _ = ann.invites(bo)
+  })
+}
+
+test "a player can send 20 invitations in a day" {
+  play(() => {
+    (ann, bo) = (member("ann"), member("bo"))
+    for _ in 0..20 { bo.client.send(Server.invitations.decline(ann.invites(bo))) }
+    expect ann.refusal(invitation_to(bo))
+      == "You've sent 20 invitations in a day. Try again tomorrow."
+    _ = bo.invites(ann)
+    wait(24h)
+    _ = ann.invites(bo)
+  })
+}
+
+test "someone who has left can't be invited, and their hits are over" {
+  play(() => {
+    (ann, bo) = (member("ann"), member("bo"))
+    (_, id) = (booked(bo, ann), bo.invites(ann, 2h))
+    signed_in("admin").send(Server.people.set_disabled(bo.id, true))
+    expect ann.hits().map(hit => hit.stage) == [:partner_left, :partner_left]
+    expect ann.refusal(Server.invitations.accept(id)) == "Your partner has left the club."
+    expect ann.refusal(invitation_to(bo)) == "bo has left the club."
+  })
+}
+
+test "two players who invite each other at once get one invitation" {
+  play(() => {
+    (ann, bo) = (member("ann"), member("bo"))
+    simulate(only: [], () => {
+      _ = tasks.map_index(2, i => if i == 0 {
+        ann.refusal(invitation_to(bo))
+      } else {
+        bo.refusal(invitation_to(ann))
+      })
+
+      expect ann.hits().size == 1
+    })
+  })
+}
+
+test "if an invitation is accepted and withdrawn at once, whoever is second is told" {
+  play(() => {
+    (ann, bo) = (member("ann"), member("bo"))
+    id = ann.invites(bo)
+    simulate(only: [], () => {
+      told = tasks.map_index(2, i => if i == 0 {
+        ann.refusal(Server.invitations.withdraw(id))
+      } else {
+        bo.refusal(Server.invitations.accept(id))
+      })
+
+      if ann.hits()[0].stage is :booked {
+        expect told[0] == "This invitation has been accepted. You can still call the hit off."
+      } else {
+        expect told == ["It wasn't refused.", "This invitation was withdrawn."]
+      }
+    })
+  })
+}
