@@ -25,6 +25,9 @@
   outline-offset: -.75rem;
 }
 
+.bare { margin: 0; padding: 0; list-style: none }
+.groups { gap: 2rem }
+
 .name-tag { display: inline-flex; align-items: center; gap: .5rem; min-width: 0; vertical-align: middle }
 .name-tag .name { overflow-wrap: anywhere }
 .me { color: inherit; text-decoration: none }

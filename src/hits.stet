@@ -5,20 +5,33 @@ import ./access { OwnHit }
 import ./hit { Plan }
 import ./state { State }
 
-pub data ShownHit { key id: Text, partner: Text, is_host: Bool, plan: Plan, stage: Stage }
+pub data ShownHit { key id: Text, partner: Text, plan: Plan, stage: Stage }
 
 // The earliest comes first.
 export query mine(user: User, db: State, now: Now) -> List<ShownHit> {
-  access.own_hits(db, user, now)
-    .sorted_by(own => own.hit.plan.starts)
-    .map(own => shown(db, user, own))
+  access.own_hits(db, user, now).sorted_by(own => own.hit.plan.starts).map(own => shown(db, own))
 }
 
-fn shown(db: State, user: User, own: OwnHit) -> ShownHit {
+pub data Agenda { my_turn: List<ShownHit> = [], coming_up: List<ShownHit> = [] }
+
+// A hit that has fallen through stays in `coming_up` until its time, so that nobody turns up to it.
+export query agenda(user: User, db: State, now: Now) -> Agenda {
+  var sorted = Agenda {}
+  for hit in mine(user, db, now) {
+    if hit.stage is :to_answer | :to_rate {
+      sorted.my_turn.push(hit)
+    } else if hit.plan.starts > now {
+      sorted.coming_up.push(hit)
+    }
+  }
+
+  sorted
+}
+
+fn shown(db: State, own: OwnHit) -> ShownHit {
   ShownHit {
     id: own.id,
     partner: db.player(own.partner_id).name,
-    is_host: own.hit.host == user.id,
     plan: own.hit.plan,
     stage: own.stage,
   }

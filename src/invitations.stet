@@ -20,9 +20,12 @@ export mutation send(user: User, edit db: State, edit tx: Tx, guest: Text, plan:
 }
 
 fn check_start(starts: Moment, now: Moment) {
-  if starts <= now { fail calls.invalid("That time has already passed.") }
+  if starts <= now {
+    fail calls.invalid("That time has already passed.", field: "starts")
+  }
+
   if starts > now + 24h * max_days_ahead {
-    fail calls.invalid("Choose a time in the next {max_days_ahead} days.")
+    fail calls.invalid("Choose a time in the next {max_days_ahead} days.", field: "starts")
   }
 }
 
@@ -39,7 +42,7 @@ fn check_fits_in(invitation: Hit, others: [OwnHit]) {
     }
 
     if other.hit.status is :accepted and other.hit.plan.starts == invitation.plan.starts {
-      fail calls.invalid("You already have a hit together at that time.")
+      fail calls.invalid("You already have a hit together at that time.", field: "starts")
     }
   }
 

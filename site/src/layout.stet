@@ -33,7 +33,10 @@ pub view Shell(children: view()) in Layout {
     <header>
       <a class="brand" href="/"><Ball/>"An Even Game"</a>
       <nav>
-        <NavLink href="/" is_current={@section == ""}><Icon name={icons.users}/>"Partners"</NavLink>
+        <NavLink href="/" is_current={@section == ""}><Icon name={icons.calendar}/>"Hits"</NavLink>
+        <NavLink href="/partners" is_current={@section == "partners"}>
+          <Icon name={icons.users}/>"Partners"
+        </NavLink>
         if @me.is_coach {
           <NavLink href="/people" is_current={@section == "people"}>
             <Icon name={icons.contact}/>"People"

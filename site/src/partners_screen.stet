@@ -1,25 +1,43 @@
 // Where a player finds someone to hit with.
 import extra/data_table
 import ../../src/partners { Partner }
+import ./invite_dialog { InviteDialog }
 import ./layout { NameTag, Shell }
 
-view PartnersScreen() at "/" in Shell {
+view PartnersScreen() at "/partners" in Shell {
   live everyone = await Server.partners.everyone()
+  live columns = [
+    data_table.column("name", "Player"),
+    data_table.column("hits_together", "Hits together", searchable: false),
+    data_table.actions_column("Invite", width: 96),
+  ]
+  live table = data_table.table(@everyone, partner => partner.id, @columns, default_sort: "name")
+  var guest: Partner? = none
 
   <title>"Partners"</title>
-  <h1>"Find a partner"</h1>
-  <Directory everyone={@everyone}/>
-}
-
-view Directory(everyone: List<Partner>) {
-  live columns = [data_table.column("name", "Player")]
-  live table = data_table.table(everyone, partner => partner.id, @columns, default_sort: "name")
-
-  <section>
-    <header><h2>"Everyone at the club"</h2><data_table.Search table={@table}/></header>
-    <data_table.Table table={@table} label="Players" empty="Nobody else has joined yet.">
-      view cell(partner, _field) { <NameTag name={partner.name}/> }
-    </data_table.Table>
-    <data_table.Footer table={@table}/>
-  </section>
+  <header>
+    <hgroup>
+      <h1>"Partners"</h1>
+      <p>"Invite anyone. Every hit that you both agree on helps to find your band."</p>
+    </hgroup>
+  </header>
+  <data_table.DataTable table={@table} label="Players" empty="Nobody else has joined yet.">
+    view cell(partner, field) {
+      match field {
+        "name" => {
+          <NameTag name={partner.name}/>
+          if partner.is_planned { " " <span class="badge">"Hit planned"</span> }
+        }
+        "actions" => <button
+          class="small"
+          aria-label="Invite {partner.name}"
+          on.click={@guest = partner}
+        >
+          "Invite"
+        </button>
+        else => "{@table.cell_text(partner, field)}"
+      }
+    }
+  </data_table.DataTable>
+  if @guest is some(guest) { <InviteDialog guest={guest} on.close={@guest = none}/> }
 }

@@ -1,0 +1,86 @@
+// A hit as it's shown on the home screen, with the buttons that suit its stage.
+import locale
+import widgets/dialog
+import ../../src/hits { ShownHit }
+import ../../src/invitations
+
+pub view HitCard(hit: ShownHit) {
+  live plan = hit.plan
+
+  <li class="card hit" tabindex="-1">
+    <p class="day">
+      <small>{locale.moment_date(@plan.starts, :short_weekday)}</small>
+      " "
+      <strong>{locale.moment_date(@plan.starts, :month_and_day)}</strong>
+    </p>
+    <div class="about">
+      <h3>{hit.partner}</h3>
+      <p class="muted when">
+        {locale.moment_time(@plan.starts)}
+        if not @plan.place.is_blank() { " · {@plan.place}" }
+      </p>
+      if hit.stage.is_planned() and not @plan.note.is_blank() {
+        <p class="note">"“{@plan.note}”"</p>
+      }
+    </div>
+    <NextStep hit={hit}/>
+  </li>
+}
+
+view NextStep(hit: ShownHit) {
+  <div class="row">
+    match hit.stage {
+      :to_answer => {
+        <button
+          aria-label="Decline {hit.partner}"
+          on.click={await Server.invitations.decline(hit.id)}
+        >
+          "Decline"
+        </button>
+        <button
+          class="primary"
+          aria-label="Accept {hit.partner}"
+          on.click={await Server.invitations.accept(hit.id)}
+        >
+          "Accept"
+        </button>
+      }
+      :sent => {
+        <span class="badge">{hit.stage.label}</span>
+        <button
+          class="ghost small"
+          aria-label="Withdraw the invitation to {hit.partner}"
+          on.click={await Server.invitations.withdraw(hit.id)}
+        >
+          "Withdraw"
+        </button>
+      }
+      :booked => {
+        <span class="badge success">{hit.stage.label}</span>
+        <CallOff hit={hit} label="Call off"/>
+      }
+      :to_rate => <CallOff hit={hit} label="We didn't play"/>
+      else => <span class="badge warning">{hit.stage.label}</span>
+    }
+  </div>
+}
+
+view CallOff(hit: ShownHit, label: Str) {
+  <button
+    class="ghost small"
+    aria-label="{label}: {hit.partner}"
+    on.click={
+      if await dialog.confirm(
+        "Call off the hit with {hit.partner}?",
+        detail: "It won't count for either of you.",
+        accept: "Call it off",
+        decline: "Keep it",
+        is_destructive: true,
+      ) {
+        await Server.invitations.call_off(hit.id)
+      }
+    }
+  >
+    {label}
+  </button>
+}

@@ -1,0 +1,81 @@
+// Arranging hits through the page. A scene starts on Monday, March 1, 2027, at 9:00 UTC.
+import test_tabs { BrowserTab, css }
+import server/scenarios { becomes_true, wait }
+import ./club { booked, member }
+import ./invitations
+import ./main { play }
+
+with scenarios, test_tabs
+
+fn fill_invitation(tab: BrowserTab, guest: Str, when: Str) {
+  tab.click("Invite someone")
+  tab.click("Invite {guest}")
+  tab.type("When", when)
+}
+
+test "an invitation is sent, accepted and called off, and both screens follow" {
+  play(() => {
+    (ann, bo) = (member("ann").client.open_tab("/"), member("bo").client.open_tab("/"))
+    expect ann.is_visible("Nothing is planned. Invite someone for a hit.")
+    fill_invitation(ann, "bo", "2027-03-03T18:30")
+    ann.type("Where (optional)", "Court 2")
+    ann.type("Note (optional)", "Bring balls")
+    ann.click("Send invitation")
+    expect ann.texts(css("#coming-up .badge")) == ["Waiting for a reply"]
+
+    wait(5s)
+    expect bo.texts(css("#my-turn h3")) == ["ann"]
+    expect bo.texts(css("#my-turn p")) == ["Wed Mar 3", "6:30 PM · Court 2", "“Bring balls”"]
+    bo.click("Accept ann")
+    wait(5s)
+    expect ann.texts(css("#coming-up .badge")) == ["Confirmed"]
+
+    ann.click("Call off: bo")
+    ann.click("Call it off")
+    expect becomes_true(5s, () => bo.texts(css("#coming-up .badge")) == ["Called off"])
+  })
+}
+
+test "hits are listed soonest first, and can be declined or withdrawn there" {
+  play(() => {
+    (ann, bo, cy, di) = (member("ann"), member("bo"), member("cy"), member("di"))
+    _ = (ann.invites(bo, 3h), cy.invites(ann, 1h), booked(di, ann, 2h))
+    tab = ann.client.open_tab("/")
+    tab.click("Withdraw the invitation to bo")
+    tab.click("Decline cy")
+    expect tab.texts(css("#coming-up h3")) == ["cy", "di", "bo"]
+    expect tab.texts(css("#coming-up .badge")) == ["Declined", "Confirmed", "Withdrawn"]
+  })
+}
+
+test "a time that has passed is explained, and what was typed stays" {
+  play(() => {
+    (_, tab) = (member("bo"), member("ann").client.open_tab("/"))
+    fill_invitation(tab, "bo", "2027-03-01T08:00")
+    tab.click("Send invitation")
+    expect tab.is_visible("That time has already passed.")
+    expect tab.value("When") == "2027-03-01T08:00"
+  })
+}
+
+test "an invitation is sent once, whatever the network does" {
+  play(() => {
+    (bo, tab) = (member("bo"), member("ann").client.open_tab("/"))
+    fill_invitation(tab, "bo", "2027-03-03T18:30")
+    tab.set_network(each(:lost_request(1), :lost_reply(1), :repeat(5s)))
+    tab.click("Send invitation")
+    wait(45s)
+    expect bo.hits().size == 1 and tab.is_visible("Waiting for a reply")
+  })
+}
+
+test "a guest who accepts just too late is told that it was withdrawn" {
+  play(() => {
+    (ann, bo) = (member("ann"), member("bo"))
+    (id, tab) = (ann.invites(bo), bo.client.open_tab("/"))
+    tab.set_network(:late_request(2s))
+    tab.click("Accept ann")
+    ann.client.send(Server.invitations.withdraw(id))
+    expect becomes_true(10s, () => tab.is_visible("This invitation was withdrawn."))
+  })
+}
