@@ -2,6 +2,8 @@
 // test the user themselves.
 import calls
 import server/backend { User }
+import server/private_rows
+import ../share/impression { Impression }
 import ../share/stage { Stage }
 import ./hit { Hit }
 import ./state { Player, State }
@@ -34,7 +36,7 @@ pub fn own_hits(db: State, user: User, now: Moment) -> List<OwnHit> {
   })
 }
 
-pub type HitAction = accept | decline | withdraw | call_off
+pub type HitAction = accept | decline | withdraw | call_off | rate
 
 // Returns the hit if the user may do `action` to it now. Otherwise the page shows why they may not.
 pub fn hit_for(db: State, user: User, now: Moment, id: Str, action: HitAction) -> Hit {
@@ -67,6 +69,8 @@ fn stage_of(db: State, user: User, now: Moment, id: Str, hit: Hit) -> Stage {
 
 // The first row that matches wins.
 table refusal(stage: Stage, action: HitAction) -> Str? {
+  :to_rate              | :rate               => none
+  :booked               | :rate               => "This hit hasn't begun yet."
   :to_answer            | :accept or :decline => none
   :sent                 | :withdraw           => none
   :booked or :to_rate   | :call_off           => none
@@ -79,4 +83,17 @@ table refusal(stage: Stage, action: HitAction) -> Str? {
   :called_off           | _                   => "This hit was called off."
   :lapsed               | _                   => "This invitation wasn't answered in time. Send a new one."
   :partner_left         | _                   => "Your partner has left the club."
+}
+
+// ## Impressions
+
+// What `player` said after a hit, or none if they haven't said or the user may not know.
+pub fn impression(db: State, user: User, hit_id: Str, player: Str) -> Impression? {
+  // Only someone who has given their own impression of a hit can read one of it. By `State.rules`,
+  // that's one of its two players.
+  claim if result is not none { db.impressions.row((hit_id, user.id)) is not none }
+
+  if not db.impressions.has((hit_id, user.id)) { return none }
+  sealed = try db.impressions.get((hit_id, player))
+  sealed.read(private_rows.read_as(sealed.owner))
 }

@@ -2,6 +2,9 @@ import server/access_test { Customer }
 import server/scenarios { anonymous }
 import server/two_worlds
 import ./account { joined, signed_in }
+import ./club { Member, booked, member, played }
+import ./impressions
+import ./invitations
 import ./main { play }
 import ./people { invited }
 
@@ -13,6 +16,7 @@ test "each route keeps users apart" with scenarios {
     :shared("/_calls/account/join"),
     :shared("/_calls/reset/*"),
     :shared_reply("/_calls/partners/everyone"),
+    :shared_input("/_calls/invitations/send", "guest"),
   ])
 }
 
@@ -31,6 +35,39 @@ test "only a coach can tell what a player's email address is" with scenarios {
   })
 }
 
+test "nobody can tell what an impression says until they've answered it" with scenarios {
+  set_time_limit(5m)
+  two_worlds.run(
+    play,
+    worlds => {
+      (ann, bo) = (member("ann"), member("bo"))
+      id = played(ann, bo)
+      _ = worlds.secretly_either(
+        owner: ann.client,
+        outsiders: [bo.client, signed_in("admin"), anonymous()],
+        () => ann.client.post_call(Server.impressions.give(id, :even)),
+        () => ann.client.post_call(Server.impressions.give(id, :weaker)),
+      )
+    },
+    except: ["POST /_calls/impressions/give"],
+  )
+}
+
+test "not even a coach can tell what two players said if they disagreed" with scenarios {
+  set_time_limit(5m)
+  two_worlds.run(play, worlds => {
+    (ann, bo, cy) = (member("ann"), member("bo"), member("cy"))
+    id = played(ann, bo)
+    bo.says(id, :weaker)
+    _ = worlds.secretly_either(
+      owner: ann.client,
+      outsiders: [cy.client, signed_in("admin")],
+      () => ann.client.post_call(Server.impressions.give(id, :even)),
+      () => ann.client.post_call(Server.impressions.give(id, :weaker)),
+    )
+  })
+}
+
 // List what a lower role may use after `except`, so that a route that's added later is refused too.
 const only_for_admins = """
   /_calls/people/* except /_calls/people/list /_calls/people/invite /_calls/people/withdraw
@@ -40,15 +77,29 @@ const only_for_admins = """
 // This is called for each of two users, on one server. If the test can't make an export work, it
 // prints a line to add here, and a release waits for that.
 fn set_up_users(name: Str) -> Customer {
-  (user, signed_out, admin) = (joined(name), joined("old-{name}"), signed_in("admin"))
+  (user, signed_out, admin) = (member(name), joined("old-{name}"), signed_in("admin"))
   expect signed_out.post("/_calls/sign_out", "").status() == 204
   ((clerk, _), (leaver, leaver_id)) =
     (invited("clerk-{name}", :coach), invited("left-{name}", :coach))
+  partner = member("partner-{name}")
+  try_everything(user, partner)
+  _ = booked(user, Member { client: copy leaver, id: leaver_id })
   Customer {
-    people: [user],
+    people: [user.client, partner.client],
     staff: [copy admin, copy clerk],  // They may see every user's data.
     staff_only: ["/_calls/people/*"],
     refused: [(signed_out, "/_calls/account/me"), (clerk, only_for_admins)],
     leavers: [(leaver, admin.new_call(Server.people.set_disabled(leaver_id, true)))],
   }
+}
+
+// Makes each call once, and leaves a hit at each stage for the test to try.
+fn try_everything(host: Member, guest: Member) {
+  guest.client.send(Server.invitations.decline(host.invites(guest)))
+  host.client.send(Server.invitations.withdraw(host.invites(guest)))
+  host.client.send(Server.invitations.call_off(booked(host, guest)))
+  finished = played(host, guest)
+  host.says(finished, :even)
+  guest.says(finished, :even)
+  _ = (played(host, guest), booked(host, guest), host.invites(guest, 2h))
 }

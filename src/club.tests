@@ -1,8 +1,10 @@
 // What the scenes share: players, and the hits between them.
 import calls { ExportCall }
-import server/scenarios { TestClient }
+import server/scenarios { TestClient, wait }
+import ../share/impression { Impression }
 import ./hit { Plan }
 import ./hits { ShownHit }
+import ./impressions
 import ./invitations
 import ./people { invited }
 
@@ -26,6 +28,17 @@ pub fn booked(host: Member, guest: Member, delay: Duration = 1h) -> Text {
   id = host.invites(guest, delay)
   guest.client.send(Server.invitations.accept(id))
   id
+}
+
+// Returns the id of a hit that has just been played.
+pub fn played(host: Member, guest: Member) -> Text {
+  id = booked(host, guest, 5s)
+  wait(5s)
+  id
+}
+
+pub fn Member.says(self, id: Str, said: Impression) {
+  @client.send(Server.impressions.give(id, said))
 }
 
 pub fn Member.hits(self) -> List<ShownHit> { @client.send(Server.hits.mine()) }

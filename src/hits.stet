@@ -1,15 +1,25 @@
 // A player's own hits.
 import server/backend { Now, User }
+import ../share/impression { Impression }
 import ../share/stage { Stage }
 import ./access { OwnHit }
 import ./hit { Plan }
 import ./state { State }
 
-pub data ShownHit { key id: Text, partner: Text, plan: Plan, stage: Stage }
+pub data ShownHit {
+  key id: Text,
+  partner: Text,
+  plan: Plan,
+  stage: Stage,
+  i_said: Impression?,
+  they_said: Impression?,
+}
 
 // The earliest comes first.
 export query mine(user: User, db: State, now: Now) -> List<ShownHit> {
-  access.own_hits(db, user, now).sorted_by(own => own.hit.plan.starts).map(own => shown(db, own))
+  access.own_hits(db, user, now)
+    .sorted_by(own => own.hit.plan.starts)
+    .map(own => shown(db, user, own))
 }
 
 pub data Agenda { my_turn: List<ShownHit> = [], coming_up: List<ShownHit> = [] }
@@ -28,11 +38,13 @@ export query agenda(user: User, db: State, now: Now) -> Agenda {
   sorted
 }
 
-fn shown(db: State, own: OwnHit) -> ShownHit {
+fn shown(db: State, user: User, own: OwnHit) -> ShownHit {
   ShownHit {
     id: own.id,
     partner: db.player(own.partner_id).name,
     plan: own.hit.plan,
     stage: own.stage,
+    i_said: access.impression(db, user, own.id, user.id),
+    they_said: access.impression(db, user, own.id, own.partner_id),
   }
 }

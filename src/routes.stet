@@ -4,6 +4,7 @@ import server/http
 import ./account
 import ./account_mail
 import ./hits
+import ./impressions
 import ./invitations
 import ./partners
 import ./people
@@ -21,6 +22,7 @@ pub fn config() -> http.Config {
 pub fn add(edit router: backend.Router) {
   account.add_routes(edit router)
   hits.add_routes(edit router)
+  impressions.add_routes(edit router)
   invitations.add_routes(edit router)
   partners.add_routes(edit router)
   people.add_routes(edit router)

@@ -1,0 +1,20 @@
+// Saying how a hit felt.
+import server/backend { Tx, User }
+import server/private_rows { Private }
+import ../share/impression { Impression }
+import ./access
+import ./result { agreed_result }
+import ./state { State }
+
+// The second impression of a hit also saves its result, if the two agree.
+export mutation give(user: User, edit db: State, edit tx: Tx, id: Text, said: Impression) {
+  hit = access.hit_for(db, user, tx.now, id, :rate)
+  if db.results.has(id) {
+    panic("a hit has no result until both players have answered")
+  }
+
+  db.impressions.insert((id, user.id), Private(user.id, said))
+  host_says = access.impression(db, user, id, hit.host)
+  guest_says = access.impression(db, user, id, hit.guest)
+  if agreed_result(hit, host_says, guest_says) is some(agreed) { db.results.insert(id, agreed) }
+}

@@ -1,0 +1,71 @@
+import tasks
+import server/scenarios { wait }
+import ./account { signed_in }
+import ./club { booked, member, played }
+import ./invitations
+import ./main { play }
+
+with scenarios
+
+test "a player sees their partner's impression only after giving their own, which is final" {
+  play(() => {
+    (ann, bo) = (member("ann"), member("bo"))
+    id = played(ann, bo)
+    ann.says(id, :stronger)
+    expect (ann.hits()[0].i_said, ann.hits()[0].they_said) == (:stronger, none)
+    expect (bo.hits()[0].i_said, bo.hits()[0].they_said) == (none, none)
+
+    bo.says(id, :even)
+    expect (bo.hits()[0].i_said, bo.hits()[0].they_said) == (:even, :stronger)
+    expect bo.refusal(Server.impressions.give(id, :weaker))
+      == "You've already given your impression of this hit, and it's final."
+  })
+}
+
+test "an impression is only taken from a hit's own players, once they've played" {
+  play(() => {
+    (ann, bo) = (member("ann"), member("bo"))
+    (id, unanswered) = (booked(ann, bo, 1m), ann.invites(bo))
+    expect ann.refusal(Server.impressions.give(unanswered, :even))
+      == "Your partner has to answer this invitation first."
+    expect ann.refusal(Server.impressions.give(id, :even)) == "This hit hasn't begun yet."
+    wait(1m)
+    expect signed_in("admin").send(Server.impressions.give(id, :even)) fails e
+      and e.kind is :not_found
+  })
+}
+
+test "saying that a hit didn't happen doesn't unseal the other's impression" {
+  play(() => {
+    (ann, bo) = (member("ann"), member("bo"))
+    id = played(ann, bo)
+    ann.says(id, :weaker)
+    expect ann.refusal(Server.invitations.call_off(id)).contains("it's final")
+    bo.client.send(Server.invitations.call_off(id))
+    expect bo.hits()[0].they_said is none
+    expect bo.refusal(Server.impressions.give(id, :even)) == "This hit was called off."
+  })
+}
+
+test "two impressions that are given at once are both kept" {
+  play(() => {
+    pair = [member("ann"), member("bo")]
+    id = played(pair[0], pair[1])
+    simulate(only: [], () => {
+      _ = tasks.map_index(2, i => pair[i].says(id, :even))
+      expect pair.all(player => player.hits()[0].they_said == :even)
+    })
+  })
+}
+
+test "an impression is saved once, even if the server crashes or its disk fails" {
+  play(() => {
+    (ann, bo) = (member("ann"), member("bo"))
+    id = played(ann, bo)
+    ann.says(id, :even)
+    same_call = bo.client.with_header("idempotency-key", "first-impression")
+    _ = simulate(() => same_call.post_call(Server.impressions.give(id, :even)))
+    same_call.send(Server.impressions.give(id, :even))
+    expect ann.hits()[0].they_said == :even
+  })
+}
