@@ -83,7 +83,7 @@ fn set_up_users(name: Str) -> Customer {
     (invited("clerk-{name}", :coach), invited("left-{name}", :coach))
   partner = member("partner-{name}")
   try_everything(user, partner)
-  _ = booked(user, Member { client: copy leaver, id: leaver_id })
+  _ = user.invites(Member { client: copy leaver, id: leaver_id })
   Customer {
     people: [user.client, partner.client],
     staff: [copy admin, copy clerk],  // They may see every user's data.

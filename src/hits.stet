@@ -22,7 +22,13 @@ export query mine(user: User, db: State, now: Now) -> List<ShownHit> {
     .map(own => shown(db, user, own))
 }
 
-pub data Agenda { my_turn: List<ShownHit> = [], coming_up: List<ShownHit> = [] }
+pub data Agenda {
+  my_turn: List<ShownHit> = [],
+  coming_up: List<ShownHit> = [],
+  lately: List<ShownHit> = [],
+}
+
+const lately_size = 3
 
 // A hit that has fallen through stays in `coming_up` until its time, so that nobody turns up to it.
 export query agenda(user: User, db: State, now: Now) -> Agenda {
@@ -32,9 +38,13 @@ export query agenda(user: User, db: State, now: Now) -> Agenda {
       sorted.my_turn.push(hit)
     } else if hit.plan.starts > now {
       sorted.coming_up.push(hit)
+    } else {
+      sorted.lately.push(hit)
     }
   }
 
+  sorted.lately.reverse()
+  sorted.lately.truncate(lately_size)
   sorted
 }
 

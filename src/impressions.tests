@@ -1,4 +1,5 @@
 import tasks
+import test_tabs { css }
 import server/scenarios { wait }
 import ./account { signed_in }
 import ./club { booked, member, played }
@@ -67,5 +68,39 @@ test "an impression is saved once, even if the server crashes or its disk fails"
     _ = simulate(() => same_call.post_call(Server.impressions.give(id, :even)))
     same_call.send(Server.impressions.give(id, :even))
     expect ann.hits()[0].they_said == :even
+  })
+}
+
+// ## Through the page
+
+test "both players are asked once the hit begins, and see both answers at the end" with test_tabs {
+  play(() => {
+    (host, guest) = (member("ann"), member("bo"))
+    _ = booked(host, guest, 20s)
+    (ann, bo) = (host.client.open_tab("/"), guest.client.open_tab("/"))
+    expect not ann.is_visible("Stronger")
+    wait(25s)
+
+    ann.click("Seal my answer about bo")
+    expect host.hits()[0].i_said is none
+    ann.click("Stronger")
+    ann.click("Seal my answer about bo")
+    wait(5s)
+    expect ann.texts(css(".said")) == ["You found them stronger."]
+    expect ann.is_visible("Waiting for their impression") and bo.count(css(".said")) == 0
+
+    bo.click("About even")
+    bo.click("Seal my answer about ann")
+    wait(5s)
+    expect ann.texts(css(".said")) == ["You found them stronger. They found you about even."]
+    expect bo.texts(css(".said")) == ["You found them about even. They found you stronger."]
+  })
+}
+
+test "the home screen has the last three hits, newest first" with test_tabs {
+  play(() => {
+    ann = member("ann")
+    for name in ["cy", "bo", "ed", "di"] { ann.says(played(ann, member(name)), :even) }
+    expect ann.client.open_tab("/").texts(css("#lately h3")) == ["di", "ed", "bo"]
   })
 }

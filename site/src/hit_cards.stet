@@ -3,6 +3,7 @@ import locale
 import widgets/dialog
 import ../../src/hits { ShownHit }
 import ../../src/invitations
+import ./impression_form { ImpressionForm }
 
 pub view HitCard(hit: ShownHit) {
   live plan = hit.plan
@@ -22,8 +23,18 @@ pub view HitCard(hit: ShownHit) {
       if hit.stage.is_planned() and not @plan.note.is_blank() {
         <p class="note">"“{@plan.note}”"</p>
       }
+      if hit.i_said is some(mine) {
+        <p class="said">
+          "You found them {mine.label.lower_ascii()}."
+          if hit.they_said is some(theirs) { " They found you {theirs.label.lower_ascii()}." }
+        </p>
+      }
     </div>
-    <NextStep hit={hit}/>
+    if hit.stage is :to_rate {
+      <ImpressionForm hit={hit}><CallOff hit={hit} label="We didn't play"/></ImpressionForm>
+    } else {
+      <NextStep hit={hit}/>
+    }
   </li>
 }
 
@@ -59,7 +70,7 @@ view NextStep(hit: ShownHit) {
         <span class="badge success">{hit.stage.label}</span>
         <CallOff hit={hit} label="Call off"/>
       }
-      :to_rate => <CallOff hit={hit} label="We didn't play"/>
+      :waiting | :finished => <span class="badge">{hit.stage.label}</span>
       else => <span class="badge warning">{hit.stage.label}</span>
     }
   </div>

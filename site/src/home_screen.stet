@@ -18,6 +18,9 @@ view HomeScreen() at "/" in Shell {
         <HitGroup id="my-turn" title="Your turn" hits={@agenda.my_turn}/>
       }
       <HitGroup id="coming-up" title="Coming up" hits={@agenda.coming_up}/>
+      if not @agenda.lately.is_empty() {
+        <HitGroup id="lately" title="Lately" hits={@agenda.lately}/>
+      }
     </div>
   </div>
 }
