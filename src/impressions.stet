@@ -16,5 +16,5 @@ export mutation give(user: User, edit db: State, edit tx: Tx, id: Text, said: Im
   db.impressions.insert((id, user.id), Private(user.id, said))
   host_says = access.impression(db, user, id, hit.host)
   guest_says = access.impression(db, user, id, hit.guest)
-  if agreed_result(hit, host_says, guest_says) is some(agreed) { db.results.insert(id, agreed) }
+  if agreed_result(id, hit, host_says, guest_says) is some(agreed) { db.results.insert(id, agreed) }
 }

@@ -3,11 +3,16 @@ import ../share/impression { Impression }
 import ./hit { Hit }
 
 // Unless the game was even, `first` is the stronger player.
-pub data Result { first: Text, second: Text, is_even: Bool, played_at: Moment }
+pub data Result { hit_id: Text, first: Text, second: Text, is_even: Bool, played_at: Moment }
   where first != second
 
 // Returns the hit's result, or none if an impression is missing or the two don't agree.
-pub fn agreed_result(hit: Hit, host_says: Impression?, guest_says: Impression?) -> Result? {
+pub fn agreed_result(
+  hit_id: Str,
+  hit: Hit,
+  host_says: Impression?,
+  guest_says: Impression?,
+) -> Result? {
   claim (result is not none)
     == ((host_says == :even and guest_says == :even)
       or (host_says == :weaker and guest_says == :stronger)
@@ -28,10 +33,33 @@ pub fn agreed_result(hit: Hit, host_says: Impression?, guest_says: Impression?) 
     else => return none
   }
 
-  Result { first, second, is_even: host_says == :even, played_at: hit.plan.starts }
+  Result { hit_id, first, second, is_even: host_says == :even, played_at: hit.plan.starts }
 }
 
 // What one of its two players said of the other.
 pub fn Result.as_said_by(self, player: Str) -> Impression {
   if @is_even { :even } else if @first == player { :weaker } else { :stronger }
+}
+
+// Its two players, in an order that doesn't depend on who was stronger or who invited whom.
+pub fn Result.pair(self) -> (Text, Text) {
+  claim result.0 <= result.1 and (result == (@first, @second) or result == (@second, @first))
+
+  if @first < @second { (@first, @second) } else { (@second, @first) }
+}
+
+// Each pair's latest result. That goes by when they played, and not by when they answered.
+pub fn latest_by_pair(results: [Result]) -> Map<(Text, Text), Result> {
+  claim every pair, kept in result { results.has(kept) and kept.pair() == pair }
+  claim every other in results {
+    result.get(other.pair()) is some(kept) and other.played_at <= kept.played_at
+  }
+
+  var latest = Map<(Text, Text), Result>()
+  for next in results {
+    if latest.get(next.pair()) is some(kept) and kept.played_at > next.played_at { continue }
+    latest[next.pair()] = next
+  }
+
+  latest
 }

@@ -50,6 +50,7 @@ fn results_match_impressions(before: State, after: State) -> Bool {
 fn has_right_result(club: State, hit_id: Str) -> Bool {
   played = club.hits.get(hit_id) else return false
   club.results.get(hit_id) == agreed_result(
+    hit_id,
     played,
     unsealed(club, hit_id, played.host),
     unsealed(club, hit_id, played.guest),

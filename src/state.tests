@@ -100,7 +100,14 @@ fn may_bo_finish(said: Impression, saved: Result?) -> Bool {
 }
 
 test "a hit has a result exactly when both impressions agree" {
-  bo_stronger = Result { first: "bo", second: "ann", is_even: false, played_at: Moment.epoch() }
+  bo_stronger = Result {
+    hit_id: "half done",
+    first: "bo",
+    second: "ann",
+    is_even: false,
+    played_at: Moment.epoch(),
+  }
+
   expect may_bo_finish(:weaker, bo_stronger)
   expect not may_bo_finish(:weaker, none)
   expect not may_bo_finish(:weaker, Result { ..bo_stronger, first: "ann", second: "bo" })

@@ -6,6 +6,7 @@ import ../../src/impressions
 
 // An impression is final, so it takes a choice and then a press. `children` go beside the button.
 pub view ImpressionForm(hit: ShownHit, children: view()) {
+  // allow(unchecked-edit): an impression is given once, and nothing is chosen to begin with.
   <form on.submit={await Server.impressions.give(hit.id, form)}>
     <fieldset name="said">
       <legend>"Compared with you, {hit.partner} was…"</legend>
