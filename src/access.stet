@@ -6,6 +6,7 @@ import server/private_rows
 import ../share/impression { Impression }
 import ../share/stage { Stage }
 import ./hit { Hit }
+import ./ranking/evidence { Evidence }
 import ./state { Player, State }
 
 // The user's fellow players who are still at the club, with their ids.
@@ -96,4 +97,17 @@ pub fn impression(db: State, user: User, hit_id: Str, player: Str) -> Impression
   if not db.impressions.has((hit_id, user.id)) { return none }
   sealed = try db.impressions.get((hit_id, player))
   sealed.read(private_rows.read_as(sealed.owner))
+}
+
+// ## Bands
+
+// All that a player may know of the bands: who else is in theirs, each with the partners whom the
+// two of them have both found even.
+pub fn own_band(db: State, user: User) -> Map<Text, List<Text>> {
+  in_use = Evidence(db.results_in_use())
+  own_evens = in_use.even_with(user.id)
+  Map.of(
+    in_use.bandmates(user.id),
+    id => (id, in_use.even_with(id).filter(it => own_evens.has(it))),
+  )
 }

@@ -41,6 +41,22 @@ pub fn Member.says(self, id: Str, said: Impression) {
   @client.send(Server.impressions.give(id, said))
 }
 
+// Has two players agree that a hit was even, and returns its id.
+pub fn Member.matches(self, other: Member) -> Text {
+  id = played(self, other)
+  @says(id, :even)
+  other.says(id, :even)
+  id
+}
+
+// Has two players agree that this one is stronger, and returns the hit's id.
+pub fn Member.outplays(self, other: Member) -> Text {
+  id = played(self, other)
+  @says(id, :weaker)
+  other.says(id, :stronger)
+  id
+}
+
 pub fn Member.hits(self) -> List<ShownHit> { @client.send(Server.hits.mine()) }
 
 // Returns the words that the server refuses this call with.

@@ -1,6 +1,8 @@
 import test_tabs { css, open_tab }
 import server/scenarios { anonymous }
 import ./account { join_by_form, joined, signed_in }
+import ./club { Member, booked, member, played }
+import ./invitations
 import ./main { play }
 import ./people { invited }
 
@@ -14,5 +16,83 @@ test "a player sees everyone else who is still at the club" with test_tabs {
     join_by_form(tab, "ann")
     expect tab.texts(css("td .name")) == ["bo", "cy", "Head coach"]
     expect anonymous().send(Server.partners.everyone()) fails e and e.kind is :signed_out
+  })
+}
+
+fn suggested_to(player: Member) -> List<Text> {
+  player.client.send(Server.partners.my_band()).suggestions.map(it => it.partner.name)
+}
+
+fn mates_of(player: Member) -> List<Text> { player.client.send(Server.partners.my_band()).mates }
+
+test "a player is shown their band, and whom in it they haven't tried" with test_tabs {
+  play(() => {
+    (ann, bo, cy, di, ed) = (member("ann"), member("bo"), member("cy"), member("di"), member("ed"))
+    _ = (ann.matches(bo), bo.matches(di), di.matches(cy), bo.outplays(ed))
+    expect ed.client.open_tab("/").has_text(css(".court"), "It's just you so far.")
+
+    tab = ann.client.open_tab("/")
+    expect tab.is_visible("Even games link you to 3 players.")
+    expect tab.texts(css(".mates li")) == ["bo", "cy", "di"]
+    expect tab.texts(css("#suggestions .name")) == ["di", "cy"]
+    expect tab.texts(css("#suggestions p"))
+      == ["You're both even with bo.", "A chain of even games links you."]
+
+    tab.click("Invite di")
+    tab.type("When", "2027-03-03T18:30")
+    tab.click("Send invitation")
+    expect tab.texts(css("#suggestions .name")) == ["cy"]
+  })
+}
+
+test "a partner is tried once they've played, even if the two disagreed" {
+  play(() => {
+    (ann, bo, cy) = (member("ann"), member("bo"), member("cy"))
+    _ = (ann.matches(bo), bo.matches(cy))
+    cy.client.send(Server.invitations.decline(ann.invites(cy)))
+    cy.client.send(Server.invitations.call_off(played(ann, cy)))
+    expect suggested_to(ann) == ["cy"] and suggested_to(bo).is_empty()
+
+    id = played(ann, cy)
+    ann.says(id, :weaker)
+    cy.says(id, :weaker)
+    expect suggested_to(ann).is_empty() and suggested_to(cy).is_empty()
+  })
+}
+
+test "only a pair's latest agreed result holds them together" {
+  play(() => {
+    (ann, bo) = (member("ann"), member("bo"))
+    (earliest, _, disputed) = (played(ann, bo), ann.matches(bo), played(ann, bo))
+    ann.says(disputed, :weaker)
+    bo.says(disputed, :even)
+
+    // They answer this one last, but they played it first.
+    ann.says(earliest, :weaker)
+    bo.says(earliest, :stronger)
+    expect mates_of(ann) == ["bo"]
+
+    _ = bo.outplays(ann)
+    expect mates_of(ann).is_empty()
+  })
+}
+
+test "someone who has left isn't suggested, but still links the others" {
+  play(() => {
+    (ann, bo, cy, di) = (member("ann"), member("bo"), member("cy"), member("di"))
+    _ = (ann.matches(bo), bo.matches(cy), cy.matches(di))
+    signed_in("admin").send(Server.people.set_disabled(cy.id, true))
+    expect suggested_to(ann) == ["di"] and mates_of(ann) == ["bo", "di"]
+  })
+}
+
+test "the list of players counts the hits that were played with each" with test_tabs {
+  play(() => {
+    (ann, bo, cy) = (member("ann"), member("bo"), member("cy"))
+    _ = (ann.matches(bo), played(bo, ann), bo.matches(cy), booked(ann, cy))
+    cy.client.send(Server.invitations.call_off(played(ann, cy)))
+    tab = ann.client.open_tab("/partners")
+    expect tab.texts(css(".together")) == ["2", "0", "0"]
+    expect tab.count(css("td .badge")) == 1
   })
 }

@@ -41,6 +41,11 @@ pub fn Result.as_said_by(self, player: Str) -> Impression {
   if @is_even { :even } else if @first == player { :weaker } else { :stronger }
 }
 
+// The other player, or none if this isn't one of `player`'s results.
+pub fn Result.partner_of(self, player: Str) -> Text? {
+  if @first == player { @second } else if @second == player { @first } else { none }
+}
+
 // Its two players, in an order that doesn't depend on who was stronger or who invited whom.
 pub fn Result.pair(self) -> (Text, Text) {
   claim result.0 <= result.1 and (result == (@first, @second) or result == (@second, @first))

@@ -8,7 +8,7 @@ import server/saved_state
 import server/store
 import ../share/impression { Impression }
 import ./hit { Hit }
-import ./result { Result, agreed_result }
+import ./result { Result, agreed_result, latest_by_pair }
 import ./roles { Role }
 
 // A form shows the message that follows each `where`.
@@ -43,6 +43,11 @@ pub State is store.Tables
 
 pub fn State.player(self, id: Str) -> Player {
   @players.get(id) else panic("every account has a player, who is never removed")
+}
+
+// The results that the bands are made from.
+pub fn State.results_in_use(self) -> List<Result> {
+  latest_by_pair(@results.all().values()).values()
 }
 
 pub const database = saved_state.Database<State>.new()

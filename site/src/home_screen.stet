@@ -1,11 +1,14 @@
 // The first screen: what's waiting for this player, and what they have coming up.
 import icons { Icon }
 import ../../src/hits { ShownHit }
+import ../../src/partners
+import ./band_panel { BandPanel }
 import ./hit_cards { HitCard }
 import ./layout { Shell }
 
 view HomeScreen() at "/" in Shell {
   live agenda = await Server.hits.agenda()
+  live band = await Server.partners.my_band()
 
   <title>"Your hits"</title>
   <header>
@@ -22,6 +25,7 @@ view HomeScreen() at "/" in Shell {
         <HitGroup id="lately" title="Lately" hits={@agenda.lately}/>
       }
     </div>
+    <BandPanel band={@band}/>
   </div>
 }
 

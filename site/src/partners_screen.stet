@@ -35,7 +35,7 @@ view PartnersScreen() at "/partners" in Shell {
         >
           "Invite"
         </button>
-        else => "{@table.cell_text(partner, field)}"
+        else => <span class="together">"{partner.hits_together}"</span>
       }
     }
   </data_table.DataTable>

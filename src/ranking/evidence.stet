@@ -1,0 +1,39 @@
+// Ties the numbers in a Network to the players and results that they stand for.
+import ../result { Result }
+import ./network { Link, Network }
+
+// Player n is `players[n]`, and link n is `results[n]`. Nobody without a result has a number.
+pub data Evidence { players: List<Text>, results: List<Result>, network: Network }
+
+pub fn Evidence.new(take results: List<Result>) -> Evidence {
+  var numbers = Map<Text, Size>(), links = List<Link>()
+  for agreed in results {
+    first = number_of(edit numbers, agreed.first)
+    second = number_of(edit numbers, agreed.second)
+    links.push(Link { first, second, is_even: agreed.is_even })
+  }
+
+  Evidence { players: numbers.keys(), results, network: Network { size: numbers.size, links } }
+}
+
+fn number_of(edit numbers: Map<Text, Size>, player: Str) -> Size {
+  next = numbers.size
+  numbers.get_or_insert(player, next)
+}
+
+// The others in this player's band.
+pub fn Evidence.bandmates(self, player: Str) -> List<Text> {
+  own = @players.find(player) else return []
+  band_of = @network.bands()
+  var mates = List<Text>()
+  for number, id in @players {
+    if number != own and band_of[number] == band_of[own] { mates.push(id) }
+  }
+
+  mates
+}
+
+// Those with whom this player's own result is even.
+pub fn Evidence.even_with(self, player: Str) -> List<Text> {
+  @results.filter_map(agreed => if agreed.is_even { agreed.partner_of(player) } else { none })
+}
