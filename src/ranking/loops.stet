@@ -1,0 +1,99 @@
+// Finds where the results contradict each other. A chain goes from player to player, by results
+// which say that each is at least as strong as the next. A loop is a chain that comes back to its
+// start and has an uneven game in it, so that everyone on it is stronger than themselves.
+import ./network { Link, Network }
+
+// Gives each player a number that's the same for everyone in their loop, or none if they're in no
+// loop. Loops that share a player count as one.
+pub fn find_loops(net: Network) -> List<Size?> {
+  claim result.size == net.size
+  claim every player in 0..net.size { (result[player] is not none) == is_in_loop(net, player) }
+
+  reach = List.filled_by(net.size, player => reached_from(net, player))
+  List.filled_by(net.size, player => {
+    net.links.find_where(
+      link => not link.is_even and reach[player][link.first] and reach[link.second][player]
+    )
+  })
+}
+
+// Says for each player whether a chain leads to them from `start`.
+fn reached_from(net: Network, start: Int) -> List<Bool> {
+  require 0 <= start < net.size
+  claim result.size == net.size
+  claim every player in 0..net.size { result[player] == has_chain(net, start, player) }
+
+  var reached = List.filled_by(net.size, player => player == start)
+  loop {
+    invariant reached.size == net.size and reached[start]
+    invariant every player in 0..net.size {
+      if reached[player] { has_chain(net, start, player) }
+    }
+
+    if net.links.all(link => is_followed(link, reached)) {
+      prove has_no_way_out(net, reached)
+      return reached
+    }
+
+    for link in net.links {
+      invariant reached.size == net.size and reached[start]
+      invariant every player in 0..net.size {
+        if reached[player] { has_chain(net, start, player) }
+      }
+
+      if not is_followed(link, reached) {
+        reached[link.first] = true
+        reached[link.second] = true
+      }
+    }
+  }
+}
+
+// Whether this link can't take a chain out of the group. An even one can be followed either way.
+fn is_followed(link: Link, group: [Bool]) -> Bool {
+  if link.is_even {
+    group[link.first] == group[link.second]
+  } else {
+    not group[link.first] or group[link.second]
+  }
+}
+
+// ## What the claims mean
+
+pub spec fn is_in_loop(net: Network, player: Int) -> Bool {
+  any link in net.links {
+    not link.is_even and has_chain(net, player, link.first) and has_chain(net, link.second, player)
+  }
+}
+
+// A chain leads from one player to another if no group can shut the first in without the second.
+spec fn has_chain(net: Network, from: Int, to: Int) -> Bool {
+  every group: List<Bool> {
+    if has_no_way_out(net, group) and group.get(from) == true { group.get(to) == true }
+  }
+}
+
+spec fn has_no_way_out(net: Network, group: [Bool]) -> Bool {
+  group.size == net.size and every link in net.links {
+    (if group[link.first] { group[link.second] })
+      and (if link.is_even and group[link.second] { group[link.first] })
+  }
+}
+
+// There's no false alarm: if the players could have levels that fit every result, nobody is
+// flagged.
+pub proof fn consistent_results_have_no_loop(net: Network, levels: List<Int>, player: Size) {
+  require levels.size == net.size and player < net.size
+  require every link in net.links {
+    if link.is_even {
+      levels[link.first] == levels[link.second]
+    } else {
+      levels[link.first] > levels[link.second]
+    }
+  }
+
+  claim not is_in_loop(net, player)
+
+  prove has_no_way_out(net, levels.map(level => level <= levels[player]))
+  prove has_no_way_out(net, levels.map(level => level < levels[player]))
+}
