@@ -67,13 +67,13 @@ pub spec fn is_in_loop(net: Network, player: Int) -> Bool {
 }
 
 // A chain leads from one player to another if no group can shut the first in without the second.
-spec fn has_chain(net: Network, from: Int, to: Int) -> Bool {
+pub spec fn has_chain(net: Network, from: Int, to: Int) -> Bool {
   every group: List<Bool> {
     if has_no_way_out(net, group) and group.get(from) == true { group.get(to) == true }
   }
 }
 
-spec fn has_no_way_out(net: Network, group: [Bool]) -> Bool {
+pub spec fn has_no_way_out(net: Network, group: [Bool]) -> Bool {
   group.size == net.size and every link in net.links {
     (if group[link.first] { group[link.second] })
       and (if link.is_even and group[link.second] { group[link.first] })
