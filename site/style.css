@@ -5,6 +5,7 @@
 :root {
   --ball: #dcef4f;
   --grass: #17553a;
+  --clay: light-dark(#a8441c, #f2a07b);
   --radius: 10px;
   --font-size: 15px;
   --font-heading: "Iowan Old Style", Charter, Georgia, serif;
@@ -26,7 +27,9 @@
 }
 
 .bare { margin: 0; padding: 0; list-style: none }
+
 .groups { gap: 2rem }
+.bands { display: grid; grid-template-columns: repeat(auto-fit, minmax(min(17rem, 100%), 1fr)); gap: 1rem }
 
 .name-tag { display: inline-flex; align-items: center; gap: .5rem; min-width: 0; vertical-align: middle }
 .name-tag .name { overflow-wrap: anywhere }

@@ -1,7 +1,7 @@
 // Who may see and do what. Queries and mutations get their rows from these functions, and don't
 // test the user themselves.
 import calls
-import server/backend { User }
+import server/backend { Staff, User }
 import server/private_rows
 import ../share/impression { Impression }
 import ../share/stage { Stage }
@@ -111,3 +111,6 @@ pub fn own_band(db: State, user: User) -> Map<Text, List<Text>> {
     id => (id, in_use.even_with(id).filter(it => own_evens.has(it))),
   )
 }
+
+// Only a coach may see how everyone compares.
+pub fn whole_club(db: State, _coach: Staff) -> Evidence { Evidence(db.results_in_use()) }

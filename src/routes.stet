@@ -6,6 +6,7 @@ import ./account_mail
 import ./hits
 import ./impressions
 import ./invitations
+import ./ladder
 import ./partners
 import ./people
 import ./reset
@@ -24,6 +25,7 @@ pub fn add(edit router: backend.Router) {
   hits.add_routes(edit router)
   impressions.add_routes(edit router)
   invitations.add_routes(edit router)
+  ladder.add_routes(edit router)
   partners.add_routes(edit router)
   people.add_routes(edit router)
   reset.add_routes(edit router)

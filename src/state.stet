@@ -18,6 +18,10 @@ pub type UserName = Text
 // Everyone who has an account is a player, coaches included. The row stays after they've left.
 pub data Player { name: UserName, has_left: Bool = false }
 
+pub fn Player.label(self) -> Text {
+  if @has_left { "{@name} (left)" } else { @name }
+}
+
 pub data HitIndexes { player: store.Index<Text> }
 
 pub HitIndexes is store.Indexes<Text, Hit> {

@@ -38,6 +38,9 @@ pub view Shell(children: view()) in Layout {
           <Icon name={icons.users}/>"Partners"
         </NavLink>
         if @me.is_coach {
+          <NavLink href="/ladder" is_current={@section == "ladder"}>
+            <Icon name={icons.list_ordered}/>"Ladder"
+          </NavLink>
           <NavLink href="/people" is_current={@section == "people"}>
             <Icon name={icons.contact}/>"People"
           </NavLink>

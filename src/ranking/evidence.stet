@@ -21,6 +21,22 @@ fn number_of(edit numbers: Map<Text, Size>, player: Str) -> Size {
   numbers.get_or_insert(player, next)
 }
 
+// Splits it into the groups of players that no result connects, with the largest first.
+pub fn Evidence.parts(self) -> List<Evidence> {
+  all_even = Network {
+    size: @network.size,
+    links: @network.links.map(link => Link { ..link, is_even: true }),
+  }
+
+  part_of = all_even.bands()
+  var by_part = Map<Size, List<Result>>()
+  for at, link in @network.links {
+    by_part.get_or_insert(part_of[link.first], []).push(@results[at])
+  }
+
+  by_part.values().map(results => Evidence(results)).sorted_by(part => -part.players.size)
+}
+
 // The others in this player's band.
 pub fn Evidence.bandmates(self, player: Str) -> List<Text> {
   own = @players.find(player) else return []

@@ -7,7 +7,7 @@ pub data Link { first: Size, second: Size, is_even: Bool }
 pub data Network { size: Size, links: List<Link> }
   where links.all(link => link.first < size and link.second < size)
 
-// Gives each player a number that's the same for everyone in their band.
+// Gives each player their band's number, which is that of one of its players.
 pub fn Network.bands(self) -> List<Size> {
   // The two players of an even game are in one band.
   claim @keeps_evens_together(result)

@@ -1,0 +1,35 @@
+// One band, on the ladder or in a loop.
+import icons { Icon }
+import locale
+import ../../src/ladder { Band }
+import ./layout { NameTag }
+
+pub view BandCard(band: Band, rung_count: Int = 0) {
+  <article class="card band">
+    <div class="row">
+      <h3>{band.name}</h3>
+
+      // A loop at the foot of the ladder can leave a span that runs past the last rung.
+      if band.span is some(span) and span.highest < min(span.lowest, rung_count) {
+        <span class="badge end">
+          "Could be rung {span.highest} to {min(span.lowest, rung_count)}"
+        </span>
+      }
+    </div>
+    <Names names={band.players}/>
+    <div class="muted compared">
+      if not band.weaker_than.is_empty() {
+        <p><Icon name={icons.arrow_up}/>"Weaker than {locale.list(band.weaker_than)}"</p>
+      }
+      if not band.stronger_than.is_empty() {
+        <p><Icon name={icons.arrow_down}/>"Stronger than {locale.list(band.stronger_than)}"</p>
+      }
+    </div>
+  </article>
+}
+
+pub view Names(names: [Text]) {
+  <ul class="bare names">
+    for i, name in names key i { <li><NameTag name={name}/></li> }
+  </ul>
+}

@@ -1,0 +1,25 @@
+// Bands that are flagged, because their results contradict each other.
+import icons { Icon }
+import ../../src/ladder { Loop }
+import ./band_card { BandCard }
+
+pub view LoopCard(flagged: Loop) {
+  <div class="loop stack">
+    <hgroup>
+      <h2>
+        <Icon name={icons.flag}/>
+        if flagged.bands.size == 1 {
+          "This band contradicts itself"
+        } else {
+          "These {flagged.bands.size} bands form a loop"
+        }
+      </h2>
+      <p>
+        "Nobody here is ranked until a pair agrees on a new result, or you set an old one aside."
+      </p>
+    </hgroup>
+    <div class="bands">
+      for i, band in flagged.bands key i { <BandCard band={band}/> }
+    </div>
+  </div>
+}

@@ -1,0 +1,108 @@
+// The ladder of bands, as the coach sees it.
+import server/backend { Staff }
+import ./access
+import ./ranking/evidence { Evidence }
+import ./ranking/loops { find_loops }
+import ./ranking/rungs { Span, find_spans }
+import ./state { State }
+
+// `stronger_than` and `weaker_than` name the other bands that its players have results with.
+pub data Band {
+  name: Text,
+  players: List<Text>,
+  span: Span?,
+  stronger_than: List<Text>,
+  weaker_than: List<Text>,
+}
+
+pub data Rung { key number: Int, bands: List<Band> }
+pub data Ladder { rungs: List<Rung> }
+
+// Its id is one of its players', which lasts while other results come and go.
+pub data Loop { key id: Text, bands: List<Band> }
+
+// Groups that no result connects can't be compared, so each has a ladder of its own.
+pub data Standings {
+  ladders: List<Ladder> = [],
+  loops: List<Loop> = [],
+  unplaced: List<Text>,
+  result_count: Int,
+}
+
+export query standings(coach: Staff, db: State) -> Standings {
+  club = access.whole_club(db, coach)
+  var found = Standings { unplaced: unplaced(db, club), result_count: club.results.size }
+  for part in club.parts() { add_part(edit found, db, part) }
+  found
+}
+
+fn unplaced(db: State, club: Evidence) -> List<Text> {
+  rows = db.players.all()
+    .to_list()
+    .filter(((id, player)) => not player.has_left and not club.players.has(id))
+  rows.map(((_, player)) => Text(player.name)).sorted()
+}
+
+fn add_part(edit found: Standings, db: State, part: Evidence) {
+  loop_of = find_loops(part.network)
+  spans = find_spans(part.network, loop_of)
+  roster = Roster(db, part)
+  var rungs = Map<Int, Rung>(), flagged = Map<Size?, Loop>()
+  for number in roster.members.keys().sorted_by(number => roster.name_of(number)) {
+    band = roster.band(part, number, spans[number])
+    if band.span is some(span) {
+      rungs.get_or_insert(span.rung(), Rung { number: span.rung(), bands: [] }).bands.push(band)
+    } else {
+      flagged.get_or_insert(loop_of[number], Loop { id: part.players[number], bands: [] }).bands
+        .push(band)
+    }
+  }
+
+  if rungs.size > 0 {
+    found.ladders.push(Ladder { rungs: rungs.values().sorted_by(rung => rung.number) })
+  }
+
+  found.loops += flagged.values()
+}
+
+// Who is in each band. A band's number is that of one of its players.
+data Roster { band_of: List<Size>, members: Map<Size, List<Text>> }
+
+fn Roster.new(db: State, part: Evidence) -> Roster {
+  band_of = part.network.bands()
+  var members = Map<Size, List<Text>>()
+  for number, id in part.players {
+    members.get_or_insert(band_of[number], []).push(db.player(id).label())
+  }
+
+  for _, edit names in members { names.sort() }
+  Roster { band_of, members }
+}
+
+fn Roster.name_of(self, number: Size) -> Text {
+  names = @members[number]
+  if names.size == 1 { names[0] } else { "{names[0]}'s band" }
+}
+
+fn Roster.band(self, part: Evidence, number: Size, span: Span?) -> Band {
+  var weaker = Set<Size>(), stronger = Set<Size>()
+  for link in part.network.links {
+    (upper, lower) = (@band_of[link.first], @band_of[link.second])
+    if upper == number and lower != number { weaker.add(lower) }
+    if lower == number and upper != number { stronger.add(upper) }
+  }
+
+  Band {
+    name: @name_of(number),
+    players: @members[number],
+    span,
+    stronger_than: @names_of(weaker),
+    weaker_than: @names_of(stronger),
+  }
+}
+
+fn Roster.names_of(self, numbers: Set<Size>) -> List<Text> {
+  var names = List<Text>()
+  for number in numbers { names.push(@name_of(number)) }
+  names.sorted()
+}

@@ -1,0 +1,56 @@
+import test_tabs { css }
+import server/scenarios
+import ./account { signed_in }
+import ./club { member, played }
+import ./main { play }
+
+with scenarios, test_tabs
+
+test "a new club has an empty ladder, which only a coach can open" {
+  play(() => {
+    (ann, coach) = (member("ann"), signed_in("admin").open_tab("/"))
+    coach.click("Ladder")
+    expect coach.is_visible("The ladder begins when two players agree on how a hit went.")
+    expect not ann.client.open_tab("/").is_visible("Ladder")
+    expect ann.client.send(Server.ladder.standings()) fails e and e.kind is :forbidden
+  })
+}
+
+test "the coach sees the bands in order, with those who can't be compared set apart" {
+  play(() => {
+    (ann, bo, cy, di) = (member("ann"), member("bo"), member("cy"), member("di"))
+    (ed, flo, gus, hal) = (member("ed"), member("flo"), member("gus"), member("hal"))
+    _ = (flo.matches(gus), bo.outplays(ann), cy.matches(bo), di.outplays(cy), ed.outplays(ann))
+    disputed = played(hal, di)
+    hal.says(disputed, :even)
+    di.says(disputed, :weaker)
+
+    tab = signed_in("admin").open_tab("/ladder")
+    expect tab.texts(css(".stats dd")) == ["5", "0", "5", "2"]
+    expect tab.texts(css("section h2")) == ["Strongest first", "A separate group", "Not placed yet"]
+    expect tab.texts(css(".rails")) == ["1", "2", "3", "1"]
+    expect tab.texts(css(".band h3")) == ["di", "ed", "bo's band", "ann", "flo's band"]
+    expect tab.texts(css(".rung-2 .name")) == ["bo", "cy"]
+    expect tab.texts(css(".rung-2 p")) == ["Weaker than di", "Stronger than ann"]
+    expect tab.texts(css(".rung-3 p")) == ["Weaker than bo's band and ed"]
+    expect tab.texts(css(".band .badge")) == ["Could be rung 1 to 2"]
+    expect tab.texts(css("#unplaced .name")) == ["Head coach", "hal"]
+  })
+}
+
+test "bands in a loop are flagged and not ranked, until a new result ends it" {
+  play(() => {
+    (ann, bo, cy, di, ed) = (member("ann"), member("bo"), member("cy"), member("di"), member("ed"))
+    _ = (ed.outplays(bo), bo.matches(cy), cy.outplays(di), di.outplays(bo), di.outplays(ann))
+    tab = signed_in("admin").open_tab("/ladder")
+    expect tab.is_visible("These 2 bands form a loop")
+    expect tab.texts(css(".stats dd"))[..3] == ["2", "2", "5"]
+    expect tab.texts(css(".loop .band h3")) == ["bo's band", "di"]
+    expect tab.texts(css(".rung h3")) == ["ed", "ann"]
+
+    _ = bo.outplays(di)
+    tab.reload()
+    expect tab.count(css(".loop")) == 0
+    expect tab.texts(css(".rung h3")) == ["ed", "bo's band", "di", "ann"]
+  })
+}
