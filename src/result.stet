@@ -53,8 +53,33 @@ pub fn Result.pair(self) -> (Text, Text) {
   if @first < @second { (@first, @second) } else { (@second, @first) }
 }
 
+// Each pair's latest result, unless its hit is among those `set_aside`.
+pub fn in_use(results: [Result], set_aside: Set<Text>) -> List<Result> {
+  claim every used in result { results.has(used) and not set_aside.has(used.hit_id) }
+
+  // No result is used if its pair has a later one, even one that has been set aside.
+  claim every used in result {
+    every other in results {
+      if other.pair() == used.pair() { other.played_at <= used.played_at }
+    }
+  }
+
+  // A result that's later than all of its pair's others is used, unless it has been set aside.
+  claim every last in results {
+    if is_last_of_pair(last, results) and not set_aside.has(last.hit_id) { result.has(last) }
+  }
+
+  latest_by_pair(results).values().filter(latest => not set_aside.has(latest.hit_id))
+}
+
+spec fn is_last_of_pair(last: Result, results: [Result]) -> Bool {
+  every other in results {
+    other == last or other.pair() != last.pair() or other.played_at < last.played_at
+  }
+}
+
 // Each pair's latest result. That goes by when they played, and not by when they answered.
-pub fn latest_by_pair(results: [Result]) -> Map<(Text, Text), Result> {
+fn latest_by_pair(results: [Result]) -> Map<(Text, Text), Result> {
   claim every pair, kept in result { results.has(kept) and kept.pair() == pair }
   claim every other in results {
     result.get(other.pair()) is some(kept) and other.played_at <= kept.played_at

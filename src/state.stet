@@ -8,7 +8,8 @@ import server/saved_state
 import server/store
 import ../share/impression { Impression }
 import ./hit { Hit }
-import ./result { Result, agreed_result, latest_by_pair }
+import ./ranking/evidence { Evidence }
+import ./result { Result, agreed_result, in_use }
 import ./roles { Role }
 
 // A form shows the message that follows each `where`.
@@ -21,6 +22,8 @@ pub data Player { name: UserName, has_left: Bool = false }
 pub fn Player.label(self) -> Text {
   if @has_left { "{@name} (left)" } else { @name }
 }
+
+pub data SetAside { coach: Text, at: Moment }
 
 pub data HitIndexes { player: store.Index<Text> }
 
@@ -41,6 +44,7 @@ pub type State {
 
   // By hit. The bands are worked out from these alone, so they can't give an impression away.
   pub results: store.Table<Text, Result> = store.Table(),
+  pub set_asides: store.Table<Text, SetAside> = store.Table(),  // by hit
 }
 
 pub State is store.Tables
@@ -51,7 +55,12 @@ pub fn State.player(self, id: Str) -> Player {
 
 // The results that the bands are made from.
 pub fn State.results_in_use(self) -> List<Result> {
-  latest_by_pair(@results.all().values()).values()
+  in_use(@results.all().values(), Set.of(@set_asides.all().keys()))
+}
+
+// Whether this hit's result is on one of the circles that explain a loop.
+pub fn State.is_contradicted(self, hit_id: Str) -> Bool {
+  Evidence(@results_in_use()).is_on_a_circle(hit_id)
 }
 
 pub const database = saved_state.Database<State>.new()
@@ -75,7 +84,7 @@ pub State is saved_state.Stored {
   // This runs after every change, whichever mutation, job or sign-up made it. If a rule is broken,
   // nothing is saved. state.tests breaks each rule on purpose.
   fn rules(before: State, after: State, edit tx: saved_state.Tx) {
-    State { players, hits: _, impressions, results: _ } = after
+    State { players, hits: _, impressions, results: _, set_asides } = after
     is_coach = tx.role >= Role.coach.rank()
 
     only_own_row = players.all_changes(before.players, (id, _, _) => id == tx.user_id)
@@ -113,5 +122,19 @@ pub State is saved_state.Stored {
       results_match_impressions(before, after),
     )
     proved require kept_results
+
+    kept_coach = tx.keeps_rule(
+      "only a coach sets a result aside or restores it",
+      is_coach or set_asides.all_changes(before.set_asides, (_, _, _) => false),
+    )
+    proved require kept_coach
+
+    tx.guard_rule(
+      "a result is only set aside while it's part of a contradiction",
+      set_asides.all_changes(
+        before.set_asides,
+        (id, _, row) => row is none or before.is_contradicted(id),
+      ),
+    )
   }
 }

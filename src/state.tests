@@ -7,13 +7,26 @@ fn ann_and_bo(status: Status, starts: Moment = Moment.epoch()) -> Hit {
 }
 
 // Ann has invited Bo several times. There's a hit under the name of each status, one that's
-// still to come, and one after which Ann has said that Bo was stronger.
+// still to come, and one after which Ann has said that Bo was stronger. Cy, Di and Ed are in a
+// loop.
 fn sample_club() -> State {
   var club = State {}
   for status in Status.all { club.hits.insert(status.name, ann_and_bo(status)) }
   club.hits.insert("later", ann_and_bo(:accepted, Moment.epoch() + 1ms))
   club.hits.insert("half done", ann_and_bo(:accepted))
   force_impression(edit club, "half done", "ann", :stronger)
+  for (first, second) in [("cy", "di"), ("di", "ed"), ("ed", "cy"), ("ed", "flo")] {
+    hit_id = "{first} over {second}"
+    club.results.insert(hit_id, Result {
+      hit_id,
+      first,
+      second,
+      is_even: false,
+      played_at: Moment.epoch(),
+    })
+  }
+
+  club.set_asides.insert("long ago", SetAside { coach: "zoe", at: Moment.epoch() })
   club
 }
 
@@ -117,4 +130,16 @@ test "a hit has a result exactly when both impressions agree" {
   }
 
   expect not is_allowed("bo", :admin, club => club.results.put("half done", bo_stronger))
+}
+
+test "only a coach sets a result aside, and only one that's part of a contradiction" {
+  by_zoe = SetAside { coach: "zoe", at: Moment.epoch() }
+  expect is_allowed("zoe", :coach, club => club.set_asides.put("ed over cy", by_zoe))
+  expect not is_allowed("zoe", club => club.set_asides.put("ed over cy", by_zoe))
+  expect not is_allowed("zoe", :coach, club => club.set_asides.put("ed over flo", by_zoe))
+}
+
+test "only a coach restores a result" {
+  expect is_allowed("zoe", :coach, club => club.set_asides.remove("long ago"))
+  expect not is_allowed("ann", club => club.set_asides.remove("long ago"))
 }

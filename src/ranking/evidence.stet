@@ -1,5 +1,6 @@
 // Ties the numbers in a Network to the players and results that they stand for.
 import ../result { Result }
+import ./circles { find_circles }
 import ./network { Link, Network }
 
 // Player n is `players[n]`, and link n is `results[n]`. Nobody without a result has a number.
@@ -52,4 +53,8 @@ pub fn Evidence.bandmates(self, player: Str) -> List<Text> {
 // Those with whom this player's own result is even.
 pub fn Evidence.even_with(self, player: Str) -> List<Text> {
   @results.filter_map(agreed => if agreed.is_even { agreed.partner_of(player) } else { none })
+}
+
+pub fn Evidence.is_on_a_circle(self, hit_id: Str) -> Bool {
+  find_circles(@network).any(circle => circle.any(step => @results[step.link].hit_id == hit_id))
 }
