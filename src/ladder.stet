@@ -1,6 +1,8 @@
 // The ladder of bands, as the coach sees it.
 import server/backend { Staff }
 import ./access
+import ./contradictions { Contradiction }
+import ./ranking/circles { find_circles }
 import ./ranking/evidence { Evidence }
 import ./ranking/loops { find_loops }
 import ./ranking/rungs { Span, find_spans }
@@ -19,7 +21,7 @@ pub data Rung { key number: Int, bands: List<Band> }
 pub data Ladder { rungs: List<Rung> }
 
 // Its id is one of its players', which lasts while other results come and go.
-pub data Loop { key id: Text, bands: List<Band> }
+pub data Loop { key id: Text, bands: List<Band> = [], contradictions: List<Contradiction> = [] }
 
 // Groups that no result connects can't be compared, so each has a ladder of its own.
 pub data Standings {
@@ -53,8 +55,7 @@ fn add_part(edit found: Standings, db: State, part: Evidence) {
     if band.span is some(span) {
       rungs.get_or_insert(span.rung(), Rung { number: span.rung(), bands: [] }).bands.push(band)
     } else {
-      flagged.get_or_insert(loop_of[number], Loop { id: part.players[number], bands: [] }).bands
-        .push(band)
+      flagged.get_or_insert(loop_of[number], Loop { id: part.players[number] }).bands.push(band)
     }
   }
 
@@ -62,7 +63,14 @@ fn add_part(edit found: Standings, db: State, part: Evidence) {
     found.ladders.push(Ladder { rungs: rungs.values().sorted_by(rung => rung.number) })
   }
 
-  found.loops += flagged.values()
+  every_circle = find_circles(part.network)
+  for number, each in flagged {
+    own_circles = every_circle.filter(circle => loop_of[circle[0].from] == number)
+    found.loops.push(Loop {
+      ..each,
+      contradictions: contradictions.describe(db, part, own_circles),
+    })
+  }
 }
 
 // Who is in each band. A band's number is that of one of its players.

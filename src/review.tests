@@ -1,5 +1,6 @@
 import tasks
-import server/scenarios { TestClient, kill, start }
+import test_tabs { css }
+import server/scenarios { TestClient, kill, start, wait }
 import ./account { signed_in }
 import ./club { Member, member }
 import ./ladder
@@ -86,5 +87,44 @@ test "two coaches who mend one loop at once set only one result aside" {
       _ = tasks.map_index(2, i => coaches[i].post_call(Server.review.set_aside(choices[i])))
       expect loops_and_results(coaches[0]) == (0, 2)
     })
+  })
+}
+
+// ## Through the page
+
+test "the coach is shown each contradiction, and sets the old result aside" with test_tabs {
+  play(() => {
+    (ann, bo, cy, di, ed) = (member("ann"), member("bo"), member("cy"), member("di"), member("ed"))
+    _ = ann.matches(bo)
+    wait(24h)
+    _ = (bo.matches(cy), ann.outplays(cy), ann.outplays(di), di.matches(ed), ed.matches(bo))
+    tab = signed_in("admin").open_tab("/ladder")
+    expect tab.is_visible("This band contradicts itself") and tab.is_visible("1 of 2")
+    expect tab.texts(css(".leg p"))
+      == ["ann was stronger than cy", "cy was even with bo", "bo was even with ann"]
+    expect tab.texts(css(".leg small"))
+      == ["Mar 2, 2027", "Mar 2, 2027", "Mar 1, 2027 Oldest Ends the loop"]
+
+    // The ring's one arrow is on the quarter from Ann, at the top, to Di, on the right.
+    tab.click("Next contradiction")
+    expect tab.texts(css("svg text")) == ["ann", "di", "ed", "bo"]
+    expect tab.texts(css("text.right")) == ["di"] and tab.count(css(".arc.even")) == 3
+    expect tab.attribute(css(".arrow"), "transform") == "rotate(45)"
+
+    tab.click("Set aside: bo was even with ann")
+    tab.click("Set it aside")
+    expect tab.count(css(".loop")) == 0 and tab.texts(css(".rung h3")) == ["ann", "bo's band"]
+  })
+}
+
+test "two loops on one ladder each have their own results" with test_tabs {
+  play(() => {
+    (club, di, ed, flo) = (triangle(), member("di"), member("ed"), member("flo"))
+    _ = (club.cy.outplays(di), di.outplays(ed), ed.outplays(flo), flo.outplays(di))
+    tab = signed_in("admin").open_tab("/ladder")
+    expect tab.texts(css(".loop h2"))
+      == ["This band contradicts itself", "These 3 bands form a loop"]
+    expect tab.texts(css("svg text")) == ["ann", "cy", "bo", "di", "ed", "flo"]
+    expect tab.count(css(".leg .success")) == 6 and tab.count(css(".rung")) == 0
   })
 }

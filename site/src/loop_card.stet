@@ -2,6 +2,7 @@
 import icons { Icon }
 import ../../src/ladder { Loop }
 import ./band_card { BandCard }
+import ./contradiction_card { ContradictionCard }
 
 pub view LoopCard(flagged: Loop) {
   <div class="loop stack">
@@ -21,5 +22,6 @@ pub view LoopCard(flagged: Loop) {
     <div class="bands">
       for i, band in flagged.bands key i { <BandCard band={band}/> }
     </div>
+    <ContradictionCard found={flagged.contradictions}/>
   </div>
 }

@@ -1,0 +1,68 @@
+// One of a loop's contradictions at a time, with a button to set each of its results aside.
+import icons { Icon }
+import locale
+import widgets/dialog
+import widgets/toasts
+import ../../src/contradictions { Contradiction, Leg }
+import ../../src/review
+import ./circle_drawing { CircleDrawing }
+
+pub view ContradictionCard(found: [Contradiction]) {
+  var turned = 0
+  live at = @turned.floor_mod(max(found.size, 1))
+
+  legs = found.get(@at)?.legs else return
+  oldest = legs.map(leg => leg.played_at).min()
+
+  <div class="card stack">
+    <div class="row">
+      <h3>"These results can't all be right"</h3>
+      if found.size > 1 {
+        <div class="row end">
+          <button class="icon ghost" aria-label="Previous contradiction" on.click={@turned -= 1}>
+            <Icon name={icons.chevron_left}/>
+          </button>
+          <span role="status">"{@at + 1} of {found.size}"</span>
+          <button class="icon ghost" aria-label="Next contradiction" on.click={@turned += 1}>
+            <Icon name={icons.chevron_right}/>
+          </button>
+        </div>
+      }
+    </div>
+    <div class="explained">
+      <CircleDrawing legs={legs}/>
+      <ul class="list">
+        for leg in legs { <LegRow leg={leg} is_oldest={oldest == leg.played_at}/> }
+      </ul>
+    </div>
+  </div>
+}
+
+view LegRow(leg: Leg, is_oldest: Bool) {
+  live sentence =
+    "{leg.from} was {if leg.is_even { "even with" } else { "stronger than" }} {leg.to}"
+
+  <li class="leg">
+    <div>
+      <p>{@sentence}</p>
+      <small class="row">
+        <time>{locale.moment_date(leg.played_at)}</time>
+        if is_oldest { " " <span class="badge warning">"Oldest"</span> }
+        if leg.is_cure { " " <span class="badge success">"Ends the loop"</span> }
+      </small>
+    </div>
+    <button
+      class="small"
+      aria-label="Set aside: {@sentence}"
+      on.click={
+        detail = "“{@sentence}” will stop counting, and they'll both see that. You can restore it under Results."
+        if await dialog.confirm("Set this result aside?", detail: detail, accept: "Set it aside") {
+          await Server.review.set_aside(leg.hit_id)
+          toasts.show("The result has been set aside.", kind: :success)
+        }
+      }
+    >
+      "Set aside"
+    </button>
+  </li>
+}

@@ -1,0 +1,38 @@
+// What the coach is shown of why a loop is flagged.
+import ./ranking/circles { Circle, find_cures }
+import ./ranking/evidence { Evidence }
+import ./state { State }
+
+// A result which says that `from` is even with `to`, or stronger. If it `is_cure`, setting it aside
+// ends the whole loop.
+pub data Leg {
+  key hit_id: Text,
+  from: Text,
+  to: Text,
+  is_even: Bool,
+  played_at: Moment,
+  is_cure: Bool,
+}
+
+pub data Contradiction { legs: List<Leg> }
+
+// One upset can make hundreds of contradictions, and mending the shortest usually mends the rest.
+const max_shown = 12
+
+// `found` is all of one loop's circles, shortest first.
+pub fn describe(db: State, part: Evidence, found: [Circle]) -> List<Contradiction> {
+  cures = find_cures(part.network, found)
+  found[..min(found.size, max_shown)].map(circle => Contradiction {
+    legs: circle.map(step => {
+      agreed = part.results[step.link]
+      Leg {
+        hit_id: agreed.hit_id,
+        from: db.player(part.players[step.from]).label(),
+        to: db.player(part.players[step.to]).label(),
+        is_even: agreed.is_even,
+        played_at: agreed.played_at,
+        is_cure: cures.has(step.link),
+      }
+    }),
+  })
+}
