@@ -7,6 +7,7 @@ import ../share/impression { Impression }
 import ../share/stage { Stage }
 import ./hit { Hit }
 import ./ranking/evidence { Evidence }
+import ./result { Result }
 import ./state { Player, State }
 
 // The user's fellow players who are still at the club, with their ids.
@@ -113,4 +114,5 @@ pub fn own_band(db: State, user: User) -> Map<Text, List<Text>> {
 }
 
 // Only a coach may see how everyone compares.
+pub fn every_result(db: State, _coach: Staff) -> List<Result> { db.results.all().values() }
 pub fn whole_club(db: State, _coach: Staff) -> Evidence { Evidence(db.results_in_use()) }

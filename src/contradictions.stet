@@ -3,12 +3,12 @@ import ./ranking/circles { Circle, find_cures }
 import ./ranking/evidence { Evidence }
 import ./state { State }
 
-// A result which says that `from` is even with `to`, or stronger. If it `is_cure`, setting it aside
-// ends the whole loop.
+// A result which says that `from` is even with the next player, or stronger. If it `is_cure`,
+// setting it aside ends the whole loop.
 pub data Leg {
   key hit_id: Text,
   from: Text,
-  to: Text,
+  summary: Text,
   is_even: Bool,
   played_at: Moment,
   is_cure: Bool,
@@ -27,8 +27,8 @@ pub fn describe(db: State, part: Evidence, found: [Circle]) -> List<Contradictio
       agreed = part.results[step.link]
       Leg {
         hit_id: agreed.hit_id,
-        from: db.player(part.players[step.from]).label(),
-        to: db.player(part.players[step.to]).label(),
+        from: db.player(part.players[step.from]).name,
+        summary: db.summary(part.players[step.from], part.players[step.to], agreed.is_even),
         is_even: agreed.is_even,
         played_at: agreed.played_at,
         is_cure: cures.has(step.link),

@@ -1,7 +1,35 @@
 // The coach's review of results: setting one aside, and restoring it.
 import calls
+import fields
 import server/backend { Staff, Tx }
+import ../share/usage { Usage }
+import ./access
 import ./state { SetAside, State }
+
+pub data Decision { coach: Text, at: Moment }
+
+pub data ListedResult {
+  id: Text,
+  summary: Text,
+  played_at: Moment,
+  usage: Usage,
+  set_aside: Decision?,
+}
+
+pub ListedResult is fields.Fields
+
+export query results(coach: Staff, db: State) -> List<ListedResult> {
+  saved = access.every_result(db, coach)
+  usages = db.usages(saved)
+  saved.map(agreed => ListedResult {
+    id: agreed.hit_id,
+    summary: db.summary(agreed.first, agreed.second, agreed.is_even),
+    played_at: agreed.played_at,
+    usage: usages[agreed.hit_id],
+    set_aside: db.set_asides.get(agreed.hit_id)
+      .map(row => Decision { coach: db.player(row.coach).name, at: row.at }),
+  })
+}
 
 export mutation set_aside(_: Staff, edit db: State, edit tx: Tx, id: Text) {
   if not db.results.has(id) { fail calls.not_found("There's no such result.") }

@@ -128,3 +128,26 @@ test "two loops on one ladder each have their own results" with test_tabs {
     expect tab.count(css(".leg .success")) == 6 and tab.count(css(".rung")) == 0
   })
 }
+
+test "the coach sees what has become of every result, and restores one" with test_tabs {
+  play(() => {
+    (club, coach) = (triangle(), signed_in("admin"))
+    wait(24h)
+    _ = club.bo.matches(club.ann)
+    coach.send(Server.review.set_aside(club.stale))
+    expect club.ann.client.send(Server.review.results()) fails e and e.kind is :forbidden
+
+    tab = coach.open_tab("/results")
+    expect tab.texts(css(".summary")) == [
+      "bo was even with ann",
+      "bo was even with cy",
+      "ann was even with bo",
+      "ann was stronger than cy",
+    ]
+    expect tab.texts(css("td time"))[..2] == ["Mar 2, 2027", "Mar 1, 2027"]
+    expect tab.texts(css("td .badge"))
+      == ["Counts", "Counts", "Replaced by a later hit", "Set aside by Head coach, Mar 2, 2027"]
+    tab.click("Restore: ann was stronger than cy")
+    expect tab.texts(css("td .badge")).last() == "Counts"
+  })
+}

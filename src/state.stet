@@ -7,6 +7,7 @@ import server/private_rows { Private }
 import server/saved_state
 import server/store
 import ../share/impression { Impression }
+import ../share/usage { Usage }
 import ./hit { Hit }
 import ./ranking/evidence { Evidence }
 import ./result { Result, agreed_result, in_use }
@@ -53,9 +54,33 @@ pub fn State.player(self, id: Str) -> Player {
   @players.get(id) else panic("every account has a player, who is never removed")
 }
 
+// A result in words, given its players' ids.
+pub fn State.summary(self, first: Str, second: Str, is_even: Bool) -> Text {
+  relation = if is_even { "even with" } else { "stronger than" }
+  "{@player(first).label()} was {relation} {@player(second).label()}"
+}
+
 // The results that the bands are made from.
 pub fn State.results_in_use(self) -> List<Result> {
   in_use(@results.all().values(), Set.of(@set_asides.all().keys()))
+}
+
+// Says by hit how each of these results is used. They have to include all of each pair's.
+pub fn State.usages(self, results: [Result]) -> Map<Text, Usage> {
+  set_aside = Set.of(@set_asides.all().keys())
+  counted = Set.of(in_use(results, set_aside).map(used => used.hit_id))
+  Map.of(results.map(agreed => agreed.hit_id), id => {
+    (
+      id,
+      if counted.has(id) {
+        Usage.counts
+      } else if set_aside.has(id) {
+        :set_aside
+      } else {
+        :replaced
+      },
+    )
+  })
 }
 
 // Whether this hit's result is on one of the circles that explain a loop.

@@ -39,12 +39,9 @@ pub view ContradictionCard(found: [Contradiction]) {
 }
 
 view LegRow(leg: Leg, is_oldest: Bool) {
-  live sentence =
-    "{leg.from} was {if leg.is_even { "even with" } else { "stronger than" }} {leg.to}"
-
   <li class="leg">
     <div>
-      <p>{@sentence}</p>
+      <p>{leg.summary}</p>
       <small class="row">
         <time>{locale.moment_date(leg.played_at)}</time>
         if is_oldest { " " <span class="badge warning">"Oldest"</span> }
@@ -53,9 +50,9 @@ view LegRow(leg: Leg, is_oldest: Bool) {
     </div>
     <button
       class="small"
-      aria-label="Set aside: {@sentence}"
+      aria-label="Set aside: {leg.summary}"
       on.click={
-        detail = "“{@sentence}” will stop counting, and they'll both see that. You can restore it under Results."
+        detail = "“{leg.summary}” will stop counting, and they'll both see that. You can restore it under Results."
         if await dialog.confirm("Set this result aside?", detail: detail, accept: "Set it aside") {
           await Server.review.set_aside(leg.hit_id)
           toasts.show("The result has been set aside.", kind: :success)

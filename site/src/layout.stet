@@ -41,6 +41,9 @@ pub view Shell(children: view()) in Layout {
           <NavLink href="/ladder" is_current={@section == "ladder"}>
             <Icon name={icons.list_ordered}/>"Ladder"
           </NavLink>
+          <NavLink href="/results" is_current={@section == "results"}>
+            <Icon name={icons.scale}/>"Results"
+          </NavLink>
           <NavLink href="/people" is_current={@section == "people"}>
             <Icon name={icons.contact}/>"People"
           </NavLink>
