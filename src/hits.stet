@@ -1,7 +1,9 @@
 // A player's own hits.
+import fields
 import server/backend { Now, User }
 import ../share/impression { Impression }
 import ../share/stage { Stage }
+import ../share/usage { Usage }
 import ./access { OwnHit }
 import ./hit { Plan }
 import ./state { State }
@@ -13,13 +15,16 @@ pub data ShownHit {
   stage: Stage,
   i_said: Impression?,
   they_said: Impression?,
+  usage: Usage?,  // This is none unless the two agreed.
 }
+
+pub ShownHit is fields.Fields
 
 // The earliest comes first.
 export query mine(user: User, db: State, now: Now) -> List<ShownHit> {
-  access.own_hits(db, user, now)
-    .sorted_by(own => own.hit.plan.starts)
-    .map(own => shown(db, user, own))
+  my_hits = access.own_hits(db, user, now).sorted_by(own => own.hit.plan.starts)
+  usages = db.usages(my_hits.filter_map(own => db.results.get(own.id)))
+  my_hits.map(own => shown(db, user, own, usages.get(own.id)))
 }
 
 pub data Agenda {
@@ -48,7 +53,7 @@ export query agenda(user: User, db: State, now: Now) -> Agenda {
   sorted
 }
 
-fn shown(db: State, user: User, own: OwnHit) -> ShownHit {
+fn shown(db: State, user: User, own: OwnHit, usage: Usage?) -> ShownHit {
   ShownHit {
     id: own.id,
     partner: db.player(own.partner_id).name,
@@ -56,5 +61,6 @@ fn shown(db: State, user: User, own: OwnHit) -> ShownHit {
     stage: own.stage,
     i_said: access.impression(db, user, own.id, user.id),
     they_said: access.impression(db, user, own.id, own.partner_id),
+    usage,
   }
 }

@@ -1,9 +1,11 @@
-// Arranging hits through the page. A scene starts on Monday, March 1, 2027, at 9:00 UTC.
+// A player's hits, through the page. A scene starts on Monday, March 1, 2027, at 9:00 UTC.
 import test_tabs { BrowserTab, css }
 import server/scenarios { becomes_true, wait }
-import ./club { booked, member }
+import ./account { signed_in }
+import ./club { booked, member, played }
 import ./invitations
 import ./main { play }
+import ./review
 
 with scenarios, test_tabs
 
@@ -77,5 +79,30 @@ test "a guest who accepts just too late is told that it was withdrawn" {
     tab.click("Accept ann")
     ann.client.send(Server.invitations.withdraw(id))
     expect becomes_true(10s, () => tab.is_visible("This invitation was withdrawn."))
+  })
+}
+
+test "a player's history says what each said, and what came of it" {
+  play(() => {
+    (ann, bo, cy) = (member("ann"), member("bo"), member("cy"))
+    (_, stale, _, _) = (bo.outplays(ann), ann.outplays(cy), ann.matches(bo), bo.matches(cy))
+    signed_in("admin").send(Server.review.set_aside(stale))
+    disputed = played(ann, bo)
+    ann.says(disputed, :stronger)
+    bo.says(disputed, :stronger)
+    cy.says(played(ann, cy), :even)
+
+    tab = ann.client.open_tab("/history")
+    expect tab.texts(css("td .name")) == ["cy", "bo", "bo", "cy", "bo"]
+    expect tab.texts(css(".mine")) == ["–", "Stronger", "About even", "Weaker", "Stronger"]
+    expect tab.texts(css(".theirs")) == ["–", "Stronger", "About even", "Stronger", "Weaker"]
+    expect tab.texts(css("td .badge")) == [
+      "Your impression is due",
+      "You saw it differently",
+      "Counts",
+      "Set aside by the coach",
+      "Replaced by a later hit",
+    ]
+    expect member("di").client.open_tab("/history").is_visible("You haven't had any hits yet.")
   })
 }

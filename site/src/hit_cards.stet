@@ -57,7 +57,7 @@ view NextStep(hit: ShownHit) {
         </button>
       }
       :sent => {
-        <span class="badge">{hit.stage.label}</span>
+        <Outcome hit={hit}/>
         <button
           class="ghost small"
           aria-label="Withdraw the invitation to {hit.partner}"
@@ -67,13 +67,22 @@ view NextStep(hit: ShownHit) {
         </button>
       }
       :booked => {
-        <span class="badge success">{hit.stage.label}</span>
+        <Outcome hit={hit}/>
         <CallOff hit={hit} label="Call off"/>
       }
-      :waiting | :finished => <span class="badge">{hit.stage.label}</span>
-      else => <span class="badge warning">{hit.stage.label}</span>
+      else => <Outcome hit={hit}/>
     }
   </div>
+}
+
+pub view Outcome(hit: ShownHit) {
+  if hit.usage is some(usage) {
+    <span class="badge {usage.tone}">{usage.label}</span>
+  } else if hit.stage is :finished {
+    <span class="badge">"You saw it differently"</span>
+  } else {
+    <span class="badge {hit.stage.tone}">{hit.stage.label}</span>
+  }
 }
 
 view CallOff(hit: ShownHit, label: Str) {

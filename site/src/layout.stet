@@ -37,6 +37,9 @@ pub view Shell(children: view()) in Layout {
         <NavLink href="/partners" is_current={@section == "partners"}>
           <Icon name={icons.users}/>"Partners"
         </NavLink>
+        <NavLink href="/history" is_current={@section == "history"}>
+          <Icon name={icons.history}/>"History"
+        </NavLink>
         if @me.is_coach {
           <NavLink href="/ladder" is_current={@section == "ladder"}>
             <Icon name={icons.list_ordered}/>"Ladder"
