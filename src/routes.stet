@@ -9,6 +9,7 @@ import ./invitations
 import ./ladder
 import ./partners
 import ./people
+import ./profile
 import ./reset
 import ./review
 import ./state { database }
@@ -29,6 +30,7 @@ pub fn add(edit router: backend.Router) {
   ladder.add_routes(edit router)
   partners.add_routes(edit router)
   people.add_routes(edit router)
+  profile.add_routes(edit router)
   reset.add_routes(edit router)
   review.add_routes(edit router)
   backend.add_sign_out(edit router, database)

@@ -7,6 +7,7 @@ import server/private_rows { Private }
 import server/saved_state
 import server/store
 import ../share/impression { Impression }
+import ../share/play_time { PlayTime }
 import ../share/usage { Usage }
 import ./hit { Hit }
 import ./ranking/evidence { Evidence }
@@ -18,7 +19,12 @@ pub type UserName = Text
   where not it.is_blank() and it.char_count() <= 100, "Enter a name of up to 100 characters."
 
 // Everyone who has an account is a player, coaches included. The row stays after they've left.
-pub data Player { name: UserName, has_left: Bool = false }
+pub data Player {
+  name: UserName,
+  times: List<PlayTime> = [],
+  is_available: Bool = true,
+  has_left: Bool = false,
+}
 
 pub fn Player.label(self) -> Text {
   if @has_left { "{@name} (left)" } else { @name }

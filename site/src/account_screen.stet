@@ -1,12 +1,23 @@
 // A user's own account.
 import ../../src/account
+import ../../src/profile
 import ./layout { Field, Shell }
+import ./profile_form { ProfileForm }
 
 view AccountScreen() at "/account" in Shell {
-  var is_changed = false
+  live saved = await Server.profile.mine()
 
   <title>"Your account"</title>
   <h1>"Your account"</h1>
+  <div class="columns">
+    <ProfileForm saved={@saved}/>
+    <PasswordForm/>
+  </div>
+}
+
+view PasswordForm() {
+  var is_changed = false
+
   <form
     class="card"
     on.submit={
@@ -16,6 +27,7 @@ view AccountScreen() at "/account" in Shell {
       @is_changed = true
     }
   >
+    <h2>"Password"</h2>
     <Field
       label="Current password"
       name="old_password"

@@ -2,7 +2,7 @@
 import locale
 import ../../src/partners { MyBand, Partner, Suggestion }
 import ./invite_dialog { InviteDialog }
-import ./layout { NameTag }
+import ./layout { NameTag, Times }
 
 pub view BandPanel(band: MyBand) {
   var guest: Partner? = none
@@ -55,5 +55,8 @@ view SuggestionCard(suggestion: Suggestion, on.invite) {
         "You're both even with {locale.list(suggestion.through)}."
       }
     </p>
+    if not suggestion.shared_times.is_empty() {
+      <p class="muted">"You both play: " <Times times={suggestion.shared_times}/></p>
+    }
   </li>
 }

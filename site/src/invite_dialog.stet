@@ -4,7 +4,7 @@ import widgets/dialog
 import widgets/toasts
 import ../../src/invitations
 import ../../src/partners { Partner }
-import ./layout { Field }
+import ./layout { Field, Times }
 
 pub view InviteDialog(guest: Partner, on.close) {
   <dialog.Dialog aria-label="New invitation" on.close={on.close()}>
@@ -17,7 +17,10 @@ pub view InviteDialog(guest: Partner, on.close) {
         on.close()
       }
     >
-      <h2>"Have a hit with {guest.name}"</h2>
+      <hgroup>
+        <h2>"Have a hit with {guest.name}"</h2>
+        if not guest.times.is_empty() { <p>"Usually plays: " <Times times={guest.times}/></p> }
+      </hgroup>
       <Field label="When" name="starts" type="datetime-local" required/>
       <Field label="Where (optional)" name="place" placeholder="Court 3"/>
       <div>

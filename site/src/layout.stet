@@ -4,6 +4,7 @@ import icons { Icon }
 import router
 import widgets/dialog
 import widgets/toasts
+import ../../share/play_time { PlayTime }
 import ../../src/account
 import ./sign_in { SignInAgain }
 
@@ -81,6 +82,10 @@ pub view NameTag(name: Str) {
   <span class="name-tag">
     <Avatar name={name} aria-hidden="true"/><span class="name">{name}</span>
   </span>
+}
+
+pub view Times(times: [PlayTime]) {
+  <span class="times">{times.map(time => time.label).join(", ")}</span>
 }
 
 // An input and its label. If what's typed is refused, Stet puts the reason after the label, inside

@@ -2,14 +2,15 @@
 import extra/data_table
 import ../../src/partners { Partner }
 import ./invite_dialog { InviteDialog }
-import ./layout { NameTag, Shell }
+import ./layout { NameTag, Shell, Times }
 
 view PartnersScreen() at "/partners" in Shell {
   live everyone = await Server.partners.everyone()
   live columns = [
     data_table.column("name", "Player"),
+    data_table.column("usual_times", "Usually plays", cell_class: "wrap", has_data: false),
     data_table.column("hits_together", "Hits together", searchable: false),
-    data_table.actions_column("Invite", width: 96),
+    data_table.actions_column("Invite", width: 120),
   ]
   live table = data_table.table(@everyone, partner => partner.id, @columns, default_sort: "name")
   var guest: Partner? = none
@@ -23,21 +24,27 @@ view PartnersScreen() at "/partners" in Shell {
   </header>
   <data_table.DataTable table={@table} label="Players" empty="Nobody else has joined yet.">
     view cell(partner, field) {
-      match field {
-        "name" => {
-          <NameTag name={partner.name}/>
-          if partner.is_planned { " " <span class="badge">"Hit planned"</span> }
-        }
-        "actions" => <button
-          class="small"
-          aria-label="Invite {partner.name}"
-          on.click={@guest = partner}
-        >
-          "Invite"
-        </button>
-        else => <span class="together">"{partner.hits_together}"</span>
-      }
+      <PartnerCell partner={partner} field={field} on.invite={@guest = partner}/>
     }
   </data_table.DataTable>
   if @guest is some(guest) { <InviteDialog guest={guest} on.close={@guest = none}/> }
+}
+
+view PartnerCell(partner: Partner, field: Str, on.invite) {
+  match field {
+    "name" => {
+      <NameTag name={partner.name}/>
+      if partner.is_planned { " " <span class="badge">"Hit planned"</span> }
+    }
+    "usual_times" => <Times times={partner.times}/>
+    "hits_together" => <span class="together">"{partner.hits_together}"</span>
+    _ if partner.is_available => <button
+      class="small"
+      aria-label="Invite {partner.name}"
+      on.click={on.invite()}
+    >
+      "Invite"
+    </button>
+    else => <small class="muted">"On a break"</small>
+  }
 }

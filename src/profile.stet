@@ -1,0 +1,28 @@
+// What a player says about themselves, which never includes their level.
+import calls { Edit }
+import server/backend { User }
+import ../share/play_time { PlayTime }
+import ./account { UserName }
+import ./state { Player, State }
+
+pub data Profile { name: UserName, times: List<PlayTime>, is_available: Bool }
+
+fn Profile.new(player: Player) -> Profile {
+  Profile { name: player.name, times: player.times, is_available: player.is_available }
+}
+
+export query mine(user: User, db: State) -> Profile { Profile(db.player(user.id)) }
+
+export mutation save(user: User, edit db: State, change: Edit<Profile>) -> Profile {
+  saved = db.player(user.id)
+  Profile { name, times, is_available } = change.over(Profile(saved))
+  edited = Player {
+    ..saved,
+    name,
+    times: PlayTime.all.filter(time => times.has(time)),
+    is_available,
+  }
+
+  db.players.put(user.id, edited)
+  Profile(edited)
+}
