@@ -28,11 +28,16 @@
 
 .bare { margin: 0; padding: 0; list-style: none }
 
+/* These space their children with gaps, so they don't need the look's margins for running text. */
+:is(.court, .hit, .suggestion, .band) :is(p, ul, ol, h1, h2, h3) { margin-block: 0 }
+
 .groups { gap: 2rem }
+.columns { align-items: start }
 .bands { display: grid; grid-template-columns: repeat(auto-fit, minmax(min(17rem, 100%), 1fr)); gap: 1rem }
 
 .name-tag { display: inline-flex; align-items: center; gap: .5rem; min-width: 0; vertical-align: middle }
 .name-tag .name { overflow-wrap: anywhere }
+td .name-tag { padding-block: .2rem }
 .me { color: inherit; text-decoration: none }
 @media (max-width: 60rem) { .me .name { display: none } }
 

@@ -29,8 +29,8 @@ test "the coach sees the bands in order, with those who can't be compared set ap
     expect tab.texts(css(".stats dd")) == ["5", "0", "5", "2"]
     expect tab.texts(css("section h2")) == ["Strongest first", "A separate group", "Not placed yet"]
     expect tab.texts(css(".rails")) == ["1", "2", "3", "1"]
-    expect tab.texts(css(".band h3")) == ["di", "ed", "bo's band", "ann", "flo's band"]
-    expect tab.texts(css(".rung-2 .name")) == ["bo", "cy"]
+    expect tab.texts(css(".band h3 .name")) == ["di", "ed", "bo's band", "ann", "flo's band"]
+    expect tab.texts(css(".rung-2 .names .name")) == ["bo", "cy"]
     expect tab.texts(css(".rung-2 p")) == ["Weaker than di", "Stronger than ann"]
     expect tab.texts(css(".rung-3 p")) == ["Weaker than bo's band and ed"]
     expect tab.texts(css(".band .badge")) == ["Could be rung 1 to 2"]
@@ -45,12 +45,12 @@ test "bands in a loop are flagged and not ranked, until a new result ends it" {
     tab = signed_in("admin").open_tab("/ladder")
     expect tab.is_visible("These 2 bands form a loop")
     expect tab.texts(css(".stats dd"))[..3] == ["2", "2", "5"]
-    expect tab.texts(css(".loop .band h3")) == ["bo's band", "di"]
-    expect tab.texts(css(".rung h3")) == ["ed", "ann"]
+    expect tab.texts(css(".loop .band h3 .name")) == ["bo's band", "di"]
+    expect tab.texts(css(".rung h3 .name")) == ["ed", "ann"]
 
     _ = bo.outplays(di)
     tab.reload()
     expect tab.count(css(".loop")) == 0
-    expect tab.texts(css(".rung h3")) == ["ed", "bo's band", "di", "ann"]
+    expect tab.texts(css(".rung h3 .name")) == ["ed", "bo's band", "di", "ann"]
   })
 }

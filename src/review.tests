@@ -103,7 +103,7 @@ test "the coach is shown each contradiction, and sets the old result aside" with
     expect tab.texts(css(".leg p"))
       == ["ann was stronger than cy", "cy was even with bo", "bo was even with ann"]
     expect tab.texts(css(".leg small"))
-      == ["Mar 2, 2027", "Mar 2, 2027", "Mar 1, 2027 Oldest Ends the loop"]
+      == ["Mar 2, 2027", "Mar 2, 2027", "Mar 1, 2027 Oldest Would end the loop"]
 
     // The ring's one arrow is on the quarter from Ann, at the top, to Di, on the right.
     tab.click("Next contradiction")
@@ -113,7 +113,7 @@ test "the coach is shown each contradiction, and sets the old result aside" with
 
     tab.click("Set aside: bo was even with ann")
     tab.click("Set it aside")
-    expect tab.count(css(".loop")) == 0 and tab.texts(css(".rung h3")) == ["ann", "bo's band"]
+    expect tab.count(css(".loop")) == 0 and tab.texts(css(".rung h3 .name")) == ["ann", "bo's band"]
   })
 }
 

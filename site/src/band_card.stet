@@ -7,7 +7,13 @@ import ./layout { NameTag }
 pub view BandCard(band: Band, rung_count: Int = 0) {
   <article class="card band">
     <div class="row">
-      <h3>{band.name}</h3>
+      <h3>
+        if band.players.size == 1 {
+          <NameTag name={band.name}/>
+        } else {
+          <span class="name">{band.name}</span>
+        }
+      </h3>
 
       // A loop at the foot of the ladder can leave a span that runs past the last rung.
       if band.span is some(span) and span.highest < min(span.lowest, rung_count) {
@@ -16,7 +22,7 @@ pub view BandCard(band: Band, rung_count: Int = 0) {
         </span>
       }
     </div>
-    <Names names={band.players}/>
+    if band.players.size > 1 { <Names names={band.players}/> }
     <div class="muted compared">
       if not band.weaker_than.is_empty() {
         <p><Icon name={icons.arrow_up}/>"Weaker than {locale.list(band.weaker_than)}"</p>

@@ -45,7 +45,7 @@ view LegRow(leg: Leg, is_oldest: Bool) {
       <small class="row">
         <time>{locale.moment_date(leg.played_at)}</time>
         if is_oldest { " " <span class="badge warning">"Oldest"</span> }
-        if leg.is_cure { " " <span class="badge success">"Ends the loop"</span> }
+        if leg.is_cure { " " <span class="badge success">"Would end the loop"</span> }
       </small>
     </div>
     <button

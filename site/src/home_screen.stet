@@ -15,8 +15,8 @@ view HomeScreen() at "/" in Shell {
     <h1>"Your hits"</h1>
     <a class="button" href="/partners"><Icon name={icons.plus}/>"Invite someone"</a>
   </header>
-  <div class="columns">
-    <div class="wide stack groups">
+  <div class="home">
+    <div class="stack groups">
       if not @agenda.my_turn.is_empty() {
         <HitGroup id="my-turn" title="Your turn" hits={@agenda.my_turn}/>
       }

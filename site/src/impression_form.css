@@ -4,4 +4,5 @@ form { flex-basis: 100%; max-width: none }
 .choice:hover { background: var(--muted) }
 .choice:has(:checked) { border-color: var(--grass); background: var(--ball); color: var(--grass) }
 .choice:has(:focus-visible) { outline: 2px solid var(--ring); outline-offset: 2px }
+.row { justify-content: end }
 .promise { flex: 1 1 14rem }

@@ -11,9 +11,7 @@ view LadderScreen() at "/ladder" in Shell {
   <header>
     <hgroup>
       <h1>"The ladder"</h1>
-      <p>
-        "Even games join players into bands, and uneven ones put the bands in order. Only coaches see this."
-      </p>
+      <p>"Even games make bands, and uneven ones order them. Only coaches see this."</p>
     </hgroup>
   </header>
   <Totals club={@club}/>
