@@ -1,76 +1,100 @@
 // The coach's list of accounts. For anyone else the query is refused, and they get the error page.
+import icons { Icon }
+import extra/data_table
+import widgets/dialog
+import widgets/menus { Menu, MenuItem }
 import ../../src/account
 import ../../src/people { Person }
 import ../../src/roles { Role }
-import ./layout { Field, Shell }
+import ./layout { Field, NameTag, Shell }
 
 view PeopleScreen() at "/people" in Shell {
   live everyone = await Server.people.list()
   live me = await Server.account.me()
+  live columns = [
+    data_table.column("name", "Name"),
+    data_table.column("email", "Email"),
+    data_table.column("role", "Role", filter: true),
+    data_table.actions_column("Change"),
+  ]
+  live table = data_table.table(@everyone, person => person.id, @columns, default_sort: "name")
+  var is_adding = false
 
   <title>"People"</title>
-  <h1>"People"</h1>
-  <ul class="list">
-    for person in @everyone { <PersonRow person={person} is_admin={@me.is_admin}/> }
-  </ul>
-  <h2>"Invite someone"</h2>
-  <form
-    class="card"
-    on.submit={
-      await Server.people.invite(form)
-      form.reset()
-    }
-  >
-    <Field label="Their name" name="name" required autocomplete="off"/>
-    <Field label="Their email" name="email" type="email" required autocomplete="off"/>
-    <label>
-      "Their role"
-      <select name="role">
-        for role in Role.all.filter(it => @me.is_admin or it is :player) key role {
-          <option value={role}>{role.name}</option>
+  <header>
+    <hgroup>
+      <h1>"People"</h1><p>"Disable someone who has left. Their results still count."</p>
+    </hgroup>
+    <button class="primary" on.click={@is_adding = true}>
+      <Icon name={icons.plus}/>"Add someone"
+    </button>
+  </header>
+  <data_table.DataTable table={@table} label="People">
+    view cell(person, field) {
+      match field {
+        "name" => {
+          <NameTag name={person.name}/>
+          if person.is_invited { " " <span class="badge">"Invited"</span> }
+          if person.is_disabled { " " <span class="badge warning">"Disabled"</span> }
         }
-      </select>
-    </label>
-    if @me.is_admin {
-      <p class="muted">"An admin can demote or disable any other admin, including you."</p>
+        "actions" => {
+          if person.may_change { <PersonMenu person={person} is_admin={@me.is_admin}/> }
+        }
+        else => "{@table.cell_text(person, field)}"
+      }
     }
-    <button class="primary">"Invite"</button>
-  </form>
+  </data_table.DataTable>
+  if @is_adding {
+    <NewPersonDialog is_admin={@me.is_admin} on.close={@is_adding = false}/>
+  }
 }
 
-view PersonRow(person: Person, is_admin: Bool) {
-  <li tabindex="-1">
-    <div>
-      "{person.name} ({person.email})"
-      <small>
-        {person.role.name}
-        if person.is_invited { ", invited" }
-      </small>
-    </div>
-    if person.may_change {
-      for role in Role.all.filter(it => is_admin and it != person.role) key role {
-        <button
-          aria-label="Make {person.email} {role.name}"
-          on.click={await Server.people.set_role(person.id, role)}
-        >
-          "Make {role.name}"
-        </button>
-      }
-      verb = if person.is_disabled { "Enable" } else { "Disable" }
-      <button
-        aria-label="{verb} {person.email}"
-        on.click={await Server.people.set_disabled(person.id, not person.is_disabled)}
-      >
-        {verb}
-      </button>
-      if person.is_invited {
-        <button
-          aria-label="Delete {person.email}"
-          on.click={await Server.people.withdraw(person.id)}
-        >
-          "Delete"
-        </button>
-      }
+view PersonMenu(person: Person, is_admin: Bool) {
+  <Menu class="icon ghost" aria-label="Change {person.email}">
+    view label() { <Icon name={icons.ellipsis}/> }
+    for role in Role.all.filter(it => is_admin and it != person.role) key role {
+      <MenuItem on.click={await Server.people.set_role(person.id, role)}>
+        "Make {role.name}"
+      </MenuItem>
     }
-  </li>
+    <MenuItem on.click={await Server.people.set_disabled(person.id, not person.is_disabled)}>
+      if person.is_disabled { "Enable" } else { "Disable" }
+    </MenuItem>
+    if person.is_invited {
+      <MenuItem on.click={await Server.people.withdraw(person.id)}>"Delete"</MenuItem>
+    }
+  </Menu>
+}
+
+view NewPersonDialog(is_admin: Bool, on.close) {
+  <dialog.Dialog aria-label="New person" on.close={on.close()}>
+    <form
+      on.submit={
+        await Server.people.invite(form)
+        on.close()
+      }
+    >
+      <hgroup>
+        <h2>"Add someone to the club"</h2>
+        <p>"They'll get a link by email, to choose a password."</p>
+      </hgroup>
+      <Field label="Their name" name="name" required autocomplete="off"/>
+      <Field label="Their email" name="email" type="email" required autocomplete="off"/>
+      <label>
+        "Their role"
+        <select name="role">
+          for role in Role.all.filter(it => is_admin or it is :player) key role {
+            <option value={role}>{role.name}</option>
+          }
+        </select>
+      </label>
+      if is_admin {
+        <p class="muted">"An admin can demote or disable any other admin, including you."</p>
+      }
+      <footer>
+        <button type="button" on.click={on.close()}>"Cancel"</button>
+        <button class="primary">"Invite"</button>
+      </footer>
+    </form>
+  </dialog.Dialog>
 }
