@@ -67,7 +67,7 @@ fn stage_of(db: State, user: User, now: Moment, id: Str, hit: Hit) -> Stage {
     _ if db.player(partner_id).has_left => :partner_left
     :accepted if has_rated => :waiting
     :accepted => if hit.is_played(now) { :to_rate } else { :booked }
-    :invited if now >= hit.plan.starts => :lapsed
+    :invited if now >= hit.reply_deadline() => :lapsed
     :invited => if user.id == hit.guest { :to_answer } else { :sent }
   }
 }

@@ -3,6 +3,7 @@ import server/scenarios { anonymous }
 import server/two_worlds
 import ./account { joined, signed_in }
 import ./club { Member, booked, member, played }
+import ./hit { Plan }
 import ./impressions
 import ./invitations
 import ./main { play }
@@ -17,6 +18,7 @@ test "each route keeps users apart" with scenarios {
     :shared("/_calls/reset/*"),
     :shared_reply("/_calls/partners/everyone"),
     :shared_input("/_calls/invitations/send", "guest"),
+    :shared_input("/_calls/invitations/record", "guest"),
   ])
 }
 
@@ -98,7 +100,9 @@ fn try_everything(host: Member, guest: Member) {
   guest.client.send(Server.invitations.decline(host.invites(guest)))
   host.client.send(Server.invitations.withdraw(host.invites(guest)))
   host.client.send(Server.invitations.call_off(booked(host, guest)))
-  finished = played(host, guest)
+  finished =
+    host.client.send(Server.invitations.record(guest.id, Plan { starts: Clock.now() - 1h }))
+  guest.client.send(Server.invitations.accept(finished))
   host.says(finished, :even)
   guest.says(finished, :even)
   _ = (played(host, guest), booked(host, guest), host.invites(guest, 2h))

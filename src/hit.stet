@@ -19,3 +19,10 @@ pub fn Hit.partner_of(self, id: Str) -> Str {
 
 // Whether both players agreed to it, and its time has come.
 pub fn Hit.is_played(self, now: Moment) -> Bool { @status is :accepted and @plan.starts <= now }
+
+// Whether its host entered it afterward, so that its guest is asked to confirm that they played.
+pub fn Hit.is_recorded(self) -> Bool { @plan.starts <= @sent_at }
+
+pub fn Hit.reply_deadline(self) -> Moment {
+  if @is_recorded() { @sent_at + 24h * 7 } else { @plan.starts }
+}

@@ -12,6 +12,7 @@ pub data ShownHit {
   key id: Text,
   partner: Text,
   plan: Plan,
+  is_recorded: Bool,
   stage: Stage,
   i_said: Impression?,
   they_said: Impression?,
@@ -41,7 +42,7 @@ export query agenda(user: User, db: State, now: Now) -> Agenda {
   for hit in mine(user, db, now) {
     if hit.stage is :to_answer | :to_rate {
       sorted.my_turn.push(hit)
-    } else if hit.plan.starts > now {
+    } else if hit.stage.is_planned() or hit.plan.starts > now {
       sorted.coming_up.push(hit)
     } else {
       sorted.lately.push(hit)
@@ -58,6 +59,7 @@ fn shown(db: State, user: User, own: OwnHit, usage: Usage?) -> ShownHit {
     id: own.id,
     partner: db.player(own.partner_id).name,
     plan: own.hit.plan,
+    is_recorded: own.hit.is_recorded(),
     stage: own.stage,
     i_said: access.impression(db, user, own.id, user.id),
     they_said: access.impression(db, user, own.id, own.partner_id),

@@ -106,3 +106,18 @@ test "a player's history says what each said, and what came of it" {
     expect member("di").client.open_tab("/history").is_visible("You haven't had any hits yet.")
   })
 }
+
+test "a hit that wasn't planned is recorded, confirmed, and then asked about" {
+  play(() => {
+    (guest, ann) = (member("bo"), member("ann").client.open_tab("/"))
+    fill_invitation(ann, "bo", "2027-02-28T16:00")
+    ann.click("We've already played")
+    ann.click("Ask them to confirm")
+    expect ann.is_visible("Waiting for a reply") and not ann.is_visible("About even")
+
+    bo = guest.client.open_tab("/")
+    expect bo.is_visible("They say that you've played this. Accept if that's right.")
+    bo.click("Accept ann")
+    expect bo.is_visible("Compared with you, ann was…")
+  })
+}

@@ -6,27 +6,38 @@ import ./hit { Hit, Plan, Status }
 import ./state { State }
 
 const max_days_ahead = 90
+const max_days_ago = 7
 const max_invitations_a_day = 20
 
 // Returns the new hit's id.
 export mutation send(user: User, edit db: State, edit tx: Tx, guest: Text, plan: Plan) -> Text {
+  if plan.starts <= tx.now {
+    fail calls.invalid("That time has already passed.", field: "starts")
+  }
+
+  if plan.starts > tx.now + 24h * max_days_ahead {
+    fail calls.invalid("Choose a time in the next {max_days_ahead} days.", field: "starts")
+  }
+
+  add_hit(user, edit db, edit tx, guest, plan)
+}
+
+// The same for a hit that was played on the spur of the moment.
+export mutation record(user: User, edit db: State, edit tx: Tx, guest: Text, plan: Plan) -> Text {
+  if not (tx.now - 24h * max_days_ago <= plan.starts <= tx.now) {
+    fail calls.invalid("Choose a time in the last {max_days_ago} days.", field: "starts")
+  }
+
+  add_hit(user, edit db, edit tx, guest, plan)
+}
+
+fn add_hit(user: User, edit db: State, edit tx: Tx, guest: Str, plan: Plan) -> Text {
   access.check_may_invite(db, user, guest)
-  check_start(plan.starts, tx.now)
   invitation = Hit { host: user.id, guest, plan, sent_at: tx.now }
   check_fits_in(invitation, access.own_hits(db, user, tx.now))
   id = tx.new_id()
   db.hits.insert(id, invitation)
   id
-}
-
-fn check_start(starts: Moment, now: Moment) {
-  if starts <= now {
-    fail calls.invalid("That time has already passed.", field: "starts")
-  }
-
-  if starts > now + 24h * max_days_ahead {
-    fail calls.invalid("Choose a time in the next {max_days_ahead} days.", field: "starts")
-  }
 }
 
 // Compares a new invitation with its host's other hits.

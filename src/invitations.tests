@@ -48,7 +48,7 @@ test "a mistaken invitation is refused with its reason" {
     expect ann.refusal(invitation_to(bo, 0s - 1m)) == "That time has already passed."
     expect ann.refusal(invitation_to(bo, 24h * 90 + 1m)) == "Choose a time in the next 90 days."
 
-    plan = Plan { starts: Clock.now() + 24h * 90 }
+    plan = Plan { starts: Clock.now() + 24h * 90 - 1s }
     expect ann.refusal(Server.invitations.send("nobody", plan)) == "There's no such player."
     id = ann.client.send(Server.invitations.send(bo.id, plan))
     expect ann.refusal(invitation_to(bo)) == "They haven't answered your last invitation yet."
@@ -125,5 +125,24 @@ test "if an invitation is accepted and withdrawn at once, whoever is second is t
         expect told == ["It wasn't refused.", "This invitation was withdrawn."]
       }
     })
+  })
+}
+
+test "a hit can be recorded for a week afterward, and its guest has a week to confirm it" {
+  play(() => {
+    (ann, bo) = (member("ann"), member("bo"))
+    for starts in [Clock.now() + 1m, Clock.now() - 24h * 7 - 1m] {
+      expect ann.refusal(Server.invitations.record(bo.id, Plan { starts }))
+        == "Choose a time in the last 7 days."
+    }
+
+    _ = ann.client.send(Server.invitations.record(bo.id, Plan {
+      starts: Clock.now() - 24h * 7 + 1m,
+    }))
+
+    wait(24h * 7 - 1m)
+    expect bo.hits()[0].stage is :to_answer
+    wait(1m)
+    expect bo.hits()[0].stage is :lapsed
   })
 }

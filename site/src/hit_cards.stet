@@ -20,6 +20,12 @@ pub view HitCard(hit: ShownHit) {
         {locale.moment_time(@plan.starts)}
         if not @plan.place.is_blank() { " · {@plan.place}" }
       </p>
+      if hit.is_recorded and hit.stage is :to_answer {
+        <p>"They say that you've played this. Accept if that's right."</p>
+      }
+      if hit.is_recorded and hit.stage is :sent {
+        <p>"You'll be asked how it felt once they confirm that you played."</p>
+      }
       if hit.stage.is_planned() and not @plan.note.is_blank() {
         <p class="note">"“{@plan.note}”"</p>
       }
