@@ -3,6 +3,7 @@ import calls
 import server/backend { Tx, User }
 import ./access { HitAction, OwnHit }
 import ./hit { Hit, Plan, Status }
+import ./hit_mail
 import ./state { State }
 
 const max_days_ahead = 90
@@ -37,6 +38,11 @@ fn add_hit(user: User, edit db: State, edit tx: Tx, guest: Str, plan: Plan) -> T
   check_fits_in(invitation, access.own_hits(db, user, tx.now))
   id = tx.new_id()
   db.hits.insert(id, invitation)
+  hit_mail.tell_partner(
+    edit tx,
+    invitation,
+    if invitation.is_recorded() { :recorded } else { :invited },
+  )
   id
 }
 
@@ -70,20 +76,24 @@ fn check_fits_in(invitation: Hit, others: [OwnHit]) {
 export mutation accept(user: User, edit db: State, edit tx: Tx, id: Text) {
   hit = access.hit_for(db, user, tx.now, id, :accept)
   db.hits.put(id, Hit { ..hit, status: :accepted })
+  hit_mail.tell_partner(edit tx, hit, :accepted)
 }
 
 export mutation decline(user: User, edit db: State, edit tx: Tx, id: Text) {
   hit = access.hit_for(db, user, tx.now, id, :decline)
   db.hits.put(id, Hit { ..hit, status: :declined })
+  hit_mail.tell_partner(edit tx, hit, :declined)
 }
 
 export mutation withdraw(user: User, edit db: State, edit tx: Tx, id: Text) {
   hit = access.hit_for(db, user, tx.now, id, :withdraw)
   db.hits.put(id, Hit { ..hit, status: :withdrawn })
+  hit_mail.tell_partner(edit tx, hit, :withdrawn)
 }
 
 // This is also how a player says, after its time, that a hit didn't happen.
 export mutation call_off(user: User, edit db: State, edit tx: Tx, id: Text) {
   hit = access.hit_for(db, user, tx.now, id, :call_off)
   db.hits.put(id, Hit { ..hit, status: :called_off })
+  hit_mail.tell_partner(edit tx, hit, :called_off)
 }

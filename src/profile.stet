@@ -5,22 +5,28 @@ import ../share/play_time { PlayTime }
 import ./account { UserName }
 import ./state { Player, State }
 
-pub data Profile { name: UserName, times: List<PlayTime>, is_available: Bool }
+pub data Profile { name: UserName, times: List<PlayTime>, is_available: Bool, wants_mail: Bool }
 
 fn Profile.new(player: Player) -> Profile {
-  Profile { name: player.name, times: player.times, is_available: player.is_available }
+  Profile {
+    name: player.name,
+    times: player.times,
+    is_available: player.is_available,
+    wants_mail: player.wants_mail,
+  }
 }
 
 export query mine(user: User, db: State) -> Profile { Profile(db.player(user.id)) }
 
 export mutation save(user: User, edit db: State, change: Edit<Profile>) -> Profile {
   saved = db.player(user.id)
-  Profile { name, times, is_available } = change.over(Profile(saved))
+  Profile { name, times, is_available, wants_mail } = change.over(Profile(saved))
   edited = Player {
     ..saved,
     name,
     times: PlayTime.all.filter(time => times.has(time)),
     is_available,
+    wants_mail,
   }
 
   db.players.put(user.id, edited)

@@ -23,6 +23,7 @@ pub data Player {
   name: UserName,
   times: List<PlayTime> = [],
   is_available: Bool = true,
+  wants_mail: Bool = true,
   has_left: Bool = false,
 }
 

@@ -31,6 +31,10 @@ pub view ProfileForm(saved: Profile) {
       <input type="checkbox" role="switch" checked={edit @draft.is_available}/>
       "I'm open to invitations"
     </label>
+    <label>
+      <input type="checkbox" role="switch" checked={edit @draft.wants_mail}/>
+      "Email me about my hits"
+    </label>
     <button class="primary">"Save profile"</button>
   </form>
 }

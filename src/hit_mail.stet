@@ -1,0 +1,66 @@
+// Tells a player by email what their partner has just done. A mail never has an impression in it,
+// and leaves the time to the page, which knows the reader's time zone.
+import error
+import json { Json }
+import smtp
+import server/backend { Tx }
+import server/jobs
+import server/mail
+import ./hit { Hit }
+import ./mail_settings { Mailer }
+import ./state { database }
+
+pub table News | subject: Str                  | deed: Str {
+  invited      | "You're invited to a hit"     | "has invited you to a hit"
+  recorded     | "Did you play?"               | "asks you to confirm that you've had a hit"
+  accepted     | "Your hit is confirmed"       | "has confirmed your hit"
+  declined     | "An invitation was declined"  | "has declined your invitation"
+  withdrawn    | "An invitation was withdrawn" | "has withdrawn their invitation"
+  called_off   | "A hit was called off"        | "has called off a hit with you"
+  rated        | "How was your hit?"           | "has sealed their impression, so it's your turn"
+}
+
+pub News is Json { is_saved = true }
+
+data Notice { from: Text, to: Text, news: News }
+Notice is Json { is_saved = true }
+
+data Notices {}
+
+Notices is jobs.Queue {
+  name = "hit_mail"
+  Value = Notice
+}
+
+// Queues a mail to the partner of whoever is making this change.
+pub fn tell_partner(edit tx: Tx, hit: Hit, news: News) {
+  notice = Notice { from: tx.user_id, to: hit.partner_of(tx.user_id), news }
+  Notices {}.add(edit tx, notice.from, notice)
+}
+
+// Sends the queued mail until the server stops. `account_mail` logs what's wrong with the settings.
+pub fn send_queued() {
+  mailer = mail_settings.mailer() catch _ { return }
+  site_url = mail_settings.site_url() catch _ { return }
+  Notices {}.run_calls(database, :one_peer, job => send(mailer, site_url, job))
+}
+
+fn send(mailer: Mailer, site_url: Href, job: jobs.Job<Notice>) {
+  Notice { from, to, news } = job.value
+  reader = database.state().player(to)
+  if reader.has_left or not reader.wants_mail { return }
+  email = database.members().get(to)?.name else return
+  address =
+    smtp.Address.parse_international(email) else fail jobs.give_up(error.other("bad address"))
+  partner = database.state().player(from).name
+  message = smtp.Mail {
+    sender: smtp.Mailbox { name: "An Even Game", address: mailer.sender },
+    to: [smtp.Mailbox { name: "", address }],
+    subject: news.subject,
+    text: "{partner} {news.deed}.\n\n{site_url}\n\nYou can turn these emails off in your account.\n",
+  }
+
+  with mail.Transport = mailer.relay {
+    jobs.require_sent(mail.try_send(job.idempotency_key, message))
+  }
+}

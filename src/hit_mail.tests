@@ -1,0 +1,55 @@
+import server/scenarios { Checkpoint, checkpoint, last_as_reply, wait }
+import ./club { booked, member, played }
+import ./invitations
+import ./main { play }
+import ./profile { change_profile }
+
+with scenarios
+
+// The first line of each mail that they've been sent, in alphabetical order.
+fn mail_to(name: Str, since: Checkpoint) -> List<Text> {
+  wait(30s)
+  sent = since.outgoing_calls("MAIL {name}@example.com")
+  sent.map(call => Text(last_as_reply([call]).body.lines()[0])).sorted()
+}
+
+test "each player is told what the other has done about a hit" {
+  play(() => {
+    (ann, bo) = (member("ann"), member("bo"))
+    since = checkpoint()
+    bo.client.send(Server.invitations.decline(ann.invites(bo)))
+    bo.client.send(Server.invitations.withdraw(bo.invites(ann)))
+    ann.client.send(Server.invitations.call_off(booked(ann, bo)))
+    expect mail_to("ann", since) == [
+      "bo has confirmed your hit.",
+      "bo has declined your invitation.",
+      "bo has invited you to a hit.",
+      "bo has withdrawn their invitation.",
+    ]
+    expect mail_to("bo", since) == [
+      "ann has called off a hit with you.",
+      "ann has invited you to a hit.",
+      "ann has invited you to a hit.",
+    ]
+  })
+}
+
+test "the first impression of a hit prompts the other player, without giving it away" {
+  play(() => {
+    (ann, bo) = (member("ann"), member("bo"))
+    (id, since) = (played(ann, bo), checkpoint())
+    ann.says(id, each(:weaker, :even))
+    bo.says(id, :even)
+    expect mail_to("bo", since) == ["ann has sealed their impression, so it's your turn."]
+    expect mail_to("ann", since).is_empty()
+  })
+}
+
+test "a player can turn the mail off" {
+  play(() => {
+    (ann, bo, since) = (member("ann"), member("bo"), checkpoint())
+    change_profile(bo, own => { own.wants_mail = false })
+    _ = ann.invites(bo)
+    expect mail_to("bo", since).is_empty()
+  })
+}
