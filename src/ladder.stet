@@ -32,7 +32,10 @@ pub data Standings {
 }
 
 export query standings(coach: Staff, db: State) -> Standings {
-  club = access.whole_club(db, coach)
+  arrange(db, access.whole_club(db, coach))
+}
+
+pub fn arrange(db: State, club: Evidence) -> Standings {
   var found = Standings { unplaced: unplaced(db, club), result_count: club.results.size }
   for part in club.parts() { add_part(edit found, db, part) }
   found
