@@ -1,0 +1,96 @@
+#!/usr/bin/env python3
+"""Plays a season of a large club through the built server, and times the slowest screens."""
+import http.client
+import json
+import os
+import random
+import re
+import subprocess
+import time
+import uuid
+from datetime import datetime, timedelta, timezone
+
+PLAYERS, HITS_EACH, PASSWORD = 200, 8, "a-long-password"
+
+
+def call(cookie, export, **arguments):
+    """Returns the export's result, and the cookie that it set."""
+    connection = http.client.HTTPConnection("127.0.0.1", int(os.environ["PORT"]), timeout=60)
+    headers = {
+        "content-type": "application/json",
+        "cookie": cookie,
+        "idempotency-key": uuid.uuid4().hex,
+        "origin": os.environ["URL"].rstrip("/"),
+    }
+    connection.request("POST", f"/_calls/{export}", json.dumps(arguments), headers)
+    reply = connection.getresponse()
+    body = reply.read()
+    connection.close()
+    assert reply.status < 300, (export, reply.status, body)
+    return json.loads(body or "null"), reply.getheader("set-cookie", "").split(";")[0]
+
+
+def eventually(attempt):
+    for _ in range(3000):
+        try:
+            return attempt()
+        except (ConnectionError, IndexError):
+            time.sleep(0.01)
+    return attempt()
+
+
+def mailed_code(number):
+    with open("server.log") as log:
+        return re.findall(r"mail: +(\w{4}-\w{4}-\w{4})", log.read())[number]
+
+
+def join(number):
+    details = {"name": str(number), "email": f"p{number}@example.com", "password": PASSWORD}
+    call("", "account/join", **details)
+    return call("", "account/join", code=eventually(lambda: mailed_code(number)), **details)[1]
+
+
+def play_season(cookies, ids):
+    """Returns the pairs that played. There are ten levels, and one result in fifty is an upset."""
+    dice, pairs = random.Random(1), set()
+    for host in range(PLAYERS):
+        for guest in dice.sample([n for n in range(PLAYERS) if 0 < abs(n - host) < 30], HITS_EACH):
+            gap = dice.choice([-1, 0, 1]) if dice.random() < 0.02 else guest // 20 - host // 20
+            starts = (datetime.now(timezone.utc) - timedelta(hours=1)).isoformat()
+            hit, _ = call(cookies[host], "invitations/record", guest=ids[guest], plan={"starts": starts})
+            call(cookies[guest], "invitations/accept", id=hit)
+            for player, lead in (host, gap), (guest, -gap):
+                said = "even" if lead == 0 else "stronger" if lead > 0 else "weaker"
+                call(cookies[player], "impressions/give", id=hit, said=said)
+            pairs.add(frozenset((host, guest)))
+    return pairs
+
+
+def timed(cookie, export):
+    started = time.monotonic()
+    result, _ = call(cookie, export)
+    seconds = time.monotonic() - started
+    print(f"{export}: {seconds * 1000:.0f} ms")
+    assert seconds < 5
+    return result
+
+
+def check_club():
+    _, coach = eventually(lambda: call("", "account/sign_in", email="coach@example.com", password=PASSWORD))
+    cookies = [join(number) for number in range(PLAYERS)]
+    ids = {int(player["name"]): player["id"] for player in timed(coach, "partners/everyone")}
+    pairs = play_season(cookies, ids)
+    club = timed(coach, "ladder/standings")
+    assert club["result_count"] == len(pairs) and club["loops"]
+    assert len(timed(coach, "review/results")) == PLAYERS * HITS_EACH
+    assert timed(cookies[0], "partners/my_band")["suggestions"]
+
+
+settings = {**os.environ, "ADMIN_EMAIL": "coach@example.com", "ADMIN_PASSWORD": PASSWORD, "SMTP": "log"}
+with open("server.log", "w") as output:
+    server = subprocess.Popen([os.environ["PROGRAM"]], env=settings, stdout=output, stderr=output)
+    try:
+        check_club()
+    finally:
+        server.kill()
+        server.wait()
