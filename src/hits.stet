@@ -1,6 +1,7 @@
 // A player's own hits.
 import fields
 import server/backend { Now, User }
+import server/private_rows { Private }
 import ../share/impression { Impression }
 import ../share/stage { Stage }
 import ../share/usage { Usage }
@@ -65,4 +66,26 @@ fn shown(db: State, user: User, own: OwnHit, usage: Usage?) -> ShownHit {
     they_said: access.impression(db, user, own.id, own.partner_id),
     usage,
   }
+}
+
+// Until the user has given their own impression of a hit, what anyone has said of it makes no
+// difference to their list of hits. Nothing calls this, since it's only here to be proved.
+pub fn keeps_impressions_sealed(
+  user: User,
+  edit db: State,
+  now: Now,
+  hit_id: Text,
+  player: Text,
+  other: Impression,
+) -> Bool fails nothing {
+  claim result
+
+  if db.impressions.has((hit_id, user.id)) or not db.impressions.has((hit_id, player)) {
+    return true
+  }
+
+  before = mine(user, db, now) catch _ { return false }
+  db.impressions.put((hit_id, player), Private(player, other))
+  after = mine(user, db, now) catch _ { return false }
+  before == after
 }

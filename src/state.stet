@@ -75,19 +75,13 @@ pub fn State.results_in_use(self) -> List<Result> {
 // Says by hit how each of these results is used. They have to include all of each pair's.
 pub fn State.usages(self, results: [Result]) -> Map<Text, Usage> {
   set_aside = Set.of(@set_asides.all().keys())
-  counted = Set.of(in_use(results, set_aside).map(used => used.hit_id))
-  Map.of(results.map(agreed => agreed.hit_id), id => {
-    (
-      id,
-      if counted.has(id) {
-        Usage.counts
-      } else if set_aside.has(id) {
-        :set_aside
-      } else {
-        :replaced
-      },
-    )
-  })
+  var found = Map.of(results, agreed => (agreed.hit_id, Usage.replaced))
+  for used in in_use(results, set_aside) { found[used.hit_id] = :counts }
+  for id, edit usage in found {
+    if set_aside.has(id) { usage = :set_aside }
+  }
+
+  found
 }
 
 // Whether this hit's result is on one of the circles that explain a loop.
@@ -103,7 +97,7 @@ pub const store_options: saved_state.Options = saved_state.Options {
     token_transport: :cookie,
     names: :confirmed_emails,
     // So that an admin who leaves can be removed by another. Any admin can then demote or disable
-    // the rest, so say that in your README.
+    // the rest.
     top_role: Role.admin.rank(),
   },
 }
@@ -161,12 +155,13 @@ pub State is saved_state.Stored {
     )
     proved require kept_coach
 
-    tx.guard_rule(
+    kept_reasons = tx.keeps_rule(
       "a result is only set aside while it's part of a contradiction",
       set_asides.all_changes(
         before.set_asides,
         (id, _, row) => row is none or before.is_contradicted(id),
       ),
     )
+    proved require kept_reasons
   }
 }
