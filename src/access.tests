@@ -1,4 +1,5 @@
 import server/access_test { Customer }
+import server/request_search
 import server/scenarios { anonymous }
 import server/two_worlds
 import ./account { joined, signed_in }
@@ -20,6 +21,12 @@ test "each route keeps users apart" with scenarios {
     :shared_input("/_calls/invitations/send", "guest"),
     :shared_input("/_calls/invitations/record", "guest"),
   ])
+}
+
+// This sends generated requests, and fails if one panics or gets as far as breaking a rule.
+test "every bad request is refused in words" (seed: request_search.Seed) with scenarios {
+  set_time_limit(5m)
+  request_search.run(play, seed, set_up_users)
 }
 
 // This plays a scene twice, changing only a secret, and fails if any route then sends an outsider

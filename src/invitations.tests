@@ -90,6 +90,7 @@ test "someone who has left can't be invited, and their hits are over" {
     expect ann.hits().map(hit => hit.stage) == [:partner_left, :partner_left]
     expect ann.refusal(Server.invitations.accept(id)) == "Your partner has left the club."
     expect ann.refusal(invitation_to(bo)) == "bo has left the club."
+    expect bo.client.send(Server.invitations.withdraw(id)) fails e and e.kind is :signed_out
   })
 }
 

@@ -2,6 +2,7 @@ import test_tabs { open_tab }
 import server/scenarios { TestClient, anonymous, checkpoint }
 import ./account { mailed_code, signed_in }
 import ./main { play }
+import ./partners
 import ./people
 import ./reset
 import ./roles { Role }
@@ -60,5 +61,19 @@ test "an admin can disable another, even the first, but not themselves" with sce
     ann.send(Server.people.set_disabled(id_of(ann, "admin"), true))
     expect first.send(Server.people.list()) fails e and e.kind is :signed_out
     expect ann.send(Server.people.set_disabled(ann_id, true)) fails e and e.kind is :forbidden
+  })
+}
+
+test "someone whose invitation is deleted or disabled isn't offered as a partner" with scenarios {
+  play(() => {
+    admin = signed_in("admin")
+    for name in ["ann", "bo", "cy"] {
+      admin.send(Server.people.invite(name, "{name}@example.com", :player))
+    }
+
+    admin.send(Server.people.withdraw(id_of(admin, "ann")))
+    admin.send(Server.people.set_disabled(id_of(admin, "bo"), true))
+    _ = admin.post_call(Server.people.invite("bo", "bo@example.com", :player))
+    expect admin.send(Server.partners.everyone()).map(partner => partner.name) == ["cy"]
   })
 }

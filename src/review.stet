@@ -45,6 +45,6 @@ export mutation set_aside(_: Staff, edit db: State, edit tx: Tx, id: Text) {
 }
 
 export mutation restore(_: Staff, edit db: State, id: Text) {
-  if not db.set_asides.has(id) { fail calls.invalid("That result isn't set aside.") }
+  if not db.set_asides.has(id) { fail calls.not_found("That result isn't set aside.") }
   db.set_asides.remove(id)
 }
