@@ -96,3 +96,15 @@ test "the list of players counts the hits that were played with each" with test_
     expect tab.count(css("td .badge")) == 1
   })
 }
+
+test "a large band's suggestions begin with the first four" with test_tabs {
+  play(() => {
+    (ann, hub) = (member("ann"), member("hub"))
+    _ = ann.matches(hub)
+    for name in ["flo", "ed", "di", "cy", "bo"] { _ = hub.matches(member(name)) }
+    tab = ann.client.open_tab("/")
+    expect tab.texts(css("#suggestions .name")) == ["bo", "cy", "di", "ed"]
+    tab.click("Show 1 more")
+    expect tab.texts(css("#suggestions .name")) == ["bo", "cy", "di", "ed", "flo"]
+  })
+}

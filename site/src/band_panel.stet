@@ -4,7 +4,11 @@ import ../../src/partners { MyBand, Partner, Suggestion }
 import ./invite_dialog { InviteDialog }
 import ./layout { NameTag, Times }
 
+const first_few = 4
+
 pub view BandPanel(band: MyBand) {
+  var shows_all = false
+  live shown_count = if @shows_all { band.suggestions.size } else { min(band.suggestions.size, first_few) }
   var guest: Partner? = none
 
   <aside class="stack groups">
@@ -30,10 +34,13 @@ pub view BandPanel(band: MyBand) {
           </p>
         }
         <ul class="bare stack" id="suggestions">
-          for suggestion in band.suggestions key suggestion.partner.id {
+          for suggestion in band.suggestions[..@shown_count] key suggestion.partner.id {
             <SuggestionCard suggestion={suggestion} on.invite={@guest = suggestion.partner}/>
           }
         </ul>
+        if @shown_count < band.suggestions.size {
+          <button on.click={@shows_all = true}>"Show {band.suggestions.size - @shown_count} more"</button>
+        }
       </div>
     }
   </aside>
