@@ -1,16 +1,16 @@
 // Where a hit has got to, from the side of one of its players.
 pub table Stage | label: Str                     | tone: Literal {
-  to_answer     | "Your reply is due"            | "primary"
+  to_answer     | "Your reply is due"            | "warning"
   sent          | "Waiting for a reply"          | ""
   booked        | "Confirmed"                    | "success"
-  to_rate       | "Your impression is due"       | "primary"
+  to_rate       | "Your impression is due"       | "warning"
   waiting       | "Waiting for their impression" | ""
   finished      | "Finished"                     | ""
-  declined      | "Declined"                     | "warning"
-  withdrawn     | "Withdrawn"                    | "warning"
-  called_off    | "Called off"                   | "warning"
-  lapsed        | "Not answered in time"         | "warning"
-  partner_left  | "They've left the club"        | "warning"
+  declined      | "Declined"                     | "danger"
+  withdrawn     | "Withdrawn"                    | "danger"
+  called_off    | "Called off"                   | "danger"
+  lapsed        | "Not answered in time"         | "danger"
+  partner_left  | "They've left the club"        | "danger"
 }
 
 // Whether the two are still expecting to meet.

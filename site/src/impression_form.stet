@@ -22,7 +22,7 @@ pub view ImpressionForm(hit: ShownHit, children: view()) {
     </fieldset>
     <div class="row">
       <small class="muted promise">
-        "They can't see your answer until they've given theirs. It can't be changed."
+        "It's final, and hidden until they've answered too. The coach only sees it if you both agree."
       </small>
       children()
       <button class="primary" aria-label="Seal my answer about {hit.partner}">
