@@ -18,7 +18,7 @@ fn fill_invitation(tab: BrowserTab, guest: Str, when: Str) {
 test "an invitation is sent, accepted and called off, and both screens follow" {
   play(() => {
     (ann, bo) = (member("ann").client.open_tab("/"), member("bo").client.open_tab("/"))
-    expect ann.is_visible("Nothing is planned. Invite someone for a hit.")
+    expect ann.is_visible("Three steps to an even game")
     fill_invitation(ann, "bo", "2027-03-03T18:30")
     ann.type("Where (optional)", "Court 2")
     ann.type("Note (optional)", "Bring balls")

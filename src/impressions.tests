@@ -101,6 +101,8 @@ test "the home screen has the last three hits, newest first" with test_tabs {
   play(() => {
     ann = member("ann")
     for name in ["cy", "bo", "ed", "di"] { ann.says(played(ann, member(name)), :even) }
-    expect ann.client.open_tab("/").texts(css("#lately h3")) == ["di", "ed", "bo"]
+    tab = ann.client.open_tab("/")
+    expect tab.is_visible("Nothing is planned. Invite someone for a hit.")
+    expect tab.texts(css("#lately h3")) == ["di", "ed", "bo"]
   })
 }
