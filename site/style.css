@@ -43,7 +43,7 @@ td .name-tag { padding-block: .2rem }
 
 /* A coach's six links have to fit across a tablet. On a phone, they move to the bottom. */
 @media (max-width: 72rem) { .me .name { display: none } }
-@media (48rem <= width < 62rem) { .shell > header nav svg { display: none } }
+@media (48rem < width < 62rem) { .shell > header nav svg { display: none } }
 
 .sign-in { width: 100%; max-width: 24rem; margin-inline: auto }
 .signed-out { visibility: hidden }
