@@ -37,7 +37,7 @@ pub fn agreed_result(
 }
 
 // What one of its two players said of the other.
-pub fn Result.as_said_by(self, player: Str) -> Impression {
+spec fn Result.as_said_by(self, player: Str) -> Impression {
   if @is_even { :even } else if @first == player { :weaker } else { :stronger }
 }
 

@@ -1,4 +1,5 @@
 // The tests behind `State.rules`. Each compares the State before a change with the one after it.
+// They spell out who plays and when, so that a slip in one of Hit's helpers would break a rule.
 part of state
 
 fn invites_in_own_name(before: State, after: State, user_id: Str) -> Bool {
@@ -22,7 +23,7 @@ fn takes_own_steps(before: State, after: State, user_id: Str) -> Bool {
       (:invited, :accepted) | (:invited, :declined) => user_id == was.guest
       (:invited, :withdrawn) => user_id == was.host
       (:accepted, :called_off) =>
-        was.has_player(user_id) and not after.impressions.has((id, user_id))
+        (user_id == was.host or user_id == was.guest) and not after.impressions.has((id, user_id))
       else => was.status == now.status
     }
   })
@@ -34,8 +35,9 @@ fn speaks_for_self(before: State, after: State, user_id: Str, now: Moment) -> Bo
     player == user_id
       and given.owner == user_id
       and before.hits.get(hit_id) is some(played)
-      and played.has_player(user_id)
-      and played.is_played(now)
+      and (user_id == played.host or user_id == played.guest)
+      and played.status is :accepted
+      and played.plan.starts <= now
   })
 }
 
