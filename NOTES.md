@@ -10,7 +10,7 @@
 ## Rules that always hold
 Who may see and do what:
 - A visitor sees nothing of the club.
-- A player sees the other players' names and usual times, their own hits, and who is in their own band. They don't see the ladder, or anyone else's hits.
+- A player sees the other players' names and usual times, their own hits, and who is in their own band. They don't see the ladder or anyone else's hits, except that a suggestion names the partners whom both players found even.
 - A coach also sees the ladder and every agreed result, sets results aside and restores them, and invites or disables players. An admin is a coach who also gives out roles. Both may play.
 
 Hits:
@@ -33,3 +33,21 @@ Bands:
 - A band is never ranked level with or below one that it was agreed to be stronger than.
 - Bands that form a loop are flagged and get no rank. Nothing is flagged unless the results really contradict each other.
 - I'm only suggested players from my own band whom I haven't tried.
+
+## Other rules that a user would notice
+- An invitation is for a time in the next 90 days, and lapses if it isn't answered by then.
+- A hit from the last 7 days can be recorded afterward. The partner has 7 days to confirm it.
+- A pair has one unanswered invitation at a time, and can't have two hits that start together. Clashes with other partners aren't checked, and no court is booked.
+- A player can send or record 20 invitations in 24 hours.
+- A hit that has fallen through stays under "Coming up" until its time. Times are shown in the device's time zone.
+- An impression has no deadline. A player can say "We didn't play" instead, and the other's impression then stays sealed.
+- "Latest" goes by when a hit began, and not by when it was answered. A later hit that the two disagree on changes nothing.
+- A partner is tried once an accepted hit with them has begun, whatever was said of it, unless it's called off. Nobody is suggested while a hit with them is planned.
+- Suggestions begin with those who share a usual time, and then go by how many partners both found even. A flagged band still gets them, and its players aren't told of the flag.
+- Someone who isn't open to invitations can't be invited and isn't suggested. They keep their band and their hits, and can still invite others.
+- Someone who is disabled has left. Their unfinished hits are closed, but their results still count, and the coach sees them marked "(left)".
+- Groups that no result connects get separate ladders. Bands that haven't been compared may be on the same rung or on different ones. A band that fits several rungs goes on the middle one, and says so.
+- A loop takes up no rung, and the bands above it stay above those below it.
+- A contradiction is an uneven result with the shortest chain of others that denies it. The coach is shown a loop's 12 shortest. A result that's only on a longer way round can be set aside once the shorter one is mended.
+- Both players see that their result was set aside. A coach may set aside one of their own, and the other coaches see who did it.
+- A player is emailed when a partner invites them, answers, withdraws, calls off or gives the first impression, unless they turn that off.
