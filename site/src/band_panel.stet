@@ -8,7 +8,12 @@ const first_few = 4
 
 pub view BandPanel(band: MyBand) {
   var shows_all = false
-  live shown_count = if @shows_all { band.suggestions.size } else { min(band.suggestions.size, first_few) }
+  live shown_count = if @shows_all {
+    band.suggestions.size
+  } else {
+    min(band.suggestions.size, first_few)
+  }
+
   var guest: Partner? = none
 
   <aside class="stack groups">
@@ -39,7 +44,9 @@ pub view BandPanel(band: MyBand) {
           }
         </ul>
         if @shown_count < band.suggestions.size {
-          <button on.click={@shows_all = true}>"Show {band.suggestions.size - @shown_count} more"</button>
+          <button on.click={@shows_all = true}>
+            "Show {band.suggestions.size - @shown_count} more"
+          </button>
         }
       </div>
     }

@@ -20,7 +20,11 @@ view HomeScreen() at "/" in Shell {
       if not @agenda.my_turn.is_empty() {
         <HitGroup id="my-turn" title="Your turn" hits={@agenda.my_turn}/>
       }
-      if @agenda == Agenda {} { <FirstSteps/> } else { <HitGroup id="coming-up" title="Coming up" hits={@agenda.coming_up}/> }
+      if @agenda == Agenda {} {
+        <FirstSteps/>
+      } else {
+        <HitGroup id="coming-up" title="Coming up" hits={@agenda.coming_up}/>
+      }
       if not @agenda.lately.is_empty() {
         <HitGroup id="lately" title="Lately" hits={@agenda.lately}/>
       }
@@ -33,9 +37,18 @@ view FirstSteps() {
   <div class="card stack">
     <h2>"Three steps to an even game"</h2>
     <ol class="steps">
-      <li><a href="/account">"Say when you usually play"</a><p class="muted">"That helps others to pick a time. You never rate your own level."</p></li>
-      <li><a href="/partners">"Have a hit with anyone"</a><p class="muted">"Send an invitation, or record a hit from the last week."</p></li>
-      <li><strong>"Say how it felt"</strong><p class="muted">"If you both found it even, we'll suggest the others in their band."</p></li>
+      <li>
+        <a href="/account">"Say when you usually play"</a>
+        <p class="muted">"That helps others to pick a time. You never rate your own level."</p>
+      </li>
+      <li>
+        <a href="/partners">"Have a hit with anyone"</a>
+        <p class="muted">"Send an invitation, or record a hit from the last week."</p>
+      </li>
+      <li>
+        <strong>"Say how it felt"</strong>
+        <p class="muted">"If you both found it even, we'll suggest the others in their band."</p>
+      </li>
     </ol>
   </div>
 }

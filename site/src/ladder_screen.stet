@@ -48,7 +48,9 @@ view Rungs(ranked: Ladder, is_main: Bool) {
         <p>"Bands that share a rung haven't been compared yet."</p>
       } else {
         <h2>"A separate group"</h2>
-        <p>"No result links these players to the other ladders, so their rungs aren't comparable."</p>
+        <p>
+          "No result links these players to the other ladders, so their rungs aren't comparable."
+        </p>
       }
     </hgroup>
     <ol class="bare">
