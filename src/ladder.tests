@@ -3,6 +3,7 @@ import server/scenarios
 import ./account { signed_in }
 import ./club { member, played }
 import ./main { play }
+import ./people
 
 with scenarios, test_tabs
 
@@ -52,5 +53,28 @@ test "bands in a loop are flagged and not ranked, until a new result ends it" {
     tab.reload()
     expect tab.count(css(".loop")) == 0
     expect tab.texts(css(".rung h3 .name")) == ["ed", "bo's band", "di", "ann"]
+  })
+}
+
+test "a loop at the foot of the ladder isn't offered as a rung that a band could be on" {
+  play(() => {
+    (ann, bo, cy, di, ed, flo) =
+      (member("ann"), member("bo"), member("cy"), member("di"), member("ed"), member("flo"))
+    _ = (ann.outplays(bo), ann.outplays(cy), bo.outplays(di))
+    _ = (di.matches(ed), ed.matches(flo), di.outplays(flo))
+    tab = signed_in("admin").open_tab("/ladder")
+    expect tab.texts(css(".rung-2 h3 .name")) == ["bo", "cy"]
+    expect tab.count(css(".rung")) == 2 and tab.count(css(".band .badge")) == 0
+  })
+}
+
+test "someone who has left is marked in their band, and isn't waiting to be placed" {
+  play(() => {
+    (ann, bo, cy, coach) = (member("ann"), member("bo"), member("cy"), signed_in("admin"))
+    _ = ann.matches(bo)
+    for id in [bo.id, cy.id] { coach.send(Server.people.set_disabled(id, true)) }
+    tab = coach.open_tab("/ladder")
+    expect tab.texts(css(".band .names .name")) == ["ann", "bo (left)"]
+    expect tab.texts(css("#unplaced .name")) == ["Head coach"]
   })
 }

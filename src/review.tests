@@ -110,6 +110,7 @@ test "the coach is shown each contradiction, and sets the old result aside" with
     expect tab.texts(css("svg text")) == ["ann", "di", "ed", "bo"]
     expect tab.texts(css("text.right")) == ["di"] and tab.count(css(".arc.even")) == 3
     expect tab.attribute(css(".arrow"), "transform") == "rotate(45)"
+    expect tab.attribute(css(".arc:not(.even) > path"), "d") == "M0 -88 A88 88 0 0 1 88 0"
 
     tab.click("Set aside: bo was even with ann")
     tab.click("Set it aside")
