@@ -24,6 +24,7 @@ pub fn agreed_result(
       and guest_says == agreed.as_said_by(hit.guest)
       and hit.has_player(agreed.first)
       and hit.has_player(agreed.second)
+      and agreed.hit_id == hit_id
       and agreed.played_at == hit.plan.starts
   }
 
@@ -67,6 +68,17 @@ pub fn in_use(results: [Result], set_aside: Set<Text>) -> List<Result> {
   // A result that's later than all of its pair's others is used, unless it has been set aside.
   claim every last in results {
     if is_last_of_pair(last, results) and not set_aside.has(last.hit_id) { result.has(last) }
+  }
+
+  // Even if two of a pair's hits began together, the pair has at most one result in use, and it
+  // only has none if one of its latest has been set aside.
+  claim result.all_distinct(used => used.pair())
+  claim every agreed in results {
+    (any used in result { used.pair() == agreed.pair() }) or any last in results {
+      last.pair() == agreed.pair()
+        and last.played_at >= agreed.played_at
+        and set_aside.has(last.hit_id)
+    }
   }
 
   latest_by_pair(results).values().filter(latest => not set_aside.has(latest.hit_id))

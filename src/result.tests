@@ -15,3 +15,9 @@ test "only a pair's latest result is kept, whichever of them comes first in it" 
   expect latest_by_pair(results).values().map(kept => kept.hit_id) == ["day 9", "day 1"]
   expect latest_by_pair([]).size == 0
 }
+
+test "a pair whose hits began together has one result, and none once that's set aside" {
+  tied = [on_day(3, "ann", "bo"), Result { ..on_day(3, "bo", "ann"), hit_id: "sent later" }]
+  expect in_use(tied, Set()) == [tied[1]]
+  expect in_use(tied, Set.of([tied[1].hit_id])).is_empty()
+}
