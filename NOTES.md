@@ -16,6 +16,7 @@ Who may see and do what:
 Hits:
 - Nobody sends an invitation in my name, and nobody but me accepts or declines one that I was sent.
 - The players, the time and the place of a hit never change after the invitation is sent.
+- A pair never has two accepted hits that begin together, so one of their results is always the latest.
 - Only a hit's two players can call it off, and neither can once they've given their impression.
 
 Impressions:
@@ -37,7 +38,7 @@ Bands:
 ## Other rules that a user would notice
 - An invitation is for a time in the next 90 days, and lapses if it isn't answered by then.
 - A hit from the last 7 days can be recorded afterward. The partner has 7 days to confirm it.
-- A pair has one unanswered invitation at a time, and can't have two hits that start together. Clashes with other partners aren't checked, and no court is booked.
+- A pair has one unanswered invitation at a time. Clashes with other partners aren't checked, and no court is booked.
 - A player can send or record 20 invitations in 24 hours.
 - A hit that has fallen through stays under "Coming up" until its time. Times are shown in the device's time zone.
 - An impression has no deadline. A player can say "We didn't play" instead, and the other's impression then stays sealed.

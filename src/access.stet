@@ -33,6 +33,17 @@ pub fn check_may_invite(db: State, user: User, id: Str) {
 pub data OwnHit { id: Text, hit: Hit, partner_id: Text, stage: Stage }
 
 pub fn own_hits(db: State, user: User, now: Moment) -> List<OwnHit> {
+  // These are all of the user's hits, and nobody else's.
+  claim every own in result {
+    db.hits.row(own.id) == own.hit and own.hit.is_between(user.id, own.partner_id)
+  }
+
+  claim every id: Text {
+    if db.hits.row(id) is some(hit) and (hit.host == user.id or hit.guest == user.id) {
+      any own in result { own.id == id }
+    }
+  }
+
   db.hits.all_with_key(it => it.player, user.id).to_list().map(((id, hit)) => OwnHit {
     id,
     hit,

@@ -13,12 +13,18 @@ pub data Hit { host: Text, guest: Text, plan: Plan, sent_at: Moment, status: Sta
 
 pub fn Hit.has_player(self, id: Str) -> Bool { @host == id or @guest == id }
 
+pub spec fn Hit.is_between(self, one: Str, other: Str) -> Bool {
+  (@host == one and @guest == other) or (@host == other and @guest == one)
+}
+
 pub fn Hit.partner_of(self, id: Str) -> Str {
   if @host == id { @guest } else { @host }
 }
 
 // Whether both players agreed to it, and its time has come.
 pub fn Hit.is_played(self, now: Moment) -> Bool { @status is :accepted and @plan.starts <= now }
+
+pub fn Hit.is_booked_for(self, starts: Moment) -> Bool { @status is :accepted and @plan.starts == starts }
 
 // Whether its host entered it afterward, so that its guest is asked to confirm that they played.
 pub fn Hit.is_recorded(self) -> Bool { @plan.starts <= @sent_at }

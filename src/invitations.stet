@@ -9,6 +9,7 @@ import ./state { State }
 const max_days_ahead = 90
 const max_days_ago = 7
 const max_invitations_a_day = 20
+const double_booked = "You already have a hit together at that time."
 
 // Returns the new hit's id.
 export mutation send(user: User, edit db: State, edit tx: Tx, guest: Text, plan: Plan) -> Text {
@@ -58,8 +59,8 @@ fn check_fits_in(invitation: Hit, others: [OwnHit]) {
       fail calls.invalid("They haven't answered your last invitation yet.")
     }
 
-    if other.hit.status is :accepted and other.hit.plan.starts == invitation.plan.starts {
-      fail calls.invalid("You already have a hit together at that time.", field: "starts")
+    if other.hit.is_booked_for(invitation.plan.starts) {
+      fail calls.invalid(double_booked, field: "starts")
     }
   }
 
@@ -75,6 +76,12 @@ fn check_fits_in(invitation: Hit, others: [OwnHit]) {
 
 export mutation accept(user: User, edit db: State, edit tx: Tx, id: Text) {
   hit = access.hit_for(db, user, tx.now, id, :accept)
+
+  // `check_fits_in` ignores a lapsed invitation, which is open again if the clock is set back.
+  is_taken = access.own_hits(db, user, tx.now)
+    .any(other => other.partner_id == hit.host and other.hit.is_booked_for(hit.plan.starts))
+  if is_taken { fail calls.invalid(double_booked) }
+
   db.hits.put(id, Hit { ..hit, status: :accepted })
   hit_mail.tell_partner(edit tx, hit, :accepted)
 }

@@ -1,10 +1,13 @@
 import tasks
+import server/backend
+import server/saved_state
 import server/scenarios { anonymous, kill, start, wait }
 import ./account { signed_in }
 import ./club { booked, invitation_to, member }
 import ./hits
 import ./main { play }
 import ./people
+import ./state { Player }
 
 with scenarios
 
@@ -146,4 +149,21 @@ test "a hit can be recorded for a week afterward, and its guest has a week to co
     wait(1m)
     expect bo.hits()[0].stage is :lapsed
   })
+}
+
+test "a lapsed invitation can't double a recorded hit, even if the server's clock is set back" {
+  var db = State {}
+  for id in ["ann", "bo"] { db.players.insert(id, Player { name: id }) }
+  (ann, bo) = (backend.fake_user("ann"), backend.fake_user("bo"))
+  plan = Plan { starts: Moment.epoch() + 1h }
+  db.hits.insert("lapsed", Hit { host: "ann", guest: "bo", plan, sent_at: Moment.epoch() })
+
+  var tx = saved_state.fake_tx("bo", plan.starts + 1s)
+  recorded = record(bo, edit db, edit tx, "ann", plan)
+  tx = saved_state.fake_tx("ann", plan.starts + 2s)
+  accept(ann, edit db, edit tx, recorded)
+
+  tx = saved_state.fake_tx("bo", plan.starts - 1s)
+  expect accept(bo, edit db, edit tx, "lapsed") fails calls.CallError(e)
+    and e.message == "You already have a hit together at that time."
 }

@@ -131,6 +131,12 @@ pub State is saved_state.Stored {
     )
     proved require kept_steps
 
+    kept_times = tx.keeps_rule(
+      "a pair never has two accepted hits that begin together",
+      books_pairs_once(before, after),
+    )
+    proved require kept_times
+
     kept_voices = tx.keeps_rule(
       "a player gives only their own impression, of a hit that they've played",
       speaks_for_self(before, after, tx.user_id, tx.now),

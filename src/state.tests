@@ -6,12 +6,17 @@ fn ann_and_bo(status: Status, starts: Moment = Moment.epoch()) -> Hit {
   Hit { host: "ann", guest: "bo", plan: Plan { starts }, sent_at: Moment.epoch(), status }
 }
 
+// The sample's invitation has a time to itself, so that it can be accepted.
+fn start_of(status: Status) -> Moment {
+  if status is :invited { Moment.epoch() - 1h } else { Moment.epoch() }
+}
+
 // Ann has invited Bo several times. There's a hit under the name of each status, one that's
 // still to come, and one after which Ann has said that Bo was stronger. Cy, Di and Ed are in a
 // loop.
 fn sample_club() -> State {
   var club = State {}
-  for status in Status.all { club.hits.insert(status.name, ann_and_bo(status)) }
+  for status in Status.all { club.hits.insert(status.name, ann_and_bo(status, start_of(status))) }
   club.hits.insert("later", ann_and_bo(:accepted, Moment.epoch() + 1ms))
   club.hits.insert("half done", ann_and_bo(:accepted))
   force_impression(edit club, "half done", "ann", :stronger)
@@ -36,7 +41,10 @@ fn force_impression(edit club: State, hit_id: Str, player: Str, said: Impression
 
 // Returns whether the rules let `user_id` make this edit to the sample club.
 fn is_allowed(user_id: Str, role: Role = :player, make_edit: fn(edit State)) -> Bool {
-  before = sample_club()
+  is_allowed_in(sample_club(), user_id, role, make_edit)
+}
+
+fn is_allowed_in(before: State, user_id: Str, role: Role, make_edit: fn(edit State)) -> Bool {
   var after = copy before, tx = saved_state.fake_tx(user_id, Moment.epoch(), role.rank())
   make_edit(edit after)
   saved_state.run_rules(before, after, edit tx)
@@ -69,7 +77,7 @@ test "only the right player answers or ends a hit" {
   for from in Status.all {
     for to in Status.all.filter(it => it != from) {
       for who in ["ann", "bo", "cy"] {
-        if is_allowed(who, :coach, club => club.hits.put(from.name, ann_and_bo(to))) {
+        if is_allowed(who, :coach, club => club.hits.put(from.name, ann_and_bo(to, start_of(from)))) {
           steps.push("{who}: {from.name} to {to.name}")
         }
       }
@@ -88,6 +96,23 @@ test "only the right player answers or ends a hit" {
 test "a player can't call off a hit once they've given their impression" {
   expect is_allowed("bo", club => club.hits.put("half done", ann_and_bo(:called_off)))
   expect not is_allowed("ann", club => club.hits.put("half done", ann_and_bo(:called_off)))
+}
+
+// Whether this invitation may be accepted, if Ann and Bo already have a hit with this status.
+fn may_accept_beside(status: Status, host: Str, guest: Str, delay: Duration = 0s) -> Bool {
+  invitation = Hit { ..ann_and_bo(:invited, Moment.epoch() + delay), host, guest }
+  var before = State {}
+  before.hits.insert("first", ann_and_bo(status))
+  before.hits.insert("second", invitation)
+  is_allowed_in(before, guest, :player, club => club.hits.put("second", Hit { ..invitation, status: :accepted }))
+}
+
+test "a pair never has two accepted hits that begin together" {
+  expect not may_accept_beside(:accepted, "ann", "bo")
+  expect not may_accept_beside(:accepted, "bo", "ann")
+  expect may_accept_beside(:accepted, "ann", "bo", 1ms)
+  expect may_accept_beside(:accepted, "ann", "cy") and may_accept_beside(:accepted, "cy", "bo")
+  expect may_accept_beside(each(:invited, :declined, :withdrawn, :called_off), "ann", "bo")
 }
 
 test "a player gives only their own impression, of a hit that they've played" {
