@@ -1,14 +1,29 @@
 // Ties the numbers in a Network to the players and results that they stand for.
+part evidence_lemmas
+
 import ../result { Result }
 import ./circles { find_circles }
-import ./network { Link, Network }
+import ./network { Link, Network, only_joins_as }
 
 // Player n is `players[n]`, and link n is `results[n]`. Nobody without a result has a number.
-pub data Evidence { players: List<Text>, results: List<Result>, network: Network }
+pub type Evidence {
+  pub readonly players: List<Text>,
+  pub readonly results: List<Result>,
+  pub readonly network: Network,
+}
+  claim @network.size == @players.size and @players.all_distinct(id => id)
+  claim @network.links.size == @results.size
+    and every at, link in @network.links { stands_for(link, @results[at], @players) }
 
 pub fn Evidence.new(take results: List<Result>) -> Evidence {
+  claim result.results == old results
+
   var numbers = Map<Text, Size>(), links = List<Link>()
-  for agreed in results {
+  for done, agreed in results {
+    invariant links.size == done
+    invariant every at, link in links { stands_for(link, results[at], numbers.keys()) }
+    invariant is_numbered(numbers)
+
     first = number_of(edit numbers, agreed.first)
     second = number_of(edit numbers, agreed.second)
     links.push(Link { first, second, is_even: agreed.is_even })
@@ -18,6 +33,10 @@ pub fn Evidence.new(take results: List<Result>) -> Evidence {
 }
 
 fn number_of(edit numbers: Map<Text, Size>, player: Str) -> Size {
+  proved require is_numbered(numbers)
+  claim is_numbered(numbers) and numbers.keys().get(result) == player
+  claim (old numbers).keys().is_prefix_of(numbers.keys())
+
   next = numbers.size
   numbers.get_or_insert(player, next)
 }
@@ -40,10 +59,25 @@ pub fn Evidence.parts(self) -> List<Evidence> {
 
 // The others in this player's band.
 pub fn Evidence.bandmates(self, player: Str) -> List<Text> {
-  own = @players.find(player) else return []
+  claim every id: Text {
+    result.has(id) == (id != player and are_joined(@results, player, id))
+  }
+
+  own = @players.find(player) else {
+    proof is_alone(self, player)
+    return []
+  }
+
   band_of = @network.bands()
+  proof band_is_joined(self, band_of, own)
+  proof band_is_whole(self, band_of, own)
   var mates = List<Text>()
   for number, id in @players {
+    invariant every mate: Text {
+      mates.has(mate)
+        == (@players[..number].has(mate) and mate != player and are_joined(@results, player, mate))
+    }
+
     if number != own and band_of[number] == band_of[own] { mates.push(id) }
   }
 
@@ -57,4 +91,30 @@ pub fn Evidence.even_with(self, player: Str) -> List<Text> {
 
 pub fn Evidence.is_on_a_circle(self, hit_id: Str) -> Bool {
   find_circles(@network).any(circle => circle.any(step => @results[step.link].hit_id == hit_id))
+}
+
+// ## What the claims mean
+
+spec fn stands_for(link: Link, agreed: Result, players: [Text]) -> Bool {
+  players.get(link.first) == agreed.first
+    and players.get(link.second) == agreed.second
+    and link.is_even == agreed.is_even
+}
+
+spec fn is_numbered(numbers: Map<Text, Size>) -> Bool {
+  every id, number in numbers { numbers.keys().get(number) == id }
+}
+
+// A chain of even results joins two players if no group can have one without the other, unless it
+// splits the players of an even result.
+pub spec fn are_joined(results: [Result], one: Str, other: Str) -> Bool {
+  every group: List<Text> {
+    if splits_no_evens(results, group) and group.has(one) { group.has(other) }
+  }
+}
+
+pub spec fn splits_no_evens(results: [Result], group: [Text]) -> Bool {
+  every agreed in results {
+    if agreed.is_even { group.has(agreed.first) == group.has(agreed.second) }
+  }
 }

@@ -31,7 +31,7 @@ pub spec fn Network.keeps_evens_together(self, group_of: [Size]) -> Bool {
   }
 }
 
-spec fn only_joins_as(group_of: [Size], other: [Size]) -> Bool {
+pub spec fn only_joins_as(group_of: [Size], other: [Size]) -> Bool {
   group_of.size == other.size and every a in 0..other.size {
     every b in 0..other.size {
       if group_of[a] == group_of[b] { other[a] == other[b] }
