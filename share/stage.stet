@@ -15,3 +15,5 @@ pub table Stage | label: Str                     | tone: Literal {
 
 // Whether the two are still expecting to meet.
 pub fn Stage.is_planned(self) -> Bool { self is :to_answer | :sent | :booked }
+
+pub fn Stage.is_played(self) -> Bool { self is :to_rate | :waiting | :finished }

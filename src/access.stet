@@ -6,7 +6,7 @@ import server/private_rows
 import ../share/impression { Impression }
 import ../share/stage { Stage }
 import ./hit { Hit }
-import ./ranking/evidence { Evidence }
+import ./ranking/evidence { Evidence, are_joined }
 import ./result { Result }
 import ./state { Player, State }
 
@@ -119,6 +119,8 @@ pub fn impression(db: State, user: User, hit_id: Str, player: Str) -> Impression
 // All that a player may know of the bands: who else is in theirs, each with the partners whom the
 // two of them have both found even.
 pub fn own_band(db: State, user: User) -> Map<Text, List<Text>> {
+  claim every id: Text { result.has(id) == (id != user.id and are_joined(db.results_in_use(), user.id, id)) }
+
   in_use = Evidence(db.results_in_use())
   own_evens = in_use.even_with(user.id)
   Map.of(

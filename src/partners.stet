@@ -3,6 +3,8 @@ import fields
 import server/backend { Now, User }
 import ../share/play_time { PlayTime }
 import ./access
+import ./hit { Hit }
+import ./ranking/evidence { are_joined }
 import ./state { State }
 
 pub data Partner {
@@ -17,13 +19,27 @@ pub data Partner {
 pub Partner is fields.Fields
 
 export query everyone(user: User, db: State, now: Now) -> List<Partner> {
+  claim succeeds and every partner in result {
+    is_clubmate(db, user.id, partner.id)
+      and db.players.row(partner.id) is some(player)
+      and partner.name == player.name
+      and partner.is_available == player.is_available
+      and is_untried(partner) == not have_met_or_will(db, user.id, partner.id, now)
+  }
+
+  claim succeeds and every id: Text {
+    if is_clubmate(db, user.id, id) {
+      any partner in result { partner.id == id }
+    }
+  }
+
   my_hits = access.own_hits(db, user, now)
   access.clubmates(db, user).map(((id, player)) => Partner {
     id,
     name: player.name,
     times: player.times,
     is_available: player.is_available,
-    hits_together: my_hits.count(own => own.partner_id == id and own.hit.is_played(now)),
+    hits_together: my_hits.count(own => own.partner_id == id and own.stage.is_played()),
     is_planned: my_hits.any(own => own.partner_id == id and own.stage.is_planned()),
   })
 }
@@ -34,6 +50,17 @@ pub data Suggestion { partner: Partner, through: List<Text>, shared_times: List<
 pub data MyBand { mates: List<Text>, suggestions: List<Suggestion> }
 
 export query my_band(user: User, db: State, now: Now) -> MyBand {
+  // I'm only suggested players from my own band whom I haven't tried, and I'm suggested them all.
+  claim succeeds and every suggestion in result.suggestions {
+    is_to_try(db, user.id, suggestion.partner.id, now)
+  }
+
+  claim succeeds and every id: Text {
+    if is_to_try(db, user.id, id, now) {
+      any suggestion in result.suggestions { suggestion.partner.id == id }
+    }
+  }
+
   band = access.own_band(db, user)
   mates =
     everyone(user, db, now).filter(partner => band.has(partner.id)).sorted_by(mate => mate.name)
@@ -55,3 +82,31 @@ export query my_band(user: User, db: State, now: Now) -> MyBand {
 }
 
 fn is_untried(partner: Partner) -> Bool { partner.hits_together == 0 and not partner.is_planned }
+
+// ## What the claims mean
+// These go by the saved rows, so that a slip in a Stage or in one of Hit's helpers breaks a claim.
+
+spec fn is_to_try(db: State, me: Str, other: Str, now: Moment) -> Bool {
+  is_clubmate(db, me, other)
+    and db.players.row(other)?.is_available == true
+    and are_joined(db.results_in_use(), me, other)
+    and not have_met_or_will(db, me, other, now)
+}
+
+spec fn is_clubmate(db: State, me: Str, other: Str) -> Bool {
+  other != me and db.players.row(other)?.has_left == false
+}
+
+// Whether the two have an accepted hit, past or future, or an invitation that can still be
+// answered.
+spec fn have_met_or_will(db: State, me: Str, other: Str, now: Moment) -> Bool {
+  any id: Text {
+    db.hits.row(id) is some(hit)
+      and hit.is_between(me, other)
+      and (hit.status is :accepted or (hit.status is :invited and now < lapses_at(hit)))
+  }
+}
+
+spec fn lapses_at(hit: Hit) -> Moment {
+  if hit.plan.starts > hit.sent_at { hit.plan.starts } else { hit.sent_at + 168h }
+}

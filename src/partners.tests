@@ -1,10 +1,15 @@
 import test_tabs { css, open_tab }
+import server/backend
+import server/saved_state
 import server/scenarios { anonymous }
 import ./account { join_by_form, joined, signed_in }
 import ./club { Member, booked, member, played }
+import ./hit { Plan }
+import ./impressions
 import ./invitations
 import ./main { play }
 import ./people { invited }
+import ./state { Player }
 
 with scenarios
 
@@ -58,6 +63,23 @@ test "a partner is tried once they've played, even if the two disagreed" {
     cy.says(id, :weaker)
     expect suggested_to(ann).is_empty() and suggested_to(cy).is_empty()
   })
+}
+
+test "a hit that has an impression stays played, even if the server's clock is set back" {
+  var db = State {}
+  for id in ["ann", "bo"] { db.players.insert(id, Player { name: id }) }
+  (ann, plan) = (backend.fake_user("ann"), Plan { starts: Moment.epoch() + 1h })
+  db.hits.insert("hit", Hit {
+    host: "ann",
+    guest: "bo",
+    plan,
+    sent_at: Moment.epoch(),
+    status: :accepted,
+  })
+
+  var tx = saved_state.fake_tx("ann", plan.starts)
+  impressions.give(ann, edit db, edit tx, "hit", :even)
+  expect everyone(ann, db, plan.starts - 1s).map(partner => partner.hits_together) == [1]
 }
 
 test "only a pair's latest agreed result holds them together" {
