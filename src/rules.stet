@@ -33,12 +33,16 @@ fn takes_own_steps(before: State, after: State, user_id: Str) -> Bool {
 fn books_pairs_once(before: State, after: State) -> Bool {
   after.hits.all_changes(before.hits, (id, _, new_hit) => {
     booked = new_hit else return true
-    booked.status is not :accepted or after.hits.all_with_key(it => it.player, booked.guest).to_list().all(((other_id, other)) => {
-      other_id == id
-        or other.status is not :accepted
-        or other.plan.starts != booked.plan.starts
-        or (other.host != booked.host and other.guest != booked.host)
-    })
+    booked.status is not :accepted
+      or after.hits
+        .all_with_key(it => it.player, booked.guest)
+        .to_list()
+        .all(((other_id, other)) => {
+          other_id == id
+            or other.status is not :accepted
+            or other.plan.starts != booked.plan.starts
+            or (other.host != booked.host and other.guest != booked.host)
+        })
   })
 }
 

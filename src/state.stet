@@ -86,6 +86,12 @@ pub fn State.usages(self, results: [Result]) -> Map<Text, Usage> {
 
 // Whether this hit's result is on one of the circles that explain a loop.
 pub fn State.is_contradicted(self, hit_id: Str) -> Bool {
+  // A rule and the mutation that it judges both ask this, so only a claim would notice a slip here.
+  spec club = Evidence(@results_in_use())
+  claim if result {
+    club.is_in_a_contradiction(hit_id) and club.is_in_a_loop(hit_id)
+  }
+
   Evidence(@results_in_use()).is_on_a_circle(hit_id)
 }
 

@@ -16,7 +16,10 @@ fn start_of(status: Status) -> Moment {
 // loop.
 fn sample_club() -> State {
   var club = State {}
-  for status in Status.all { club.hits.insert(status.name, ann_and_bo(status, start_of(status))) }
+  for status in Status.all {
+    club.hits.insert(status.name, ann_and_bo(status, start_of(status)))
+  }
+
   club.hits.insert("later", ann_and_bo(:accepted, Moment.epoch() + 1ms))
   club.hits.insert("half done", ann_and_bo(:accepted))
   force_impression(edit club, "half done", "ann", :stronger)
@@ -77,7 +80,11 @@ test "only the right player answers or ends a hit" {
   for from in Status.all {
     for to in Status.all.filter(it => it != from) {
       for who in ["ann", "bo", "cy"] {
-        if is_allowed(who, :coach, club => club.hits.put(from.name, ann_and_bo(to, start_of(from)))) {
+        if is_allowed(
+          who,
+          :coach,
+          club => club.hits.put(from.name, ann_and_bo(to, start_of(from))),
+        ) {
           steps.push("{who}: {from.name} to {to.name}")
         }
       }
@@ -104,7 +111,10 @@ fn may_accept_beside(status: Status, host: Str, guest: Str, delay: Duration = 0s
   var before = State {}
   before.hits.insert("first", ann_and_bo(status))
   before.hits.insert("second", invitation)
-  is_allowed_in(before, guest, :player, club => club.hits.put("second", Hit { ..invitation, status: :accepted }))
+  is_allowed_in(before, guest, :player, club => club.hits.put("second", Hit {
+    ..invitation,
+    status: :accepted,
+  }))
 }
 
 test "a pair never has two accepted hits that begin together" {
@@ -162,6 +172,20 @@ test "only a coach sets a result aside, and only one that's part of a contradict
   expect is_allowed("zoe", :coach, club => club.set_asides.put("ed over cy", by_zoe))
   expect not is_allowed("zoe", club => club.set_asides.put("ed over cy", by_zoe))
   expect not is_allowed("zoe", :coach, club => club.set_asides.put("ed over flo", by_zoe))
+}
+
+test "an even result that only hangs off a loop isn't part of its contradiction" {
+  var before = sample_club()
+  before.results.insert("cy and gus", Result {
+    hit_id: "cy and gus",
+    first: "cy",
+    second: "gus",
+    is_even: true,
+    played_at: Moment.epoch(),
+  })
+
+  by_zoe = SetAside { coach: "zoe", at: Moment.epoch() }
+  expect not is_allowed_in(before, "zoe", :coach, club => club.set_asides.put("cy and gus", by_zoe))
 }
 
 test "only a coach restores a result" {

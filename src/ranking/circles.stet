@@ -1,4 +1,7 @@
 // Explains a loop as circles of results, each of which can't all be true.
+part circle_lemmas
+
+import ./loops { has_chain, has_no_way_out, is_in_loop }
 import ./network { Network }
 
 // One result, taken from a player to someone who is even with them or weaker.
@@ -10,6 +13,8 @@ pub type Circle = List<Step>
 // For each uneven result that the others contradict, the shortest circle that shows it. The
 // shortest of those comes first.
 pub fn find_circles(net: Network) -> List<Circle> {
+  claim every circle in result { is_contradiction(net, circle) }
+
   exits = exits_of(net)
   var circles = List<Circle>(), seen = Set<List<Size>>()
   for at in 0..net.links.size {
@@ -36,6 +41,8 @@ pub fn find_cures(net: Network, circles: [Circle]) -> List<Size> {
 
 // The steps that can be taken from each player.
 fn exits_of(net: Network, without: Size? = none) -> List<List<Step>> {
+  claim are_exits(net, result)
+
   var exits = List.filled(net.size, List<Step>())
   for at, link in net.links {
     if without == at { continue }
@@ -50,13 +57,23 @@ fn exits_of(net: Network, without: Size? = none) -> List<List<Step>> {
 
 // Searches outward from a link's weaker player for a way back to its stronger one.
 fn circle_through(net: Network, exits: [List<Step>], at: Size) -> Circle? {
+  proved require are_exits(net, exits)
+  claim if result is some(circle) { is_contradiction(net, circle) and circle[0].link == at }
+
   link = net.links[at]
   if link.is_even { return none }
   var came_by = List<Step?>.filled(net.size, none), waiting = Deque<Size>()
   came_by[link.second] = Step { link: at, from: link.first, to: link.second }
   waiting.push_back(link.second)
   while waiting.pop_front() is some(player) {
+    invariant are_ways_in(net, came_by) and only_leaves_by(came_by, link.first, at)
+    invariant every next in waiting { came_by.get(next) is some(some(_)) }
+
     for step in exits[player] {
+      invariant came_by[player] is not none
+      invariant are_ways_in(net, came_by) and only_leaves_by(came_by, link.first, at)
+      invariant every next in waiting { came_by.get(next) is some(some(_)) }
+
       if came_by[step.to] is not none { continue }
       came_by[step.to] = step
       if step.to == link.first { return retrace(came_by, link.first) }
@@ -68,11 +85,48 @@ fn circle_through(net: Network, exits: [List<Step>], at: Size) -> Circle? {
 }
 
 fn retrace(came_by: [Step?], start: Size) -> Circle {
+  proved require every to, way_in in came_by {
+    if way_in is some(step) { step.to == to }
+  }
+
+  claim is_round(result) and result[0].from == start
+  claim every step in result { came_by.get(step.to) == some(some(step)) }
+
   var steps = List<Step>(), player = start
   loop {
+    invariant is_way_back(came_by, start, steps)
+    invariant player == (steps.last()?.from else start)
+    invariant every step in steps { step.from != start }
+
     step = came_by[player] else panic("the search came through this player")
     steps.push(step)
     player = step.from
-    if player == start { return steps.reversed() }
+    if player == start {
+      proof way_back_has_no_repeat(came_by, start, steps)
+      return steps.reversed()
+    }
   }
+}
+
+// ## What the claims mean
+
+// Results that lead from a player back to themselves, beginning with an uneven one.
+pub spec fn is_contradiction(net: Network, circle: [Step]) -> Bool {
+  is_round(circle)
+    and (every step in circle { is_step(net, step) })
+    and not net.links[circle[0].link].is_even
+}
+
+// Nobody is passed twice, so a result that only hangs off a circle isn't part of it.
+pub spec fn is_round(steps: [Step]) -> Bool {
+  steps.size > 0
+    and steps[0].from == steps[steps.size - 1].to
+    and (every at in 1..steps.size { steps[at].from == steps[at - 1].to })
+    and steps.all_distinct(step => step.to)
+}
+
+pub spec fn is_step(net: Network, step: Step) -> Bool {
+  net.links.get(step.link) is some(link)
+    and ((step.from == link.first and step.to == link.second)
+      or (link.is_even and step.from == link.second and step.to == link.first))
 }

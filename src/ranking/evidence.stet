@@ -2,7 +2,8 @@
 part evidence_lemmas
 
 import ../result { Result }
-import ./circles { find_circles }
+import ./circles { Circle, contradiction_is_a_loop, find_circles, is_contradiction }
+import ./loops { is_in_loop }
 import ./network { Link, Network, only_joins_as }
 
 // Player n is `players[n]`, and link n is `results[n]`. Nobody without a result has a number.
@@ -90,7 +91,18 @@ pub fn Evidence.even_with(self, player: Str) -> List<Text> {
 }
 
 pub fn Evidence.is_on_a_circle(self, hit_id: Str) -> Bool {
-  find_circles(@network).any(circle => circle.any(step => @results[step.link].hit_id == hit_id))
+  claim if result { @is_in_a_contradiction(hit_id) and @is_in_a_loop(hit_id) }
+
+  circles = find_circles(@network)
+  prove every circle in circles {
+    every step in circle {
+      is_in_loop(@network, step.from) and is_in_loop(@network, step.to)
+    }
+  } by {
+    contradiction_is_a_loop(@network, circle)
+  }
+
+  circles.any(circle => circle.any(step => @results[step.link].hit_id == hit_id))
 }
 
 // ## What the claims mean
@@ -116,5 +128,21 @@ pub spec fn are_joined(results: [Result], one: Str, other: Str) -> Bool {
 pub spec fn splits_no_evens(results: [Result], group: [Text]) -> Bool {
   every agreed in results {
     if agreed.is_even { group.has(agreed.first) == group.has(agreed.second) }
+  }
+}
+
+pub spec fn Evidence.is_in_a_contradiction(self, hit_id: Str) -> Bool {
+  any circle: Circle {
+    is_contradiction(@network, circle)
+      and any step in circle { @results.get(step.link)?.hit_id == hit_id }
+  }
+}
+
+// Whether this hit's result is in use, and both of its players are flagged.
+pub spec fn Evidence.is_in_a_loop(self, hit_id: Str) -> Bool {
+  any at, link in @network.links {
+    @results[at].hit_id == hit_id
+      and is_in_loop(@network, link.first)
+      and is_in_loop(@network, link.second)
   }
 }
