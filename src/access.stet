@@ -119,7 +119,9 @@ pub fn impression(db: State, user: User, hit_id: Str, player: Str) -> Impression
 // All that a player may know of the bands: who else is in theirs, each with the partners whom the
 // two of them have both found even.
 pub fn own_band(db: State, user: User) -> Map<Text, List<Text>> {
-  claim every id: Text { result.has(id) == (id != user.id and are_joined(db.results_in_use(), user.id, id)) }
+  claim every id: Text {
+    result.has(id) == (id != user.id and are_joined(db.results_in_use(), user.id, id))
+  }
 
   in_use = Evidence(db.results_in_use())
   own_evens = in_use.even_with(user.id)

@@ -24,7 +24,9 @@ pub fn Hit.partner_of(self, id: Str) -> Str {
 // Whether both players agreed to it, and its time has come.
 pub fn Hit.is_played(self, now: Moment) -> Bool { @status is :accepted and @plan.starts <= now }
 
-pub fn Hit.is_booked_for(self, starts: Moment) -> Bool { @status is :accepted and @plan.starts == starts }
+pub fn Hit.is_booked_for(self, starts: Moment) -> Bool {
+  @status is :accepted and @plan.starts == starts
+}
 
 // Whether its host entered it afterward, so that its guest is asked to confirm that they played.
 pub fn Hit.is_recorded(self) -> Bool { @plan.starts <= @sent_at }

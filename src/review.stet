@@ -4,6 +4,7 @@ import fields
 import server/backend { Staff, Tx }
 import ../share/usage { Usage }
 import ./access
+import ./ranking/evidence { Evidence }
 import ./state { SetAside, State }
 
 pub data Decision { coach: Text, at: Moment }
@@ -32,6 +33,14 @@ export query results(coach: Staff, db: State) -> List<ListedResult> {
 }
 
 export mutation set_aside(_: Staff, edit db: State, edit tx: Tx, id: Text) {
+  // `State.rules` says when this may succeed. It also has to, or a loop could be stuck.
+  spec was = old db
+  claim if was.results.has(id)
+      and not was.set_asides.has(id)
+      and Evidence(was.results_in_use()).denies(id) {
+    succeeds and db.set_asides.has(id)
+  }
+
   if not db.results.has(id) { fail calls.not_found("There's no such result.") }
   if db.set_asides.has(id) {
     fail calls.invalid("That result has already been set aside.")

@@ -92,6 +92,8 @@ pub fn State.is_contradicted(self, hit_id: Str) -> Bool {
     club.is_in_a_contradiction(hit_id) and club.is_in_a_loop(hit_id)
   }
 
+  claim if club.denies(hit_id) { result }
+
   Evidence(@results_in_use()).is_on_a_circle(hit_id)
 }
 

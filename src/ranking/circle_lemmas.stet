@@ -7,16 +7,58 @@ spec fn are_exits(net: Network, exits: [List<Step>]) -> Bool {
   }
 }
 
-spec fn are_ways_in(net: Network, came_by: [Step?]) -> Bool {
-  came_by.size == net.size and every player, way_in in came_by {
-    if way_in is some(step) { is_step(net, step) and step.to == player }
+spec fn has_exits_for(links: [Link], exits: [List<Step>]) -> Bool {
+  every link in links {
+    has_exit(exits, link.first, link.second)
+      and (if link.is_even { has_exit(exits, link.second, link.first) })
   }
 }
 
-// Until the search gets back to `start`, it has only left there by its first link.
-spec fn only_leaves_by(came_by: [Step?], start: Size, first_link: Size) -> Bool {
-  came_by.get(start) is some(some(_)) or every way_in in came_by {
-    if way_in is some(step) and step.from == start { step.link == first_link }
+spec fn has_exit(exits: [List<Step>], from: Size, to: Size) -> Bool {
+  exits.get(from) is some(steps) and any step in steps { step.to == to }
+}
+
+spec fn is_reached(came_by: [Step?], player: Int) -> Bool { came_by.get(player) is some(some(_)) }
+
+// The search began with link `at`, has taken only real steps, and hasn't yet got back.
+spec fn is_search_from(net: Network, at: Size, came_by: [Step?], waiting: [Size]) -> Bool {
+  net.links.get(at) is some(link)
+    and came_by.size == net.size
+    and is_reached(came_by, link.second)
+    and (link.first == link.second or not is_reached(came_by, link.first))
+    and (every player in waiting { is_reached(came_by, player) })
+    and every player, way_in in came_by {
+      if way_in is some(step) {
+        is_step(net, step)
+          and step.to == player
+          and (step.link == at or is_reached(came_by, step.from))
+      }
+    }
+}
+
+// If the search has reached this player, it has also reached everyone who is one step on.
+spec fn is_searched(exits: [List<Step>], came_by: [Step?], player: Int) -> Bool {
+  if is_reached(came_by, player) and exits.get(player) is some(steps) {
+    every step in steps { is_reached(came_by, step.to) }
+  }
+}
+
+proof fn search_missed_nobody(
+  net: Network,
+  exits: [List<Step>],
+  came_by: [Step?],
+  from: Size,
+  to: Size,
+) {
+  require came_by.size == net.size
+    and from < net.size
+    and to < net.size
+    and came_by[from] is not none
+  require every player in 0..net.size { is_searched(exits, came_by, player) }
+  claim if has_exits_for(net.links, exits) and has_chain(net, from, to) { came_by[to] is not none }
+
+  prove if has_exits_for(net.links, exits) {
+    has_no_way_out(net, came_by.map(way_in => way_in is not none))
   }
 }
 

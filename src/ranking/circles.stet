@@ -2,7 +2,7 @@
 part circle_lemmas
 
 import ./loops { has_chain, has_no_way_out, is_in_loop }
-import ./network { Network }
+import ./network { Link, Network }
 
 // One result, taken from a player to someone who is even with them or weaker.
 pub data Step { link: Size, from: Size, to: Size }
@@ -14,15 +14,32 @@ pub type Circle = List<Step>
 // shortest of those comes first.
 pub fn find_circles(net: Network) -> List<Circle> {
   claim every circle in result { is_contradiction(net, circle) }
+  claim every at, link in net.links {
+    if is_denied(net, link) { is_on_one_of(result, at) }
+  }
 
   exits = exits_of(net)
   var circles = List<Circle>(), seen = Set<List<Size>>()
   for at in 0..net.links.size {
+    invariant every done in 0..at {
+      if is_denied(net, net.links[done]) { is_on_one_of(circles, done) }
+    }
+
+    invariant every known in seen {
+      every link in known { is_on_one_of(circles, link) }
+    }
+
     circle = circle_through(net, exits, at) else continue
     links = circle.map(step => step.link).sorted()
+    prove links.has(at)
+    prove every link in links {
+      any step in circle { step.link == link }
+    }
+
     if seen.has(links) { continue }
     seen.add(links)
     circles.push(circle)
+    prove every link in links { is_on_one_of(circles, link) }
   }
 
   circles.sorted_by(circle => circle.size)
@@ -42,9 +59,13 @@ pub fn find_cures(net: Network, circles: [Circle]) -> List<Size> {
 // The steps that can be taken from each player.
 fn exits_of(net: Network, without: Size? = none) -> List<List<Step>> {
   claim are_exits(net, result)
+  claim if without is none { has_exits_for(net.links, result) }
 
   var exits = List.filled(net.size, List<Step>())
   for at, link in net.links {
+    invariant are_exits(net, exits)
+    invariant if without is none { has_exits_for(net.links[..at], exits) }
+
     if without == at { continue }
     exits[link.first].push(Step { link: at, from: link.first, to: link.second })
     if link.is_even {
@@ -59,6 +80,11 @@ fn exits_of(net: Network, without: Size? = none) -> List<List<Step>> {
 fn circle_through(net: Network, exits: [List<Step>], at: Size) -> Circle? {
   proved require are_exits(net, exits)
   claim if result is some(circle) { is_contradiction(net, circle) and circle[0].link == at }
+  claim if has_exits_for(net.links, exits)
+      and net.links.get(at) is some(own)
+      and is_denied(net, own) {
+    result is not none
+  }
 
   link = net.links[at]
   if link.is_even { return none }
@@ -66,13 +92,18 @@ fn circle_through(net: Network, exits: [List<Step>], at: Size) -> Circle? {
   came_by[link.second] = Step { link: at, from: link.first, to: link.second }
   waiting.push_back(link.second)
   while waiting.pop_front() is some(player) {
-    invariant are_ways_in(net, came_by) and only_leaves_by(came_by, link.first, at)
-    invariant every next in waiting { came_by.get(next) is some(some(_)) }
+    invariant is_search_from(net, at, came_by, waiting.items())
+    invariant every other in 0..net.size {
+      waiting.items().has(other) or is_searched(exits, came_by, other)
+    }
 
-    for step in exits[player] {
-      invariant came_by[player] is not none
-      invariant are_ways_in(net, came_by) and only_leaves_by(came_by, link.first, at)
-      invariant every next in waiting { came_by.get(next) is some(some(_)) }
+    for tried, step in exits[player] {
+      invariant is_search_from(net, at, came_by, waiting.items()) and is_reached(came_by, player)
+      invariant every other in 0..net.size {
+        other == player or waiting.items().has(other) or is_searched(exits, came_by, other)
+      }
+
+      invariant every earlier in exits[player][..tried] { is_reached(came_by, earlier.to) }
 
       if came_by[step.to] is not none { continue }
       came_by[step.to] = step
@@ -81,6 +112,7 @@ fn circle_through(net: Network, exits: [List<Step>], at: Size) -> Circle? {
     }
   }
 
+  proof search_missed_nobody(net, exits, came_by, link.second, link.first)
   none
 }
 
@@ -115,6 +147,17 @@ pub spec fn is_contradiction(net: Network, circle: [Step]) -> Bool {
   is_round(circle)
     and (every step in circle { is_step(net, step) })
     and not net.links[circle[0].link].is_even
+}
+
+// An uneven result whose weaker player is, by a chain of others, at least as strong.
+pub spec fn is_denied(net: Network, link: Link) -> Bool {
+  not link.is_even and link.first != link.second and has_chain(net, link.second, link.first)
+}
+
+pub spec fn is_on_one_of(circles: [Circle], link: Int) -> Bool {
+  any circle in circles {
+    any step in circle { step.link == link }
+  }
 }
 
 // Nobody is passed twice, so a result that only hangs off a circle isn't part of it.

@@ -2,7 +2,7 @@
 part evidence_lemmas
 
 import ../result { Result }
-import ./circles { Circle, contradiction_is_a_loop, find_circles, is_contradiction }
+import ./circles { Circle, contradiction_is_a_loop, find_circles, is_contradiction, is_denied }
 import ./loops { is_in_loop }
 import ./network { Link, Network, only_joins_as }
 
@@ -92,6 +92,7 @@ pub fn Evidence.even_with(self, player: Str) -> List<Text> {
 
 pub fn Evidence.is_on_a_circle(self, hit_id: Str) -> Bool {
   claim if result { @is_in_a_contradiction(hit_id) and @is_in_a_loop(hit_id) }
+  claim if @denies(hit_id) { result }
 
   circles = find_circles(@network)
   prove every circle in circles {
@@ -145,4 +146,9 @@ pub spec fn Evidence.is_in_a_loop(self, hit_id: Str) -> Bool {
       and is_in_loop(@network, link.first)
       and is_in_loop(@network, link.second)
   }
+}
+
+// Whether this hit's result is an uneven one in use, which a chain of the others denies.
+pub spec fn Evidence.denies(self, hit_id: Str) -> Bool {
+  any at, link in @network.links { @results[at].hit_id == hit_id and is_denied(@network, link) }
 }
