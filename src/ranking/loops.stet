@@ -9,6 +9,13 @@ pub fn find_loops(net: Network) -> List<Size?> {
   claim result.size == net.size
   claim every player in 0..net.size { (result[player] is not none) == is_in_loop(net, player) }
 
+  // Two players share a loop exactly when chains lead both ways between them.
+  claim every one in 0..net.size {
+    every other in 0..net.size {
+      if result[one] is not none { (result[one] == result[other]) == (has_chain(net, one, other) and has_chain(net, other, one)) }
+    }
+  }
+
   reach = List.filled_by(net.size, player => reached_from(net, player))
   List.filled_by(net.size, player => {
     net.links.find_where(
