@@ -1,22 +1,36 @@
 // Compares the whole way from saved results to the coach's ladder with a slow, plain model. The
 // proofs in ranking/ cover its steps, but not how they're put together.
+import server/backend { fake_user }
+import ../share/usage { Usage }
+import ./hit { Hit, Plan }
+import ./hits
 import ./ladder { Band, Standings }
 import ./ranking/evidence { Evidence }
 import ./result { Result }
+import ./review
 import ./state { Player, SetAside, State }
 
-type Who = ann | bo | cy | di | ed | flo | gus
+type Who = ann | bo | cy | di | ed | flo | gus | hal | ivy
 
 // The games are in the order that they were played.
 data Game { first: Who, second: Who, is_even: Bool, is_set_aside: Bool }
+
+// The ids go backward, so that only the dates say which is the latest.
+fn id_on(day: Int) -> Text { (999_999 - day).zero_pad(6) }
 
 fn saved(games: [Game]) -> State {
   var db = State {}
   for who in Who.all { db.players.insert(who.name, Player { name: who.name }) }
   for day, game in games {
-    // The ids go backward, so that only the dates say which is the latest.
-    hit_id: Text = (games.size - day).zero_pad(6)
-    played_at = Moment.epoch() + 24h * day
+    (hit_id, played_at) = (id_on(day), Moment.epoch() + 24h * day)
+    db.hits.insert(hit_id, Hit {
+      host: game.first.name,
+      guest: game.second.name,
+      plan: Plan { starts: played_at },
+      sent_at: played_at,
+      status: :accepted,
+    })
+
     db.results.insert(hit_id, Result {
       hit_id,
       first: game.first.name,
@@ -26,12 +40,14 @@ fn saved(games: [Game]) -> State {
     })
 
     if game.is_set_aside {
-      db.set_asides.insert(hit_id, SetAside { coach: "", at: played_at })
+      db.set_asides.insert(hit_id, SetAside { coach: "ann", at: played_at })
     }
   }
 
   db
 }
+
+// ## The model
 
 fn counted(games: [Game]) -> List<Game> {
   var kept = List<Game>()
@@ -66,12 +82,38 @@ fn is_stronger(one: Who, other: Who, games: [Game]) -> Bool {
   )
 }
 
-type Place = unplaced | flagged(Band) | ranked(Band, ladder: Int, rung: Int)
+fn band_of(who: Who, games: [Game]) -> List<Who> {
+  band = no_stronger_than(who, games.filter(game => game.is_even))
+  Who.all.filter(other => band.has(other))
+}
+
+fn band_name(who: Who, games: [Game]) -> Text {
+  band = band_of(who, games)
+  if band.size == 1 { who.name } else { "{band[0].name}'s band" }
+}
+
+fn band_names(players: [Who], games: [Game]) -> List<Text> {
+  Who.all
+    .filter(who => players.any(player => band_of(player, games)[0] == who))
+    .map(who => band_name(who, games))
+}
+
+fn usage_on(day: Int, games: [Game]) -> Usage {
+  pair = [games[day].first, games[day].second]
+  is_replaced = games[day + 1..].any(later => pair.has(later.first) and pair.has(later.second))
+  if games[day].is_set_aside { :set_aside } else if is_replaced { :replaced } else { :counts }
+}
+
+// ## Comparing the two
+
+type Place = unplaced | flagged(Band, in_loop: Int) | ranked(Band, ladder: Int, rung: Int)
 
 fn place_of(who: Who, club: Standings) -> Place {
   var places = club.unplaced.filter(name => name == who.name).map(_ => Place.unplaced)
-  for band in club.loops.flat_map(each => each.bands) {
-    if band.players.has(who.name) { places.push(:flagged(band)) }
+  for number, each in club.loops {
+    for band in each.bands {
+      if band.players.has(who.name) { places.push(:flagged(band, number)) }
+    }
   }
 
   for number, each in club.ladders {
@@ -86,35 +128,97 @@ fn place_of(who: Who, club: Standings) -> Place {
   places[0]
 }
 
-test "the ladder agrees with a plain model" (drawn: List<Game>) {
-  games = drawn.filter(game => game.first != game.second)
+fn check_place(who: Who, club: Standings, used: [Game]) {
+  match place_of(who, club) {
+    :unplaced => {
+      expect not used.any(game => game.first == who or game.second == who)
+    }
+    :flagged(band, number) => {
+      check_band(who, band, used)
+      expect is_stronger(who, who, used) and band.span is none
+      for other in Who.all {
+        shares_loop = place_of(other, club) is :flagged(_, other_number) and other_number == number
+        expect shares_loop == (is_stronger(who, other, used) and is_stronger(other, who, used))
+      }
+    }
+    :ranked(band, number, rung) => {
+      check_band(who, band, used)
+      expect not is_stronger(who, who, used)
+      connected = band_of(who, used.map(game => Game { ..game, is_even: true }))
+      for other in Who.all {
+        :ranked(_, other_number, other_rung) = place_of(other, club) else continue
+        expect (other_number == number) == connected.has(other)
+        if is_stronger(who, other, used) { expect other_number == number and rung < other_rung }
+      }
+    }
+  }
+}
+
+fn check_band(who: Who, band: Band, used: [Game]) {
+  own = band_of(who, used)
+  expect band.players == own.map(mate => Text(mate.name)) and band.name == band_name(who, used)
+
+  won = used.filter(game => own.has(game.first) and not own.has(game.second))
+  lost = used.filter(game => own.has(game.second) and not own.has(game.first))
+  expect band.stronger_than == band_names(won.map(game => game.second), used)
+  expect band.weaker_than == band_names(lost.map(game => game.first), used)
+}
+
+// The coach and both players are told that a result counts exactly when the ladder uses it.
+fn check_usages(db: State, games: [Game], in_use: Evidence) {
+  for_coach = review.listed(db, db.results.all().values())
+  histories = Who.all.map(who => hits.mine(fake_user(who.name), db, Moment.epoch()))
+  expect for_coach.size == games.size
+  for day, game in games {
+    (id, usage) = (id_on(day), usage_on(day, games))
+    expect in_use.results.any(agreed => agreed.hit_id == id) == (usage is :counts)
+    expect for_coach.first_where(row => row.id == id)?.usage == usage
+    for who in [game.first, game.second] {
+      expect histories[Int(who)].any(row => row.id == id and row.usage == usage)
+    }
+  }
+}
+
+fn check_club(games: [Game]) {
   (db, used) = (saved(games), counted(games))
   in_use = Evidence(db.results_in_use())
   club = ladder.arrange(db, in_use)
   expect club.result_count == used.size
+  check_usages(db, games, in_use)
 
   for who in Who.all {
-    own_band = no_stronger_than(who, used.filter(game => game.is_even))
-    names = Who.all.filter(other => own_band.has(other)).map(other => Text(other.name))
-    expect in_use.bandmates(who.name).sorted() == names.filter(name => name != who.name)
-
-    match place_of(who, club) {
-      :unplaced => {
-        expect not used.any(game => game.first == who or game.second == who)
-      }
-      :flagged(band) => { expect band.players == names and is_stronger(who, who, used) }
-      :ranked(band, number, rung) => {
-        expect band.players == names and not is_stronger(who, who, used)
-        for other in Who.all.filter(it => is_stronger(who, it, used)) {
-          if place_of(other, club) is :ranked(_, other_number, other_rung) {
-            expect other_number == number and rung < other_rung
-          }
-        }
-      }
-    }
+    mates = band_of(who, used).filter(mate => mate != who)
+    expect in_use.bandmates(who.name).sorted() == mates.map(mate => Text(mate.name))
+    check_place(who, club, used)
   }
 
   for each in club.ladders {
     for at, rung in each.rungs { expect rung.number == at + 1 }
   }
+}
+
+test "the ladder agrees with a plain model" (drawn: List<Game>) {
+  check_club(drawn.filter(game => game.first != game.second))
+}
+
+// Games among any players soon make one large loop. These three triangles, and the bridges between
+// them, often make several loops or ladders.
+const thin_pairs: List<(Who, Who)> = [
+  (:ann, :bo), (:bo, :cy), (:cy, :ann),
+  (:di, :ed), (:ed, :flo), (:flo, :di),
+  (:gus, :hal), (:hal, :ivy), (:ivy, :gus),
+  (:cy, :di), (:flo, :gus),
+]
+
+type Verdict = first_stronger | even | second_stronger | unplayed
+
+test "the ladder of a thinly linked club agrees with that model" (verdicts: [Verdict; 11]) {
+  var games = List<Game>()
+  for at, (one, other) in thin_pairs {
+    if verdicts[at] is :unplayed { continue }
+    (first, second) = if verdicts[at] is :second_stronger { (other, one) } else { (one, other) }
+    games.push(Game { first, second, is_even: verdicts[at] is :even, is_set_aside: false })
+  }
+
+  check_club(games)
 }

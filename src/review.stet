@@ -5,6 +5,7 @@ import server/backend { Staff, Tx }
 import ../share/usage { Usage }
 import ./access
 import ./ranking/evidence { Evidence }
+import ./result { Result }
 import ./state { SetAside, State }
 
 pub data Decision { coach: Text, at: Moment }
@@ -20,7 +21,10 @@ pub data ListedResult {
 pub ListedResult is fields.Fields
 
 export query results(coach: Staff, db: State) -> List<ListedResult> {
-  saved = access.every_result(db, coach)
+  listed(db, access.every_result(db, coach))
+}
+
+pub fn listed(db: State, saved: [Result]) -> List<ListedResult> {
   usages = db.usages(saved)
   saved.map(agreed => ListedResult {
     id: agreed.hit_id,
