@@ -4,7 +4,7 @@ import server/backend { fake_user }
 import ../share/usage { Usage }
 import ./hit { Hit, Plan }
 import ./hits
-import ./ladder { Band, Standings }
+import ./ladder { Band, Loop, Standings }
 import ./ranking/evidence { Evidence }
 import ./result { Result }
 import ./review
@@ -17,6 +17,7 @@ data Game { first: Who, second: Who, is_even: Bool, is_set_aside: Bool }
 
 // The ids go backward, so that only the dates say which is the latest.
 fn id_on(day: Int) -> Text { (999_999 - day).zero_pad(6) }
+fn day_of(id: Str) -> Int { 999_999 - (id.to_int() else panic("it came from id_on")) }
 
 fn saved(games: [Game]) -> State {
   var db = State {}
@@ -179,6 +180,29 @@ fn check_usages(db: State, games: [Game], in_use: Evidence) {
   }
 }
 
+// Each contradiction goes round this loop by results that count, and the coach can set any aside.
+fn check_contradictions(db: State, flagged: Loop, games: [Game]) {
+  members = Who.all.filter(who => flagged.bands.any(band => band.players.has(who.name)))
+  sizes = flagged.contradictions.map(shown => shown.legs.size)
+  expect 1 <= sizes.size <= 12 and sizes == sizes.sorted()
+  for shown in flagged.contradictions {
+    expect shown.legs.any(leg => not leg.is_even)
+    for at, leg in shown.legs {
+      (day, to) = (day_of(leg.hit_id), shown.legs[(at + 1) % shown.legs.size].from)
+      game = games[day]
+      expect usage_on(day, games) is :counts and db.is_contradicted(leg.hit_id)
+      expect members.has(game.first) and members.has(game.second)
+      expect (leg.from == game.first.name and to == game.second.name)
+        or (game.is_even and leg.from == game.second.name and to == game.first.name)
+      expect leg.summary
+        == "{leg.from} was {if game.is_even { "even with" } else { "stronger than" }} {to}"
+
+      rest = counted(games).filter(other => other != game)
+      expect leg.is_cure == not members.any(who => is_stronger(who, who, rest))
+    }
+  }
+}
+
 fn check_club(games: [Game]) {
   (db, used) = (saved(games), counted(games))
   in_use = Evidence(db.results_in_use())
@@ -192,6 +216,7 @@ fn check_club(games: [Game]) {
     check_place(who, club, used)
   }
 
+  for flagged in club.loops { check_contradictions(db, flagged, games) }
   for each in club.ladders {
     for at, rung in each.rungs { expect rung.number == at + 1 }
   }
