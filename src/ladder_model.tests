@@ -6,6 +6,7 @@ import ./hit { Hit, Plan }
 import ./hits
 import ./ladder { Band, Loop, Standings }
 import ./ranking/evidence { Evidence }
+import ./ranking/rungs { Span }
 import ./result { Result }
 import ./review
 import ./state { Player, SetAside, State }
@@ -99,6 +100,17 @@ fn band_names(players: [Who], games: [Game]) -> List<Text> {
     .map(who => band_name(who, games))
 }
 
+// The most ranked bands that can be stacked over this player's, each stronger than the next.
+fn bands_above(who: Who, games: [Game]) -> Int {
+  above =
+    Who.all.filter(other => is_stronger(other, who, games) and not is_stronger(other, other, games))
+  above.map(other => 1 + bands_above(other, games)).max() else 0
+}
+
+fn bands_below(who: Who, games: [Game]) -> Int {
+  bands_above(who, games.map(game => Game { ..game, first: game.second, second: game.first }))
+}
+
 fn usage_on(day: Int, games: [Game]) -> Usage {
   pair = [games[day].first, games[day].second]
   is_replaced = games[day + 1..].any(later => pair.has(later.first) and pair.has(later.second))
@@ -145,6 +157,10 @@ fn check_place(who: Who, club: Standings, used: [Game]) {
     :ranked(band, number, rung) => {
       check_band(who, band, used)
       expect not is_stronger(who, who, used)
+      highest = 1 + bands_above(who, used)
+      lowest = club.ladders[number].rungs.size - bands_below(who, used)
+      expect band.span == Span { highest, lowest } and rung == (highest + lowest) / 2
+
       connected = band_of(who, used.map(game => Game { ..game, is_even: true }))
       for other in Who.all {
         :ranked(_, other_number, other_rung) = place_of(other, club) else continue

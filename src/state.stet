@@ -71,16 +71,23 @@ pub fn State.summary(self, first: Str, second: Str, is_even: Bool) -> Text {
 pub fn State.results_in_use(self) -> List<Result> {
   // Each is a saved result that hasn't been set aside, and its pair has no later one.
   claim every used in result {
-    (any id: Text { @results.row(id) == used }) and @set_asides.row(used.hit_id) is none and every id: Text {
-      if @results.row(id) is some(other) and other.pair() == used.pair() { other.played_at <= used.played_at }
-    }
+    (any id: Text { @results.row(id) == used })
+      and @set_asides.row(used.hit_id) is none
+      and every id: Text {
+        if @results.row(id) is some(other) and other.pair() == used.pair() {
+          other.played_at <= used.played_at
+        }
+      }
   }
 
   // A saved result is only left out if it's set aside, or its pair has another that's as late.
   claim every id: Text {
     if @results.row(id) is some(unused) and not result.has(unused) {
       @set_asides.row(unused.hit_id) is not none or any other_id: Text {
-        @results.row(other_id) is some(other) and other != unused and other.pair() == unused.pair() and other.played_at >= unused.played_at
+        @results.row(other_id) is some(other)
+          and other != unused
+          and other.pair() == unused.pair()
+          and other.played_at >= unused.played_at
       }
     }
   }

@@ -4,7 +4,7 @@ import locale
 import ../../src/ladder { Band }
 import ./layout { NameTag }
 
-pub view BandCard(band: Band, rung_count: Int = 0) {
+pub view BandCard(band: Band) {
   <article class="card band">
     <div class="row">
       <h3>
@@ -14,12 +14,8 @@ pub view BandCard(band: Band, rung_count: Int = 0) {
           <span class="name">{band.name}</span>
         }
       </h3>
-
-      // A loop at the foot of the ladder can leave a span that runs past the last rung.
-      if band.span is some(span) and span.highest < min(span.lowest, rung_count) {
-        <span class="badge end">
-          "Could be rung {span.highest} to {min(span.lowest, rung_count)}"
-        </span>
+      if band.span is some(span) and span.highest < span.lowest {
+        <span class="badge end">"Could be rung {span.highest} to {span.lowest}"</span>
       }
     </div>
     if band.players.size > 1 { <Names names={band.players}/> }

@@ -59,7 +59,7 @@ view Rungs(ranked: Ladder, is_main: Bool) {
           <div class="rails"><span>"{rung.number}"</span></div>
           <div class="bands">
             for i, band in rung.bands key i {
-              <BandCard band={band} rung_count={ranked.rungs.size}/>
+              <BandCard band={band}/>
             }
           </div>
         </li>

@@ -12,7 +12,10 @@ pub fn find_loops(net: Network) -> List<Size?> {
   // Two players share a loop exactly when chains lead both ways between them.
   claim every one in 0..net.size {
     every other in 0..net.size {
-      if result[one] is not none { (result[one] == result[other]) == (has_chain(net, one, other) and has_chain(net, other, one)) }
+      if result[one] is not none {
+        (result[one] == result[other])
+          == (has_chain(net, one, other) and has_chain(net, other, one))
+      }
     }
   }
 

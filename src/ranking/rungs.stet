@@ -38,20 +38,35 @@ pub fn find_spans(net: Network, loop_of: [Size?]) -> List<Span?> {
     }
   }
 
-  highest = settle(net, loop_of, 1, :down)
-  lowest = settle(net, loop_of, highest.max() else 1, :up)
+  highest = settle(net, loop_of, List.filled(net.size, 1), :down)
+  lowest = settle(net, loop_of, at_the_foot(loop_of, highest), :up)
   List.filled_by(net.size, player => {
     if loop_of[player] is not none { return none }
     some(Span { highest: highest[player], lowest: lowest[player] })
   })
 }
 
+// Puts the ranked players on the last rung, and those in a loop below it, since they take up none.
+fn at_the_foot(loop_of: [Size?], highest: [Int]) -> List<Int> {
+  var last_rung = 1
+  for player, own_loop in loop_of {
+    if own_loop is none { last_rung = max(last_rung, highest[player]) }
+  }
+
+  loop_of.map(own_loop => if own_loop is none { last_rung } else { last_rung + 1 })
+}
+
 type Direction = down | up
 
-// Starts everyone on one rung, and moves them in one direction until they fit every result. This
-// ends, since the players in a loop can all be level.
-fn settle(net: Network, loop_of: [Size?], start: Int, direction: Direction) -> List<Int> {
-  require loop_of.size == net.size
+// Moves the players from the rungs that they start on, in one direction, until they fit every
+// result. This ends, since the players in a loop can all be level.
+fn settle(
+  net: Network,
+  loop_of: [Size?],
+  take start: List<Int>,
+  direction: Direction,
+) -> List<Int> {
+  require loop_of.size == net.size and start.size == net.size
   claim result.size == net.size
   claim every link in net.links { fits(link, loop_of, result) }
   claim every from in 0..net.size {
@@ -60,7 +75,7 @@ fn settle(net: Network, loop_of: [Size?], start: Int, direction: Direction) -> L
     }
   }
 
-  var rung_of = List.filled(net.size, start)
+  var rung_of = start
   while not net.links.all(link => fits(link, loop_of, rung_of)) {
     for link in net.links {
       if not fits(link, loop_of, rung_of) {

@@ -33,3 +33,12 @@ test "a loop has no rung, and the bands around it keep their order" {
   expect rungs(5, "a>b b>c c>d d>b d>e") == "1...2"
   expect rungs(3, "a=b b=c a>c") == "..."
 }
+
+test "a loop at the foot of the ladder neither adds a rung to a span nor takes one away" {
+  // g is stronger than h, so it can't be on the last of the three rungs.
+  below_all = spans(8, "a>b b>c c>d d>e e>f f>d a>h g>h")
+  expect below_all[6..] == [Span { highest: 1, lowest: 2 }, Span { highest: 2, lowest: 3 }]
+
+  // g is only stronger than the loop, so it can.
+  expect spans(7, "a>b b>c a>g g>d d>e e>f f>d")[6] == Span { highest: 2, lowest: 3 }
+}
