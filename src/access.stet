@@ -1,9 +1,7 @@
 // Who may see and do what. Queries and mutations get their rows from these functions, and don't
-// test the user themselves.
+// test the user themselves. sealed.stet does the same for impressions.
 import calls
 import server/backend { Staff, User }
-import server/private_rows
-import ../share/impression { Impression }
 import ../share/stage { Stage }
 import ./hit { Hit }
 import ./ranking/evidence { Evidence, are_joined }
@@ -69,12 +67,12 @@ pub fn hit_for(db: State, user: User, now: Moment, id: Str, action: HitAction) -
 
 fn stage_of(db: State, user: User, now: Moment, id: Str, hit: Hit) -> Stage {
   partner_id = hit.partner_of(user.id)
-  has_rated = db.impressions.has((id, user.id))
+  has_rated = db.has_rated(id, user.id)
   match hit.status {
     :declined => :declined
     :withdrawn => :withdrawn
     :called_off => :called_off
-    :accepted if has_rated and db.impressions.has((id, partner_id)) => :finished
+    :accepted if has_rated and db.has_rated(id, partner_id) => :finished
     _ if db.player(partner_id).has_left => :partner_left
     :accepted if has_rated => :waiting
     :accepted => if hit.is_played(now) { :to_rate } else { :booked }
@@ -99,19 +97,6 @@ table refusal(stage: Stage, action: HitAction) -> Str? {
   :called_off           | _                   => "This hit was called off."
   :lapsed               | _                   => "This invitation wasn't answered in time. Send a new one."
   :partner_left         | _                   => "Your partner has left the club."
-}
-
-// ## Impressions
-
-// What `player` said after a hit, or none if they haven't said or the user may not know.
-pub fn impression(db: State, user: User, hit_id: Str, player: Str) -> Impression? {
-  // Only someone who has given their own impression of a hit can read one of it. By `State.rules`,
-  // that's one of its two players.
-  claim if result is not none { db.impressions.row((hit_id, user.id)) is not none }
-
-  if not db.impressions.has((hit_id, user.id)) { return none }
-  sealed = try db.impressions.get((hit_id, player))
-  sealed.read(private_rows.read_as(sealed.owner))
 }
 
 // ## Bands

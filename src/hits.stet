@@ -1,7 +1,6 @@
 // A player's own hits.
 import fields
 import server/backend { Now, User }
-import server/private_rows { Private }
 import ../share/impression { Impression }
 import ../share/stage { Stage }
 import ../share/usage { Usage }
@@ -62,8 +61,8 @@ fn shown(db: State, user: User, own: OwnHit, usage: Usage?) -> ShownHit {
     plan: own.hit.plan,
     is_recorded: own.hit.is_recorded(),
     stage: own.stage,
-    i_said: access.impression(db, user, own.id, user.id),
-    they_said: access.impression(db, user, own.id, own.partner_id),
+    i_said: db.impression(user, own.id, user.id),
+    they_said: db.impression(user, own.id, own.partner_id),
     usage,
   }
 }
@@ -80,12 +79,21 @@ pub fn keeps_impressions_sealed(
 ) -> Bool fails nothing {
   claim result
 
-  if db.impressions.has((hit_id, user.id)) or not db.impressions.has((hit_id, player)) {
-    return true
-  }
+  if db.has_rated(hit_id, user.id) or not db.has_rated(hit_id, player) { return true }
 
   before = mine(user, db, now) catch _ { return false }
-  db.impressions.put((hit_id, player), Private(player, other))
+  spec was = db
+  db.seal(hit_id, player, other)
+  prove every id: Text {
+    every who: Text { db.has_rated(id, who) == was.has_rated(id, who) }
+  }
+
+  prove every id: Text {
+    every who: Text {
+      db.impression(user, id, who) == was.impression(user, id, who)
+    }
+  }
+
   after = mine(user, db, now) catch _ { return false }
   before == after
 }

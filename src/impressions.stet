@@ -1,6 +1,5 @@
 // Saying how a hit felt.
 import server/backend { Tx, User }
-import server/private_rows { Private }
 import ../share/impression { Impression }
 import ./access
 import ./hit_mail
@@ -14,9 +13,9 @@ export mutation give(user: User, edit db: State, edit tx: Tx, id: Text, said: Im
     panic("a hit has no result until both players have answered")
   }
 
-  db.impressions.insert((id, user.id), Private(user.id, said))
-  host_says = access.impression(db, user, id, hit.host)
-  guest_says = access.impression(db, user, id, hit.guest)
+  db.seal(id, user.id, said)
+  host_says = db.impression(user, id, hit.host)
+  guest_says = db.impression(user, id, hit.guest)
   if host_says is none or guest_says is none { hit_mail.tell_partner(edit tx, hit, :rated) }
   if agreed_result(id, hit, host_says, guest_says) is some(agreed) { db.results.insert(id, agreed) }
 }

@@ -7,7 +7,7 @@ import ./club { booked, invitation_to, member }
 import ./hits
 import ./main { play }
 import ./people
-import ./state { Player }
+import ./state { Player, empty_club }
 
 with scenarios
 
@@ -152,7 +152,7 @@ test "a hit can be recorded for a week afterward, and its guest has a week to co
 }
 
 test "a lapsed invitation can't double a recorded hit, even if the server's clock is set back" {
-  var db = State {}
+  var db = empty_club()
   for id in ["ann", "bo"] { db.players.insert(id, Player { name: id }) }
   (ann, bo) = (backend.fake_user("ann"), backend.fake_user("bo"))
   plan = Plan { starts: Moment.epoch() + 1h }

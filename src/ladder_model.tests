@@ -9,7 +9,7 @@ import ./ranking/evidence { Evidence }
 import ./ranking/rungs { Span }
 import ./result { Result }
 import ./review
-import ./state { Player, SetAside, State }
+import ./state { Player, SetAside, State, empty_club }
 
 type Who = ann | bo | cy | di | ed | flo | gus | hal | ivy
 
@@ -21,7 +21,7 @@ fn id_on(day: Int) -> Text { (999_999 - day).zero_pad(6) }
 fn day_of(id: Str) -> Int { 999_999 - (id.to_int() else panic("it came from id_on")) }
 
 fn saved(games: [Game]) -> State {
-  var db = State {}
+  var db = empty_club()
   for who in Who.all { db.players.insert(who.name, Player { name: who.name }) }
   for day, game in games {
     (hit_id, played_at) = (id_on(day), Moment.epoch() + 24h * day)

@@ -12,13 +12,19 @@ import server/earlier_pages
 import server/http
 import server/private_rows
 import server/saved_state
-import ./access
+import ./hits
+import ./impressions
 import ./people
 import ./routes
 import ./state { database }
 
 // Nothing else can look inside a saved impression.
-claim never uses private_rows.read_as except [access.impression, state.State.rules]
+claim never uses private_rows.read_as except [state.State.impression, state.State.rules]
+
+// So no query reads one, except through a player's list of their own hits. Nor can one unlock an
+// impression by answering it in a copy of the State.
+claim never uses state.State.impression except [hits.mine, impressions.give]
+claim never uses state.State.seal except [impressions.give]
 
 fn main() {
   system.private_file_modes()  // so that this machine's other users can't read what it saves

@@ -9,7 +9,7 @@ import ./impressions
 import ./invitations
 import ./main { play }
 import ./people { invited }
-import ./state { Player }
+import ./state { Player, empty_club }
 
 with scenarios
 
@@ -66,7 +66,7 @@ test "a partner is tried once they've played, even if the two disagreed" {
 }
 
 test "a hit that has an impression stays played, even if the server's clock is set back" {
-  var db = State {}
+  var db = empty_club()
   for id in ["ann", "bo"] { db.players.insert(id, Player { name: id }) }
   (ann, plan) = (backend.fake_user("ann"), Plan { starts: Moment.epoch() + 1h })
   db.hits.insert("hit", Hit {

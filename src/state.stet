@@ -1,7 +1,9 @@
 // What the server saves, and the rules that it follows. Rows are held in memory, and each change is
 // synced to a log on disk before the reply is sent.
 part rules
+part sealed
 
+import server/backend { User }
 import server/members
 import server/private_rows { Private }
 import server/saved_state
@@ -48,7 +50,7 @@ pub type State {
   pub hits: store.Table<Text, Hit, store.InMemory, HitIndexes> = store.Table(),  // by id
 
   // By hit and by the player who gave it, who is its owner.
-  pub impressions: store.Table<(Text, Text), Private<Impression>> = store.Table(),
+  impressions: store.Table<(Text, Text), Private<Impression>> = store.Table(),
 
   // By hit. The bands are worked out from these alone, so they can't give an impression away.
   pub results: store.Table<Text, Result> = store.Table(),

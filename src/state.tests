@@ -2,6 +2,9 @@
 // would notice if a rule were weakened or removed.
 import ./hit { Plan, Status }
 
+// For other modules' tests, which can't build a State.
+pub fn empty_club() -> State { State {} }
+
 fn ann_and_bo(status: Status, starts: Moment = Moment.epoch()) -> Hit {
   Hit { host: "ann", guest: "bo", plan: Plan { starts }, sent_at: Moment.epoch(), status }
 }

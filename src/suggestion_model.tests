@@ -8,7 +8,7 @@ import ./hit { Plan }
 import ./impressions
 import ./invitations
 import ./partners
-import ./state { Player, SetAside, State }
+import ./state { Player, SetAside, State, empty_club }
 
 // The ids go backward, so that an order by name isn't also the order of the rows.
 table Who | id: Str {
@@ -72,7 +72,7 @@ fn Season.meetings(self) -> List<Meeting> {
 const today = Moment.epoch() + 24h * 50
 
 fn played_out(season: Season) -> State {
-  var db = State {}
+  var db = empty_club()
   for who in Who.all {
     db.players.insert(who.id, Player { name: who.name, times: season.times_of(who) })
   }
