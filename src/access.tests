@@ -77,6 +77,22 @@ test "not even a coach can tell what two players said if they disagreed" with sc
   })
 }
 
+test "a player can't tell that two others agreed on an uneven game, though it flags their band"
+    with scenarios {
+  set_time_limit(5m)
+  two_worlds.run(play, worlds => {
+    (ann, bo, cy) = (member("ann"), member("bo"), member("cy"))
+    (_, _, id) = (cy.matches(ann), cy.matches(bo), played(ann, bo))
+    bo.says(id, :stronger)
+    _ = worlds.secretly_either(
+      owner: ann.client,
+      outsiders: [cy.client, anonymous()],
+      () => ann.client.post_call(Server.impressions.give(id, :weaker)),
+      () => ann.client.post_call(Server.impressions.give(id, :even)),
+    )
+  })
+}
+
 // List what a lower role may use after `except`, so that a route that's added later is refused too.
 const only_for_admins = """
   /_calls/people/* except /_calls/people/list /_calls/people/invite /_calls/people/withdraw

@@ -23,6 +23,12 @@ pub ShownHit is fields.Fields
 
 // The earliest comes first.
 export query mine(user: User, db: State, now: Now) -> List<ShownHit> {
+  // A player is shown all of their own hits, and nobody else's.
+  claim succeeds and every id: Text {
+    (any listed in result { listed.id == id })
+      == (db.hits.row(id) is some(saved) and (saved.host == user.id or saved.guest == user.id))
+  }
+
   my_hits = access.own_hits(db, user, now).sorted_by(own => own.hit.plan.starts)
   usages = db.usages(my_hits.filter_map(own => db.results.get(own.id)))
   my_hits.map(own => shown(db, user, own, usages.get(own.id)))

@@ -1,4 +1,5 @@
 // Saying how a hit felt.
+import calls
 import server/backend { Tx, User }
 import ../share/impression { Impression }
 import ./access
@@ -8,6 +9,9 @@ import ./state { State }
 
 // The second impression of a hit also saves its result, if the two agree.
 export mutation give(user: User, edit db: State, edit tx: Tx, id: Text, said: Impression) {
+  // A refusal undoes the user's answer, so it mustn't come after a look at their partner's.
+  claim if fails calls.CallError { State.impression never called }
+
   hit = access.hit_for(db, user, tx.now, id, :rate)
   if db.results.has(id) {
     panic("a hit has no result until both players have answered")

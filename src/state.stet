@@ -147,7 +147,8 @@ pub State is saved_state.Stored {
     is_coach = tx.role >= Role.coach.rank()
 
     only_own_row = players.all_changes(before.players, (id, _, _) => id == tx.user_id)
-    tx.guard_rule("only a coach can change another player", only_own_row or is_coach)
+    kept_players = tx.keeps_rule("only a coach can change another player", only_own_row or is_coach)
+    proved require kept_players
 
     kept_names = tx.keeps_rule(
       "nobody invites in someone else's name",

@@ -170,6 +170,25 @@ test "a hit has a result exactly when both impressions agree" {
   expect not is_allowed("bo", :admin, club => club.results.put("half done", bo_stronger))
 }
 
+test "no result is ever edited or deleted" {
+  var before = sample_club()
+  even = Result {
+    hit_id: "accepted",
+    first: "ann",
+    second: "bo",
+    is_even: true,
+    played_at: Moment.epoch(),
+  }
+
+  for player in ["ann", "bo"] { force_impression(edit before, "accepted", player, :even) }
+  before.results.insert("accepted", even)
+
+  later = Result { ..even, played_at: Moment.epoch() + 1h }
+  expect is_allowed_in(before, "ann", :admin, club => club.results.put("accepted", even))
+  expect not is_allowed_in(before, "ann", :admin, club => club.results.put("accepted", later))
+  expect not is_allowed_in(before, "ann", :admin, club => club.results.remove("accepted"))
+}
+
 test "only a coach sets a result aside, and only one that's part of a contradiction" {
   by_zoe = SetAside { coach: "zoe", at: Moment.epoch() }
   expect is_allowed("zoe", :coach, club => club.set_asides.put("ed over cy", by_zoe))
