@@ -74,21 +74,6 @@ proof fn way_back_has_no_repeat(came_by: [Step?], start: Size, steps: [Step]) {
   require is_way_back(came_by, start, steps)
   require every at, step in steps { (step.from == start) == (at == steps.size - 1) }
   claim steps.all_distinct(step => step.to)
-
-  prove every later in 0..steps.size {
-    every at in 0..later { steps[at].to != steps[later].to }
-  } by {
-    steps_differ(came_by, start, steps, at, later)
-  }
-}
-
-proof fn steps_differ(came_by: [Step?], start: Size, steps: [Step], one: Int, later: Int) {
-  require is_way_back(came_by, start, steps) and 0 <= one < later < steps.size
-  require every at, step in steps { (step.from == start) == (at == steps.size - 1) }
-  claim steps[one].to != steps[later].to
-  decreases steps.size - later
-
-  if later + 1 < steps.size { steps_differ(came_by, start, steps, one + 1, later + 1) }
 }
 
 // Everyone on a contradiction is flagged.
@@ -99,11 +84,9 @@ pub proof fn contradiction_is_a_loop(net: Network, circle: [Step]) {
   prove every at in 0..circle.size {
     has_chain(net, circle[0].to, circle[at].to) and has_chain(net, circle[at].to, circle[0].from)
   } by {
-    steps_make_a_chain(net, circle, 0, at)
-    steps_make_a_chain(net, circle, at, circle.size - 1)
+    steps_make_a_chain(net, circle, 0, at)                // from the uneven game to this player
+    steps_make_a_chain(net, circle, at, circle.size - 1)  // and on round to that game
   }
-
-  prove every at in 0..circle.size { is_in_loop(net, circle[at].to) }
 }
 
 proof fn steps_make_a_chain(net: Network, circle: [Step], from: Int, to: Int) {

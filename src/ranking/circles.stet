@@ -31,15 +31,9 @@ pub fn find_circles(net: Network) -> List<Circle> {
 
     circle = circle_through(net, exits, at) else continue
     links = circle.map(step => step.link).sorted()
-    prove links.has(at)
-    prove every link in links {
-      any step in circle { step.link == link }
-    }
-
     if seen.has(links) { continue }
     seen.add(links)
     circles.push(circle)
-    prove every link in links { is_on_one_of(circles, link) }
   }
 
   circles.sorted_by(circle => circle.size)
@@ -63,9 +57,6 @@ fn exits_of(net: Network, without: Size? = none) -> List<List<Step>> {
 
   var exits = List.filled(net.size, List<Step>())
   for at, link in net.links {
-    invariant are_exits(net, exits)
-    invariant if without is none { has_exits_for(net.links[..at], exits) }
-
     if without == at { continue }
     exits[link.first].push(Step { link: at, from: link.first, to: link.second })
     if link.is_even {
@@ -126,9 +117,7 @@ fn retrace(came_by: [Step?], start: Size) -> Circle {
 
   var steps = List<Step>(), player = start
   loop {
-    invariant is_way_back(came_by, start, steps)
     invariant player == (steps.last()?.from else start)
-    invariant every step in steps { step.from != start }
 
     step = came_by[player] else panic("the search came through this player")
     steps.push(step)

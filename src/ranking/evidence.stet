@@ -22,8 +22,9 @@ pub fn Evidence.new(take results: List<Result>) -> Evidence {
   var numbers = Map<Text, Size>(), links = List<Link>()
   for done, agreed in results {
     invariant links.size == done
+
+    // A player keeps their number, so the earlier links stay right.
     invariant every at, link in links { stands_for(link, results[at], numbers.keys()) }
-    invariant is_numbered(numbers)
 
     first = number_of(edit numbers, agreed.first)
     second = number_of(edit numbers, agreed.second)

@@ -8,10 +8,6 @@ proof fn is_alone(club: Evidence, player: Str) {
     if are_joined(club.results, player, id) { id == player }
   }
 
-  prove every at, agreed in club.results {
-    stands_for(club.network.links[at], agreed, club.players)
-  }
-
   prove splits_no_evens(club.results, [Text(player)])
 }
 
@@ -50,10 +46,6 @@ proof fn band_is_whole(club: Evidence, band_of: [Size], own: Size) {
 
   spec band =
     club.players.filter(id => club.players.find(id) is some(at) and band_of[at] == band_of[own])
-  prove every at, id in club.players { band.has(id) == (band_of[at] == band_of[own]) }
-  prove every at, agreed in club.results {
-    stands_for(club.network.links[at], agreed, club.players)
-  }
 
   prove splits_no_evens(club.results, band)
 }

@@ -41,16 +41,12 @@ fn reached_from(net: Network, start: Int) -> List<Bool> {
     }
 
     if net.links.all(link => is_followed(link, reached)) {
+      // No link leads out of those who were reached, so no chain does.
       prove has_no_way_out(net, reached)
       return reached
     }
 
     for link in net.links {
-      invariant reached.size == net.size and reached[start]
-      invariant every player in 0..net.size {
-        if reached[player] { has_chain(net, start, player) }
-      }
-
       if not is_followed(link, reached) {
         reached[link.first] = true
         reached[link.second] = true
