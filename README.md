@@ -17,33 +17,49 @@ To try it without waiting for a hit, choose "We've already played" when you invi
 
 ## What's proved
 Of every mutation (src/state.stet and src/rules.stet), and also checked as each change is saved:
+- Only a coach changes another player's details.
 - Nobody invites in another's name. Only the guest accepts or declines, only the host withdraws, and only a player who hasn't given their impression calls a hit off. Its players, time and place never change.
+- A pair never gets two accepted hits that begin together.
 - A player gives only their own impression, of an accepted hit of theirs that has begun, and it's final.
 - A hit has a result exactly when both impressions agree, and the result says what they said.
-- Only a coach sets a result aside or restores it. It's only set aside if it's on a contradiction that the app found. Finding those is only tested.
+- Only a coach sets a result aside or restores it. It's only set aside while it's in use and on a circle of results that can't all be true, so that both of its players are in a loop.
 
-Of what's shown (src/access.stet and src/hits.stet):
-- No query can read an impression of a hit for someone who hasn't given their own.
+Of what a player is shown (src/partners.stet and src/hits.stet):
+- You're suggested exactly those in your band who are still at the club, are open to invitations, and have neither an accepted hit nor an open invitation with you. Your band is everyone whom a chain of even results in use joins you to.
+- Your list of hits has all of yours, and nobody else's.
+
+Of sealed impressions (src/sealed.stet, src/main.stet, src/hits.stet and src/impressions.stet):
+- One function reads an impression for a user, and it gives nothing to someone who hasn't given their own. The compiler checks that only the list of hits and giving an impression call it, and that no code outside the state's module can reach the table.
 - Until you've given yours, your list of hits is the same whatever your partner said.
+- Your answer is never refused after your partner's has been read, though the server can still fail to save it.
 
-Of each step from results to the ladder (src/result.stet and src/ranking/):
-- A pair's latest result is used unless it's set aside, and an earlier one never is.
+Of each step from results to the ladder (src/result.stet, src/ranking/ and src/review.stet):
+- A pair has at most one result in use, even if two of their hits began together. Their latest is used unless it's set aside, and an earlier one never is.
 - Two players share a band exactly when a chain of even results joins them.
-- A player is left unranked exactly when they're in a loop. If some levels would fit all of the results, nobody is.
+- A player is left unranked exactly when they're in a loop. If some levels would fit all of the results, nobody is. Another player shares that loop exactly when chains of results lead both ways between the two.
 - Even players share a rung. A ranked player is above every ranked player whom the results say is weaker, even by way of others.
+- A coach can set aside any uneven result in use that a chain of the others denies.
 
-The proofs cover calls that return, and take the store's word for what it saves.
+Where the proofs stop:
+- They cover calls that return, so they don't rule out a panic or a search that never ends.
+- They take the store's word for what it saves, and sign-in's for who is calling.
+- The rules are about changes. Rows that an earlier release saved aren't checked against them.
+- They end at the server's replies, and say nothing of the page, or of how long a reply takes.
 
 ## What's only tested
-- That those steps are put together rightly, and end. src/ladder_model.tests compares the whole ladder with a plain model.
-- The suggestions, the contradictions that the coach is shown, and which result "would end the loop".
-- That a player can't see the ladder or others' hits, and that no other reply hints at a sealed impression.
-- That what's allowed succeeds, and that refusals are explained, including with two people at once, a lost reply and a crash.
+- That the ladder's steps are put together rightly. src/ladder_model.tests compares drawn clubs with a plain model: the bands, their rungs and spans, "Stronger than" and "Weaker than", the separate ladders and loops, and which results say "Counts".
+- The contradictions that the coach is shown, and which result "would end the loop", by that model too. That each is the shortest is only tested on fixed cases.
+- The list of a player's bandmates, and the suggestions' order, names and reasons. src/suggestion_model.tests plays drawn seasons through the mutations.
+- That a player can't see the ladder, or tell that two others had an uneven game, and that the server as a whole gives no hint of a sealed impression (src/access.tests).
+- That the rest of what's allowed succeeds, and that refusals are explained, including with two people at once, a lost reply and a crash.
 - Deadlines, limits, mail, accounts and everything on the page.
-- Size. test/large_club.py runs 200 players and 1,600 hits through the built server.
+
+## What's checked at run time
+- The server library checks on each call that the user is signed in, and is a coach if the call is for coaches.
+- The types check the lengths of names, places and notes, and that a hit or a result has two different players.
 
 ## Finding your way
-- src/ is the server. Begin at state.stet, for the data, and access.stet, for who may see and do what. routes.stet lists the files that the page calls.
+- src/ is the server. Begin at state.stet, for the data, and access.stet, for who may see and do what. sealed.stet guards the impressions, and routes.stet lists the files that the page calls.
 - src/ranking/ works out bands, loops and rungs, as pure functions. None of that is saved.
 - site/src/ is the page, which starts in app.stet. share/ has the types that both sides use.
 
