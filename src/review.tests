@@ -152,3 +152,26 @@ test "the coach sees what has become of every result, and restores one" with tes
     expect tab.texts(css("td .badge")).last() == "Counts"
   })
 }
+
+test "an old upset can be set aside, however many shorter contradictions its loop has"
+    with test_tabs {
+  play(() => {
+    (hub, xan, yui, zed) = (member("hub"), member("xan"), member("yui"), member("zed"))
+    _ = (zed.outplays(hub), hub.outplays(xan), xan.outplays(yui), yui.outplays(zed))
+
+    // Each two of these six make a triangle with Hub, which is 15 contradictions.
+    mates = ["ann", "bo", "cy", "di", "ed", "flo"].map(name => member(name))
+    for at, mate in mates {
+      _ = hub.matches(mate)
+      for earlier in mates[..at] { _ = earlier.outplays(mate) }
+    }
+
+    tab = signed_in("admin").open_tab("/ladder")
+    expect tab.count(css(".rung")) == 0
+    tab.click("Results")
+    tab.click("Set aside: zed was stronger than hub")
+    tab.click("Set it aside")
+    tab.click("Ladder")
+    expect tab.texts(css(".rung h3 .name")) == ["xan", "yui", "zed"]
+  })
+}
