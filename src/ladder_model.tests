@@ -84,6 +84,12 @@ fn is_stronger(one: Who, other: Who, games: [Game]) -> Bool {
   )
 }
 
+// The uneven games whose weaker player is at least as strong, going by the others.
+fn denied(games: [Game]) -> List<Game> {
+  below = Who.all.map(who => no_stronger_than(who, games))
+  games.filter(game => not game.is_even and below[Int(game.second)].has(game.first))
+}
+
 fn band_of(who: Who, games: [Game]) -> List<Who> {
   band = no_stronger_than(who, games.filter(game => game.is_even))
   Who.all.filter(other => band.has(other))
@@ -219,12 +225,25 @@ fn check_contradictions(db: State, flagged: Loop, games: [Game]) {
   }
 }
 
+// The coach has a button for each result without which fewer would be denied.
+fn check_buttons(db: State, games: [Game]) {
+  used = counted(games)
+  at_first = denied(used)
+  offered = ladder.arrange(db, Evidence(db.results_in_use())).loops
+    .flat_map(each => each.contradictions.flat_map(shown => shown.legs.map(leg => leg.hit_id)))
+  for day, game in games {
+    if usage_on(day, games) is not :counts or offered.has(id_on(day)) { continue }
+    expect denied(used.filter(other => other != game)) == at_first
+  }
+}
+
 fn check_club(games: [Game]) {
   (db, used) = (saved(games), counted(games))
   in_use = Evidence(db.results_in_use())
   club = ladder.arrange(db, in_use)
   expect club.result_count == used.size
   check_usages(db, games, in_use)
+  check_buttons(db, games)
 
   for who in Who.all {
     mates = band_of(who, used).filter(mate => mate != who)
@@ -253,13 +272,26 @@ const thin_pairs: List<(Who, Who)> = [
 
 type Verdict = first_stronger | even | second_stronger | unplayed
 
-test "the ladder of a thinly linked club agrees with that model" (verdicts: [Verdict; 11]) {
+fn games_of(pairs: [(Who, Who)], verdicts: [Verdict]) -> List<Game> {
   var games = List<Game>()
-  for at, (one, other) in thin_pairs {
+  for at, (one, other) in pairs {
     if verdicts[at] is :unplayed { continue }
     (first, second) = if verdicts[at] is :second_stronger { (other, one) } else { (one, other) }
     games.push(Game { first, second, is_even: verdicts[at] is :even, is_set_aside: false })
   }
 
-  check_club(games)
+  games
+}
+
+test "the ladder of a thinly linked club agrees with that model" (verdicts: [Verdict; 11]) {
+  check_club(games_of(thin_pairs, verdicts))
+}
+
+// These often have more contradictions than the ladder shows.
+test "the coach of a crowded club can set aside every result that's at fault" (
+  verdicts: [Verdict; 36],
+) {
+  pairs = Who.all.flat_map(one => Who.all[..Int(one)].map(other => (one, other)))
+  games = games_of(pairs, verdicts)
+  check_buttons(saved(games), games)
 }
