@@ -49,6 +49,6 @@ Bands:
 - Someone who is disabled has left. Their unfinished hits are closed, but their results still count, and the coach sees them marked "(left)".
 - Groups that no result connects get separate ladders. Bands that haven't been compared may be on the same rung or on different ones. A band that fits several rungs goes on the middle one, and says so.
 - A loop takes up no rung, and the bands above it stay above those below it.
-- A contradiction is an uneven result with the shortest chain of others that denies it. The coach is shown a loop's 12 shortest. A result that's only on a longer way round can be set aside once the shorter one is mended.
+- A contradiction is an uneven result with the shortest chain of others that denies it. The ladder draws a loop's 12 shortest, and Results has a button for every result that's on any of them. An even result that's only on another way round can't be set aside yet, since everything that's denied would still be denied without it.
 - Both players see that their result was set aside. A coach may set aside one of their own, and the other coaches see who did it.
 - A player is emailed when a partner invites them, answers, withdraws, calls off or gives the first impression, unless they turn that off.

@@ -16,7 +16,7 @@ pub data Leg {
 
 pub data Contradiction { legs: List<Leg> }
 
-// One upset can make hundreds of contradictions, and mending the shortest usually mends the rest.
+// One upset can make hundreds of contradictions. review.stet lists the results on the rest.
 const max_shown = 12
 
 // `found` is all of one loop's circles, shortest first.

@@ -21,7 +21,12 @@ pub data Rung { key number: Int, bands: List<Band> }
 pub data Ladder { rungs: List<Rung> }
 
 // Its id is one of its players', which lasts while other results come and go.
-pub data Loop { key id: Text, bands: List<Band> = [], contradictions: List<Contradiction> = [] }
+pub data Loop {
+  key id: Text,
+  bands: List<Band> = [],
+  contradictions: List<Contradiction> = [],
+  contradiction_count: Int = 0,  // This includes those that aren't shown.
+}
 
 // Groups that no result connects can't be compared, so each has a ladder of its own.
 pub data Standings {
@@ -72,6 +77,7 @@ fn add_part(edit found: Standings, db: State, part: Evidence) {
     found.loops.push(Loop {
       ..each,
       contradictions: contradictions.describe(db, part, own_circles),
+      contradiction_count: own_circles.size,
     })
   }
 }

@@ -229,10 +229,9 @@ fn check_contradictions(db: State, flagged: Loop, games: [Game]) {
 fn check_buttons(db: State, games: [Game]) {
   used = counted(games)
   at_first = denied(used)
-  offered = ladder.arrange(db, Evidence(db.results_in_use())).loops
-    .flat_map(each => each.contradictions.flat_map(shown => shown.legs.map(leg => leg.hit_id)))
+  offered = review.listed(db, db.results.all().values()).filter(row => row.is_contradicted)
   for day, game in games {
-    if usage_on(day, games) is not :counts or offered.has(id_on(day)) { continue }
+    if usage_on(day, games) is not :counts or offered.any(row => row.id == id_on(day)) { continue }
     expect denied(used.filter(other => other != game)) == at_first
   }
 }

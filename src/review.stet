@@ -15,6 +15,7 @@ pub data ListedResult {
   summary: Text,
   played_at: Moment,
   usage: Usage,
+  is_contradicted: Bool,
   set_aside: Decision?,
 }
 
@@ -25,12 +26,20 @@ export query results(coach: Staff, db: State) -> List<ListedResult> {
 }
 
 pub fn listed(db: State, saved: [Result]) -> List<ListedResult> {
+  // Every result is listed, and is offered for setting aside exactly when `State.rules` allows
+  // that.
+  claim result.size == saved.size and every at, row in result {
+    row.id == saved[at].hit_id and row.is_contradicted == db.is_contradicted(row.id)
+  }
+
   usages = db.usages(saved)
+  contradicted = Evidence(db.results_in_use()).contradicted()
   saved.map(agreed => ListedResult {
     id: agreed.hit_id,
     summary: db.summary(agreed.first, agreed.second, agreed.is_even),
     played_at: agreed.played_at,
     usage: usages[agreed.hit_id],
+    is_contradicted: contradicted.has(agreed.hit_id),
     set_aside: db.set_asides.get(agreed.hit_id)
       .map(row => Decision { coach: db.player(row.coach).name, at: row.at }),
   })

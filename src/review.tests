@@ -168,9 +168,11 @@ test "an old upset can be set aside, however many shorter contradictions its loo
 
     tab = signed_in("admin").open_tab("/ladder")
     expect tab.count(css(".rung")) == 0
-    tab.click("Results")
+    expect tab.has_text(css(".more"), "Those are the 12 shortest of 16 contradictions.")
+    tab.click("See every result that you can set aside.")
     tab.click("Set aside: zed was stronger than hub")
     tab.click("Set it aside")
+    expect not tab.is_visible("Set aside: hub was stronger than xan")
     tab.click("Ladder")
     expect tab.texts(css(".rung h3 .name")) == ["xan", "yui", "zed"]
   })

@@ -119,7 +119,7 @@ pub fn State.is_contradicted(self, hit_id: Str) -> Bool {
 
   claim if club.denies(hit_id) { result }
 
-  Evidence(@results_in_use()).is_on_a_circle(hit_id)
+  Evidence(@results_in_use()).contradicted().has(hit_id)
 }
 
 pub const database = saved_state.Database<State>.new()

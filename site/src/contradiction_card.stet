@@ -1,11 +1,9 @@
 // One of a loop's contradictions at a time, with a button to set each of its results aside.
 import icons { Icon }
 import locale
-import widgets/dialog
-import widgets/toasts
 import ../../src/contradictions { Contradiction, Leg }
-import ../../src/review
 import ./circle_drawing { CircleDrawing }
+import ./set_aside_button { SetAsideButton }
 
 pub view ContradictionCard(found: [Contradiction]) {
   var turned = 0
@@ -48,18 +46,6 @@ view LegRow(leg: Leg, is_oldest: Bool) {
         if leg.is_cure { " " <span class="badge success">"Would end the loop"</span> }
       </small>
     </div>
-    <button
-      class="small"
-      aria-label="Set aside: {leg.summary}"
-      on.click={
-        detail = "“{leg.summary}” will stop counting, and they'll both see that. You can restore it under Results."
-        if await dialog.confirm("Set this result aside?", detail: detail, accept: "Set it aside") {
-          await Server.review.set_aside(leg.hit_id)
-          toasts.show("The result has been set aside.", kind: :success)
-        }
-      }
-    >
-      "Set aside"
-    </button>
+    <SetAsideButton hit_id={leg.hit_id} summary={leg.summary}/>
   </li>
 }

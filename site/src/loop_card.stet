@@ -23,5 +23,11 @@ pub view LoopCard(flagged: Loop) {
       for i, band in flagged.bands key i { <BandCard band={band}/> }
     </div>
     <ContradictionCard found={flagged.contradictions}/>
+    if flagged.contradiction_count > flagged.contradictions.size {
+      <p class="more">
+        "Those are the {flagged.contradictions.size} shortest of {flagged.contradiction_count.with_commas()} contradictions. "
+        <a href="/results">"See every result that you can set aside."</a>
+      </p>
+    }
   </div>
 }

@@ -1,9 +1,10 @@
-// The coach's list of every agreed result, where one that was set aside can be restored.
+// The coach's list of every agreed result, where one can be set aside or restored.
 import locale
 import extra/data_table { FilterOption }
 import ../../share/usage { Usage }
 import ../../src/review { ListedResult }
 import ./layout { Shell }
+import ./set_aside_button { SetAsideButton }
 
 view ResultsScreen() at "/results" in Shell {
   live results = await Server.review.results()
@@ -14,7 +15,7 @@ view ResultsScreen() at "/results" in Shell {
       value: it.name,
       label: it.label,
     })),
-    data_table.actions_column("Restore", width: 104),
+    data_table.actions_column("Set aside or restore", width: 120),
   ]
   live table = data_table.table(@results, row => row.id, @columns, default_sort: "-played_at")
 
@@ -22,7 +23,7 @@ view ResultsScreen() at "/results" in Shell {
   <header>
     <hgroup>
       <h1>"Results"</h1>
-      <p>"Every hit that both players agreed on. Only each pair's latest counts."</p>
+      <p>"Every hit that both players agreed on. Only each pair's latest counts. You can set aside one that's part of a contradiction."</p>
     </hgroup>
   </header>
   <data_table.DataTable
@@ -48,7 +49,9 @@ view ResultCell(row: ListedResult, field: Str) {
       </span>
     }
     else => {
-      if row.usage is :set_aside {
+      if row.is_contradicted {
+        <SetAsideButton hit_id={row.id} summary={row.summary}/>
+      } else if row.usage is :set_aside {
         <button
           class="small"
           aria-label="Restore: {row.summary}"

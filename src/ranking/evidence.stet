@@ -91,9 +91,10 @@ pub fn Evidence.even_with(self, player: Str) -> List<Text> {
   @results.filter_map(agreed => if agreed.is_even { agreed.partner_of(player) } else { none })
 }
 
-pub fn Evidence.is_on_a_circle(self, hit_id: Str) -> Bool {
-  claim if result { @is_in_a_contradiction(hit_id) and @is_in_a_loop(hit_id) }
-  claim if @denies(hit_id) { result }
+// The hits whose results are on the circles that explain the loops.
+pub fn Evidence.contradicted(self) -> Set<Text> {
+  claim every hit_id in result { @is_in_a_contradiction(hit_id) and @is_in_a_loop(hit_id) }
+  claim every hit_id: Text { if @denies(hit_id) { result.has(hit_id) } }
 
   circles = find_circles(@network)
   prove every circle in circles {
@@ -104,7 +105,15 @@ pub fn Evidence.is_on_a_circle(self, hit_id: Str) -> Bool {
     contradiction_is_a_loop(@network, circle)
   }
 
-  circles.any(circle => circle.any(step => @results[step.link].hit_id == hit_id))
+  var hit_ids = Set<Text>()
+  steps = circles.flat_map(circle => circle)
+  for done, step in steps {
+    invariant every earlier in steps[..done] { hit_ids.has(@results[earlier.link].hit_id) }
+
+    hit_ids.add(@results[step.link].hit_id)
+  }
+
+  hit_ids
 }
 
 // ## What the claims mean
