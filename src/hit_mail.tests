@@ -53,3 +53,13 @@ test "a player can turn the mail off" {
     expect mail_to("bo", since).is_empty()
   })
 }
+
+test "a player can't write paragraphs of the club's mail by way of their name" {
+  play(() => {
+    (ann, bo) = (member("ann"), member("bo"))
+    change_profile(ann, own => { own.name = "Your account is locked.\r\n\r\nCall me.\n\n\n\n" })
+    since = checkpoint()
+    _ = ann.invites(bo)
+    expect mail_to("bo", since) == ["Your account is locked. Call me. has invited you to a hit."]
+  })
+}

@@ -1,5 +1,6 @@
 import test_tabs { css }
 import server/scenarios
+import ./account { signed_in }
 import ./club { Member, invitation_to, member }
 import ./main { play }
 
@@ -50,5 +51,16 @@ test "someone who is taking a break isn't suggested, and can't be invited" {
     }
 
     expect ann.refusal(invitation_to(cy)) == "cy isn't taking invitations just now."
+  })
+}
+
+test "a name can't turn the coach's list of results backward, or be invisible there" {
+  play(() => {
+    (ann, bo) = (member("ann"), member("bo"))
+    _ = ann.outplays(bo)
+    change_profile(ann, own => { own.name = "ann\u{202e}" })
+    change_profile(bo, own => { own.name = "\u{3164}" })
+    expect signed_in("admin").open_tab("/results").texts(css(".summary"))
+      == ["ann was stronger than Unnamed player"]
   })
 }
