@@ -20,9 +20,9 @@ pub fn check_may_invite(db: State, user: User, id: Str) {
   }
 
   guest = db.players.get(id) else fail calls.not_found("There's no such player.")
-  if guest.has_left { fail calls.invalid("{guest.name} has left the club.") }
+  if guest.has_left { fail calls.invalid("{guest.name()} has left the club.") }
   if not guest.is_available {
-    fail calls.invalid("{guest.name} isn't taking invitations just now.")
+    fail calls.invalid("{guest.name()} isn't taking invitations just now.")
   }
 }
 

@@ -3,16 +3,17 @@ import calls
 import server/backend { Password, Session, User }
 import ../share/joining { anyone_may_join }
 import ./account_mail
+import ./name
 import ./roles { Role }
 import ./state { database, Player, State }
 
-pub type UserName = state.UserName
+pub type UserName = name.UserName
 
 pub data Me { name: Text, is_coach: Bool, is_admin: Bool }
 
 export query me(user: User, db: State) -> Me {
   Me {
-    name: db.player(user.id).name,
+    name: db.player(user.id).name(),
     is_coach: user.role >= Role.coach.rank(),
     is_admin: user.role >= Role.admin.rank(),
   }
@@ -34,7 +35,7 @@ export mutation join(
   if not anyone_may_join { fail calls.forbidden("You need an invitation to join.") }
   account_mail.check_can_send()
   backend.sign_up_with_code(edit session, email, password, code, database, (draft, user) => {
-    draft.state.players.insert(user.id, Player { name })
+    draft.state.players.insert(user.id, Player(name))
   })
 }
 

@@ -27,7 +27,7 @@ pub fn describe(db: State, part: Evidence, found: [Circle]) -> List<Contradictio
       agreed = part.results[step.link]
       Leg {
         hit_id: agreed.hit_id,
-        from: db.player(part.players[step.from]).name,
+        from: db.player(part.players[step.from]).name(),
         summary: db.summary(part.players[step.from], part.players[step.to], agreed.is_even),
         is_even: agreed.is_even,
         played_at: agreed.played_at,

@@ -52,7 +52,7 @@ fn send(mailer: Mailer, site_url: Href, job: jobs.Job<Notice>) {
   email = database.members().get(to)?.name else return
   address =
     smtp.Address.parse_international(email) else fail jobs.give_up(error.other("bad address"))
-  partner = database.state().player(from).name
+  partner = database.state().player(from).name()
   message = smtp.Mail {
     sender: smtp.Mailbox { name: "An Even Game", address: mailer.sender },
     to: [smtp.Mailbox { name: "", address }],

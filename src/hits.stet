@@ -63,7 +63,7 @@ export query agenda(user: User, db: State, now: Now) -> Agenda {
 fn shown(db: State, user: User, own: OwnHit, usage: Usage?) -> ShownHit {
   ShownHit {
     id: own.id,
-    partner: db.player(own.partner_id).name,
+    partner: db.player(own.partner_id).name(),
     plan: own.hit.plan,
     is_recorded: own.hit.is_recorded(),
     stage: own.stage,

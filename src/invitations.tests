@@ -153,7 +153,7 @@ test "a hit can be recorded for a week afterward, and its guest has a week to co
 
 test "a lapsed invitation can't double a recorded hit, even if the server's clock is set back" {
   var db = empty_club()
-  for id in ["ann", "bo"] { db.players.insert(id, Player { name: id }) }
+  for id in ["ann", "bo"] { db.players.insert(id, Player(id)) }
   (ann, bo) = (backend.fake_user("ann"), backend.fake_user("bo"))
   plan = Plan { starts: Moment.epoch() + 1h }
   db.hits.insert("lapsed", Hit { host: "ann", guest: "bo", plan, sent_at: Moment.epoch() })

@@ -50,7 +50,7 @@ fn unplaced(db: State, club: Evidence) -> List<Text> {
   rows = db.players.all()
     .to_list()
     .filter(((id, player)) => not player.has_left and not club.players.has(id))
-  rows.map(((_, player)) => Text(player.name)).sorted()
+  rows.map(((_, player)) => Text(player.name())).sorted()
 }
 
 fn add_part(edit found: Standings, db: State, part: Evidence) {

@@ -22,7 +22,7 @@ fn day_of(id: Str) -> Int { 999_999 - (id.to_int() else panic("it came from id_o
 
 fn saved(games: [Game]) -> State {
   var db = empty_club()
-  for who in Who.all { db.players.insert(who.name, Player { name: who.name }) }
+  for who in Who.all { db.players.insert(who.name, Player(who.name)) }
   for day, game in games {
     (hit_id, played_at) = (id_on(day), Moment.epoch() + 24h * day)
     db.hits.insert(hit_id, Hit {

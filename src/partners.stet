@@ -22,7 +22,7 @@ export query everyone(user: User, db: State, now: Now) -> List<Partner> {
   claim succeeds and every partner in result {
     is_clubmate(db, user.id, partner.id)
       and db.players.row(partner.id) is some(player)
-      and partner.name == player.name
+      and partner.name == player.name()
       and partner.is_available == player.is_available
       and is_untried(partner) == not have_met_or_will(db, user.id, partner.id, now)
   }
@@ -36,7 +36,7 @@ export query everyone(user: User, db: State, now: Now) -> List<Partner> {
   my_hits = access.own_hits(db, user, now)
   access.clubmates(db, user).map(((id, player)) => Partner {
     id,
-    name: player.name,
+    name: player.name(),
     times: player.times,
     is_available: player.is_available,
     hits_together: my_hits.count(own => own.partner_id == id and own.stage.is_played()),
@@ -69,7 +69,7 @@ export query my_band(user: User, db: State, now: Now) -> MyBand {
     .filter(mate => mate.is_available and is_untried(mate))
     .map(partner => Suggestion {
       partner,
-      through: band[partner.id].map(id => db.player(id).name).sorted(),
+      through: band[partner.id].map(id => db.player(id).name()).sorted(),
       shared_times: partner.times.filter(time => my_times.has(time)),
     })
 

@@ -67,7 +67,7 @@ test "a partner is tried once they've played, even if the two disagreed" {
 
 test "a hit that has an impression stays played, even if the server's clock is set back" {
   var db = empty_club()
-  for id in ["ann", "bo"] { db.players.insert(id, Player { name: id }) }
+  for id in ["ann", "bo"] { db.players.insert(id, Player(id)) }
   (ann, plan) = (backend.fake_user("ann"), Plan { starts: Moment.epoch() + 1h })
   db.hits.insert("hit", Hit {
     host: "ann",

@@ -22,9 +22,7 @@ pub fn add_first_admin() {
     "ADMIN_PASSWORD",
     database,
     Role.admin.rank(),
-    (draft, admin) => {
-      draft.state.players.insert(admin.id, Player { name: "Head coach" })
-    },
+    (draft, admin) => { draft.state.players.insert(admin.id, Player("Head coach")) },
   )
 }
 
@@ -43,7 +41,7 @@ pub Person is fields.Fields
 export query list(staff: Staff) -> List<Person> {
   database.members().list().items.map(member => Person {
     id: member.id,
-    name: database.state().player(member.id).name,
+    name: database.state().player(member.id).name(),
     email: member.name,
     role: roles.with_rank(member.role),
     is_invited: member.invited,
@@ -68,7 +66,7 @@ Invitation is backend.Change {
     if @role is not :player { roles.check_at_least(staff.role, :admin) }
     member = password_reset.invite(edit tx, @email, members.as_staff(staff), database)
     members.set_role(edit tx, member.id, @role.rank(), members.as_staff(staff), database)
-    db.players.put(member.id, Player { name: @name })
+    db.players.put(member.id, Player(@name))
   }
 }
 

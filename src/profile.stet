@@ -9,7 +9,7 @@ pub data Profile { name: UserName, times: List<PlayTime>, is_available: Bool, wa
 
 fn Profile.new(player: Player) -> Profile {
   Profile {
-    name: player.name,
+    name: player.name(),
     times: player.times,
     is_available: player.is_available,
     wants_mail: player.wants_mail,
@@ -19,16 +19,12 @@ fn Profile.new(player: Player) -> Profile {
 export query mine(user: User, db: State) -> Profile { Profile(db.player(user.id)) }
 
 export mutation save(user: User, edit db: State, change: Edit<Profile>) -> Profile {
-  saved = db.player(user.id)
-  Profile { name, times, is_available, wants_mail } = change.over(Profile(saved))
-  edited = Player {
-    ..saved,
-    name,
-    times: PlayTime.all.filter(time => times.has(time)),
-    is_available,
-    wants_mail,
-  }
-
-  db.players.put(user.id, edited)
-  Profile(edited)
+  var player = db.player(user.id)
+  Profile { name, times, is_available, wants_mail } = change.over(Profile(player))
+  player.rename(name)
+  player.times = PlayTime.all.filter(time => times.has(time))
+  player.is_available = is_available
+  player.wants_mail = wants_mail
+  db.players.put(user.id, player)
+  Profile(player)
 }

@@ -41,7 +41,7 @@ pub fn listed(db: State, saved: [Result]) -> List<ListedResult> {
     usage: usages[agreed.hit_id],
     is_contradicted: contradicted.has(agreed.hit_id),
     set_aside: db.set_asides.get(agreed.hit_id)
-      .map(row => Decision { coach: db.player(row.coach).name, at: row.at }),
+      .map(row => Decision { coach: db.player(row.coach).name(), at: row.at }),
   })
 }
 

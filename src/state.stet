@@ -12,25 +12,28 @@ import ../share/impression { Impression }
 import ../share/play_time { PlayTime }
 import ../share/usage { Usage }
 import ./hit { Hit }
+import ./name { ShownName, UserName, shown_name }
 import ./ranking/evidence { Evidence }
 import ./result { Result, agreed_result, in_use }
 import ./roles { Role }
 
-// A form shows the message that follows each `where`.
-pub type UserName = Text
-  where not it.is_blank() and it.char_count() <= 100, "Enter a name of up to 100 characters."
-
 // Everyone who has an account is a player, coaches included. The row stays after they've left.
-pub data Player {
-  name: UserName,
-  times: List<PlayTime> = [],
-  is_available: Bool = true,
-  wants_mail: Bool = true,
-  has_left: Bool = false,
+pub type Player {
+  typed_name: UserName,  // This is private, so that no other module can show it as it is.
+  pub times: List<PlayTime> = [],
+  pub is_available: Bool = true,
+  pub wants_mail: Bool = true,
+  pub has_left: Bool = false,
 }
 
+pub Player is store.Row { typed_name as "name" }
+
+pub fn Player.new(name: UserName) -> Player { Player { typed_name: name } }
+pub fn Player.rename(edit self, name: UserName) { @typed_name = name }
+pub fn Player.name(self) -> ShownName { shown_name(@typed_name) }
+
 pub fn Player.label(self) -> Text {
-  if @has_left { "{@name} (left)" } else { @name }
+  if @has_left { "{@name()} (left)" } else { @name() }
 }
 
 pub data SetAside { coach: Text, at: Moment }

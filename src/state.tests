@@ -58,7 +58,7 @@ fn is_allowed_in(before: State, user_id: Str, role: Role, make_edit: fn(edit Sta
 }
 
 test "only a coach can change another player" {
-  ann = Player { name: "Ann" }
+  ann = Player("Ann")
   expect is_allowed("ann", club => club.players.put("ann", ann))
   expect not is_allowed("bo", club => club.players.put("ann", ann))
   expect is_allowed("bo", :coach, club => club.players.put("ann", ann))

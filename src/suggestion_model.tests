@@ -74,7 +74,9 @@ const today = Moment.epoch() + 24h * 50
 fn played_out(season: Season) -> State {
   var db = empty_club()
   for who in Who.all {
-    db.players.insert(who.id, Player { name: who.name, times: season.times_of(who) })
+    var player = Player(who.name)
+    player.times = season.times_of(who)
+    db.players.insert(who.id, player)
   }
 
   for day, meeting in season.meetings() { play_out(edit db, meeting, day) }

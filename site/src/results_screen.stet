@@ -23,7 +23,9 @@ view ResultsScreen() at "/results" in Shell {
   <header>
     <hgroup>
       <h1>"Results"</h1>
-      <p>"Every hit that both players agreed on. Only each pair's latest counts. You can set aside one that's part of a contradiction."</p>
+      <p>
+        "Every hit that both players agreed on. Only each pair's latest counts. You can set aside one that's part of a contradiction."
+      </p>
     </hgroup>
   </header>
   <data_table.DataTable

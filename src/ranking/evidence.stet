@@ -94,7 +94,9 @@ pub fn Evidence.even_with(self, player: Str) -> List<Text> {
 // The hits whose results are on the circles that explain the loops.
 pub fn Evidence.contradicted(self) -> Set<Text> {
   claim every hit_id in result { @is_in_a_contradiction(hit_id) and @is_in_a_loop(hit_id) }
-  claim every hit_id: Text { if @denies(hit_id) { result.has(hit_id) } }
+  claim every hit_id: Text {
+    if @denies(hit_id) { result.has(hit_id) }
+  }
 
   circles = find_circles(@network)
   prove every circle in circles {
