@@ -52,3 +52,4 @@ Bands:
 - A contradiction is an uneven result with the shortest chain of others that denies it. The ladder draws a loop's 12 shortest, and Results has a button for every result that's on any of them. An even result that's only on another way round can't be set aside yet, since everything that's denied would still be denied without it.
 - Both players see that their result was set aside. A coach may set aside one of their own, and the other coaches see who did it.
 - A player is emailed when a partner invites them, answers, withdraws, calls off or gives the first impression, unless they turn that off.
+- A name is shown on one line, with single spaces and no direction controls. One with nothing visible in it is shown as "Unnamed player".

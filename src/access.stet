@@ -10,6 +10,16 @@ import ./state { Player, State }
 
 // The user's fellow players who are still at the club, with their ids.
 pub fn clubmates(db: State, user: User) -> List<(Text, Player)> {
+  claim every (id, player) in result {
+    id != user.id and not player.has_left and db.players.row(id) == player
+  }
+
+  claim every id: Text {
+    if id != user.id and db.players.row(id)?.has_left == false {
+      any mate in result { mate.0 == id }
+    }
+  }
+
   db.players.all().to_list().filter(((id, player)) => id != user.id and not player.has_left)
 }
 

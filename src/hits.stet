@@ -100,6 +100,8 @@ pub fn keeps_impressions_sealed(
     }
   }
 
+  prove every id: Text { db.players.row(id)?.name() == was.players.row(id)?.name() }
+
   after = mine(user, db, now) catch _ { return false }
   before == after
 }

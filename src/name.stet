@@ -11,7 +11,21 @@ pub type ShownName = UserName
   where it.chars.list().any(is_visible)
     and not it.chars.list().any(c => breaks_line(c) or sets_direction(c))
 
-pub fn shown_name(typed: UserName) -> ShownName { typed }
+const unnamed: ShownName = "Unnamed player"
+
+// This tidies a name instead of refusing it, since one that's pasted in often has hidden marks.
+pub fn shown_name(typed: UserName) -> ShownName {
+  // Otherwise one name could take down every screen that lists the players.
+  claim never panics
+  claim terminates
+
+  var line = ""
+  for c in typed.chars {
+    if breaks_line(c) { line.push(' ') } else if not sets_direction(c) { line.push_char(c) }
+  }
+
+  ShownName.of(unicode.words(line).join(" ")) else unnamed
+}
 
 // The last is the blank cell of Braille.
 fn is_visible(c: Char) -> Bool {

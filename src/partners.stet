@@ -34,6 +34,20 @@ export query everyone(user: User, db: State, now: Now) -> List<Partner> {
   }
 
   my_hits = access.own_hits(db, user, now)
+  prove every own in my_hits {
+    if is_clubmate(db, user.id, own.partner_id) {
+      (own.stage.is_played() or own.stage.is_planned()) == is_on(own.hit, now)
+    }
+  }
+
+  prove every id: Text {
+    if is_clubmate(db, user.id, id) {
+      have_met_or_will(db, user.id, id, now) == any own in my_hits {
+        own.partner_id == id and (own.stage.is_played() or own.stage.is_planned())
+      }
+    }
+  }
+
   access.clubmates(db, user).map(((id, player)) => Partner {
     id,
     name: player.name(),
@@ -101,10 +115,12 @@ spec fn is_clubmate(db: State, me: Str, other: Str) -> Bool {
 // answered.
 spec fn have_met_or_will(db: State, me: Str, other: Str, now: Moment) -> Bool {
   any id: Text {
-    db.hits.row(id) is some(hit)
-      and hit.is_between(me, other)
-      and (hit.status is :accepted or (hit.status is :invited and now < lapses_at(hit)))
+    db.hits.row(id) is some(hit) and hit.is_between(me, other) and is_on(hit, now)
   }
+}
+
+spec fn is_on(hit: Hit, now: Moment) -> Bool {
+  hit.status is :accepted or (hit.status is :invited and now < lapses_at(hit))
 }
 
 spec fn lapses_at(hit: Hit) -> Moment {
