@@ -8,7 +8,7 @@ SIZE = 200
 
 # Every open home screen runs every two seconds, so its work should only double. A coach's screens
 # search from each result, so theirs may be four times as much.
-MAX_GROWTH = {"home": 2.5, "ladder": 4.5}
+MAX_GROWTH = {"home": 2.5, "ladder": 4.5, "results": 4.5}
 
 
 def evaluate(*lines):
@@ -19,7 +19,8 @@ def evaluate(*lines):
     ).stdout
 
 
-cases = [("home", "one_band"), ("ladder", "ring")]
+shapes = re.search(r"=> \[(.*)\]", evaluate("Shape.all"))[1].split(", ")
+cases = [(screen, shape) for screen in MAX_GROWTH for shape in shapes]
 report = evaluate(*(f"open(:{screen}, :{shape}, {size})" for screen, shape in cases for size in (SIZE, 2 * SIZE)))
 costs = [int(units) for units in re.findall(r"cost: (\d+) units", report)]
 assert len(costs) == 2 * len(cases) == len(re.findall(r"=> \d+$", report, re.M)), report
