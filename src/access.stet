@@ -119,11 +119,8 @@ pub fn own_band(db: State, user: User) -> Map<Text, List<Text>> {
   }
 
   in_use = Evidence(db.results_in_use())
-  own_evens = in_use.even_with(user.id)
-  Map.of(
-    in_use.bandmates(user.id),
-    id => (id, in_use.even_with(id).filter(it => own_evens.has(it))),
-  )
+  in_common = in_use.evens_in_common(user.id)
+  Map.of(in_use.bandmates(user.id), id => (id, in_common.get(id) else []))
 }
 
 // Only a coach may see how everyone compares.

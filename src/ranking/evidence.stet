@@ -86,8 +86,21 @@ pub fn Evidence.bandmates(self, player: Str) -> List<Text> {
   mates
 }
 
+// For each player, the partners whom both they and this one have found even, if there are any.
+pub fn Evidence.evens_in_common(self, player: Str) -> Map<Text, List<Text>> {
+  own_evens = Set.of(@even_with(player))
+  var found = Map<Text, List<Text>>()
+  for agreed in @results {
+    if not agreed.is_even { continue }
+    if own_evens.has(agreed.first) { found.get_or_insert(agreed.second, []).push(agreed.first) }
+    if own_evens.has(agreed.second) { found.get_or_insert(agreed.first, []).push(agreed.second) }
+  }
+
+  found
+}
+
 // Those with whom this player's own result is even.
-pub fn Evidence.even_with(self, player: Str) -> List<Text> {
+fn Evidence.even_with(self, player: Str) -> List<Text> {
   @results.filter_map(agreed => if agreed.is_even { agreed.partner_of(player) } else { none })
 }
 

@@ -1,4 +1,5 @@
 // The results in use, as links between numbered players, and the bands that those make.
+import graph
 
 // Unless it's even, `first` is the stronger player.
 pub data Link { first: Size, second: Size, is_even: Bool }
@@ -17,12 +18,28 @@ pub fn Network.bands(self) -> List<Size> {
     if @keeps_evens_together(other) { only_joins_as(result, other) }
   }
 
-  var band_of = List.filled_by(@size, player => Size(player))
-  for link in @links {
-    if link.is_even { join(edit band_of, link) }
+  var joined = graph.UnionFind.new()
+  for done, link in @links {
+    invariant every earlier in @links[..done] {
+      if earlier.is_even {
+        joined.smallest_in_set(earlier.first) == joined.smallest_in_set(earlier.second)
+      }
+    }
+
+    invariant every other: List<Size> {
+      if @keeps_evens_together(other) {
+        every a in 0..@size {
+          every b in 0..@size {
+            if joined.smallest_in_set(a) == joined.smallest_in_set(b) { other[a] == other[b] }
+          }
+        }
+      }
+    }
+
+    if link.is_even { _ = joined.union(link.first, link.second) }
   }
 
-  band_of
+  joined.labels(@size)
 }
 
 pub spec fn Network.keeps_evens_together(self, group_of: [Size]) -> Bool {
@@ -36,13 +53,5 @@ pub spec fn only_joins_as(group_of: [Size], other: [Size]) -> Bool {
     every b in 0..other.size {
       if group_of[a] == group_of[b] { other[a] == other[b] }
     }
-  }
-}
-
-// Makes one group of the two that a link's players are in.
-fn join(edit group_of: List<Size>, link: Link) {
-  (kept, dropped) = (group_of[link.first], group_of[link.second])
-  if kept != dropped {
-    group_of = group_of.map(group => if group == dropped { kept } else { group })
   }
 }
