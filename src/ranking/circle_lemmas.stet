@@ -1,23 +1,6 @@
 // What the search for a circle keeps true, and the lemmas that its claims need.
 part of circles
 
-spec fn are_exits(net: Network, exits: [List<Step>]) -> Bool {
-  exits.size == net.size and every player, steps in exits {
-    every step in steps { is_step(net, step) and step.from == player }
-  }
-}
-
-spec fn has_exits_for(links: [Link], exits: [List<Step>]) -> Bool {
-  every link in links {
-    has_exit(exits, link.first, link.second)
-      and (if link.is_even { has_exit(exits, link.second, link.first) })
-  }
-}
-
-spec fn has_exit(exits: [List<Step>], from: Size, to: Size) -> Bool {
-  exits.get(from) is some(steps) and any step in steps { step.to == to }
-}
-
 spec fn is_reached(came_by: [Step?], player: Int) -> Bool { came_by.get(player) is some(some(_)) }
 
 // The search began with link `at`, has taken only real steps, and hasn't yet got back.

@@ -1,11 +1,10 @@
 // Explains a loop as circles of results, each of which can't all be true.
 part circle_lemmas
 
+import graph
+import ./exits { Step, are_exits, exits_of, has_exits_for, is_step }
 import ./loops { has_chain, has_no_way_out, is_in_loop }
 import ./network { Link, Network }
-
-// One result, taken from a player to someone who is even with them or weaker.
-pub data Step { link: Size, from: Size, to: Size }
 
 // Each step begins where the one before it ended, and the first is an uneven game.
 pub type Circle = List<Step>
@@ -45,26 +44,17 @@ pub fn find_cures(net: Network, circles: [Circle]) -> List<Size> {
   shortest = circles.first() else return []
   suspects = Set.of(circles.flat_map(circle => circle.map(step => step.link)))
   shortest.map(step => step.link).filter(cure => {
-    exits = exits_of(net, without: cure)
-    suspects.all(at => at == cure or circle_through(net, exits, at) is none)
+    // Two players have the same label if chains still lead both ways between them.
+    rest = graph.Graph.of(exits_of(net, without: cure), (edges, steps) => {
+      for step in steps { edges.add(step.to) }
+    })
+
+    labels = rest.strongly_connected_components().labels
+    suspects.all(at => {
+      link = net.links[at]
+      at == cure or link.is_even or labels[link.first] != labels[link.second]
+    })
   })
-}
-
-// The steps that can be taken from each player.
-fn exits_of(net: Network, without: Size? = none) -> List<List<Step>> {
-  claim are_exits(net, result)
-  claim if without is none { has_exits_for(net.links, result) }
-
-  var exits = List.filled(net.size, List<Step>())
-  for at, link in net.links {
-    if without == at { continue }
-    exits[link.first].push(Step { link: at, from: link.first, to: link.second })
-    if link.is_even {
-      exits[link.second].push(Step { link: at, from: link.second, to: link.first })
-    }
-  }
-
-  exits
 }
 
 // Searches outward from a link's weaker player for a way back to its stronger one.
@@ -155,10 +145,4 @@ pub spec fn is_round(steps: [Step]) -> Bool {
     and steps[0].from == steps[steps.size - 1].to
     and (every at in 1..steps.size { steps[at].from == steps[at - 1].to })
     and steps.all_distinct(step => step.to)
-}
-
-pub spec fn is_step(net: Network, step: Step) -> Bool {
-  net.links.get(step.link) is some(link)
-    and ((step.from == link.first and step.to == link.second)
-      or (link.is_even and step.from == link.second and step.to == link.first))
 }

@@ -1,7 +1,8 @@
 // Finds where the results contradict each other. A chain goes from player to player, by results
 // which say that each is at least as strong as the next. A loop is a chain that comes back to its
 // start and has an uneven game in it, so that everyone on it is stronger than themselves.
-import ./network { Link, Network }
+import ./exits { Step, are_exits, exits_of, has_exits_for }
+import ./network { Network }
 
 // Gives each player a number that's the same for everyone in their loop, or none if they're in no
 // loop. Loops that share a player count as one.
@@ -19,7 +20,8 @@ pub fn find_loops(net: Network) -> List<Size?> {
     }
   }
 
-  reach = List.filled_by(net.size, player => reached_from(net, player))
+  exits = exits_of(net)
+  reach = List.filled_by(net.size, player => reached_from(net, exits, player))
   List.filled_by(net.size, player => {
     net.links.find_where(
       link => not link.is_even and reach[player][link.first] and reach[link.second][player]
@@ -28,39 +30,53 @@ pub fn find_loops(net: Network) -> List<Size?> {
 }
 
 // Says for each player whether a chain leads to them from `start`.
-fn reached_from(net: Network, start: Int) -> List<Bool> {
+fn reached_from(net: Network, exits: [List<Step>], start: Int) -> List<Bool> {
+  proved require are_exits(net, exits) and has_exits_for(net.links, exits)
   require 0 <= start < net.size
   claim result.size == net.size
   claim every player in 0..net.size { result[player] == has_chain(net, start, player) }
 
   var reached = List.filled_by(net.size, player => player == start)
-  loop {
-    invariant reached.size == net.size and reached[start]
-    invariant every player in 0..net.size {
-      if reached[player] { has_chain(net, start, player) }
+  var waiting: List<Size> = [Size(start)]
+  while waiting.pop() is some(player) {
+    invariant is_search_from(net, start, reached, waiting)
+    invariant every other in 0..net.size {
+      waiting.has(other) or is_followed(exits, reached, other)
     }
 
-    if net.links.all(link => is_followed(link, reached)) {
-      // No link leads out of those who were reached, so no chain does.
-      prove has_no_way_out(net, reached)
-      return reached
-    }
-
-    for link in net.links {
-      if not is_followed(link, reached) {
-        reached[link.first] = true
-        reached[link.second] = true
+    for tried, step in exits[player] {
+      invariant is_search_from(net, start, reached, waiting) and reached[player]
+      invariant every other in 0..net.size {
+        other == player or waiting.has(other) or is_followed(exits, reached, other)
       }
+
+      invariant every earlier in exits[player][..tried] { reached[earlier.to] }
+
+      if reached[step.to] { continue }
+      reached[step.to] = true
+      waiting.push(step.to)
     }
   }
+
+  // No link leads out of those who were reached, so no chain does.
+  prove has_no_way_out(net, reached)
+  reached
 }
 
-// Whether this link can't take a chain out of the group. An even one can be followed either way.
-fn is_followed(link: Link, group: [Bool]) -> Bool {
-  if link.is_even {
-    group[link.first] == group[link.second]
-  } else {
-    not group[link.first] or group[link.second]
+// The search has begun, and has only reached those whom a chain leads to.
+spec fn is_search_from(net: Network, start: Int, reached: [Bool], waiting: [Size]) -> Bool {
+  reached.size == net.size
+    and reached.get(start) == true
+    and (every player in waiting { reached.get(player) == true })
+    and every player in 0..net.size {
+      if reached[player] { has_chain(net, start, player) }
+    }
+}
+
+// If it has reached this player, it has also reached everyone who is one step on.
+spec fn is_followed(exits: [List<Step>], reached: [Bool], player: Int) -> Bool {
+  if reached.get(player) == true and exits.get(player) is some(steps) {
+    every step in steps { reached.get(step.to) == true }
   }
 }
 
