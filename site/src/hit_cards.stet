@@ -81,14 +81,13 @@ view NextStep(hit: ShownHit) {
   </div>
 }
 
+pub fn outcome_text(hit: ShownHit) -> Text {
+  hit.usage?.label
+    else if hit.stage is :finished { "You saw it differently" } else { hit.stage.label }
+}
+
 pub view Outcome(hit: ShownHit) {
-  if hit.usage is some(usage) {
-    <span class="badge {usage.tone}">{usage.label}</span>
-  } else if hit.stage is :finished {
-    <span class="badge">"You saw it differently"</span>
-  } else {
-    <span class="badge {hit.stage.tone}">{hit.stage.label}</span>
-  }
+  <span class="badge {hit.usage?.tone else hit.stage.tone}">{outcome_text(hit)}</span>
 }
 
 view CallOff(hit: ShownHit, label: Str) {

@@ -84,9 +84,8 @@ pub view NameTag(name: Str) {
   </span>
 }
 
-pub view Times(times: [PlayTime]) {
-  <span class="times">{times.map(time => time.label).join(", ")}</span>
-}
+pub fn times_text(times: [PlayTime]) -> Text { times.map(time => time.label).join(", ") }
+pub view Times(times: [PlayTime]) { <span class="times">{times_text(times)}</span> }
 
 // An input and its label. If what's typed is refused, Stet puts the reason after the label, inside
 // the div.

@@ -1,4 +1,5 @@
 // The coach's list of accounts. For anyone else the query is refused, and they get the error page.
+import fields
 import icons { Icon }
 import extra/data_table
 import widgets/dialog
@@ -8,16 +9,29 @@ import ../../src/people { Person }
 import ../../src/roles { Role }
 import ./layout { Field, NameTag, Shell }
 
+// The search only reads a row's fields, so these hold the words that the cells show.
+data Row { person: Person, invited: Text?, disabled: Text? }
+Row is fields.Fields
+
+fn Row.new(person: Person) -> Row {
+  Row {
+    person,
+    invited: if person.is_invited { "Invited" } else { none },
+    disabled: if person.is_disabled { "Disabled" } else { none },
+  }
+}
+
 view PeopleScreen() at "/people" in Shell {
   live everyone = await Server.people.list()
   live me = await Server.account.me()
+  live rows = @everyone.map(person => Row(person))
   live columns = [
-    data_table.column("name", "Name"),
-    data_table.column("email", "Email"),
-    data_table.column("role", "Role", filter: true),
+    data_table.column("person.name", "Name", also_shows: ["invited", "disabled"]),
+    data_table.column("person.email", "Email"),
+    data_table.column("person.role", "Role", filter: true),
     data_table.actions_column("Change"),
   ]
-  live table = data_table.table(@everyone, person => person.id, @columns, default_sort: "name")
+  live table = data_table.table(@rows, row => row.person.id, @columns, default_sort: "person.name")
   var is_adding = false
 
   <title>"People"</title>
@@ -30,17 +44,19 @@ view PeopleScreen() at "/people" in Shell {
     </button>
   </header>
   <data_table.DataTable table={@table} label="People">
-    view cell(person, field) {
+    view cell(row, field) {
       match field {
-        "name" => {
-          <NameTag name={person.name}/>
-          if person.is_invited { " " <span class="badge">"Invited"</span> }
-          if person.is_disabled { " " <span class="badge warning">"Disabled"</span> }
+        "person.name" => {
+          <NameTag name={row.person.name}/>
+          if row.invited is some(words) { " " <span class="badge">{words}</span> }
+          if row.disabled is some(words) { " " <span class="badge warning">{words}</span> }
         }
         "actions" => {
-          if person.may_change { <PersonMenu person={person} is_admin={@me.is_admin}/> }
+          if row.person.may_change {
+            <PersonMenu person={row.person} is_admin={@me.is_admin}/>
+          }
         }
-        else => "{@table.cell_text(person, field)}"
+        else => "{@table.cell_text(row, field)}"
       }
     }
   </data_table.DataTable>

@@ -1,4 +1,5 @@
 // The coach's list of every agreed result, where one can be set aside or restored.
+import fields
 import locale
 import extra/data_table { FilterOption }
 import ../../share/usage { Usage }
@@ -6,18 +7,31 @@ import ../../src/review { ListedResult }
 import ./layout { Shell }
 import ./set_aside_button { SetAsideButton }
 
+// The search only reads a row's fields, so `status` holds the words that its cell shows.
+data Row { listed: ListedResult, status: Text }
+Row is fields.Fields
+
+fn Row.new(listed: ListedResult) -> Row {
+  decided = listed.set_aside.map(it => "Set aside by {it.coach}, {locale.moment_date(it.at)}")
+  Row { listed, status: decided else listed.usage.label }
+}
+
 view ResultsScreen() at "/results" in Shell {
   live results = await Server.review.results()
+  live rows = @results.map(listed => Row(listed))
   live columns = [
-    data_table.column("summary", "Result", cell_class: "wrap"),
-    data_table.column("played_at", "Played"),
-    data_table.column("usage", "Status", options: Usage.all.map(it => FilterOption {
-      value: it.name,
-      label: it.label,
-    })),
+    data_table.column("listed.summary", "Result", cell_class: "wrap"),
+    data_table.column("listed.played_at", "Played"),
+    data_table.column(
+      "listed.usage",
+      "Status",
+      options: Usage.all.map(it => FilterOption { value: it.name, label: it.label }),
+      also_shows: ["status"],
+    ),
     data_table.actions_column("Set aside or restore", width: 120),
   ]
-  live table = data_table.table(@results, row => row.id, @columns, default_sort: "-played_at")
+  live table =
+    data_table.table(@rows, row => row.listed.id, @columns, default_sort: "-listed.played_at")
 
   <title>"Results"</title>
   <header>
@@ -37,27 +51,19 @@ view ResultsScreen() at "/results" in Shell {
   </data_table.DataTable>
 }
 
-view ResultCell(row: ListedResult, field: Str) {
+view ResultCell(row: Row, field: Str) {
   match field {
-    "summary" => <span class="summary">{row.summary}</span>
-    "played_at" => <time>{locale.moment_date(row.played_at)}</time>
-    "usage" => {
-      <span class="badge {row.usage.tone}">
-        if row.set_aside is some(decision) {
-          "Set aside by {decision.coach}, {locale.moment_date(decision.at)}"
-        } else {
-          "{row.usage.label}"
-        }
-      </span>
-    }
+    "listed.summary" => <span class="summary">{row.listed.summary}</span>
+    "listed.played_at" => <time>{locale.moment_date(row.listed.played_at)}</time>
+    "listed.usage" => <span class="badge {row.listed.usage.tone}">{row.status}</span>
     else => {
-      if row.is_contradicted {
-        <SetAsideButton hit_id={row.id} summary={row.summary}/>
-      } else if row.usage is :set_aside {
+      if row.listed.is_contradicted {
+        <SetAsideButton hit_id={row.listed.id} summary={row.listed.summary}/>
+      } else if row.listed.usage is :set_aside {
         <button
           class="small"
-          aria-label="Restore: {row.summary}"
-          on.click={await Server.review.restore(row.id)}
+          aria-label="Restore: {row.listed.summary}"
+          on.click={await Server.review.restore(row.listed.id)}
         >
           "Restore"
         </button>
