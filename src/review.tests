@@ -173,6 +173,10 @@ test "an old upset can be set aside, however many shorter contradictions its loo
     tab.click("Set aside: zed was stronger than hub")
     tab.click("Set it aside")
     expect not tab.is_visible("Set aside: hub was stronger than xan")
+    tab.click("Filter by Contradicted")
+    tab.click(css("label", showing: "Yes"))
+    tab.press("escape")
+    expect tab.count(css(".summary")) == 21
     tab.click("Ladder")
     expect tab.texts(css(".rung h3 .name")) == ["xan", "yui", "zed"]
   })

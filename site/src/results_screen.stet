@@ -28,6 +28,7 @@ view ResultsScreen() at "/results" in Shell {
       options: Usage.all.map(it => FilterOption { value: it.name, label: it.label }),
       also_shows: ["status"],
     ),
+    data_table.column("listed.is_contradicted", "Contradicted", filter: true),
     data_table.actions_column("Set aside or restore", width: 120),
   ]
   live table =
@@ -56,6 +57,9 @@ view ResultCell(row: Row, field: Str) {
     "listed.summary" => <span class="summary">{row.listed.summary}</span>
     "listed.played_at" => <time>{locale.moment_date(row.listed.played_at)}</time>
     "listed.usage" => <span class="badge {row.listed.usage.tone}">{row.status}</span>
+    "listed.is_contradicted" => {
+      if row.listed.is_contradicted { "Yes" } else { "No" }
+    }
     else => {
       if row.listed.is_contradicted {
         <SetAsideButton hit_id={row.listed.id} summary={row.listed.summary}/>
