@@ -1,9 +1,11 @@
 // The page's layout on a phone. These tests run in Chromium.
 import test_tabs { css }
 import server/scenarios
-import ./club { member, played }
+import ./club { Member, booked, member, played }
 import ./main { play }
+import ./people { invited }
 import ./profile { change_profile }
+import ./review
 
 with scenarios, test_tabs
 
@@ -19,5 +21,35 @@ test "a partner's long name doesn't make the home screen wider than a phone" {
     tab = ann.client.open_tab("/")
     tab.resize(390, 800)
     expect not tab.overflows_horizontally(css("html"))
+  })
+}
+
+test "every screen fits a phone, with the widest names that are allowed" {
+  set_time_limit(120s)
+  play(() => {
+    (client, id) = invited("ann", :coach)
+    (ann, bo, cy, di) = (Member { client, id }, member("bo"), member("cy"), member("di"))
+    (stale, _, _, _) = (bo.outplays(di), ann.matches(bo), bo.matches(cy), cy.matches(di))
+    ann.client.send(Server.review.set_aside(stale))
+    _ = (ann.outplays(cy), played(ann, bo), booked(ann, cy))
+    for player in [ann, bo, cy, di] {
+      change_profile(player, own => { own.name = "W".repeat(100) })
+    }
+
+    tab = ann.client.open_tab("/")
+    tab.resize(390, 800)
+    var too_wide = List<Text>()
+    for address in ["/partners", "/history", "/ladder", "/results", "/people", "/account", "/"] {
+      tab.visit(address)
+      if tab.overflows_horizontally(css("html, .card")) { too_wide.push(address) }
+    }
+
+    for button in ["Invite", "Call off"] {
+      tab.click(css("button", text: button))
+      if tab.overflows_horizontally(css("dialog[open]")) { too_wide.push(button) }
+      tab.press("escape")
+    }
+
+    expect too_wide == []
   })
 }
