@@ -26,6 +26,9 @@
   outline-offset: -.75rem;
 }
 
+/* A name in a sentence may be one word that's wider than the screen. */
+h2, legend, p { overflow-wrap: anywhere }
+
 .bare { margin: 0; padding: 0; list-style: none }
 
 /* These space their children with gaps, so they don't need the look's margins for running text. */
