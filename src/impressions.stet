@@ -10,7 +10,10 @@ import ./state { State }
 // The second impression of a hit also saves its result, if the two agree.
 export mutation give(user: User, edit db: State, edit tx: Tx, id: Text, said: Impression) {
   // A refusal undoes the user's answer, so it mustn't come after a look at their partner's.
-  claim if fails calls.CallError { State.impression never called }
+  claim if fails { State.impression never called }
+
+  // What's sealed is what the user said.
+  claim if succeeds { db.impression(user, id, user.id) == said }
 
   hit = access.hit_for(db, user, tx.now, id, :rate)
   if db.results.has(id) {

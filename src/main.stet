@@ -26,6 +26,10 @@ claim never uses private_rows.read_as except [state.State.impression, state.Stat
 claim never uses state.State.impression except [hits.mine, impressions.give]
 claim never uses state.State.seal except [impressions.give]
 
+// Another mutation could give an answer, look at the outcome, and then undo it by failing. This
+// lets off all of impressions.stet's exports, so keep `give` the only one.
+claim never uses impressions.give except [impressions.add_routes]
+
 fn main() {
   system.private_file_modes()  // so that this machine's other users can't read what it saves
   host = settings.host("HOST") else "127.0.0.1"
