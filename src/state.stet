@@ -153,6 +153,13 @@ pub State is saved_state.Stored {
     kept_players = tx.keeps_rule("only a coach can change another player", only_own_row or is_coach)
     proved require kept_players
 
+    // Hits and results refer to these rows, so each screen that showed one would then fail.
+    kept_rows = tx.keeps_rule(
+      "a player is never removed",
+      players.all_changes(before.players, (_, _, row) => row is not none),
+    )
+    proved require kept_rows
+
     kept_names = tx.keeps_rule(
       "nobody invites in someone else's name",
       invites_in_own_name(before, after, tx.user_id),
@@ -197,6 +204,15 @@ pub State is saved_state.Stored {
       is_coach or set_asides.all_changes(before.set_asides, (_, _, _) => false),
     )
     proved require kept_coach
+
+    kept_signatures = tx.keeps_rule(
+      "a result is set aside in the name of the coach who did it",
+      set_asides.all_changes(
+        before.set_asides,
+        (_, _, row) => row is none or row == SetAside { coach: tx.user_id, at: tx.now },
+      ),
+    )
+    proved require kept_signatures
 
     kept_reasons = tx.keeps_rule(
       "a result is only set aside while it's part of a contradiction",

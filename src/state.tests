@@ -64,6 +64,12 @@ test "only a coach can change another player" {
   expect is_allowed("bo", :coach, club => club.players.put("ann", ann))
 }
 
+test "a player is never removed" {
+  var before = State {}
+  before.players.insert("ann", Player("Ann"))
+  expect not is_allowed_in(before, each("ann", "zoe"), :admin, club => club.players.remove("ann"))
+}
+
 test "nobody invites in someone else's name, or accepts for their guest" {
   expect is_allowed("ann", club => club.hits.put("new", ann_and_bo(:invited)))
   expect not is_allowed(each("bo", "cy"), club => club.hits.put("new", ann_and_bo(:invited)))
@@ -208,6 +214,14 @@ test "an even result that only hangs off a loop isn't part of its contradiction"
 
   by_zoe = SetAside { coach: "zoe", at: Moment.epoch() }
   expect not is_allowed_in(before, "zoe", :coach, club => club.set_asides.put("cy and gus", by_zoe))
+}
+
+test "a result is set aside in the name of the coach who did it, and at that time" {
+  forged = each(
+    SetAside { coach: "yan", at: Moment.epoch() },
+    SetAside { coach: "zoe", at: Moment.epoch() - 1h },
+  )
+  expect not is_allowed("zoe", :coach, club => club.set_asides.put("ed over cy", forged))
 }
 
 test "only a coach restores a result" {
