@@ -73,6 +73,27 @@ test "every loop has a circle, and every circle is a real contradiction" (verdic
   }
 }
 
+// The fewest results in a chain between two players, or none if there's no chain.
+fn shortest_chain(net: Network, from: Size, to: Size) -> Int? {
+  var ends: List<Size> = [from]
+  for length in 0..net.size {
+    if ends.has(to) { return length }
+    ends = net.links.filter(link => ends.has(link.first)).map(link => link.second)
+      + net.links.filter(link => link.is_even and ends.has(link.second)).map(link => link.first)
+  }
+
+  none
+}
+
+test "each denied result is on a circle that's as short as any" (verdicts: [Verdict; 10]) {
+  net = club_of_five(verdicts)
+  for at, link in net.links {
+    if link.is_even { continue }
+    own = find_circles(net).filter(circle => circle.any(step => step.link == at))
+    expect own.map(circle => circle.size - 1).min() == shortest_chain(net, link.second, link.first)
+  }
+}
+
 // Five players are too few for two separate loops.
 test "the cures are just the results without which nobody is flagged" (verdicts: [Verdict; 10]) {
   net = club_of_five(verdicts)
