@@ -1,10 +1,11 @@
 import tasks
 import test_tabs { css }
-import server/scenarios { wait }
+import server/scenarios { power_loss, set_disk_fault, start, wait }
 import ./account { signed_in }
 import ./club { booked, member, played }
 import ./invitations
 import ./main { play }
+import ./hits
 
 with scenarios
 
@@ -68,6 +69,22 @@ test "an impression is saved once, even if the server crashes or its disk fails"
     _ = simulate(() => same_call.post_call(Server.impressions.give(id, :even)))
     same_call.send(Server.impressions.give(id, :even))
     expect ann.hits()[0].they_said == :even
+  })
+}
+
+test "an answer that the disk doesn't take never unseals the partner's" {
+  play(() => {
+    (ann, bo) = (member("ann"), member("bo"))
+    id = played(ann, bo)
+    ann.says(id, :weaker)
+    wait(30s)
+    set_disk_fault(each(:full, :error, :slow(20s)))
+    _ = bo.client.with_timeout(2s).post_call(Server.impressions.give(id, :even))
+    expect not bo.client.with_timeout(2s).post_call(Server.hits.mine()).body.contains("weaker")
+    power_loss()
+    set_disk_fault(:ok)
+    start([])
+    expect (bo.hits()[0].i_said, bo.hits()[0].they_said) == (none, none)
   })
 }
 
