@@ -1,6 +1,6 @@
 import server/access_test { Customer }
 import server/request_search
-import server/scenarios { anonymous }
+import server/scenarios { TestClient, anonymous }
 import server/two_worlds
 import ./account { joined, signed_in }
 import ./club { Member, booked, member, played }
@@ -9,6 +9,7 @@ import ./impressions
 import ./invitations
 import ./main { play }
 import ./people { invited }
+import ./review
 
 // This fails if a player can see or change what's another's, or use what's only for a coach. It
 // finds each export by itself, so whatever is meant to be shared has to be listed here.
@@ -93,6 +94,25 @@ test "a player can't tell that two others agreed on an uneven game, though it fl
   })
 }
 
+// The first test can't try this, since it looks for a query that takes an id, and there's none.
+test "someone who has left can do nothing with the hits that were theirs" with scenarios {
+  play(() => {
+    (ann, bo, cy) = (member("ann"), member("bo"), member("cy"))
+    (to_rate, to_answer, sent) = (played(ann, bo), ann.invites(bo), bo.invites(cy))
+    signed_in("admin").send(Server.people.set_disabled(bo.id, true))
+    expect bo.hits() fails e and e.kind is :signed_out
+    for call in [
+      Server.impressions.give(to_rate, :even),
+      Server.invitations.call_off(to_rate),
+      Server.invitations.accept(to_answer),
+      Server.invitations.decline(to_answer),
+      Server.invitations.withdraw(sent),
+    ] {
+      expect bo.client.send(call) fails e and e.kind is :signed_out
+    }
+  })
+}
+
 // List what a lower role may use after `except`, so that a route that's added later is refused too.
 const only_for_admins = """
   /_calls/people/* except /_calls/people/list /_calls/people/invite /_calls/people/withdraw
@@ -106,11 +126,12 @@ fn set_up_users(name: Str) -> Customer {
   expect signed_out.post("/_calls/sign_out", "").status() == 204
   ((clerk, _), (leaver, leaver_id)) =
     (invited("clerk-{name}", :coach), invited("left-{name}", :coach))
-  partner = member("partner-{name}")
+  (partner, rival) = (member("partner-{name}"), member("rival-{name}"))
   try_everything(user, partner)
+  try_coaching(admin, [partner.matches(rival), user.outplays(rival)])
   _ = user.invites(Member { client: copy leaver, id: leaver_id })
   Customer {
-    people: [user.client, partner.client],
+    people: [user.client, partner.client, rival.client],
     staff: [copy admin, copy clerk],  // They may see every user's data.
     staff_only: ["/_calls/people/*", "/_calls/ladder/*", "/_calls/review/*"],
     refused: [(signed_out, "/_calls/account/me"), (clerk, only_for_admins)],
@@ -129,4 +150,11 @@ fn try_everything(host: Member, guest: Member) {
   host.says(finished, :even)
   guest.says(finished, :even)
   _ = (played(host, guest), booked(host, guest), host.invites(guest, 2h))
+}
+
+// Leaves one of these contradicted results set aside, for the search to restore.
+fn try_coaching(coach: TestClient, circle: [Text]) {
+  coach.send(Server.review.set_aside(circle[0]))
+  coach.send(Server.review.restore(circle[0]))
+  coach.send(Server.review.set_aside(circle[1]))
 }

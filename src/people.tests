@@ -1,6 +1,7 @@
 import test_tabs { open_tab }
 import server/scenarios { TestClient, anonymous, checkpoint }
 import ./account { mailed_code, signed_in }
+import ./club { Member, member }
 import ./main { play }
 import ./partners
 import ./people
@@ -75,5 +76,22 @@ test "someone whose invitation is deleted or disabled isn't offered as a partner
     admin.send(Server.people.set_disabled(id_of(admin, "bo"), true))
     _ = admin.post_call(Server.people.invite("bo", "bo@example.com", :player))
     expect admin.send(Server.partners.everyone()).map(partner => partner.name) == ["cy"]
+  })
+}
+
+// The request search can't reach this call.
+test "only an unused invitation can be deleted, and a hit with that person is then closed"
+    with scenarios {
+  play(() => {
+    (admin, ann) = (signed_in("admin"), member("ann"))
+    admin.send(Server.people.invite("bo", "bo@example.com", :player))
+    bo = Member { client: anonymous(), id: id_of(admin, "bo") }
+    _ = ann.invites(bo)
+    admin.send(Server.people.withdraw(bo.id))
+    expect ann.hits().map(hit => (hit.partner, hit.stage)) == [("bo", :partner_left)]
+    expect admin.send(Server.people.withdraw(bo.id)) fails e and e.kind is :not_found
+    expect admin.send(Server.people.set_disabled(bo.id, false)) fails e and e.kind is :not_found
+    expect admin.send(Server.people.withdraw(ann.id)) fails e and e.code == "in_use"
+    expect admin.send(Server.partners.everyone()).map(partner => partner.name) == ["ann"]
   })
 }
