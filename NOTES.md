@@ -1,6 +1,10 @@
 # Notes
 
 ## Open questions
+- **Should a chain of even games join players however long it is?** We say yes, as the brief does. But small differences add up. A simulated club of 200, with smoothly spread levels and 3,800 hits, became one flagged band: nobody was ranked, and anyone could be suggested to anyone. We could suggest only those within two or three even games, or let old results expire.
+- **May two players have the same name?** For now they may, and anyone can change theirs. So someone can pose as another player or as "Head coach", or put a web address in their name, which then appears in mail. We could refuse a name that's taken, or have a coach approve names.
+- **May a pair record the same hit twice?** Only the very same start is refused. So two who disagreed, and have seen each other's answers, can record it a minute later and agree, if both want to. We could count one hit a day for each pair.
+- **Is someone a partner before they've used a coach's invitation?** For now they are, so that a new club has people to invite. Mail about hits, with players' names, then goes to an address that nobody has confirmed, and can't be turned off without joining. We could hide them until they join.
 - **When a pair's latest result is set aside, does their earlier one come back?** We say no. It's older still, and the brief says that only the latest is used. The pair has no result until they agree on a new one.
 - **How old is "an old result"?** We set no minimum age, since a loop of recent results would then be stuck. The coach is shown which is the oldest, and decides.
 - **Does a band that contradicts itself count as a loop?** We say yes. If even games join two players who agreed that one of them is stronger, their band is a loop of one, and is flagged.
@@ -10,11 +14,12 @@
 ## Rules that always hold
 Who may see and do what:
 - A visitor sees nothing of the club.
-- A player sees the other players' names and usual times, their own hits, and who is in their own band. They don't see the ladder or anyone else's hits, except that a suggestion names the partners whom both players found even.
+- A player sees the other players' names and usual times, their own hits, and who is in their own band. They don't see the ladder or anyone else's hits, except that a suggestion names the partners whom both players found even. When someone drops out of their band, they can guess that a result has changed.
 - A coach also sees the ladder and every agreed result, sets results aside and restores them, and invites or disables players. An admin is a coach who also gives out roles. Both may play.
+- A player is never removed, even after they've left.
 
 Hits:
-- Nobody sends an invitation in my name, and nobody but me accepts or declines one that I was sent.
+- Nobody sends an invitation from my account, and nobody but me accepts or declines one that I was sent.
 - The players, the time and the place of a hit never change after the invitation is sent.
 - A pair never has two accepted hits that begin together, so one of their results is always the latest.
 - Only a hit's two players can call it off, and neither can once they've given their impression.
@@ -27,7 +32,7 @@ Impressions:
 Results:
 - A hit has a result exactly when both impressions agree: both say even, or one says stronger and the other weaker.
 - Only a pair's latest agreed result is used.
-- Only a coach sets a result aside, and only while it's part of a contradiction. No result is ever edited or deleted.
+- Only a coach sets a result aside, and only while it's part of a contradiction. It's saved under their account. No result is ever edited or deleted.
 
 Bands:
 - Two players are in one band exactly when a chain of even results joins them.
@@ -46,7 +51,7 @@ Bands:
 - A partner is tried once an accepted hit with them has begun, whatever was said of it, unless it's called off. Nobody is suggested while a hit with them is planned.
 - Suggestions begin with those who share a usual time, and then go by how many partners both found even. A flagged band still gets them, and its players aren't told of the flag.
 - Someone who isn't open to invitations can't be invited and isn't suggested. They keep their band and their hits, and can still invite others.
-- Someone who is disabled has left. Their unfinished hits are closed, but their results still count, and the coach sees them marked "(left)".
+- Someone who is disabled has left. Their unfinished hits are closed, but their results still count, and the coach sees them marked "(left)". Enabling them opens those hits again. Their partners aren't emailed about either.
 - Groups that no result connects get separate ladders. Bands that haven't been compared may be on the same rung or on different ones. A band that fits several rungs goes on the middle one, and says so.
 - A loop takes up no rung, and the bands above it stay above those below it.
 - A contradiction is an uneven result with the shortest chain of others that denies it. The ladder draws a loop's 12 shortest, and Results has a button for every result that's on any of them. An even result that's only on another way round can't be set aside yet, since everything that's denied would still be denied without it.

@@ -7,38 +7,39 @@ NOTES.md has the rules, and the questions that the brief leaves open.
 ## Starting it
     ADMIN_EMAIL=you@example.com ADMIN_PASSWORD=a-long-password stet run
 
-Open http://127.0.0.1:8080, and sign in with those to be the head coach. Players create their own accounts, with a code that's mailed to them. Until mail is set up, the server prints it instead. The server also starts with no settings, but then has no coach. An admin makes other coaches on the People screen, and any admin can demote or disable another.
+Open http://127.0.0.1:8080, and sign in with those to be the head coach. Players create their own accounts, with a code that's mailed to them. Until mail is set up, `stet run` prints it instead. The server also starts with no settings, but then has no coach. An admin makes other coaches on the People screen, and any admin can demote or disable another.
 
 To try it without waiting for a hit, choose "We've already played" when you invite someone.
 
     stet prove --thorough             # proves the claims
-    stet test --thorough --scripts    # runs the tests, which need Node 22.15 or later, and Python
+    stet test --thorough --scripts    # runs the tests, which need Node 22.15 or later, Python and Chromium
     stet accept                       # records the saved types, after they change
 
 ## What's proved
 Of every mutation (src/state.stet and src/rules.stet), and also checked as each change is saved:
-- Only a coach changes another player's details.
-- Nobody invites in another's name. Only the guest accepts or declines, only the host withdraws, and only a player who hasn't given their impression calls a hit off. Its players, time and place never change.
+- Only a coach changes another player's details, and no player is ever removed.
+- Nobody invites from another's account, though two accounts may have the same name. Only the guest accepts or declines, only the host withdraws, and only a player who hasn't given their impression calls a hit off. Its players, time and place never change.
 - A pair never gets two accepted hits that begin together.
 - A player gives only their own impression, of an accepted hit of theirs that has begun, and it's final.
 - A hit has a result exactly when both impressions agree, and the result says what they said.
-- Only a coach sets a result aside or restores it. It's only set aside while it's in use and on a circle of results that can't all be true, so that both of its players are in a loop.
+- Only a coach sets a result aside or restores it, and who set it aside and when are saved truly. It's only set aside while it's in use and on a circle of results that can't all be true, so that both of its players are in a loop.
 
 Of what a player is shown (src/partners.stet and src/hits.stet):
 - You're suggested exactly those in your band who are still at the club, are open to invitations, and have neither an accepted hit nor an open invitation with you. Your band is everyone whom a chain of even results in use joins you to.
 - Your list of hits has all of yours, and nobody else's.
+- Tidying a name always returns, whatever was typed (src/name.stet).
 
 Of sealed impressions (src/sealed.stet, src/main.stet, src/hits.stet and src/impressions.stet):
-- One function reads an impression for a user, and it gives nothing to someone who hasn't given their own. The compiler checks that only the list of hits and giving an impression call it, and that no code outside the state's module can reach the table.
+- One function reads an impression for a user, and it gives nothing to someone who hasn't given their own. The compiler checks that only the list of hits and giving an impression call it, that no other file's mutation gives one, and that no code outside the state's module can reach the table.
 - Until you've given yours, your list of hits is the same whatever your partner said.
-- Your answer is never refused after your partner's has been read, though the server can still fail to save it.
+- What's sealed is the answer that you gave. It's never refused after your partner's has been read, though the server can still fail to save it.
 
 Of each step from results to the ladder (src/result.stet, src/ranking/ and src/review.stet):
 - A pair has at most one result in use, even if two of their hits began together. Their latest is used unless it's set aside, and an earlier one never is.
 - Two players share a band exactly when a chain of even results joins them.
 - A player is left unranked exactly when they're in a loop. If some levels would fit all of the results, nobody is. Another player shares that loop exactly when chains of results lead both ways between the two.
 - Even players share a rung. A ranked player is above every ranked player whom the results say is weaker, even by way of others.
-- A coach can set aside any uneven result in use that a chain of the others denies.
+- A coach can set aside any uneven result in use that a chain of the others denies. The list of results marks exactly those that may be set aside.
 
 Where the proofs stop:
 - They cover calls that return, so they don't rule out a panic or a search that never ends.
@@ -48,15 +49,17 @@ Where the proofs stop:
 
 ## What's only tested
 - That the ladder's steps are put together rightly. src/ladder_model.tests compares drawn clubs with a plain model: the bands, their rungs and spans, "Stronger than" and "Weaker than", the separate ladders and loops, and which results say "Counts".
-- The contradictions that the coach is shown, and which result "would end the loop", by that model too. That each is the shortest is only tested on fixed cases.
+- The contradictions that the coach is shown, and which result "would end the loop", by that model too. It also checks that an even result can be set aside if fewer results would be denied without it. src/ranking/circles.tests checks on drawn clubs that each contradiction is the shortest.
 - The list of a player's bandmates, and the suggestions' order, names and reasons. src/suggestion_model.tests plays drawn seasons through the mutations.
-- That a player can't see the ladder, or tell that two others had an uneven game, and that the server as a whole gives no hint of a sealed impression (src/access.tests).
+- That a player can't see the ladder, or tell that two others had an uneven game unless it splits the player's band, and that the server as a whole gives no hint of a sealed impression (src/access.tests).
 - That the rest of what's allowed succeeds, and that refusals are explained, including with two people at once, a lost reply and a crash.
+- How the work grows. test/growth.py doubles clubs of nine shapes. The home screen's work about doubles, and that of a coach's screens is at most about four times as much. With 1,000 players and 19,000 results, we measured 30 ms for the home screen and 0.4 s for the ladder. Setting a result aside took 0.5 s, and other saves wait for it.
 - Deadlines, limits, mail, accounts and everything on the page.
 
 ## What's checked at run time
 - The server library checks on each call that the user is signed in, and is a coach if the call is for coaches.
 - The types check the lengths of names, places and notes, and that a hit or a result has two different players.
+- Outside the state's module, a name can only be read as a `ShownName`, which is checked to be visible, on one line, and free of direction controls.
 
 ## Finding your way
 - src/ is the server. Begin at state.stet, for the data, and access.stet, for who may see and do what. sealed.stet guards the impressions, and routes.stet lists the files that the page calls.
