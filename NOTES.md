@@ -1,15 +1,9 @@
 # Notes
 
 ## Open questions
-- **Should a chain of even games join players however long it is?** We say yes, as the brief does. But small differences add up. A simulated club of 200, with smoothly spread levels and 3,800 hits, became one flagged band: nobody was ranked, and anyone could be suggested to anyone. We could suggest only those within two or three even games, or let old results expire.
 - **May two players have the same name?** For now they may, and anyone can change theirs. So someone can pose as another player or as "Head coach", or put a web address in their name, which then appears in mail. We could refuse a name that's taken, or have a coach approve names.
 - **May a pair record the same hit twice?** Only the very same start is refused. So two who disagreed, and have seen each other's answers, can record it a minute later and agree, if both want to. We could count one hit a day for each pair.
 - **Is someone a partner before they've used a coach's invitation?** For now they are, so that a new club has people to invite. Mail about hits, with players' names, then goes to an address that nobody has confirmed, and can't be turned off without joining. We could hide them until they join.
-- **When a pair's latest result is set aside, does their earlier one come back?** We say no. It's older still, and the brief says that only the latest is used. The pair has no result until they agree on a new one.
-- **How old is "an old result"?** We set no minimum age, since a loop of recent results would then be stuck. The coach is shown which is the oldest, and decides.
-- **Does a band that contradicts itself count as a loop?** We say yes. If even games join two players who agreed that one of them is stronger, their band is a loop of one, and is flagged.
-- **May players see the ladder?** We say no. The brief gives it to the coach, and a public rank would be a reason to shade an impression.
-- **May anyone join?** For now, anyone with an email address may, and can then see the players' names and usual times. share/joining.stet makes the club invitation-only.
 
 ## Rules that always hold
 Who may see and do what:
@@ -31,16 +25,17 @@ Impressions:
 
 Results:
 - A hit has a result exactly when both impressions agree: both say even, or one says stronger and the other weaker.
-- Only a pair's latest agreed result is used.
+- Only a pair's latest agreed result is used. If that's set aside, an earlier one doesn't come back, so they have none until they agree on a new one.
 - Only a coach sets a result aside, and only while it's part of a contradiction. It's saved under their account. No result is ever edited or deleted.
 
 Bands:
-- Two players are in one band exactly when a chain of even results joins them.
+- Two players are in one band exactly when a chain of even results joins them, however long it is.
 - A band is never ranked level with or below one that it was agreed to be stronger than.
-- Bands that form a loop are flagged and get no rank. Nothing is flagged unless the results really contradict each other.
+- Bands that form a loop are flagged and get no rank. A band that contradicts itself is a loop of one. Nothing is flagged unless the results really contradict each other.
 - I'm only suggested players from my own band whom I haven't tried.
 
 ## Other rules that a user would notice
+- Anyone with an email address may join, and can then see the players' names and usual times. share/joining.stet makes the club invitation-only.
 - An invitation is for a time in the next 90 days, and lapses if it isn't answered by then.
 - A hit from the last 7 days can be recorded afterward. The partner has 7 days to confirm it.
 - A pair has one unanswered invitation at a time. Clashes with other partners aren't checked, and no court is booked.
@@ -55,6 +50,8 @@ Bands:
 - Groups that no result connects get separate ladders. Bands that haven't been compared may be on the same rung or on different ones. A band that fits several rungs goes on the middle one, and says so.
 - A loop takes up no rung, and the bands above it stay above those below it.
 - A contradiction is an uneven result with the shortest chain of others that denies it. The ladder draws a loop's 12 shortest, and Results has a button for every result that's on any of them. An even result that's only on another way round can't be set aside yet, since everything that's denied would still be denied without it.
+- "An old result" has no minimum age. The coach is shown which is the oldest, and decides.
+- A coach's screens may slow down with the square of the club's size, which is fast enough.
 - Both players see that their result was set aside. A coach may set aside one of their own, and the other coaches see who did it.
 - A player is emailed when a partner invites them, answers, withdraws, calls off or gives the first impression, unless they turn that off.
 - A name is shown on one line, with single spaces and no direction controls. One with nothing visible in it is shown as "Unnamed player".
