@@ -3,9 +3,10 @@ import server/backend
 import server/saved_state
 import server/scenarios { anonymous, kill, start, wait }
 import ./account { signed_in }
-import ./club { booked, invitation_to, member }
+import ./club { Member, booked, invitation_to, member }
 import ./hits
 import ./main { play }
+import ./partners
 import ./people
 import ./state { Player, empty_club }
 
@@ -166,4 +167,32 @@ test "a lapsed invitation can't double a recorded hit, even if the server's cloc
   tx = saved_state.fake_tx("bo", plan.starts - 1s)
   expect accept(bo, edit db, edit tx, "lapsed") fails calls.CallError(e)
     and e.message == "You already have a hit together at that time."
+}
+
+// ## Six hours between a pair's hits
+
+const too_soon = "You already have a hit together that begins less than 6 hours from that time."
+
+fn record_of(guest: Member, starts: Moment) -> calls.ExportCall<Text> {
+  Server.invitations.record(guest.id, Plan { starts })
+}
+
+test "a pair who disagreed can't record the same hit again, to give new answers" {
+  play(() => {
+    (ann, ben, di, ten) = (member("ann"), member("ben"), member("di"), Clock.now() - 23h)
+    disputed = ann.client.send(record_of(ben, ten))
+    ben.client.send(Server.invitations.accept(disputed))
+    ann.says(disputed, :weaker)
+    ben.says(disputed, :even)
+    for starts in [ten + 1m, ten + 6h - 1m, ten - 6h + 1m] {
+      expect ann.refusal(record_of(ben, starts)) == too_soon
+      expect ben.refusal(record_of(ann, starts)) == too_soon
+    }
+
+    _ = ann.client.send(record_of(di, ten + 1m))
+    second = ann.client.send(record_of(ben, ten + 6h))
+    ben.client.send(Server.invitations.accept(second))
+    for player in [ann, ben] { player.says(second, :even) }
+    expect ann.client.send(Server.partners.my_band()).mates == ["ben"]
+  })
 }
