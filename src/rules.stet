@@ -29,8 +29,9 @@ fn takes_own_steps(before: State, after: State, user_id: Str) -> Bool {
   })
 }
 
-// Otherwise neither of the two hits' results would be the pair's latest.
-fn books_pairs_once(before: State, after: State) -> Bool {
+// Otherwise a pair could enter one hit twice, and answer again after seeing both answers. Hits that
+// were accepted before there was this rule may be closer, so it only judges one that has changed.
+fn spaces_hits_out(before: State, after: State) -> Bool {
   after.hits.all_changes(before.hits, (id, _, new_hit) => {
     booked = new_hit else return true
     booked.status is not :accepted
@@ -40,7 +41,8 @@ fn books_pairs_once(before: State, after: State) -> Bool {
         .all(((other_id, other)) => {
           other_id == id
             or other.status is not :accepted
-            or other.plan.starts != booked.plan.starts
+            or other.plan.starts - booked.plan.starts >= 6h
+            or booked.plan.starts - other.plan.starts >= 6h
             or (other.host != booked.host and other.guest != booked.host)
         })
   })

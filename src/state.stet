@@ -176,8 +176,8 @@ pub State is saved_state.Stored {
     proved require kept_steps
 
     kept_times = tx.keeps_rule(
-      "a pair never has two accepted hits that begin together",
-      books_pairs_once(before, after),
+      "no hit is accepted less than 6 hours from another accepted hit of the same pair",
+      spaces_hits_out(before, after),
     )
     proved require kept_times
 

@@ -11,7 +11,7 @@ fn ann_and_bo(status: Status, starts: Moment = Moment.epoch()) -> Hit {
 
 // The sample's invitation has a time to itself, so that it can be accepted.
 fn start_of(status: Status) -> Moment {
-  if status is :invited { Moment.epoch() - 1h } else { Moment.epoch() }
+  if status is :invited { Moment.epoch() - 6h } else { Moment.epoch() }
 }
 
 // Ann has invited Bo several times. There's a hit under the name of each status, one that's
@@ -126,10 +126,13 @@ fn may_accept_beside(status: Status, host: Str, guest: Str, delay: Duration = 0s
   }))
 }
 
-test "a pair never has two accepted hits that begin together" {
-  expect not may_accept_beside(:accepted, "ann", "bo")
-  expect not may_accept_beside(:accepted, "bo", "ann")
-  expect may_accept_beside(:accepted, "ann", "bo", 1ms)
+test "no hit is accepted less than 6 hours from another accepted hit of the same pair" {
+  for gap in [0s, 1ms, 6h - 1ms, 1ms - 6h] {
+    expect not may_accept_beside(:accepted, "ann", "bo", gap)
+    expect not may_accept_beside(:accepted, "bo", "ann", gap)
+  }
+
+  expect may_accept_beside(:accepted, "ann", "bo", each(6h, 0s - 6h))
   expect may_accept_beside(:accepted, "ann", "cy") and may_accept_beside(:accepted, "cy", "bo")
   expect may_accept_beside(each(:invited, :declined, :withdrawn, :called_off), "ann", "bo")
 }
