@@ -2,7 +2,6 @@
 
 ## Open questions
 - **May two players have the same name?** For now they may, and anyone can change theirs. So someone can pose as another player or as "Head coach", or put a web address in their name, which then appears in mail. We could refuse a name that's taken, or have a coach approve names.
-- **May a pair record the same hit twice?** Only the very same start is refused. So two who disagreed, and have seen each other's answers, can record it a minute later and agree, if both want to. We could count one hit a day for each pair.
 - **Is someone a partner before they've used a coach's invitation?** For now they are, so that a new club has people to invite. Mail about hits, with players' names, then goes to an address that nobody has confirmed, and can't be turned off without joining. We could hide them until they join.
 
 ## Rules that always hold
@@ -15,7 +14,7 @@ Who may see and do what:
 Hits:
 - Nobody sends an invitation from my account, and nobody but me accepts or declines one that I was sent.
 - The players, the time and the place of a hit never change after the invitation is sent.
-- A pair never has two accepted hits that begin together, so one of their results is always the latest.
+- No hit is ever accepted less than 6 hours from another accepted hit of the same pair, going by when they begin.
 - Only a hit's two players can call it off, and neither can once they've given their impression.
 
 Impressions:
@@ -38,6 +37,8 @@ Bands:
 - Anyone with an email address may join, and can then see the players' names and usual times. share/joining.stet makes the club invitation-only.
 - An invitation is for a time in the next 90 days, and lapses if it isn't answered by then.
 - A hit from the last 7 days can be recorded afterward. The partner has 7 days to confirm it.
+- Sending, recording or accepting a hit too close to another is refused with the reason, whatever anyone's impression was. Exactly 6 hours is allowed, and a hit that was called off blocks nothing.
+- Closer hits that an earlier release accepted stay, with their results. An invitation from then that's too close can be declined or withdrawn, but not accepted.
 - A pair has one unanswered invitation at a time. Clashes with other partners aren't checked, and no court is booked.
 - A player can send or record 20 invitations in 24 hours.
 - A hit that has fallen through stays under "Coming up" until its time. Times are shown in the device's time zone.

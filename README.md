@@ -15,11 +15,14 @@ To try it without waiting for a hit, choose "We've already played" when you invi
     stet test --thorough --scripts    # runs the tests, which need Node 22.15 or later, Python and Chromium
     stet accept                       # records the saved types, after they change
 
+## What it can't stop
+- A pair's hits have to begin at least 6 hours apart, so that they can't enter one twice and answer again. Two players who agree on a false time can't be stopped.
+
 ## What's proved
 Of every mutation (src/state.stet and src/rules.stet), and also checked as each change is saved:
 - Only a coach changes another player's details, and no player is ever removed.
 - Nobody invites from another's account, though two accounts may have the same name. Only the guest accepts or declines, only the host withdraws, and only a player who hasn't given their impression calls a hit off. Its players, time and place never change.
-- A pair never gets two accepted hits that begin together.
+- No hit is accepted that begins less than 6 hours from another accepted hit of the same pair.
 - A player gives only their own impression, of an accepted hit of theirs that has begun, and it's final.
 - A hit has a result exactly when both impressions agree, and the result says what they said.
 - Only a coach sets a result aside or restores it, and who set it aside and when are saved truly. It's only set aside while it's in use and on a circle of results that can't all be true, so that both of its players are in a loop.

@@ -98,7 +98,7 @@ test "a player can't tell that two others agreed on an uneven game, though it fl
 test "someone who has left can do nothing with the hits that were theirs" with scenarios {
   play(() => {
     (ann, bo, cy) = (member("ann"), member("bo"), member("cy"))
-    (to_rate, to_answer, sent) = (played(ann, bo), ann.invites(bo), bo.invites(cy))
+    (to_rate, to_answer, sent) = (played(ann, bo), ann.invites(bo, 7h), bo.invites(cy))
     signed_in("admin").send(Server.people.set_disabled(bo.id, true))
     expect bo.hits() fails e and e.kind is :signed_out
     for call in [
@@ -145,11 +145,11 @@ fn try_everything(host: Member, guest: Member) {
   host.client.send(Server.invitations.withdraw(host.invites(guest)))
   host.client.send(Server.invitations.call_off(booked(host, guest)))
   finished =
-    host.client.send(Server.invitations.record(guest.id, Plan { starts: Clock.now() - 1h }))
+    host.client.send(Server.invitations.record(guest.id, Plan { starts: Clock.now() - 7h }))
   guest.client.send(Server.invitations.accept(finished))
   host.says(finished, :even)
   guest.says(finished, :even)
-  _ = (played(host, guest), booked(host, guest), host.invites(guest, 2h))
+  _ = (played(host, guest), booked(host, guest, 7h), host.invites(guest, 14h))
 }
 
 // Leaves one of these contradicted results set aside, for the search to restore.

@@ -6,6 +6,7 @@ import ./hit { Plan }
 import ./hits { ShownHit }
 import ./impressions
 import ./invitations
+import ./partners
 import ./people { invited }
 
 pub type Member { pub client: TestClient, pub id: Text }
@@ -30,8 +31,11 @@ pub fn booked(host: Member, guest: Member, delay: Duration = 1h) -> Text {
   id
 }
 
-// Returns the id of a hit that has just been played.
+// Returns the id of a hit that has just been played. A pair who've played before first wait until
+// they may again.
 pub fn played(host: Member, guest: Member) -> Text {
+  listed = host.client.send(Server.partners.everyone())
+  if listed.any(it => it.id == guest.id and it.hits_together > 0) { wait(6h) }
   id = booked(host, guest, 5s)
   wait(5s)
   id

@@ -24,8 +24,12 @@ pub fn Hit.partner_of(self, id: Str) -> Str {
 // Whether both players agreed to it, and its time has come.
 pub fn Hit.is_played(self, now: Moment) -> Bool { @status is :accepted and @plan.starts <= now }
 
-pub fn Hit.is_booked_for(self, starts: Moment) -> Bool {
-  @status is :accepted and @plan.starts == starts
+pub const min_hours_apart = 6
+
+// Whether this keeps its pair from having another hit that begins then.
+pub fn Hit.blocks(self, starts: Moment) -> Bool {
+  gap = 1h * min_hours_apart
+  @status is :accepted and starts - @plan.starts < gap and @plan.starts - starts < gap
 }
 
 // Whether its host entered it afterward, so that its guest is asked to confirm that they played.

@@ -27,7 +27,7 @@ test "a player sees their partner's impression only after giving their own, whic
 test "an impression is only taken from a hit's own players, once they've played" {
   play(() => {
     (ann, bo) = (member("ann"), member("bo"))
-    (id, unanswered) = (booked(ann, bo, 1m), ann.invites(bo))
+    (id, unanswered) = (booked(ann, bo, 1m), ann.invites(bo, 7h))
     expect ann.refusal(Server.impressions.give(unanswered, :even))
       == "Your partner has to answer this invitation first."
     expect ann.refusal(Server.impressions.give(id, :even)) == "This hit hasn't begun yet."

@@ -2,14 +2,16 @@
 import calls
 import server/backend { Tx, User }
 import ./access { HitAction, OwnHit }
-import ./hit { Hit, Plan, Status }
+import ./hit { Hit, Plan, Status, min_hours_apart }
 import ./hit_mail
 import ./state { State }
 
 const max_days_ahead = 90
 const max_days_ago = 7
 const max_invitations_a_day = 20
-const double_booked = "You already have a hit together at that time."
+
+const double_booked =
+  "You already have a hit together that begins less than {min_hours_apart} hours from that time."
 
 // Returns the new hit's id.
 export mutation send(user: User, edit db: State, edit tx: Tx, guest: Text, plan: Plan) -> Text {
@@ -59,7 +61,7 @@ fn check_fits_in(invitation: Hit, others: [OwnHit]) {
       fail calls.invalid("They haven't answered your last invitation yet.")
     }
 
-    if other.hit.is_booked_for(invitation.plan.starts) {
+    if other.hit.blocks(invitation.plan.starts) {
       fail calls.invalid(double_booked, field: "starts")
     }
   }
@@ -78,8 +80,9 @@ export mutation accept(user: User, edit db: State, edit tx: Tx, id: Text) {
   hit = access.hit_for(db, user, tx.now, id, :accept)
 
   // `check_fits_in` ignores a lapsed invitation, which is open again if the clock is set back.
+  // And an earlier release let an invitation be sent for any other minute.
   is_taken = access.own_hits(db, user, tx.now)
-    .any(other => other.partner_id == hit.host and other.hit.is_booked_for(hit.plan.starts))
+    .any(other => other.partner_id == hit.host and other.hit.blocks(hit.plan.starts))
   if is_taken { fail calls.invalid(double_booked) }
 
   db.hits.put(id, Hit { ..hit, status: :accepted })

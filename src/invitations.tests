@@ -2,9 +2,11 @@ import tasks
 import server/backend
 import server/saved_state
 import server/scenarios { anonymous, kill, start, wait }
+import ../share/impression { Impression }
 import ./account { signed_in }
 import ./club { Member, booked, invitation_to, member }
 import ./hits
+import ./impressions
 import ./main { play }
 import ./partners
 import ./people
@@ -18,7 +20,7 @@ test "an invitation is answered by its guest, or withdrawn by its host" {
     bo.client.send(Server.invitations.decline(ann.invites(bo, 1h)))
     ann.client.send(Server.invitations.withdraw(ann.invites(bo, 2h)))
     bo.client.send(Server.invitations.call_off(booked(ann, bo, 3h)))
-    _ = booked(ann, bo, 5h)
+    _ = booked(ann, bo, 11h)
     _ = ann.invites(bo, 4h)
     kill()
     start([])
@@ -58,8 +60,7 @@ test "a mistaken invitation is refused with its reason" {
     expect ann.refusal(invitation_to(bo)) == "They haven't answered your last invitation yet."
     expect bo.refusal(invitation_to(ann)) == "They've already invited you. Answer that first."
     bo.client.send(Server.invitations.accept(id))
-    expect bo.refusal(Server.invitations.send(ann.id, plan))
-      == "You already have a hit together at that time."
+    expect bo.refusal(Server.invitations.send(ann.id, plan)) == too_soon
   })
 }
 
@@ -89,7 +90,7 @@ test "a player can send 20 invitations in a day" {
 test "someone who has left can't be invited, and their hits are over" {
   play(() => {
     (ann, bo) = (member("ann"), member("bo"))
-    (_, id) = (booked(bo, ann), bo.invites(ann, 2h))
+    (_, id) = (booked(bo, ann), bo.invites(ann, 8h))
     signed_in("admin").send(Server.people.set_disabled(bo.id, true))
     expect ann.hits().map(hit => hit.stage) == [:partner_left, :partner_left]
     expect ann.refusal(Server.invitations.accept(id)) == "Your partner has left the club."
@@ -165,8 +166,7 @@ test "a lapsed invitation can't double a recorded hit, even if the server's cloc
   accept(ann, edit db, edit tx, recorded)
 
   tx = saved_state.fake_tx("bo", plan.starts - 1s)
-  expect accept(bo, edit db, edit tx, "lapsed") fails calls.CallError(e)
-    and e.message == "You already have a hit together at that time."
+  expect accept(bo, edit db, edit tx, "lapsed") fails calls.CallError(e) and e.message == too_soon
 }
 
 // ## Six hours between a pair's hits
@@ -195,4 +195,68 @@ test "a pair who disagreed can't record the same hit again, to give new answers"
     for player in [ann, ben] { player.says(second, :even) }
     expect ann.client.send(Server.partners.my_band()).mates == ["ben"]
   })
+}
+
+test "a hit that's called off no longer blocks the hours around it" {
+  play(() => {
+    (ann, ben) = (member("ann"), member("ben"))
+    first = booked(ann, ben, 25h)
+    expect ann.refusal(invitation_to(ben, 26h)) == too_soon
+    ben.client.send(Server.invitations.call_off(first))
+    _ = booked(ann, ben, 26h)
+    expect ann.hits().map(hit => hit.stage) == [:called_off, :booked]
+  })
+}
+
+fn ann_and_ben() -> State {
+  var db = empty_club()
+  for id in ["ann", "ben"] { db.players.insert(id, Player(id)) }
+  db
+}
+
+const long_after = Moment.epoch() + 24h
+
+// Saves a hit of theirs without asking whether it's allowed.
+fn force_hit(edit db: State, id: Str, starts: Moment, status: Status) {
+  plan = Plan { starts }
+  db.hits.insert(id, Hit { host: "ann", guest: "ben", plan, sent_at: long_after, status })
+}
+
+fn answer(edit db: State, id: Str, player: Str, said: Impression) {
+  var tx = saved_state.fake_tx(player, long_after)
+  impressions.give(backend.fake_user(player), edit db, edit tx, id, said)
+}
+
+test "whether a second hit is refused never depends on what was said of the first" {
+  var db = ann_and_ben()
+  force_hit(edit db, "first", Moment.epoch(), :accepted)
+  if each(none, some(Impression.even), some(Impression.weaker)) is some(said) {
+    answer(edit db, "first", "ann", said)
+  }
+
+  if each(false, true) { answer(edit db, "first", "ben", :even) }
+
+  (ben, edge) = (backend.fake_user("ben"), Moment.epoch() - 6h)
+  var tx = saved_state.fake_tx("ben", long_after)
+  expect record(ben, edit db, edit tx, "ann", Plan { starts: edge + 1ms }) fails calls.CallError(e)
+    and e.message == too_soon
+  _ = record(ben, edit db, edit tx, "ann", Plan { starts: edge })
+}
+
+test "close hits from an earlier release stay, but a close invitation can only be declined" {
+  var before = ann_and_ben()
+  force_hit(edit before, "first", Moment.epoch(), :accepted)
+  force_hit(edit before, "second", Moment.epoch() + 1m, :accepted)
+  force_hit(edit before, "open", Moment.epoch() + 1h, :invited)
+  answer(edit before, "first", "ann", :weaker)
+  answer(edit before, "first", "ben", :stronger)
+  for player in ["ann", "ben"] { answer(edit before, "second", player, :even) }
+  ben = backend.fake_user("ben")
+  expect hits.mine(ben, before, long_after).map(hit => hit.usage) == [:replaced, :counts, none]
+
+  var db = copy before, tx = saved_state.fake_tx("ben", long_after)
+  expect accept(ben, edit db, edit tx, "open") fails calls.CallError(e) and e.message == too_soon
+  decline(ben, edit db, edit tx, "open")
+  saved_state.run_rules(before, db, edit tx)
+  expect tx.broken_rule is none
 }

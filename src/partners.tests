@@ -111,7 +111,7 @@ test "someone who has left isn't suggested, but still links the others" {
 test "the list of players counts the hits that were played with each" with test_tabs {
   play(() => {
     (ann, bo, cy) = (member("ann"), member("bo"), member("cy"))
-    _ = (ann.matches(bo), played(bo, ann), bo.matches(cy), booked(ann, cy))
+    _ = (ann.matches(bo), played(bo, ann), bo.matches(cy), booked(ann, cy, 7h))
     cy.client.send(Server.invitations.call_off(played(ann, cy)))
     tab = ann.client.open_tab("/partners")
     expect tab.texts(css(".together")) == ["2", "0", "0"]

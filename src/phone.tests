@@ -31,7 +31,7 @@ test "every screen fits a phone, with the widest names that are allowed" {
     (ann, bo, cy, di) = (Member { client, id }, member("bo"), member("cy"), member("di"))
     (stale, _, _, _) = (bo.outplays(di), ann.matches(bo), bo.matches(cy), cy.matches(di))
     ann.client.send(Server.review.set_aside(stale))
-    _ = (ann.outplays(cy), played(ann, bo), booked(ann, cy))
+    _ = (ann.outplays(cy), played(ann, bo), booked(ann, cy, 7h))
     for player in [ann, bo, cy, di] {
       change_profile(player, own => { own.name = "W".repeat(100) })
     }

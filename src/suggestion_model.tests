@@ -94,7 +94,7 @@ fn played_out(season: Season) -> State {
 fn play_out(edit db: State, meeting: Meeting, day: Int) {
   (host, guest) = (fake_user(meeting.host.id), fake_user(meeting.guest.id))
   sent_at = Moment.epoch() + 24h * day
-  starts = if meeting.fate is :booked | :unanswered { today + 1h * (day + 1) } else { sent_at + 1h }
+  starts = if meeting.fate is :booked | :unanswered { today + 6h * (day + 1) } else { sent_at + 1h }
   var by_host = fake_tx(host.id, sent_at), by_guest = fake_tx(guest.id, sent_at)
   id = invitations.send(host, edit db, edit by_host, guest.id, Plan { starts })
   match meeting.fate {

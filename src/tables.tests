@@ -36,7 +36,7 @@ test "every table finds a row by any of the words in it" {
       (member("ann"), member("bo"), member("cy"), member("di"), signed_in("admin"))
     (_, stale, _, _) = (bo.outplays(ann), ann.outplays(cy), ann.matches(bo), bo.matches(cy))
     coach.send(Server.review.set_aside(stale))
-    (disputed, _, _, _) = (played(ann, bo), played(ann, cy), ann.invites(bo), ann.invites(di))
+    (disputed, _, _, _) = (played(ann, bo), played(ann, cy), ann.invites(bo, 7h), ann.invites(di))
     for player in [ann, bo] { player.says(disputed, :weaker) }
     change_profile(cy, own => {
       own.times = [:weekday_evenings, :sundays]
