@@ -2,6 +2,20 @@
 // They spell out who plays and when, so that a slip in one of Hit's helpers would break a rule.
 part of state
 
+// A name that's already saved isn't judged, so its owner can still change their other details.
+fn chooses_free_names(before: State, after: State, tx: saved_state.Tx) -> Bool {
+  after.players.all_changes(before.players, (id, old_row, new_row) => {
+    player = new_row else return true
+    name = player.name()
+
+    // Only at start-up is someone an admin as they add their own row.
+    is_start_up = old_row is none and id == tx.user_id and tx.role >= Role.admin.rank()
+    old_row?.name() == name
+      or (is_start_up and name == head_coach)
+      or (objection_to(name) is none and not after.is_name_taken(tx.members, id, name))
+  })
+}
+
 fn invites_in_own_name(before: State, after: State, user_id: Str) -> Bool {
   after.hits.all_changes(before.hits, (_, old_hit, new_hit) => {
     old_hit is not none

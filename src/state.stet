@@ -12,7 +12,7 @@ import ../share/impression { Impression }
 import ../share/play_time { PlayTime }
 import ../share/usage { Usage }
 import ./hit { Hit }
-import ./name { ShownName, UserName, shown_name }
+import ./name { NameKeys, ShownName, UserName, are_same, head_coach, objection_to, shown_name }
 import ./ranking/evidence { Evidence }
 import ./result { Result, agreed_result, in_use }
 import ./roles { Role }
@@ -36,6 +36,17 @@ pub fn Player.label(self) -> Text {
   if @has_left { "{@name()} (left)" } else { @name() }
 }
 
+// A name isn't unique here, since head coaches share one, and an earlier release let anyone.
+pub data PlayerIndexes { spaced_name: store.Index<Text>, closed_name: store.Index<Text> }
+
+pub PlayerIndexes is store.Indexes<Text, Player> {
+  fn add_keys(edit self, _id: Text, player: Player) {
+    keys = NameKeys(player.name())
+    @spaced_name.add(keys.spaced)
+    @closed_name.add(keys.closed)
+  }
+}
+
 pub data SetAside { coach: Text, at: Moment }
 
 pub data HitIndexes { player: store.Index<Text> }
@@ -49,7 +60,7 @@ pub HitIndexes is store.Indexes<Text, Hit> {
 
 pub type State {
   // By account id. Show these to others, and not email addresses.
-  pub players: store.Table<Text, Player> = store.Table(),
+  pub players: store.Table<Text, Player, store.InMemory, PlayerIndexes> = store.Table(),
   pub hits: store.Table<Text, Hit, store.InMemory, HitIndexes> = store.Table(),  // by id
 
   // By hit and by the player who gave it, who is its owner.
@@ -64,6 +75,21 @@ pub State is store.Tables
 
 pub fn State.player(self, id: Str) -> Player {
   @players.get(id) else panic("every account has a player, who is never removed")
+}
+
+// Whether any account but `id` has this name. A withdrawn invitation leaves a row, but no account.
+pub fn State.is_name_taken(self, accounts: members.Members, id: Str, name: ShownName) -> Bool {
+  // A rule and the mutations that it judges all ask this, so only a claim would notice a slip here.
+  claim every other: Text {
+    if other != id and accounts.get(other) is not none and @players.row(other) is some(player) {
+      if are_same(name, player.name()) returns true { result }
+    }
+  }
+
+  keys = NameKeys(name)
+  namesakes = @players.all_with_key(it => it.spaced_name, keys.spaced).keys()
+    + @players.all_with_key(it => it.closed_name, keys.closed).keys()
+  namesakes.any(other => other != id and accounts.get(other) is not none)
 }
 
 // A result in words, given its players' ids.
@@ -159,6 +185,12 @@ pub State is saved_state.Stored {
       players.all_changes(before.players, (_, _, row) => row is not none),
     )
     proved require kept_rows
+
+    kept_choices = tx.keeps_rule(
+      "nobody chooses a name that's taken, kept for the head coach, or like a web address",
+      chooses_free_names(before, after, tx),
+    )
+    proved require kept_choices
 
     kept_names = tx.keeps_rule(
       "nobody invites in someone else's name",

@@ -70,6 +70,33 @@ test "a player is never removed" {
   expect not is_allowed_in(before, each("ann", "zoe"), :admin, club => club.players.remove("ann"))
 }
 
+// Whether Ben may take this name, in a club whose other accounts have those.
+fn may_take(name: UserName, others: [UserName], role: Role) -> Bool {
+  var before = State {}, tx = saved_state.fake_tx("ben", Moment.epoch(), role.rank())
+  before.players.insert("ben", Player("Ben"))
+  for number, other in others {
+    account = members.add_account(edit tx, "user{number}", members.no_password(), database)
+    before.players.insert(account.id, Player(other))
+  }
+
+  var after = copy before
+  after.players.put("ben", Player(name))
+  saved_state.run_rules(before, after, edit tx)
+  tx.broken_rule is none
+}
+
+test "nobody chooses a name that's taken, kept for the head coach, or like a web address" {
+  role = each(Role.player, Role.admin)
+  expect may_take("Ann Lee Jr", ["Ann Lee"], role)
+  expect not may_take(each("ann  LEE", "Head coach", "example.com"), ["Ann Lee"], role)
+}
+
+test "only an admin who is added at start-up is named as the head coach" {
+  expect is_allowed("zoe", :admin, club => club.players.put("zoe", Player("Head coach")))
+  expect not is_allowed("zoe", :coach, club => club.players.put("zoe", Player("Head coach")))
+  expect not is_allowed("zoe", :admin, club => club.players.put("ann", Player("Head coach")))
+}
+
 test "nobody invites in someone else's name, or accepts for their guest" {
   expect is_allowed("ann", club => club.hits.put("new", ann_and_bo(:invited)))
   expect not is_allowed(each("bo", "cy"), club => club.hits.put("new", ann_and_bo(:invited)))
