@@ -1,7 +1,6 @@
 # Notes
 
 ## Open questions
-- **May two players have the same name?** For now they may, and anyone can change theirs. So someone can pose as another player or as "Head coach", or put a web address in their name, which then appears in mail. We could refuse a name that's taken, or have a coach approve names.
 - **Is someone a partner before they've used a coach's invitation?** For now they are, so that a new club has people to invite. Mail about hits, with players' names, then goes to an address that nobody has confirmed, and can't be turned off without joining. We could hide them until they join.
 
 ## Rules that always hold
@@ -10,6 +9,10 @@ Who may see and do what:
 - A player sees the other players' names and usual times, their own hits, and who is in their own band. They don't see the ladder or anyone else's hits, except that a suggestion names the partners whom both players found even. When someone drops out of their band, they can guess that a result has changed.
 - A coach also sees the ladder and every agreed result, sets results aside and restores them, and invites or disables players. An admin is a coach who also gives out roles. Both may play.
 - A player is never removed, even after they've left.
+
+Names:
+- Nobody can choose a name that another account has, even if two try at once. Someone who is disabled or still invited keeps theirs.
+- Nobody can choose "Head coach", or a name with a slash (/), or with a dot followed directly by two letters.
 
 Hits:
 - Nobody sends an invitation from my account, and nobody but me accepts or declines one that I was sent.
@@ -56,3 +59,8 @@ Bands:
 - Both players see that their result was set aside. A coach may set aside one of their own, and the other coaches see who did it.
 - A player is emailed when a partner invites them, answers, withdraws, calls off or gives the first impression, unless they turn that off.
 - A name is shown on one line, with single spaces and no direction controls. One with nothing visible in it is shown as "Unnamed player".
+- A name is judged when someone joins, changes it or is invited by a coach, and a refusal's reason is shown beside it. It's judged as it's shown, ignoring case and invisible characters. A blank such as U+3164 is read both as a space and as nothing. Accents count.
+- Someone who is joining learns that a name is taken only once they've given the right code, and can then choose another with that code. They're told of the other refusals at once.
+- A name is free again once its owner changes it, or their invitation from a coach is withdrawn. A coach can send the same person's invitation again.
+- Every admin who is added at start-up is called "Head coach", and is never refused for that. One who takes another name can't change it back.
+- Names that are already saved stay, even if they'd now be refused, and their owners can save their other details. Changing such a name at all, even its case, is choosing a new one.

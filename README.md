@@ -17,11 +17,13 @@ To try it without waiting for a hit, choose "We've already played" when you invi
 
 ## What it can't stop
 - A pair's hits have to begin at least 6 hours apart, so that they can't enter one twice and answer again. Two players who agree on a false time can't be stopped.
+- Nobody can choose another account's name, "Head coach" or a name like a web address. Look-alike letters and disguised addresses aren't caught.
 
 ## What's proved
 Of every mutation (src/state.stet and src/rules.stet), and also checked as each change is saved:
 - Only a coach changes another player's details, and no player is ever removed.
-- Nobody invites from another's account, though two accounts may have the same name. Only the guest accepts or declines, only the host withdraws, and only a player who hasn't given their impression calls a hit off. Its players, time and place never change.
+- Nobody is given a new name that another account has, or that's ruled out for everyone, except that an admin who is added at start-up is "Head coach". Which names count as the same, and which are ruled out, is only tested.
+- Nobody invites from another's account. Only the guest accepts or declines, only the host withdraws, and only a player who hasn't given their impression calls a hit off. Its players, time and place never change.
 - No hit is accepted that begins less than 6 hours from another accepted hit of the same pair.
 - A player gives only their own impression, of an accepted hit of theirs that has begun, and it's final.
 - A hit has a result exactly when both impressions agree, and the result says what they said.
@@ -55,6 +57,7 @@ Where the proofs stop:
 - The contradictions that the coach is shown, and which result "would end the loop", by that model too. It also checks that an even result can be set aside if fewer results would be denied without it. src/ranking/circles.tests checks on drawn clubs that each contradiction is the shortest.
 - The list of a player's bandmates, and the suggestions' order, names and reasons. src/suggestion_model.tests plays drawn seasons through the mutations.
 - That a player can't see the ladder, or tell that two others had an uneven game unless it splits the player's band, and that the server as a whole gives no hint of a sealed impression (src/access.tests).
+- That case and invisible characters don't make a name another, and that "Head coach" and names like a web address are ruled out (src/name.tests). Also that a visitor needs the right code to learn that a name is taken, and that a withdrawn invitation frees its name (src/naming.tests).
 - That the rest of what's allowed succeeds, and that refusals are explained, including with two people at once, a lost reply and a crash.
 - How the work grows. test/growth.py doubles clubs of nine shapes. The home screen's work about doubles, and that of a coach's screens is at most about four times as much. With 1,000 players and 19,000 results, we measured 30 ms for the home screen and 0.4 s for the ladder. Setting a result aside took 0.5 s, and other saves wait for it.
 - Deadlines, limits, mail, accounts and everything on the page.

@@ -3,7 +3,8 @@ import calls
 import server/backend { Password, Session, User }
 import ../share/joining { anyone_may_join }
 import ./account_mail
-import ./name
+import ./name { shown_name }
+import ./naming
 import ./roles { Role }
 import ./state { database, Player, State }
 
@@ -34,8 +35,10 @@ export mutation join(
 
   if not anyone_may_join { fail calls.forbidden("You need an invitation to join.") }
   account_mail.check_can_send()
+  naming.check_is_allowed(shown_name(name))
   backend.sign_up_with_code(edit session, email, password, code, database, (draft, user) => {
-    draft.state.players.insert(user.id, Player(name))
+    // Only the right code gets this far, so a visitor can't just ask which names are taken.
+    naming.save_player(edit draft.state, draft.tx.members, user.id, Player(name))
   })
 }
 

@@ -43,7 +43,7 @@ fn sets_direction(c: Char) -> Bool { c is '\u{202a}'..='\u{202e}' | '\u{2066}'..
 pub const head_coach: ShownName = "Head coach"
 
 // Why nobody may choose this name, whoever else is at the club.
-pub fn objection_to(name: ShownName) -> Text? {
+pub fn objection_to(name: ShownName) -> Literal? {
   if are_same(name, head_coach) {
     return "That name is kept for the head coach. Choose another."
   }

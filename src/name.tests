@@ -26,6 +26,7 @@ test "any name is shown on one line, with its letters and in no forced direction
 ) {
   typed = UserName.of(pieces.map(piece => piece.text).join("") + rest) else return
   shown = shown_name(typed)
+  expect shown_name(shown) == shown  // Otherwise saving a profile would count as a new name.
   expect not shown.has_controls() and not shown.contains("  ") and shown == unicode.trim(shown)
   expect [Piece.paragraph, :override, :isolate].all(piece => not shown.contains(piece.text))
   if typed.has('a') {

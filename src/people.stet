@@ -10,6 +10,8 @@ import server/members
 import server/password_reset
 import ./account { UserName }
 import ./account_mail
+import ./name { head_coach }
+import ./naming
 import ./roles
 import ./roles { Role }
 import ./state { database, Player, State }
@@ -22,7 +24,10 @@ pub fn add_first_admin() {
     "ADMIN_PASSWORD",
     database,
     Role.admin.rank(),
-    (draft, admin) => { draft.state.players.insert(admin.id, Player("Head coach")) },
+    (draft, admin) => {
+      if draft.tx.role < Role.admin.rank() { panic("this change is made as the new admin") }
+      draft.state.players.insert(admin.id, Player(head_coach))
+    },
   )
 }
 
@@ -66,7 +71,7 @@ Invitation is backend.Change {
     if @role is not :player { roles.check_at_least(staff.role, :admin) }
     member = password_reset.invite(edit tx, @email, members.as_staff(staff), database)
     members.set_role(edit tx, member.id, @role.rank(), members.as_staff(staff), database)
-    db.players.put(member.id, Player(@name))
+    naming.save_player(edit db, tx.members, member.id, Player(@name))
   }
 }
 

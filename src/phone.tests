@@ -15,7 +15,7 @@ test "a partner's long name doesn't make the home screen wider than a phone" {
     (ann, bo) = (member("ann"), member("bo"))
     _ = played(ann, bo)
     change_profile(bo, own => {
-      own.name = "bartholomew.featherstonehaugh.junior@tennisclub.example.com"
+      own.name = "bartholomew_featherstonehaugh_junior@tennisclub_example_com"
     })
 
     tab = ann.client.open_tab("/")
@@ -32,8 +32,8 @@ test "every screen fits a phone, with the widest names that are allowed" {
     (stale, _, _, _) = (bo.outplays(di), ann.matches(bo), bo.matches(cy), cy.matches(di))
     ann.client.send(Server.review.set_aside(stale))
     _ = (ann.outplays(cy), played(ann, bo), booked(ann, cy, 7h))
-    for player in [ann, bo, cy, di] {
-      change_profile(player, own => { own.name = "W".repeat(100) })
+    for at, player in [ann, bo, cy, di] {
+      change_profile(player, own => { own.name = "W".repeat(99) + ["W", "Ŵ", "Ẁ", "Ẃ"][at] })
     }
 
     tab = ann.client.open_tab("/")
