@@ -1,7 +1,9 @@
-import server/scenarios { Checkpoint, checkpoint, last_as_reply, wait }
-import ./club { booked, member, played }
+import server/scenarios { Checkpoint, anonymous, checkpoint, last_as_reply, wait }
+import ./account { mailed_code, signed_in }
+import ./club { Member, booked, invitation_to, member, played }
 import ./invitations
 import ./main { play }
+import ./people { id_of }
 import ./profile { change_profile }
 
 with scenarios
@@ -61,5 +63,20 @@ test "a player can't write paragraphs of the club's mail by way of their name" {
     since = checkpoint()
     _ = ann.invites(bo)
     expect mail_to("bo", since) == ["Your account is locked. Call me. has invited you to a hit."]
+  })
+}
+
+// Has the coach invite Cy Dunn, and returns the code in the link too, which is still unused.
+fn invitee() -> (Member, Text) {
+  (coach, since) = (signed_in("admin"), checkpoint())
+  coach.send(Server.people.invite("Cy Dunn", "cy@example.com", :player))
+  (Member { client: anonymous(), id: id_of(coach, "cy") }, mailed_code("cy", since))
+}
+
+test "someone who hasn't used a coach's invitation gets no mail about hits" {
+  play(() => {
+    (ben, (cy, _), since) = (member("ben"), invitee(), checkpoint())
+    _ = ben.client.post_call(invitation_to(cy))
+    expect mail_to("cy", since) == []
   })
 }
