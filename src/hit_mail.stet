@@ -6,6 +6,7 @@ import smtp
 import server/backend { Tx }
 import server/jobs
 import server/mail
+import server/members
 import ./hit { Hit }
 import ./mail_settings { Mailer }
 import ./state { database }
@@ -46,12 +47,20 @@ pub fn send_queued() {
 }
 
 fn send(mailer: Mailer, site_url: Href, job: jobs.Job<Notice>) {
-  Notice { from, to, news } = job.value
-  reader = database.state().player(to)
+  reader = database.state().player(job.value.to)
   if reader.has_left or not reader.wants_mail { return }
-  email = database.members().get(to)?.name else return
+  account = database.members().get(job.value.to) else return
+  deliver(mailer, site_url, job, account)
+}
+
+// main.stet makes this the only way to send mail that isn't about getting into an account.
+fn deliver(mailer: Mailer, site_url: Href, job: jobs.Job<Notice>, to: members.Member) {
+  // Until someone has joined, nobody has confirmed that the address is theirs.
+  proved require not to.invited
+
+  Notice { from, news, .. } = job.value
   address =
-    smtp.Address.parse_international(email) else fail jobs.give_up(error.other("bad address"))
+    smtp.Address.parse_international(to.name) else fail jobs.give_up(error.other("bad address"))
   partner = database.state().player(from).name()
   message = smtp.Mail {
     sender: smtp.Mailbox { name: "An Even Game", address: mailer.sender },

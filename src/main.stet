@@ -10,8 +10,11 @@ import server/compression
 import server/config
 import server/earlier_pages
 import server/http
+import server/mail
 import server/private_rows
 import server/saved_state
+import ./account_mail
+import ./hit_mail
 import ./hits
 import ./impressions
 import ./people
@@ -29,6 +32,9 @@ claim never uses state.State.seal except [impressions.give]
 // Another mutation could give an answer, look at the outcome, and then undo it by failing. This
 // lets off all of impressions.stet's exports, so keep `give` the only one.
 claim never uses impressions.give except [impressions.add_routes]
+
+// Someone who hasn't joined is only mailed a code or a link with which to do that.
+claim never uses mail.Transport except [account_mail.send_code, account_mail.send_links, hit_mail.deliver]
 
 fn main() {
   system.private_file_modes()  // so that this machine's other users can't read what it saves

@@ -23,6 +23,14 @@ fn invites_in_own_name(before: State, after: State, user_id: Str) -> Bool {
   })
 }
 
+// This only judges a new hit, so one that an earlier release sent too soon can still be withdrawn.
+fn waits_for_guests_to_join(before: State, after: State, accounts: members.Members) -> Bool {
+  after.hits.all_changes(before.hits, (_, old_hit, new_hit) => {
+    (none, some(sent)) = (old_hit, new_hit) else return true
+    accounts.get(sent.guest)?.invited != true
+  })
+}
+
 fn keeps_plans(before: State, after: State) -> Bool {
   after.hits.all_changes(before.hits, (_, old_hit, new_hit) => {
     was = old_hit else return true

@@ -198,6 +198,12 @@ pub State is saved_state.Stored {
     )
     proved require kept_names
 
+    kept_guests = tx.keeps_rule(
+      "no hit is sent to someone who has yet to use a coach's invitation",
+      waits_for_guests_to_join(before, after, tx.members),
+    )
+    proved require kept_guests
+
     kept_plans = tx.keeps_rule("a hit's players and plan never change", keeps_plans(before, after))
     proved require kept_plans
 

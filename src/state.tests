@@ -103,6 +103,22 @@ test "nobody invites in someone else's name, or accepts for their guest" {
   expect not is_allowed("ann", club => club.hits.put("new", ann_and_bo(:accepted)))
 }
 
+test "no hit is sent to someone who has yet to use a coach's invitation" {
+  var tx = saved_state.fake_tx("ann", Moment.epoch())
+  invitee = members.add_account(edit tx, "cyd", members.no_password(), database)
+  hit = Hit { ..ann_and_bo(:invited), guest: invitee.id }
+  var sent = State {}
+  empty = copy sent
+  sent.hits.insert("hit", hit)
+  var withdrawn = copy sent
+  withdrawn.hits.put("hit", Hit { ..hit, status: :withdrawn })
+
+  saved_state.run_rules(sent, withdrawn, edit tx)
+  expect tx.broken_rule is none
+  saved_state.run_rules(empty, sent, edit tx)
+  expect tx.broken_rule is not none
+}
+
 test "a hit's players and plan never change" {
   moved = ann_and_bo(:accepted, Moment.epoch() + 1h)
   with_cy = Hit { ..ann_and_bo(:accepted), guest: "cy" }
