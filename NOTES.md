@@ -1,13 +1,14 @@
 # Notes
 
 ## Open questions
-- **Is someone a partner before they've used a coach's invitation?** For now they are, so that a new club has people to invite. Mail about hits, with players' names, then goes to an address that nobody has confirmed, and can't be turned off without joining. We could hide them until they join.
+There are none.
 
 ## Rules that always hold
 Who may see and do what:
 - A visitor sees nothing of the club.
 - A player sees the other players' names and usual times, their own hits, and who is in their own band. They don't see the ladder or anyone else's hits, except that a suggestion names the partners whom both players found even. When someone drops out of their band, they can guess that a result has changed.
 - A coach also sees the ladder and every agreed result, sets results aside and restores them, and invites or disables players. An admin is a coach who also gives out roles. Both may play.
+- Someone who hasn't joined gets no mail about hits, and no hit can be sent to them or recorded with them, whenever a coach invited them.
 - A player is never removed, even after they've left.
 
 Names:
@@ -38,6 +39,7 @@ Bands:
 
 ## Other rules that a user would notice
 - Anyone with an email address may join, and can then see the players' names and usual times. share/joining.stet makes the club invitation-only.
+- Someone whom a coach invites has joined once they've chosen a password by a mailed link. Until then they aren't listed in Partners, though the coach sees them on People and on the ladder. A hit that an earlier release sent them stays, and can be withdrawn, or answered if they join in time.
 - An invitation is for a time in the next 90 days, and lapses if it isn't answered by then.
 - A hit from the last 7 days can be recorded afterward. The partner has 7 days to confirm it.
 - Sending, recording or accepting a hit too close to another is refused with the reason, whatever anyone's impression was. Exactly 6 hours is allowed, and a hit that was called off blocks nothing.

@@ -2,7 +2,7 @@
 
 A partner finder for a tennis club, in which nobody rates their own level. Players invite each other to a hit, and afterward each says in secret whether the other was stronger, weaker or about even. Even games that both agree on join players into bands, and each player is shown whom in their band they haven't tried. The coach sees the bands as a ladder. Where results go round in a loop, the app draws it, and the coach can set an old one aside.
 
-NOTES.md has the rules, and the questions that the brief leaves open.
+NOTES.md has the rules.
 
 ## Starting it
     ADMIN_EMAIL=you@example.com ADMIN_PASSWORD=a-long-password stet run
@@ -24,6 +24,7 @@ Of every mutation (src/state.stet and src/rules.stet), and also checked as each 
 - Only a coach changes another player's details, and no player is ever removed.
 - Nobody is given a new name that another account has, or that's ruled out for everyone, except that an admin who is added at start-up is "Head coach". Which names count as the same, and which are ruled out, is only tested.
 - Nobody invites from another's account. Only the guest accepts or declines, only the host withdraws, and only a player who hasn't given their impression calls a hit off. Its players, time and place never change.
+- No hit is sent to, or recorded with, someone who has yet to use a coach's invitation.
 - No hit is accepted that begins less than 6 hours from another accepted hit of the same pair.
 - A player gives only their own impression, of an accepted hit of theirs that has begun, and it's final.
 - A hit has a result exactly when both impressions agree, and the result says what they said.
@@ -38,6 +39,9 @@ Of sealed impressions (src/sealed.stet, src/main.stet, src/hits.stet and src/imp
 - One function reads an impression for a user, and it gives nothing to someone who hasn't given their own. The compiler checks that only the list of hits and giving an impression call it, that no other file's mutation gives one, and that no code outside the state's module can reach the table.
 - Until you've given yours, your list of hits is the same whatever your partner said.
 - What's sealed is the answer that you gave. It's never refused after your partner's has been read, though the server can still fail to save it.
+
+Of mail (src/hit_mail.stet and src/main.stet):
+- Mail about a hit is never sent for an account that has yet to use its invitation. The compiler checks that no other code sends mail, apart from the codes and links for getting into an account. That it goes to that account's address is only tested.
 
 Of each step from results to the ladder (src/result.stet, src/ranking/ and src/review.stet):
 - A pair has at most one result in use, even if two of their hits began together. Their latest is used unless it's set aside, and an earlier one never is.
@@ -55,6 +59,7 @@ Where the proofs stop:
 ## What's only tested
 - That the ladder's steps are put together rightly. src/ladder_model.tests compares drawn clubs with a plain model: the bands, their rungs and spans, "Stronger than" and "Weaker than", the separate ladders and loops, and which results say "Counts".
 - The contradictions that the coach is shown, and which result "would end the loop", by that model too. It also checks that an even result can be set aside if fewer results would be denied without it. src/ranking/circles.tests checks on drawn clubs that each contradiction is the shortest.
+- That Partners leaves out those who haven't joined.
 - The list of a player's bandmates, and the suggestions' order, names and reasons. src/suggestion_model.tests plays drawn seasons through the mutations.
 - That a player can't see the ladder, or tell that two others had an uneven game unless it splits the player's band, and that the server as a whole gives no hint of a sealed impression (src/access.tests).
 - That case and invisible characters don't make a name another, and that "Head coach" and names like a web address are ruled out (src/name.tests). Also that a visitor needs the right code to learn that a name is taken, and that a withdrawn invitation frees its name (src/naming.tests).

@@ -2,6 +2,7 @@
 // test the user themselves. sealed.stet does the same for impressions.
 import calls
 import server/backend { Staff, User }
+import server/members { Members }
 import ../share/stage { Stage }
 import ./hit { Hit }
 import ./ranking/evidence { Evidence, are_joined }
@@ -23,14 +24,19 @@ pub fn clubmates(db: State, user: User) -> List<(Text, Player)> {
   db.players.all().to_list().filter(((id, player)) => id != user.id and not player.has_left)
 }
 
+// Whether a coach has invited them, and they haven't chosen a password. Their account is asked, and
+// not their row, so this also knows those whom an earlier release invited.
+pub fn has_yet_to_join(accounts: Members, id: Str) -> Bool { accounts.get(id)?.invited == true }
+
 // Fails unless `id` is someone whom the user may invite.
-pub fn check_may_invite(db: State, user: User, id: Str) {
+pub fn check_may_invite(db: State, accounts: Members, user: User, id: Str) {
   if id == user.id {
     fail calls.invalid("It takes two. Choose someone else to invite.")
   }
 
   guest = db.players.get(id) else fail calls.not_found("There's no such player.")
   if guest.has_left { fail calls.invalid("{guest.name()} has left the club.") }
+  if has_yet_to_join(accounts, id) { fail calls.invalid("{guest.name()} hasn't joined yet.") }
   if not guest.is_available {
     fail calls.invalid("{guest.name()} isn't taking invitations just now.")
   }

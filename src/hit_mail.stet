@@ -50,7 +50,9 @@ fn send(mailer: Mailer, site_url: Href, job: jobs.Job<Notice>) {
   reader = database.state().player(job.value.to)
   if reader.has_left or not reader.wants_mail { return }
   account = database.members().get(job.value.to) else return
-  deliver(mailer, site_url, job, account)
+
+  // An earlier release let players invite someone who hadn't joined, and those hits remain.
+  if not account.invited { deliver(mailer, site_url, job, account) }
 }
 
 // main.stet makes this the only way to send mail that isn't about getting into an account.

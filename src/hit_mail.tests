@@ -1,10 +1,14 @@
 import server/scenarios { Checkpoint, anonymous, checkpoint, last_as_reply, wait }
 import ./account { mailed_code, signed_in }
 import ./club { Member, booked, invitation_to, member, played }
+import ./hit { Plan }
 import ./invitations
+import ./ladder
 import ./main { play }
+import ./partners
 import ./people { id_of }
 import ./profile { change_profile }
+import ./reset
 
 with scenarios
 
@@ -78,5 +82,28 @@ test "someone who hasn't used a coach's invitation gets no mail about hits" {
     (ben, (cy, _), since) = (member("ben"), invitee(), checkpoint())
     _ = ben.client.post_call(invitation_to(cy))
     expect mail_to("cy", since) == []
+  })
+}
+
+test "someone whom the coach has invited is only a partner once they've used the link" {
+  play(() => {
+    (ben, (cy, code), coach, since) = (member("ben"), invitee(), signed_in("admin"), checkpoint())
+    expect coach.send(Server.people.list()).any(it => it.name == "Cy Dunn" and it.is_invited)
+    expect coach.send(Server.ladder.standings()).unplaced == ["Cy Dunn", "Head coach", "ben"]
+    expect ben.client.send(Server.partners.everyone()).map(it => it.name) == ["Head coach"]
+    for call in [
+      invitation_to(cy),
+      Server.invitations.record(cy.id, Plan { starts: Clock.now() - 1h }),
+    ] {
+      expect ben.refusal(call) == "Cy Dunn hasn't joined yet."
+    }
+
+    expect mail_to("cy", since).is_empty() and ben.hits().is_empty()
+
+    anonymous().send(Server.reset.set_password(code, "a-password"))
+    expect ben.client.send(Server.partners.everyone()).map(it => it.name)
+      == ["Head coach", "Cy Dunn"]
+    _ = ben.invites(cy)
+    expect mail_to("cy", since) == ["ben has invited you to a hit."]
   })
 }

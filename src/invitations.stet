@@ -36,7 +36,7 @@ export mutation record(user: User, edit db: State, edit tx: Tx, guest: Text, pla
 }
 
 fn add_hit(user: User, edit db: State, edit tx: Tx, guest: Str, plan: Plan) -> Text {
-  access.check_may_invite(db, user, guest)
+  access.check_may_invite(db, tx.members, user, guest)
   invitation = Hit { host: user.id, guest, plan, sent_at: tx.now }
   check_fits_in(invitation, access.own_hits(db, user, tx.now))
   id = tx.new_id()

@@ -34,7 +34,11 @@ claim never uses state.State.seal except [impressions.give]
 claim never uses impressions.give except [impressions.add_routes]
 
 // Someone who hasn't joined is only mailed a code or a link with which to do that.
-claim never uses mail.Transport except [account_mail.send_code, account_mail.send_links, hit_mail.deliver]
+claim never uses mail.Transport except [
+  account_mail.send_code,
+  account_mail.send_links,
+  hit_mail.deliver,
+]
 
 fn main() {
   system.private_file_modes()  // so that this machine's other users can't read what it saves

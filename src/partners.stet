@@ -1,11 +1,12 @@
 // Finding someone to hit with.
 import fields
 import server/backend { Now, User }
+import server/http
 import ../share/play_time { PlayTime }
 import ./access
 import ./hit { Hit }
 import ./ranking/evidence { are_joined }
-import ./state { State }
+import ./state { State, database }
 
 pub data Partner {
   key id: Text,
@@ -18,7 +19,15 @@ pub data Partner {
 
 pub Partner is fields.Fields
 
-export query everyone(user: User, db: State, now: Now) -> List<Partner> {
+// This doesn't take `db`, since a query that does can't read the accounts.
+export query everyone(user: User, request: http.Request, now: Now) -> List<Partner> {
+  listed = database.read(request, db => at_the_club(user, db, now))
+  accounts = database.members()
+  listed.filter(partner => not access.has_yet_to_join(accounts, partner.id))
+}
+
+// This includes those who have yet to join. They have no results, so they're in nobody's band.
+fn at_the_club(user: User, db: State, now: Now) -> List<Partner> {
   claim succeeds and every partner in result {
     is_clubmate(db, user.id, partner.id)
       and db.players.row(partner.id) is some(player)
@@ -77,7 +86,7 @@ export query my_band(user: User, db: State, now: Now) -> MyBand {
 
   band = access.own_band(db, user)
   mates =
-    everyone(user, db, now).filter(partner => band.has(partner.id)).sorted_by(mate => mate.name)
+    at_the_club(user, db, now).filter(partner => band.has(partner.id)).sorted_by(mate => mate.name)
   my_times = db.player(user.id).times
   suggestions = mates
     .filter(mate => mate.is_available and is_untried(mate))

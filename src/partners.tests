@@ -79,7 +79,7 @@ test "a hit that has an impression stays played, even if the server's clock is s
 
   var tx = saved_state.fake_tx("ann", plan.starts)
   impressions.give(ann, edit db, edit tx, "hit", :even)
-  expect everyone(ann, db, plan.starts - 1s).map(partner => partner.hits_together) == [1]
+  expect at_the_club(ann, db, plan.starts - 1s).map(partner => partner.hits_together) == [1]
 }
 
 test "only a pair's latest agreed result holds them together" {

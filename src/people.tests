@@ -1,7 +1,7 @@
 import test_tabs { open_tab }
 import server/scenarios { TestClient, anonymous, checkpoint }
 import ./account { mailed_code, signed_in }
-import ./club { Member, member }
+import ./club { Member, invitation_to, member }
 import ./main { play }
 import ./partners
 import ./people
@@ -67,11 +67,12 @@ test "an admin can disable another, even the first, but not themselves" with sce
 
 test "someone whose invitation is deleted or disabled isn't offered as a partner" with scenarios {
   play(() => {
-    admin = signed_in("admin")
+    (admin, since) = (signed_in("admin"), checkpoint())
     for name in ["ann", "bo", "cy"] {
       admin.send(Server.people.invite(name, "{name}@example.com", :player))
     }
 
+    anonymous().send(Server.reset.set_password(mailed_code("cy", since), "a-password"))
     admin.send(Server.people.withdraw(id_of(admin, "ann")))
     admin.send(Server.people.set_disabled(id_of(admin, "bo"), true))
     _ = admin.post_call(Server.people.invite("bo", "bo@example.com", :player))
@@ -80,15 +81,14 @@ test "someone whose invitation is deleted or disabled isn't offered as a partner
 }
 
 // The request search can't reach this call.
-test "only an unused invitation can be deleted, and a hit with that person is then closed"
+test "only an unused invitation can be deleted, and that person then can't be invited to a hit"
     with scenarios {
   play(() => {
     (admin, ann) = (signed_in("admin"), member("ann"))
     admin.send(Server.people.invite("bo", "bo@example.com", :player))
     bo = Member { client: anonymous(), id: id_of(admin, "bo") }
-    _ = ann.invites(bo)
     admin.send(Server.people.withdraw(bo.id))
-    expect ann.hits().map(hit => (hit.partner, hit.stage)) == [("bo", :partner_left)]
+    expect ann.refusal(invitation_to(bo)) == "bo has left the club."
     expect admin.send(Server.people.withdraw(bo.id)) fails e and e.kind is :not_found
     expect admin.send(Server.people.set_disabled(bo.id, false)) fails e and e.kind is :not_found
     expect admin.send(Server.people.withdraw(ann.id)) fails e and e.code == "in_use"
