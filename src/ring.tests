@@ -1,0 +1,43 @@
+// The names around the drawing of a loop. These tests run in Chromium.
+import test_tabs { BrowserTab, css }
+import server/scenarios
+import ./account { signed_in }
+import ./club { member }
+import ./main { play }
+import ./profile { change_profile }
+
+with scenarios, test_tabs
+
+// Opens the ladder of a club in which each of these has outplayed the next, and the last the first.
+fn ring_of(names: [Text]) -> BrowserTab {
+  players = List.filled_by(names.size, at => member("player{at}"))
+  for at, player in players {
+    change_profile(player, own => { own.name = names[at] })
+    _ = player.outplays(players[(at + 1) % players.size])
+  }
+
+  signed_in("admin").open_tab("/ladder")
+}
+
+const labels = ".explained svg text"
+
+fn expect_labels_to_fit(tab: BrowserTab) {
+  for width in [1280, 390] {
+    tab.resize(width, 800)
+    drawing = tab.bounding_box(css(".explained > svg"))
+    for label in tab.bounding_boxes(css(labels)) {
+      expect drawing.x <= label.x and label.x + label.width <= drawing.x + drawing.width
+      expect drawing.y <= label.y and label.y + label.height <= drawing.y + drawing.height
+    }
+  }
+}
+
+test "no name on the ring is cut by the drawing's edge" {
+  set_time_limit(120s)
+  play(() => {
+    names: List<Text> = ["Ann", "Venkatanarasimha", "Christopher", "Marie-Madeleine"]
+    tab = ring_of(names)
+    expect tab.texts(css(labels)) == names
+    expect_labels_to_fit(tab)
+  })
+}
