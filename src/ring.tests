@@ -41,3 +41,12 @@ test "no name on the ring is cut by the drawing's edge" {
     expect_labels_to_fit(tab)
   })
 }
+
+test "the widest names fit at every place on a ring, in any script" {
+  set_time_limit(120s)
+  size = each(3, 5, 6)
+  play(() => {
+    letters = ["W", "m", "李", "ש", "🎾", "i"]
+    expect_labels_to_fit(ring_of(letters[..size].map(letter => letter.repeat(100))))
+  })
+}
