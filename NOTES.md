@@ -56,6 +56,7 @@ Bands:
 - Groups that no result connects get separate ladders. Bands that haven't been compared may be on the same rung or on different ones. A band that fits several rungs goes on the middle one, and says so.
 - A loop takes up no rung, and the bands above it stay above those below it.
 - A contradiction is an uneven result with the shortest chain of others that denies it. The ladder draws a loop's 12 shortest, and Results has a button for every result that's on any of them. An even result that's only on another way round can't be set aside yet, since everything that's denied would still be denied without it.
+- The ring shows a first name whole if it fits, and otherwise its beginning and "…".
 - "An old result" has no minimum age. The coach is shown which is the oldest, and decides.
 - A coach's screens may slow down with the square of the club's size, which is fast enough.
 - Both players see that their result was set aside. A coach may set aside one of their own, and the other coaches see who did it.

@@ -107,8 +107,8 @@ test "the coach is shown each contradiction, and sets the old result aside" with
 
     // The ring's one arrow is on the quarter from Ann, at the top, to Di, on the right.
     tab.click("Next contradiction")
-    expect tab.texts(css("svg text")) == ["ann", "di", "ed", "bo"]
-    expect tab.texts(css("text.right")) == ["di"] and tab.count(css(".arc.even")) == 3
+    expect tab.texts(css(".first-name")) == ["ann", "di", "ed", "bo"]
+    expect tab.texts(css(".right .first-name")) == ["di"] and tab.count(css(".arc.even")) == 3
     expect tab.attribute(css(".arrow"), "transform") == "rotate(45)"
     expect tab.attribute(css(".arc:not(.even) > path"), "d") == "M0 -88 A88 88 0 0 1 88 0"
 
@@ -125,7 +125,7 @@ test "two loops on one ladder each have their own results" with test_tabs {
     tab = signed_in("admin").open_tab("/ladder")
     expect tab.texts(css(".loop h2"))
       == ["This band contradicts itself", "These 3 bands form a loop"]
-    expect tab.texts(css("svg text")) == ["ann", "cy", "bo", "di", "ed", "flo"]
+    expect tab.texts(css(".first-name")) == ["ann", "cy", "bo", "di", "ed", "flo"]
     expect tab.count(css(".leg .success")) == 6 and tab.count(css(".rung")) == 0
   })
 }

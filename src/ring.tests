@@ -19,7 +19,7 @@ fn ring_of(names: [Text]) -> BrowserTab {
   signed_in("admin").open_tab("/ladder")
 }
 
-const labels = ".explained svg text"
+const labels = ".first-name"
 
 fn expect_labels_to_fit(tab: BrowserTab) {
   for width in [1280, 390] {

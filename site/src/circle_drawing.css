@@ -5,6 +5,7 @@ svg { width: 100%; max-width: 26rem; height: auto; margin-inline: auto }
 .arc circle { fill: currentColor }
 .arc .sign { stroke: var(--card); stroke-width: 2; stroke-linecap: round; stroke-linejoin: round }
 .stop { fill: var(--ball); stroke: var(--grass); stroke-width: 2 }
-text { fill: var(--foreground); font-size: 14px; font-weight: 600; text-anchor: middle; dominant-baseline: central }
-.left { text-anchor: end }
-.right { text-anchor: start }
+.place { display: flex; justify-content: center }
+.left { justify-content: right }
+.right { justify-content: left }
+.first-name { overflow: hidden; text-overflow: ellipsis; white-space: nowrap; font-size: 14px; font-weight: 600; line-height: 24px }

@@ -2,6 +2,7 @@
 import ../../src/contradictions { Leg }
 
 const radius = 88.0
+const edge = 189.0  // This is just inside the viewBox.
 const full_turn = 6.283185307179586
 
 data Point { x: F64, y: F64 }
@@ -50,8 +51,16 @@ view Stop(name: Str, turn: F64) {
   live dot = around(turn, radius)
   live label = around(turn, radius + 20.0)
 
+  // A label at the side has the room from there to the drawing's edge.
+  live width = if @label.x == 0.0 { 2.0 * radius } else { edge - @label.x.abs() }
+  live left = if @label.x == 0.0 { -radius } else if @label.x < 0.0 { -edge } else { @label.x }
+
   <circle class="stop" cx={@dot.x} cy={@dot.y} r="8"/>
-  <text x={@label.x} y={@label.y} class.left={@label.x < 0.0} class.right={@label.x > 0.0}>
-    {name.trim().cut(' ').0}
-  </text>
+
+  // This is HTML so that the browser, which knows the font, ends a name that's too long with "…".
+  <foreignObject x={@left} y={@label.y - 12.0} width={@width} height="24">
+    <div class="place" class.left={@label.x < 0.0} class.right={@label.x > 0.0}>
+      <span class="first-name" dir="auto">{name.trim().cut(' ').0}</span>
+    </div>
+  </foreignObject>
 }
