@@ -27,9 +27,12 @@ test "an invitation is sent, accepted and called off, and both screens follow" {
 
     wait(5s)
     expect bo.texts(css("#my-turn h3")) == ["ann"]
-    expect bo.texts(css("#my-turn p")) == ["Wed Mar 3", "6:30 PM · Court 2", "“Bring balls”"]
+    expect bo.texts(css("#my-turn p"))
+      == ["Wed Mar 3", "6:30 PM · Court 2", "ann invites you to a hit.", "“Bring balls”"]
+    expect not ann.screen().contains("invites you")
     bo.click("Accept ann")
     wait(5s)
+    expect not bo.screen().contains("invites you")
     expect ann.texts(css("#coming-up .badge")) == ["Confirmed"]
 
     ann.click("Call off: bo")
@@ -117,6 +120,7 @@ test "a hit that wasn't planned is recorded, confirmed, and then asked about" {
 
     bo = guest.client.open_tab("/")
     expect bo.is_visible("They say that you've played this. Accept if that's right.")
+    expect not bo.screen().contains("invites you")
     bo.click("Accept ann")
     expect bo.is_visible("Compared with you, ann was…")
   })

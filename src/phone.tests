@@ -53,3 +53,27 @@ test "every screen fits a phone, with the widest names that are allowed" {
     expect too_wide == []
   })
 }
+
+test "Partners says when someone has given no times" {
+  play(() => {
+    (ann, bo, _) = (member("ann"), member("bo"), member("cy"))
+    change_profile(bo, own => { own.times = [:sundays] })
+    tab = ann.client.open_tab("/partners")
+    tab.resize(390, 800)
+    expect tab.texts(css("td .times")) == ["Sundays", "No times given", "No times given"]
+  })
+}
+
+test "an empty Coming up takes one line, even on a small phone" {
+  set_time_limit(120s)
+  play(() => {
+    ann = member("ann")
+    _ = played(ann, member("bo"))
+    tab = ann.client.open_tab("/")
+    for width in [1280, 360] {
+      tab.resize(width, 800)
+      one_line = tab.bounding_box(css(".when")).height
+      expect tab.bounding_box(css("#coming-up p")).height < one_line * 1.5
+    }
+  })
+}
