@@ -46,6 +46,7 @@ Bands:
 - Closer hits that an earlier release accepted stay, with their results. An invitation from then that's too close can be declined or withdrawn, but not accepted.
 - A pair has one unanswered invitation at a time. Clashes with other partners aren't checked, and no court is booked.
 - A player can send or record 20 invitations in 24 hours.
+- An invitation's card tells its guest who invites them. Partners says "No times given" for someone who has none, and an empty "Coming up" is one line.
 - A hit that has fallen through stays under "Coming up" until its time. Times are shown in the device's time zone.
 - An impression has no deadline. A player can say "We didn't play" instead, and the other's impression then stays sealed.
 - "Latest" goes by when a hit began, and not by when it was answered. A later hit that the two disagree on changes nothing.

@@ -20,6 +20,9 @@ pub view HitCard(hit: ShownHit) {
         {locale.moment_time(@plan.starts)}
         if not @plan.place.is_blank() { " · {@plan.place}" }
       </p>
+      if not hit.is_recorded and hit.stage is :to_answer {
+        <p>"{hit.partner} invites you to a hit."</p>
+      }
       if hit.is_recorded and hit.stage is :to_answer {
         <p>"They say that you've played this. Accept if that's right."</p>
       }

@@ -57,7 +57,7 @@ view HitGroup(title: Str, hits: [ShownHit], ...div) {
   <div class="stack" ...>
     <h2>{title}</h2>
     if hits.is_empty() {
-      <p class="empty">"Nothing is planned. Invite someone for a hit."</p>
+      <p class="muted">"Nothing is planned. Invite someone for a hit."</p>
     } else {
       <ul class="stack bare">
         for hit in hits { <HitCard hit={hit}/> }

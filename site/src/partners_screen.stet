@@ -12,7 +12,7 @@ Row is fields.Fields
 fn Row.new(partner: Partner) -> Row {
   Row {
     partner,
-    times: times_text(partner.times),
+    times: if partner.times.is_empty() { "No times given" } else { times_text(partner.times) },
     planned: if partner.is_planned { "Hit planned" } else { none },
     resting: if partner.is_available { none } else { "On a break" },
   }
