@@ -56,7 +56,8 @@ def play_season(cookies, ids):
     for host in range(PLAYERS):
         for guest in dice.sample([n for n in range(PLAYERS) if 0 < abs(n - host) < 30], HITS_EACH):
             gap = dice.choice([-1, 0, 1]) if dice.random() < 0.02 else guest // 20 - host // 20
-            starts = (datetime.now(timezone.utc) - timedelta(hours=1)).isoformat()
+            hours_ago = 8 if host < guest else 1  # Each of a pair may host the other.
+            starts = (datetime.now(timezone.utc) - timedelta(hours=hours_ago)).isoformat()
             hit, _ = call(cookies[host], "invitations/record", guest=ids[guest], plan={"starts": starts})
             call(cookies[guest], "invitations/accept", id=hit)
             for player, lead in (host, gap), (guest, -gap):
