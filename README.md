@@ -22,7 +22,7 @@ To try it without waiting for a hit, choose "We've already played" when you invi
 ## What's proved
 Of every mutation (src/state.stet and src/rules.stet), and also checked as each change is saved:
 - Only a coach changes another player's details, and no player is ever removed.
-- Nobody is given a new name that another account has, or that's ruled out for everyone, except that an admin who is added at start-up is "Head coach". Which names count as the same, and which are ruled out, is only tested.
+- Nobody is given a new name that another account has, or that's ruled out for everyone, except that an admin who is added at start-up is "Head coach". Which names count as the same, which are ruled out, and that a free one is accepted, are only tested.
 - Nobody invites from another's account. Only the guest accepts or declines, only the host withdraws, and only a player who hasn't given their impression calls a hit off. Its players, time and place never change.
 - No hit is sent to, or recorded with, someone who has yet to use a coach's invitation.
 - No hit is accepted that begins less than 6 hours from another accepted hit of the same pair.
@@ -59,7 +59,7 @@ Where the proofs stop:
 ## What's only tested
 - That the ladder's steps are put together rightly. src/ladder_model.tests compares drawn clubs with a plain model: the bands, their rungs and spans, "Stronger than" and "Weaker than", the separate ladders and loops, and which results say "Counts".
 - The contradictions that the coach is shown, and which result "would end the loop", by that model too. It also checks that an even result can be set aside if fewer results would be denied without it. src/ranking/circles.tests checks on drawn clubs that each contradiction is the shortest.
-- That Partners leaves out those who haven't joined.
+- That Partners leaves out those who haven't joined, and nobody else who is at the club. The list that it starts from is proved to have them all.
 - The list of a player's bandmates, and the suggestions' order, names and reasons. src/suggestion_model.tests plays drawn seasons through the mutations.
 - That a player can't see the ladder, or tell that two others had an uneven game unless it splits the player's band, and that the server as a whole gives no hint of a sealed impression (src/access.tests).
 - That case and invisible characters don't make a name another, and that "Head coach" and names like a web address are ruled out (src/name.tests). Also that a visitor needs the right code to learn that a name is taken, and that a withdrawn invitation frees its name (src/naming.tests).

@@ -79,8 +79,8 @@ fn check_fits_in(invitation: Hit, others: [OwnHit]) {
 export mutation accept(user: User, edit db: State, edit tx: Tx, id: Text) {
   hit = access.hit_for(db, user, tx.now, id, :accept)
 
-  // `check_fits_in` ignores a lapsed invitation, which is open again if the clock is set back.
-  // And an earlier release let an invitation be sent for any other minute.
+  // `check_fits_in` isn't enough. An earlier release may have sent this, or it may have lapsed and
+  // be open again because the clock was set back.
   is_taken = access.own_hits(db, user, tx.now)
     .any(other => other.partner_id == hit.host and other.hit.blocks(hit.plan.starts))
   if is_taken { fail calls.invalid(double_booked) }
