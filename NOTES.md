@@ -6,8 +6,8 @@ There are none.
 ## Rules that always hold
 Who may see and do what:
 - A visitor sees nothing of the club.
-- A player sees the other players' names and usual times, their own hits, and who is in their own band. They don't see the ladder or anyone else's hits, except that a suggestion names the partners whom both players found even. When someone drops out of their band, they can guess that a result has changed.
-- A coach also sees the ladder and every agreed result, sets results aside and restores them, and invites or disables players. An admin is a coach who also gives out roles. Both may play.
+- A player sees the other players' names and usual times, their own hits and open introduction, and who is in their own band. They don't see the ladder or anyone else's hits, except that a suggestion names the partners whom both players found even. When someone drops out of their band, they can guess that a result has changed.
+- A coach also sees the ladder and every agreed result, sets results aside and restores them, introduces players, and invites or disables them. An admin is a coach who also gives out roles. Both may play.
 - Someone who hasn't joined gets no mail about hits, and no hit can be sent to them or recorded with them, whenever a coach invited them.
 - A player is never removed, even after they've left.
 
@@ -37,6 +37,13 @@ Bands:
 - Bands that form a loop are flagged and get no rank. A band that contradicts itself is a loop of one. Nothing is flagged unless the results really contradict each other.
 - I'm only suggested players from my own band whom I haven't tried.
 
+Introductions:
+- Nobody ever has two open introductions, even if two coaches send at once.
+- Only a coach introduces players, and an introduction never creates or changes a hit, a result or a band.
+- The app never proposes a pair of whom just one reaches the other. One player reaches another if a chain of results in use leads from the first to the second, with each step even or from stronger to weaker.
+- An introduction that has ended never reopens.
+- Only its two players and coaches see an introduction. It gives the players no reason, standing or rung. A coach may learn that two players have played or planned a hit, but nothing more about their impressions.
+
 ## Other rules that a user would notice
 - Anyone with an email address may join, and can then see the players' names and usual times. share/joining.stet makes the club invitation-only.
 - Someone whom a coach invites has joined once they've chosen a password by a mailed link. Until then they aren't listed in Partners, though the coach sees them on People and on the ladder. A hit that an earlier release sent them stays, and can be withdrawn, or answered if they join in time.
@@ -64,7 +71,18 @@ Bands:
 - A player is emailed when a partner invites them, answers, withdraws, calls off or gives the first impression, unless they turn that off.
 - A name is shown on one line, with single spaces and no direction controls. One with nothing visible in it is shown as "Unnamed player".
 - A name is judged when someone joins, changes it or is invited by a coach, and a refusal's reason is shown beside it. It's judged as it's shown, ignoring case and invisible characters. A blank such as U+3164 is read both as a space and as nothing. Accents count.
-- Someone who is joining learns that a name is taken only once they've given the right code, and can then choose another with that code. They're told of the other refusals at once.
+- Someone who is joining learns that a name is taken only once they've given the right code, and can then try any number of others with that code. They're told of the other refusals at once.
 - A name is free again once its owner changes it, or their invitation from a coach is withdrawn. A coach can send the same person's invitation again.
 - Every admin who is added at start-up is called "Head coach", and is never refused for that. One who takes another name can't change it back.
 - Names that are already saved stay, even if they'd now be refused, and their owners can save their other details. Changing such a name at all, even its case, is choosing a new one.
+- A coach can introduce two different players who are both free and have no hit planned together. A player is free if they've joined, aren't disabled, are open to invitations and have no open introduction. That may be the coach, and it may cross bands.
+- A hit is planned while its invitation awaits an answer, even if it was recorded afterward, and from when it's accepted until it begins.
+- Each of the two gets one email, unless they've turned mail off, and a card on their home screen with the usual times that they share, "Invite" and "No thanks". While an invitation between them awaits an answer, its card replaces that one.
+- An introduction is open until the first of these: a hit between the two is accepted, even a recorded one (Arranged); either says "No thanks" or stops being open to invitations (Passed); a coach withdraws it or disables either player (Withdrawn); or 14 days have passed (Lapsed). Its ending sends no mail, and nobody is told who passed.
+- A player's standing is how many others they reach, minus how many reach them. Those who've left count too.
+- A round only proposes free players who are untried, have no hit planned together and weren't introduced to each other in the last 90 days, however that ended. Each has to reach the other, or neither, and they have to share a usual time, unless one has given none.
+- A round takes pairs by the smallest difference in standing, skipping any with a player who's already paired. Ties go alphabetically, ignoring case, by the pair's earlier name and then its other. "Émile" goes among the Es, and "Court 10" before "Court 2". Those who are left over are listed alphabetically. Looking saves nothing.
+- The coach unticks any pairs, and sends the rest in one step. If one of those can no longer be introduced, nothing is sent, and the coach is told the first such pair and why. A pair that would merely no longer be proposed is still sent.
+- The round on the screen follows the club until the coach ticks or unticks a pair. It then stays as it is until they send it or ask for the new one. A pair stays unticked until they leave the screen.
+- A coach can also introduce any two who can be introduced by hand, or by "Recommend a rematch" beside a result in a contradiction on the ladder. The players can't tell which way it was done.
+- Any coach sees every introduction, newest first, with its players, coach, date and state, and can withdraw an open one.
