@@ -5,6 +5,7 @@ import server/backend { Staff, User }
 import server/members { Members }
 import ../share/stage { Stage }
 import ./hit { Hit }
+import ./introduction { Introduction }
 import ./ranking/evidence { Evidence, are_joined }
 import ./result { Result }
 import ./state { Player, State }
@@ -132,3 +133,20 @@ pub fn own_band(db: State, user: User) -> Map<Text, List<Text>> {
 // Only a coach may see how everyone compares.
 pub fn every_result(db: State, _coach: Staff) -> List<Result> { db.results.all().values() }
 pub fn whole_club(db: State, _coach: Staff) -> Evidence { Evidence(db.results_in_use()) }
+
+// ## Introductions
+
+// Why a coach can't introduce this player to anyone, in words that follow their name.
+pub fn why_not_free(db: State, accounts: Members, now: Moment, id: Str) -> Literal? {
+  player = db.player(id)
+  if player.has_left { return "has left the club" }
+  if has_yet_to_join(accounts, id) { return "hasn't joined yet" }
+  if not player.is_available { return "isn't taking invitations just now" }
+  if db.open_introduction(id, now) is not none { return "already has an open introduction" }
+  none
+}
+
+// Only a coach may see other players' introductions. The oldest comes first.
+pub fn every_introduction(db: State, _coach: Staff) -> List<(Text, Introduction)> {
+  db.introductions.all().to_list()
+}

@@ -6,6 +6,7 @@ import ./account { joined, signed_in }
 import ./club { Member, booked, member, played }
 import ./hit { Plan }
 import ./impressions
+import ./introductions { introducing }
 import ./invitations
 import ./main { play }
 import ./people { invited }
@@ -129,11 +130,14 @@ fn set_up_users(name: Str) -> Customer {
   (partner, rival) = (member("partner-{name}"), member("rival-{name}"))
   try_everything(user, partner)
   try_coaching(admin, [partner.matches(rival), user.outplays(rival)])
+  admin.send(introducing([(user, rival)]))
   _ = user.invites(Member { client: copy leaver, id: leaver_id })
   Customer {
     people: [user.client, partner.client, rival.client],
     staff: [copy admin, copy clerk],  // They may see every user's data.
-    staff_only: ["/_calls/people/*", "/_calls/ladder/*", "/_calls/review/*"],
+    staff_only: [
+      "/_calls/people/*", "/_calls/ladder/*", "/_calls/review/*", "/_calls/introductions/*",
+    ],
     refused: [(signed_out, "/_calls/account/me"), (clerk, only_for_admins)],
     leavers: [(leaver, admin.new_call(Server.people.set_disabled(leaver_id, true)))],
   }

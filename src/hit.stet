@@ -24,6 +24,11 @@ pub fn Hit.partner_of(self, id: Str) -> Str {
 // Whether both players agreed to it, and its time has come.
 pub fn Hit.is_played(self, now: Moment) -> Bool { @status is :accepted and @plan.starts <= now }
 
+// Whether it can still be accepted, or has been and is still to come.
+pub fn Hit.is_planned(self, now: Moment) -> Bool {
+  (@status is :invited and now < @reply_deadline()) or (@status is :accepted and now < @plan.starts)
+}
+
 pub const min_hours_apart = 6
 
 // Whether this keeps its pair from having another hit that begins then.

@@ -6,6 +6,7 @@ import ./account_mail
 import ./hit_mail
 import ./hits
 import ./impressions
+import ./introductions
 import ./invitations
 import ./ladder
 import ./partners
@@ -27,6 +28,7 @@ pub fn add(edit router: backend.Router) {
   account.add_routes(edit router)
   hits.add_routes(edit router)
   impressions.add_routes(edit router)
+  introductions.add_routes(edit router)
   invitations.add_routes(edit router)
   ladder.add_routes(edit router)
   partners.add_routes(edit router)

@@ -104,3 +104,52 @@ fn unsealed(club: State, hit_id: Str, player: Str) -> Impression? {
   sealed = try club.impressions.get((hit_id, player))
   sealed.read(private_rows.read_as(sealed.owner))
 }
+
+// ## Introductions
+
+// This counts one that has lapsed until that's saved, so it holds whatever the clock does.
+fn opens_one_each(before: State, after: State) -> Bool {
+  after.introductions.all_changes(before.introductions, (id, _, new_row) => {
+    made = new_row else return true
+    made.saved_as is not :open
+      or (is_only_open_one(after, made.one, id) and is_only_open_one(after, made.other, id))
+  })
+}
+
+fn is_only_open_one(club: State, player: Str, id: Str) -> Bool {
+  club.introductions.all_with_key(it => it.open_to, player).keys().all(other => other == id)
+}
+
+fn introduces_as_coach(before: State, after: State, tx: saved_state.Tx) -> Bool {
+  after.introductions.all_changes(before.introductions, (_, old_row, new_row) => {
+    (none, some(made)) = (old_row, new_row) else return true
+    tx.role >= Role.coach.rank()
+      and made.coach == tx.user_id
+      and made.at == tx.now
+      and made.saved_as is :open
+  })
+}
+
+fn introduces_free_players(before: State, after: State, tx: saved_state.Tx) -> Bool {
+  after.introductions.all_changes(before.introductions, (_, old_row, new_row) => {
+    (none, some(made)) = (old_row, new_row) else return true
+    takes_invitations(after, tx.members, made.one)
+      and takes_invitations(after, tx.members, made.other)
+      and not after.has_hit_planned(made.one, made.other, tx.now)
+  })
+}
+
+fn takes_invitations(club: State, accounts: members.Members, id: Str) -> Bool {
+  club.players.get(id) is some(player)
+    and not player.has_left
+    and player.is_available
+    and accounts.get(id)?.invited != true
+}
+
+// The bands are worked out from the results and set-asides alone.
+fn introduces_and_no_more(before: State, after: State) -> Bool {
+  after.introductions.all_changes(before.introductions, (_, _, _) => false)
+    or (after.hits.all_changes(before.hits, (_, _, _) => false)
+      and after.results.all_changes(before.results, (_, _, _) => false)
+      and after.set_asides.all_changes(before.set_asides, (_, _, _) => false))
+}

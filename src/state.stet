@@ -10,8 +10,10 @@ import server/saved_state
 import server/store
 import ../share/impression { Impression }
 import ../share/play_time { PlayTime }
+import ../share/progress { Progress }
 import ../share/usage { Usage }
 import ./hit { Hit }
+import ./introduction { Introduction }
 import ./name { NameKeys, ShownName, UserName, are_same, head_coach, objection_to, shown_name }
 import ./ranking/evidence { Evidence }
 import ./result { Result, agreed_result, in_use }
@@ -58,6 +60,17 @@ pub HitIndexes is store.Indexes<Text, Hit> {
   }
 }
 
+// This finds the one that a player has saved as open, which may have lapsed since.
+pub data IntroductionIndexes { open_to: store.Index<Text> }
+
+pub IntroductionIndexes is store.Indexes<Text, Introduction> {
+  fn add_keys(edit self, _id: Text, made: Introduction) {
+    if made.saved_as is not :open { return }
+    @open_to.add(made.one)
+    @open_to.add(made.other)
+  }
+}
+
 pub type State {
   // By account id. Show these to others, and not email addresses.
   pub players: store.Table<Text, Player, store.InMemory, PlayerIndexes> = store.Table(),
@@ -69,6 +82,10 @@ pub type State {
   // By hit. The bands are worked out from these alone, so they can't give an impression away.
   pub results: store.Table<Text, Result> = store.Table(),
   pub set_asides: store.Table<Text, SetAside> = store.Table(),  // by hit
+
+  // By id, so the oldest comes first.
+  pub introductions: store.Table<Text, Introduction, store.InMemory, IntroductionIndexes> =
+    store.Table(),
 }
 
 pub State is store.Tables
@@ -151,6 +168,29 @@ pub fn State.is_contradicted(self, hit_id: Str) -> Bool {
   Evidence(@results_in_use()).contradicted().has(hit_id)
 }
 
+pub fn State.has_hit_planned(self, one: Str, other: Str, now: Moment) -> Bool {
+  @hits
+    .all_with_key(it => it.player, one)
+    .values()
+    .any(hit => hit.partner_of(one) == other and hit.is_planned(now))
+}
+
+// The introduction that this player has open, with its id.
+pub fn State.open_introduction(self, player: Str, now: Moment) -> (Text, Introduction)? {
+  @introductions
+    .all_with_key(it => it.open_to, player)
+    .to_list()
+    .first_where(((_, made)) => made.progress(now) is :open)
+}
+
+// Ends this player's introduction, if they have one. One that has lapsed is saved as that.
+pub fn State.end_introduction(edit self, player: Str, ending: Progress, now: Moment) {
+  for (id, made) in @introductions.all_with_key(it => it.open_to, player).to_list() {
+    saved_as = if made.progress(now) is :open { ending } else { :lapsed }
+    @introductions.put(id, Introduction { ..made, saved_as })
+  }
+}
+
 pub const database = saved_state.Database<State>.new()
 
 // Users sign in with an email address that they've shown is theirs. Their session is in a cookie.
@@ -172,7 +212,7 @@ pub State is saved_state.Stored {
   // This runs after every change, whichever mutation, job or sign-up made it. If a rule is broken,
   // nothing is saved. state.tests breaks each rule on purpose.
   fn rules(before: State, after: State, edit tx: saved_state.Tx) {
-    State { players, hits: _, impressions, results: _, set_asides } = after
+    State { players, hits: _, impressions, results: _, set_asides, introductions: _ } = after
     is_coach = tx.role >= Role.coach.rank()
 
     only_own_row = players.all_changes(before.players, (id, _, _) => id == tx.user_id)
@@ -260,5 +300,27 @@ pub State is saved_state.Stored {
       ),
     )
     proved require kept_reasons
+
+    kept_one_each =
+      tx.keeps_rule("nobody has two open introductions", opens_one_each(before, after))
+    proved require kept_one_each
+
+    kept_introducers = tx.keeps_rule(
+      "only a coach introduces players, in their own name",
+      introduces_as_coach(before, after, tx),
+    )
+    proved require kept_introducers
+
+    kept_pairs = tx.keeps_rule(
+      "only players who are free and have no hit planned together are introduced",
+      introduces_free_players(before, after, tx),
+    )
+    proved require kept_pairs
+
+    kept_tennis = tx.keeps_rule(
+      "an introduction never creates or changes a hit, a result or a band",
+      introduces_and_no_more(before, after),
+    )
+    proved require kept_tennis
   }
 }

@@ -274,3 +274,67 @@ test "only a coach restores a result" {
   expect is_allowed("zoe", :coach, club => club.set_asides.remove("long ago"))
   expect not is_allowed("ann", club => club.set_asides.remove("long ago"))
 }
+
+// ## Introductions
+
+fn by_zoe(one: Str, other: Str, saved_as: Progress = :open) -> Introduction {
+  Introduction { one, other, coach: "zoe", at: Moment.epoch(), saved_as }
+}
+
+// The sample club, in which Cy and Di have been introduced. Gus has left, and Hal is on a break.
+fn introduced_club(saved_as: Progress = :open) -> State {
+  var club = sample_club()
+  for id in ["ann", "bo", "cy", "di", "ed", "flo", "gus", "hal"] {
+    var player = Player("Someone")
+    player.has_left = id == "gus"
+    player.is_available = id != "hal"
+    club.players.insert(id, player)
+  }
+
+  club.introductions.insert("cy and di", by_zoe("cy", "di", saved_as))
+  club
+}
+
+fn may_introduce(made: Introduction, role: Role = :coach) -> Bool {
+  is_allowed_in(introduced_club(), "zoe", role, club => club.introductions.put("new", made))
+}
+
+test "nobody has two open introductions" {
+  second = each(by_zoe("cy", "ed"), by_zoe("ed", "cy"), by_zoe("di", "ed"), by_zoe("ed", "di"))
+  expect not may_introduce(second)
+  expect is_allowed_in(
+    introduced_club(:passed),
+    "zoe",
+    :coach,
+    club => club.introductions.put("new", second),
+  )
+}
+
+test "only a coach introduces players, in their own name" {
+  made = by_zoe("ed", "flo")
+  expect may_introduce(made) and not may_introduce(made, :player)
+  expect not may_introduce(Introduction { ..made, coach: "yan" })
+  expect not may_introduce(Introduction { ..made, at: Moment.epoch() + 1h })
+  expect not may_introduce(Introduction { ..made, saved_as: :arranged })
+}
+
+test "only players who are free and have no hit planned together are introduced" {
+  expect may_introduce(by_zoe("ann", "ed")) and not may_introduce(by_zoe("bo", "ann"))
+  for id in ["gus", "hal", "unknown"] {
+    expect not may_introduce(by_zoe("ed", id)) and not may_introduce(by_zoe(id, "ed"))
+  }
+}
+
+test "an introduction never creates or changes a hit, a result or a band" {
+  (changes_a_hit, introduces) = (each(false, true), each(false, true))
+  is_kept = is_allowed_in(introduced_club(), "zoe", :coach, club => {
+    if introduces { club.introductions.put("new", by_zoe("ed", "flo")) }
+    if changes_a_hit {
+      club.hits.put("new", Hit { ..ann_and_bo(:invited), host: "zoe" })
+    } else {
+      club.set_asides.remove("long ago")
+    }
+  })
+
+  expect is_kept == not introduces
+}

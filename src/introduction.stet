@@ -1,0 +1,15 @@
+// An introduction is a coach's recommendation that two players have a hit.
+import ../share/progress { Progress }
+
+// Two players' ids, as a coach sends them.
+pub data Pair { one: Text, other: Text }
+
+// Nothing is saved at the moment when one lapses, so ask `progress` whether it's still open.
+pub data Introduction { one: Text, other: Text, coach: Text, at: Moment, saved_as: Progress = :open }
+  where one != other
+
+const days_open = 14
+
+pub fn Introduction.progress(self, now: Moment) -> Progress {
+  if @saved_as is :open and now - @at >= 24h * days_open { :lapsed } else { @saved_as }
+}

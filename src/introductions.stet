@@ -1,0 +1,70 @@
+// The coach's side of introductions: sending them, and following them up.
+import calls
+import fields
+import server/backend { Now, Staff, Tx }
+import server/members { Members }
+import ../share/progress { Progress }
+import ./access
+import ./introduction { Introduction, Pair }
+import ./state { State }
+
+// Introduces all of these pairs, or else none of them.
+export mutation send(_: Staff, edit db: State, edit tx: Tx, pairs: List<Pair>) {
+  if pairs.is_empty() { fail calls.invalid("Choose at least one pair.") }
+  var paired = Set<Text>()
+  for pair in pairs {
+    check_may_introduce(db, tx.members, tx.now, pair, paired)
+    for player in [pair.one, pair.other] { paired.add(player) }
+
+    // These have lapsed. Unless that's saved, setting the clock back could give someone two.
+    db.end_introduction(pair.one, :lapsed, tx.now)
+    db.end_introduction(pair.other, :lapsed, tx.now)
+    db.introductions.insert(tx.new_id(), Introduction {
+      one: pair.one,
+      other: pair.other,
+      coach: tx.user_id,
+      at: tx.now,
+    })
+  }
+}
+
+// `paired` has the players of the pairs that are sent before this one, in the same step.
+fn check_may_introduce(db: State, accounts: Members, now: Moment, pair: Pair, paired: Set<Text>) {
+  (some(one), some(other)) = (db.players.get(pair.one), db.players.get(pair.other))
+    else fail calls.not_found("There's no such player.")
+
+  refused = "Nothing was sent. {one.name()} and {other.name()} can't be introduced"
+  if pair.one == pair.other {
+    fail calls.invalid("{refused}: it takes two different players.")
+  }
+
+  for id in [pair.one, pair.other] {
+    name = db.player(id).name()
+    if paired.has(id) {
+      fail calls.invalid("{refused}: {name} is in another of these pairs.")
+    }
+
+    if access.why_not_free(db, accounts, now, id) is some(reason) {
+      fail calls.invalid("{refused}: {name} {reason}.")
+    }
+  }
+
+  if db.has_hit_planned(pair.one, pair.other, now) {
+    fail calls.invalid("{refused}: they already have a hit planned together.")
+  }
+}
+
+pub data ListedIntroduction { id: Text, players: Text, coach: Text, at: Moment, progress: Progress }
+
+pub ListedIntroduction is fields.Fields
+
+// The newest comes first.
+export query list(coach: Staff, db: State, now: Now) -> List<ListedIntroduction> {
+  access.every_introduction(db, coach).reversed().map(((id, made)) => ListedIntroduction {
+    id,
+    players: "{db.player(made.one).label()} with {db.player(made.other).label()}",
+    coach: db.player(made.coach).name(),
+    at: made.at,
+    progress: made.progress(now),
+  })
+}

@@ -1,0 +1,130 @@
+import calls { ExportCall }
+import tasks
+import server/scenarios { TestClient, anonymous, kill, start, wait }
+import ./account { signed_in }
+import ./club { Member, booked, member }
+import ./hit { Plan }
+import ./invitations
+import ./main { play }
+import ./people { id_of, invited }
+import ./profile { change_profile }
+
+with scenarios
+
+// The admin, who isn't open to invitations.
+pub fn head_coach() -> Member {
+  client = signed_in("admin")
+  coach = Member { id: id_of(client, "admin"), client }
+  change_profile(coach, own => { own.is_available = false })
+  coach
+}
+
+pub fn introducing(pairs: [(Member, Member)]) -> ExportCall<()> {
+  Server.introductions.send(pairs.map(((one, other)) => Pair { one: one.id, other: other.id }))
+}
+
+pub fn introduce(coach: Member, one: Member, other: Member) {
+  coach.client.send(introducing([(one, other)]))
+}
+
+pub fn listed(coach: Member) -> List<Text> {
+  coach.client.send(Server.introductions.list()).map(it => "{it.players}: {it.progress.label}")
+}
+
+// Why the last of these pairs can't be introduced.
+fn reason(coach: Member, pairs: [(Member, Member)]) -> Text {
+  told = coach.refusal(introducing(pairs))
+  Text(told.cut_text("can't be introduced: ").1 else told)
+}
+
+test "introductions are listed newest first, and are still there after a restart" {
+  play(() => {
+    (ann, ben, cy, di, coach) =
+      (member("ann"), member("ben"), member("cy"), member("di"), head_coach())
+    (zoe, _) = invited("zoe", :coach)
+    expect listed(coach) == []
+    introduce(coach, ann, ben)
+    wait(24h)
+    zoe.send(introducing([(cy, di)]))
+    kill()
+    start([])
+    expect listed(coach) == ["cy with di: Open", "ann with ben: Open"]
+    rows = zoe.send(Server.introductions.list())
+    expect rows.map(it => it.coach) == ["zoe", "Head coach"]
+    expect 24h <= rows[0].at - rows[1].at < 24h + 1m
+    expect ann.hits().is_empty()
+  })
+}
+
+test "only two different players who are both free can be introduced" {
+  play(() => {
+    (ann, ben, cy, di, ed, coach) =
+      (member("ann"), member("ben"), member("cy"), member("di"), member("ed"), head_coach())
+    coach.client.send(Server.people.invite("flo", "flo@example.com", :player))
+    flo = Member { client: anonymous(), id: id_of(coach.client, "flo") }
+    expect reason(coach, [(ann, ann)]) == "it takes two different players."
+    expect reason(coach, [(ann, ben), (cy, ann)]) == "ann is in another of these pairs."
+    expect reason(coach, [(ann, Member { client: anonymous(), id: "nobody" })])
+      == "There's no such player."
+    expect reason(coach, []) == "Choose at least one pair."
+
+    coach.client.send(Server.people.set_disabled(ed.id, true))
+    introduce(coach, cy, di)
+    for (other, why) in [
+      (flo, "flo hasn't joined yet."),
+      (ed, "ed has left the club."),
+      (copy coach, "Head coach isn't taking invitations just now."),
+      (cy, "cy already has an open introduction."),
+      (di, "di already has an open introduction."),
+    ] {
+      expect reason(coach, [(ann, other)]) == why and reason(coach, [(other, ann)]) == why
+    }
+
+    expect listed(coach) == ["cy with di: Open"]
+  })
+}
+
+test "two players can't be introduced until the hit that they've planned begins or lapses" {
+  play(() => {
+    (ann, ben, coach) = (member("ann"), member("ben"), head_coach())
+    _ = match each(0..3) {
+      0 => ann.invites(ben, 168h)
+      1 => booked(ben, ann, 168h)
+      else => ann.client.send(Server.invitations.record(ben.id, Plan { starts: Clock.now() - 1h }))
+    }
+
+    wait(168h - 1m)
+    expect reason(coach, [(ann, ben)]) == "they already have a hit planned together."
+    wait(1m)
+    introduce(coach, ann, ben)
+  })
+}
+
+test "of two coaches who send at once, exactly one succeeds, and the other is told why" {
+  play(() => {
+    (ann, ben, cy, di, ed) =
+      (member("ann"), member("ben"), member("cy"), member("di"), member("ed"))
+    (client, id) = invited("zoe", :coach)
+    coaches = [head_coach(), Member { client, id }]
+    rounds = [introducing([(cy, di), (ann, ben)]), introducing([(ben, ed)])]
+    simulate(only: [], () => {
+      told = tasks.map_index(2, i => coaches[i].refusal(rounds[i]))
+      why = "can't be introduced: ben already has an open introduction."
+      if told[0] == "It wasn't refused." {
+        expect told[1] == "Nothing was sent. ben and ed {why}"
+        expect listed(coaches[0]) == ["ann with ben: Open", "cy with di: Open"]
+      } else {
+        expect told == ["Nothing was sent. ann and ben {why}", "It wasn't refused."]
+        expect listed(coaches[0]) == ["ben with ed: Open"]
+      }
+    })
+  })
+}
+
+test "a player can't send an introduction, or see the list" {
+  play(() => {
+    (ann, ben) = (member("ann"), member("ben"))
+    expect ann.client.send(introducing([(ann, ben)])) fails e and e.kind is :forbidden
+    expect ann.client.send(Server.introductions.list()) fails e and e.kind is :forbidden
+  })
+}
