@@ -150,3 +150,24 @@ pub fn why_not_free(db: State, accounts: Members, now: Moment, id: Str) -> Liter
 pub fn every_introduction(db: State, _coach: Staff) -> List<(Text, Introduction)> {
   db.introductions.all().to_list()
 }
+
+// Only its two players may say "No thanks", and nobody else is told that it exists.
+pub fn introduction_to_pass(db: State, user: User, now: Moment, id: Str) -> Introduction {
+  if db.introductions.get(id) is some(made) and (made.one == user.id or made.other == user.id) {
+    return still_open(made, now)
+  }
+
+  fail calls.not_found("That isn't one of your introductions.")
+}
+
+pub fn introduction_to_withdraw(db: State, _coach: Staff, now: Moment, id: Str) -> Introduction {
+  still_open(
+    db.introductions.get(id) else fail calls.not_found("There's no such introduction."),
+    now,
+  )
+}
+
+fn still_open(made: Introduction, now: Moment) -> Introduction {
+  if made.progress(now) is not :open { fail calls.invalid("That introduction has already ended.") }
+  made
+}

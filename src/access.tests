@@ -10,6 +10,7 @@ import ./introductions { introducing }
 import ./invitations
 import ./main { play }
 import ./people { invited }
+import ./recommendations { card_id }
 import ./review
 
 // This fails if a player can see or change what's another's, or use what's only for a coach. It
@@ -130,7 +131,7 @@ fn set_up_users(name: Str) -> Customer {
   (partner, rival) = (member("partner-{name}"), member("rival-{name}"))
   try_everything(user, partner)
   try_coaching(admin, [partner.matches(rival), user.outplays(rival)])
-  admin.send(introducing([(user, rival)]))
+  try_introducing(admin, user, rival)
   _ = user.invites(Member { client: copy leaver, id: leaver_id })
   Customer {
     people: [user.client, partner.client, rival.client],
@@ -161,4 +162,13 @@ fn try_coaching(coach: TestClient, circle: [Text]) {
   coach.send(Server.review.set_aside(circle[0]))
   coach.send(Server.review.restore(circle[0]))
   coach.send(Server.review.set_aside(circle[1]))
+}
+
+// Leaves an introduction open.
+fn try_introducing(coach: TestClient, one: Member, other: Member) {
+  coach.send(introducing([(one, other)]))
+  coach.send(Server.introductions.withdraw(card_id(one)))
+  coach.send(introducing([(one, other)]))
+  one.client.send(Server.recommendations.pass(card_id(one)))
+  coach.send(introducing([(one, other)]))
 }

@@ -8,6 +8,14 @@ pub data Pair { one: Text, other: Text }
 pub data Introduction { one: Text, other: Text, coach: Text, at: Moment, saved_as: Progress = :open }
   where one != other
 
+pub fn Introduction.is_between(self, one: Str, other: Str) -> Bool {
+  (@one == one and @other == other) or (@one == other and @other == one)
+}
+
+pub fn Introduction.partner_of(self, id: Str) -> Str {
+  if @one == id { @other } else { @one }
+}
+
 const days_open = 14
 
 pub fn Introduction.progress(self, now: Moment) -> Progress {

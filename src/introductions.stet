@@ -1,4 +1,4 @@
-// The coach's side of introductions: sending them, and following them up.
+// The coach's side of introductions: sending, withdrawing and listing them.
 import calls
 import fields
 import server/backend { Now, Staff, Tx }
@@ -52,6 +52,11 @@ fn check_may_introduce(db: State, accounts: Members, now: Moment, pair: Pair, pa
   if db.has_hit_planned(pair.one, pair.other, now) {
     fail calls.invalid("{refused}: they already have a hit planned together.")
   }
+}
+
+export mutation withdraw(coach: Staff, edit db: State, edit tx: Tx, id: Text) {
+  made = access.introduction_to_withdraw(db, coach, tx.now, id)
+  db.introductions.put(id, Introduction { ..made, saved_as: :withdrawn })
 }
 
 pub data ListedIntroduction { id: Text, players: Text, coach: Text, at: Moment, progress: Progress }

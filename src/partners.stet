@@ -3,10 +3,10 @@ import fields
 import server/backend { Now, User }
 import server/http
 import ../share/play_time { PlayTime }
-import ./access
+import ./access { OwnHit }
 import ./hit { Hit }
 import ./ranking/evidence { are_joined }
-import ./state { State, database }
+import ./state { Player, State, database }
 
 pub data Partner {
   key id: Text,
@@ -18,6 +18,17 @@ pub data Partner {
 }
 
 pub Partner is fields.Fields
+
+pub fn Partner.new(id: Str, player: Player, my_hits: [OwnHit]) -> Partner {
+  Partner {
+    id,
+    name: player.name(),
+    times: player.times,
+    is_available: player.is_available,
+    hits_together: my_hits.count(own => own.partner_id == id and own.stage.is_played()),
+    is_planned: my_hits.any(own => own.partner_id == id and own.stage.is_planned()),
+  }
+}
 
 // This doesn't take `db`, since a query that does can't read the accounts.
 export query everyone(user: User, request: http.Request, now: Now) -> List<Partner> {
@@ -57,14 +68,7 @@ fn at_the_club(user: User, db: State, now: Now) -> List<Partner> {
     }
   }
 
-  access.clubmates(db, user).map(((id, player)) => Partner {
-    id,
-    name: player.name(),
-    times: player.times,
-    is_available: player.is_available,
-    hits_together: my_hits.count(own => own.partner_id == id and own.stage.is_played()),
-    is_planned: my_hits.any(own => own.partner_id == id and own.stage.is_planned()),
-  })
+  access.clubmates(db, user).map(((id, player)) => Partner(id, player, my_hits))
 }
 
 // `through` names those with whom both players have had an even game.

@@ -78,7 +78,7 @@ Invitation is backend.Change {
 // Removes someone who hasn't accepted, which ends their link and frees their address.
 export mutation withdraw(staff: Staff, edit db: State, edit tx: Tx, id: Text) {
   members.withdraw_invitation(edit tx, id, members.as_staff(staff), database)
-  _ = db.players.update(id, player => { player.has_left = true })
+  set_has_left(edit db, id, true, tx.now)
 }
 
 export mutation set_role(staff: Staff, edit _db: State, edit tx: Tx, id: Text, role: Role) {
@@ -100,5 +100,10 @@ export mutation set_disabled(
     members.enable(edit tx, id, members.as_staff(staff), database)
   }
 
-  _ = db.players.update(id, player => { player.has_left = is_disabled })
+  set_has_left(edit db, id, is_disabled, tx.now)
+}
+
+fn set_has_left(edit db: State, id: Str, has_left: Bool, now: Moment) {
+  _ = db.players.update(id, player => { player.has_left = has_left })
+  if has_left { db.end_introduction(id, :withdrawn, now) }
 }

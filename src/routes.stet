@@ -12,6 +12,7 @@ import ./ladder
 import ./partners
 import ./people
 import ./profile
+import ./recommendations
 import ./reset
 import ./review
 import ./state { database }
@@ -34,6 +35,7 @@ pub fn add(edit router: backend.Router) {
   partners.add_routes(edit router)
   people.add_routes(edit router)
   profile.add_routes(edit router)
+  recommendations.add_routes(edit router)
   reset.add_routes(edit router)
   review.add_routes(edit router)
   backend.add_sign_out(edit router, database)

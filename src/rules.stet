@@ -117,7 +117,7 @@ fn opens_one_each(before: State, after: State) -> Bool {
 }
 
 fn is_only_open_one(club: State, player: Str, id: Str) -> Bool {
-  club.introductions.all_with_key(it => it.open_to, player).keys().all(other => other == id)
+  saved_as_open(club, player).all(((other_id, _)) => other_id == id)
 }
 
 fn introduces_as_coach(before: State, after: State, tx: saved_state.Tx) -> Bool {
@@ -148,8 +148,57 @@ fn takes_invitations(club: State, accounts: members.Members, id: Str) -> Bool {
 
 // The bands are worked out from the results and set-asides alone.
 fn introduces_and_no_more(before: State, after: State) -> Bool {
-  after.introductions.all_changes(before.introductions, (_, _, _) => false)
-    or (after.hits.all_changes(before.hits, (_, _, _) => false)
-      and after.results.all_changes(before.results, (_, _, _) => false)
-      and after.set_asides.all_changes(before.set_asides, (_, _, _) => false))
+  after.introductions.all_changes(before.introductions, (_, old_row, _) => {
+    after.results.all_changes(before.results, (_, _, _) => false)
+      and after.set_asides.all_changes(before.set_asides, (_, _, _) => false)
+      and after.hits.all_changes(before.hits, (_, old_hit, new_hit) => {
+        // An introduction ends in the change that accepts its hit.
+        (some(was), some(booked)) = (old_row, new_hit) else return false
+        was.is_between(booked.host, booked.guest)
+          and old_hit?.status == :invited
+          and booked.status is :accepted
+      })
+  })
+}
+
+fn ends_for_a_reason(before: State, after: State, tx: saved_state.Tx) -> Bool {
+  after.introductions.all_changes(before.introductions, (_, old_row, new_row) => {
+    was = old_row else return true
+    made = new_row else return false
+    was.saved_as is :open
+      and made == Introduction { ..was, saved_as: made.saved_as }
+      and (made.saved_as is :lapsed) == (tx.now - was.at >= 24h * 14)
+      and match made.saved_as {
+        :open | :lapsed => true
+        :arranged => accepts_a_hit(before, after, was)
+        :passed => tx.user_id == was.one or tx.user_id == was.other
+        :withdrawn => tx.role >= Role.coach.rank()
+      }
+  })
+}
+
+fn accepts_a_hit(before: State, after: State, made: Introduction) -> Bool {
+  after.hits.all_with_key(it => it.player, made.one).to_list().any(((id, hit)) => {
+    made.is_between(hit.host, hit.guest)
+      and hit.status is :accepted
+      and before.hits.get(id)?.status == :invited
+  })
+}
+
+fn ends_when_due(before: State, after: State) -> Bool {
+  after.players.all_changes(before.players, (id, old_row, new_row) => {
+    (some(was), some(now)) = (old_row, new_row) else return true
+    has_stopped = (now.has_left and not was.has_left) or (was.is_available and not now.is_available)
+    not has_stopped or saved_as_open(after, id).is_empty()
+  })
+    and after.hits.all_changes(before.hits, (_, _, new_hit) => {
+      booked = new_hit else return true
+      booked.status is not :accepted
+        or saved_as_open(after, booked.host)
+          .all(((_, made)) => not made.is_between(booked.host, booked.guest))
+    })
+}
+
+fn saved_as_open(club: State, player: Str) -> List<(Text, Introduction)> {
+  club.introductions.all_with_key(it => it.open_to, player).to_list()
 }

@@ -183,9 +183,17 @@ pub fn State.open_introduction(self, player: Str, now: Moment) -> (Text, Introdu
     .first_where(((_, made)) => made.progress(now) is :open)
 }
 
-// Ends this player's introduction, if they have one. One that has lapsed is saved as that.
-pub fn State.end_introduction(edit self, player: Str, ending: Progress, now: Moment) {
+// Ends this player's introduction, if they have one, and if it's to `partner` when that's given.
+// One that has lapsed is saved as that.
+pub fn State.end_introduction(
+  edit self,
+  player: Str,
+  ending: Progress,
+  now: Moment,
+  partner: Str? = none,
+) {
   for (id, made) in @introductions.all_with_key(it => it.open_to, player).to_list() {
+    if partner is some(other) and not made.is_between(player, other) { continue }
     saved_as = if made.progress(now) is :open { ending } else { :lapsed }
     @introductions.put(id, Introduction { ..made, saved_as })
   }
@@ -322,5 +330,17 @@ pub State is saved_state.Stored {
       introduces_and_no_more(before, after),
     )
     proved require kept_tennis
+
+    kept_endings = tx.keeps_rule(
+      "an introduction only ends for the reason that it gives, and never reopens",
+      ends_for_a_reason(before, after, tx),
+    )
+    proved require kept_endings
+
+    kept_cards = tx.keeps_rule(
+      "an introduction ends once its hit is accepted, or a player stops taking invitations",
+      ends_when_due(before, after),
+    )
+    proved require kept_cards
   }
 }

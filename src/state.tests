@@ -338,3 +338,56 @@ test "an introduction never creates or changes a hit, a result or a band" {
 
   expect is_kept == not introduces
 }
+
+// Whether this user may save Cy and Di's introduction like this, when it's `age` old.
+fn may_end(from: Progress, to: Introduction?, who: Str, role: Role, age: Duration = 0s) -> Bool {
+  before = introduced_club(from)
+  var after = copy before, tx = saved_state.fake_tx(who, Moment.epoch() + age, role.rank())
+  if to is some(made) {
+    after.introductions.put("cy and di", made)
+  } else {
+    after.introductions.remove("cy and di")
+  }
+
+  saved_state.run_rules(before, after, edit tx)
+  tx.broken_rule is none
+}
+
+test "an introduction only ends for the reason that it gives, and never reopens" {
+  var steps = List<Text>()
+  for from in Progress.all {
+    for to in Progress.all.filter(it => it != from) {
+      for (who, role) in [("cy", Role.player), ("di", :player), ("ed", :player), ("zoe", :coach)] {
+        if may_end(from, by_zoe("cy", "di", to), who, role, 336h - 1ms) {
+          steps.push("{who}: {from.name} to {to.name}")
+        }
+
+        expect may_end(from, by_zoe("cy", "di", to), who, role, 336h)
+          == (from is :open and to is :lapsed)
+      }
+    }
+  }
+
+  expect steps == ["cy: open to passed", "di: open to passed", "zoe: open to withdrawn"]
+  expect not may_end(:open, each(none, some(by_zoe("cy", "ed", :withdrawn))), "zoe", :admin)
+}
+
+test "an introduction ends once its hit is accepted, or a player stops taking invitations" {
+  (cause, ends) = (each(Progress.arranged, Progress.passed, Progress.withdrawn), each(false, true))
+  invitation = Hit { ..ann_and_bo(:invited), host: "cy", guest: "di" }
+  var before = introduced_club()
+  before.hits.insert("new", invitation)
+  is_kept = is_allowed_in(before, "di", :coach, club => {
+    if ends {
+      club.introductions.put("cy and di", by_zoe("cy", "di", cause))
+    }
+
+    match cause {
+      :arranged => club.hits.put("new", Hit { ..invitation, status: :accepted })
+      :passed => _ = club.players.update("di", player => { player.is_available = false })
+      else => _ = club.players.update("cy", player => { player.has_left = true })
+    }
+  })
+
+  expect is_kept == ends
+}

@@ -1,0 +1,163 @@
+import tasks
+import server/backend { fake_user }
+import server/saved_state { fake_tx }
+import server/scenarios { wait }
+import ./account { signed_in }
+import ./club { Member, booked, member }
+import ./hit { Plan }
+import ./introductions { head_coach, introduce, introducing, listed }
+import ./invitations
+import ./main { play }
+import ./people
+import ./profile { change_profile }
+import ./state { Player, empty_club }
+
+with scenarios
+
+// Whom the coach recommends to each of them, or "" for nobody.
+pub fn cards(players: [Member]) -> List<Text> {
+  players.map(player => player.client.send(Server.recommendations.mine())?.partner.name else "")
+}
+
+pub fn card_id(player: Member) -> Text {
+  player.client.send(Server.recommendations.mine())?.id else panic("they have no card")
+}
+
+fn introduced() -> (Member, Member, Member) {
+  (ann, ben, coach) = (member("ann"), member("ben"), head_coach())
+  introduce(coach, ann, ben)
+  (ann, ben, coach)
+}
+
+test "an invitation takes the card's place, and accepting it arranges the introduction for good" {
+  play(() => {
+    (ann, ben, coach) = introduced()
+    cy = member("cy")
+    expect cards([ann, ben, cy, coach]) == ["ben", "ann", "", ""]
+    declined = ann.invites(ben)
+    expect cards([ann, ben]) == ["", ""] and listed(coach) == ["ann with ben: Open"]
+    ben.client.send(Server.invitations.decline(declined))
+    expect cards([ann, ben]) == ["ben", "ann"]
+
+    id = booked(ben, ann)
+    expect cards([ann, ben]) == ["", ""] and listed(coach) == ["ann with ben: Arranged"]
+    expect coach.refusal(introducing([(ann, ben)])).ends_with("a hit planned together.")
+    introduce(coach, ann, cy)
+    ben.client.send(Server.invitations.call_off(id))
+    expect listed(coach) == ["ann with cy: Open", "ann with ben: Arranged"]
+    expect cards([ann, ben, cy]) == ["cy", "", "ann"]
+  })
+}
+
+test "a card outlasts an invitation that lapses and hits with others, but not a recorded hit" {
+  play(() => {
+    ((ann, ben, coach), cy) = (introduced(), member("cy"))
+    _ = (ann.invites(ben), booked(ann, cy), booked(cy, ben))
+    wait(1h)
+    expect cards([ann, ben]) == ["ben", "ann"]
+    id = ann.client.send(Server.invitations.record(ben.id, Plan { starts: Clock.now() - 7h }))
+    expect cards([ann, ben]) == ["", ""]
+    ben.client.send(Server.invitations.accept(id))
+    expect listed(coach) == ["ann with ben: Arranged"]
+  })
+}
+
+test "each way of ending an introduction takes both cards away for good, and changes no hit" {
+  play(() => {
+    (ann, ben, coach) = introduced()
+    (id, player) = (card_id(ann), each(copy ann, copy ben))
+    invitation = ann.invites(ben)
+    ending = match each(0..4) {
+      0 => {
+        player.client.send(Server.recommendations.pass(id))
+        "Passed"
+      }
+      1 => {
+        for is_open in [false, true] {
+          change_profile(player, own => { own.is_available = is_open })
+        }
+
+        "Passed"
+      }
+      2 => {
+        coach.client.send(Server.introductions.withdraw(id))
+        "Withdrawn"
+      }
+      else => {
+        for is_disabled in [true, false] {
+          coach.client.send(Server.people.set_disabled(player.id, is_disabled))
+        }
+
+        "Withdrawn"
+      }
+    }
+
+    pair = [ann, ben].map(it => Member {
+      id: it.id,
+      client: signed_in(if it.id == ann.id { "ann" } else { "ben" }),
+    })
+
+    expect pair[0].hits().map(hit => hit.stage) == [:sent]
+    pair[1].client.send(Server.invitations.decline(invitation))
+    expect cards(pair) == ["", ""]
+    expect pair[0].refusal(Server.recommendations.pass(id))
+      == "That introduction has already ended."
+    expect coach.refusal(Server.introductions.withdraw(id))
+      == "That introduction has already ended."
+    _ = booked(pair[0], pair[1])
+    expect listed(coach) == ["ann with ben: {ending}"]
+  })
+}
+
+test "saving other details, or enabling someone who isn't disabled, ends nothing" {
+  play(() => {
+    (ann, ben, coach) = introduced()
+    change_profile(ann, own => { own.name = "Ann Lee" })
+    coach.client.send(Server.people.set_disabled(ben.id, false))
+    expect cards([ann, ben]) == ["ben", "Ann Lee"]
+  })
+}
+
+test "only its players pass on an introduction, and only a coach withdraws it" {
+  play(() => {
+    (ann, ben, coach) = introduced()
+    id = card_id(ann)
+    for stranger in [member("cy"), coach] {
+      expect stranger.client.send(Server.recommendations.pass(id)) fails e and e.kind is :not_found
+    }
+
+    expect ann.client.send(Server.introductions.withdraw(id)) fails e and e.kind is :forbidden
+    expect cards([ann, ben]) == ["ben", "ann"]
+  })
+}
+
+test "if a player passes just as the coach withdraws, the first of them is what's listed" {
+  play(() => {
+    (ann, _, coach) = introduced()
+    id = card_id(ann)
+    simulate(only: [], () => {
+      told = tasks.map_index(2, i => if i == 0 {
+        ann.refusal(Server.recommendations.pass(id))
+      } else {
+        coach.refusal(Server.introductions.withdraw(id))
+      })
+
+      (done, late) = ("It wasn't refused.", "That introduction has already ended.")
+      expect (told == [done, late] and listed(coach) == ["ann with ben: Passed"])
+        or (told == [late, done] and listed(coach) == ["ann with ben: Withdrawn"])
+    })
+  })
+}
+
+test "an introduction lapses after exactly 14 days, and stays lapsed once that's saved" {
+  var db = empty_club()
+  for id in ["ann", "ben"] { db.players.insert(id, Player(id)) }
+  (sent, ann) = (Moment.epoch(), fake_user("ann"))
+  db.introductions.insert("id", Introduction { one: "ann", other: "ben", coach: "zoe", at: sent })
+  expect mine(ann, db, sent + 336h - 1ms) is not none and mine(ann, db, sent + 336h) is none
+
+  var late = fake_tx("ann", sent + 336h)
+  expect pass(ann, edit db, edit late, "id") fails _
+  db.end_introduction("ben", :withdrawn, sent + 336h)
+  expect db.introductions.get("id")?.saved_as == :lapsed and mine(ann, db, sent) is none
+}
