@@ -1,5 +1,6 @@
-// Tells a player by email what their partner has just done. A mail never has an impression in it,
-// and leaves the time to the page, which knows the reader's time zone.
+// Tells a player by email what their partner has just done, or whom the coach recommends. A mail
+// never has an impression in it, and leaves the time to the page, which knows the reader's time
+// zone.
 import error
 import json { Json }
 import smtp
@@ -8,17 +9,32 @@ import server/jobs
 import server/mail
 import server/members
 import ./hit { Hit }
+import ./introduction { Pair }
 import ./mail_settings { Mailer }
 import ./state { database }
 
-pub table News | subject: Str                  | deed: Str {
-  invited      | "You're invited to a hit"     | "has invited you to a hit"
-  recorded     | "Did you play?"               | "asks you to confirm that you've had a hit"
-  accepted     | "Your hit is confirmed"       | "has confirmed your hit"
-  declined     | "An invitation was declined"  | "has declined your invitation"
-  withdrawn    | "An invitation was withdrawn" | "has withdrawn their invitation"
-  called_off   | "A hit was called off"        | "has called off a hit with you"
-  rated        | "How was your hit?"           | "has sealed their impression, so it's your turn"
+pub table News | subject: Str {
+  invited      | "You're invited to a hit"
+  recorded     | "Did you play?"
+  accepted     | "Your hit is confirmed"
+  declined     | "An invitation was declined"
+  withdrawn    | "An invitation was withdrawn"
+  called_off   | "A hit was called off"
+  rated        | "How was your hit?"
+  introduced   | "Your coach recommends a hit"
+}
+
+fn News.sentence(self, partner: Str) -> Text {
+  match self {
+    :invited => "{partner} has invited you to a hit."
+    :recorded => "{partner} asks you to confirm that you've had a hit."
+    :accepted => "{partner} has confirmed your hit."
+    :declined => "{partner} has declined your invitation."
+    :withdrawn => "{partner} has withdrawn their invitation."
+    :called_off => "{partner} has called off a hit with you."
+    :rated => "{partner} has sealed their impression, so it's your turn."
+    :introduced => "Your coach recommends a hit with {partner}."
+  }
 }
 
 pub News is Json { is_saved = true }
@@ -37,6 +53,13 @@ Notices is jobs.Queue {
 pub fn tell_partner(edit tx: Tx, hit: Hit, news: News) {
   notice = Notice { from: tx.user_id, to: hit.partner_of(tx.user_id), news }
   Notices {}.add(edit tx, notice.from, notice)
+}
+
+// Queues a mail to each of the two. Owners take turns, so a whole round doesn't hold up other mail.
+pub fn tell_introduced(edit tx: Tx, pair: Pair) {
+  for (from, to) in [(pair.one, pair.other), (pair.other, pair.one)] {
+    Notices {}.add(edit tx, "introductions", Notice { from, to, news: :introduced })
+  }
 }
 
 // Sends the queued mail until the server stops. `account_mail` logs what's wrong with the settings.
@@ -68,7 +91,7 @@ fn deliver(mailer: Mailer, site_url: Href, job: jobs.Job<Notice>, to: members.Me
     sender: smtp.Mailbox { name: "An Even Game", address: mailer.sender },
     to: [smtp.Mailbox { name: "", address }],
     subject: news.subject,
-    text: "{partner} {news.deed}.\n\n{site_url}\n\nYou can turn these emails off in your account.\n",
+    text: "{news.sentence(partner)}\n\n{site_url}\n\nYou can turn these emails off in your account.\n",
   }
 
   with mail.Transport = mailer.relay {

@@ -2,18 +2,20 @@ import server/scenarios { Checkpoint, anonymous, checkpoint, last_as_reply, wait
 import ./account { mailed_code, signed_in }
 import ./club { Member, booked, invitation_to, member, played }
 import ./hit { Plan }
+import ./introductions { head_coach, introduce, introducing }
 import ./invitations
 import ./ladder
 import ./main { play }
 import ./partners
 import ./people { id_of }
 import ./profile { change_profile }
+import ./recommendations { card_id, cards }
 import ./reset
 
 with scenarios
 
 // The first line of each mail that they've been sent, in alphabetical order.
-fn mail_to(name: Str, since: Checkpoint) -> List<Text> {
+pub fn mail_to(name: Str, since: Checkpoint) -> List<Text> {
   wait(30s)
   sent = since.outgoing_calls("MAIL {name}@example.com")
   sent.map(call => Text(last_as_reply([call]).body.lines()[0])).sorted()
@@ -105,5 +107,45 @@ test "someone whom the coach has invited is only a partner once they've used the
       == ["Head coach", "Cy Dunn"]
     _ = ben.invites(cy)
     expect mail_to("cy", since) == ["ben has invited you to a hit."]
+  })
+}
+
+test "each player who is introduced gets one email, unless they've turned mail off" {
+  play(() => {
+    (ann, ben, cy, di, _) = (member("ann"), member("ben"), member("cy"), member("di"), member("ed"))
+    change_profile(di, own => { own.wants_mail = false })
+    (coach, since) = (head_coach(), checkpoint())
+    coach.client.send(introducing([(ann, ben), (cy, di)]))
+    expect ["ann", "ben", "cy", "di", "ed", "admin"].map(name => mail_to(name, since)) == [
+      ["Your coach recommends a hit with ben."],
+      ["Your coach recommends a hit with ann."],
+      ["Your coach recommends a hit with di."],
+      [],
+      [],
+      [],
+    ]
+    expect cards([di]) == ["cy"]
+  })
+}
+
+test "a round that's refused mails nobody, and nor does the end of an introduction" {
+  play(() => {
+    (ann, ben, cy, di, ed) =
+      (member("ann"), member("ben"), member("cy"), member("di"), member("ed"))
+    coach = head_coach()
+    introduce(coach, ben, ed)
+    wait(30s)
+    since = checkpoint()
+    expect coach.client.send(introducing([(cy, di), (ann, ben)])) fails _
+    match each(0..5) {
+      0 => ben.client.send(Server.recommendations.pass(card_id(ben)))
+      1 => change_profile(ben, own => { own.is_available = false })
+      2 => coach.client.send(Server.introductions.withdraw(card_id(ben)))
+      3 => coach.client.send(Server.people.set_disabled(ben.id, true))
+      else => wait(336h)
+    }
+
+    expect cards([ann, cy, di, ed]) == ["", "", "", ""]
+    for name in ["ann", "ben", "cy", "di", "ed", "admin"] { expect mail_to(name, since) == [] }
   })
 }

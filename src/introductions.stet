@@ -5,6 +5,7 @@ import server/backend { Now, Staff, Tx }
 import server/members { Members }
 import ../share/progress { Progress }
 import ./access
+import ./hit_mail
 import ./introduction { Introduction, Pair }
 import ./state { State }
 
@@ -25,6 +26,7 @@ export mutation send(_: Staff, edit db: State, edit tx: Tx, pairs: List<Pair>) {
       coach: tx.user_id,
       at: tx.now,
     })
+    hit_mail.tell_introduced(edit tx, pair)
   }
 }
 
