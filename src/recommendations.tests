@@ -1,4 +1,5 @@
 import tasks
+import test_tabs { css }
 import server/backend { fake_user }
 import server/saved_state { fake_tx }
 import server/scenarios { wait }
@@ -160,4 +161,38 @@ test "an introduction lapses after exactly 14 days, and stays lapsed once that's
   expect pass(ann, edit db, edit late, "id") fails _
   db.end_introduction("ben", :withdrawn, sent + 336h)
   expect db.introductions.get("id")?.saved_as == :lapsed and mine(ann, db, sent) is none
+}
+
+// ## Through the page
+
+test "a player invites from the card, which comes back when that's declined" with test_tabs {
+  play(() => {
+    (ann, ben, coach) = introduced()
+    change_profile(ann, own => { own.times = [:weekday_mornings, :saturdays, :sundays] })
+    change_profile(ben, own => { own.times = [:weekday_evenings, :saturdays, :sundays] })
+    (hers, his) = (ann.client.open_tab("/"), ben.client.open_tab("/"))
+    expect hers.texts(css("#recommendation :is(h2, p, button)")) == [
+      "Your coach recommends a hit with ben",
+      "You both play: Saturdays, Sundays",
+      "Invite",
+      "No thanks",
+    ]
+
+    hers.click("Invite ben")
+    hers.type("When", "2027-03-06T10:00")
+    hers.click("Send invitation")
+    wait(5s)
+    expect hers.is_visible("Waiting for a reply") and his.is_visible("ann invites you to a hit.")
+    expect [hers, his].all(tab => tab.count(css("#recommendation, dialog[open]")) == 0)
+
+    his.click("Decline ann")
+    wait(5s)
+    expect hers.is_visible("Your coach recommends a hit with ben")
+    expect his.is_visible("Your coach recommends a hit with ann")
+
+    his.click("No thanks")
+    wait(5s)
+    expect [hers, his].all(tab => tab.count(css("#recommendation")) == 0)
+    expect listed(coach) == ["ann with ben: Passed"]
+  })
 }

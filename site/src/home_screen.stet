@@ -2,19 +2,23 @@
 import icons { Icon }
 import ../../src/hits { Agenda, ShownHit }
 import ../../src/partners
+import ../../src/recommendations
 import ./band_panel { BandPanel }
 import ./hit_cards { HitCard }
 import ./layout { Shell }
+import ./recommendation_card { RecommendationCard }
 
 view HomeScreen() at "/" in Shell {
   live agenda = await Server.hits.agenda()
   live band = await Server.partners.my_band()
+  live recommended = await Server.recommendations.mine()
 
   <title>"Your hits"</title>
   <header>
     <h1>"Your hits"</h1>
     <a class="button" href="/partners"><Icon name={icons.plus}/>"Invite someone"</a>
   </header>
+  <RecommendationCard recommended={@recommended}/>
   <div class="home">
     <div class="stack groups">
       if not @agenda.my_turn.is_empty() {
