@@ -146,6 +146,11 @@ pub fn why_not_free(db: State, accounts: Members, now: Moment, id: Str) -> Liter
   none
 }
 
+// `accounts` may have been read just before `db`, and so lack someone who has just been invited.
+pub fn free_players(db: State, _coach: Staff, accounts: Members, now: Moment) -> List<Text> {
+  db.players.all().keys().filter(id => accounts.get(id) is not none and why_not_free(db, accounts, now, id) is none)
+}
+
 // Only a coach may see other players' introductions. The oldest comes first.
 pub fn every_introduction(db: State, _coach: Staff) -> List<(Text, Introduction)> {
   db.introductions.all().to_list()

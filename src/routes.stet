@@ -15,6 +15,7 @@ import ./profile
 import ./recommendations
 import ./reset
 import ./review
+import ./round
 import ./state { database }
 
 // To keep one user from filling the server, add `calls_per_tenant` (`stet doc OVERLOAD`).
@@ -38,6 +39,7 @@ pub fn add(edit router: backend.Router) {
   recommendations.add_routes(edit router)
   reset.add_routes(edit router)
   review.add_routes(edit router)
+  round.add_routes(edit router)
   backend.add_sign_out(edit router, database)
   router.background(() => account_mail.send_codes(database))
   router.background(() => account_mail.send_links(database))

@@ -3,7 +3,7 @@ part evidence_lemmas
 
 import ../result { Result }
 import ./circles { Circle, contradiction_is_a_loop, find_circles, is_contradiction, is_denied }
-import ./loops { is_in_loop }
+import ./loops { has_chain, is_in_loop }
 import ./network { Link, Network, only_joins_as }
 
 // Player n is `players[n]`, and link n is `results[n]`. Nobody without a result has a number.
@@ -155,6 +155,11 @@ pub spec fn splits_no_evens(results: [Result], group: [Text]) -> Bool {
   every agreed in results {
     if agreed.is_even { group.has(agreed.first) == group.has(agreed.second) }
   }
+}
+
+// Whether a chain of results leads from one player to the other. Both need a result for that.
+pub spec fn Evidence.reaches(self, one: Str, other: Str) -> Bool {
+  @players.find(one) is some(from) and @players.find(other) is some(to) and has_chain(@network, from, to)
 }
 
 pub spec fn Evidence.is_in_a_contradiction(self, hit_id: Str) -> Bool {

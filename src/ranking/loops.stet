@@ -20,13 +20,22 @@ pub fn find_loops(net: Network) -> List<Size?> {
     }
   }
 
-  exits = exits_of(net)
-  reach = List.filled_by(net.size, player => reached_from(net, exits, player))
+  reach = find_reach(net)
   List.filled_by(net.size, player => {
     net.links.find_where(
       link => not link.is_even and reach[player][link.first] and reach[link.second][player]
     )
   })
+}
+
+// Says for each two players whether a chain leads from the first to the second.
+pub fn find_reach(net: Network) -> List<List<Bool>> {
+  claim result.size == net.size and every from, row in result {
+    row.size == net.size and every to in 0..net.size { row[to] == has_chain(net, from, to) }
+  }
+
+  exits = exits_of(net)
+  List.filled_by(net.size, player => reached_from(net, exits, player))
 }
 
 // Says for each player whether a chain leads to them from `start`.

@@ -1,0 +1,128 @@
+import server/scenarios { checkpoint, wait }
+import ./account { signed_in }
+import ./club { Member, member, played }
+import ./hit_mail { mail_to }
+import ./introductions { head_coach, introduce, listed }
+import ./main { play }
+import ./partners
+import ./people
+import ./profile { change_profile }
+import ./recommendations { card_id, cards }
+import ./review
+
+with scenarios
+
+fn words(player: FreePlayer) -> Text { "{player.name} {player.standing}" }
+
+// The pairs, and then those who are left over, each with their standing.
+pub fn in_words(round: Round) -> List<Text> {
+  round.pairs.map(pair => "{words(pair.one)} with {words(pair.other)}") + round.left_over.map(words)
+}
+
+fn shown_to(coach: Member) -> List<Text> { in_words(coach.client.send(Server.round.proposed())) }
+
+fn four_and_coach() -> (Member, Member, Member, Member, Member) {
+  (member("ann"), member("ben"), member("cy"), member("di"), head_coach())
+}
+
+test "players of equal standing are paired, and only those who are sent get anything" {
+  play(() => {
+    ((ann, ben, cy, di, coach), ed) = (four_and_coach(), member("ed"))
+    _ = (ann.outplays(ben), cy.outplays(di))
+    coach.client.send(Server.people.invite("flo", "flo@example.com", :player))
+    wait(30s)
+    since = checkpoint()
+    expect shown_to(coach) == ["ann 1 with cy 1", "ben -1 with di -1", "ed 0"]
+      and listed(coach) == []
+
+    introduce(coach, ann, cy)
+    everyone = [ann, ben, cy, di, ed]
+    expect cards(everyone) == ["cy", "", "ann", "", ""]
+    expect ["ann", "ben", "cy", "di", "ed"].map(name => mail_to(name, since).size)
+      == [1, 0, 1, 0, 0]
+    expect everyone.map(it => it.hits().size) == [1, 1, 1, 1, 0]
+    expect everyone.all(it => it.client.send(Server.partners.my_band()).suggestions.is_empty())
+    expect shown_to(coach) == ["ben -1 with di -1", "ed 0"]
+  })
+}
+
+test "no pair is proposed if just one reaches the other, even through someone who has left" {
+  play(() => {
+    (ann, ben, cy, di, coach) = four_and_coach()
+    _ = (ann.outplays(ben), ben.matches(cy), cy.outplays(di))
+    expect shown_to(coach) == ["ann 3", "ben 0", "cy 0", "di -3"]
+    _ = member("ed")
+    expect shown_to(coach) == ["ben 0 with ed 0", "ann 3", "cy 0", "di -3"]
+    coach.client.send(Server.people.set_disabled(ben.id, true))
+    expect shown_to(coach) == ["cy 0 with ed 0", "ann 3", "di -3"]
+    introduce(coach, ann, di)
+    expect cards([ann, di]) == ["di", "ann"]
+  })
+}
+
+test "players in a loop reach each other, until one of its results is set aside" {
+  play(() => {
+    (ann, ben, cy, di, coach) = four_and_coach()
+    (_, _, id, _) = (ann.outplays(ben), ben.matches(cy), cy.matches(di), di.matches(ann))
+    expect shown_to(coach) == ["ann 0 with cy 0", "ben 0 with di 0"]
+    coach.client.send(Server.review.set_aside(id))
+    expect shown_to(coach) == ["ann 2", "ben -2", "cy -2", "di 2"]
+    coach.client.send(Server.review.restore(id))
+    expect shown_to(coach) == ["ann 0 with cy 0", "ben 0 with di 0"]
+  })
+}
+
+test "a pair has to share a time and be untried, whatever was said of their hit" {
+  play(() => {
+    (ann, ben, cy, _, coach) = four_and_coach()
+    change_profile(ann, own => { own.times = [:saturdays] })
+    change_profile(ben, own => { own.times = [:sundays] })
+    change_profile(cy, own => { own.times = [:saturdays, :sundays] })
+    expect shown_to(coach) == ["ann 0 with cy 0", "ben 0 with di 0"]
+    id = played(ann, cy)
+    expect shown_to(coach) == ["ann 0 with di 0", "ben 0 with cy 0"]
+    for player in [ann, cy] {
+      player.says(id, :weaker)
+      expect shown_to(coach) == ["ann 0 with di 0", "ben 0 with cy 0"] and listed(coach) == []
+    }
+  })
+}
+
+test "a pair is proposed again after 90 days, though they can be introduced by hand at once" {
+  play(() => {
+    (ann, ben, coach) = (member("ann"), member("ben"), head_coach())
+    introduce(coach, ann, ben)
+    ben.client.send(Server.recommendations.pass(card_id(ben)))
+    expect cards([ann, ben]) == ["", ""] and listed(coach) == ["ann with ben: Passed"]
+    wait(24h * 90 - 1m)
+    later = head_coach()
+    expect shown_to(later) == ["ann 0", "ben 0"]
+    wait(1m)
+    expect shown_to(later) == ["ann 0 with ben 0"]
+
+    introduce(later, ann, ben)
+    wait(24h * 14 - 1m)
+    last = head_coach()
+    expect listed(last)[0] == "ann with ben: Open" and shown_to(last) == []
+    wait(1m)
+    expect listed(last)[0] == "ann with ben: Lapsed" and shown_to(last) == ["ann 0", "ben 0"]
+
+    introduce(last, ann, ben)
+    for is_disabled in [true, false] {
+      last.client.send(Server.people.set_disabled(ben.id, is_disabled))
+    }
+
+    expect listed(last)
+      == ["ann with ben: Withdrawn", "ann with ben: Lapsed", "ann with ben: Passed"]
+    expect cards([
+      Member { ..ann, client: signed_in("ann") },
+      Member { ..ben, client: signed_in("ben") },
+    ]) == ["", ""]
+  })
+}
+
+test "a player can't see the round" {
+  play(() => {
+    expect member("ann").client.send(Server.round.proposed()) fails e and e.kind is :forbidden
+  })
+}
