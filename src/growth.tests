@@ -5,6 +5,7 @@ import ./partners
 import ./ranking/evidence { Evidence }
 import ./result { Result }
 import ./review
+import ./round
 import ./state { Player, State, empty_club }
 
 type Shape =
@@ -58,7 +59,7 @@ fn club_of(shape: Shape, size: Int) -> State {
   db
 }
 
-type Screen = home | ladder | results
+type Screen = home | ladder | results | round
 
 // Returns a count from the reply, so that the work can't be skipped.
 fn open(screen: Screen, shape: Shape, size: Int) -> Int {
@@ -67,5 +68,6 @@ fn open(screen: Screen, shape: Shape, size: Int) -> Int {
     :home => partners.my_band(fake_user("0"), db, Moment.epoch()).suggestions.size
     :ladder => ladder.arrange(db, Evidence(db.results_in_use())).loops.size
     :results => review.listed(db, db.results.all().values()).size
+    :round => round.propose(db, db.players.all().keys(), Moment.epoch()).left_over.size
   }
 }

@@ -8,7 +8,7 @@ SIZE = 200
 
 # Every open home screen runs every two seconds, so its work should only double. A coach's screens
 # search from each result, so theirs may be four times as much.
-MAX_GROWTH = {"home": 2.5, "ladder": 4.5, "results": 4.5}
+MAX_GROWTH = {"home": 2.5, "ladder": 4.5, "results": 4.5, "round": 4.5}
 
 
 def evaluate(*lines):
