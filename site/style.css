@@ -44,9 +44,13 @@ td .name-tag { padding-block: .2rem }
 .me { color: inherit; text-decoration: none }
 .brand { flex: none }
 
-/* A coach's six links have to fit across a tablet. On a phone, they move to the bottom. */
+/* A coach's seven links have to fit across a tablet. On a phone, they move to the bottom. */
 @media (max-width: 72rem) { .me .name { display: none } }
 @media (48rem < width < 62rem) { .shell > header nav svg { display: none } }
+@media (48rem < width < 70rem) { .coaching > header nav svg { display: none } }
+@media (48rem < width < 58rem) { .coaching .brand { gap: 0; font-size: 0 } }
+@media (width < 22rem) { .coaching > header nav a { font-size: .625rem } }
+.coaching .me .name { max-width: 7rem; overflow: hidden; text-overflow: ellipsis; white-space: nowrap }
 
 .sign-in { width: 100%; max-width: 24rem; margin-inline: auto }
 .signed-out { visibility: hidden }

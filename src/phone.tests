@@ -1,7 +1,9 @@
 // The page's layout on a phone. These tests run in Chromium.
 import test_tabs { css }
 import server/scenarios
+import ../share/play_time { PlayTime }
 import ./club { Member, booked, member, played }
+import ./introductions { introduce }
 import ./main { play }
 import ./people { invited }
 import ./profile { change_profile }
@@ -75,5 +77,35 @@ test "an empty Coming up takes one line, even on a small phone" {
       one_line = tab.bounding_box(css(".when")).height
       expect tab.bounding_box(css("#coming-up p")).height < one_line * 1.5
     }
+  })
+}
+
+test "the card, the Introductions screen and the coach's menu fit, with the widest names" {
+  set_time_limit(120s)
+  play(() => {
+    (client, id) = invited("ann", :coach)
+    (ann, bo, cy, di) = (Member { client, id }, member("bo"), member("cy"), member("di"))
+    introduce(ann, ann, bo)
+    for at, player in [ann, bo, cy, di] {
+      change_profile(player, own => {
+        own.name = "W".repeat(99) + ["W", "Ŵ", "Ẁ", "Ẃ"][at]
+        own.times = PlayTime.all.list()
+      })
+    }
+
+    tab = ann.client.open_tab("/")
+    var too_wide = List<Text>()
+    for width in [320, 360, 390, 770, 1000, 1160] {
+      tab.resize(width, 800)
+      for (address, part) in [("/", css("#recommendation")), ("/introductions", css(".pair"))] {
+        tab.visit(address)
+        expect tab.is_visible(part)
+        if tab.overflows_horizontally(css("html, .card, header, header nav, header nav a, table")) {
+          too_wide.push("{address} at {width}")
+        }
+      }
+    }
+
+    expect too_wide == []
   })
 }

@@ -1,3 +1,4 @@
+import test_tabs { css }
 import server/scenarios { checkpoint, wait }
 import ./account { signed_in }
 import ./club { Member, member, played }
@@ -124,5 +125,61 @@ test "a pair is proposed again after 90 days, though they can be introduced by h
 test "a player can't see the round" {
   play(() => {
     expect member("ann").client.send(Server.round.proposed()) fails e and e.kind is :forbidden
+  })
+}
+
+// ## Through the page
+
+test "the coach unticks a pair, sends the rest, and withdraws one" with test_tabs {
+  play(() => {
+    ((ann, ben, cy, di, coach), _) = (four_and_coach(), member("ed"))
+    _ = (ann.outplays(ben), cy.outplays(di))
+    tab = coach.client.open_tab("/")
+    tab.click("Introductions")
+    expect tab.texts(css("#round li")) == ["ann 1 with cy 1", "ben -1 with di -1", "ed 0"]
+    expect tab.is_visible("Send 2 introductions")
+      and tab.is_visible("Nobody has been introduced yet.")
+    tab.click("ben with di")
+    tab.click("Send 1 introduction")
+    expect cards([ann, ben, cy, di]) == ["cy", "", "ann", ""]
+    expect tab.texts(css("#round li")) == ["ben -1 with di -1", "ed 0"]
+    expect tab.is_disabled("Send 0 introductions")
+
+    wait(24h)
+    tab.click("ben with di")
+    tab.click("Send 1 introduction")
+    tab.click("Withdraw: ann with cy")
+    expect tab.texts(css("td :is(.summary, .name, time, .badge, button)")) == [
+      "ben with di", "Head coach", "Mar 2, 2027", "Open", "Withdraw",
+      "ann with cy", "Head coach", "Mar 1, 2027", "Withdrawn",
+    ]
+    expect tab.texts(css("#round li")) == ["ann 1 with ed 0", "cy 1"]
+    tab.click("Send 1 introduction")
+    expect tab.is_visible("No pair can be proposed just now.")
+    expect tab.texts(css(".left-over li")) == ["cy 1"]
+  })
+}
+
+test "a round that the coach has begun on stays put, and they're told if it can't be sent"
+    with test_tabs {
+  play(() => {
+    (ann, _, _, di, coach) = four_and_coach()
+    tab = coach.client.open_tab("/introductions")
+    _ = (member("ed"), member("flo"))
+    wait(5s)
+    tab.click("ed with flo")
+    change_profile(di, own => { own.is_available = false })
+    wait(5s)
+    expect tab.texts(css("#round li")) == ["ann 0 with ben 0", "cy 0 with di 0", "ed 0 with flo 0"]
+    tab.click("Send 2 introductions")
+    expect tab.is_visible(
+      "Nothing was sent. cy and di can't be introduced: di isn't taking invitations just now."
+    )
+    expect cards([ann]) == [""]
+
+    tab.click("Show the new round")
+    expect tab.texts(css("#round li")) == ["ann 0 with ben 0", "cy 0 with ed 0", "flo 0"]
+    tab.click("Send 2 introductions")
+    expect listed(coach) == ["cy with ed: Open", "ann with ben: Open"]
   })
 }

@@ -6,6 +6,7 @@ import ./layout { Layout }
 import ./account_screen
 import ./history_screen
 import ./home_screen
+import ./introductions_screen
 import ./ladder_screen
 import ./partners_screen
 import ./people_screen

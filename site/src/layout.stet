@@ -30,7 +30,7 @@ pub view Shell(children: view()) in Layout {
 
   task live { await Server.follow_changes() }
 
-  <div class="shell">
+  <div class="shell" class.coaching={@me.is_coach}>
     <header>
       <a class="brand" href="/"><Ball/>"An Even Game"</a>
       <nav>
@@ -44,6 +44,9 @@ pub view Shell(children: view()) in Layout {
         if @me.is_coach {
           <NavLink href="/ladder" is_current={@section == "ladder"}>
             <Icon name={icons.list_ordered}/>"Ladder"
+          </NavLink>
+          <NavLink href="/introductions" is_current={@section == "introductions"}>
+            <Icon name={icons.handshake}/>"Introductions"
           </NavLink>
           <NavLink href="/results" is_current={@section == "results"}>
             <Icon name={icons.scale}/>"Results"
