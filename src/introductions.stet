@@ -26,6 +26,7 @@ export mutation send(_: Staff, edit db: State, edit tx: Tx, pairs: List<Pair>) {
       coach: tx.user_id,
       at: tx.now,
     })
+
     hit_mail.tell_introduced(edit tx, pair)
   }
 }

@@ -1,5 +1,6 @@
 import calls { ExportCall }
 import tasks
+import test_tabs { css }
 import server/scenarios { TestClient, anonymous, kill, start, wait }
 import ./account { signed_in }
 import ./club { Member, booked, member }
@@ -126,5 +127,29 @@ test "a player can't send an introduction, or see the list" {
     (ann, ben) = (member("ann"), member("ben"))
     expect ann.client.send(introducing([(ann, ben)])) fails e and e.kind is :forbidden
     expect ann.client.send(Server.introductions.list()) fails e and e.kind is :forbidden
+  })
+}
+
+// ## Through the page
+
+test "the coach introduces by hand two who wouldn't be proposed" with test_tabs {
+  play(() => {
+    (ann, ben, cy, di) = (member("ann"), member("ben"), member("cy"), member("di"))
+    (coach, _, _) = (head_coach(), ann.outplays(ben), cy.invites(di))
+    tab = coach.client.open_tab("/introductions")
+    tab.type("One player", "an")
+    tab.click(css("[role=option]", text: "ann"))
+    tab.type("The other", "ben")
+    tab.click("Introduce")
+    expect listed(coach) == ["ann with ben: Open"] and tab.value("One player") == ""
+
+    tab.type("One player", "cy")
+    tab.type("The other", "ben")
+    tab.click("Introduce")
+    expect tab.is_visible("Choose a player who is free.")
+    tab.type("The other", "di")
+    tab.click("Introduce")
+    expect tab.screen().contains("they already have a hit planned together.")
+    expect listed(coach) == ["ann with ben: Open"]
   })
 }

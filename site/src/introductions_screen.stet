@@ -4,6 +4,7 @@ import extra/data_table { FilterOption }
 import ../../share/progress { Progress }
 import ../../src/introductions { ListedIntroduction }
 import ../../src/round
+import ./by_hand_form { ByHandForm }
 import ./layout { Shell }
 import ./round_form { RoundForm }
 
@@ -30,7 +31,10 @@ view IntroductionsScreen() at "/introductions" in Shell {
       <p>"Recommend a hit to two players. They arrange it themselves, and aren't told why."</p>
     </hgroup>
   </header>
-  <RoundForm latest={@proposed}/>
+  <div class="columns">
+    <RoundForm latest={@proposed}/>
+    <ByHandForm free={@proposed.pairs.flat_map(pair => [pair.one, pair.other]) + @proposed.left_over}/>
+  </div>
   <section class="stack">
     <h2>"Sent so far"</h2>
     <data_table.DataTable table={@table} label="Introductions" empty="Nobody has been introduced yet.">
