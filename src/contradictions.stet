@@ -1,4 +1,5 @@
 // What the coach is shown of why a loop is flagged.
+import ./introduction { Pair }
 import ./ranking/circles { Circle, find_cures }
 import ./ranking/evidence { Evidence }
 import ./state { State }
@@ -7,6 +8,7 @@ import ./state { State }
 // setting it aside ends the whole loop.
 pub data Leg {
   key hit_id: Text,
+  pair: Pair,
   from: Text,
   summary: Text,
   is_even: Bool,
@@ -27,6 +29,7 @@ pub fn describe(db: State, part: Evidence, found: [Circle]) -> List<Contradictio
       agreed = part.results[step.link]
       Leg {
         hit_id: agreed.hit_id,
+        pair: Pair { one: part.players[step.from], other: part.players[step.to] },
         from: db.player(part.players[step.from]).name(),
         summary: db.summary(part.players[step.from], part.players[step.to], agreed.is_even),
         is_even: agreed.is_even,

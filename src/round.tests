@@ -183,3 +183,27 @@ test "a round that the coach has begun on stays put, and they're told if it can'
     expect listed(coach) == ["cy with ed: Open", "ann with ben: Open"]
   })
 }
+
+test "a rematch reads like any introduction, and only its result ends the loop" with test_tabs {
+  play(() => {
+    (ann, ben, cy, di, coach) = four_and_coach()
+    _ = (ann.outplays(ben), ben.matches(cy), cy.matches(di), di.matches(ann))
+    tab = coach.client.open_tab("/ladder")
+    expect tab.count(css("button", text: "Recommend a rematch")) == 4
+    tab.click("Recommend a rematch: ann was stronger than ben")
+    expect listed(coach) == ["ann with ben: Open"]
+    expect ann.client.open_tab("/").texts(css("#recommendation :is(h2, p, button)"))
+      == ["Your coach recommends a hit with ben", "Invite", "No thanks"]
+    tab.click("Recommend a rematch: ben was even with cy")
+    expect tab.screen().contains("ben already has an open introduction.")
+
+    id = played(ann, ben)
+    ann.says(id, :even)
+    tab.reload()
+    expect tab.is_visible("This band contradicts itself")
+      and listed(coach) == ["ann with ben: Arranged"]
+    ben.says(id, :even)
+    tab.reload()
+    expect not tab.is_visible("This band contradicts itself")
+  })
+}

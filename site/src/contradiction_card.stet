@@ -1,7 +1,9 @@
-// One of a loop's contradictions at a time, with a button to set each of its results aside.
+// One of a loop's contradictions at a time, with buttons to replay each result or set it aside.
 import icons { Icon }
 import locale
+import widgets/toasts
 import ../../src/contradictions { Contradiction, Leg }
+import ../../src/introductions
 import ./circle_drawing { CircleDrawing }
 import ./set_aside_button { SetAsideButton }
 
@@ -46,6 +48,18 @@ view LegRow(leg: Leg, is_oldest: Bool) {
         if leg.is_cure { " " <span class="badge success">"Would end the loop"</span> }
       </small>
     </div>
-    <SetAsideButton hit_id={leg.hit_id} summary={leg.summary}/>
+    <div class="row remedies">
+      <button
+        class="small"
+        aria-label="Recommend a rematch: {leg.summary}"
+        on.click={
+          await Server.introductions.send([leg.pair])
+          toasts.show("You've recommended a rematch.", kind: :success)
+        }
+      >
+        "Recommend a rematch"
+      </button>
+      <SetAsideButton hit_id={leg.hit_id} summary={leg.summary}/>
+    </div>
   </li>
 }
