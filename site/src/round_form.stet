@@ -17,7 +17,7 @@ pub view RoundForm(latest: Round) {
   }
 
   <form
-    class="card wide"
+    class="card"
     id="round"
     on.submit={
       pairs = copy @ticked
