@@ -1,5 +1,7 @@
 #!/usr/bin/env python3
-"""Plays a season of a large club through the built server, and times the slowest screens."""
+"""Plays a season of a large club through the built server, times the slowest screens,
+and sends a whole round of introductions."""
+import contextlib
 import http.client
 import json
 import os
@@ -10,7 +12,7 @@ import time
 import uuid
 from datetime import datetime, timedelta, timezone
 
-PLAYERS, HITS_EACH, PASSWORD = 200, 8, "a-long-password"
+PLAYERS, HITS_EACH, PASSWORD = 300, 10, "a-long-password"
 
 
 def call(cookie, export, **arguments):
@@ -67,17 +69,37 @@ def play_season(cookies, ids):
     return pairs
 
 
-def timed(cookie, export):
+def timed(cookie, export, limit=5, **arguments):
     started = time.monotonic()
-    result, _ = call(cookie, export)
+    result, _ = call(cookie, export, **arguments)
     seconds = time.monotonic() - started
     print(f"{export}: {seconds * 1000:.0f} ms")
-    assert seconds < 5
+    assert seconds < limit
     return result
 
 
-def check_club():
-    _, coach = eventually(lambda: call("", "account/sign_in", email="coach@example.com", password=PASSWORD))
+def recommendations_mailed():
+    """Returns whom each of those mails was to."""
+    with open("server.log") as log:
+        return re.findall(r'(\w+)@example.com": "Your coach recommends a hit"', log.read())
+
+
+def send_round(coach):
+    """Returns the list of introductions."""
+    assert call(coach, "introductions/list")[0] == []
+    pairs = [(pair["one"], pair["other"]) for pair in timed(coach, "round/proposed", limit=1)["pairs"]]
+    assert len(pairs) > PLAYERS // 3
+    timed(coach, "introductions/send", pairs=[{"one": one["id"], "other": other["id"]} for one, other in pairs])
+
+    due = ["coach" if to["name"] == "Head coach" else f"p{to['name']}" for pair in pairs for to in pair]
+    eventually(lambda: recommendations_mailed()[len(due) - 1])
+    assert sorted(recommendations_mailed()) == sorted(due)
+    sent = timed(coach, "introductions/list")
+    assert len(sent) == len(pairs)
+    return sent
+
+
+def check_club(coach):
     cookies = [join(number) for number in range(PLAYERS)]
     ids = {int(player["name"]): player["id"] for player in timed(coach, "partners/everyone")}
     pairs = play_season(cookies, ids)
@@ -87,11 +109,21 @@ def check_club():
     assert timed(cookies[0], "partners/my_band")["suggestions"]
 
 
-settings = {**os.environ, "ADMIN_EMAIL": "coach@example.com", "ADMIN_PASSWORD": PASSWORD, "SMTP": "log"}
-with open("server.log", "w") as output:
-    server = subprocess.Popen([os.environ["PROGRAM"]], env=settings, stdout=output, stderr=output)
-    try:
-        check_club()
-    finally:
-        server.kill()
-        server.wait()
+@contextlib.contextmanager
+def running_server():
+    """Gives the coach's cookie."""
+    settings = {**os.environ, "ADMIN_EMAIL": "coach@example.com", "ADMIN_PASSWORD": PASSWORD, "SMTP": "log"}
+    with open("server.log", "a") as output:
+        server = subprocess.Popen([os.environ["PROGRAM"]], env=settings, stdout=output, stderr=output)
+        try:
+            yield eventually(lambda: call("", "account/sign_in", email="coach@example.com", password=PASSWORD))[1]
+        finally:
+            server.kill()
+            server.wait()
+
+
+with running_server() as coach:
+    check_club(coach)
+    introductions = send_round(coach)
+with running_server() as coach:
+    assert call(coach, "introductions/list")[0] == introductions
