@@ -148,7 +148,9 @@ pub fn why_not_free(db: State, accounts: Members, now: Moment, id: Str) -> Liter
 
 // `accounts` may have been read just before `db`, and so lack someone who has just been invited.
 pub fn free_players(db: State, _coach: Staff, accounts: Members, now: Moment) -> List<Text> {
-  db.players.all().keys().filter(id => accounts.get(id) is not none and why_not_free(db, accounts, now, id) is none)
+  db.players.all()
+    .keys()
+    .filter(id => accounts.get(id) is not none and why_not_free(db, accounts, now, id) is none)
 }
 
 // Only a coach may see other players' introductions. The oldest comes first.

@@ -137,7 +137,8 @@ fn set_up_users(name: Str) -> Customer {
     people: [user.client, partner.client, rival.client],
     staff: [copy admin, copy clerk],  // They may see every user's data.
     staff_only: [
-      "/_calls/people/*", "/_calls/ladder/*", "/_calls/review/*", "/_calls/introductions/*", "/_calls/round/*",
+      "/_calls/people/*", "/_calls/ladder/*", "/_calls/review/*", "/_calls/introductions/*",
+      "/_calls/round/*",
     ],
     refused: [(signed_out, "/_calls/account/me"), (clerk, only_for_admins)],
     leavers: [(leaver, admin.new_call(Server.people.set_disabled(leaver_id, true)))],

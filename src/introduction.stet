@@ -5,8 +5,13 @@ import ../share/progress { Progress }
 pub data Pair { one: Text, other: Text }
 
 // Nothing is saved at the moment when one lapses, so ask `progress` whether it's still open.
-pub data Introduction { one: Text, other: Text, coach: Text, at: Moment, saved_as: Progress = :open }
-  where one != other
+pub data Introduction {
+  one: Text,
+  other: Text,
+  coach: Text,
+  at: Moment,
+  saved_as: Progress = :open,
+} where one != other
 
 pub fn Introduction.is_between(self, one: Str, other: Str) -> Bool {
   (@one == one and @other == other) or (@one == other and @other == one)
@@ -20,4 +25,16 @@ const days_open = 14
 
 pub fn Introduction.progress(self, now: Moment) -> Progress {
   if @saved_as is :open and now - @at >= 24h * days_open { :lapsed } else { @saved_as }
+}
+
+// Whether it's saved as open, and introduces `player` to `partner`, or to anyone if that's none.
+pub fn Introduction.is_open_to(self, player: Str, partner: Str? = none) -> Bool {
+  @saved_as is :open
+    and (@one == player or @other == player)
+    and (partner is none or partner == @partner_of(player))
+}
+
+// If it has already lapsed, that's how it ended.
+pub fn Introduction.ended(self, ending: Progress, now: Moment) -> Introduction {
+  Introduction { ..self, saved_as: if @progress(now) is :open { ending } else { @progress(now) } }
 }

@@ -14,6 +14,10 @@ export mutation send(_: Staff, edit db: State, edit tx: Tx, pairs: List<Pair>) {
   if pairs.is_empty() { fail calls.invalid("Choose at least one pair.") }
   var paired = Set<Text>()
   for pair in pairs {
+    invariant every id: Text {
+      is_sent_or_kept(old db, db, tx.members, tx.user_id, tx.now, id)
+    }
+
     check_may_introduce(db, tx.members, tx.now, pair, paired)
     for player in [pair.one, pair.other] { paired.add(player) }
 
@@ -75,4 +79,45 @@ export query list(coach: Staff, db: State, now: Now) -> List<ListedIntroduction>
     at: made.at,
     progress: made.progress(now),
   })
+}
+
+// ## What the invariant means
+
+// An earlier introduction has at most been saved as lapsed. A new one is this coach's, and is the
+// only open one of two players who may be introduced.
+spec fn is_sent_or_kept(
+  before: State,
+  db: State,
+  accounts: Members,
+  coach: Str,
+  now: Moment,
+  id: Text,
+) -> Bool {
+  made = db.introductions.row(id) else return before.introductions.row(id) is none
+  if before.introductions.row(id) is some(was) {
+    return made == was
+      or (was.saved_as is :open
+        and was.progress(now) is :lapsed
+        and made == Introduction { ..was, saved_as: :lapsed })
+  }
+
+  made.coach == coach
+    and made.at == now
+    and made.saved_as is :open
+    and may_be_invited(before, accounts, made.one)
+    and may_be_invited(before, accounts, made.other)
+    and not before.has_hit_planned(made.one, made.other, now)
+    and every other_id: Text {
+      if db.introductions.row(other_id) is some(other)
+          and (other.is_open_to(made.one) or other.is_open_to(made.other)) {
+        other_id == id
+      }
+    }
+}
+
+spec fn may_be_invited(db: State, accounts: Members, id: Str) -> Bool {
+  db.players.row(id) is some(player)
+    and not player.has_left
+    and player.is_available
+    and accounts.get(id)?.invited != true
 }

@@ -27,6 +27,6 @@ export mutation save(user: User, edit db: State, edit tx: Tx, change: Edit<Profi
   player.is_available = is_available
   player.wants_mail = wants_mail
   naming.save_player(edit db, tx.members, user.id, player)
-  if not is_available { db.end_introduction(user.id, :passed, tx.now) }
+  if not is_available { db.end_introduction(tx.user_id, :passed, tx.now) }
   Profile(player)
 }

@@ -33,6 +33,8 @@ pub fn propose(db: State, free: [Text], now: Moment) -> Round {
   entrants = line_up(db, reach, free)
   var pairs = List<Proposal>(), paired = Set<Size>()
   for (one, other) in possible_pairs(db, reach, entrants, now) {
+    invariant every pair in pairs { not reach.is_one_way(pair.one.id, pair.other.id) }
+
     if paired.has(one) or paired.has(other) { continue }
     paired.add(one)
     paired.add(other)
@@ -74,6 +76,11 @@ fn alphabetical(name: Str) -> (Text, Text) {
 
 // The pairs that can be proposed, as positions among `entrants`, in the order that they're taken.
 fn possible_pairs(db: State, reach: Reach, entrants: [Entrant], now: Moment) -> List<(Size, Size)> {
+  claim every (one, other) in result {
+    one < other < entrants.size
+      and not reach.is_one_way(entrants[one].shown.id, entrants[other].shown.id)
+  }
+
   acquainted = acquainted_pairs(db, entrants, now)
   var found = List<(Size, Size)>()
   for later, other in entrants {

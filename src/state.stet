@@ -169,6 +169,18 @@ pub fn State.is_contradicted(self, hit_id: Str) -> Bool {
 }
 
 pub fn State.has_hit_planned(self, one: Str, other: Str, now: Moment) -> Bool {
+  // A rule and the mutation that it judges both ask this, so only a claim would notice a slip here.
+  claim if one != other {
+    result == any id: Text {
+      @hits.row(id) is some(hit) and hit.is_between(one, other) and match hit.status {
+        :invited =>
+          now < (if hit.plan.starts > hit.sent_at { hit.plan.starts } else { hit.sent_at + 168h })
+        :accepted => now < hit.plan.starts
+        else => false
+      }
+    }
+  }
+
   @hits
     .all_with_key(it => it.player, one)
     .values()
@@ -177,6 +189,18 @@ pub fn State.has_hit_planned(self, one: Str, other: Str, now: Moment) -> Bool {
 
 // The introduction that this player has open, with its id.
 pub fn State.open_introduction(self, player: Str, now: Moment) -> (Text, Introduction)? {
+  claim if result is some((id, made)) {
+    @introductions.row(id) == made and made.is_open_to(player) and made.progress(now) is :open
+  }
+
+  claim every id: Text {
+    if @introductions.row(id) is some(made)
+        and made.is_open_to(player)
+        and made.progress(now) is :open {
+      result is not none
+    }
+  }
+
   @introductions
     .all_with_key(it => it.open_to, player)
     .to_list()
@@ -184,7 +208,6 @@ pub fn State.open_introduction(self, player: Str, now: Moment) -> (Text, Introdu
 }
 
 // Ends this player's introduction, if they have one, and if it's to `partner` when that's given.
-// One that has lapsed is saved as that.
 pub fn State.end_introduction(
   edit self,
   player: Str,
@@ -192,10 +215,28 @@ pub fn State.end_introduction(
   now: Moment,
   partner: Str? = none,
 ) {
-  for (id, made) in @introductions.all_with_key(it => it.open_to, player).to_list() {
-    if partner is some(other) and not made.is_between(player, other) { continue }
-    saved_as = if made.progress(now) is :open { ending } else { :lapsed }
-    @introductions.put(id, Introduction { ..made, saved_as })
+  proved require ending is not :open
+  spec was = old @introductions
+  claim every id: Text {
+    @introductions.row(id) == was.row(id)
+      .map(made => if made.is_open_to(player, partner) { made.ended(ending, now) } else { made })
+  }
+
+  claim every (_, made) in saved_as_open(self, player) {
+    partner is some(other) and not made.is_between(player, other)
+  }
+
+  found = @introductions
+    .all_with_key(it => it.open_to, player)
+    .to_list()
+    .filter(((_, made)) => made.is_open_to(player, partner))
+  for done, (id, made) in found {
+    invariant every key: Text {
+      @introductions.row(key) == was.row(key)
+        .map(row => if found[..done].has((key, row)) { row.ended(ending, now) } else { row })
+    }
+
+    @introductions.put(id, made.ended(ending, now))
   }
 }
 

@@ -7,10 +7,9 @@ import ../../src/introductions
 import ../../src/round { FreePlayer }
 
 pub view ByHandForm(free: List<FreePlayer>) {
-  fn introduce(pair: Pair) {
-    await Server.introductions.send([pair])
-  }
+  fn introduce(pair: Pair) { await Server.introductions.send([pair]) }
 
+  // allow(unchecked-edit): this adds an introduction, and its fields start empty.
   <form
     class="card"
     on.submit={
@@ -31,7 +30,8 @@ pub view ByHandForm(free: List<FreePlayer>) {
 
 view PlayerField(label: Str, name: HtmlName, free: List<FreePlayer>) {
   var search = ""
-  live options = free.filter(player => text_search.contains(player.name, @search))
+  live options = free
+    .filter(player => text_search.contains(player.name, @search))
     .sorted_by(player => text_search.fold(player.name))
     .map(player => Option { value: player.id, label: player.name })
 

@@ -15,11 +15,10 @@ view IntroductionsScreen() at "/introductions" in Shell {
     data_table.column("players", "Players", cell_class: "wrap"),
     data_table.column("coach", "Coach", cell_class: "wrap"),
     data_table.column("at", "Date"),
-    data_table.column(
-      "progress",
-      "State",
-      options: Progress.all.map(it => FilterOption { value: it.name, label: it.label }),
-    ),
+    data_table.column("progress", "State", options: Progress.all.map(it => FilterOption {
+      value: it.name,
+      label: it.label,
+    })),
     data_table.actions_column("Withdraw", width: 120),
   ]
   live table = data_table.table(@sent, row => row.id, @columns, default_sort: "-at")
@@ -33,11 +32,17 @@ view IntroductionsScreen() at "/introductions" in Shell {
   </header>
   <div class="columns">
     <RoundForm latest={@proposed}/>
-    <ByHandForm free={@proposed.pairs.flat_map(pair => [pair.one, pair.other]) + @proposed.left_over}/>
+    <ByHandForm
+      free={@proposed.pairs.flat_map(pair => [pair.one, pair.other]) + @proposed.left_over}
+    />
   </div>
   <section class="stack">
     <h2>"Sent so far"</h2>
-    <data_table.DataTable table={@table} label="Introductions" empty="Nobody has been introduced yet.">
+    <data_table.DataTable
+      table={@table}
+      label="Introductions"
+      empty="Nobody has been introduced yet."
+    >
       view cell(row, field) { <IntroductionCell row={row} field={field}/> }
     </data_table.DataTable>
   </section>

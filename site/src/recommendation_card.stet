@@ -17,7 +17,11 @@ pub view RecommendationCard(recommended: Recommendation?) {
         }
       </div>
       <div class="row">
-        <button class="primary" aria-label="Invite {shown.partner.name}" on.click={@guest = shown.partner}>
+        <button
+          class="primary"
+          aria-label="Invite {shown.partner.name}"
+          on.click={@guest = shown.partner}
+        >
           "Invite"
         </button>
         <button on.click={await Server.recommendations.pass(shown.id)}>"No thanks"</button>

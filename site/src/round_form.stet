@@ -23,7 +23,10 @@ pub view RoundForm(latest: Round) {
       pairs = copy @ticked
       await Server.introductions.send(pairs)
       @held = none
-      toasts.show("You've sent {pairs.size.with_noun("introduction", "introductions")}.", kind: :success)
+      toasts.show(
+        "You've sent {pairs.size.with_noun("introduction", "introductions")}.",
+        kind: :success,
+      )
     }
   >
     <hgroup>

@@ -159,7 +159,9 @@ pub spec fn splits_no_evens(results: [Result], group: [Text]) -> Bool {
 
 // Whether a chain of results leads from one player to the other. Both need a result for that.
 pub spec fn Evidence.reaches(self, one: Str, other: Str) -> Bool {
-  @players.find(one) is some(from) and @players.find(other) is some(to) and has_chain(@network, from, to)
+  @players.find(one) is some(from)
+    and @players.find(other) is some(to)
+    and has_chain(@network, from, to)
 }
 
 pub spec fn Evidence.is_in_a_contradiction(self, hit_id: Str) -> Bool {

@@ -7,7 +7,8 @@ import ./loops { find_reach, has_chain }
 pub type Reach { pub readonly club: Evidence, numbers: Map<Text, Size>, chains: List<List<Bool>> }
   claim every id: Text { @numbers.get(id) == @club.players.find(id) }
   claim @chains.size == @club.players.size and every from, row in @chains {
-    row.size == @chains.size and every to in 0..row.size { row[to] == has_chain(@club.network, from, to) }
+    row.size == @chains.size
+      and every to in 0..row.size { row[to] == has_chain(@club.network, from, to) }
   }
 
 pub fn Reach.new(take club: Evidence) -> Reach {
