@@ -83,6 +83,14 @@ test "someone who is joining learns that a name is taken only with the right cod
   })
 }
 
+test "one right code may try any number of names" {
+  play(() => {
+    (_, code) = (member("ann"), code_to_join())
+    for _ in 0..50 { expect joining("ann", code) == taken }
+    expect joining("zed", code) is none
+  })
+}
+
 test "a name that nobody may have is refused before a code is asked for" {
   play(() => {
     expect joining("Head coach", none) == reserved and joining("St.John", none) == like_an_address
