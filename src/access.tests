@@ -96,6 +96,20 @@ test "a player can't tell that two others agreed on an uneven game, though it fl
   })
 }
 
+test "another player can't tell who has been introduced" with scenarios {
+  set_time_limit(5m)
+  two_worlds.run(play, worlds => {
+    (ann, bo, cy, di, admin) =
+      (member("ann"), member("bo"), member("cy"), member("di"), signed_in("admin"))
+    _ = worlds.secretly_either(
+      owner: admin,
+      outsiders: [di.client, anonymous()],
+      () => admin.post_call(introducing([(ann, bo)])),
+      () => admin.post_call(introducing([(ann, cy)])),
+    )
+  })
+}
+
 // The first test can't try this, since it looks for a query that takes an id, and there's none.
 test "someone who has left can do nothing with the hits that were theirs" with scenarios {
   play(() => {
@@ -131,8 +145,8 @@ fn set_up_users(name: Str) -> Customer {
   (partner, rival) = (member("partner-{name}"), member("rival-{name}"))
   try_everything(user, partner)
   try_coaching(admin, [partner.matches(rival), user.outplays(rival)])
-  try_introducing(admin, user, rival)
   _ = user.invites(Member { client: copy leaver, id: leaver_id })
+  try_introducing(admin, user, rival)
   Customer {
     people: [user.client, partner.client, rival.client],
     staff: [copy admin, copy clerk],  // They may see every user's data.

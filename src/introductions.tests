@@ -9,6 +9,7 @@ import ./invitations
 import ./main { play }
 import ./people { id_of, invited }
 import ./profile { change_profile }
+import ./recommendations { cards }
 
 with scenarios
 
@@ -151,5 +152,21 @@ test "the coach introduces by hand two who wouldn't be proposed" with test_tabs 
     tab.click("Introduce")
     expect tab.screen().contains("they already have a hit planned together.")
     expect listed(coach) == ["ann with ben: Open"]
+  })
+}
+
+test "of two players with one name, the one who was picked is introduced" with test_tabs {
+  play(() => {
+    _ = member("ann")
+    kill()
+    start(["ADMIN_EMAIL=other@example.com"])
+    heads = ["admin", "other"].map(name => Member { client: signed_in(name), id: "" })
+    (tab, picked) = (heads[0].client.open_tab("/introductions"), each(0, 1))
+    tab.type("One player", "ann")
+    tab.type("The other", "head")
+    for _ in 0..=picked { tab.press("arrowdown") }
+    tab.press("enter")
+    tab.click("Introduce")
+    expect cards([heads[picked], heads[1 - picked]]) == ["ann", ""]
   })
 }

@@ -207,3 +207,19 @@ test "a rematch reads like any introduction, and only its result ends the loop" 
     expect not tab.is_visible("This band contradicts itself")
   })
 }
+
+test "what's ticked is what's sent, once, even after a reload and a lost reply" with test_tabs {
+  play(() => {
+    (_, _, _, _, coach) = four_and_coach()
+    (tab, since) = (coach.client.open_tab("/introductions"), checkpoint())
+    tab.click("cy with di")
+    wait(5s)
+    tab.reload()
+    expect tab.is_checked("cy with di")
+    tab.set_network(:lost_reply(1))
+    tab.click("Send 2 introductions")
+    wait(30s)
+    expect tab.texts(css("td .summary")) == ["cy with di", "ann with ben"]
+    expect not tab.screen().contains("Nothing was sent") and mail_to("di", since).size == 1
+  })
+}
