@@ -41,7 +41,7 @@ Introductions:
 - Nobody ever has two open introductions, even if two coaches send at once.
 - Only a coach introduces players, and an introduction never creates or changes a hit, a result or a band.
 - The app never proposes a pair of whom just one reaches the other. One player reaches another if a chain of results in use leads from the first to the second, with each step even or from stronger to weaker.
-- An introduction that has ended never reopens.
+- An introduction that has ended never reopens. Lapsing goes by the server's clock, as an invitation's does.
 - Only its two players and coaches see an introduction. It gives the players no reason, standing or rung. A coach may learn that two players have played or planned a hit, but nothing more about their impressions.
 
 ## Other rules that a user would notice

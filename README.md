@@ -1,6 +1,6 @@
 # An Even Game
 
-A partner finder for a tennis club, in which nobody rates their own level. Players invite each other to a hit, and afterward each says in secret whether the other was stronger, weaker or about even. Even games that both agree on join players into bands, and each player is shown whom in their band they haven't tried. The coach sees the bands as a ladder. Where results go round in a loop, the app draws it, and the coach can set an old one aside.
+A partner finder for a tennis club, in which nobody rates their own level. Players invite each other to a hit, and afterward each says in secret whether the other was stronger, weaker or about even. Even games that both agree on join players into bands, and each player is shown whom in their band they haven't tried. The coach sees the bands as a ladder. Where results go round in a loop, the app draws it, and the coach can set an old one aside. The coach can also introduce players who might be close, a round at a time.
 
 NOTES.md has the rules.
 
@@ -18,6 +18,7 @@ To try it without waiting for a hit, choose "We've already played" when you invi
 ## What it can't stop
 - A pair's hits have to begin at least 6 hours apart, so that they can't enter one twice and answer again. Two players who agree on a false time can't be stopped.
 - Nobody can choose another account's name, "Head coach" or a name like a web address. Look-alike letters and disguised addresses aren't caught.
+- An introduction lapses by the server's clock, and that's only saved later, as when either player is introduced again. Until then, setting the clock back can bring its card back, though never beside another.
 
 ## What's proved
 Of every mutation (src/state.stet and src/rules.stet), and also checked as each change is saved:
@@ -29,10 +30,15 @@ Of every mutation (src/state.stet and src/rules.stet), and also checked as each 
 - A player gives only their own impression, of an accepted hit of theirs that has begun, and it's final.
 - A hit has a result exactly when both impressions agree, and the result says what they said.
 - Only a coach sets a result aside or restores it, and who set it aside and when are saved truly. It's only set aside while it's in use and on a circle of results that can't all be true, so that both of its players are in a loop.
+- Nobody is given a second open introduction.
+- Only a coach introduces players, and who did and when are saved truly. Both players have joined, are at the club and are open to invitations, and they have no hit planned together. That any such two who are free can be introduced, and that a round is sent whole or not at all, are only tested.
+- A change that makes or ends an introduction touches no result, sets none aside and restores none, so no band changes. It touches no hit either, unless it's the pair accepting one.
+- An introduction's players, coach and date never change, it's never removed, and an ending that's been saved is final. It's only Arranged as a hit of the pair's is accepted, Passed by one of the pair, or Withdrawn by a coach, and none of those after 14 days. It does end when such a hit is accepted, or either player is disabled or stops taking invitations.
 
-Of what a player is shown (src/partners.stet and src/hits.stet):
+Of what a player is shown (src/partners.stet, src/hits.stet and src/recommendations.stet):
 - You're suggested exactly those in your band who are still at the club, are open to invitations, and have neither an accepted hit nor an open invitation with you. Your band is everyone whom a chain of even results in use joins you to.
 - Your list of hits has all of yours, and nobody else's.
+- Your card is only ever for an introduction of your own, which hasn't ended and is less than 14 days old. That you're shown it when you should be is only tested.
 - Tidying a name always returns, whatever was typed (src/name.stet).
 
 Of sealed impressions (src/sealed.stet, src/main.stet, src/hits.stet and src/impressions.stet):
@@ -41,7 +47,7 @@ Of sealed impressions (src/sealed.stet, src/main.stet, src/hits.stet and src/imp
 - What's sealed is the answer that you gave. It's never refused after your partner's has been read, though the server can still fail to save it.
 
 Of mail (src/hit_mail.stet and src/main.stet):
-- Mail about a hit is never sent for an account that has yet to use its invitation. The compiler checks that no other code sends mail, apart from the codes and links for getting into an account. That it goes to that account's address is only tested.
+- Mail about a hit or an introduction is never sent for an account that has yet to use its invitation. The compiler checks that no other code sends mail, apart from the codes and links for getting into an account. That it goes to that account's address is only tested.
 
 Of each step from results to the ladder (src/result.stet, src/ranking/ and src/review.stet):
 - A pair has at most one result in use, even if two of their hits began together. Their latest is used unless it's set aside, and an earlier one never is.
@@ -49,6 +55,9 @@ Of each step from results to the ladder (src/result.stet, src/ranking/ and src/r
 - A player is left unranked exactly when they're in a loop. If some levels would fit all of the results, nobody is. Another player shares that loop exactly when chains of results lead both ways between the two.
 - Even players share a rung. A ranked player is above every ranked player whom the results say is weaker, even by way of others.
 - A coach can set aside any uneven result in use that a chain of the others denies. The list of results marks exactly those that may be set aside.
+
+Of a round (src/round.stet and src/ranking/reach.stet):
+- No pair is proposed of whom just one reaches the other, by the results in use. Which of the other pairs are proposed is only tested.
 
 Where the proofs stop:
 - They cover calls that return, so they don't rule out a panic or a search that never ends.
@@ -59,12 +68,13 @@ Where the proofs stop:
 ## What's only tested
 - That the ladder's steps are put together rightly. src/ladder_model.tests compares drawn clubs with a plain model: the bands, their rungs and spans, "Stronger than" and "Weaker than", the separate ladders and loops, and which results say "Counts".
 - The contradictions that the coach is shown, and which result "would end the loop", by that model too. It also checks that an even result can be set aside if fewer results would be denied without it. src/ranking/circles.tests checks on drawn clubs that each contradiction is the shortest.
+- The standings, the round's pairs and their order, and who is left over. src/round_model.tests compares drawn clubs with a plain model.
 - That Partners leaves out those who haven't joined, and nobody else who is at the club. The list that it starts from is proved to have them all.
 - The list of a player's bandmates, and the suggestions' order, names and reasons. src/suggestion_model.tests plays drawn seasons through the mutations.
-- That a player can't see the ladder, or tell that two others had an uneven game unless it splits the player's band, and that the server as a whole gives no hint of a sealed impression (src/access.tests).
+- That a player can't see the ladder, the round or others' introductions, or tell that two others had an uneven game unless it splits the player's band, and that the server as a whole gives no hint of a sealed impression (src/access.tests).
 - That case and invisible characters don't make a name another, and that "Head coach" and names like a web address are ruled out (src/name.tests). Also that a visitor needs the right code to learn that a name is taken, and that a withdrawn invitation frees its name (src/naming.tests).
 - That the rest of what's allowed succeeds, and that refusals are explained, including with two people at once, a lost reply and a crash.
-- How the work grows. test/growth.py doubles clubs of nine shapes. The home screen's work about doubles, and that of a coach's screens is at most about four times as much. With 1,000 players and 19,000 results, we measured 30 ms for the home screen and 0.4 s for the ladder. Setting a result aside took 0.5 s, and other saves wait for it.
+- How the work grows. test/growth.py doubles clubs of nine shapes. The home screen's work about doubles, and that of a coach's screens is at most about four times as much. With 1,000 players and 19,000 results, we measured 30 ms for the home screen and 0.4 s for the ladder. Setting a result aside took 0.5 s, and other saves wait for it. test/large_club.py sends a whole round with 300 players and 3,000 results, and we measured 16 ms to propose it and 14 ms to send it.
 - Deadlines, limits, mail, accounts and everything on the page.
 
 ## What's checked at run time
@@ -74,10 +84,11 @@ Where the proofs stop:
 
 ## Finding your way
 - src/ is the server. Begin at state.stet, for the data, and access.stet, for who may see and do what. sealed.stet guards the impressions, and routes.stet lists the files that the page calls.
-- src/ranking/ works out bands, loops and rungs, as pure functions. None of that is saved.
+- src/ranking/ works out bands, loops, rungs and standings, as pure functions. None of that is saved.
+- round.stet proposes introductions, introductions.stet has the coach's side of them, and recommendations.stet has the player's.
 - site/src/ is the page, which starts in app.stet. share/ has the types that both sides use.
 
-The page uses Stet's look, data_table, dialog, menus, toasts, avatar and icons. It leaves out combobox, since a partner is chosen from a table that shows their times, and tabs, since each section has its own address. It has no tooltips, since its hints have to be readable on a phone. The ladder and the ring are drawn by hand, as Stet has no part for either.
+The page uses Stet's look, data_table, combobox, dialog, menus, toasts, avatar and icons. A player chooses a partner from a table and not a combobox, since that shows their times. The round is a list of checkboxes and not a data_table, since its order is fixed, and a search or a page would hide pairs that are about to be sent. It leaves out tabs, since each section has its own address. It has no tooltips, since its hints have to be readable on a phone. The ladder and the ring are drawn by hand, as Stet has no part for either.
 
 ## Putting it online
 Stet's pages are experimental.
@@ -86,5 +97,6 @@ For a hosting service, run `stet release --verify --target x86_64-linux-gnu` and
 - HOST=0.0.0.0 serves other machines, and PORT is 8080 by default. HOSTS lists the names that people call it by, separated by commas, such as notes.example.com or a router's nas.lan or nas.fritz.box. The server refuses any other, apart from an address or a local name such as localhost.
 - STET_BEHIND_PROXY=https says that a proxy in front of it handles TLS. With no proxy, as on a local network, set it to `none`. Passwords and cookies then travel unencrypted.
 - DATA is the folder that it saves in, which has to be on a disk that lasts. After the first start, set DATA_THERE=1, so that it won't start empty if that disk is missing. Back it up with `out/backup --from FOLDER --to NEW_FOLDER`, and never with cp.
+- Once anyone has been introduced, a release from before introductions refuses to start on that data. Its log says how to go back and lose them.
 - ADMIN_EMAIL and ADMIN_PASSWORD add an admin. Use an address that's yours, since its mail can reset the password. If no admin can sign in, a new address adds another.
 - SMTP is the mail relay's HOST:PORT, and SMTP_LOGIN is user:password@HOST if it needs a login. MAIL_FROM is the sender's address, and SITE_URL is where a mail's links lead.
