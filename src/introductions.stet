@@ -24,6 +24,16 @@ export mutation send(_: Staff, edit db: State, edit tx: Tx, pairs: List<Pair>) {
     // These have lapsed. Unless that's saved, setting the clock back could give someone two.
     db.end_introduction(pair.one, :lapsed, tx.now)
     db.end_introduction(pair.other, :lapsed, tx.now)
+    prove every id: Text {
+      is_sent_or_kept(old db, db, tx.members, tx.user_id, tx.now, id)
+    }
+
+    prove every id: Text {
+      if db.introductions.row(id) is some(made) {
+        not is_open_to_either(made, pair.one, pair.other)
+      }
+    }
+
     db.introductions.insert(tx.new_id(), Introduction {
       one: pair.one,
       other: pair.other,
@@ -37,6 +47,19 @@ export mutation send(_: Staff, edit db: State, edit tx: Tx, pairs: List<Pair>) {
 
 // `paired` has the players of the pairs that are sent before this one, in the same step.
 fn check_may_introduce(db: State, accounts: Members, now: Moment, pair: Pair, paired: Set<Text>) {
+  claim if succeeds {
+    pair.one != pair.other
+      and may_be_invited(db, accounts, pair.one)
+      and may_be_invited(db, accounts, pair.other)
+      and not db.has_hit_planned(pair.one, pair.other, now)
+      and every id: Text {
+        if db.introductions.row(id) is some(made)
+            and is_open_to_either(made, pair.one, pair.other) {
+          made.progress(now) is :lapsed
+        }
+      }
+  }
+
   (some(one), some(other)) = (db.players.get(pair.one), db.players.get(pair.other))
     else fail calls.not_found("There's no such player.")
 
@@ -81,7 +104,7 @@ export query list(coach: Staff, db: State, now: Now) -> List<ListedIntroduction>
   })
 }
 
-// ## What the invariant means
+// ## What the claims mean
 
 // An earlier introduction has at most been saved as lapsed. A new one is this coach's, and is the
 // only open one of two players who may be introduced.
@@ -109,7 +132,7 @@ spec fn is_sent_or_kept(
     and not before.has_hit_planned(made.one, made.other, now)
     and every other_id: Text {
       if db.introductions.row(other_id) is some(other)
-          and (other.is_open_to(made.one) or other.is_open_to(made.other)) {
+          and is_open_to_either(other, made.one, made.other) {
         other_id == id
       }
     }
@@ -120,4 +143,8 @@ spec fn may_be_invited(db: State, accounts: Members, id: Str) -> Bool {
     and not player.has_left
     and player.is_available
     and accounts.get(id)?.invited != true
+}
+
+spec fn is_open_to_either(made: Introduction, one: Str, other: Str) -> Bool {
+  made.is_open_to(one) or made.is_open_to(other)
 }
