@@ -1,7 +1,7 @@
 # Notes
 
 ## Open questions
-There are none.
+- May a coach learn that both players of a hit have answered, and disagreed? The rule below says that they learn nothing about impressions but an agreed result. So such a hit goes on "Waiting for an agreed result", and has "Remind", which then mails nobody. Ending its wait would tell the coach that it's over, but needs that rule loosened.
 
 ## Rules that always hold
 Who may see and do what:
@@ -43,6 +43,12 @@ Introductions:
 - The app never proposes a pair of whom just one reaches the other. One player reaches another if a chain of results in use leads from the first to the second, with each step even or from stronger to weaker.
 - An introduction that has ended never reopens. Lapsing goes by the server's clock, as an invitation's does.
 - Only its two players and coaches see an introduction. It gives the players no reason, standing or rung. A coach may learn that two players have played or planned a hit, but nothing more about their impressions.
+- An Arranged introduction follows the hit whose acceptance arranged it, whatever the pair play later.
+
+Reminders:
+- Only a coach sees the list of introductions or sends a reminder.
+- Nobody gets two reminders for one hit, or one for an impression that they had already given.
+- A reminder changes no hit, result or introduction's state.
 
 ## Other rules that a user would notice
 - Anyone with an email address may join, and can then see the players' names and usual times. share/joining.stet makes the club invitation-only.
@@ -86,3 +92,8 @@ Introductions:
 - The round on the screen follows the club until the coach ticks or unticks a pair. It then stays as it is until they send it or ask for the new one. A pair stays unticked until they leave the screen.
 - A coach can also introduce any two who can be introduced by hand, or by "Recommend a rematch" beside a result in a contradiction on the ladder. The players can't tell which way it was done.
 - Any coach sees every introduction, newest first, with its players, coach, date and state, and can withdraw an open one.
+- Only an Arranged introduction has an outcome. That's "Booked for" and a date until its hit begins, "Called off", or the hit's result as on Results, even if that's been replaced or set aside. Otherwise it's "Waiting for an agreed result", whoever has answered, or "Closed, as a player has left" while either is disabled.
+- An introduction that an earlier release saved as Arranged follows the pair's first accepted hit of those sent after it, even if that was called off.
+- A hit that's waiting has "Remind", which any coach can use once. The row then says "Reminded" for as long as it waits. A closed hit can't be reminded, since neither player can answer.
+- A reminder goes to each player who still owes their impression when the mail is sent, unless they've turned mail off. Nobody owes one for a hit that's been called off or closed. The coach isn't told who got one.
+- A reminder is tried for three days while the mail relay won't take it. If it may have gone, as when the server crashes while sending it, it isn't sent again.
