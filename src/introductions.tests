@@ -170,3 +170,15 @@ test "of two players with one name, the one who was picked is introduced" with t
     expect cards([heads[picked], heads[1 - picked]]) == ["ann", ""]
   })
 }
+
+test "the badge for Open is blue, and the one for Arranged is green" with test_tabs {
+  play(() => {
+    (ann, ben, cy, di, coach) =
+      (member("ann"), member("ben"), member("cy"), member("di"), head_coach())
+    coach.client.send(introducing([(ann, ben), (cy, di)]))
+    _ = booked(ann, ben)
+    tab = coach.client.open_tab("/introductions")
+    expect tab.texts(css("td .badge.hue-1")) == ["Open"]
+    expect tab.texts(css("td .badge.success")) == ["Arranged"]
+  })
+}
