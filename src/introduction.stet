@@ -11,6 +11,7 @@ pub data Introduction {
   coach: Text,
   at: Moment,
   saved_as: Progress = :open,
+  hit_id: Text? = none,  // The hit whose acceptance arranged it. An earlier release didn't save this.
 } where one != other
 
 pub fn Introduction.is_between(self, one: Str, other: Str) -> Bool {
@@ -35,6 +36,7 @@ pub fn Introduction.is_open_to(self, player: Str, partner: Str? = none) -> Bool 
 }
 
 // If it has already lapsed, that's how it ended.
-pub fn Introduction.ended(self, ending: Progress, now: Moment) -> Introduction {
-  Introduction { ..self, saved_as: if @progress(now) is :open { ending } else { @progress(now) } }
+pub fn Introduction.ended(self, ending: Progress, now: Moment, hit_id: Text?) -> Introduction {
+  if @progress(now) is not :open { return Introduction { ..self, saved_as: @progress(now) } }
+  Introduction { ..self, saved_as: ending, hit_id }
 }

@@ -86,7 +86,7 @@ export mutation accept(user: User, edit db: State, edit tx: Tx, id: Text) {
   if is_taken { fail calls.invalid(double_booked) }
 
   db.hits.put(id, Hit { ..hit, status: :accepted })
-  db.end_introduction(hit.host, :arranged, tx.now, partner: hit.guest)
+  db.end_introduction(hit.host, :arranged, tx.now, partner: hit.guest, hit_id: id)
   hit_mail.tell_partner(edit tx, hit, :accepted)
 }
 

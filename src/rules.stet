@@ -166,23 +166,23 @@ fn ends_for_a_reason(before: State, after: State, tx: saved_state.Tx) -> Bool {
     was = old_row else return true
     made = new_row else return false
     was.saved_as is :open
-      and made == Introduction { ..was, saved_as: made.saved_as }
+      and made == Introduction { ..was, saved_as: made.saved_as, hit_id: made.hit_id }
       and (made.saved_as is :lapsed) == (tx.now - was.at >= 24h * 14)
       and match made.saved_as {
         :open | :lapsed => true
-        :arranged => accepts_a_hit(before, after, was)
+        :arranged => accepts_its_hit(before, after, made)
         :passed => tx.user_id == was.one or tx.user_id == was.other
         :withdrawn => tx.role >= Role.coach.rank()
       }
   })
 }
 
-fn accepts_a_hit(before: State, after: State, made: Introduction) -> Bool {
-  after.hits.all_with_key(it => it.player, made.one).to_list().any(((id, hit)) => {
-    made.is_between(hit.host, hit.guest)
-      and hit.status is :accepted
-      and before.hits.get(id)?.status == :invited
-  })
+fn accepts_its_hit(before: State, after: State, made: Introduction) -> Bool {
+  made.hit_id is some(id)
+    and after.hits.get(id) is some(hit)
+    and made.is_between(hit.host, hit.guest)
+    and hit.status is :accepted
+    and before.hits.get(id)?.status == :invited
 }
 
 fn ends_when_due(before: State, after: State) -> Bool {

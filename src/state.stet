@@ -214,12 +214,16 @@ pub fn State.end_introduction(
   ending: Progress,
   now: Moment,
   partner: Str? = none,
+  hit_id: Text? = none,
 ) {
   proved require ending is not :open
   spec was = old @introductions
   claim every id: Text {
-    @introductions.row(id) == was.row(id)
-      .map(made => if made.is_open_to(player, partner) { made.ended(ending, now) } else { made })
+    @introductions.row(id) == was.row(id).map(made => if made.is_open_to(player, partner) {
+      made.ended(ending, now, hit_id)
+    } else {
+      made
+    })
   }
 
   claim every (_, made) in saved_as_open(self, player) {
@@ -232,11 +236,14 @@ pub fn State.end_introduction(
     .filter(((_, made)) => made.is_open_to(player, partner))
   for done, (id, made) in found {
     invariant every key: Text {
-      @introductions.row(key) == was.row(key)
-        .map(row => if found[..done].has((key, row)) { row.ended(ending, now) } else { row })
+      @introductions.row(key) == was.row(key).map(row => if found[..done].has((key, row)) {
+        row.ended(ending, now, hit_id)
+      } else {
+        row
+      })
     }
 
-    @introductions.put(id, made.ended(ending, now))
+    @introductions.put(id, made.ended(ending, now, hit_id))
   }
 }
 

@@ -379,7 +379,8 @@ test "an introduction ends once its hit is accepted, or a player stops taking in
   before.hits.insert("new", invitation)
   is_kept = is_allowed_in(before, "di", :coach, club => {
     if ends {
-      club.introductions.put("cy and di", by_zoe("cy", "di", cause))
+      hit_id: Text? = if cause is :arranged { "new" } else { none }
+      club.introductions.put("cy and di", Introduction { ..by_zoe("cy", "di", cause), hit_id })
     }
 
     match cause {
@@ -390,4 +391,25 @@ test "an introduction ends once its hit is accepted, or a player stops taking in
   })
 
   expect is_kept == ends
+}
+
+test "an introduction is arranged by the hit that's being accepted, and never by another" {
+  invitation = Hit { ..ann_and_bo(:invited), host: "cy", guest: "di" }
+  earlier = Hit { ..ann_and_bo(:accepted, Moment.epoch() - 24h), host: "cy", guest: "di" }
+  (was, hit_id) = (
+    each(Progress.open, Progress.arranged),
+    each(none, some("new"), some("earlier"), some("later")),
+  )
+  var before = introduced_club(was)
+  before.hits.insert("new", invitation)
+  before.hits.insert("earlier", earlier)
+  arranged = Introduction { ..by_zoe("cy", "di", :arranged), hit_id }
+  is_kept = is_allowed_in(before, "di", :player, club => {
+    club.hits.put("new", Hit { ..invitation, status: :accepted })
+    if club.introductions.get("cy and di") != arranged {
+      club.introductions.put("cy and di", arranged)
+    }
+  })
+
+  expect is_kept == if was is :open { hit_id == "new" } else { hit_id is none }
 }
