@@ -7,6 +7,7 @@ import ../share/progress { Progress }
 import ./access
 import ./hit_mail
 import ./introduction { Introduction, Pair }
+import ./outcome { Outcome, arranged_hit, outcome_of }
 import ./state { State }
 
 // Introduces all of these pairs, or else none of them.
@@ -89,7 +90,7 @@ export mutation withdraw(coach: Staff, edit db: State, edit tx: Tx, id: Text) {
   db.introductions.put(id, Introduction { ..made, saved_as: :withdrawn })
 }
 
-pub data ListedIntroduction { id: Text, players: Text, coach: Text, at: Moment, progress: Progress }
+pub data ListedIntroduction { id: Text, players: Text, coach: Text, at: Moment, progress: Progress, outcome: Outcome? }
 
 pub ListedIntroduction is fields.Fields
 
@@ -101,6 +102,7 @@ export query list(coach: Staff, db: State, now: Now) -> List<ListedIntroduction>
     coach: db.player(made.coach).name(),
     at: made.at,
     progress: made.progress(now),
+    outcome: arranged_hit(db, made).map(((hit_id, hit)) => outcome_of(db, now, hit_id, hit)),
   })
 }
 

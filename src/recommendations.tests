@@ -24,7 +24,8 @@ pub fn card_id(player: Member) -> Text {
   player.client.send(Server.recommendations.mine())?.id else panic("they have no card")
 }
 
-fn introduced() -> (Member, Member, Member) {
+// Ann, Ben, and the coach who has introduced them.
+pub fn introduced() -> (Member, Member, Member) {
   (ann, ben, coach) = (member("ann"), member("ben"), head_coach())
   introduce(coach, ann, ben)
   (ann, ben, coach)

@@ -1,27 +1,45 @@
 // Where a coach introduces players, and sees what came of it.
+import fields
 import locale
 import extra/data_table { FilterOption }
 import ../../share/progress { Progress }
 import ../../src/introductions { ListedIntroduction }
+import ../../src/outcome { Outcome }
 import ../../src/round
 import ./by_hand_form { ByHandForm }
 import ./layout { Shell }
 import ./round_form { RoundForm }
 
+// The search only reads a row's fields, so `outcome` holds the words that its cell shows.
+data Row { listed: ListedIntroduction, outcome: Text? }
+Row is fields.Fields
+
+fn outcome_text(outcome: Outcome) -> Text {
+  match outcome {
+    :booked(starts) => "Booked for {locale.moment_date(starts)}"
+    :waiting => "Waiting for an agreed result"
+    :closed => "Closed, as a player has left"
+    :called_off => "Called off"
+    :agreed(summary) => summary
+  }
+}
+
 view IntroductionsScreen() at "/introductions" in Shell {
   live proposed = await Server.round.proposed()
   live sent = await Server.introductions.list()
+  live rows = @sent.map(listed => Row { listed, outcome: listed.outcome.map(outcome_text) })
   live columns = [
-    data_table.column("players", "Players", cell_class: "wrap"),
-    data_table.column("coach", "Coach", cell_class: "wrap"),
-    data_table.column("at", "Date"),
-    data_table.column("progress", "State", options: Progress.all.map(it => FilterOption {
+    data_table.column("listed.players", "Players", cell_class: "wrap"),
+    data_table.column("listed.coach", "Coach", cell_class: "wrap"),
+    data_table.column("listed.at", "Date"),
+    data_table.column("listed.progress", "State", options: Progress.all.map(it => FilterOption {
       value: it.name,
       label: it.label,
     })),
+    data_table.column("outcome", "Outcome", sortable: false, cell_class: "wrap"),
     data_table.actions_column("Withdraw", width: 120),
   ]
-  live table = data_table.table(@sent, row => row.id, @columns, default_sort: "-at")
+  live table = data_table.table(@rows, row => row.listed.id, @columns, default_sort: "-listed.at")
 
   <title>"Introductions"</title>
   <header>
@@ -48,18 +66,22 @@ view IntroductionsScreen() at "/introductions" in Shell {
   </section>
 }
 
-view IntroductionCell(row: ListedIntroduction, field: Str) {
+view IntroductionCell(row: Row, field: Str) {
+  listed = row.listed
   match field {
-    "players" => <span class="summary">{row.players}</span>
-    "coach" => <span class="name">{row.coach}</span>
-    "at" => <time>{locale.moment_date(row.at)}</time>
-    "progress" => <span class="badge {row.progress.tone}">{row.progress.label}</span>
+    "listed.players" => <span class="summary">{listed.players}</span>
+    "listed.coach" => <span class="name">{listed.coach}</span>
+    "listed.at" => <time>{locale.moment_date(listed.at)}</time>
+    "listed.progress" => <span class="badge {listed.progress.tone}">{listed.progress.label}</span>
+    "outcome" => {
+      if row.outcome is some(words) { <span class="outcome">{words}</span> }
+    }
     else => {
-      if row.progress is :open {
+      if listed.progress is :open {
         <button
           class="small"
-          aria-label="Withdraw: {row.players}"
-          on.click={await Server.introductions.withdraw(row.id)}
+          aria-label="Withdraw: {listed.players}"
+          on.click={await Server.introductions.withdraw(listed.id)}
         >
           "Withdraw"
         </button>

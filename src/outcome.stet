@@ -1,0 +1,27 @@
+// What came of an Arranged introduction. A coach may know nothing of impressions but an agreed
+// result, so a hit that its players disagree on is `waiting`, like one that they haven't answered.
+import fields
+import ./hit { Hit }
+import ./introduction { Introduction }
+import ./state { State }
+
+pub type Outcome = booked(Moment) | waiting | closed | called_off | agreed(Text)
+
+pub Outcome is fields.Fields
+
+// The hit whose acceptance arranged this introduction, with its id.
+pub fn arranged_hit(db: State, made: Introduction) -> (Text, Hit)? {
+  if made.saved_as is not :arranged { return none }
+  hit_id = try made.hit_id
+  (hit_id, db.hits.get(hit_id) else panic("a hit is never removed"))
+}
+
+pub fn outcome_of(db: State, now: Moment, hit_id: Str, hit: Hit) -> Outcome {
+  if db.results.get(hit_id) is some(agreed) {
+    return :agreed(db.summary(agreed.first, agreed.second, agreed.is_even))
+  }
+
+  if hit.status is :called_off { return :called_off }
+  if not hit.is_played(now) { return :booked(hit.plan.starts) }
+  if db.player(hit.host).has_left or db.player(hit.guest).has_left { :closed } else { :waiting }
+}

@@ -1,0 +1,106 @@
+import test_tabs { css }
+import server/scenarios { wait }
+import ./club { Member, booked, member, played }
+import ./introductions { introduce }
+import ./invitations
+import ./main { play }
+import ./people
+import ./recommendations { card_id, introduced }
+import ./review
+
+with scenarios
+
+// The newest comes first.
+pub fn outcomes(coach: Member) -> List<Outcome?> {
+  coach.client.send(Server.introductions.list()).map(it => it.outcome)
+}
+
+// The state, the outcome and any button in each row that the coach sees.
+pub fn cells(coach: Member) -> List<Text> {
+  tab = coach.client.open_tab("/introductions")
+  shown = tab.texts(css("td :is(.badge, .outcome, button)"))
+  tab.close()
+  shown
+}
+
+test "only an Arranged introduction has an outcome, which is at first its hit's date"
+    with test_tabs {
+  play(() => {
+    ((ann, ben, coach), cy, di) = (introduced(), member("cy"), member("di"))
+    expect cells(coach) == ["Open", "Withdraw"]
+    id = ann.invites(ben, 48h)
+    expect cells(coach) == ["Open", "Withdraw"]
+    ben.client.send(Server.invitations.accept(id))
+    expect cells(coach) == ["Arranged", "Booked for Mar 3, 2027"]
+
+    introduce(coach, cy, di)
+    di.client.send(Server.recommendations.pass(card_id(di)))
+    _ = cy.matches(di)
+    expect cells(coach) == ["Passed", "Arranged", "Booked for Mar 3, 2027"]
+  })
+}
+
+test "an introduction that was withdrawn or has lapsed has no outcome, though the pair play" {
+  play(() => {
+    (ann, ben, coach) = introduced()
+    coach.client.send(Server.introductions.withdraw(card_id(ann)))
+    introduce(coach, ann, ben)
+    wait(336h)
+    _ = ann.matches(ben)
+    expect outcomes(coach) == [none, none]
+  })
+}
+
+test "the outcome is its hit's result, even once that's set aside or replaced" with test_tabs {
+  play(() => {
+    ((ann, ben, coach), cy) = (introduced(), member("cy"))
+    (id, _, _) = (ann.outplays(ben), ben.matches(cy), cy.matches(ann))
+    expect cells(coach) == ["Arranged", "ann was stronger than ben"]
+    if each(false, true) { coach.client.send(Server.review.set_aside(id)) }
+    wait(24h)
+    _ = ann.matches(ben)
+    expect cells(coach) == ["Arranged", "ann was stronger than ben"]
+
+    introduce(coach, ann, ben)
+    _ = ben.matches(ann)
+    expect outcomes(coach)
+      == [:agreed("ben was even with ann"), :agreed("ann was stronger than ben")]
+  })
+}
+
+test "a hit that's called off stays the outcome, and not one before or after it" with test_tabs {
+  play(() => {
+    (ann, ben, coach) = introduced()
+    ben.client.send(Server.invitations.decline(ann.invites(ben)))
+    ben.client.send(Server.invitations.call_off(booked(ben, ann)))
+    expect cells(coach) == ["Arranged", "Called off"]
+    _ = booked(ann, ben)
+    expect cells(coach) == ["Arranged", "Called off"]
+  })
+}
+
+test "a hit that has begun waits for a result, and is closed while a player has left"
+    with test_tabs {
+  play(() => {
+    (ann, ben, coach) = introduced()
+    (_, leaver) = (played(ann, ben), each(copy ann, copy ben))
+    coach.client.send(Server.people.set_disabled(leaver.id, true))
+    expect cells(coach) == ["Arranged", "Closed, as a player has left"]
+    coach.client.send(Server.people.set_disabled(leaver.id, false))
+    expect cells(coach) == ["Arranged", "Waiting for an agreed result"]
+  })
+}
+
+test "the list is searched by the words of an outcome" with test_tabs {
+  play(() => {
+    ((ann, ben, coach), cy, di) = (introduced(), member("cy"), member("di"))
+    introduce(coach, cy, di)
+    _ = (booked(ann, ben, 48h), cy.outplays(di))
+    tab = coach.client.open_tab("/introductions")
+    for (words, found) in [("Booked for Mar 3", "ann with ben"), ("stronger", "cy with di")] {
+      tab.type(css("input[type=search]"), words)
+      wait(1s)
+      expect tab.texts(css("td .summary")) == [found]
+    }
+  })
+}
