@@ -102,7 +102,7 @@ export query list(coach: Staff, db: State, now: Now) -> List<ListedIntroduction>
     coach: db.player(made.coach).name(),
     at: made.at,
     progress: made.progress(now),
-    outcome: arranged_hit(db, made).map(((hit_id, hit)) => outcome_of(db, now, hit_id, hit)),
+    outcome: arranged_hit(db, id, made).map(((hit_id, hit)) => outcome_of(db, now, hit_id, hit)),
   })
 }
 

@@ -10,10 +10,24 @@ pub type Outcome = booked(Moment) | waiting | closed | called_off | agreed(Text)
 pub Outcome is fields.Fields
 
 // The hit whose acceptance arranged this introduction, with its id.
-pub fn arranged_hit(db: State, made: Introduction) -> (Text, Hit)? {
+pub fn arranged_hit(db: State, id: Str, made: Introduction) -> (Text, Hit)? {
   if made.saved_as is not :arranged { return none }
-  hit_id = try made.hit_id
+  hit_id = made.hit_id else return first_accepted_since(db, id, made)
   (hit_id, db.hits.get(hit_id) else panic("a hit is never removed"))
+}
+
+// For one that an earlier release saved. A pair have no hit planned when they're introduced, and
+// then one unanswered invitation at a time, so the first to be accepted is also the first to be
+// sent of those that were. Ids are in the order that they were made, even within a millisecond.
+fn first_accepted_since(db: State, id: Str, made: Introduction) -> (Text, Hit)? {
+  for row in db.hits.all_with_key(it => it.player, made.one).after(id) {
+    hit = row.value()
+    if hit.has_player(made.other) and hit.status is :accepted | :called_off {
+      return (row.key(), hit)
+    }
+  }
+
+  none
 }
 
 pub fn outcome_of(db: State, now: Moment, hit_id: Str, hit: Hit) -> Outcome {
