@@ -6,6 +6,7 @@ import server/members { Members }
 import ../share/stage { Stage }
 import ./hit { Hit }
 import ./introduction { Introduction }
+import ./outcome { arranged_hit, outcome_of }
 import ./ranking/evidence { Evidence, are_joined }
 import ./result { Result }
 import ./state { Player, State }
@@ -172,6 +173,20 @@ pub fn introduction_to_withdraw(db: State, _coach: Staff, now: Moment, id: Str) 
     db.introductions.get(id) else fail calls.not_found("There's no such introduction."),
     now,
   )
+}
+
+// Returns this introduction's hit, with its id, if it can be reminded now.
+pub fn hit_to_remind(db: State, _coach: Staff, now: Moment, id: Str) -> (Text, Hit) {
+  made = db.introductions.get(id) else fail calls.not_found("There's no such introduction.")
+  (hit_id, hit) = arranged_hit(db, id, made) else fail calls.invalid("They haven't arranged a hit.")
+  match outcome_of(db, now, hit_id, hit) {
+    :waiting => (hit_id, hit)
+    :reminded => fail calls.invalid("They've already been reminded of that hit.")
+    :booked(_) => fail calls.invalid("That hit hasn't begun yet.")
+    :closed => fail calls.invalid("One of them has left the club.")
+    :called_off => fail calls.invalid("That hit was called off.")
+    :agreed(_) => fail calls.invalid("That hit already has a result.")
+  }
 }
 
 fn still_open(made: Introduction, now: Moment) -> Introduction {

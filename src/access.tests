@@ -2,6 +2,7 @@ import server/access_test { Customer }
 import server/request_search
 import server/scenarios { TestClient, anonymous }
 import server/two_worlds
+import ../share/impression { Impression }
 import ./account { joined, signed_in }
 import ./club { Member, booked, member, played }
 import ./hit { Plan }
@@ -9,8 +10,9 @@ import ./impressions
 import ./introductions { introducing }
 import ./invitations
 import ./main { play }
+import ./outcome { outcomes }
 import ./people { invited }
-import ./recommendations { card_id }
+import ./recommendations { card_id, introduced }
 import ./review
 
 // This fails if a player can see or change what's another's, or use what's only for a coach. It
@@ -80,6 +82,23 @@ test "not even a coach can tell what two players said if they disagreed" with sc
   })
 }
 
+test "nothing that a coach is sent shows whether an introduced pair have both answered"
+    with scenarios {
+  set_time_limit(5m)
+  two_worlds.run(play, worlds => {
+    (ann, bo, admin) = introduced()
+    (id, hit_id) = (card_id(ann), played(ann, bo))
+    bo.says(hit_id, :weaker)
+    _ = worlds.secretly(
+      owner: ann.client,
+      outsiders: [admin.client],
+      () => ann.client.post_call(Server.impressions.give(hit_id, :weaker)),
+    )
+    admin.client.send(Server.introductions.remind(id))
+    admin.client.send(introducing([(ann, bo)]))  // for the test to withdraw
+  })
+}
+
 test "a player can't tell that two others agreed on an uneven game, though it flags their band"
     with scenarios {
   set_time_limit(5m)
@@ -107,6 +126,26 @@ test "another player can't tell who has been introduced" with scenarios {
       () => admin.post_call(introducing([(ann, bo)])),
       () => admin.post_call(introducing([(ann, cy)])),
     )
+    _ = di.client.post_call(Server.introductions.remind(card_id(ann)))
+  })
+}
+
+// Ann and Bo say these of their hit, or nothing. No two of them make a result.
+const unagreed: List<(Impression?, Impression?)> = [
+  (none, none), (:even, none), (none, :weaker), (:even, :weaker),
+]
+
+test "a coach can't tell who has answered, or that both have and disagree" with scenarios {
+  play(() => {
+    (ann, bo, admin) = introduced()
+    (id, hit_id, (by_ann, by_bo)) = (card_id(ann), played(ann, bo), unagreed[each(0..4)])
+    if by_ann is some(said) { ann.says(hit_id, said) }
+    if by_bo is some(said) { bo.says(hit_id, said) }
+    expect outcomes(admin) == [:waiting]
+    admin.client.send(Server.introductions.remind(id))
+    expect outcomes(admin) == [:reminded]
+    admin.client.send(Server.people.set_disabled(bo.id, true))
+    expect outcomes(admin) == [:closed]
   })
 }
 
@@ -146,6 +185,7 @@ fn set_up_users(name: Str) -> Customer {
   try_everything(user, partner)
   try_coaching(admin, [partner.matches(rival), user.outplays(rival)])
   _ = user.invites(Member { client: copy leaver, id: leaver_id })
+  try_reminding(admin, user, rival)
   try_introducing(admin, user, rival)
   Customer {
     people: [user.client, partner.client, rival.client],
@@ -177,6 +217,17 @@ fn try_coaching(coach: TestClient, circle: [Text]) {
   coach.send(Server.review.set_aside(circle[0]))
   coach.send(Server.review.restore(circle[0]))
   coach.send(Server.review.set_aside(circle[1]))
+}
+
+// Leaves one hit reminded, and one for the search to remind.
+fn try_reminding(coach: TestClient, one: Member, other: Member) {
+  for days_ago in [1, 2] {
+    coach.send(introducing([(one, other)]))
+    (id, plan) = (card_id(one), Plan { starts: Clock.now() - 24h * days_ago })
+    hit_id = one.client.send(Server.invitations.record(other.id, plan))
+    other.client.send(Server.invitations.accept(hit_id))
+    if days_ago == 1 { coach.send(Server.introductions.remind(id)) }
+  }
 }
 
 // Leaves an introduction open.

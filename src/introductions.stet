@@ -1,4 +1,4 @@
-// The coach's side of introductions: sending, withdrawing and listing them.
+// The coach's side of introductions: sending, withdrawing and listing them, and reminding players.
 import calls
 import fields
 import server/backend { Now, Staff, Tx }
@@ -88,6 +88,13 @@ fn check_may_introduce(db: State, accounts: Members, now: Moment, pair: Pair, pa
 export mutation withdraw(coach: Staff, edit db: State, edit tx: Tx, id: Text) {
   made = access.introduction_to_withdraw(db, coach, tx.now, id)
   db.introductions.put(id, Introduction { ..made, saved_as: :withdrawn })
+}
+
+// This does the same whoever has answered, even both, so that the coach learns nothing from it.
+export mutation remind(coach: Staff, edit db: State, edit tx: Tx, id: Text) {
+  (hit_id, hit) = access.hit_to_remind(db, coach, tx.now, id)
+  db.reminders.insert(hit_id, tx.now)
+  hit_mail.queue_reminders(edit tx, hit_id, hit)
 }
 
 pub data ListedIntroduction { id: Text, players: Text, coach: Text, at: Moment, progress: Progress, outcome: Outcome? }

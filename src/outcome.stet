@@ -5,7 +5,7 @@ import ./hit { Hit }
 import ./introduction { Introduction }
 import ./state { State }
 
-pub type Outcome = booked(Moment) | waiting | closed | called_off | agreed(Text)
+pub type Outcome = booked(Moment) | waiting | reminded | closed | called_off | agreed(Text)
 
 pub Outcome is fields.Fields
 
@@ -37,5 +37,6 @@ pub fn outcome_of(db: State, now: Moment, hit_id: Str, hit: Hit) -> Outcome {
 
   if hit.status is :called_off { return :called_off }
   if not hit.is_played(now) { return :booked(hit.plan.starts) }
-  if db.player(hit.host).has_left or db.player(hit.guest).has_left { :closed } else { :waiting }
+  if db.player(hit.host).has_left or db.player(hit.guest).has_left { return :closed }
+  if db.reminders.has(hit_id) { :reminded } else { :waiting }
 }

@@ -44,6 +44,7 @@ pub fn add(edit router: backend.Router) {
   router.background(() => account_mail.send_codes(database))
   router.background(() => account_mail.send_links(database))
   router.background(() => hit_mail.send_queued())
+  router.background(() => hit_mail.send_reminders())
 }
 
 // Says who sent each request.

@@ -202,3 +202,28 @@ fn ends_when_due(before: State, after: State) -> Bool {
 fn saved_as_open(club: State, player: Str) -> List<(Text, Introduction)> {
   club.introductions.all_with_key(it => it.open_to, player).to_list()
 }
+
+// ## Reminders
+
+// If one could be removed, its hit could be reminded again.
+fn reminds_once(before: State, after: State, tx: saved_state.Tx) -> Bool {
+  after.reminders.all_changes(before.reminders, (hit_id, old_row, new_row) => {
+    tx.role >= Role.coach.rank()
+      and old_row is none
+      and new_row == tx.now
+      and before.hits.get(hit_id) is some(played)
+      and played.status is :accepted
+      and played.plan.starts <= tx.now
+      and not before.results.has(hit_id)
+  })
+}
+
+fn reminds_and_no_more(before: State, after: State) -> Bool {
+  after.reminders.all_changes(before.reminders, (_, _, _) => {
+    after.hits.all_changes(before.hits, (_, _, _) => false)
+      and after.impressions.all_changes(before.impressions, (_, _, _) => false)
+      and after.results.all_changes(before.results, (_, _, _) => false)
+      and after.set_asides.all_changes(before.set_asides, (_, _, _) => false)
+      and after.introductions.all_changes(before.introductions, (_, _, _) => false)
+  })
+}

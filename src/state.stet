@@ -86,6 +86,9 @@ pub type State {
   // By id, so the oldest comes first.
   pub introductions: store.Table<Text, Introduction, store.InMemory, IntroductionIndexes> =
     store.Table(),
+
+  // When a coach sent each reminder, by hit. It doesn't say who was mailed, which is private.
+  pub reminders: store.Table<Text, Moment> = store.Table(),
 }
 
 pub State is store.Tables
@@ -268,7 +271,16 @@ pub State is saved_state.Stored {
   // This runs after every change, whichever mutation, job or sign-up made it. If a rule is broken,
   // nothing is saved. state.tests breaks each rule on purpose.
   fn rules(before: State, after: State, edit tx: saved_state.Tx) {
-    State { players, hits: _, impressions, results: _, set_asides, introductions: _ } = after
+    State {
+      players,
+      hits: _,
+      impressions,
+      results: _,
+      set_asides,
+      introductions: _,
+      reminders: _,
+    } = after
+
     is_coach = tx.role >= Role.coach.rank()
 
     only_own_row = players.all_changes(before.players, (id, _, _) => id == tx.user_id)
@@ -390,5 +402,17 @@ pub State is saved_state.Stored {
       ends_when_due(before, after),
     )
     proved require kept_cards
+
+    kept_reminders = tx.keeps_rule(
+      "only a coach sends a reminder, and only one for a hit that has begun and has no result",
+      reminds_once(before, after, tx),
+    )
+    proved require kept_reminders
+
+    kept_quiet = tx.keeps_rule(
+      "a reminder changes no hit, result or introduction",
+      reminds_and_no_more(before, after),
+    )
+    proved require kept_quiet
   }
 }

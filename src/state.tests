@@ -413,3 +413,36 @@ test "an introduction is arranged by the hit that's being accepted, and never by
 
   expect is_kept == if was is :open { hit_id == "new" } else { hit_id is none }
 }
+
+// ## Reminders
+
+test "only a coach sends a reminder, and only one for a hit that has begun and has no result" {
+  now = Moment.epoch()
+  expect is_allowed("zoe", :coach, club => club.reminders.put("accepted", now))
+  expect not is_allowed("ann", club => club.reminders.put("accepted", now))
+  expect not is_allowed("zoe", :coach, club => club.reminders.put("accepted", now + 1h))
+
+  var before = sample_club()
+  before.hits.insert("cy over di", Hit { ..ann_and_bo(:accepted), host: "cy", guest: "di" })
+  before.reminders.insert("accepted", now - 1h)
+  for hit_id in ["accepted", "cy over di", "invited", "called_off", "later", "unknown"] {
+    expect not is_allowed_in(before, "zoe", :admin, club => club.reminders.put(hit_id, now))
+  }
+
+  expect not is_allowed_in(before, "zoe", :admin, club => club.reminders.remove("accepted"))
+}
+
+test "a reminder changes no hit, result or introduction" {
+  (change, reminds) = (each(0..4), each(false, true))
+  is_kept = is_allowed_in(introduced_club(), "bo", :coach, club => {
+    if reminds { club.reminders.put("accepted", Moment.epoch()) }
+    match change {
+      0 => club.hits.put("accepted", ann_and_bo(:called_off))
+      1 => force_impression(edit club, "accepted", "bo", :even)
+      2 => club.set_asides.remove("long ago")
+      else => club.introductions.put("cy and di", by_zoe("cy", "di", :withdrawn))
+    }
+  })
+
+  expect is_kept == not reminds
+}

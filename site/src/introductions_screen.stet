@@ -17,7 +17,7 @@ Row is fields.Fields
 fn outcome_text(outcome: Outcome) -> Text {
   match outcome {
     :booked(starts) => "Booked for {locale.moment_date(starts)}"
-    :waiting => "Waiting for an agreed result"
+    :waiting | :reminded => "Waiting for an agreed result"
     :closed => "Closed, as a player has left"
     :called_off => "Called off"
     :agreed(summary) => summary
