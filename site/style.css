@@ -52,6 +52,9 @@ td .name-tag { padding-block: .2rem }
 @media (width < 22rem) { .coaching > header nav a { font-size: .625rem } }
 .coaching .me .name { max-width: 7rem; overflow: hidden; text-overflow: ellipsis; white-space: nowrap }
 
+/* Three of the introductions' columns wrap, and have to leave room for the buttons on a tablet. */
+#sent .wrap { min-width: 7rem; overflow-wrap: anywhere }
+
 .sign-in { width: 100%; max-width: 24rem; margin-inline: auto }
 .signed-out { visibility: hidden }
 .sign-in-again { width: 26rem; border: 0; background: none; box-shadow: none }

@@ -18,7 +18,7 @@ pub fn outcomes(coach: Member) -> List<Outcome?> {
 // The state, the outcome and any button in each row that the coach sees.
 pub fn cells(coach: Member) -> List<Text> {
   tab = coach.client.open_tab("/introductions")
-  shown = tab.texts(css("td :is(.badge, .outcome, button)"))
+  shown = tab.texts(css("td :is(.badge, .outcome, .reminded, button)"))
   tab.close()
   shown
 }
@@ -87,7 +87,7 @@ test "a hit that has begun waits for a result, and is closed while a player has 
     coach.client.send(Server.people.set_disabled(leaver.id, true))
     expect cells(coach) == ["Arranged", "Closed, as a player has left"]
     coach.client.send(Server.people.set_disabled(leaver.id, false))
-    expect cells(coach) == ["Arranged", "Waiting for an agreed result"]
+    expect cells(coach) == ["Arranged", "Waiting for an agreed result", "Remind"]
   })
 }
 

@@ -85,6 +85,10 @@ test "the card, the Introductions screen and the coach's menu fit, with the wide
   play(() => {
     (client, id) = invited("ann", :coach)
     (ann, bo, cy, di) = (Member { client, id }, member("bo"), member("cy"), member("di"))
+    introduce(ann, cy, bo)
+    _ = cy.outplays(bo)
+    introduce(ann, di, bo)
+    _ = played(di, bo)
     introduce(ann, ann, bo)
     for at, player in [ann, bo, cy, di] {
       change_profile(player, own => {
@@ -95,14 +99,13 @@ test "the card, the Introductions screen and the coach's menu fit, with the wide
 
     tab = ann.client.open_tab("/")
     var too_wide = List<Text>()
-    for width in [320, 360, 390, 770, 1000, 1160] {
+    for width in [320, 360, 390, 600, 650, 700, 770, 1000, 1160] {
       tab.resize(width, 800)
       for (address, part) in [("/", css("#recommendation")), ("/introductions", css(".pair"))] {
         tab.visit(address)
         expect tab.is_visible(part)
-        if tab.overflows_horizontally(css("html, .card, header, header nav, header nav a, table")) {
-          too_wide.push("{address} at {width}")
-        }
+        boxes = "html, .card, header, header nav, header nav a, table, :has(> table)"
+        if tab.overflows_horizontally(css(boxes)) { too_wide.push("{address} at {width}") }
       }
     }
 

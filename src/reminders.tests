@@ -1,13 +1,16 @@
 import calls { ExportCall }
 import tasks
-import server/scenarios { Checkpoint, checkpoint, kill, last_as_reply, set_peer, start, wait }
+import test_tabs
+import server/scenarios {
+  Checkpoint, becomes_true, checkpoint, kill, last_as_reply, set_peer, start, wait,
+}
 import ./club { Member, booked, member, played }
 import ./hit { Plan }
 import ./hit_mail { mail_to }
 import ./introductions { listed }
 import ./invitations
 import ./main { play }
-import ./outcome { outcomes }
+import ./outcome { cells, outcomes }
 import ./people { invited }
 import ./profile { change_profile }
 import ./recommendations { introduced }
@@ -160,5 +163,28 @@ test "whatever fails, nobody gets a reminder twice" {
     _ = coach.client.post_call(call)
     wait(10m)
     expect outcomes(coach) == [:reminded] and reminders(since).all(sent => sent.size <= 1)
+  })
+}
+
+// ## Through the page
+
+test "the coach chooses Remind and is told so, and the row says Reminded until there's a result"
+    with test_tabs {
+  play(() => {
+    ((ann, ben, coach), since) = (introduced(), checkpoint())
+    (id, tab) = (played(ann, ben), coach.client.open_tab("/introductions"))
+    tab.set_network(each(:ok, :lost_reply(1)))
+    tab.click("Remind: ann with ben")
+    expect becomes_true(10s, () => {
+      tab.is_visible("Done. The reminder goes to whoever still owes their impression.")
+    })
+
+    expect reminders(since) == [[to_ann], [to_ben]]
+    expect tab.is_visible("Reminded") and not tab.is_visible("Remind: ann with ben")
+    kill()
+    start([])
+    expect cells(coach) == ["Arranged", "Waiting for an agreed result", "Reminded"]
+    for player in [ann, ben] { player.says(id, :even) }
+    expect cells(coach) == ["Arranged", "ann was even with ben"]
   })
 }

@@ -2,6 +2,7 @@
 import fields
 import locale
 import extra/data_table { FilterOption }
+import widgets/toasts
 import ../../share/progress { Progress }
 import ../../src/introductions { ListedIntroduction }
 import ../../src/outcome { Outcome }
@@ -37,7 +38,7 @@ view IntroductionsScreen() at "/introductions" in Shell {
       label: it.label,
     })),
     data_table.column("outcome", "Outcome", sortable: false, cell_class: "wrap"),
-    data_table.actions_column("Withdraw", width: 120),
+    data_table.actions_column("Withdraw or remind", width: 120),
   ]
   live table = data_table.table(@rows, row => row.listed.id, @columns, default_sort: "-listed.at")
 
@@ -54,8 +55,11 @@ view IntroductionsScreen() at "/introductions" in Shell {
       free={@proposed.pairs.flat_map(pair => [pair.one, pair.other]) + @proposed.left_over}
     />
   </div>
-  <section class="stack">
-    <h2>"Sent so far"</h2>
+  <section class="stack" id="sent">
+    <hgroup>
+      <h2>"Sent so far"</h2>
+      <p>"Impressions are private, so a hit that its players disagree on goes on waiting."</p>
+    </hgroup>
     <data_table.DataTable
       table={@table}
       label="Introductions"
@@ -85,6 +89,19 @@ view IntroductionCell(row: Row, field: Str) {
         >
           "Withdraw"
         </button>
+      } else if listed.outcome == :waiting {
+        <button
+          class="small"
+          aria-label="Remind: {listed.players}"
+          on.click={
+            await Server.introductions.remind(listed.id)
+            toasts.show("Done. The reminder goes to whoever still owes their impression.", kind: :success)
+          }
+        >
+          "Remind"
+        </button>
+      } else if listed.outcome == :reminded {
+        <span class="reminded muted">"Reminded"</span>
       }
     }
   }
