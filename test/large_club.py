@@ -1,6 +1,6 @@
 #!/usr/bin/env python3
 """Plays a season of a large club through the built server, times the slowest screens,
-and sends a whole round of introductions."""
+sends a whole round of introductions, and reminds its players."""
 import contextlib
 import http.client
 import json
@@ -78,28 +78,52 @@ def timed(cookie, export, limit=5, **arguments):
     return result
 
 
-def recommendations_mailed():
-    """Returns whom each of those mails was to."""
-    with open("server.log") as log:
-        return re.findall(r'(\w+)@example.com": "Your coach recommends a hit"', log.read())
+def check_mailed(subject, players):
+    """Checks that each of these players got one mail with this subject, and nobody else did."""
+    def mailed():
+        with open("server.log") as log:
+            return re.findall(rf'(\w+)@example.com": "{re.escape(subject)}"', log.read())
+
+    due = ["coach" if to["name"] == "Head coach" else f"p{to['name']}" for to in players]
+    eventually(lambda: mailed()[len(due) - 1])
+    assert sorted(mailed()) == sorted(due)
 
 
 def send_round(coach):
-    """Returns the list of introductions."""
+    """Returns the pairs that were introduced."""
     assert call(coach, "introductions/list")[0] == []
     pairs = [(pair["one"], pair["other"]) for pair in timed(coach, "round/proposed", limit=1)["pairs"]]
     assert len(pairs) > PLAYERS // 3
     timed(coach, "introductions/send", pairs=[{"one": one["id"], "other": other["id"]} for one, other in pairs])
 
-    due = ["coach" if to["name"] == "Head coach" else f"p{to['name']}" for pair in pairs for to in pair]
-    eventually(lambda: recommendations_mailed()[len(due) - 1])
-    assert sorted(recommendations_mailed()) == sorted(due)
-    sent = timed(coach, "introductions/list")
-    assert len(sent) == len(pairs)
+    check_mailed("Your coach recommends a hit", [to for pair in pairs for to in pair])
+    assert len(timed(coach, "introductions/list")) == len(pairs)
+    return pairs
+
+
+def play_round(cookies, pairs):
+    """Each pair has a hit, of which only the host gives an impression."""
+    for host, guest in pairs:
+        starts = (datetime.now(timezone.utc) - timedelta(hours=1)).isoformat()
+        hit, _ = call(cookies[host["name"]], "invitations/record", guest=guest["id"], plan={"starts": starts})
+        call(cookies[guest["name"]], "invitations/accept", id=hit)
+        call(cookies[host["name"]], "impressions/give", id=hit, said="even")
+
+
+def remind_round(coach, pairs):
+    """Returns the list of introductions."""
+    first, *rest = timed(coach, "introductions/list", limit=1)
+    timed(coach, "introductions/remind", limit=1, id=first["id"])
+    for row in rest:
+        call(coach, "introductions/remind", id=row["id"])
+    check_mailed("How did your hit go?", [guest for _, guest in pairs])
+    sent = call(coach, "introductions/list")[0]
+    assert [row["outcome"] for row in sent] == ["reminded"] * len(pairs)
     return sent
 
 
 def check_club(coach):
+    """Returns everyone's cookie, by name."""
     cookies = [join(number) for number in range(PLAYERS)]
     ids = {int(player["name"]): player["id"] for player in timed(coach, "partners/everyone")}
     pairs = play_season(cookies, ids)
@@ -107,6 +131,7 @@ def check_club(coach):
     assert club["result_count"] == len(pairs) and club["loops"]
     assert len(timed(coach, "review/results")) == PLAYERS * HITS_EACH
     assert timed(cookies[0], "partners/my_band")["suggestions"]
+    return {"Head coach": coach, **{str(number): cookie for number, cookie in enumerate(cookies)}}
 
 
 @contextlib.contextmanager
@@ -123,7 +148,9 @@ def running_server():
 
 
 with running_server() as coach:
-    check_club(coach)
-    introductions = send_round(coach)
+    cookies = check_club(coach)
+    pairs = send_round(coach)
+    play_round(cookies, pairs)
+    introductions = remind_round(coach, pairs)
 with running_server() as coach:
     assert call(coach, "introductions/list")[0] == introductions
