@@ -92,11 +92,20 @@ pub fn send_reminders() {
   mailer = mail_settings.mailer() catch _ { return }
   site_url = mail_settings.site_url() catch _ { return }
   at_most_once = jobs.Options { give_up: :after_tries(1) }
-  Reminders {}.run_calls(database, :one_peer, job => send(mailer, site_url, job), options: at_most_once)
+  Reminders {}.run_calls(
+    database,
+    :one_peer,
+    job => send(mailer, site_url, job),
+    options: at_most_once,
+  )
 }
 
 // Whether a reminder's reader has yet to give their impression, and still can.
 fn is_owed(db: State, reminder: Notice) -> Bool {
+  claim if result {
+    reminder.hit_id is some(id) and not db.has_rated(id, reminder.to)
+  }
+
   hit_id = reminder.hit_id else return false
   not db.has_rated(hit_id, reminder.to)
     and db.hits.get(hit_id)?.status == :accepted
@@ -104,6 +113,11 @@ fn is_owed(db: State, reminder: Notice) -> Bool {
 }
 
 fn send(mailer: Mailer, site_url: Href, job: jobs.Job<Notice>) {
+  // Nobody is reminded of an impression that they've given, even since the coach asked.
+  claim before deliver(_, _, _, _) {
+    job.value.news is not :reminded or last is_owed(_, job.value) returned true
+  }
+
   reader = database.state().player(job.value.to)
   if reader.has_left or not reader.wants_mail { return }
   if job.value.news is :reminded and not is_owed(database.state(), job.value) { return }
@@ -133,7 +147,9 @@ fn deliver(mailer: Mailer, site_url: Href, job: jobs.Job<Notice>, to: members.Me
     verdict = mail.try_send(job.idempotency_key, message)
 
     // A try that the relay didn't take isn't a reminder's one try. Other mail also has three days.
-    if news is :reminded and verdict is :retry(why) | :busy(why) and Clock.now() - job.added_at < 72h {
+    if news is :reminded
+        and verdict is :retry(why) | :busy(why)
+        and Clock.now() - job.added_at < 72h {
       fail jobs.again_in(max(why.wait(), 1m))
     }
 

@@ -11,7 +11,8 @@ pub data Introduction {
   coach: Text,
   at: Moment,
   saved_as: Progress = :open,
-  hit_id: Text? = none,  // The hit whose acceptance arranged it. An earlier release didn't save this.
+  // The hit whose acceptance arranged it. An earlier release didn't save this.
+  hit_id: Text? = none,
 } where one != other
 
 pub fn Introduction.is_between(self, one: Str, other: Str) -> Bool {

@@ -92,17 +92,36 @@ export mutation withdraw(coach: Staff, edit db: State, edit tx: Tx, id: Text) {
 
 // This does the same whoever has answered, even both, so that the coach learns nothing from it.
 export mutation remind(coach: Staff, edit db: State, edit tx: Tx, id: Text) {
+  claim never uses State.has_rated
+
+  // A hit's mails are only queued by the change that first saves it as reminded.
+  spec was = old db
+  claim hit_mail.queue_reminders.calls.size <= 1
+  claim before hit_mail.queue_reminders(_, queued, _) { not was.reminders.has(queued) }
+  claim every queued: Text {
+    if hit_mail.queue_reminders(hit_id: queued) called { db.reminders.has(queued) }
+  }
+
   (hit_id, hit) = access.hit_to_remind(db, coach, tx.now, id)
   db.reminders.insert(hit_id, tx.now)
   hit_mail.queue_reminders(edit tx, hit_id, hit)
 }
 
-pub data ListedIntroduction { id: Text, players: Text, coach: Text, at: Moment, progress: Progress, outcome: Outcome? }
+pub data ListedIntroduction {
+  id: Text,
+  players: Text,
+  coach: Text,
+  at: Moment,
+  progress: Progress,
+  outcome: Outcome?,
+}
 
 pub ListedIntroduction is fields.Fields
 
 // The newest comes first.
 export query list(coach: Staff, db: State, now: Now) -> List<ListedIntroduction> {
+  claim never uses State.has_rated
+
   access.every_introduction(db, coach).reversed().map(((id, made)) => ListedIntroduction {
     id,
     players: "{db.player(made.one).label()} with {db.player(made.other).label()}",

@@ -17,6 +17,7 @@ import ./account_mail
 import ./hit_mail
 import ./hits
 import ./impressions
+import ./introductions
 import ./people
 import ./routes
 import ./state { database }
@@ -39,6 +40,9 @@ claim never uses mail.Transport except [
   account_mail.send_links,
   hit_mail.deliver,
 ]
+
+// No other code can send a reminder without saving that it has.
+claim never uses hit_mail.queue_reminders except [introductions.remind]
 
 fn main() {
   system.private_file_modes()  // so that this machine's other users can't read what it saves

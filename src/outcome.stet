@@ -11,6 +11,14 @@ pub Outcome is fields.Fields
 
 // The hit whose acceptance arranged this introduction, with its id.
 pub fn arranged_hit(db: State, id: Str, made: Introduction) -> (Text, Hit)? {
+  claim if made.saved_as is not :arranged {
+    result is none
+  } else if made.hit_id is not none {
+    result?.0 == made.hit_id
+  }
+
+  claim if result is some((found_id, found)) { db.hits.row(found_id) == found }
+
   if made.saved_as is not :arranged { return none }
   hit_id = made.hit_id else return first_accepted_since(db, id, made)
   (hit_id, db.hits.get(hit_id) else panic("a hit is never removed"))

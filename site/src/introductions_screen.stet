@@ -72,6 +72,7 @@ view IntroductionsScreen() at "/introductions" in Shell {
 
 view IntroductionCell(row: Row, field: Str) {
   listed = row.listed
+
   match field {
     "listed.players" => <span class="summary">{listed.players}</span>
     "listed.coach" => <span class="name">{listed.coach}</span>
@@ -95,7 +96,10 @@ view IntroductionCell(row: Row, field: Str) {
           aria-label="Remind: {listed.players}"
           on.click={
             await Server.introductions.remind(listed.id)
-            toasts.show("Done. The reminder goes to whoever still owes their impression.", kind: :success)
+            toasts.show(
+              "Done. The reminder goes to whoever still owes their impression.",
+              kind: :success,
+            )
           }
         >
           "Remind"
