@@ -172,7 +172,9 @@ test "the coach chooses Remind and is told so, and the row says Reminded until t
     with test_tabs {
   play(() => {
     ((ann, ben, coach), since) = (introduced(), checkpoint())
-    (id, tab) = (played(ann, ben), coach.client.open_tab("/introductions"))
+    (id, tab) = (booked(ann, ben, 1m), coach.client.open_tab("/introductions"))
+    expect tab.is_visible("Booked for Mar 1, 2027") and not tab.is_visible("Remind: ann with ben")
+    wait(65s)
     tab.set_network(each(:ok, :lost_reply(1)))
     tab.click("Remind: ann with ben")
     expect becomes_true(10s, () => {
