@@ -1,6 +1,6 @@
 # An Even Game
 
-A partner finder for a tennis club, in which nobody rates their own level. Players invite each other to a hit, and afterward each says in secret whether the other was stronger, weaker or about even. Even games that both agree on join players into bands, and each player is shown whom in their band they haven't tried. The coach sees the bands as a ladder. Where results go round in a loop, the app draws it, and the coach can set an old one aside. The coach can also introduce players who might be close, a round at a time.
+A partner finder for a tennis club, in which nobody rates their own level. Players invite each other to a hit, and afterward each says in secret whether the other was stronger, weaker or about even. Even games that both agree on join players into bands, and each player is shown whom in their band they haven't tried. The coach sees the bands as a ladder. Where results go round in a loop, the app draws it, and the coach can set an old one aside. The coach can also introduce players who might be close, a round at a time, see what came of each introduction, and remind a pair to give their impressions.
 
 NOTES.md has the rules.
 
@@ -19,6 +19,9 @@ To try it without waiting for a hit, choose "We've already played" when you invi
 - A pair's hits have to begin at least 6 hours apart, so that they can't enter one twice and answer again. Two players who agree on a false time can't be stopped.
 - Nobody can choose another account's name, "Head coach" or a name like a web address. Look-alike letters and disguised addresses aren't caught.
 - An introduction lapses by the server's clock, and that's only saved later, as when either player is introduced again. Until then, setting the clock back can bring its card back, though never beside another.
+- A hit that its players disagree on goes on waiting in the coach's list, since anything else would tell of their impressions.
+- A reminder is better lost than repeated, so one that's being sent as the server crashes may never arrive. One that's already on its way can't be stopped by giving the impression.
+- An earlier release didn't save which hit arranged an introduction, so that's worked out from the order of the pair's hits. If the clock was set back so that a lapsed invitation could be accepted, it may show another hit of theirs, or no outcome.
 
 ## What's proved
 Of every mutation (src/state.stet and src/rules.stet), and also checked as each change is saved:
@@ -33,7 +36,8 @@ Of every mutation (src/state.stet and src/rules.stet), and also checked as each 
 - Nobody is given a second open introduction.
 - Only a coach introduces players, and who did and when are saved truly. Both players have joined, are at the club and are open to invitations, and they have no hit planned together. That any such two who are free can be introduced, and that a round is sent whole or not at all, are only tested.
 - A change that makes or ends an introduction touches no result, sets none aside and restores none, so no band changes. It touches no hit either, unless it's the pair accepting one.
-- An introduction's players, coach and date never change, it's never removed, and an ending that's been saved is final. It's only Arranged as a hit of the pair's is accepted, Passed by one of the pair, or Withdrawn by a coach, and none of those after 14 days. It does end when such a hit is accepted, or either player is disabled or stops taking invitations.
+- An introduction's players, coach and date never change, it's never removed, and an ending that's been saved is final. It's only Arranged as a hit of the pair's is accepted, which it names for good, Passed by one of the pair, or Withdrawn by a coach, and none of those after 14 days. It does end when such a hit is accepted, or either player is disabled or stops taking invitations.
+- Only a coach reminds a hit, and only once, after it has begun and while it has no result. That change touches no hit, impression, result or introduction.
 
 Of what a player is shown (src/partners.stet, src/hits.stet and src/recommendations.stet):
 - You're suggested exactly those in your band who are still at the club, are open to invitations, and have neither an accepted hit nor an open invitation with you. Your band is everyone whom a chain of even results in use joins you to.
@@ -45,9 +49,12 @@ Of sealed impressions (src/sealed.stet, src/main.stet, src/hits.stet and src/imp
 - One function reads an impression for a user, and it gives nothing to someone who hasn't given their own. The compiler checks that only the list of hits and giving an impression call it, that no other file's mutation gives one, and that no code outside the state's module can reach the table.
 - Until you've given yours, your list of hits is the same whatever your partner said.
 - What's sealed is the answer that you gave. It's never refused after your partner's has been read, though the server can still fail to save it.
+- The compiler checks that the coach's list of introductions and "Remind" never ask who has given an impression (src/introductions.stet).
 
 Of mail (src/hit_mail.stet and src/main.stet):
 - Mail about a hit or an introduction is never sent for an account that has yet to use its invitation. The compiler checks that no other code sends mail, apart from the codes and links for getting into an account. That it goes to that account's address is only tested.
+- A hit's reminders are only queued by the change that first saves it as reminded. That each player then gets at most one, even after a crash or a lost reply from the relay, is only tested.
+- A reminder is only sent after finding that its reader hasn't given their impression. That this looks at the latest data, and that those who owe one do get it, are only tested.
 
 Of each step from results to the ladder (src/result.stet, src/ranking/ and src/review.stet):
 - A pair has at most one result in use, even if two of their hits began together. Their latest is used unless it's set aside, and an earlier one never is.
@@ -69,12 +76,13 @@ Where the proofs stop:
 - That the ladder's steps are put together rightly. src/ladder_model.tests compares drawn clubs with a plain model: the bands, their rungs and spans, "Stronger than" and "Weaker than", the separate ladders and loops, and which results say "Counts".
 - The contradictions that the coach is shown, and which result "would end the loop", by that model too. It also checks that an even result can be set aside if fewer results would be denied without it. src/ranking/circles.tests checks on drawn clubs that each contradiction is the shortest.
 - The standings, the round's pairs and their order, and who is left over. src/round_model.tests compares drawn clubs with a plain model.
+- Each introduction's outcome, and when it has "Remind". src/outcome_upgrade.tests checks on drawn seasons that an earlier release's introduction gets the hit that would be saved today.
 - That Partners leaves out those who haven't joined, and nobody else who is at the club. The list that it starts from is proved to have them all.
 - The list of a player's bandmates, and the suggestions' order, names and reasons. src/suggestion_model.tests plays drawn seasons through the mutations.
 - That a player can't see the ladder, the round or others' introductions, or tell that two others had an uneven game unless it splits the player's band, and that the server as a whole gives no hint of a sealed impression (src/access.tests).
 - That case and invisible characters don't make a name another, and that "Head coach" and names like a web address are ruled out (src/name.tests). Also that a visitor needs the right code to learn that a name is taken, and that a withdrawn invitation frees its name (src/naming.tests).
 - That the rest of what's allowed succeeds, and that refusals are explained, including with two people at once, a lost reply and a crash.
-- How the work grows. test/growth.py doubles clubs of nine shapes. The home screen's work about doubles, and that of a coach's screens is at most about four times as much. With 1,000 players and 19,000 results, we measured 30 ms for the home screen and 0.4 s for the ladder. Setting a result aside took 0.5 s, and other saves wait for it. test/large_club.py sends a whole round with 300 players and 3,000 results, and we measured 16 ms to propose it and 14 ms to send it.
+- How the work grows. test/growth.py doubles clubs of nine shapes. The home screen's work about doubles, and that of a coach's screens is at most about four times as much. With 1,000 players and 19,000 results, we measured 30 ms for the home screen and 0.4 s for the ladder. Setting a result aside took 0.5 s, and other saves wait for it. test/large_club.py sends a whole round with 300 players and 3,000 results, and we measured 16 ms to propose it and 14 ms to send it. It then reminds every pair. Listing their outcomes took 1 ms, and so did a reminder.
 - Deadlines, limits, mail, accounts and everything on the page.
 
 ## What's checked at run time
@@ -85,7 +93,7 @@ Where the proofs stop:
 ## Finding your way
 - src/ is the server. Begin at state.stet, for the data, and access.stet, for who may see and do what. sealed.stet guards the impressions, and routes.stet lists the files that the page calls.
 - src/ranking/ works out bands, loops, rungs and standings, as pure functions. None of that is saved.
-- round.stet proposes introductions, introductions.stet has the coach's side of them, and recommendations.stet has the player's.
+- round.stet proposes introductions, introductions.stet has the coach's side of them, and recommendations.stet has the player's. outcome.stet works out what came of one.
 - site/src/ is the page, which starts in app.stet. share/ has the types that both sides use.
 
 The page uses Stet's look, data_table, combobox, dialog, menus, toasts, avatar and icons. A player chooses a partner from a table and not a combobox, since that shows their times. The round is a list of checkboxes and not a data_table, since its order is fixed, and a search or a page would hide pairs that are about to be sent. It leaves out tabs, since each section has its own address. It has no tooltips, since its hints have to be readable on a phone. The ladder and the ring are drawn by hand, as Stet has no part for either.
@@ -97,6 +105,6 @@ For a hosting service, run `stet release --verify --target x86_64-linux-gnu` and
 - HOST=0.0.0.0 serves other machines, and PORT is 8080 by default. HOSTS lists the names that people call it by, separated by commas, such as notes.example.com or a router's nas.lan or nas.fritz.box. The server refuses any other, apart from an address or a local name such as localhost.
 - STET_BEHIND_PROXY=https says that a proxy in front of it handles TLS. With no proxy, as on a local network, set it to `none`. Passwords and cookies then travel unencrypted.
 - DATA is the folder that it saves in, which has to be on a disk that lasts. After the first start, set DATA_THERE=1, so that it won't start empty if that disk is missing. Back it up with `out/backup --from FOLDER --to NEW_FOLDER`, and never with cp.
-- Once anyone has been introduced, a release from before introductions refuses to start on that data. Its log says how to go back and lose them.
+- Once anyone has been introduced, a release from before introductions refuses to start on that data. So does one from before outcomes, once an introduction has been arranged or reminded by a later one. Its log says how to go back and lose them.
 - ADMIN_EMAIL and ADMIN_PASSWORD add an admin. Use an address that's yours, since its mail can reset the password. If no admin can sign in, a new address adds another.
 - SMTP is the mail relay's HOST:PORT, and SMTP_LOGIN is user:password@HOST if it needs a login. MAIL_FROM is the sender's address, and SITE_URL is where a mail's links lead.
