@@ -20,56 +20,60 @@ To try it without waiting for a hit, choose "We've already played" when you invi
 - Nobody can choose another account's name, "Head coach" or a name like a web address. Look-alike letters and disguised addresses aren't caught.
 - An introduction lapses by the server's clock, and that's only saved later, as when either player is introduced again. Until then, setting the clock back can bring its card back, though never beside another.
 - A hit that its players disagree on goes on waiting in the coach's list, since anything else would tell of their impressions.
-- A reminder is better lost than repeated, so one that's being sent as the server crashes may never arrive. One that's already on its way can't be stopped by giving the impression.
+- A reminder is better lost than repeated, so one that's being sent as the server crashes, or as it's stopped while the mail relay is slow, may never arrive. One that's already on its way can't be stopped by giving the impression.
 - An earlier release didn't save which hit arranged an introduction, so that's worked out from the order of the pair's hits. If the clock was set back so that a lapsed invitation could be accepted, it may show another hit of theirs, or no outcome.
 
 ## What's proved
-Of every mutation (src/state.stet and src/rules.stet), and also checked as each change is saved:
+Of every change that's saved (src/state.stet and src/rules.stet). These are also checked as it's saved:
 - Only a coach changes another player's details, and no player is ever removed.
-- Nobody is given a new name that another account has, or that's ruled out for everyone, except that an admin who is added at start-up is "Head coach". Which names count as the same, which are ruled out, and that a free one is accepted, are only tested.
+- Nobody is given a new name that another account has, or that's ruled out for everyone, except that an admin who is added at start-up is "Head coach". Which names count as the same, and which are ruled out, are only tested.
 - Nobody invites from another's account. Only the guest accepts or declines, only the host withdraws, and only a player who hasn't given their impression calls a hit off. Its players, time and place never change.
-- No hit is sent to, or recorded with, someone who has yet to use a coach's invitation.
+- No hit is sent to, or recorded with, someone whom a coach has invited to the club and who hasn't joined yet.
 - No hit is accepted that begins less than 6 hours from another accepted hit of the same pair.
 - A player gives only their own impression, of an accepted hit of theirs that has begun, and it's final.
 - A hit has a result exactly when both impressions agree, and the result says what they said.
-- Only a coach sets a result aside or restores it, and who set it aside and when are saved truly. It's only set aside while it's in use and on a circle of results that can't all be true, so that both of its players are in a loop.
+- Only a coach sets a result aside or restores it. It's only set aside while it's in use and on a circle of results that can't all be true, and the record of who did that and when is true.
 - Nobody is given a second open introduction.
-- Only a coach introduces players, and who did and when are saved truly. Both players have joined, are at the club and are open to invitations, and they have no hit planned together. That any such two who are free can be introduced, and that a round is sent whole or not at all, are only tested.
-- A change that makes or ends an introduction touches no result, sets none aside and restores none, so no band changes. It touches no hit either, unless it's the pair accepting one.
-- An introduction's players, coach and date never change, it's never removed, and an ending that's been saved is final. It's only Arranged as a hit of the pair's is accepted, which it names for good, Passed by one of the pair, or Withdrawn by a coach, and none of those after 14 days. It does end when such a hit is accepted, or either player is disabled or stops taking invitations.
-- Only a coach reminds a hit, and only once, after it has begun and while it has no result. That change touches no hit, impression, result or introduction.
+- Only a coach introduces players, and the record of who did and when is true. Both players have joined, haven't left and are open to invitations, and they have no hit planned together. That a round is sent whole or not at all is only tested.
+- Making or ending an introduction changes no result or band. It changes no hit either, except that accepting a hit can end one.
+- An introduction's players, coach and date never change, and it's never removed. Once its ending is saved, that's final.
+- An open introduction ends when a hit between its players is accepted, or when either leaves or stops taking invitations.
+- An introduction only becomes Arranged as a hit between its players is accepted, and it then stays tied to that hit. Only its players can make it Passed, and only a coach Withdrawn. After 14 days it can only become Lapsed.
+- Only a coach sends a reminder, and only once for a hit, after it has begun and while it has no result. That changes no hit, impression, result or introduction.
 
-Of what a player is shown (src/partners.stet, src/hits.stet and src/recommendations.stet):
-- You're suggested exactly those in your band who are still at the club, are open to invitations, and have neither an accepted hit nor an open invitation with you. Your band is everyone whom a chain of even results in use joins you to.
-- Your list of hits has all of yours, and nobody else's.
-- Your card is only ever for an introduction of your own, which hasn't ended and is less than 14 days old. That you're shown it when you should be is only tested.
-- Tidying a name always returns, whatever was typed (src/name.stet).
+Of what a player is shown (src/partners.stet, src/hits.stet, src/recommendations.stet and src/name.stet):
+- You're suggested exactly those in your band who haven't left, are open to invitations, and have neither an accepted hit nor an open invitation with you. Your band is everyone whom a chain of even results in use joins you to.
+- History lists all of your hits, and nobody else's. What it says of each, and which of them are on your home screen, are only tested.
+- You're only shown an introduction of your own, which hasn't ended and is less than 14 days old. That you're shown it when you should be is only tested.
+- Tidying a name for display can't crash or hang, whatever was typed.
 
-Of sealed impressions (src/sealed.stet, src/main.stet, src/hits.stet and src/impressions.stet):
-- One function reads an impression for a user, and it gives nothing to someone who hasn't given their own. The compiler checks that only the list of hits and giving an impression call it, that no other file's mutation gives one, and that no code outside the state's module can reach the table.
-- Until you've given yours, your list of hits is the same whatever your partner said.
-- What's sealed is the answer that you gave. It's never refused after your partner's has been read, though the server can still fail to save it.
-- The compiler checks that the coach's list of introductions and "Remind" never ask who has given an impression (src/introductions.stet).
+Of impressions (src/sealed.stet, src/main.stet, src/hits.stet, src/impressions.stet and src/introductions.stet):
+- Nobody can read an impression of a hit without having given their own, though a coach sees an agreed result. Until you've given yours, your list of hits is the same whatever your partner said.
+- The answer that's saved is the one that you gave.
+- Your answer is never refused after the server has looked at your partner's, so a refusal gives nothing away. The server can still fail to save it.
+- The coach's list of introductions and "Remind" never use the function that says who has answered. That a coach can't find that out in some other way is only tested.
 
-Of mail (src/hit_mail.stet and src/main.stet):
-- Mail about a hit or an introduction is never sent for an account that has yet to use its invitation. The compiler checks that no other code sends mail, apart from the codes and links for getting into an account. That it goes to that account's address is only tested.
-- A hit's reminders are only queued by the change that first saves it as reminded. That each player then gets at most one, even after a crash or a lost reply from the relay, is only tested.
-- A reminder is only sent after finding that its reader hasn't given their impression. That this looks at the latest data, and that those who owe one do get it, are only tested.
+Of mail (src/hit_mail.stet, src/introductions.stet and src/main.stet). That a mail goes to the right person, and isn't sent if they've turned mail off, is only tested:
+- Someone who hasn't joined yet is sent no mail about a hit or an introduction. The only other mail is the codes and links for getting into an account.
+- A hit's reminders are only queued when it's first marked as reminded. That each player then gets at most one, even after a crash or a lost reply from the relay, is only tested.
+- A reminder is only sent after a check that the player it's meant for hasn't given their impression. That the check sees the latest answers, and that those who owe one are reminded, are only tested.
 
-Of each step from results to the ladder (src/result.stet, src/ranking/ and src/review.stet):
+Of each step from results to the ladder (src/result.stet, src/ranking/ and src/review.stet). Putting the steps together for the Ladder screen is only tested:
 - A pair has at most one result in use, even if two of their hits began together. Their latest is used unless it's set aside, and an earlier one never is.
 - Two players share a band exactly when a chain of even results joins them.
-- A player is left unranked exactly when they're in a loop. If some levels would fit all of the results, nobody is. Another player shares that loop exactly when chains of results lead both ways between the two.
+- A player is left unranked exactly when they're in a loop. If the results could all be true, nobody is. Another player shares that loop exactly when chains of results lead both ways between the two.
 - Even players share a rung. A ranked player is above every ranked player whom the results say is weaker, even by way of others.
-- A coach can set aside any uneven result in use that a chain of the others denies. The list of results marks exactly those that may be set aside.
+- A coach can set aside any uneven result in use that a chain of the others denies. Results marks all of those as contradicted, and marks nothing that isn't in a contradiction. Which even results can be set aside is only tested.
 
 Of a round (src/round.stet and src/ranking/reach.stet):
-- No pair is proposed of whom just one reaches the other, by the results in use. Which of the other pairs are proposed is only tested.
+- Two players are never proposed if the results in use put one above the other, even by way of others, unless they also say the opposite. Which of the other pairs are proposed is only tested.
 
 Where the proofs stop:
-- They cover calls that return, so they don't rule out a panic or a search that never ends.
-- They take the store's word for what it saves, and sign-in's for who is calling.
-- The rules are about changes. Rows that an earlier release saved aren't checked against them.
+- Most say what can't happen. That what's allowed succeeds is only tested, unless it's listed above.
+- "Left" means that a player is marked as having left. That disabling their account marks them, and so ends their introduction and stops them being suggested, is only tested.
+- They cover calls that return, so they don't rule out a crash or a search that never ends.
+- They trust the store to keep what's saved, and sign-in to say who is calling.
+- The rules are about changes. What an earlier release saved isn't checked against them.
 - They end at the server's replies, and say nothing of the page, or of how long a reply takes.
 
 ## What's only tested
