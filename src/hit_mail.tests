@@ -14,11 +14,16 @@ import ./reset
 
 with scenarios
 
-// The first line of each mail that they've been sent, in alphabetical order.
+// The first line of each mail that they've been sent so far, in the order that the relay took them.
+pub fn inbox(name: Str, since: Checkpoint) -> List<Text> {
+  sent = since.outgoing_calls("MAIL {name}@example.com")
+  sent.map(call => Text(last_as_reply([call]).body.lines()[0]))
+}
+
+// The same once the mail has had time to go, in alphabetical order.
 pub fn mail_to(name: Str, since: Checkpoint) -> List<Text> {
   wait(30s)
-  sent = since.outgoing_calls("MAIL {name}@example.com")
-  sent.map(call => Text(last_as_reply([call]).body.lines()[0])).sorted()
+  inbox(name, since).sorted()
 }
 
 test "each player is told what the other has done about a hit" {
