@@ -50,6 +50,10 @@ Reminders:
 - Nobody gets two reminders for one hit, or one for an impression that they had already given.
 - A reminder changes no hit, result or introduction's state.
 
+Mail:
+- I'm never sent older news of my hits with a partner after newer news of them. The coach's introductions and reminders are outside this order.
+- An address that the relay refuses holds up nobody else's mail.
+
 ## Other rules that a user would notice
 - Anyone with an email address may join, and can then see the players' names and usual times. share/joining.stet makes the club invitation-only.
 - Someone whom a coach invites has joined once they've chosen a password by a mailed link. Until then they aren't listed in Partners, though the coach sees them on People and on the ladder. A hit that an earlier release sent them stays, and can be withdrawn, or answered if they join in time.
@@ -75,6 +79,7 @@ Reminders:
 - A coach's screens may slow down with the square of the club's size, which is fast enough.
 - Both players see that their result was set aside. A coach may set aside one of their own, and the other coaches see who did it.
 - A player is emailed when a partner invites them, answers, withdraws, calls off or gives the first impression, unless they turn that off.
+- Such a mail waits for the earlier ones about the same partner, and isn't dropped for a later one. It's given up if the relay refuses it for good, or still won't take it when it's three days old, and the next is then tried.
 - A name is shown on one line, with single spaces and no direction controls. One with nothing visible in it is shown as "Unnamed player".
 - A name is judged when someone joins, changes it or is invited by a coach, and a refusal's reason is shown beside it. It's judged as it's shown, ignoring case and invisible characters. A blank such as U+3164 is read both as a space and as nothing. Accents count.
 - Someone who is joining learns that a name is taken only once they've given the right code, and can then try any number of others with that code. They're told of the other refusals at once.

@@ -1,8 +1,9 @@
 // Tells a player by email what their partner has just done, or what the coach asks of them. A mail
 // never has an impression in it, and leaves the time to the page, which knows the reader's time
 // zone.
-import error
+import error { Verdict }
 import json { Json }
+import logging
 import smtp
 import server/backend { Tx }
 import server/jobs
@@ -11,43 +12,25 @@ import server/members
 import ./hit { Hit }
 import ./introduction { Pair }
 import ./mail_settings { Mailer }
+import ./news { Line, News, Unsent }
 import ./state { State, database }
-
-pub table News | subject: Str {
-  invited      | "You're invited to a hit"
-  recorded     | "Did you play?"
-  accepted     | "Your hit is confirmed"
-  declined     | "An invitation was declined"
-  withdrawn    | "An invitation was withdrawn"
-  called_off   | "A hit was called off"
-  rated        | "How was your hit?"
-  introduced   | "Your coach recommends a hit"
-  reminded     | "How did your hit go?"
-}
-
-fn News.sentence(self, partner: Str) -> Text {
-  match self {
-    :invited => "{partner} has invited you to a hit."
-    :recorded => "{partner} asks you to confirm that you've had a hit."
-    :accepted => "{partner} has confirmed your hit."
-    :declined => "{partner} has declined your invitation."
-    :withdrawn => "{partner} has withdrawn their invitation."
-    :called_off => "{partner} has called off a hit with you."
-    :rated => "{partner} has sealed their impression, so it's your turn."
-    :introduced => "Your coach recommends a hit with {partner}."
-    :reminded => "Your coach would like to know how your hit with {partner} went."
-  }
-}
-
-pub News is Json { is_saved = true }
 
 // Only a reminder has a `hit_id`.
 data Notice { from: Text, to: Text, news: News, hit_id: Text? = none }
 Notice is Json { is_saved = true }
 
-data Notices {}
+// A queue's jobs run in any order. So each line of news has just one, which mails the first in it.
+data Lines {}
 
-Notices is jobs.Queue {
+Lines is jobs.Queue {
+  name = "news"
+  Value = Line
+}
+
+// An earlier release queued its news here too, under the partner's id.
+data Introductions {}
+
+Introductions is jobs.Queue {
   name = "hit_mail"
   Value = Notice
 }
@@ -60,16 +43,24 @@ Reminders is jobs.Queue {
   Value = Notice
 }
 
+// How long a mail is tried for while the relay won't take it. That's also a queue's default.
+const patience = 72h
+
 // Queues a mail to the partner of whoever is making this change.
-pub fn tell_partner(edit tx: Tx, hit: Hit, news: News) {
-  notice = Notice { from: tx.user_id, to: hit.partner_of(tx.user_id), news }
-  Notices {}.add(edit tx, notice.from, notice)
+pub fn tell_partner(edit db: State, edit tx: Tx, hit: Hit, news: News) {
+  line = Line { from: tx.user_id, to: hit.partner_of(tx.user_id) }
+  line_up(edit db, edit tx, line, Unsent { news, since: tx.now })
+}
+
+fn line_up(edit db: State, edit tx: Tx, line: Line, unsent: Unsent) {
+  is_first = db.add_unsent(line, unsent)
+  if is_first { Lines {}.add(edit tx, line.from, line) }
 }
 
 // Queues a mail to each of the two. Owners take turns, so a whole round doesn't hold up other mail.
 pub fn tell_introduced(edit tx: Tx, pair: Pair) {
   for (from, to) in [(pair.one, pair.other), (pair.other, pair.one)] {
-    Notices {}.add(edit tx, "introductions", Notice { from, to, news: :introduced })
+    Introductions {}.add(edit tx, "introductions", Notice { from, to, news: :introduced })
   }
 }
 
@@ -80,11 +71,47 @@ pub fn queue_reminders(edit tx: Tx, hit_id: Str, hit: Hit) {
   }
 }
 
-// Sends the queued mail until the server stops. `account_mail` logs what's wrong with the settings.
-pub fn send_queued() {
+// Sends the news until the server stops. `account_mail` logs what's wrong with the settings.
+pub fn send_news() {
   mailer = mail_settings.mailer() catch _ { return }
   site_url = mail_settings.site_url() catch _ { return }
-  Notices {}.run_calls(database, :one_peer, job => send(mailer, site_url, job))
+
+  // A line would stop for good if its job were given up, so `send_first` gives up on a mail
+  // instead.
+  Lines {}.run(
+    database,
+    :one_peer,
+    job => send_first(mailer, site_url, job),
+    (db, tx, line, _) => move_up(edit db, edit tx, line),
+    options: jobs.Options { give_up: :not_ever },
+  )
+}
+
+// Returns once the line's first mail has gone, or never will.
+fn send_first(mailer: Mailer, site_url: Href, job: jobs.Job<Line>) {
+  Unsent { news, since } =
+    database.state().first_unsent(job.value) else panic("an empty line has no job")
+  notice = Notice { from: job.value.from, to: job.value.to, news }
+  verdict = send(mailer, site_url, job.idempotency_key, notice) else return
+  jobs.require_sent(verdict) catch why {
+    if verdict is not :give_up(_, _) and Clock.now() - since < patience { fail why }
+    logging.error("a mail about a hit was given up: {why}")
+  }
+}
+
+fn move_up(edit db: State, edit tx: Tx, line: Line) {
+  has_more = db.remove_first_unsent(line)
+  if has_more { Lines {}.add(edit tx, line.from, line) }
+}
+
+// The same for introductions.
+pub fn send_introductions() {
+  mailer = mail_settings.mailer() catch _ { return }
+  site_url = mail_settings.site_url() catch _ { return }
+  Introductions {}.run_calls(database, :one_peer, job => {
+    verdict = send(mailer, site_url, job.idempotency_key, job.value) else return
+    jobs.require_sent(verdict)
+  })
 }
 
 // The same for reminders. One that may have gone, as in a crash, isn't tried again.
@@ -95,9 +122,20 @@ pub fn send_reminders() {
   Reminders {}.run_calls(
     database,
     :one_peer,
-    job => send(mailer, site_url, job),
+    job => send_reminder(mailer, site_url, job),
     options: at_most_once,
   )
+}
+
+fn send_reminder(mailer: Mailer, site_url: Href, job: jobs.Job<Notice>) {
+  verdict = send(mailer, site_url, job.idempotency_key, job.value) else return
+
+  // A try that the relay didn't take isn't a reminder's one try.
+  if verdict is :retry(why) | :busy(why) and Clock.now() - job.added_at < patience {
+    fail jobs.again_in(max(why.wait(), 1m))
+  }
+
+  jobs.require_sent(verdict)
 }
 
 // Whether a reminder's reader has yet to give their impression, and still can.
@@ -112,29 +150,37 @@ fn is_owed(db: State, reminder: Notice) -> Bool {
     and not db.player(reminder.from).has_left
 }
 
-fn send(mailer: Mailer, site_url: Href, job: jobs.Job<Notice>) {
+// Tries the mail once, or returns none if it's not to be sent. `key` is the same at each try.
+fn send(mailer: Mailer, site_url: Href, key: Str, notice: Notice) -> Verdict<Text>? {
   // Nobody is reminded of an impression that they've given, even since the coach asked.
-  claim before deliver(_, _, _, _) {
-    job.value.news is not :reminded or last is_owed(_, job.value) returned true
+  claim before deliver(_, _, _, _, _) {
+    notice.news is not :reminded or last is_owed(_, notice) returned true
   }
 
-  reader = database.state().player(job.value.to)
-  if reader.has_left or not reader.wants_mail { return }
-  if job.value.news is :reminded and not is_owed(database.state(), job.value) { return }
-  account = database.members().get(job.value.to) else return
+  reader = database.state().player(notice.to)
+  if reader.has_left or not reader.wants_mail { return none }
+  if notice.news is :reminded and not is_owed(database.state(), notice) { return none }
+  account = try database.members().get(notice.to)
 
   // An earlier release let players invite someone who hadn't joined, and those hits remain.
-  if not account.invited { deliver(mailer, site_url, job, account) }
+  if account.invited { return none }
+  deliver(mailer, site_url, key, notice, account)
 }
 
 // main.stet makes this the only way to send mail that isn't about getting into an account.
-fn deliver(mailer: Mailer, site_url: Href, job: jobs.Job<Notice>, to: members.Member) {
+fn deliver(
+  mailer: Mailer,
+  site_url: Href,
+  key: Str,
+  notice: Notice,
+  to: members.Member,
+) -> Verdict<Text> {
   // Until someone has joined, nobody has confirmed that the address is theirs.
   proved require not to.invited
 
-  Notice { from, news, .. } = job.value
+  Notice { from, news, .. } = notice
   address =
-    smtp.Address.parse_international(to.name) else fail jobs.give_up(error.other("bad address"))
+    smtp.Address.parse_international(to.name) else return :give_up(error.other("bad address"), none)
   partner = database.state().player(from).name()
   message = smtp.Mail {
     sender: smtp.Mailbox { name: "An Even Game", address: mailer.sender },
@@ -143,16 +189,5 @@ fn deliver(mailer: Mailer, site_url: Href, job: jobs.Job<Notice>, to: members.Me
     text: "{news.sentence(partner)}\n\n{site_url}\n\nYou can turn these emails off in your account.\n",
   }
 
-  with mail.Transport = mailer.relay {
-    verdict = mail.try_send(job.idempotency_key, message)
-
-    // A try that the relay didn't take isn't a reminder's one try. Other mail also has three days.
-    if news is :reminded
-        and verdict is :retry(why) | :busy(why)
-        and Clock.now() - job.added_at < 72h {
-      fail jobs.again_in(max(why.wait(), 1m))
-    }
-
-    jobs.require_sent(verdict)
-  }
+  with mail.Transport = mailer.relay { mail.try_send(key, message) }
 }

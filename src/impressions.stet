@@ -23,6 +23,9 @@ export mutation give(user: User, edit db: State, edit tx: Tx, id: Text, said: Im
   db.seal(id, user.id, said)
   host_says = db.impression(user, id, hit.host)
   guest_says = db.impression(user, id, hit.guest)
-  if host_says is none or guest_says is none { hit_mail.tell_partner(edit tx, hit, :rated) }
+  if host_says is none or guest_says is none {
+    hit_mail.tell_partner(edit db, edit tx, hit, :rated)
+  }
+
   if agreed_result(id, hit, host_says, guest_says) is some(agreed) { db.results.insert(id, agreed) }
 }

@@ -59,6 +59,36 @@ test "an invitation follows the withdrawal of the last one, and waits for nobody
   })
 }
 
+test "a mail that's refused for good is given up, and the next still goes" {
+  play(() => {
+    (ann, ben, since) = (member("ann"), member("ben"), checkpoint())
+    refuse_address("ben", 550)
+    id = ann.invites(ben)
+    wait(5s)
+    expect since.was_logged("a mail about a hit was given up")
+    set_peer("smtp", :ok)
+    ann.client.send(Server.invitations.withdraw(id))
+    wait(15m)
+    expect inbox("ben", since) == ["ann has withdrawn their invitation."]
+  })
+}
+
+test "a mail is tried until it's three days old, however long it has waited in line" {
+  play(() => {
+    (ann, ben, since) = (member("ann"), member("ben"), checkpoint())
+    set_peer("smtp", each(:down, :status(450), :stall))
+    ann.client.send(Server.invitations.withdraw(ann.invites(ben)))
+    wait(2h)
+    _ = ann.invites(ben, 96h)
+    wait(71h)
+    set_peer("smtp", :ok)
+    since_back = checkpoint()
+    wait(30m)
+    expect inbox("ben", since_back) == ["ann has invited you to a hit."]
+    expect since.was_logged("a mail about a hit was given up")
+  })
+}
+
 // ## Any news, and any trouble
 
 type Who = ann | ben | cy

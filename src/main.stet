@@ -41,6 +41,9 @@ claim never uses mail.Transport except [
   hit_mail.deliver,
 ]
 
+// The news that's waiting to be mailed tells who has given an impression.
+claim never uses state.State.first_unsent except [hit_mail.send_first]
+
 // No other code can send a reminder without saving that it has.
 claim never uses hit_mail.queue_reminders except [introductions.remind]
 

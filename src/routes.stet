@@ -43,7 +43,8 @@ pub fn add(edit router: backend.Router) {
   backend.add_sign_out(edit router, database)
   router.background(() => account_mail.send_codes(database))
   router.background(() => account_mail.send_links(database))
-  router.background(() => hit_mail.send_queued())
+  router.background(() => hit_mail.send_news())
+  router.background(() => hit_mail.send_introductions())
   router.background(() => hit_mail.send_reminders())
 }
 

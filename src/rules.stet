@@ -227,3 +227,12 @@ fn reminds_and_no_more(before: State, after: State) -> Bool {
       and after.introductions.all_changes(before.introductions, (_, _, _) => false)
   })
 }
+
+// ## Mail
+
+fn keeps_news_in_order(before: State, after: State) -> Bool {
+  after.unsent.all_changes(before.unsent, (_, old_line, new_line) => {
+    (was, now) = (old_line else [], new_line else [])
+    (now.size >= was.size and now[..was.size] == was) or now == was[1..]
+  })
+}

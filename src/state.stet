@@ -2,6 +2,7 @@
 // synced to a log on disk before the reply is sent.
 part rules
 part sealed
+part unsent
 
 import server/backend { User }
 import server/members
@@ -15,6 +16,7 @@ import ../share/usage { Usage }
 import ./hit { Hit }
 import ./introduction { Introduction }
 import ./name { NameKeys, ShownName, UserName, are_same, head_coach, objection_to, shown_name }
+import ./news { Line, Unsent }
 import ./ranking/evidence { Evidence }
 import ./result { Result, agreed_result, in_use }
 import ./roles { Role }
@@ -89,6 +91,9 @@ pub type State {
 
   // When a coach sent each reminder, by hit. It doesn't say who was mailed, which is private.
   pub reminders: store.Table<Text, Moment> = store.Table(),
+
+  // Each line of news, by partner and by reader. The oldest comes first.
+  unsent: store.Table<(Text, Text), List<Unsent>> = store.Table(),
 }
 
 pub State is store.Tables
@@ -279,6 +284,7 @@ pub State is saved_state.Stored {
       set_asides,
       introductions: _,
       reminders: _,
+      unsent: _,
     } = after
 
     is_coach = tx.role >= Role.coach.rank()
@@ -414,5 +420,11 @@ pub State is saved_state.Stored {
       reminds_and_no_more(before, after),
     )
     proved require kept_quiet
+
+    kept_order = tx.keeps_rule(
+      "news only joins the back of its line, and only leaves from the front",
+      keeps_news_in_order(before, after),
+    )
+    proved require kept_order
   }
 }

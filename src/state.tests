@@ -1,6 +1,7 @@
 // These tests break each rule in `State.rules` on purpose. The mutations never do, so nothing else
 // would notice if a rule were weakened or removed.
 import ./hit { Plan, Status }
+import ./news { News }
 
 // For other modules' tests, which can't build a State.
 pub fn empty_club() -> State { State {} }
@@ -445,4 +446,23 @@ test "a reminder changes no hit, result or introduction" {
   })
 
   expect is_kept == not reminds
+}
+
+// ## Mail
+
+fn may_become(was: [News], now: [News]) -> Bool {
+  var before = State {}
+  before.unsent.put(("ann", "bo"), was.map(news => Unsent { news, since: Moment.epoch() }))
+  is_allowed_in(before, "ann", :player, club => {
+    club.unsent.put(("ann", "bo"), now.map(news => Unsent { news, since: Moment.epoch() }))
+  })
+}
+
+test "news only joins the back of its line, and only leaves from the front" {
+  expect may_become([:invited], [:invited, :withdrawn])
+  expect may_become([:invited, :withdrawn], [:withdrawn])
+  expect not may_become([:invited], [:withdrawn, :invited])
+  expect not may_become([:invited, :withdrawn], [:withdrawn, :invited])
+  expect not may_become([:invited, :withdrawn], [:invited])
+  expect not may_become([:invited, :withdrawn], [])
 }

@@ -1,0 +1,36 @@
+// What a mail can tell a player.
+import json { Json }
+
+pub table News | subject: Str {
+  invited      | "You're invited to a hit"
+  recorded     | "Did you play?"
+  accepted     | "Your hit is confirmed"
+  declined     | "An invitation was declined"
+  withdrawn    | "An invitation was withdrawn"
+  called_off   | "A hit was called off"
+  rated        | "How was your hit?"
+  introduced   | "Your coach recommends a hit"
+  reminded     | "How did your hit go?"
+}
+
+pub fn News.sentence(self, partner: Str) -> Text {
+  match self {
+    :invited => "{partner} has invited you to a hit."
+    :recorded => "{partner} asks you to confirm that you've had a hit."
+    :accepted => "{partner} has confirmed your hit."
+    :declined => "{partner} has declined your invitation."
+    :withdrawn => "{partner} has withdrawn their invitation."
+    :called_off => "{partner} has called off a hit with you."
+    :rated => "{partner} has sealed their impression, so it's your turn."
+    :introduced => "Your coach recommends a hit with {partner}."
+    :reminded => "Your coach would like to know how your hit with {partner} went."
+  }
+}
+
+pub News is Json { is_saved = true }
+
+// The news of one partner waits for one reader in a line, so that it's mailed in order.
+pub data Line { from: Text, to: Text }
+pub Line is Json { is_saved = true }
+
+pub data Unsent { news: News, since: Moment }
