@@ -20,7 +20,7 @@ To try it without waiting for a hit, choose "We've already played" when you invi
 - Nobody can choose another account's name, "Head coach" or a name like a web address. Look-alike letters and disguised addresses aren't caught.
 - An introduction lapses by the server's clock, and that's only saved later, as when either player is introduced again. Until then, setting the clock back can bring its card back, though never beside another.
 - A hit that its players disagree on goes on waiting in the coach's list, since anything else would tell of their impressions.
-- Mail about your hits with one partner is given to the relay in the order that things happened, but that order can't be promised beyond the relay. After a crash or a lost reply, a mail may go twice in a row. The coach's introductions and reminders can come before or after any other mail.
+- Mail about your hits with one partner is given to the relay in the order that things happened, but that order can't be promised beyond the relay. After a crash or a lost reply, a mail may go twice in a row. The coach's introductions and reminders can come before or after any other mail. What an earlier release left unsent is put in order at start-up, though that release may already have sent something newer.
 - A reminder is better lost than repeated, so one that's being sent as the server crashes, or as it's stopped while the mail relay is slow, may never arrive. One that's already on its way can't be stopped by giving the impression.
 - An earlier release didn't save which hit arranged an introduction, so that's worked out from the order of the pair's hits. If the clock was set back so that a lapsed invitation could be accepted, it may show another hit of theirs, or no outcome.
 

@@ -9,6 +9,7 @@ import server/backend { Tx }
 import server/jobs
 import server/mail
 import server/members
+import server/rules
 import ./hit { Hit }
 import ./introduction { Pair }
 import ./mail_settings { Mailer }
@@ -55,6 +56,24 @@ pub fn tell_partner(edit db: State, edit tx: Tx, hit: Hit, news: News) {
 fn line_up(edit db: State, edit tx: Tx, line: Line, unsent: Unsent) {
   is_first = db.add_unsent(line, unsent)
   if is_first { Lines {}.add(edit tx, line.from, line) }
+}
+
+// This runs at start-up, so the news that an earlier release left goes before any that's newer.
+pub fn line_up_earlier_news() {
+  database.change(rules.no_caller(), (db, tx) => {
+    var earlier = List<jobs.Job<Notice>>()
+    for id in db.players.all().keys() {
+      while Introductions {}.first_for(tx, id) is some(job) {
+        Introductions {}.cancel(edit tx, job)
+        earlier.push(job)
+      }
+    }
+
+    for job in earlier.sorted_by(it => it.added_at) {
+      Notice { from, to, news, .. } = job.value
+      line_up(edit db, edit tx, Line { from, to }, Unsent { news, since: job.added_at })
+    }
+  })
 }
 
 // Queues a mail to each of the two. Owners take turns, so a whole round doesn't hold up other mail.
