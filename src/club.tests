@@ -61,6 +61,14 @@ pub fn Member.outplays(self, other: Member) -> Text {
   id
 }
 
+pub fn Member.disables(self, player: Member) {
+  @client.send(Server.people.set_disabled(player.id, true))
+}
+
+pub fn Member.enables(self, player: Member) {
+  @client.send(Server.people.set_disabled(player.id, false))
+}
+
 pub fn Member.hits(self) -> List<ShownHit> { @client.send(Server.hits.mine()) }
 
 // Returns the words that the server refuses this call with.
