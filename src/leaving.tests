@@ -1,11 +1,12 @@
 // What a player's partners are told when a coach disables or enables them.
 import test_tabs { css }
 import server/scenarios { checkpoint, wait }
-import ./club { booked, member }
-import ./hit_mail { mail_to }
+import ./club { Member, booked, invitation_to, member }
+import ./hit_mail { inbox, mail_to }
 import ./introductions { head_coach }
 import ./main { play }
 import ./profile { change_profile }
+import ./invitations
 
 with scenarios
 
@@ -49,5 +50,88 @@ test "a closed hit keeps its card, and isn't said to be on again once its time h
     wait(48h)
     coach.enables(ben)
     expect mail_to("ann", since) == [has_left]
+  })
+}
+
+// ## Any club
+
+type Who = ann | ben | cy
+type Fate = accepted | unanswered | declined | withdrawn | called_off
+data Meeting { host: Who, guest: Who, fate: Fate }
+type Step = disable(Who) | enable(Who) | wait_half_a_day
+
+fn Meeting.is_between(self, one: Who, other: Who) -> Bool {
+  (@host, @guest) == (one, other) or (@host, @guest) == (other, one)
+}
+
+// Returns those that were accepted and still stand, each with when it begins.
+fn arrange(players: [Member], meetings: [Meeting]) -> List<(Meeting, Moment)> {
+  var standing = List<(Meeting, Moment)>()
+  for number, meeting in meetings {
+    (host, guest) = (players[Int(meeting.host)], players[Int(meeting.guest)])
+    delay = 6h * number + 1m * number + 3h
+
+    // It's refused if they're one player, or have an invitation that's unanswered.
+    id = host.client.send(invitation_to(guest, delay)) catch _ { continue }
+    match meeting.fate {
+      :unanswered => {}
+      :declined => guest.client.send(Server.invitations.decline(id))
+      :withdrawn => host.client.send(Server.invitations.withdraw(id))
+      :accepted | :called_off => guest.client.send(Server.invitations.accept(id))
+    }
+
+    if meeting.fate is :called_off { host.client.send(Server.invitations.call_off(id)) }
+    if meeting.fate is :accepted { standing.push((meeting, Clock.now() + delay)) }
+  }
+
+  standing
+}
+
+test "a player is mailed exactly when a coach turns their hits to come with someone off or on" (
+  meetings: [Meeting; 10],
+  steps: [Step; 10],
+  without_mail: Who?,
+) {
+  set_time_limit(5m)
+  play(() => {
+    (players, coach) = (Who.all.map(who => member(who.name)), head_coach())
+    standing = arrange(players, meetings)
+    if without_mail is some(who) {
+      change_profile(players[Int(who)], own => { own.wants_mail = false })
+    }
+
+    wait(30s)
+    var away = Set<Who>()
+    for step in steps {
+      (was_away, since) = (copy away, checkpoint())
+      match step {
+        :disable(who) => {
+          coach.disables(players[Int(who)])
+          away.add(who)
+        }
+        :enable(who) => {
+          coach.enables(players[Int(who)])
+          away.swap_remove(who)
+        }
+        :wait_half_a_day => wait(12h)
+      }
+
+      wait(5s)
+      for reader in Who.all {
+        partners = Who.all.filter(
+          who => away.has(who) != was_away.has(who)
+            and not away.has(reader)
+            and without_mail != reader
+            and standing.any(
+              ((hit, starts)) => hit.is_between(reader, who) and Clock.now() < starts
+            )
+        )
+        expect inbox(reader.name, since) == partners.map(who => if away.has(who) {
+          "{who.name} has left the club, so your planned hits together are off."
+        } else {
+          "{who.name} is back at the club, so your planned hits together are on again."
+        })
+      }
+    }
   })
 }
