@@ -70,7 +70,8 @@ Mail:
 - A partner is tried once an accepted hit with them has begun, whatever was said of it, unless it's called off. Nobody is suggested while a hit with them is planned.
 - Suggestions begin with those who share a usual time, and then go by how many partners both found even. A flagged band still gets them, and its players aren't told of the flag.
 - Someone who isn't open to invitations can't be invited and isn't suggested. They keep their band and their hits, and can still invite others.
-- Someone who is disabled has left. Their unfinished hits are closed, but their results still count, and the coach sees them marked "(left)". Enabling them opens those hits again. Their partners aren't emailed about either.
+- Someone who is disabled has left. Their unfinished hits are closed, but their results still count, and the coach sees them marked "(left)". Enabling them opens those hits again.
+- When someone is disabled, each partner who has an accepted hit with them that hasn't begun gets one mail that their planned hits are off. When they're enabled, each who then has such a hit gets one that they're on again. Someone who has left or turned mail off gets neither, even if they're back before it would have gone. Disabling or enabling someone who is already so sends nothing.
 - Groups that no result connects get separate ladders. Bands that haven't been compared may be on the same rung or on different ones. A band that fits several rungs goes on the middle one, and says so.
 - A loop takes up no rung, and the bands above it stay above those below it.
 - A contradiction is an uneven result with the shortest chain of others that denies it. The ladder draws a loop's 12 shortest, and Results has a button for every result that's on any of them. An even result that's only on another way round can't be set aside yet, since everything that's denied would still be denied without it.

@@ -1,4 +1,4 @@
-// Tells a player by email what their partner has just done, or what the coach asks of them. A mail
+// Tells a player by email what has become of their hits, or what the coach asks of them. A mail
 // never has an impression in it, and leaves the time to the page, which knows the reader's time
 // zone.
 import error { Verdict }
@@ -51,6 +51,38 @@ const patience = 72h
 pub fn tell_partner(edit db: State, edit tx: Tx, hit: Hit, news: News) {
   line = Line { from: tx.user_id, to: hit.partner_of(tx.user_id) }
   line_up(edit db, edit tx, line, Unsent { news, since: tx.now })
+}
+
+// Queues one mail to each partner who is expecting to play this player.
+pub fn tell_partners_of(edit db: State, edit tx: Tx, id: Str, news: News) {
+  for to in partners_to_tell(db, id, tx.now) {
+    line_up(edit db, edit tx, Line { from: id, to }, Unsent { news, since: tx.now })
+  }
+}
+
+fn partners_to_tell(db: State, id: Str, now: Moment) -> Set<Text> {
+  claim every partner: Text {
+    result.has(partner)
+      == (db.players.row(partner) is some(reader)
+        and not reader.has_left
+        and reader.wants_mail
+        and any hit_id: Text {
+          db.hits.row(hit_id) is some(hit)
+            and hit.is_between(id, partner)
+            and hit.status is :accepted
+            and now < hit.plan.starts
+        })
+  }
+
+  var partners = Set<Text>()
+  for hit in db.hits.all_with_key(it => it.player, id).values() {
+    partner = hit.partner_of(id)
+    if hit.status is :accepted and not hit.is_played(now) and db.player(partner).gets_mail() {
+      partners.add(partner)
+    }
+  }
+
+  partners
 }
 
 fn line_up(edit db: State, edit tx: Tx, line: Line, unsent: Unsent) {
@@ -176,8 +208,7 @@ fn send(mailer: Mailer, site_url: Href, key: Str, notice: Notice) -> Verdict<Tex
     notice.news is not :reminded or last is_owed(_, notice) returned true
   }
 
-  reader = database.state().player(notice.to)
-  if reader.has_left or not reader.wants_mail { return none }
+  if not database.state().player(notice.to).gets_mail() { return none }
   if notice.news is :reminded and not is_owed(database.state(), notice) { return none }
   account = try database.members().get(notice.to)
 

@@ -1,10 +1,12 @@
 // What a player's partners are told when a coach disables or enables them.
+import tasks
 import test_tabs { css }
 import server/scenarios { checkpoint, wait }
 import ./club { Member, booked, invitation_to, member }
 import ./hit_mail { inbox, mail_to }
 import ./introductions { head_coach }
 import ./main { play }
+import ./people { invited }
 import ./profile { change_profile }
 import ./invitations
 
@@ -49,6 +51,17 @@ test "a closed hit keeps its card, and isn't said to be on again once its time h
     tab.close()
     wait(48h)
     coach.enables(ben)
+    expect mail_to("ann", since) == [has_left]
+  })
+}
+
+test "two coaches who disable someone at once send one mail" {
+  play(() => {
+    (ann, ben, (client, id)) = (member("ann"), member("ben"), invited("zoe", :coach))
+    _ = booked(ann, ben, 24h)
+    wait(30s)
+    (coaches, since) = ([head_coach(), Member { client, id }], checkpoint())
+    simulate(only: [], () => _ = tasks.map_index(2, i => coaches[i].disables(ben)))
     expect mail_to("ann", since) == [has_left]
   })
 }

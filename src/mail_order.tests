@@ -5,6 +5,7 @@ import server/scenarios {
 import ./club { Member, booked, member }
 import ./hit { Plan }
 import ./hit_mail { inbox }
+import ./introductions { head_coach }
 import ./invitations
 import ./main { play }
 import ./impressions
@@ -56,6 +57,27 @@ test "an invitation follows the withdrawal of the last one, and waits for nobody
     expect inbox("ben", since)
       == ["ann has withdrawn their invitation.", "ann has invited you to a hit."]
     expect inbox("cy", since) == []
+  })
+}
+
+test "news that a partner has left or is back keeps its place among the rest" {
+  play(() => {
+    (ann, ben, coach, since) = (member("ann"), member("ben"), head_coach(), checkpoint())
+    set_peer("smtp", :status(421))
+    _ = booked(ann, ben, 24h)
+    coach.disables(ben)
+    wait(1m)
+    coach.enables(ben)
+    wait(1m)
+    set_peer("smtp", :ok)
+    coach.disables(ben)
+    wait(15m)
+    expect inbox("ann", since) == [
+      "ben has confirmed your hit.",
+      "ben has left the club, so your planned hits together are off.",
+      "ben is back at the club, so your planned hits together are on again.",
+      "ben has left the club, so your planned hits together are off.",
+    ]
   })
 }
 

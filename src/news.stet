@@ -11,6 +11,8 @@ pub table News | subject: Str {
   rated        | "How was your hit?"
   introduced   | "Your coach recommends a hit"
   reminded     | "How did your hit go?"
+  left         | "Your planned hits are off"
+  back         | "Your planned hits are on again"
 }
 
 pub fn News.sentence(self, partner: Str) -> Text {
@@ -24,6 +26,8 @@ pub fn News.sentence(self, partner: Str) -> Text {
     :rated => "{partner} has sealed their impression, so it's your turn."
     :introduced => "Your coach recommends a hit with {partner}."
     :reminded => "Your coach would like to know how your hit with {partner} went."
+    :left => "{partner} has left the club, so your planned hits together are off."
+    :back => "{partner} is back at the club, so your planned hits together are on again."
   }
 }
 

@@ -10,6 +10,7 @@ import server/members
 import server/password_reset
 import ./account { UserName }
 import ./account_mail
+import ./hit_mail
 import ./name { head_coach }
 import ./naming
 import ./roles
@@ -78,7 +79,7 @@ Invitation is backend.Change {
 // Removes someone who hasn't accepted, which ends their link and frees their address.
 export mutation withdraw(staff: Staff, edit db: State, edit tx: Tx, id: Text) {
   members.withdraw_invitation(edit tx, id, members.as_staff(staff), database)
-  set_has_left(edit db, id, true, tx.now)
+  set_has_left(edit db, edit tx, id, true)
 }
 
 export mutation set_role(staff: Staff, edit _db: State, edit tx: Tx, id: Text, role: Role) {
@@ -100,10 +101,14 @@ export mutation set_disabled(
     members.enable(edit tx, id, members.as_staff(staff), database)
   }
 
-  set_has_left(edit db, id, is_disabled, tx.now)
+  set_has_left(edit db, edit tx, id, is_disabled)
 }
 
-fn set_has_left(edit db: State, id: Str, has_left: Bool, now: Moment) {
+fn set_has_left(edit db: State, edit tx: Tx, id: Str, has_left: Bool) {
+  if db.player(id).has_left != has_left {
+    hit_mail.tell_partners_of(edit db, edit tx, id, if has_left { :left } else { :back })
+  }
+
   _ = db.players.update(id, player => { player.has_left = has_left })
-  if has_left { db.end_introduction(id, :withdrawn, now) }
+  if has_left { db.end_introduction(id, :withdrawn, tx.now) }
 }

@@ -35,6 +35,7 @@ pub Player is store.Row { typed_name as "name" }
 pub fn Player.new(name: UserName) -> Player { Player { typed_name: name } }
 pub fn Player.rename(edit self, name: UserName) { @typed_name = name }
 pub fn Player.name(self) -> ShownName { shown_name(@typed_name) }
+pub fn Player.gets_mail(self) -> Bool { @wants_mail and not @has_left }
 
 pub fn Player.label(self) -> Text {
   if @has_left { "{@name()} (left)" } else { @name() }
