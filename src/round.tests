@@ -184,6 +184,24 @@ test "a round that the coach has begun on stays put, and they're told if it can'
   })
 }
 
+test "a pair stays unticked when a new name puts the other player first" with test_tabs {
+  play(() => {
+    (ann, ben, cy, di, coach) = four_and_coach()
+    tab = coach.client.open_tab("/introductions")
+    tab.click("ann with ben")
+    change_profile(ann, own => { own.name = "Beth Ann" })
+    wait(5s)
+    tab.click("Show the new round")
+    expect not tab.is_checked("ben with Beth Ann")
+    tab.click("Send 1 introduction")
+    expect cards([ann, ben, cy, di]) == ["", "", "di", "cy"]
+
+    tab.click("ben with Beth Ann")
+    tab.click("Send 1 introduction")
+    expect listed(coach) == ["ben with Beth Ann: Open", "cy with di: Open"]
+  })
+}
+
 test "a rematch reads like any introduction, and only its result ends the loop" with test_tabs {
   play(() => {
     (ann, ben, cy, di, coach) = four_and_coach()
