@@ -43,6 +43,7 @@ Introductions:
 - The app never proposes a pair of whom just one reaches the other. One player reaches another if a chain of results in use leads from the first to the second, with each step even or from stronger to weaker.
 - An introduction that has ended never reopens. Lapsing goes by the server's clock, as an invitation's does.
 - Only its two players and coaches see an introduction. It gives the players no reason, standing or rung. A coach may learn that two players have played or planned a hit, but nothing more about their impressions.
+- A pair that the coach has unticked isn't sent with the round, unless they tick it again or leave the screen. It's the same two players, whatever they're called and whichever comes first.
 - An Arranged introduction follows the hit whose acceptance arranged it, whatever the pair play later.
 
 Reminders:
@@ -95,7 +96,7 @@ Mail:
 - A round only proposes free players who are untried, have no hit planned together and weren't introduced to each other in the last 90 days, however that ended. Each has to reach the other, or neither, and they have to share a usual time, unless one has given none.
 - A round takes pairs by the smallest difference in standing, skipping any with a player who's already paired. Ties go alphabetically, ignoring case, by the pair's earlier name and then its other. "Émile" goes among the Es, and "Court 10" before "Court 2". Those who are left over are listed alphabetically. Looking saves nothing.
 - The coach unticks any pairs, and sends the rest in one step. If one of those can no longer be introduced, nothing is sent, and the coach is told the first such pair and why. A pair that would merely no longer be proposed is still sent.
-- The round on the screen follows the club until the coach ticks or unticks a pair. It then stays as it is until they send it or ask for the new one. A pair stays unticked until they leave the screen.
+- The round on the screen follows the club until the coach ticks or unticks a pair. It then stays as it is until they send it or ask for the new one.
 - A coach can also introduce any two who can be introduced by hand, or by "Recommend a rematch" beside a result in a contradiction on the ladder. The players can't tell which way it was done.
 - Any coach sees every introduction, newest first, with its players, coach, date and state, and can withdraw an open one.
 - Only an Arranged introduction has an outcome. That's "Booked for" and a date until its hit begins, "Called off", or the hit's result as on Results, even if that's been replaced or set aside. Otherwise it's "Waiting for an agreed result", whoever has answered, or "Closed, as a player has left" while either is disabled.

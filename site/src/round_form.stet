@@ -7,11 +7,11 @@ import ../../src/round { FreePlayer, Proposal, Round }
 pub view RoundForm(latest: Round) {
   // Once the coach has begun to choose, a new pair mustn't slip in among those that are ticked.
   var held: Round? = none
-  var unticked: List<Pair> = []
+  var unticked: List<PairKey> = []
   live shown = @held else latest
-  live ticked = @shown.pairs.map(ids_of).filter(pair => not @unticked.has(pair))
+  live ticked = @shown.pairs.filter(pair => not @unticked.has(key_of(pair))).map(ids_of)
 
-  fn set_ticked(pair: Pair, is_ticked: Bool) {
+  fn set_ticked(pair: PairKey, is_ticked: Bool) {
     if @held is none { @held = latest }
     if is_ticked { @unticked.retain(other => other != pair) } else { @unticked.push(pair) }
   }
@@ -45,8 +45,8 @@ pub view RoundForm(latest: Round) {
               <input
                 type="checkbox"
                 aria-label="{pair.one.name} with {pair.other.name}"
-                checked={not @unticked.has(ids_of(pair))}
-                on.change={set_ticked(ids_of(pair), checked)}
+                checked={not @unticked.has(key_of(pair))}
+                on.change={set_ticked(key_of(pair), checked)}
               />
               <span><Standing player={pair.one}/> " with " <Standing player={pair.other}/></span>
             </label>
@@ -77,6 +77,18 @@ pub view RoundForm(latest: Round) {
 }
 
 fn ids_of(pair: Proposal) -> Pair { Pair { one: pair.one.id, other: pair.other.id } }
+
+// A new name can put the other player first, so a pair is remembered in the order of its ids.
+data PairKey { lower: Text, higher: Text } where lower <= higher
+
+fn key_of(pair: Proposal) -> PairKey {
+  (one, other) = (pair.one.id, pair.other.id)
+  if one < other {
+    PairKey { lower: one, higher: other }
+  } else {
+    PairKey { lower: other, higher: one }
+  }
+}
 
 view Standing(player: FreePlayer) {
   <strong>{player.name}</strong>
