@@ -3,6 +3,7 @@ import test_tabs { BrowserTab, css }
 import server/scenarios { becomes_true, wait }
 import ./account { signed_in }
 import ./club { booked, member, played }
+import ./introductions { head_coach }
 import ./invitations
 import ./main { play }
 import ./review
@@ -50,6 +51,49 @@ test "hits are listed soonest first, and can be declined or withdrawn there" {
     tab.click("Decline cy")
     expect tab.texts(css("#coming-up h3")) == ["cy", "di", "bo"]
     expect tab.texts(css("#coming-up .badge")) == ["Declined", "Confirmed", "Withdrawn"]
+  })
+}
+
+test "a nuisance's invitations leave the home screen, and hits that fell through stay" {
+  play(() => {
+    (ann, ben, cy, di) = (member("ann"), member("ben"), member("cy"), member("di"))
+    _ = booked(ann, cy, 24h * 89)
+    di.client.send(Server.invitations.call_off(booked(ann, di, 24h * 10)))
+    for _ in 0..19 {
+      ben.client.send(Server.invitations.withdraw(ben.invites(ann, 24h * 80)))
+    }
+
+    (_, coach) = (ben.invites(ann, 24h * 80), head_coach())
+    coach.disables(ben)
+    tab = ann.client.open_tab("/")
+    expect tab.texts(css(".hit :is(h3, .badge)")) == ["di", "Called off", "cy", "Confirmed"]
+    expect ann.hits().size == 22
+
+    coach.enables(ben)
+    wait(5s)
+    expect tab.texts(css("#my-turn h3")) == ["ben"]
+    tab.click("Decline ben")
+    expect tab.texts(css(".hit h3")) == ["di", "cy"]
+    expect signed_in("ben").open_tab("/").texts(css("#coming-up .badge"))
+      == List.filled(19, Text("Withdrawn")) + ["Declined"]
+  })
+}
+
+test "invitations that came to nothing don't push a hit out of Lately, though one that lapsed stays" {
+  play(() => {
+    (ann, ben, cy, di) = (member("ann"), member("ben"), member("cy"), member("di"))
+    _ = (ann.matches(cy), di.invites(ann))
+    ben.client.send(Server.invitations.withdraw(ben.invites(ann)))
+    ann.client.send(
+      Server.invitations.decline(ben.client.send(Server.invitations.record(ann.id, Plan {
+        starts: Clock.now(),
+      })))
+    )
+    _ = ben.invites(ann)
+    wait(2h)
+    head_coach().disables(ben)
+    expect ann.client.open_tab("/").texts(css("#lately :is(h3, .badge)"))
+      == ["di", "Not answered in time", "cy", "Counts"]
   })
 }
 
