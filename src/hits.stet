@@ -5,7 +5,7 @@ import ../share/impression { Impression }
 import ../share/stage { Stage }
 import ../share/usage { Usage }
 import ./access { OwnHit }
-import ./hit { Plan }
+import ./hit { Hit, Plan }
 import ./state { State }
 
 pub data ShownHit {
@@ -29,6 +29,8 @@ export query mine(user: User, db: State, now: Now) -> List<ShownHit> {
       == (db.hits.row(id) is some(saved) and (saved.host == user.id or saved.guest == user.id))
   }
 
+  claim succeeds and every listed in result { db.hits.row(listed.id)?.plan == listed.plan }
+
   my_hits = access.own_hits(db, user, now).sorted_by(own => own.hit.plan.starts)
   usages = db.usages(my_hits.filter_map(own => db.results.get(own.id)))
   my_hits.map(own => shown(db, user, own, usages.get(own.id)))
@@ -44,8 +46,33 @@ const lately_size = 3
 
 // A hit that has fallen through stays in `coming_up` until its time, so that nobody turns up to it.
 export query agenda(user: User, db: State, now: Now) -> Agenda {
+  // An accepted hit stays on the home screen until its time, even if it has fallen through. So does
+  // any invitation but one that's void.
+  claim succeeds and every id: Text {
+    if db.hits.row(id) is some(hit)
+        and (hit.host == user.id or hit.guest == user.id)
+        and now < hit.plan.starts
+        and (hit.status is :accepted | :called_off or not is_void_for(db, user.id, hit)) {
+      any card in result.my_turn + result.coming_up { card.id == id }
+    }
+  }
+
+  // A void invitation is nowhere on it.
+  claim succeeds and every card in result.my_turn + result.coming_up + result.lately {
+    db.hits.row(card.id) is some(hit) and not is_void_for(db, user.id, hit)
+  }
+
   var sorted = Agenda {}
-  for hit in mine(user, db, now) {
+  all = mine(user, db, now)
+  for done, hit in all {
+    invariant every seen in all[..done] {
+      if db.hits.row(seen.id) is some(saved)
+          and now < saved.plan.starts
+          and not is_void_for(db, user.id, saved) {
+        sorted.my_turn.has(seen) or sorted.coming_up.has(seen)
+      }
+    }
+
     if hit.stage is :to_answer | :to_rate {
       sorted.my_turn.push(hit)
     } else if hit.stage.is_planned() or hit.plan.starts > now {
@@ -58,6 +85,14 @@ export query agenda(user: User, db: State, now: Now) -> Agenda {
   sorted.lately.reverse()
   sorted.lately.truncate(lately_size)
   sorted
+}
+
+// An invitation is void for its guest once it's withdrawn or declined, or while it's unanswered and
+// its sender has left.
+spec fn is_void_for(db: State, player: Str, hit: Hit) -> Bool {
+  hit.guest == player
+    and (hit.status is :withdrawn | :declined
+      or (hit.status is :invited and db.players.row(hit.host)?.has_left == true))
 }
 
 fn shown(db: State, user: User, own: OwnHit, usage: Usage?) -> ShownHit {
