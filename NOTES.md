@@ -20,6 +20,7 @@ Hits:
 - The players, the time and the place of a hit never change after the invitation is sent.
 - No hit is ever accepted less than 6 hours from another accepted hit of the same pair, going by when they begin.
 - Only a hit's two players can call it off, and neither can once they've given their impression.
+- An accepted hit stays on my home screen until its time, even if it has fallen through.
 
 Impressions:
 - Only a hit's two players give an impression of it, once each, after it was accepted and has begun.
@@ -65,7 +66,8 @@ Mail:
 - A pair has one unanswered invitation at a time. Clashes with other partners aren't checked, and no court is booked.
 - A player can send or record 20 invitations in 24 hours.
 - An invitation's card tells its guest who invites them. Partners says "No times given" for someone who has none, and an empty "Coming up" is one line.
-- A hit that has fallen through stays under "Coming up" until its time. Times are shown in the device's time zone.
+- An invitation is nowhere on its guest's home screen once it's withdrawn or declined, or while it's unanswered and its sender has left, even if it has lapsed. That goes for a recorded hit too. History keeps it, and its sender has it under "Coming up" until its time.
+- Times are shown in the device's time zone.
 - An impression has no deadline. A player can say "We didn't play" instead, and the other's impression then stays sealed.
 - "Latest" goes by when a hit began, and not by when it was answered. A later hit that the two disagree on changes nothing.
 - A partner is tried once an accepted hit with them has begun, whatever was said of it, unless it's called off. Nobody is suggested while a hit with them is planned.

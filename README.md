@@ -18,6 +18,7 @@ To try it without waiting for a hit, choose "We've already played" when you invi
 ## What it can't stop
 - A pair's hits have to begin at least 6 hours apart, so that they can't enter one twice and answer again. Two players who agree on a false time can't be stopped.
 - Nobody can choose another account's name, "Head coach" or a name like a web address. Look-alike letters and disguised addresses aren't caught.
+- A nuisance can invite and withdraw 20 times a day. That leaves nothing on their guest's home screen, but each step sends a mail. The cure is for a coach to disable them, though mail that's already waiting still goes.
 - An introduction lapses by the server's clock, and that's only saved later, as when either player is introduced again. Until then, setting the clock back can bring its card back, though never beside another.
 - A hit that its players disagree on goes on waiting in the coach's list, since anything else would tell of their impressions.
 - Mail about your hits with one partner is given to the relay in the order that things happened, but that order can't be promised beyond the relay. After a crash or a lost reply, a mail may go twice in a row. The coach's introductions and reminders can come before or after any other mail. What an earlier release left unsent is put in order at start-up, though that release may already have sent something newer.

@@ -47,10 +47,12 @@ test "hits are listed soonest first, and can be declined or withdrawn there" {
     (ann, bo, cy, di) = (member("ann"), member("bo"), member("cy"), member("di"))
     _ = (ann.invites(bo, 3h), cy.invites(ann, 1h), booked(di, ann, 2h))
     tab = ann.client.open_tab("/")
+    expect tab.texts(css(".hit h3")) == ["cy", "di", "bo"]
     tab.click("Withdraw the invitation to bo")
     tab.click("Decline cy")
-    expect tab.texts(css("#coming-up h3")) == ["cy", "di", "bo"]
-    expect tab.texts(css("#coming-up .badge")) == ["Declined", "Confirmed", "Withdrawn"]
+    expect tab.texts(css("#coming-up h3")) == ["di", "bo"]
+    expect tab.texts(css("#coming-up .badge")) == ["Confirmed", "Withdrawn"]
+    expect cy.client.open_tab("/").texts(css("#coming-up .badge")) == ["Declined"]
   })
 }
 
@@ -79,7 +81,7 @@ test "a nuisance's invitations leave the home screen, and hits that fell through
   })
 }
 
-test "invitations that came to nothing don't push a hit out of Lately, though one that lapsed stays" {
+test "void invitations don't push a hit out of Lately, where one that lapsed stays" {
   play(() => {
     (ann, ben, cy, di) = (member("ann"), member("ben"), member("cy"), member("di"))
     _ = (ann.matches(cy), di.invites(ann))
