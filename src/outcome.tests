@@ -1,6 +1,7 @@
 import test_tabs { css }
-import server/scenarios { wait }
+import server/scenarios { checkpoint, wait }
 import ./club { Member, booked, member, played }
+import ./hit_mail { mail_to }
 import ./introductions { introduce }
 import ./invitations
 import ./main { play }
@@ -88,6 +89,23 @@ test "a hit that has begun waits for a result, and is closed while a player has 
     expect cells(coach) == ["Arranged", "Closed, as a player has left"]
     coach.client.send(Server.people.set_disabled(leaver.id, false))
     expect cells(coach) == ["Arranged", "Waiting for an agreed result", "Remind"]
+  })
+}
+
+test "a hit that's still to come is closed while a player has left, unless it was called off"
+    with test_tabs {
+  play(() => {
+    (ann, ben, coach) = introduced()
+    id = booked(ann, ben, 48h)
+    coach.disables(ben)
+    expect cells(coach) == ["Arranged", "Closed, as a player has left"]
+    coach.enables(ben)
+    expect cells(coach) == ["Arranged", "Booked for Mar 3, 2027"]
+    ann.client.send(Server.invitations.call_off(id))
+    wait(30s)
+    since = checkpoint()
+    coach.disables(ben)
+    expect cells(coach) == ["Arranged", "Called off"] and mail_to("ann", since) == []
   })
 }
 
