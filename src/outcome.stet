@@ -39,6 +39,16 @@ fn first_accepted_since(db: State, id: Str, made: Introduction) -> (Text, Hit)? 
 }
 
 pub fn outcome_of(db: State, now: Moment, hit_id: Str, hit: Hit) -> Outcome {
+  spec has_lost_a_player =
+    db.players.row(hit.host)?.has_left == true or db.players.row(hit.guest)?.has_left == true
+  spec is_settled = db.results.row(hit_id) is not none or hit.status is :called_off
+
+  // A hit never looks on when it's off.
+  claim if result is :booked(_) | :waiting | :reminded { not has_lost_a_player and not is_settled }
+
+  // It's closed for just as long as a player is away, whether or not it has begun.
+  claim (result is :closed) == (has_lost_a_player and not is_settled)
+
   if db.results.get(hit_id) is some(agreed) {
     return :agreed(db.summary(agreed.first, agreed.second, agreed.is_even))
   }
