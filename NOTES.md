@@ -101,7 +101,7 @@ Mail:
 - The round on the screen follows the club until the coach ticks or unticks a pair. It then stays as it is until they send it or ask for the new one.
 - A coach can also introduce any two who can be introduced by hand, or by "Recommend a rematch" beside a result in a contradiction on the ladder. The players can't tell which way it was done.
 - Any coach sees every introduction, newest first, with its players, coach, date and state, and can withdraw an open one.
-- Only an Arranged introduction has an outcome. That's "Booked for" and a date until its hit begins, "Called off", or the hit's result as on Results, even if that's been replaced or set aside. Otherwise it's "Waiting for an agreed result", whoever has answered, or "Closed, as a player has left" while either is disabled.
+- Only an Arranged introduction has an outcome. That's "Called off", or the hit's result as on Results, even if that's been replaced or set aside. Otherwise it's "Closed, as a player has left" while either is disabled, even before the hit begins. Otherwise it's "Booked for" and a date until the hit begins, and then "Waiting for an agreed result", whoever has answered.
 - An introduction that an earlier release saved as Arranged follows the pair's first accepted hit of those sent after it, even if that was called off.
 - A hit that's waiting has "Remind", which any coach can use once. The row then says "Reminded" for as long as it waits. A closed hit can't be reminded, since neither player can answer.
 - A reminder goes to each player who still owes their impression when the mail is sent, unless they've turned mail off. Nobody owes one for a hit that's been called off or closed. The coach isn't told who got one.

@@ -54,7 +54,7 @@ pub fn outcome_of(db: State, now: Moment, hit_id: Str, hit: Hit) -> Outcome {
   }
 
   if hit.status is :called_off { return :called_off }
-  if not hit.is_played(now) { return :booked(hit.plan.starts) }
   if db.player(hit.host).has_left or db.player(hit.guest).has_left { return :closed }
+  if not hit.is_played(now) { return :booked(hit.plan.starts) }
   if db.reminders.has(hit_id) { :reminded } else { :waiting }
 }
