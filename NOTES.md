@@ -1,7 +1,7 @@
 # Notes
 
 ## Open questions
-- May a coach learn that both players of a hit have answered, and disagreed? The rule below says that they learn nothing about impressions but an agreed result. So such a hit goes on "Waiting for an agreed result", and has "Remind", which then mails nobody. Ending its wait would tell the coach that it's over, but needs that rule loosened.
+- Should someone who is enabled be told of a partner who left while they were away? Someone who has left gets no mail, and nothing is made up for afterward. So if Ann is disabled, then Ben, and then Ann is enabled, only her card says that their hit is off.
 
 ## Rules that always hold
 Who may see and do what:
@@ -103,6 +103,7 @@ Mail:
 - Any coach sees every introduction, newest first, with its players, coach, date and state, and can withdraw an open one.
 - Only an Arranged introduction has an outcome. That's "Called off", or the hit's result as on Results, even if that's been replaced or set aside. Otherwise it's "Closed, as a player has left" while either is disabled, even before the hit begins. Otherwise it's "Booked for" and a date until the hit begins, and then "Waiting for an agreed result", whoever has answered.
 - An introduction that an earlier release saved as Arranged follows the pair's first accepted hit of those sent after it, even if that was called off.
+- A coach doesn't learn that a pair disagreed, so their hit goes on waiting, and its "Remind" mails nobody.
 - A hit that's waiting has "Remind", which any coach can use once. The row then says "Reminded" for as long as it waits. A closed hit can't be reminded, since neither player can answer.
 - A reminder goes to each player who still owes their impression when the mail is sent, unless they've turned mail off. Nobody owes one for a hit that's been called off or closed. The coach isn't told who got one.
 - A reminder is tried for three days while the mail relay won't take it. If it may have gone, as when the server crashes while sending it, it isn't sent again.
