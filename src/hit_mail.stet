@@ -55,34 +55,44 @@ pub fn tell_partner(edit db: State, edit tx: Tx, hit: Hit, news: News) {
 
 // Queues one mail to each partner who is expecting to play this player.
 pub fn tell_partners_of(edit db: State, edit tx: Tx, id: Str, news: News) {
-  for to in partners_to_tell(db, id, tx.now) {
+  for to in partners_expecting(db, id, tx.now) {
+    invariant db.extends_lines_of(old db)
+
+    // `send` asks too, but by then they may be back.
+    if not db.player(to).gets_mail() { continue }
     line_up(edit db, edit tx, Line { from: id, to }, Unsent { news, since: tx.now })
   }
 }
 
-fn partners_to_tell(db: State, id: Str, now: Moment) -> Set<Text> {
+fn partners_expecting(db: State, id: Str, now: Moment) -> Set<Text> {
   claim every partner: Text {
-    result.has(partner)
-      == (db.players.row(partner) is some(reader)
-        and not reader.has_left
-        and reader.wants_mail
-        and any hit_id: Text {
-          db.hits.row(hit_id) is some(hit)
-            and hit.is_between(id, partner)
-            and hit.status is :accepted
-            and now < hit.plan.starts
-        })
-  }
-
-  var partners = Set<Text>()
-  for hit in db.hits.all_with_key(it => it.player, id).values() {
-    partner = hit.partner_of(id)
-    if hit.status is :accepted and not hit.is_played(now) and db.player(partner).gets_mail() {
-      partners.add(partner)
+    result.has(partner) == any hit_id: Text {
+      db.hits.row(hit_id) is some(hit)
+        and hit.is_between(id, partner)
+        and hit.status is :accepted
+        and now < hit.plan.starts
     }
   }
 
-  partners
+  booked = db.hits
+    .all_with_key(it => it.player, id)
+    .to_list()
+    .filter(((_, hit)) => hit.status is :accepted and not hit.is_played(now))
+  partners = booked.map(((_, hit)) => Text(hit.partner_of(id)))
+  prove every (hit_id, hit) in booked {
+    db.hits.row(hit_id) == hit and hit.is_between(id, hit.partner_of(id))
+  }
+
+  prove every hit_id: Text {
+    if db.hits.row(hit_id) is some(hit)
+        and hit.has_player(id)
+        and hit.status is :accepted
+        and now < hit.plan.starts {
+      booked.has((hit_id, hit)) and partners.has(hit.partner_of(id))
+    }
+  }
+
+  Set.of(partners)
 }
 
 fn line_up(edit db: State, edit tx: Tx, line: Line, unsent: Unsent) {
@@ -101,7 +111,10 @@ pub fn line_up_earlier_news() {
       }
     }
 
+    spec before = db
     for job in earlier.sorted_by(it => it.added_at) {
+      invariant db.extends_lines_of(before)
+
       Notice { from, to, news, .. } = job.value
       line_up(edit db, edit tx, Line { from, to }, Unsent { news, since: job.added_at })
     }

@@ -25,3 +25,11 @@ pub fn State.remove_first_unsent(edit self, line: Line) -> Bool {
   @unsent.put((line.from, line.to), waiting[1..])
   true
 }
+
+// Whether each line still begins with all that it had in `before`.
+pub spec fn State.extends_lines_of(self, before: State) -> Bool {
+  every key: (Text, Text) {
+    (was, now) = (before.unsent.row(key) else [], @unsent.row(key) else [])
+    now.size >= was.size and now[..was.size] == was
+  }
+}
