@@ -1,6 +1,6 @@
 #!/usr/bin/env python3
 """Plays a season of a large club through the built server, times the slowest screens,
-sends a whole round of introductions, and reminds its players."""
+sends a whole round of introductions, reminds its players, and disables one whom all expect to play."""
 import contextlib
 import http.client
 import json
@@ -122,6 +122,25 @@ def remind_round(coach, pairs):
     return sent
 
 
+def disable_and_enable(coach, cookies):
+    """Everyone has a hit to come with one player, who leaves and is back before the mail has gone."""
+    leaver = next(player["id"] for player in call(coach, "partners/everyone")[0] if player["name"] == "0")
+    starts = (datetime.now(timezone.utc) + timedelta(days=1)).isoformat()
+    for number in range(1, PLAYERS):
+        hit, _ = call(cookies[str(number)], "invitations/send", guest=leaver, plan={"starts": starts})
+        call(cookies["0"], "invitations/accept", id=hit)
+    assert len(timed(cookies["0"], "hits/agenda", limit=1)["coming_up"]) == PLAYERS - 1
+    for is_disabled in True, False:
+        timed(coach, "people/set_disabled", limit=1, id=leaver, is_disabled=is_disabled)
+
+    news = ["Your hit is confirmed", "Your planned hits are off", "Your planned hits are on again"]
+    check_mailed(news[-1], [{"name": number} for number in range(1, PLAYERS)])
+    with open("server.log") as log:
+        mailed = re.findall(r'p(\d+)@example.com": "(.*?)"', log.read())
+    for number in range(1, PLAYERS):
+        assert [subject for to, subject in mailed if to == str(number) and subject in news][-3:] == news
+
+
 def check_club(coach):
     """Returns everyone's cookie, by name."""
     cookies = [join(number) for number in range(PLAYERS)]
@@ -152,5 +171,6 @@ with running_server() as coach:
     pairs = send_round(coach)
     play_round(cookies, pairs)
     introductions = remind_round(coach, pairs)
+    disable_and_enable(coach, cookies)
 with running_server() as coach:
     assert call(coach, "introductions/list")[0] == introductions
