@@ -68,6 +68,33 @@ test "a player can turn the mail off" {
   })
 }
 
+test "a mail that has waited goes by the name and the settings of the moment when it's sent" {
+  play(() => {
+    (ann, ben, cy, since) = (member("ann"), member("ben"), member("cy"), checkpoint())
+    set_peer("smtp", :down)
+    _ = (ann.invites(ben), ann.invites(cy))
+    change_profile(ann, own => { own.name = "Ann Lee" })
+    change_profile(cy, own => { own.wants_mail = false })
+    wait(1m)
+    set_peer("smtp", :ok)
+    wait(15m)
+    expect inbox("ben", since).size == 1 and inbox("cy", since) == []
+    sent = last_as_reply(since.outgoing_calls("MAIL ben@example.com"))
+    expect sent.header("subject") == "You're invited to a hit"
+    expect sent.body.lines() == [
+      "Ann Lee has invited you to a hit.",
+      "",
+      "https://app.example",
+      "",
+      "You can turn these emails off in your account.",
+    ]
+
+    change_profile(cy, own => { own.wants_mail = true })
+    wait(15m)
+    expect inbox("cy", since) == []
+  })
+}
+
 test "a player can't write paragraphs of the club's mail by way of their name" {
   play(() => {
     (ann, bo) = (member("ann"), member("bo"))

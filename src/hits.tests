@@ -109,6 +109,26 @@ test "a time that has passed is explained, and what was typed stays" {
   })
 }
 
+test "a place or a note that's too long is explained, and the longest are sent whole" {
+  play(() => {
+    (ben, tab) = (member("ben"), member("ann").client.open_tab("/"))
+    (place, note) = ("p".repeat(60), "n".repeat(300))
+    fill_invitation(tab, "ben", "2027-03-03T18:30")
+    tab.type("Where (optional)", place + "p")
+    tab.click("Send invitation")
+    expect tab.is_visible("Keep the place to 60 characters.")
+
+    tab.type("Where (optional)", place)
+    tab.type("Note (optional)", note + "n")
+    tab.click("Send invitation")
+    expect tab.is_visible("Keep the note to 300 characters.") and ben.hits().is_empty()
+
+    tab.type("Note (optional)", note)
+    tab.click("Send invitation")
+    expect ben.hits().map(hit => (hit.plan.place, hit.plan.note)) == [(place, note)]
+  })
+}
+
 test "an invitation is sent once, whatever the network does" {
   play(() => {
     (bo, tab) = (member("bo"), member("ann").client.open_tab("/"))
@@ -169,5 +189,22 @@ test "a hit that wasn't planned is recorded, confirmed, and then asked about" {
     expect not bo.screen().contains("invites you")
     bo.click("Accept ann")
     expect bo.is_visible("Compared with you, ann was…")
+  })
+}
+
+test "a recorded hit that's declined goes to its host's Lately, and only to its guest's History" {
+  play(() => {
+    (ann, ben) = (member("ann"), member("ben"))
+    id = ann.client.send(Server.invitations.record(ben.id, Plan { starts: Clock.now() - 24h }))
+    hers = ann.client.open_tab("/")
+    expect hers.texts(css("#coming-up .badge")) == ["Waiting for a reply"]
+
+    ben.client.send(Server.invitations.decline(id))
+    wait(5s)
+    expect hers.texts(css("#lately .badge")) == ["Declined"] and hers.count(css(".hit")) == 1
+    his = ben.client.open_tab("/")
+    expect his.is_visible("Three steps to an even game") and his.count(css(".hit")) == 0
+    his.click("History")
+    expect his.texts(css("td :is(.name, .badge)")) == ["ann", "Declined"]
   })
 }

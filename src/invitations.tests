@@ -10,6 +10,7 @@ import ./impressions
 import ./main { play }
 import ./partners
 import ./people
+import ./profile { change_profile }
 import ./state { Player, empty_club }
 
 with scenarios
@@ -96,6 +97,18 @@ test "someone who has left can't be invited, and their hits are over" {
     expect ann.refusal(Server.invitations.accept(id)) == "Your partner has left the club."
     expect ann.refusal(invitation_to(bo)) == "bo has left the club."
     expect bo.client.send(Server.invitations.withdraw(id)) fails e and e.kind is :signed_out
+  })
+}
+
+test "someone who stops taking invitations can still accept one, and send their own" {
+  play(() => {
+    (ann, ben, cy, di) = (member("ann"), member("ben"), member("cy"), member("di"))
+    id = ben.invites(ann)
+    change_profile(ann, own => { own.is_available = false })
+    ann.client.send(Server.invitations.accept(id))
+    _ = ann.invites(cy, 2h)
+    expect ann.hits().map(hit => hit.stage) == [:booked, :sent]
+    expect di.refusal(invitation_to(ann)) == "ann isn't taking invitations just now."
   })
 }
 

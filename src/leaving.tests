@@ -2,6 +2,7 @@
 import tasks
 import test_tabs { css }
 import server/scenarios { checkpoint, wait }
+import ./account { signed_in }
 import ./club { Member, booked, invitation_to, member }
 import ./hit_mail { inbox, mail_to }
 import ./introductions { head_coach }
@@ -52,6 +53,29 @@ test "a closed hit keeps its card, and isn't said to be on again once its time h
     wait(48h)
     coach.enables(ben)
     expect mail_to("ann", since) == [has_left]
+  })
+}
+
+test "someone who is enabled isn't mailed about a partner who left while they were away"
+    with test_tabs {
+  play(() => {
+    (ann, ben, coach) = (member("ann"), member("ben"), head_coach())
+    _ = booked(ann, ben, 24h)
+    wait(30s)
+    since = checkpoint()
+    coach.disables(ann)
+    told: List<Text> = ["ann has left the club, so your planned hits together are off."]
+    expect mail_to("ben", since) == told
+
+    coach.disables(ben)
+    coach.enables(ann)
+    expect mail_to("ann", since) == [] and mail_to("ben", since) == told
+    tab = signed_in("ann").open_tab("/")
+    expect tab.texts(css("#coming-up .badge")) == ["They've left the club"]
+
+    coach.enables(ben)
+    expect mail_to("ann", since) == [is_back] and mail_to("ben", since) == told
+    expect tab.texts(css("#coming-up .badge")) == ["Confirmed"]
   })
 }
 

@@ -52,6 +52,18 @@ test "an introduction that was withdrawn or has lapsed has no outcome, though th
   })
 }
 
+test "an introduction can lapse while its invitation awaits an answer" with test_tabs {
+  play(() => {
+    (ann, ben, coach) = introduced()
+    wait(24h * 13)
+    id = ann.invites(ben, 72h)
+    wait(25h)
+    ben.client.send(Server.invitations.accept(id))
+    expect ann.client.open_tab("/").texts(css("#coming-up .badge")) == ["Confirmed"]
+    expect cells(coach) == ["Lapsed"]
+  })
+}
+
 test "the outcome is its hit's result, even once that's set aside or replaced" with test_tabs {
   play(() => {
     ((ann, ben, coach), cy) = (introduced(), member("cy"))

@@ -190,3 +190,21 @@ test "the coach chooses Remind and is told so, and the row says Reminded until t
     expect cells(coach) == ["Arranged", "ann was even with ben"]
   })
 }
+
+test "a reminded hit that's closed and opened again still says Reminded, and mails nobody"
+    with test_tabs {
+  play(() => {
+    (ann, ben, coach) = introduced()
+    _ = played(ann, ben)
+    wait(30s)
+    since = checkpoint()
+    coach.client.open_tab("/introductions").click("Remind: ann with ben")
+    expect reminders(since) == [[to_ann], [to_ben]]
+    coach.disables(ben)
+    expect cells(coach) == ["Arranged", "Closed, as a player has left"]
+    coach.enables(ben)
+    expect cells(coach) == ["Arranged", "Waiting for an agreed result", "Reminded"]
+    expect coach.refusal(reminding(coach)) == "They've already been reminded of that hit."
+    expect mail_to("ann", since) == [to_ann] and mail_to("ben", since) == [to_ben]
+  })
+}

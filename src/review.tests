@@ -153,6 +153,22 @@ test "the coach sees what has become of every result, and restores one" with tes
   })
 }
 
+test "a result that's restored after its pair have a later one stays out of use" with test_tabs {
+  play(() => {
+    (club, coach) = (triangle(), signed_in("admin"))
+    coach.send(Server.review.set_aside(club.stale))
+    _ = club.ann.matches(club.cy)
+    tab = coach.open_tab("/results")
+    tab.click("Restore: ann was stronger than cy")
+    expect tab.texts(css(".summary")).last() == "ann was stronger than cy"
+    expect tab.texts(css("td .badge")) == ["Counts", "Counts", "Counts", "Replaced by a later hit"]
+
+    tab.click("Ladder")
+    expect tab.texts(css(".band .names .name")) == ["ann", "bo", "cy"]
+    expect tab.texts(css(".stats dd"))[..3] == ["1", "0", "3"] and tab.count(css(".loop")) == 0
+  })
+}
+
 test "an old upset can be set aside, however many shorter contradictions its loop has"
     with test_tabs {
   play(() => {
