@@ -2,11 +2,11 @@
 import calls
 import server/backend { Password, Session, User }
 import ../share/joining { anyone_may_join }
-import ./account_mail
+import ./mail/account_mail
 import ./name { shown_name }
 import ./naming
 import ./roles { Role }
-import ./state { database, Player, State }
+import ./state { Player, State, database }
 
 pub type UserName = name.UserName
 

@@ -3,7 +3,7 @@ import calls
 import server/backend { Tx, User }
 import ../share/impression { Impression }
 import ./access
-import ./hit_mail
+import ./mail/hit_mail
 import ./result { agreed_result }
 import ./state { State }
 

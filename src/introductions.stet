@@ -5,8 +5,8 @@ import server/backend { Now, Staff, Tx }
 import server/members { Members }
 import ../share/progress { Progress }
 import ./access
-import ./hit_mail
 import ./introduction { Introduction, Pair }
+import ./mail/hit_mail
 import ./outcome { Outcome, arranged_hit, outcome_of }
 import ./state { State }
 

@@ -3,7 +3,7 @@ import calls
 import server/backend { Tx, User }
 import ./access { HitAction, OwnHit }
 import ./hit { Hit, Plan, Status, min_hours_apart }
-import ./hit_mail
+import ./mail/hit_mail
 import ./state { State }
 
 const max_days_ahead = 90

@@ -4,12 +4,12 @@ import test_tabs { css }
 import server/scenarios { checkpoint, wait }
 import ./account { signed_in }
 import ./club { Member, booked, invitation_to, member }
-import ./hit_mail { inbox, mail_to }
 import ./introductions { head_coach }
+import ./invitations
+import ./mail/hit_mail { inbox, mail_to }
 import ./main { play }
 import ./people { invited }
 import ./profile { change_profile }
-import ./invitations
 
 with scenarios
 

@@ -1,5 +1,5 @@
 // Starts the server, which embeds the built page. Its settings are HOST, PORT, HOSTS, DATA,
-// STET_BEHIND_PROXY, ADMIN_EMAIL, ADMIN_PASSWORD and those in mail_settings.stet.
+// STET_BEHIND_PROXY, ADMIN_EMAIL, ADMIN_PASSWORD and those in mail/mail_settings.stet.
 
 import cores
 import settings
@@ -13,11 +13,11 @@ import server/http
 import server/mail
 import server/private_rows
 import server/saved_state
-import ./account_mail
-import ./hit_mail
 import ./hits
 import ./impressions
 import ./introductions
+import ./mail/account_mail
+import ./mail/hit_mail
 import ./people
 import ./routes
 import ./state { database }

@@ -1,9 +1,9 @@
 import test_tabs { css }
 import server/scenarios { checkpoint, wait }
 import ./club { Member, booked, member, played }
-import ./hit_mail { mail_to }
 import ./introductions { introduce }
 import ./invitations
+import ./mail/hit_mail { mail_to }
 import ./main { play }
 import ./people
 import ./recommendations { card_id, introduced }

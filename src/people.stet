@@ -9,13 +9,12 @@ import server/backend { After, Staff, Tx }
 import server/members
 import server/password_reset
 import ./account { UserName }
-import ./account_mail
-import ./hit_mail
+import ./mail/account_mail
+import ./mail/hit_mail
 import ./name { head_coach }
 import ./naming
-import ./roles
 import ./roles { Role }
-import ./state { database, Player, State }
+import ./state { Player, State, database }
 
 // If the role went to whoever joined first, a stranger could take over a new server. If no admin
 // can sign in, a new ADMIN_EMAIL adds another, who can then disable the old ones.

@@ -6,9 +6,9 @@ import server/scenarios {
 }
 import ./club { Member, booked, member, played }
 import ./hit { Plan }
-import ./hit_mail { mail_to }
 import ./introductions { listed }
 import ./invitations
+import ./mail/hit_mail { mail_to }
 import ./main { play }
 import ./outcome { cells, outcomes }
 import ./people { invited }

@@ -2,8 +2,8 @@ import test_tabs { css }
 import server/scenarios { checkpoint, wait }
 import ./account { signed_in }
 import ./club { Member, member, played }
-import ./hit_mail { mail_to }
 import ./introductions { head_coach, introduce, listed }
+import ./mail/hit_mail { mail_to }
 import ./main { play }
 import ./partners
 import ./people

@@ -2,13 +2,14 @@
 import server/backend
 import server/http
 import ./account
-import ./account_mail
-import ./hit_mail
 import ./hits
 import ./impressions
 import ./introductions
 import ./invitations
 import ./ladder
+import ./mail/account_mail
+import ./mail/hit_mail
+import ./mail/mail_settings { with_mailer }
 import ./partners
 import ./people
 import ./profile
@@ -41,11 +42,11 @@ pub fn add(edit router: backend.Router) {
   review.add_routes(edit router)
   round.add_routes(edit router)
   backend.add_sign_out(edit router, database)
-  router.background(() => account_mail.send_codes(database))
+  router.background(() => with_mailer(mailer => account_mail.send_codes(mailer, database)))
   router.background(() => account_mail.send_links(database))
-  router.background(() => hit_mail.send_news())
-  router.background(() => hit_mail.send_introductions())
-  router.background(() => hit_mail.send_reminders())
+  router.background(() => with_mailer(hit_mail.send_news))
+  router.background(() => with_mailer(hit_mail.send_introductions))
+  router.background(() => with_mailer(hit_mail.send_reminders))
 }
 
 // Says who sent each request.

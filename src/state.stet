@@ -15,8 +15,8 @@ import ../share/progress { Progress }
 import ../share/usage { Usage }
 import ./hit { Hit }
 import ./introduction { Introduction }
+import ./mail/news { Line, Unsent }
 import ./name { NameKeys, ShownName, UserName, are_same, head_coach, objection_to, shown_name }
-import ./news { Line, Unsent }
 import ./ranking/evidence { Evidence }
 import ./result { Result, agreed_result, in_use }
 import ./roles { Role }

@@ -1,7 +1,7 @@
 // These tests break each rule in `State.rules` on purpose. The mutations never do, so nothing else
 // would notice if a rule were weakened or removed.
 import ./hit { Plan, Status }
-import ./news { News }
+import ./mail/news { News }
 
 // For other modules' tests, which can't build a State.
 pub fn empty_club() -> State { State {} }

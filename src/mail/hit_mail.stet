@@ -10,11 +10,11 @@ import server/jobs
 import server/mail
 import server/members
 import server/rules
-import ./hit { Hit }
-import ./introduction { Pair }
+import ../hit { Hit }
+import ../introduction { Pair }
+import ../state { State, database }
 import ./mail_settings { Mailer }
 import ./news { Line, News, Unsent }
-import ./state { State, database }
 
 // Only a reminder has a `hit_id`.
 data Notice { from: Text, to: Text, news: News, hit_id: Text? = none }
@@ -135,28 +135,25 @@ pub fn queue_reminders(edit tx: Tx, hit_id: Str, hit: Hit) {
   }
 }
 
-// Sends the news until the server stops. `account_mail` logs what's wrong with the settings.
-pub fn send_news() {
-  mailer = mail_settings.mailer() catch _ { return }
-  site_url = mail_settings.site_url() catch _ { return }
-
+// Sends the news until the server stops.
+pub fn send_news(mailer: Mailer) {
   // A line would stop for good if its job were given up, so `send_first` gives up on a mail
   // instead.
   Lines {}.run(
     database,
     :one_peer,
-    job => send_first(mailer, site_url, job),
+    job => send_first(mailer, job),
     (db, tx, line, _) => move_up(edit db, edit tx, line),
     options: jobs.Options { give_up: :not_ever },
   )
 }
 
 // Returns once the line's first mail has gone, or never will.
-fn send_first(mailer: Mailer, site_url: Href, job: jobs.Job<Line>) {
+fn send_first(mailer: Mailer, job: jobs.Job<Line>) {
   Unsent { news, since } =
     database.state().first_unsent(job.value) else panic("an empty line has no job")
   notice = Notice { from: job.value.from, to: job.value.to, news }
-  verdict = send(mailer, site_url, job.idempotency_key, notice) else return
+  verdict = send(mailer, job.idempotency_key, notice) else return
   jobs.require_sent(verdict) catch why {
     if verdict is not :give_up(_, _) and Clock.now() - since < patience { fail why }
     logging.error("a mail about a hit was given up: {why}")
@@ -169,30 +166,26 @@ fn move_up(edit db: State, edit tx: Tx, line: Line) {
 }
 
 // The same for introductions.
-pub fn send_introductions() {
-  mailer = mail_settings.mailer() catch _ { return }
-  site_url = mail_settings.site_url() catch _ { return }
+pub fn send_introductions(mailer: Mailer) {
   Introductions {}.run_calls(database, :one_peer, job => {
-    verdict = send(mailer, site_url, job.idempotency_key, job.value) else return
+    verdict = send(mailer, job.idempotency_key, job.value) else return
     jobs.require_sent(verdict)
   })
 }
 
 // The same for reminders. One that may have gone, as in a crash, isn't tried again.
-pub fn send_reminders() {
-  mailer = mail_settings.mailer() catch _ { return }
-  site_url = mail_settings.site_url() catch _ { return }
+pub fn send_reminders(mailer: Mailer) {
   at_most_once = jobs.Options { give_up: :after_tries(1) }
   Reminders {}.run_calls(
     database,
     :one_peer,
-    job => send_reminder(mailer, site_url, job),
+    job => send_reminder(mailer, job),
     options: at_most_once,
   )
 }
 
-fn send_reminder(mailer: Mailer, site_url: Href, job: jobs.Job<Notice>) {
-  verdict = send(mailer, site_url, job.idempotency_key, job.value) else return
+fn send_reminder(mailer: Mailer, job: jobs.Job<Notice>) {
+  verdict = send(mailer, job.idempotency_key, job.value) else return
 
   // A try that the relay didn't take isn't a reminder's one try.
   if verdict is :retry(why) | :busy(why) and Clock.now() - job.added_at < patience {
@@ -215,9 +208,9 @@ fn is_owed(db: State, reminder: Notice) -> Bool {
 }
 
 // Tries the mail once, or returns none if it's not to be sent. `key` is the same at each try.
-fn send(mailer: Mailer, site_url: Href, key: Str, notice: Notice) -> Verdict<Text>? {
+fn send(mailer: Mailer, key: Str, notice: Notice) -> Verdict<Text>? {
   // Nobody is reminded of an impression that they've given, even since the coach asked.
-  claim before deliver(_, _, _, _, _) {
+  claim before deliver(_, _, _, _) {
     notice.news is not :reminded or last is_owed(_, notice) returned true
   }
 
@@ -227,17 +220,11 @@ fn send(mailer: Mailer, site_url: Href, key: Str, notice: Notice) -> Verdict<Tex
 
   // An earlier release let players invite someone who hadn't joined, and those hits remain.
   if account.invited { return none }
-  deliver(mailer, site_url, key, notice, account)
+  deliver(mailer, key, notice, account)
 }
 
 // main.stet makes this the only way to send mail that isn't about getting into an account.
-fn deliver(
-  mailer: Mailer,
-  site_url: Href,
-  key: Str,
-  notice: Notice,
-  to: members.Member,
-) -> Verdict<Text> {
+fn deliver(mailer: Mailer, key: Str, notice: Notice, to: members.Member) -> Verdict<Text> {
   // Until someone has joined, nobody has confirmed that the address is theirs.
   proved require not to.invited
 
@@ -249,7 +236,7 @@ fn deliver(
     sender: smtp.Mailbox { name: "An Even Game", address: mailer.sender },
     to: [smtp.Mailbox { name: "", address }],
     subject: news.subject,
-    text: "{news.sentence(partner)}\n\n{site_url}\n\nYou can turn these emails off in your account.\n",
+    text: "{news.sentence(partner)}\n\n{mailer.site_url}\n\nYou can turn these emails off in your account.\n",
   }
 
   with mail.Transport = mailer.relay { mail.try_send(key, message) }

@@ -1,17 +1,17 @@
 import server/saved_state
 import server/scenarios { Checkpoint, anonymous, checkpoint, last_as_reply, set_peer, start, wait }
-import ./account { mailed_code, signed_in }
-import ./club { Member, booked, invitation_to, member, played }
-import ./hit { Plan }
-import ./introductions { head_coach, introduce, introducing }
-import ./invitations
-import ./ladder
-import ./main { play, play_with }
-import ./partners
-import ./people { id_of }
-import ./profile { change_profile }
-import ./recommendations { card_id, cards }
-import ./reset
+import ../account { mailed_code, signed_in }
+import ../club { Member, booked, invitation_to, member, played }
+import ../hit { Plan }
+import ../introductions { head_coach, introduce, introducing }
+import ../invitations
+import ../ladder
+import ../main { play, play_with }
+import ../partners
+import ../people { id_of }
+import ../profile { change_profile }
+import ../recommendations { card_id, cards }
+import ../reset
 
 with scenarios
 

@@ -2,13 +2,13 @@
 import server/scenarios {
   Behavior, Checkpoint, checkpoint, kill, set_peer, set_peer_behavior, start, wait,
 }
-import ./club { Member, booked, member }
-import ./hit { Plan }
+import ../club { Member, booked, member }
+import ../hit { Plan }
+import ../impressions
+import ../introductions { head_coach }
+import ../invitations
+import ../main { play }
 import ./hit_mail { inbox }
-import ./introductions { head_coach }
-import ./invitations
-import ./main { play }
-import ./impressions
 
 with scenarios
 
