@@ -9,8 +9,8 @@ import server/backend { After, Staff, Tx }
 import server/members
 import server/password_reset
 import ./account { UserName }
+import ./leaving
 import ./mail/account_mail
-import ./mail/hit_mail
 import ./name { head_coach }
 import ./naming
 import ./roles { Role }
@@ -78,7 +78,7 @@ Invitation is backend.Change {
 // Removes someone who hasn't accepted, which ends their link and frees their address.
 export mutation withdraw(staff: Staff, edit db: State, edit tx: Tx, id: Text) {
   members.withdraw_invitation(edit tx, id, members.as_staff(staff), database)
-  set_has_left(edit db, edit tx, id, true)
+  leaving.set_has_left(edit db, edit tx, id, true)
 }
 
 export mutation set_role(staff: Staff, edit _db: State, edit tx: Tx, id: Text, role: Role) {
@@ -100,14 +100,5 @@ export mutation set_disabled(
     members.enable(edit tx, id, members.as_staff(staff), database)
   }
 
-  set_has_left(edit db, edit tx, id, is_disabled)
-}
-
-fn set_has_left(edit db: State, edit tx: Tx, id: Str, has_left: Bool) {
-  if db.player(id).has_left != has_left {
-    hit_mail.tell_partners_of(edit db, edit tx, id, if has_left { :left } else { :back })
-  }
-
-  _ = db.players.update(id, player => { player.has_left = has_left })
-  if has_left { db.end_introduction(id, :withdrawn, tx.now) }
+  leaving.set_has_left(edit db, edit tx, id, is_disabled)
 }

@@ -30,7 +30,7 @@ pub fn propose(db: State, free: [Text], now: Moment) -> Round {
   }
 
   reach = Reach(Evidence(db.results_in_use()))
-  entrants = line_up(db, reach, free)
+  entrants = entrants_among(db, reach, free)
   var pairs = List<Proposal>(), paired = Set<Size>()
   for (one, other) in possible_pairs(db, reach, entrants, now) {
     invariant every pair in pairs { not reach.is_one_way(pair.one.id, pair.other.id) }
@@ -53,7 +53,7 @@ pub fn propose(db: State, free: [Text], now: Moment) -> Round {
 data Entrant { shown: FreePlayer, times: List<PlayTime>, place: Size }
 
 // The free players, in alphabetical order.
-fn line_up(db: State, reach: Reach, free: [Text]) -> List<Entrant> {
+fn entrants_among(db: State, reach: Reach, free: [Text]) -> List<Entrant> {
   keys = free.map(id => alphabetical(db.player(id).name())).sorted()
   entrants = free.map(id => {
     player = db.player(id)

@@ -50,52 +50,11 @@ const patience = 72h
 // Queues a mail to the partner of whoever is making this change.
 pub fn tell_partner(edit db: State, edit tx: Tx, hit: Hit, news: News) {
   line = Line { from: tx.user_id, to: hit.partner_of(tx.user_id) }
-  line_up(edit db, edit tx, line, Unsent { news, since: tx.now })
+  queue(edit db, edit tx, line, Unsent { news, since: tx.now })
 }
 
-// Queues one mail to each partner who is expecting to play this player.
-pub fn tell_partners_of(edit db: State, edit tx: Tx, id: Str, news: News) {
-  for to in partners_expecting(db, id, tx.now) {
-    invariant db.extends_lines_of(old db)
-
-    // `send` asks too, but by then they may be back.
-    if not db.player(to).gets_mail() { continue }
-    line_up(edit db, edit tx, Line { from: id, to }, Unsent { news, since: tx.now })
-  }
-}
-
-fn partners_expecting(db: State, id: Str, now: Moment) -> Set<Text> {
-  claim every partner: Text {
-    result.has(partner) == any hit_id: Text {
-      db.hits.row(hit_id) is some(hit)
-        and hit.is_between(id, partner)
-        and hit.status is :accepted
-        and now < hit.plan.starts
-    }
-  }
-
-  booked = db.hits
-    .all_with_key(it => it.player, id)
-    .to_list()
-    .filter(((_, hit)) => hit.status is :accepted and not hit.is_played(now))
-  partners = booked.map(((_, hit)) => Text(hit.partner_of(id)))
-  prove every (hit_id, hit) in booked {
-    db.hits.row(hit_id) == hit and hit.is_between(id, hit.partner_of(id))
-  }
-
-  prove every hit_id: Text {
-    if db.hits.row(hit_id) is some(hit)
-        and hit.has_player(id)
-        and hit.status is :accepted
-        and now < hit.plan.starts {
-      booked.has((hit_id, hit)) and partners.has(hit.partner_of(id))
-    }
-  }
-
-  Set.of(partners)
-}
-
-fn line_up(edit db: State, edit tx: Tx, line: Line, unsent: Unsent) {
+// Puts this news at the back of its line.
+pub fn queue(edit db: State, edit tx: Tx, line: Line, unsent: Unsent) {
   is_first = db.add_unsent(line, unsent)
   if is_first { Lines {}.add(edit tx, line.from, line) }
 }
@@ -116,7 +75,7 @@ pub fn line_up_earlier_news() {
       invariant db.extends_lines_of(before)
 
       Notice { from, to, news, .. } = job.value
-      line_up(edit db, edit tx, Line { from, to }, Unsent { news, since: job.added_at })
+      queue(edit db, edit tx, Line { from, to }, Unsent { news, since: job.added_at })
     }
   })
 }
