@@ -3,7 +3,7 @@ import calls
 import server/backend { Tx, User }
 import ../share/impression { Impression }
 import ./access
-import ./mail/hit_mail
+import ./mail/partner_mail
 import ./result { agreed_result }
 import ./state { State }
 
@@ -23,9 +23,7 @@ export mutation give(user: User, edit db: State, edit tx: Tx, id: Text, said: Im
   db.seal(id, user.id, said)
   host_says = db.impression(user, id, hit.host)
   guest_says = db.impression(user, id, hit.guest)
-  if host_says is none or guest_says is none {
-    hit_mail.tell_partner(edit db, edit tx, hit, :rated)
-  }
+  if host_says is none or guest_says is none { partner_mail.tell(edit db, edit tx, hit, :rated) }
 
   if agreed_result(id, hit, host_says, guest_says) is some(agreed) { db.results.insert(id, agreed) }
 }

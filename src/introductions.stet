@@ -6,7 +6,8 @@ import server/members { Members }
 import ../share/progress { Progress }
 import ./access
 import ./introduction { Introduction, Pair }
-import ./mail/hit_mail
+import ./mail/introduction_mail
+import ./mail/reminder_mail
 import ./outcome { Outcome, arranged_hit, outcome_of }
 import ./state { State }
 
@@ -42,7 +43,7 @@ export mutation send(_: Staff, edit db: State, edit tx: Tx, pairs: List<Pair>) {
       at: tx.now,
     })
 
-    hit_mail.tell_introduced(edit tx, pair)
+    introduction_mail.queue(edit tx, pair)
   }
 }
 
@@ -96,15 +97,15 @@ export mutation remind(coach: Staff, edit db: State, edit tx: Tx, id: Text) {
 
   // A hit's mails are only queued by the change that first saves it as reminded.
   spec was = old db
-  claim hit_mail.queue_reminders.calls.size <= 1
-  claim before hit_mail.queue_reminders(_, queued, _) { not was.reminders.has(queued) }
+  claim reminder_mail.queue.calls.size <= 1
+  claim before reminder_mail.queue(_, queued, _) { not was.reminders.has(queued) }
   claim every queued: Text {
-    if hit_mail.queue_reminders(hit_id: queued) called { db.reminders.has(queued) }
+    if reminder_mail.queue(hit_id: queued) called { db.reminders.has(queued) }
   }
 
   (hit_id, hit) = access.hit_to_remind(db, coach, tx.now, id)
   db.reminders.insert(hit_id, tx.now)
-  hit_mail.queue_reminders(edit tx, hit_id, hit)
+  reminder_mail.queue(edit tx, hit_id, hit)
 }
 
 pub data ListedIntroduction {

@@ -3,7 +3,7 @@ import calls
 import server/backend { Tx, User }
 import ./access { HitAction, OwnHit }
 import ./hit { Hit, Plan, Status, min_hours_apart }
-import ./mail/hit_mail
+import ./mail/partner_mail
 import ./state { State }
 
 const max_days_ahead = 90
@@ -41,7 +41,7 @@ fn add_hit(user: User, edit db: State, edit tx: Tx, guest: Str, plan: Plan) -> T
   check_fits_in(invitation, access.own_hits(db, user, tx.now))
   id = tx.new_id()
   db.hits.insert(id, invitation)
-  hit_mail.tell_partner(
+  partner_mail.tell(
     edit db,
     edit tx,
     invitation,
@@ -88,24 +88,24 @@ export mutation accept(user: User, edit db: State, edit tx: Tx, id: Text) {
 
   db.hits.put(id, Hit { ..hit, status: :accepted })
   db.end_introduction(hit.host, :arranged, tx.now, partner: hit.guest, hit_id: id)
-  hit_mail.tell_partner(edit db, edit tx, hit, :accepted)
+  partner_mail.tell(edit db, edit tx, hit, :accepted)
 }
 
 export mutation decline(user: User, edit db: State, edit tx: Tx, id: Text) {
   hit = access.hit_for(db, user, tx.now, id, :decline)
   db.hits.put(id, Hit { ..hit, status: :declined })
-  hit_mail.tell_partner(edit db, edit tx, hit, :declined)
+  partner_mail.tell(edit db, edit tx, hit, :declined)
 }
 
 export mutation withdraw(user: User, edit db: State, edit tx: Tx, id: Text) {
   hit = access.hit_for(db, user, tx.now, id, :withdraw)
   db.hits.put(id, Hit { ..hit, status: :withdrawn })
-  hit_mail.tell_partner(edit db, edit tx, hit, :withdrawn)
+  partner_mail.tell(edit db, edit tx, hit, :withdrawn)
 }
 
 // This is also how a player says, after its time, that a hit didn't happen.
 export mutation call_off(user: User, edit db: State, edit tx: Tx, id: Text) {
   hit = access.hit_for(db, user, tx.now, id, :call_off)
   db.hits.put(id, Hit { ..hit, status: :called_off })
-  hit_mail.tell_partner(edit db, edit tx, hit, :called_off)
+  partner_mail.tell(edit db, edit tx, hit, :called_off)
 }

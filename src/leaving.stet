@@ -1,7 +1,7 @@
 // What follows when a player leaves the club, or comes back.
 import server/backend { Tx }
-import ./mail/hit_mail
-import ./mail/news { Line, Unsent }
+import ./mail/news { Envelope, Unsent }
+import ./mail/partner_mail
 import ./state { State }
 
 pub fn set_has_left(edit db: State, edit tx: Tx, id: Str, has_left: Bool) {
@@ -18,7 +18,7 @@ fn announce(edit db: State, edit tx: Tx, id: Str, has_left: Bool) {
 
     // This is asked again when the mail is sent, but by then they may be back.
     if not db.player(to).gets_mail() { continue }
-    hit_mail.queue(edit db, edit tx, Line { from: id, to }, unsent)
+    partner_mail.queue(edit db, edit tx, Envelope { from: id, to }, unsent)
   }
 }
 

@@ -6,7 +6,7 @@ import ./account { signed_in }
 import ./club { Member, booked, invitation_to, member }
 import ./introductions { head_coach }
 import ./invitations
-import ./mail/hit_mail { inbox, mail_to }
+import ./mail/letter { inbox, mail_to }
 import ./main { play }
 import ./people { invited }
 import ./profile { change_profile }

@@ -17,7 +17,11 @@ import ./hits
 import ./impressions
 import ./introductions
 import ./mail/account_mail
-import ./mail/hit_mail
+import ./mail/earlier_mail
+import ./mail/introduction_mail
+import ./mail/letter
+import ./mail/partner_mail
+import ./mail/reminder_mail
 import ./people
 import ./routes
 import ./state { database }
@@ -38,14 +42,21 @@ claim never uses impressions.give except [impressions.add_routes]
 claim never uses mail.Transport except [
   account_mail.send_code,
   account_mail.send_links,
-  hit_mail.deliver,
+  letter.deliver,
 ]
 
 // The news that's waiting to be mailed tells who has given an impression.
-claim never uses state.State.first_unsent except [hit_mail.send_first]
+claim never uses state.State.first_unsent except [partner_mail.send_first]
+
+// Each of these claims that it sends no reminder, or only one that's owed.
+claim never uses letter.send except [
+  introduction_mail.send,
+  partner_mail.send_first,
+  reminder_mail.send,
+]
 
 // No other code can send a reminder without saving that it has.
-claim never uses hit_mail.queue_reminders except [introductions.remind]
+claim never uses reminder_mail.queue except [introductions.remind]
 
 fn main() {
   system.private_file_modes()  // so that this machine's other users can't read what it saves
@@ -57,7 +68,7 @@ fn main() {
     // After a deploy, a returning visitor then downloads only what has changed in the scripts.
     earlier_pages.remember(edit page, database.upload_folder().path)
     people.add_first_admin()
-    hit_mail.line_up_earlier_news()
+    earlier_mail.move_news_to_lines()
 
     // Up to four cores serve requests. They share what's provided above, and each has its own
     // copy of anything that's created inside this call (stet doc SERVICE.cores).

@@ -3,7 +3,7 @@ import server/scenarios { checkpoint, wait }
 import ./club { Member, booked, member, played }
 import ./introductions { introduce }
 import ./invitations
-import ./mail/hit_mail { mail_to }
+import ./mail/letter { mail_to }
 import ./main { play }
 import ./people
 import ./recommendations { card_id, introduced }

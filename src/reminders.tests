@@ -8,7 +8,7 @@ import ./club { Member, booked, member, played }
 import ./hit { Plan }
 import ./introductions { listed }
 import ./invitations
-import ./mail/hit_mail { mail_to }
+import ./mail/letter { mail_to }
 import ./main { play }
 import ./outcome { cells, outcomes }
 import ./people { invited }

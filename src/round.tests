@@ -3,7 +3,7 @@ import server/scenarios { checkpoint, wait }
 import ./account { signed_in }
 import ./club { Member, member, played }
 import ./introductions { head_coach, introduce, listed }
-import ./mail/hit_mail { mail_to }
+import ./mail/letter { mail_to }
 import ./main { play }
 import ./partners
 import ./people

@@ -8,8 +8,11 @@ import ./introductions
 import ./invitations
 import ./ladder
 import ./mail/account_mail
-import ./mail/hit_mail
+import ./mail/earlier_mail
+import ./mail/introduction_mail
 import ./mail/mail_settings { with_mailer }
+import ./mail/partner_mail
+import ./mail/reminder_mail
 import ./partners
 import ./people
 import ./profile
@@ -44,9 +47,10 @@ pub fn add(edit router: backend.Router) {
   backend.add_sign_out(edit router, database)
   router.background(() => with_mailer(mailer => account_mail.send_codes(mailer, database)))
   router.background(() => account_mail.send_links(database))
-  router.background(() => with_mailer(hit_mail.send_news))
-  router.background(() => with_mailer(hit_mail.send_introductions))
-  router.background(() => with_mailer(hit_mail.send_reminders))
+  router.background(() => with_mailer(partner_mail.keep_sending))
+  router.background(() => with_mailer(introduction_mail.keep_sending))
+  router.background(() => with_mailer(reminder_mail.keep_sending))
+  router.background(() => with_mailer(earlier_mail.keep_sending))
 }
 
 // Says who sent each request.

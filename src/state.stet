@@ -15,7 +15,7 @@ import ../share/progress { Progress }
 import ../share/usage { Usage }
 import ./hit { Hit }
 import ./introduction { Introduction }
-import ./mail/news { Line, Unsent }
+import ./mail/news { Envelope, Unsent }
 import ./name { NameKeys, ShownName, UserName, are_same, head_coach, objection_to, shown_name }
 import ./ranking/evidence { Evidence }
 import ./result { Result, agreed_result, in_use }

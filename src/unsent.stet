@@ -3,26 +3,26 @@
 part of state
 
 // Returns whether it's the first in its line.
-pub fn State.add_unsent(edit self, line: Line, unsent: Unsent) -> Bool {
-  earlier = @unsent.get((line.from, line.to)) else []
-  @unsent.put((line.from, line.to), earlier + [unsent])
+pub fn State.add_unsent(edit self, envelope: Envelope, unsent: Unsent) -> Bool {
+  earlier = @unsent.get((envelope.from, envelope.to)) else []
+  @unsent.put((envelope.from, envelope.to), earlier + [unsent])
   earlier.is_empty()
 }
 
-pub fn State.first_unsent(self, line: Line) -> Unsent? {
-  waiting = try @unsent.get((line.from, line.to))
+pub fn State.first_unsent(self, envelope: Envelope) -> Unsent? {
+  waiting = try @unsent.get((envelope.from, envelope.to))
   waiting.first()
 }
 
 // Returns whether any is left in its line.
-pub fn State.remove_first_unsent(edit self, line: Line) -> Bool {
-  waiting = @unsent.get((line.from, line.to)) else []
+pub fn State.remove_first_unsent(edit self, envelope: Envelope) -> Bool {
+  waiting = @unsent.get((envelope.from, envelope.to)) else []
   if waiting.size <= 1 {
-    @unsent.remove((line.from, line.to))
+    @unsent.remove((envelope.from, envelope.to))
     return false
   }
 
-  @unsent.put((line.from, line.to), waiting[1..])
+  @unsent.put((envelope.from, envelope.to), waiting[1..])
   true
 }
 

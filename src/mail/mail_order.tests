@@ -8,7 +8,7 @@ import ../impressions
 import ../introductions { head_coach }
 import ../invitations
 import ../main { play }
-import ./hit_mail { inbox }
+import ./letter { inbox }
 
 with scenarios
 

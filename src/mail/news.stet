@@ -1,4 +1,5 @@
-// What a mail can tell a player.
+// What a mail can tell a player. It never has an impression in it, and leaves the time of a hit to
+// the page, which knows the reader's time zone.
 import json { Json }
 
 pub table News | subject: Str {
@@ -33,8 +34,10 @@ pub fn News.sentence(self, partner: Str) -> Text {
 
 pub News is Json { is_saved = true }
 
-// The news of one partner waits for one reader in a line, so that it's mailed in order.
-pub data Line { from: Text, to: Text }
-pub Line is Json { is_saved = true }
+// The partner whom a mail is about, and its reader. Their names and addresses are looked up when
+// it's sent.
+pub data Envelope { from: Text, to: Text }
+pub Envelope is Json { is_saved = true }
 
+// News that has been waiting in a line since it happened.
 pub data Unsent { news: News, since: Moment }

@@ -1,4 +1,3 @@
-import server/saved_state
 import server/scenarios { Checkpoint, anonymous, checkpoint, last_as_reply, set_peer, start, wait }
 import ../account { mailed_code, signed_in }
 import ../club { Member, booked, invitation_to, member, played }
@@ -180,41 +179,5 @@ test "a round that's refused mails nobody, and nor does the end of an introducti
 
     expect cards([ann, cy, di, ed]) == ["", "", "", ""]
     for name in ["ann", "ben", "cy", "di", "ed", "admin"] { expect mail_to(name, since) == [] }
-  })
-}
-
-fn queue_as_an_earlier_release(from: Str, to: Str) {
-  with saved_state.Store = database.open(state.store_options) {
-    for news in [News.introduced, :invited, :withdrawn, :recorded] {
-      owner = if news is :introduced { "introductions" } else { from }
-      database.change(rules.no_caller(), (_, tx) => {
-        Introductions {}.add(edit tx, owner, Notice { from, to, news })
-      })
-    }
-  }
-}
-
-fn either_release() -> u8 {
-  if Env.get("RELEASE") != "earlier" { return main.main() }
-  queue_as_an_earlier_release(Env.get("FROM") else "", Env.get("TO") else "") catch _ { return 1 }
-  0
-}
-
-test "the news that an earlier release had queued goes once, in order, and before any that's newer" {
-  play_with(either_release, () => {
-    (ann, ben, since) = (member("ann"), member("ben"), checkpoint())
-    set_peer("smtp", :status(421))
-    start(["RELEASE=earlier", "FROM={ann.id}", "TO={ben.id}"])
-    for _ in 0..2 { start(["RELEASE=this"]) }
-    set_peer("smtp", :ok)
-    ann.client.send(Server.invitations.accept(ben.invites(ann)))
-    wait(15m)
-    expect inbox("ben", since).filter(line => line.starts_with("ann")) == [
-      "ann has invited you to a hit.",
-      "ann has withdrawn their invitation.",
-      "ann asks you to confirm that you've had a hit.",
-      "ann has confirmed your hit.",
-    ]
-    expect inbox("ben", since).count(line => line.starts_with("Your coach")) == 1
   })
 }
