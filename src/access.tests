@@ -3,16 +3,17 @@ import server/request_search
 import server/scenarios { TestClient, anonymous }
 import server/two_worlds
 import ../share/impression { Impression }
-import ./account { joined, signed_in }
-import ./club { Member, booked, member, played }
+import ./club {
+  Member, booked, card_id, introduced, introducing, invited, joined, member, outcomes, played,
+  signed_in,
+}
 import ./hit { Plan }
 import ./impressions
-import ./introductions { introducing }
+import ./introductions
 import ./invitations
 import ./main { play }
-import ./outcome { outcomes }
-import ./people { invited }
-import ./recommendations { card_id, introduced }
+import ./people
+import ./recommendations
 import ./review
 
 // This fails if a player can see or change what's another's, or use what's only for a coach. It

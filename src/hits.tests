@@ -1,9 +1,7 @@
 // A player's hits, through the page. A scene starts on Monday, March 1, 2027, at 9:00 UTC.
 import test_tabs { BrowserTab, css }
 import server/scenarios { becomes_true, wait }
-import ./account { signed_in }
-import ./club { booked, member, played }
-import ./introductions { head_coach }
+import ./club { booked, head_coach, member, played, signed_in }
 import ./invitations
 import ./main { play }
 import ./review

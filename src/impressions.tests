@@ -1,11 +1,10 @@
 import tasks
 import test_tabs { css }
 import server/scenarios { power_loss, set_disk_fault, start, wait }
-import ./account { signed_in }
-import ./club { booked, member, played }
+import ./club { booked, member, played, signed_in }
+import ./hits
 import ./invitations
 import ./main { play }
-import ./hits
 
 with scenarios
 

@@ -2,36 +2,16 @@ import calls { ExportCall }
 import tasks
 import test_tabs { css }
 import server/scenarios { TestClient, anonymous, kill, start, wait }
-import ./account { signed_in }
-import ./club { Member, booked, member }
+import ./club {
+  Member, booked, cards, head_coach, id_of, introduce, introducing, invited, listed, member,
+  signed_in,
+}
 import ./hit { Plan }
 import ./invitations
 import ./main { play }
-import ./people { id_of, invited }
-import ./profile { change_profile }
-import ./recommendations { cards }
+import ./people
 
 with scenarios
-
-// The admin, who isn't open to invitations.
-pub fn head_coach() -> Member {
-  client = signed_in("admin")
-  coach = Member { id: id_of(client, "admin"), client }
-  change_profile(coach, own => { own.is_available = false })
-  coach
-}
-
-pub fn introducing(pairs: [(Member, Member)]) -> ExportCall<()> {
-  Server.introductions.send(pairs.map(((one, other)) => Pair { one: one.id, other: other.id }))
-}
-
-pub fn introduce(coach: Member, one: Member, other: Member) {
-  coach.client.send(introducing([(one, other)]))
-}
-
-pub fn listed(coach: Member) -> List<Text> {
-  coach.client.send(Server.introductions.list()).map(it => "{it.players}: {it.progress.label}")
-}
 
 // Why the last of these pairs can't be introduced.
 fn reason(coach: Member, pairs: [(Member, Member)]) -> Text {

@@ -3,14 +3,12 @@ import server/backend
 import server/saved_state
 import server/scenarios { anonymous, kill, start, wait }
 import ../share/impression { Impression }
-import ./account { signed_in }
-import ./club { Member, booked, invitation_to, member }
+import ./club { Member, booked, change_profile, invitation_to, member, signed_in }
 import ./hits
 import ./impressions
 import ./main { play }
 import ./partners
 import ./people
-import ./profile { change_profile }
 import ./state { Player, empty_club }
 
 with scenarios

@@ -1,7 +1,6 @@
 import test_tabs { css }
 import server/scenarios
-import ./account { signed_in }
-import ./club { member, played }
+import ./club { member, played, signed_in }
 import ./main { play }
 import ./people
 

@@ -2,14 +2,12 @@
 import tasks
 import test_tabs { css }
 import server/scenarios { checkpoint, wait }
-import ./account { signed_in }
-import ./club { Member, booked, invitation_to, member }
-import ./introductions { head_coach }
+import ./club {
+  Member, booked, change_profile, head_coach, inbox, invitation_to, invited, mail_to, member,
+  signed_in,
+}
 import ./invitations
-import ./mail/letter { inbox, mail_to }
 import ./main { play }
-import ./people { invited }
-import ./profile { change_profile }
 
 with scenarios
 

@@ -1,6 +1,6 @@
 // Scenes run the real main on a simulated network, disk and clock. club.tests has their helpers.
 import server/scenarios
-import ./account { joined }  // so that stet eval has it
+import ./club { member }  // so that stet eval has it
 
 // Starts the server and runs a scene.
 pub fn play(scene: fn()) { play_with(main, scene) }

@@ -5,11 +5,11 @@ import test_tabs { open_tab }
 import server/backend
 import server/saved_state
 import server/scenarios { TestClient, anonymous, checkpoint, start, wait }
-import ./account { mailed_code, signed_in }
-import ./club { Member, member }
+import ./account
+import ./club { Member, change_profile, id_of, mailed_code, member, signed_in }
 import ./main { play }
-import ./people { id_of }
-import ./profile { Profile, change_profile }
+import ./people
+import ./profile { Profile }
 import ./state { database, empty_club }
 
 with scenarios

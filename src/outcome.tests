@@ -1,28 +1,14 @@
 import test_tabs { css }
 import server/scenarios { checkpoint, wait }
-import ./club { Member, booked, member, played }
-import ./introductions { introduce }
+import ./club { booked, card_id, cells, introduce, introduced, mail_to, member, outcomes, played }
+import ./introductions
 import ./invitations
-import ./mail/letter { mail_to }
 import ./main { play }
 import ./people
-import ./recommendations { card_id, introduced }
+import ./recommendations
 import ./review
 
 with scenarios
-
-// The newest comes first.
-pub fn outcomes(coach: Member) -> List<Outcome?> {
-  coach.client.send(Server.introductions.list()).map(it => it.outcome)
-}
-
-// The state, the outcome and any button in each row that the coach sees.
-pub fn cells(coach: Member) -> List<Text> {
-  tab = coach.client.open_tab("/introductions")
-  shown = tab.texts(css("td :is(.badge, .outcome, .reminded, button)"))
-  tab.close()
-  shown
-}
 
 test "only an Arranged introduction has an outcome, which is at first its hit's date"
     with test_tabs {

@@ -2,13 +2,12 @@ import test_tabs { css, open_tab }
 import server/backend
 import server/saved_state
 import server/scenarios { anonymous }
-import ./account { join_by_form, joined, signed_in }
-import ./club { Member, booked, member, played }
+import ./club { Member, booked, invited, join_by_form, joined, member, played, signed_in }
 import ./hit { Plan }
 import ./impressions
 import ./invitations
 import ./main { play }
-import ./people { invited }
+import ./people
 import ./state { Player, empty_club }
 
 with scenarios

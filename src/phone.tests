@@ -2,11 +2,8 @@
 import test_tabs { css }
 import server/scenarios
 import ../share/play_time { PlayTime }
-import ./club { Member, booked, member, played }
-import ./introductions { introduce }
+import ./club { Member, booked, change_profile, introduce, invited, member, played }
 import ./main { play }
-import ./people { invited }
-import ./profile { change_profile }
 import ./review
 
 with scenarios, test_tabs

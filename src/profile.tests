@@ -1,17 +1,9 @@
 import test_tabs { css }
 import server/scenarios
-import ./account { signed_in }
-import ./club { Member, invitation_to, member }
+import ./club { change_profile, invitation_to, member, signed_in }
 import ./main { play }
 
 with scenarios, test_tabs
-
-pub fn change_profile(player: Member, change: fn(edit Profile)) {
-  saved = player.client.send(Server.profile.mine())
-  var edited = copy saved
-  change(edit edited)
-  _ = player.client.send(Server.profile.save(Edit.of(saved, edited)))
-}
 
 test "a player's name and usual times are shown to the others" {
   play(() => {

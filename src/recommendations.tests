@@ -3,33 +3,18 @@ import test_tabs { css }
 import server/backend { fake_user }
 import server/saved_state { fake_tx }
 import server/scenarios { wait }
-import ./account { signed_in }
-import ./club { Member, booked, member }
+import ./club {
+  Member, booked, card_id, cards, change_profile, introduce, introduced, introducing, listed,
+  member, signed_in,
+}
 import ./hit { Plan }
-import ./introductions { head_coach, introduce, introducing, listed }
+import ./introductions
 import ./invitations
 import ./main { play }
 import ./people
-import ./profile { change_profile }
 import ./state { Player, empty_club }
 
 with scenarios
-
-// Whom the coach recommends to each of them, or "" for nobody.
-pub fn cards(players: [Member]) -> List<Text> {
-  players.map(player => player.client.send(Server.recommendations.mine())?.partner.name else "")
-}
-
-pub fn card_id(player: Member) -> Text {
-  player.client.send(Server.recommendations.mine())?.id else panic("they have no card")
-}
-
-// Ann, Ben, and the coach who has introduced them.
-pub fn introduced() -> (Member, Member, Member) {
-  (ann, ben, coach) = (member("ann"), member("ben"), head_coach())
-  introduce(coach, ann, ben)
-  (ann, ben, coach)
-}
 
 test "an invitation takes the card's place, and accepting it arranges the introduction for good" {
   play(() => {

@@ -4,16 +4,15 @@ import test_tabs
 import server/scenarios {
   Checkpoint, becomes_true, checkpoint, kill, last_as_reply, set_peer, start, wait,
 }
-import ./club { Member, booked, member, played }
+import ./club {
+  Member, booked, cells, change_profile, introduced, invited, listed, mail_to, member, outcomes,
+  played,
+}
 import ./hit { Plan }
-import ./introductions { listed }
+import ./introductions
 import ./invitations
-import ./mail/letter { mail_to }
 import ./main { play }
-import ./outcome { cells, outcomes }
-import ./people { invited }
-import ./profile { change_profile }
-import ./recommendations { introduced }
+import ./people
 
 with scenarios
 

@@ -1,12 +1,10 @@
 import tasks
 import test_tabs { css }
 import server/scenarios { TestClient, kill, start, wait }
-import ./account { signed_in }
-import ./club { Member, member }
+import ./club { Member, invited, member, signed_in }
 import ./ladder
 import ./main { play }
 import ./partners
-import ./people { invited }
 
 with scenarios
 

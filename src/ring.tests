@@ -1,10 +1,8 @@
 // The names around the drawing of a loop. These tests run in Chromium.
 import test_tabs { BrowserTab, css }
 import server/scenarios
-import ./account { signed_in }
-import ./club { member }
+import ./club { change_profile, member, signed_in }
 import ./main { play }
-import ./profile { change_profile }
 
 with scenarios, test_tabs
 

@@ -1,14 +1,13 @@
 import test_tabs { css }
 import server/scenarios { checkpoint, wait }
-import ./account { signed_in }
-import ./club { Member, member, played }
-import ./introductions { head_coach, introduce, listed }
-import ./mail/letter { mail_to }
+import ./club {
+  Member, card_id, cards, change_profile, head_coach, introduce, listed, mail_to, member, played,
+  signed_in,
+}
 import ./main { play }
 import ./partners
 import ./people
-import ./profile { change_profile }
-import ./recommendations { card_id, cards }
+import ./recommendations
 import ./review
 
 with scenarios

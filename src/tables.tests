@@ -1,11 +1,9 @@
 // Searching the page's tables.
 import test_tabs { BrowserTab, css }
 import server/scenarios { wait }
-import ./account { signed_in }
-import ./club { member, played }
+import ./club { change_profile, member, played, signed_in }
 import ./main { play }
 import ./people
-import ./profile { change_profile }
 import ./review
 
 with scenarios, test_tabs

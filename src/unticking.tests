@@ -1,10 +1,9 @@
 // Whatever happens in the club while the coach has the round open, their choices hold.
 import test_tabs { BrowserTab, css }
 import server/scenarios { start, wait }
-import ./club { member }
-import ./introductions { head_coach }
+import ./club { change_profile, head_coach, member }
+import ./introductions
 import ./main { play }
-import ./profile { change_profile }
 
 with scenarios, test_tabs
 

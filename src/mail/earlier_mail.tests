@@ -1,9 +1,8 @@
 import server/saved_state
 import server/scenarios { checkpoint, set_peer, start, wait }
-import ../club { member, played }
+import ../club { inbox, member, played }
 import ../invitations
 import ../main { play_with }
-import ./letter { inbox }
 
 with scenarios
 

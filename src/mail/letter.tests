@@ -1,30 +1,19 @@
 import server/scenarios { Checkpoint, anonymous, checkpoint, last_as_reply, set_peer, start, wait }
-import ../account { mailed_code, signed_in }
-import ../club { Member, booked, invitation_to, member, played }
+import ../club {
+  Member, booked, card_id, cards, change_profile, head_coach, id_of, inbox, introduce, introducing,
+  invitation_to, mail_to, mailed_code, member, played, signed_in,
+}
 import ../hit { Plan }
-import ../introductions { head_coach, introduce, introducing }
+import ../introductions
 import ../invitations
 import ../ladder
 import ../main { play, play_with }
 import ../partners
-import ../people { id_of }
-import ../profile { change_profile }
-import ../recommendations { card_id, cards }
+import ../people
+import ../recommendations
 import ../reset
 
 with scenarios
-
-// The first line of each mail that they've been sent so far, in the order that the relay took them.
-pub fn inbox(name: Str, since: Checkpoint) -> List<Text> {
-  sent = since.outgoing_calls("MAIL {name}@example.com")
-  sent.map(call => Text(last_as_reply([call]).body.lines()[0]))
-}
-
-// The same once the mail has had time to go, in alphabetical order.
-pub fn mail_to(name: Str, since: Checkpoint) -> List<Text> {
-  wait(30s)
-  inbox(name, since).sorted()
-}
 
 test "each player is told what the other has done about a hit" {
   play(() => {

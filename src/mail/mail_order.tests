@@ -2,13 +2,11 @@
 import server/scenarios {
   Behavior, Checkpoint, checkpoint, kill, set_peer, set_peer_behavior, start, wait,
 }
-import ../club { Member, booked, member }
+import ../club { Member, booked, head_coach, inbox, member }
 import ../hit { Plan }
 import ../impressions
-import ../introductions { head_coach }
 import ../invitations
 import ../main { play }
-import ./letter { inbox }
 
 with scenarios
 
