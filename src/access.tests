@@ -1,11 +1,10 @@
 import server/access_test { Customer }
 import server/request_search
-import server/scenarios { TestClient, anonymous }
+import server/scenarios { anonymous }
 import server/two_worlds
 import ../share/impression { Impression }
 import ./club {
-  Member, booked, card_id, introduced, introducing, invited, joined, member, outcomes, played,
-  signed_in,
+  Member, booked, card_id, head_coach, introduced, introducing, joined, member, outcomes, played,
 }
 import ./hit { Plan }
 import ./impressions
@@ -40,12 +39,12 @@ test "every bad request is refused in words" (seed: request_search.Seed) with sc
 test "only a coach can tell what a player's email address is" with scenarios {
   set_time_limit(5m)
   two_worlds.run(play, worlds => {
-    (admin, (bo, _)) = (signed_in("admin"), invited("bo"))
+    (coach, bo) = (head_coach(), member("bo"))
     _ = worlds.secretly_either(
-      owner: admin,
-      outsiders: [bo, anonymous()],
-      () => admin.post_call(Server.people.invite("Ann", "ann@example.com", :player)),
-      () => admin.post_call(Server.people.invite("Ann", "amy@example.com", :player)),
+      owner: coach.client,
+      outsiders: [bo.client, anonymous()],
+      () => coach.client.post_call(Server.people.invite("Ann", "ann@example.com", :player)),
+      () => coach.client.post_call(Server.people.invite("Ann", "amy@example.com", :player)),
     )
   })
 }
@@ -59,7 +58,7 @@ test "nobody can tell what an impression says until they've answered it" with sc
       id = played(ann, bo)
       _ = worlds.secretly_either(
         owner: ann.client,
-        outsiders: [bo.client, signed_in("admin"), anonymous()],
+        outsiders: [bo.client, head_coach().client, anonymous()],
         () => ann.client.post_call(Server.impressions.give(id, :even)),
         () => ann.client.post_call(Server.impressions.give(id, :weaker)),
       )
@@ -76,7 +75,7 @@ test "not even a coach can tell what two players said if they disagreed" with sc
     bo.says(id, :weaker)
     _ = worlds.secretly_either(
       owner: ann.client,
-      outsiders: [cy.client, signed_in("admin")],
+      outsiders: [cy.client, head_coach().client],
       () => ann.client.post_call(Server.impressions.give(id, :even)),
       () => ann.client.post_call(Server.impressions.give(id, :weaker)),
     )
@@ -87,16 +86,16 @@ test "nothing that a coach is sent shows whether an introduced pair have both an
     with scenarios {
   set_time_limit(5m)
   two_worlds.run(play, worlds => {
-    (ann, bo, admin) = introduced()
+    (ann, bo, coach) = introduced()
     (id, hit_id) = (card_id(ann), played(ann, bo))
     bo.says(hit_id, :weaker)
     _ = worlds.secretly(
       owner: ann.client,
-      outsiders: [admin.client],
+      outsiders: [coach.client],
       () => ann.client.post_call(Server.impressions.give(hit_id, :weaker)),
     )
-    admin.client.send(Server.introductions.remind(id))
-    admin.client.send(introducing([(ann, bo)]))  // for the test to withdraw
+    coach.client.send(Server.introductions.remind(id))
+    coach.client.send(introducing([(ann, bo)]))  // for the test to withdraw
   })
 }
 
@@ -119,13 +118,13 @@ test "a player can't tell that two others agreed on an uneven game, though it fl
 test "another player can't tell who has been introduced" with scenarios {
   set_time_limit(5m)
   two_worlds.run(play, worlds => {
-    (ann, bo, cy, di, admin) =
-      (member("ann"), member("bo"), member("cy"), member("di"), signed_in("admin"))
+    (ann, bo, cy, di, coach) =
+      (member("ann"), member("bo"), member("cy"), member("di"), head_coach())
     _ = worlds.secretly_either(
-      owner: admin,
+      owner: coach.client,
       outsiders: [di.client, anonymous()],
-      () => admin.post_call(introducing([(ann, bo)])),
-      () => admin.post_call(introducing([(ann, cy)])),
+      () => coach.client.post_call(introducing([(ann, bo)])),
+      () => coach.client.post_call(introducing([(ann, cy)])),
     )
     _ = di.client.post_call(Server.introductions.remind(card_id(ann)))
   })
@@ -138,15 +137,15 @@ const unagreed: List<(Impression?, Impression?)> = [
 
 test "a coach can't tell who has answered, or that both have and disagree" with scenarios {
   play(() => {
-    (ann, bo, admin) = introduced()
+    (ann, bo, coach) = introduced()
     (id, hit_id, (by_ann, by_bo)) = (card_id(ann), played(ann, bo), unagreed[each(0..4)])
     if by_ann is some(said) { ann.says(hit_id, said) }
     if by_bo is some(said) { bo.says(hit_id, said) }
-    expect outcomes(admin) == [:waiting]
-    admin.client.send(Server.introductions.remind(id))
-    expect outcomes(admin) == [:reminded]
-    admin.client.send(Server.people.set_disabled(bo.id, true))
-    expect outcomes(admin) == [:closed]
+    expect outcomes(coach) == [:waiting]
+    coach.client.send(Server.introductions.remind(id))
+    expect outcomes(coach) == [:reminded]
+    coach.client.send(Server.people.set_disabled(bo.id, true))
+    expect outcomes(coach) == [:closed]
   })
 }
 
@@ -155,7 +154,7 @@ test "someone who has left can do nothing with the hits that were theirs" with s
   play(() => {
     (ann, bo, cy) = (member("ann"), member("bo"), member("cy"))
     (to_rate, to_answer, sent) = (played(ann, bo), ann.invites(bo, 7h), bo.invites(cy))
-    signed_in("admin").send(Server.people.set_disabled(bo.id, true))
+    head_coach().client.send(Server.people.set_disabled(bo.id, true))
     expect bo.hits() fails e and e.kind is :signed_out
     for call in [
       Server.impressions.give(to_rate, :even),
@@ -178,25 +177,24 @@ const only_for_admins = """
 // This is called for each of two users, on one server. If the test can't make an export work, it
 // prints a line to add here, and a release waits for that.
 fn set_up_users(name: Str) -> Customer {
-  (user, signed_out, admin) = (member(name), joined("old-{name}"), signed_in("admin"))
+  (user, signed_out, coach) = (member(name), joined("old-{name}"), head_coach())
   expect signed_out.post("/_calls/sign_out", "").status() == 204
-  ((clerk, _), (leaver, leaver_id)) =
-    (invited("clerk-{name}", :coach), invited("left-{name}", :coach))
+  (clerk, leaver) = (member("clerk-{name}", :coach), member("left-{name}", :coach))
   (partner, rival) = (member("partner-{name}"), member("rival-{name}"))
   try_everything(user, partner)
-  try_coaching(admin, [partner.matches(rival), user.outplays(rival)])
-  _ = user.invites(Member { client: copy leaver, id: leaver_id })
-  try_reminding(admin, user, rival)
-  try_introducing(admin, user, rival)
+  try_coaching(coach, [partner.matches(rival), user.outplays(rival)])
+  _ = user.invites(leaver)
+  try_reminding(coach, user, rival)
+  try_introducing(coach, user, rival)
   Customer {
     people: [user.client, partner.client, rival.client],
-    staff: [copy admin, copy clerk],  // They may see every user's data.
+    staff: [copy coach.client, copy clerk.client],  // They may see every user's data.
     staff_only: [
       "/_calls/people/*", "/_calls/ladder/*", "/_calls/review/*", "/_calls/introductions/*",
       "/_calls/round/*",
     ],
-    refused: [(signed_out, "/_calls/account/me"), (clerk, only_for_admins)],
-    leavers: [(leaver, admin.new_call(Server.people.set_disabled(leaver_id, true)))],
+    refused: [(signed_out, "/_calls/account/me"), (clerk.client, only_for_admins)],
+    leavers: [(leaver.client, coach.client.new_call(Server.people.set_disabled(leaver.id, true)))],
   }
 }
 
@@ -214,28 +212,28 @@ fn try_everything(host: Member, guest: Member) {
 }
 
 // Leaves one of these contradicted results set aside, for the search to restore.
-fn try_coaching(coach: TestClient, circle: [Text]) {
-  coach.send(Server.review.set_aside(circle[0]))
-  coach.send(Server.review.restore(circle[0]))
-  coach.send(Server.review.set_aside(circle[1]))
+fn try_coaching(coach: Member, circle: [Text]) {
+  coach.client.send(Server.review.set_aside(circle[0]))
+  coach.client.send(Server.review.restore(circle[0]))
+  coach.client.send(Server.review.set_aside(circle[1]))
 }
 
 // Leaves one hit reminded, and one for the search to remind.
-fn try_reminding(coach: TestClient, one: Member, other: Member) {
+fn try_reminding(coach: Member, one: Member, other: Member) {
   for days_ago in [1, 2] {
-    coach.send(introducing([(one, other)]))
+    coach.client.send(introducing([(one, other)]))
     (id, plan) = (card_id(one), Plan { starts: Clock.now() - 24h * days_ago })
     hit_id = one.client.send(Server.invitations.record(other.id, plan))
     other.client.send(Server.invitations.accept(hit_id))
-    if days_ago == 1 { coach.send(Server.introductions.remind(id)) }
+    if days_ago == 1 { coach.client.send(Server.introductions.remind(id)) }
   }
 }
 
 // Leaves an introduction open.
-fn try_introducing(coach: TestClient, one: Member, other: Member) {
-  coach.send(introducing([(one, other)]))
-  coach.send(Server.introductions.withdraw(card_id(one)))
-  coach.send(introducing([(one, other)]))
+fn try_introducing(coach: Member, one: Member, other: Member) {
+  coach.client.send(introducing([(one, other)]))
+  coach.client.send(Server.introductions.withdraw(card_id(one)))
+  coach.client.send(introducing([(one, other)]))
   one.client.send(Server.recommendations.pass(card_id(one)))
-  coach.send(introducing([(one, other)]))
+  coach.client.send(introducing([(one, other)]))
 }

@@ -26,19 +26,34 @@ import ./roles { Role }
 
 // ## Players and coaches
 
+// Anyone at the club, coaches included.
 pub type Member { pub client: TestClient, pub id: Text }
 
-pub fn member(name: Str) -> Member {
-  (client, id) = invited(name)
-  Member { client, id }
+// Someone whom the head coach has invited, and who has joined.
+pub fn member(name: Str, role: Role = :player) -> Member {
+  (admin, since) = (signed_in("admin"), checkpoint())
+  admin.send(Server.people.invite(name, "{name}@example.com", role))
+  anonymous().send(Server.reset.set_password(mailed_code(name, since), "a-password"))
+  Member { client: signed_in(name), id: id_of(admin, name) }
 }
 
-// The admin, who isn't open to invitations.
-pub fn head_coach() -> Member {
-  client = signed_in("admin")
-  coach = Member { id: id_of(client, "admin"), client }
+// The admin whom the settings in `play` add, unless a later start has added another.
+pub fn head_coach(mailbox: Str = "admin") -> Member {
+  client = signed_in(mailbox)
+  Member { id: id_of(client, mailbox), client }
+}
+
+// The head coach, who stops taking invitations, so that no round pairs them.
+pub fn resting_coach() -> Member {
+  coach = head_coach()
   change_profile(coach, own => { own.is_available = false })
   coach
+}
+
+// Has this coach invite someone to the club. They haven't joined, so their client is a visitor's.
+pub fn Member.adds(self, name: Str, mailbox: Str? = none) -> Member {
+  @client.send(Server.people.invite(name, "{mailbox else name}@example.com", :player))
+  Member { client: anonymous(), id: id_of(@client, mailbox else name) }
 }
 
 // Returns the words that the server refuses this call with.
@@ -123,7 +138,7 @@ pub fn introduce(coach: Member, one: Member, other: Member) {
 
 // Ann, Ben, and the coach who has introduced them.
 pub fn introduced() -> (Member, Member, Member) {
-  (ann, ben, coach) = (member("ann"), member("ben"), head_coach())
+  (ann, ben, coach) = (member("ann"), member("ben"), resting_coach())
   introduce(coach, ann, ben)
   (ann, ben, coach)
 }
@@ -180,7 +195,7 @@ pub fn mailed_code(name: Str, since: Checkpoint) -> Text {
 // ## Accounts
 
 pub fn joined(name: Str) -> TestClient {
-  if not anyone_may_join { return invited(name).0 }
+  if not anyone_may_join { return member(name).client }
   since = checkpoint()
   _ = post_join(name, none)
   as_user(name).with_login(post_join(name, mailed_code(name, since)))
@@ -190,20 +205,12 @@ pub fn post_join(name: Str, code: Text?) -> Reply {
   anonymous().post_call(Server.account.join(name, "{name}@example.com", "a-password", code))
 }
 
-// Returns someone whom the admin has invited, and their account's id.
-pub fn invited(name: Str, role: Role = :player) -> (TestClient, Text) {
-  (admin, since) = (signed_in("admin"), checkpoint())
-  admin.send(Server.people.invite(name, "{name}@example.com", role))
-  anonymous().send(Server.reset.set_password(mailed_code(name, since), "a-password"))
-  (signed_in(name), id_of(admin, name))
-}
-
 pub fn id_of(staff: TestClient, name: Str) -> Text {
   everyone = staff.send(Server.people.list())
   copy (everyone.first_where(it => it.email == "{name}@example.com") else panic("not listed")).id
 }
 
-// The settings in `play` add an admin, who is `signed_in("admin")`.
+// A new session for someone who has an account.
 pub fn signed_in(name: Str) -> TestClient {
   signing_in = Server.account.sign_in("{name}@example.com", "a-password")
   as_user(name).with_login(anonymous().post_call(signing_in))
@@ -211,7 +218,7 @@ pub fn signed_in(name: Str) -> TestClient {
 
 pub fn join_by_form(tab: BrowserTab, name: Str) {
   if not anyone_may_join {
-    _ = invited(name)
+    _ = member(name)
     return sign_in_by_form(tab, name, "a-password")
   }
 

@@ -153,7 +153,7 @@ test "a player's history says what each said, and what came of it" {
   play(() => {
     (ann, bo, cy) = (member("ann"), member("bo"), member("cy"))
     (_, stale, _, _) = (bo.outplays(ann), ann.outplays(cy), ann.matches(bo), bo.matches(cy))
-    signed_in("admin").send(Server.review.set_aside(stale))
+    head_coach().client.send(Server.review.set_aside(stale))
     disputed = played(ann, bo)
     ann.says(disputed, :stronger)
     bo.says(disputed, :stronger)

@@ -1,7 +1,7 @@
 import tasks
 import test_tabs { css }
 import server/scenarios { power_loss, set_disk_fault, start, wait }
-import ./club { booked, member, played, signed_in }
+import ./club { booked, head_coach, member, played }
 import ./hits
 import ./invitations
 import ./main { play }
@@ -31,7 +31,7 @@ test "an impression is only taken from a hit's own players, once they've played"
       == "Your partner has to answer this invitation first."
     expect ann.refusal(Server.impressions.give(id, :even)) == "This hit hasn't begun yet."
     wait(1m)
-    expect signed_in("admin").send(Server.impressions.give(id, :even)) fails e
+    expect head_coach().client.send(Server.impressions.give(id, :even)) fails e
       and e.kind is :not_found
   })
 }

@@ -1,10 +1,8 @@
-import calls { ExportCall }
 import tasks
 import test_tabs { css }
-import server/scenarios { TestClient, anonymous, kill, start, wait }
+import server/scenarios { anonymous, kill, start, wait }
 import ./club {
-  Member, booked, cards, head_coach, id_of, introduce, introducing, invited, listed, member,
-  signed_in,
+  Member, booked, cards, head_coach, introduce, introducing, listed, member, resting_coach,
 }
 import ./hit { Plan }
 import ./invitations
@@ -22,16 +20,16 @@ fn reason(coach: Member, pairs: [(Member, Member)]) -> Text {
 test "introductions are listed newest first, and are still there after a restart" {
   play(() => {
     (ann, ben, cy, di, coach) =
-      (member("ann"), member("ben"), member("cy"), member("di"), head_coach())
-    (zoe, _) = invited("zoe", :coach)
+      (member("ann"), member("ben"), member("cy"), member("di"), resting_coach())
+    zoe = member("zoe", :coach)
     expect listed(coach) == []
     introduce(coach, ann, ben)
     wait(24h)
-    zoe.send(introducing([(cy, di)]))
+    zoe.client.send(introducing([(cy, di)]))
     kill()
     start([])
     expect listed(coach) == ["cy with di: Open", "ann with ben: Open"]
-    rows = zoe.send(Server.introductions.list())
+    rows = zoe.client.send(Server.introductions.list())
     expect rows.map(it => it.coach) == ["zoe", "Head coach"]
     expect 24h <= rows[0].at - rows[1].at < 24h + 1m
     expect ann.hits().is_empty()
@@ -41,9 +39,8 @@ test "introductions are listed newest first, and are still there after a restart
 test "only two different players who are both free can be introduced" {
   play(() => {
     (ann, ben, cy, di, ed, coach) =
-      (member("ann"), member("ben"), member("cy"), member("di"), member("ed"), head_coach())
-    coach.client.send(Server.people.invite("flo", "flo@example.com", :player))
-    flo = Member { client: anonymous(), id: id_of(coach.client, "flo") }
+      (member("ann"), member("ben"), member("cy"), member("di"), member("ed"), resting_coach())
+    flo = coach.adds("flo")
     expect reason(coach, [(ann, ann)]) == "it takes two different players."
     expect reason(coach, [(ann, ben), (cy, ann)]) == "ann is in another of these pairs."
     expect reason(coach, [(ann, Member { client: anonymous(), id: "nobody" })])
@@ -68,7 +65,7 @@ test "only two different players who are both free can be introduced" {
 
 test "two players can't be introduced until the hit that they've planned begins or lapses" {
   play(() => {
-    (ann, ben, coach) = (member("ann"), member("ben"), head_coach())
+    (ann, ben, coach) = (member("ann"), member("ben"), resting_coach())
     _ = match each(0..3) {
       0 => ann.invites(ben, 168h)
       1 => booked(ben, ann, 168h)
@@ -86,8 +83,7 @@ test "of two coaches who send at once, exactly one succeeds, and the other is to
   play(() => {
     (ann, ben, cy, di, ed) =
       (member("ann"), member("ben"), member("cy"), member("di"), member("ed"))
-    (client, id) = invited("zoe", :coach)
-    coaches = [head_coach(), Member { client, id }]
+    coaches = [resting_coach(), member("zoe", :coach)]
     rounds = [introducing([(cy, di), (ann, ben)]), introducing([(ben, ed)])]
     simulate(only: [], () => {
       told = tasks.map_index(2, i => coaches[i].refusal(rounds[i]))
@@ -116,7 +112,7 @@ test "a player can't send an introduction, or see the list" {
 test "the coach introduces by hand two who wouldn't be proposed" with test_tabs {
   play(() => {
     (ann, ben, cy, di) = (member("ann"), member("ben"), member("cy"), member("di"))
-    (coach, _, _) = (head_coach(), ann.outplays(ben), cy.invites(di))
+    (coach, _, _) = (resting_coach(), ann.outplays(ben), cy.invites(di))
     tab = coach.client.open_tab("/introductions")
     tab.type("One player", "an")
     tab.click(css("[role=option]", text: "ann"))
@@ -140,7 +136,7 @@ test "of two players with one name, the one who was picked is introduced" with t
     _ = member("ann")
     kill()
     start(["ADMIN_EMAIL=other@example.com"])
-    heads = ["admin", "other"].map(name => Member { client: signed_in(name), id: "" })
+    heads = ["admin", "other"].map(name => head_coach(name))
     (tab, picked) = (heads[0].client.open_tab("/introductions"), each(0, 1))
     tab.type("One player", "ann")
     tab.type("The other", "head")
@@ -154,7 +150,7 @@ test "of two players with one name, the one who was picked is introduced" with t
 test "the badge for Open is blue, and the one for Arranged is green" with test_tabs {
   play(() => {
     (ann, ben, cy, di, coach) =
-      (member("ann"), member("ben"), member("cy"), member("di"), head_coach())
+      (member("ann"), member("ben"), member("cy"), member("di"), resting_coach())
     coach.client.send(introducing([(ann, ben), (cy, di)]))
     _ = booked(ann, ben)
     tab = coach.client.open_tab("/introductions")

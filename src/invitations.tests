@@ -3,7 +3,7 @@ import server/backend
 import server/saved_state
 import server/scenarios { anonymous, kill, start, wait }
 import ../share/impression { Impression }
-import ./club { Member, booked, change_profile, invitation_to, member, signed_in }
+import ./club { Member, booked, change_profile, head_coach, invitation_to, member }
 import ./hits
 import ./impressions
 import ./main { play }
@@ -36,12 +36,12 @@ test "nobody else can see, answer or end a hit, not even a coach" {
       == "Your partner has to answer this invitation first."
     expect bo.refusal(Server.invitations.withdraw(id)) == "Accept or decline this invitation first."
     expect anonymous().send(Server.invitations.accept(id)) fails e and e.kind is :signed_out
-    for other in [member("cy").client, signed_in("admin")] {
-      expect other.send(Server.hits.mine()).is_empty()
-      expect other.send(Server.invitations.accept(id)) fails e and e.kind is :not_found
-      expect other.send(Server.invitations.decline(id)) fails e and e.kind is :not_found
-      expect other.send(Server.invitations.withdraw(id)) fails e and e.kind is :not_found
-      expect other.send(Server.invitations.call_off(id)) fails e and e.kind is :not_found
+    for other in [member("cy"), head_coach()] {
+      expect other.client.send(Server.hits.mine()).is_empty()
+      expect other.client.send(Server.invitations.accept(id)) fails e and e.kind is :not_found
+      expect other.client.send(Server.invitations.decline(id)) fails e and e.kind is :not_found
+      expect other.client.send(Server.invitations.withdraw(id)) fails e and e.kind is :not_found
+      expect other.client.send(Server.invitations.call_off(id)) fails e and e.kind is :not_found
     }
   })
 }
@@ -90,7 +90,7 @@ test "someone who has left can't be invited, and their hits are over" {
   play(() => {
     (ann, bo) = (member("ann"), member("bo"))
     (_, id) = (booked(bo, ann), bo.invites(ann, 8h))
-    signed_in("admin").send(Server.people.set_disabled(bo.id, true))
+    head_coach().client.send(Server.people.set_disabled(bo.id, true))
     expect ann.hits().map(hit => hit.stage) == [:partner_left, :partner_left]
     expect ann.refusal(Server.invitations.accept(id)) == "Your partner has left the club."
     expect ann.refusal(invitation_to(bo)) == "bo has left the club."

@@ -1,6 +1,6 @@
 import test_tabs { css }
 import server/scenarios
-import ./club { member, played, signed_in }
+import ./club { head_coach, member, played }
 import ./main { play }
 import ./people
 
@@ -8,9 +8,9 @@ with scenarios, test_tabs
 
 test "a new club has an empty ladder, which only a coach can open" {
   play(() => {
-    (ann, coach) = (member("ann"), signed_in("admin").open_tab("/"))
-    coach.click("Ladder")
-    expect coach.is_visible("The ladder begins when two players agree on how a hit went.")
+    (ann, tab) = (member("ann"), head_coach().client.open_tab("/"))
+    tab.click("Ladder")
+    expect tab.is_visible("The ladder begins when two players agree on how a hit went.")
     expect not ann.client.open_tab("/").is_visible("Ladder")
     expect ann.client.send(Server.ladder.standings()) fails e and e.kind is :forbidden
   })
@@ -25,7 +25,7 @@ test "the coach sees the bands in order, with those who can't be compared set ap
     hal.says(disputed, :even)
     di.says(disputed, :weaker)
 
-    tab = signed_in("admin").open_tab("/ladder")
+    tab = head_coach().client.open_tab("/ladder")
     expect tab.texts(css(".stats dd")) == ["5", "0", "5", "2"]
     expect tab.texts(css("section h2")) == ["Strongest first", "A separate group", "Not placed yet"]
     expect tab.texts(css(".rails")) == ["1", "2", "3", "1"]
@@ -42,7 +42,7 @@ test "bands in a loop are flagged and not ranked, until a new result ends it" {
   play(() => {
     (ann, bo, cy, di, ed) = (member("ann"), member("bo"), member("cy"), member("di"), member("ed"))
     _ = (ed.outplays(bo), bo.matches(cy), cy.outplays(di), di.outplays(bo), di.outplays(ann))
-    tab = signed_in("admin").open_tab("/ladder")
+    tab = head_coach().client.open_tab("/ladder")
     expect tab.is_visible("These 2 bands form a loop")
     expect tab.texts(css(".stats dd"))[..3] == ["2", "2", "5"]
     expect tab.texts(css(".loop .band h3 .name")) == ["bo's band", "di"]
@@ -61,7 +61,7 @@ test "a loop at the foot of the ladder isn't offered as a rung that a band could
       (member("ann"), member("bo"), member("cy"), member("di"), member("ed"), member("flo"))
     _ = (ann.outplays(bo), ann.outplays(cy), bo.outplays(di))
     _ = (di.matches(ed), ed.matches(flo), di.outplays(flo))
-    tab = signed_in("admin").open_tab("/ladder")
+    tab = head_coach().client.open_tab("/ladder")
     expect tab.texts(css(".rung-2 h3 .name")) == ["bo", "cy"]
     expect tab.count(css(".rung")) == 2 and tab.count(css(".band .badge")) == 0
   })
@@ -69,10 +69,10 @@ test "a loop at the foot of the ladder isn't offered as a rung that a band could
 
 test "someone who has left is marked in their band, and isn't waiting to be placed" {
   play(() => {
-    (ann, bo, cy, coach) = (member("ann"), member("bo"), member("cy"), signed_in("admin"))
+    (ann, bo, cy, coach) = (member("ann"), member("bo"), member("cy"), head_coach())
     _ = ann.matches(bo)
-    for id in [bo.id, cy.id] { coach.send(Server.people.set_disabled(id, true)) }
-    tab = coach.open_tab("/ladder")
+    for id in [bo.id, cy.id] { coach.client.send(Server.people.set_disabled(id, true)) }
+    tab = coach.client.open_tab("/ladder")
     expect tab.texts(css(".band .names .name")) == ["ann", "bo (left)"]
     expect tab.texts(css("#unplaced .name")) == ["Head coach"]
   })

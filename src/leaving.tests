@@ -3,8 +3,7 @@ import tasks
 import test_tabs { css }
 import server/scenarios { checkpoint, wait }
 import ./club {
-  Member, booked, change_profile, head_coach, inbox, invitation_to, invited, mail_to, member,
-  signed_in,
+  Member, booked, change_profile, head_coach, inbox, invitation_to, mail_to, member, signed_in,
 }
 import ./invitations
 import ./main { play }
@@ -79,10 +78,10 @@ test "someone who is enabled isn't mailed about a partner who left while they we
 
 test "two coaches who disable someone at once send one mail" {
   play(() => {
-    (ann, ben, (client, id)) = (member("ann"), member("ben"), invited("zoe", :coach))
+    (ann, ben, zoe) = (member("ann"), member("ben"), member("zoe", :coach))
     _ = booked(ann, ben, 24h)
     wait(30s)
-    (coaches, since) = ([head_coach(), Member { client, id }], checkpoint())
+    (coaches, since) = ([head_coach(), zoe], checkpoint())
     simulate(only: [], () => _ = tasks.map_index(2, i => coaches[i].disables(ben)))
     expect mail_to("ann", since) == [has_left]
   })

@@ -40,11 +40,11 @@ fn sets_direction(c: Char) -> Bool { c is '\u{202a}'..='\u{202e}' | '\u{2066}'..
 
 // ## Choosing a name
 
-pub const head_coach: ShownName = "Head coach"
+pub const head_coach_name: ShownName = "Head coach"
 
 // Why nobody may choose this name, whoever else is at the club.
 pub fn objection_to(name: ShownName) -> Literal? {
-  if are_same(name, head_coach) {
+  if are_same(name, head_coach_name) {
     return "That name is kept for the head coach. Choose another."
   }
 

@@ -6,7 +6,7 @@ import server/backend
 import server/saved_state
 import server/scenarios { TestClient, anonymous, checkpoint, start, wait }
 import ./account
-import ./club { Member, change_profile, id_of, mailed_code, member, signed_in }
+import ./club { Member, change_profile, head_coach, id_of, mailed_code, member, signed_in }
 import ./main { play }
 import ./people
 import ./profile { Profile }
@@ -42,8 +42,8 @@ fn code_to_join() -> Text {
   mailed_code("zed", since)
 }
 
-fn inviting(coach: TestClient, name: Text, mailbox: Str) -> Text? {
-  refusal(() => coach.send(Server.people.invite(name, "{mailbox}@example.com", :player)))
+fn inviting(coach: Member, name: Text, mailbox: Str) -> Text? {
+  refusal(() => coach.client.send(Server.people.invite(name, "{mailbox}@example.com", :player)))
 }
 
 fn name_of(client: TestClient) -> Text { client.send(Server.account.me()).name }
@@ -102,7 +102,7 @@ test "a name stays its owner's, even once they're disabled, until they change it
     (ann, ben) = (member("ann"), member("ben"))
     expect renaming(ann, "Ann Lee") is none and renaming(ann, "ANN LEE") is none
     if each(false, true) {
-      signed_in("admin").send(Server.people.set_disabled(ann.id, true))
+      head_coach().client.send(Server.people.set_disabled(ann.id, true))
     }
 
     for name in ["Ann Lee", "An\u{200b}n Lee", "Ann\u{3164}Lee", "An\u{3164}n Lee"] {
@@ -116,12 +116,11 @@ test "a name stays its owner's, even once they're disabled, until they change it
 
 test "the head coach's name is kept for admins who are added at start-up" {
   play(() => {
-    (ann, client) = (member("ann"), signed_in("admin"))
-    first = Member { id: id_of(client, "admin"), client }
+    (ann, first) = (member("ann"), head_coach())
     change_profile(first, own => { own.times = [:sundays] })
     if each(false, true) { expect renaming(first, "Zoe Park") is none }
     expect renaming(ann, "head coach") == reserved
-    expect inviting(first.client, "head coach", "cy") == reserved
+    expect inviting(first, "head coach", "cy") == reserved
 
     start(["ADMIN_EMAIL=second@example.com"])
     expect name_of(signed_in("second")) == "Head coach"
@@ -130,7 +129,7 @@ test "the head coach's name is kept for admins who are added at start-up" {
 
 test "a coach's invitation holds its name, and can be sent again, until it's withdrawn" {
   play(() => {
-    (coach, ben) = (signed_in("admin"), member("ben"))
+    (coach, ben) = (head_coach(), member("ben"))
     for _ in 0..2 { expect inviting(coach, "Cy Dunn", "cy") is none }
     since = checkpoint()
     expect renaming(ben, "Cy Dunn") == taken and joining("Cy Dunn", code_to_join()) == taken
@@ -138,16 +137,17 @@ test "a coach's invitation holds its name, and can be sent again, until it's wit
     expect inviting(coach, "example.com", "di") == like_an_address
     wait(30s)
     expect since.outgoing_calls("MAIL di@example.com").is_empty()
-    expect coach.send(Server.people.list()).map(it => it.name) == ["Head coach", "ben", "Cy Dunn"]
+    expect coach.client.send(Server.people.list()).map(it => it.name)
+      == ["Head coach", "ben", "Cy Dunn"]
 
-    coach.send(Server.people.withdraw(id_of(coach, "cy")))
+    coach.client.send(Server.people.withdraw(id_of(coach.client, "cy")))
     expect renaming(ben, "Cy Dunn") is none
   })
 }
 
 test "the profile and a coach's invitation show the reason beside the name" with test_tabs {
   play(() => {
-    (_, tab) = (member("ann"), signed_in("admin").open_tab("/account"))
+    (_, tab) = (member("ann"), head_coach().client.open_tab("/account"))
     tab.type("Name", "example.com")
     tab.click("Save profile")
     expect tab.is_visible(like_an_address) and tab.attribute("Name", "aria-invalid") == "true"
@@ -175,7 +175,7 @@ test "of two players who take one name at once, one gets it and the other keeps 
 
 test "someone who joins and someone who is invited can't get one name at once" {
   play(() => {
-    (coach, code) = (signed_in("admin"), code_to_join())
+    (coach, code) = (head_coach(), code_to_join())
     simulate(only: [], () => {
       told = tasks.map_index(2, i => if i == 0 {
         joining("Sam Poe", code)
@@ -184,7 +184,7 @@ test "someone who joins and someone who is invited can't get one name at once" {
       })
 
       expect told == [none, taken] or told == [taken, none]
-      expect coach.send(Server.people.list()).map(it => it.name) == ["Head coach", "Sam Poe"]
+      expect coach.client.send(Server.people.list()).map(it => it.name) == ["Head coach", "Sam Poe"]
     })
   })
 }

@@ -2,7 +2,7 @@ import test_tabs { css, open_tab }
 import server/backend
 import server/saved_state
 import server/scenarios { anonymous }
-import ./club { Member, booked, invited, join_by_form, joined, member, played, signed_in }
+import ./club { Member, booked, head_coach, join_by_form, joined, member, played }
 import ./hit { Plan }
 import ./impressions
 import ./invitations
@@ -14,8 +14,8 @@ with scenarios
 
 test "a player sees everyone else who is still at the club" with test_tabs {
   play(() => {
-    (_, _, (_, leaver_id)) = (joined("cy"), joined("bo"), invited("di"))
-    signed_in("admin").send(Server.people.set_disabled(leaver_id, true))
+    (_, _, di) = (joined("cy"), joined("bo"), member("di"))
+    head_coach().client.send(Server.people.set_disabled(di.id, true))
     tab = open_tab("/partners")
     join_by_form(tab, "ann")
     expect tab.texts(css("td .name")) == ["bo", "cy", "Head coach"]
@@ -102,7 +102,7 @@ test "someone who has left isn't suggested, but still links the others" {
   play(() => {
     (ann, bo, cy, di) = (member("ann"), member("bo"), member("cy"), member("di"))
     _ = (ann.matches(bo), bo.matches(cy), cy.matches(di))
-    signed_in("admin").send(Server.people.set_disabled(cy.id, true))
+    head_coach().client.send(Server.people.set_disabled(cy.id, true))
     expect suggested_to(ann) == ["di"] and mates_of(ann) == ["bo", "di"]
   })
 }

@@ -11,7 +11,7 @@ import server/password_reset
 import ./account { UserName }
 import ./leaving
 import ./mail/account_mail
-import ./name { head_coach }
+import ./name { head_coach_name }
 import ./naming
 import ./roles { Role }
 import ./state { Player, State, database }
@@ -26,7 +26,7 @@ pub fn add_first_admin() {
     Role.admin.rank(),
     (draft, admin) => {
       if draft.tx.role < Role.admin.rank() { panic("this change is made as the new admin") }
-      draft.state.players.insert(admin.id, Player(head_coach))
+      draft.state.players.insert(admin.id, Player(head_coach_name))
     },
   )
 }

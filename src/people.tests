@@ -1,6 +1,6 @@
-import test_tabs { open_tab }
-import server/scenarios { TestClient, anonymous, checkpoint }
-import ./club { Member, id_of, invitation_to, invited, mailed_code, member, signed_in }
+import test_tabs
+import server/scenarios { anonymous, checkpoint }
+import ./club { head_coach, invitation_to, mailed_code, member, signed_in }
 import ./main { play }
 import ./partners
 import ./people
@@ -9,7 +9,7 @@ import ./reset
 test "an admin invites someone as a coach, demotes them, and disables them"
     with scenarios, test_tabs {
   play(() => {
-    (office, since) = (signed_in("admin").open_tab("/account"), checkpoint())
+    (office, since) = (head_coach().client.open_tab("/account"), checkpoint())
     office.click("People")
     office.click("Add someone")
     office.type("Their name", "ann")
@@ -32,36 +32,35 @@ test "an admin invites someone as a coach, demotes them, and disables them"
 
 test "a coach can't give a role, or change their equals or an admin" with scenarios {
   play(() => {
-    ((ann, _), _) = (invited("ann", :coach), invited("bo", :coach))
+    (ann, _) = (member("ann", :coach), member("bo", :coach))
     inviting = Server.people.invite("cy", "cy@example.com", :coach)
-    expect ann.send(inviting) fails e and e.kind is :forbidden
-    for person in ann.send(Server.people.list()) {
-      expect ann.send(Server.people.set_disabled(person.id, true)) fails e and e.kind is :forbidden
+    expect ann.client.send(inviting) fails e and e.kind is :forbidden
+    for person in ann.client.send(Server.people.list()) {
+      expect ann.client.send(Server.people.set_disabled(person.id, true)) fails e
+        and e.kind is :forbidden
     }
   })
 }
 
 test "an admin can disable another, even the first, but not themselves" with scenarios {
   play(() => {
-    ((ann, ann_id), first) = (invited("ann", :admin), signed_in("admin"))
-    ann.send(Server.people.set_disabled(id_of(ann, "admin"), true))
-    expect first.send(Server.people.list()) fails e and e.kind is :signed_out
-    expect ann.send(Server.people.set_disabled(ann_id, true)) fails e and e.kind is :forbidden
+    (ann, first) = (member("ann", :admin), head_coach())
+    ann.client.send(Server.people.set_disabled(first.id, true))
+    expect first.client.send(Server.people.list()) fails e and e.kind is :signed_out
+    expect ann.client.send(Server.people.set_disabled(ann.id, true)) fails e
+      and e.kind is :forbidden
   })
 }
 
 test "someone whose invitation is deleted or disabled isn't offered as a partner" with scenarios {
   play(() => {
-    (admin, since) = (signed_in("admin"), checkpoint())
-    for name in ["ann", "bo", "cy"] {
-      admin.send(Server.people.invite(name, "{name}@example.com", :player))
-    }
-
+    (admin, since) = (head_coach(), checkpoint())
+    (ann, bo, _) = (admin.adds("ann"), admin.adds("bo"), admin.adds("cy"))
     anonymous().send(Server.reset.set_password(mailed_code("cy", since), "a-password"))
-    admin.send(Server.people.withdraw(id_of(admin, "ann")))
-    admin.send(Server.people.set_disabled(id_of(admin, "bo"), true))
-    _ = admin.post_call(Server.people.invite("bo", "bo@example.com", :player))
-    expect admin.send(Server.partners.everyone()).map(partner => partner.name) == ["cy"]
+    admin.client.send(Server.people.withdraw(ann.id))
+    admin.client.send(Server.people.set_disabled(bo.id, true))
+    _ = admin.client.post_call(Server.people.invite("bo", "bo@example.com", :player))
+    expect admin.client.send(Server.partners.everyone()).map(partner => partner.name) == ["cy"]
   })
 }
 
@@ -69,14 +68,14 @@ test "someone whose invitation is deleted or disabled isn't offered as a partner
 test "only an unused invitation can be deleted, and that person then can't be invited to a hit"
     with scenarios {
   play(() => {
-    (admin, ann) = (signed_in("admin"), member("ann"))
-    admin.send(Server.people.invite("bo", "bo@example.com", :player))
-    bo = Member { client: anonymous(), id: id_of(admin, "bo") }
-    admin.send(Server.people.withdraw(bo.id))
+    (admin, ann) = (head_coach(), member("ann"))
+    bo = admin.adds("bo")
+    admin.client.send(Server.people.withdraw(bo.id))
     expect ann.refusal(invitation_to(bo)) == "bo has left the club."
-    expect admin.send(Server.people.withdraw(bo.id)) fails e and e.kind is :not_found
-    expect admin.send(Server.people.set_disabled(bo.id, false)) fails e and e.kind is :not_found
-    expect admin.send(Server.people.withdraw(ann.id)) fails e and e.code == "in_use"
-    expect admin.send(Server.partners.everyone()).map(partner => partner.name) == ["ann"]
+    expect admin.client.send(Server.people.withdraw(bo.id)) fails e and e.kind is :not_found
+    expect admin.client.send(Server.people.set_disabled(bo.id, false)) fails e
+      and e.kind is :not_found
+    expect admin.client.send(Server.people.withdraw(ann.id)) fails e and e.code == "in_use"
+    expect admin.client.send(Server.partners.everyone()).map(partner => partner.name) == ["ann"]
   })
 }

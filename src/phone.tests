@@ -2,7 +2,7 @@
 import test_tabs { css }
 import server/scenarios
 import ../share/play_time { PlayTime }
-import ./club { Member, booked, change_profile, introduce, invited, member, played }
+import ./club { booked, change_profile, introduce, member, played }
 import ./main { play }
 import ./review
 
@@ -26,8 +26,7 @@ test "a partner's long name doesn't make the home screen wider than a phone" {
 test "every screen fits a phone, with the widest names that are allowed" {
   set_time_limit(120s)
   play(() => {
-    (client, id) = invited("ann", :coach)
-    (ann, bo, cy, di) = (Member { client, id }, member("bo"), member("cy"), member("di"))
+    (ann, bo, cy, di) = (member("ann", :coach), member("bo"), member("cy"), member("di"))
     (stale, _, _, _) = (bo.outplays(di), ann.matches(bo), bo.matches(cy), cy.matches(di))
     ann.client.send(Server.review.set_aside(stale))
     _ = (ann.outplays(cy), played(ann, bo), booked(ann, cy, 7h))
@@ -80,8 +79,7 @@ test "an empty Coming up takes one line, even on a small phone" {
 test "the card, the Introductions screen and the coach's menu fit, with the widest names" {
   set_time_limit(120s)
   play(() => {
-    (client, id) = invited("ann", :coach)
-    (ann, bo, cy, di) = (Member { client, id }, member("bo"), member("cy"), member("di"))
+    (ann, bo, cy, di) = (member("ann", :coach), member("bo"), member("cy"), member("di"))
     introduce(ann, cy, bo)
     _ = cy.outplays(bo)
     introduce(ann, di, bo)

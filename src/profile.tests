@@ -1,6 +1,6 @@
 import test_tabs { css }
 import server/scenarios
-import ./club { change_profile, invitation_to, member, signed_in }
+import ./club { change_profile, head_coach, invitation_to, member }
 import ./main { play }
 
 with scenarios, test_tabs
@@ -52,7 +52,7 @@ test "a name can't turn the coach's list of results backward, or be invisible th
     _ = ann.outplays(bo)
     change_profile(ann, own => { own.name = "ann\u{202e}" })
     change_profile(bo, own => { own.name = "\u{3164}" })
-    expect signed_in("admin").open_tab("/results").texts(css(".summary"))
+    expect head_coach().client.open_tab("/results").texts(css(".summary"))
       == ["ann was stronger than Unnamed player"]
   })
 }

@@ -5,8 +5,7 @@ import server/scenarios {
   Checkpoint, becomes_true, checkpoint, kill, last_as_reply, set_peer, start, wait,
 }
 import ./club {
-  Member, booked, cells, change_profile, introduced, invited, listed, mail_to, member, outcomes,
-  played,
+  Member, booked, cells, change_profile, introduced, listed, mail_to, member, outcomes, played,
 }
 import ./hit { Plan }
 import ./introductions
@@ -95,7 +94,7 @@ test "only those who still owe their impression are reminded" {
 
 test "a player can't remind, and of two coaches who do at once, only one sends it" {
   play(() => {
-    ((ann, ben, coach), cy, (client, id)) = (introduced(), member("cy"), invited("zoe", :coach))
+    ((ann, ben, coach), cy, zoe) = (introduced(), member("cy"), member("zoe", :coach))
     hit_id = ann.client.send(Server.invitations.record(ben.id, Plan { starts: Clock.now() - 24h }))
     ben.client.send(Server.invitations.accept(hit_id))
     change_profile(ben, own => { own.wants_mail = false })
@@ -104,7 +103,7 @@ test "a player can't remind, and of two coaches who do at once, only one sends i
       expect player.client.send(call) fails e and e.kind is :forbidden
     }
 
-    coaches = [coach, Member { client, id }]
+    coaches = [coach, zoe]
     simulate(only: [], () => {
       expect tasks.map_index(2, i => coaches[i].refusal(call)).sorted()
         == ["It wasn't refused.", "They've already been reminded of that hit."]

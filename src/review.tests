@@ -1,7 +1,7 @@
 import tasks
 import test_tabs { css }
-import server/scenarios { TestClient, kill, start, wait }
-import ./club { Member, invited, member, signed_in }
+import server/scenarios { kill, start, wait }
+import ./club { Member, head_coach, member }
 import ./ladder
 import ./main { play }
 import ./partners
@@ -17,24 +17,24 @@ fn triangle() -> Triangle {
   Triangle { ann, bo, cy, stale, ann_and_bo }
 }
 
-fn loops_and_results(coach: TestClient) -> (Int, Int) {
-  club = coach.send(Server.ladder.standings())
+fn loops_and_results(coach: Member) -> (Int, Int) {
+  club = coach.client.send(Server.ladder.standings())
   (club.loops.size, club.result_count)
 }
 
 test "setting a result aside ends its loop, and restoring it brings that back" {
   play(() => {
-    (club, coach) = (triangle(), signed_in("admin"))
-    coach.send(Server.review.set_aside(club.stale))
+    (club, coach) = (triangle(), head_coach())
+    coach.client.send(Server.review.set_aside(club.stale))
     kill()
     start([])
     expect loops_and_results(coach) == (0, 2)
-    expect coach.send(Server.review.set_aside(club.stale)) fails e
+    expect coach.client.send(Server.review.set_aside(club.stale)) fails e
       and e.message == "That result has already been set aside."
 
-    coach.send(Server.review.restore(club.stale))
+    coach.client.send(Server.review.restore(club.stale))
     expect loops_and_results(coach) == (1, 3)
-    expect coach.send(Server.review.restore(club.stale)) fails e
+    expect coach.client.send(Server.review.restore(club.stale)) fails e
       and e.message == "That result isn't set aside."
   })
 }
@@ -42,7 +42,7 @@ test "setting a result aside ends its loop, and restoring it brings that back" {
 test "an even result that's set aside no longer holds a player in a band" {
   play(() => {
     club = triangle()
-    signed_in("admin").send(Server.review.set_aside(club.ann_and_bo))
+    head_coach().client.send(Server.review.set_aside(club.ann_and_bo))
     expect club.ann.client.send(Server.partners.my_band()).mates.is_empty()
   })
 }
@@ -51,25 +51,26 @@ test "a player can't set a result aside or restore one" {
   play(() => {
     club = triangle()
     expect club.cy.client.send(Server.review.set_aside(club.stale)) fails e and e.kind is :forbidden
-    signed_in("admin").send(Server.review.set_aside(club.stale))
+    head_coach().client.send(Server.review.set_aside(club.stale))
     expect club.ann.client.send(Server.review.restore(club.stale)) fails e and e.kind is :forbidden
   })
 }
 
 test "a result that contradicts nothing, or has been replaced, can't be set aside" {
   play(() => {
-    (club, coach) = (triangle(), signed_in("admin"))
+    (club, coach) = (triangle(), head_coach())
     (harmless, _) = (club.bo.matches(member("di")), club.ann.outplays(club.cy))
     for id in [harmless, club.stale] {
-      expect coach.send(Server.review.set_aside(id)) fails e and e.message.contains("so it stays")
+      expect coach.client.send(Server.review.set_aside(id)) fails e
+        and e.message.contains("so it stays")
     }
   })
 }
 
 test "a pair whose result is set aside has none until they agree on a new one" {
   play(() => {
-    (club, coach) = (triangle(), signed_in("admin"))
-    coach.send(Server.review.set_aside(club.cy.outplays(club.ann)))
+    (club, coach) = (triangle(), head_coach())
+    coach.client.send(Server.review.set_aside(club.cy.outplays(club.ann)))
     expect loops_and_results(coach) == (0, 2)
     _ = club.ann.matches(club.cy)
     expect loops_and_results(coach) == (0, 3)
@@ -79,10 +80,10 @@ test "a pair whose result is set aside has none until they agree on a new one" {
 test "two coaches who mend one loop at once set only one result aside" {
   play(() => {
     club = triangle()
-    coaches = [signed_in("admin"), invited("zoe", :coach).0]
+    coaches = [head_coach(), member("zoe", :coach)]
     choices = [club.stale, club.ann_and_bo]
     simulate(only: [], () => {
-      _ = tasks.map_index(2, i => coaches[i].post_call(Server.review.set_aside(choices[i])))
+      _ = tasks.map_index(2, i => coaches[i].client.post_call(Server.review.set_aside(choices[i])))
       expect loops_and_results(coaches[0]) == (0, 2)
     })
   })
@@ -96,7 +97,7 @@ test "the coach is shown each contradiction, and sets the old result aside" with
     _ = ann.matches(bo)
     wait(24h)
     _ = (bo.matches(cy), ann.outplays(cy), ann.outplays(di), di.matches(ed), ed.matches(bo))
-    tab = signed_in("admin").open_tab("/ladder")
+    tab = head_coach().client.open_tab("/ladder")
     expect tab.is_visible("This band contradicts itself") and tab.is_visible("1 of 2")
     expect tab.texts(css(".leg p"))
       == ["ann was stronger than cy", "cy was even with bo", "bo was even with ann"]
@@ -120,7 +121,7 @@ test "two loops on one ladder each have their own results" with test_tabs {
   play(() => {
     (club, di, ed, flo) = (triangle(), member("di"), member("ed"), member("flo"))
     _ = (club.cy.outplays(di), di.outplays(ed), ed.outplays(flo), flo.outplays(di))
-    tab = signed_in("admin").open_tab("/ladder")
+    tab = head_coach().client.open_tab("/ladder")
     expect tab.texts(css(".loop h2"))
       == ["This band contradicts itself", "These 3 bands form a loop"]
     expect tab.texts(css(".first-name")) == ["ann", "cy", "bo", "di", "ed", "flo"]
@@ -130,13 +131,13 @@ test "two loops on one ladder each have their own results" with test_tabs {
 
 test "the coach sees what has become of every result, and restores one" with test_tabs {
   play(() => {
-    (club, coach) = (triangle(), signed_in("admin"))
+    (club, coach) = (triangle(), head_coach())
     wait(24h)
     _ = club.bo.matches(club.ann)
-    coach.send(Server.review.set_aside(club.stale))
+    coach.client.send(Server.review.set_aside(club.stale))
     expect club.ann.client.send(Server.review.results()) fails e and e.kind is :forbidden
 
-    tab = coach.open_tab("/results")
+    tab = coach.client.open_tab("/results")
     expect tab.texts(css(".summary")) == [
       "bo was even with ann",
       "bo was even with cy",
@@ -153,10 +154,10 @@ test "the coach sees what has become of every result, and restores one" with tes
 
 test "a result that's restored after its pair have a later one stays out of use" with test_tabs {
   play(() => {
-    (club, coach) = (triangle(), signed_in("admin"))
-    coach.send(Server.review.set_aside(club.stale))
+    (club, coach) = (triangle(), head_coach())
+    coach.client.send(Server.review.set_aside(club.stale))
     _ = club.ann.matches(club.cy)
-    tab = coach.open_tab("/results")
+    tab = coach.client.open_tab("/results")
     tab.click("Restore: ann was stronger than cy")
     expect tab.texts(css(".summary")).last() == "ann was stronger than cy"
     expect tab.texts(css("td .badge")) == ["Counts", "Counts", "Counts", "Replaced by a later hit"]
@@ -180,7 +181,7 @@ test "an old upset can be set aside, however many shorter contradictions its loo
       for earlier in mates[..at] { _ = earlier.outplays(mate) }
     }
 
-    tab = signed_in("admin").open_tab("/ladder")
+    tab = head_coach().client.open_tab("/ladder")
     expect tab.count(css(".rung")) == 0
     expect tab.has_text(css(".more"), "Those are the 12 shortest of 16 contradictions.")
     tab.click("See every result that you can set aside.")

@@ -1,7 +1,7 @@
 // The names around the drawing of a loop. These tests run in Chromium.
 import test_tabs { BrowserTab, css }
 import server/scenarios
-import ./club { change_profile, member, signed_in }
+import ./club { change_profile, head_coach, member }
 import ./main { play }
 
 with scenarios, test_tabs
@@ -14,7 +14,7 @@ fn ring_of(names: [Text]) -> BrowserTab {
     _ = player.outplays(players[(at + 1) % players.size])
   }
 
-  signed_in("admin").open_tab("/ladder")
+  head_coach().client.open_tab("/ladder")
 }
 
 const labels = ".first-name"

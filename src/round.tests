@@ -1,7 +1,7 @@
 import test_tabs { css }
 import server/scenarios { checkpoint, wait }
 import ./club {
-  Member, card_id, cards, change_profile, head_coach, introduce, listed, mail_to, member, played,
+  Member, card_id, cards, change_profile, introduce, listed, mail_to, member, played, resting_coach,
   signed_in,
 }
 import ./main { play }
@@ -22,14 +22,14 @@ pub fn in_words(round: Round) -> List<Text> {
 fn shown_to(coach: Member) -> List<Text> { in_words(coach.client.send(Server.round.proposed())) }
 
 fn four_and_coach() -> (Member, Member, Member, Member, Member) {
-  (member("ann"), member("ben"), member("cy"), member("di"), head_coach())
+  (member("ann"), member("ben"), member("cy"), member("di"), resting_coach())
 }
 
 test "players of equal standing are paired, and only those who are sent get anything" {
   play(() => {
     ((ann, ben, cy, di, coach), ed) = (four_and_coach(), member("ed"))
     _ = (ann.outplays(ben), cy.outplays(di))
-    coach.client.send(Server.people.invite("flo", "flo@example.com", :player))
+    _ = coach.adds("flo")
     wait(30s)
     since = checkpoint()
     expect shown_to(coach) == ["ann 1 with cy 1", "ben -1 with di -1", "ed 0"]
@@ -90,19 +90,19 @@ test "a pair has to share a time and be untried, whatever was said of their hit"
 
 test "a pair is proposed again after 90 days, though they can be introduced by hand at once" {
   play(() => {
-    (ann, ben, coach) = (member("ann"), member("ben"), head_coach())
+    (ann, ben, coach) = (member("ann"), member("ben"), resting_coach())
     introduce(coach, ann, ben)
     ben.client.send(Server.recommendations.pass(card_id(ben)))
     expect cards([ann, ben]) == ["", ""] and listed(coach) == ["ann with ben: Passed"]
     wait(24h * 90 - 1m)
-    later = head_coach()
+    later = resting_coach()
     expect shown_to(later) == ["ann 0", "ben 0"]
     wait(1m)
     expect shown_to(later) == ["ann 0 with ben 0"]
 
     introduce(later, ann, ben)
     wait(24h * 14 - 1m)
-    last = head_coach()
+    last = resting_coach()
     expect listed(last)[0] == "ann with ben: Open" and shown_to(last) == []
     wait(1m)
     expect listed(last)[0] == "ann with ben: Lapsed" and shown_to(last) == ["ann 0", "ben 0"]

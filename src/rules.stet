@@ -11,7 +11,7 @@ fn chooses_free_names(before: State, after: State, tx: saved_state.Tx) -> Bool {
     // Only at start-up is someone an admin as they add their own row.
     is_start_up = old_row is none and id == tx.user_id and tx.role >= Role.admin.rank()
     old_row?.name() == name
-      or (is_start_up and player.typed_name == head_coach)
+      or (is_start_up and player.typed_name == head_coach_name)
       or (objection_to(name) is none and not after.is_name_taken(tx.members, id, name))
   })
 }

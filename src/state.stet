@@ -16,7 +16,7 @@ import ../share/usage { Usage }
 import ./hit { Hit }
 import ./introduction { Introduction }
 import ./mail/news { Envelope, Unsent }
-import ./name { NameKeys, ShownName, UserName, are_same, head_coach, objection_to, shown_name }
+import ./name { NameKeys, ShownName, UserName, are_same, head_coach_name, objection_to, shown_name }
 import ./ranking/evidence { Evidence }
 import ./result { Result, agreed_result, in_use }
 import ./roles { Role }

@@ -1,7 +1,7 @@
 // Searching the page's tables.
 import test_tabs { BrowserTab, css }
 import server/scenarios { wait }
-import ./club { change_profile, member, played, signed_in }
+import ./club { change_profile, head_coach, member, played }
 import ./main { play }
 import ./people
 import ./review
@@ -31,9 +31,9 @@ const worded = "td .name, td small, td .times, td .mine, td .theirs, td .summary
 test "every table finds a row by any of the words in it" {
   play(() => {
     (ann, bo, cy, di, coach) =
-      (member("ann"), member("bo"), member("cy"), member("di"), signed_in("admin"))
+      (member("ann"), member("bo"), member("cy"), member("di"), head_coach())
     (_, stale, _, _) = (bo.outplays(ann), ann.outplays(cy), ann.matches(bo), bo.matches(cy))
-    coach.send(Server.review.set_aside(stale))
+    coach.client.send(Server.review.set_aside(stale))
     (disputed, _, _, _) = (played(ann, bo), played(ann, cy), ann.invites(bo, 7h), ann.invites(di))
     for player in [ann, bo] { player.says(disputed, :weaker) }
     change_profile(cy, own => {
@@ -41,11 +41,11 @@ test "every table finds a row by any of the words in it" {
       own.is_available = false
     })
 
-    coach.send(Server.people.set_disabled(di.id, true))
-    coach.send(Server.people.invite("ed", "ed@example.com", :player))
+    coach.client.send(Server.people.set_disabled(di.id, true))
+    _ = coach.adds("ed")
 
     address = each("/partners", "/history", "/results", "/people")
-    tab = (if address is "/results" | "/people" { coach } else { ann.client }).open_tab(address)
+    tab = (if address is "/results" | "/people" { coach } else { ann }).client.open_tab(address)
     shown = tab.texts(css(worded)).filter(words => not words.is_empty())
     expect shown.size >= 6
     for words in shown {

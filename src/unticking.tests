@@ -1,7 +1,7 @@
 // Whatever happens in the club while the coach has the round open, their choices hold.
 import test_tabs { BrowserTab, css }
 import server/scenarios { start, wait }
-import ./club { change_profile, head_coach, member }
+import ./club { change_profile, member, resting_coach }
 import ./introductions
 import ./main { play }
 
@@ -37,7 +37,7 @@ test "a pair is ticked, and is sent, exactly when the coach hasn't left it untic
 ) {
   set_time_limit(5m)
   play(() => {
-    (players, coach) = (Who.all.map(who => member(who.name)), head_coach())
+    (players, coach) = (Who.all.map(who => member(who.name)), resting_coach())
     tab = coach.client.open_tab("/introductions")
     var unticked = Set<List<Who>>()
     for step in steps {

@@ -1,13 +1,13 @@
-import server/scenarios { Checkpoint, anonymous, checkpoint, last_as_reply, set_peer, start, wait }
+import server/scenarios { anonymous, checkpoint, last_as_reply, set_peer, wait }
 import ../club {
-  Member, booked, card_id, cards, change_profile, head_coach, id_of, inbox, introduce, introducing,
-  invitation_to, mail_to, mailed_code, member, played, signed_in,
+  booked, card_id, cards, change_profile, head_coach, inbox, introduce, introducing, invitation_to,
+  mail_to, mailed_code, member, played,
 }
 import ../hit { Plan }
 import ../introductions
 import ../invitations
 import ../ladder
-import ../main { play, play_with }
+import ../main { play }
 import ../partners
 import ../people
 import ../recommendations
@@ -93,16 +93,11 @@ test "a player can't write paragraphs of the club's mail by way of their name" {
   })
 }
 
-// Has the coach invite Cy Dunn, and returns the code in the link too, which is still unused.
-fn invitee() -> (Member, Text) {
-  (coach, since) = (signed_in("admin"), checkpoint())
-  coach.send(Server.people.invite("Cy Dunn", "cy@example.com", :player))
-  (Member { client: anonymous(), id: id_of(coach, "cy") }, mailed_code("cy", since))
-}
-
 test "someone who hasn't used a coach's invitation gets no mail about hits" {
   play(() => {
-    (ben, (cy, _), since) = (member("ben"), invitee(), checkpoint())
+    (ben, before) = (member("ben"), checkpoint())
+    cy = head_coach().adds("Cy Dunn", "cy")
+    (_, since) = (mailed_code("cy", before), checkpoint())
     _ = ben.client.post_call(invitation_to(cy))
     expect mail_to("cy", since) == []
   })
@@ -110,9 +105,11 @@ test "someone who hasn't used a coach's invitation gets no mail about hits" {
 
 test "someone whom the coach has invited is only a partner once they've used the link" {
   play(() => {
-    (ben, (cy, code), coach, since) = (member("ben"), invitee(), signed_in("admin"), checkpoint())
-    expect coach.send(Server.people.list()).any(it => it.name == "Cy Dunn" and it.is_invited)
-    expect coach.send(Server.ladder.standings()).unplaced == ["Cy Dunn", "Head coach", "ben"]
+    (ben, coach, before) = (member("ben"), head_coach(), checkpoint())
+    cy = coach.adds("Cy Dunn", "cy")
+    (code, since) = (mailed_code("cy", before), checkpoint())
+    expect coach.client.send(Server.people.list()).any(it => it.name == "Cy Dunn" and it.is_invited)
+    expect coach.client.send(Server.ladder.standings()).unplaced == ["Cy Dunn", "Head coach", "ben"]
     expect ben.client.send(Server.partners.everyone()).map(it => it.name) == ["Head coach"]
     for call in [
       invitation_to(cy),
