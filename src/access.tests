@@ -6,7 +6,6 @@ import ../share/impression { Impression }
 import ./club {
   Member, booked, card_id, head_coach, introduced, introducing, joined, member, outcomes, played,
 }
-import ./hit { Plan }
 import ./impressions
 import ./introductions
 import ./invitations
@@ -144,7 +143,7 @@ test "a coach can't tell who has answered, or that both have and disagree" with 
     expect outcomes(coach) == [:waiting]
     coach.client.send(Server.introductions.remind(id))
     expect outcomes(coach) == [:reminded]
-    coach.client.send(Server.people.set_disabled(bo.id, true))
+    coach.disables(bo)
     expect outcomes(coach) == [:closed]
   })
 }
@@ -154,7 +153,7 @@ test "someone who has left can do nothing with the hits that were theirs" with s
   play(() => {
     (ann, bo, cy) = (member("ann"), member("bo"), member("cy"))
     (to_rate, to_answer, sent) = (played(ann, bo), ann.invites(bo, 7h), bo.invites(cy))
-    head_coach().client.send(Server.people.set_disabled(bo.id, true))
+    head_coach().disables(bo)
     expect bo.hits() fails e and e.kind is :signed_out
     for call in [
       Server.impressions.give(to_rate, :even),
@@ -203,8 +202,7 @@ fn try_everything(host: Member, guest: Member) {
   guest.client.send(Server.invitations.decline(host.invites(guest)))
   host.client.send(Server.invitations.withdraw(host.invites(guest)))
   host.client.send(Server.invitations.call_off(booked(host, guest)))
-  finished =
-    host.client.send(Server.invitations.record(guest.id, Plan { starts: Clock.now() - 7h }))
+  finished = host.records(guest, 7h)
   guest.client.send(Server.invitations.accept(finished))
   host.says(finished, :even)
   guest.says(finished, :even)
@@ -222,8 +220,7 @@ fn try_coaching(coach: Member, circle: [Text]) {
 fn try_reminding(coach: Member, one: Member, other: Member) {
   for days_ago in [1, 2] {
     coach.client.send(introducing([(one, other)]))
-    (id, plan) = (card_id(one), Plan { starts: Clock.now() - 24h * days_ago })
-    hit_id = one.client.send(Server.invitations.record(other.id, plan))
+    (id, hit_id) = (card_id(one), one.records(other, 24h * days_ago))
     other.client.send(Server.invitations.accept(hit_id))
     if days_ago == 1 { coach.client.send(Server.introductions.remind(id)) }
   }

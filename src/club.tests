@@ -88,6 +88,15 @@ pub fn invitation_to(guest: Member, delay: Duration = 1h) -> ExportCall<Text> {
   Server.invitations.send(guest.id, Plan { starts: Clock.now() + delay })
 }
 
+// The same for a hit that began this long ago, which the guest has yet to confirm.
+pub fn Member.records(self, guest: Member, ago: Duration) -> Text {
+  @client.send(record_of(guest, Clock.now() - ago))
+}
+
+pub fn record_of(guest: Member, starts: Moment) -> ExportCall<Text> {
+  Server.invitations.record(guest.id, Plan { starts })
+}
+
 pub fn booked(host: Member, guest: Member, delay: Duration = 1h) -> Text {
   id = host.invites(guest, delay)
   guest.client.send(Server.invitations.accept(id))

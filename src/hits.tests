@@ -84,11 +84,7 @@ test "void invitations don't push a hit out of Lately, where one that lapsed sta
     (ann, ben, cy, di) = (member("ann"), member("ben"), member("cy"), member("di"))
     _ = (ann.matches(cy), di.invites(ann))
     ben.client.send(Server.invitations.withdraw(ben.invites(ann)))
-    ann.client.send(
-      Server.invitations.decline(ben.client.send(Server.invitations.record(ann.id, Plan {
-        starts: Clock.now(),
-      })))
-    )
+    ann.client.send(Server.invitations.decline(ben.records(ann, 0s)))
     _ = ben.invites(ann)
     wait(2h)
     head_coach().disables(ben)
@@ -193,7 +189,7 @@ test "a hit that wasn't planned is recorded, confirmed, and then asked about" {
 test "a recorded hit that's declined goes to its host's Lately, and only to its guest's History" {
   play(() => {
     (ann, ben) = (member("ann"), member("ben"))
-    id = ann.client.send(Server.invitations.record(ben.id, Plan { starts: Clock.now() - 24h }))
+    id = ann.records(ben, 24h)
     hers = ann.client.open_tab("/")
     expect hers.texts(css("#coming-up .badge")) == ["Waiting for a reply"]
 

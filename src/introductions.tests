@@ -4,10 +4,7 @@ import server/scenarios { anonymous, kill, start, wait }
 import ./club {
   Member, booked, cards, head_coach, introduce, introducing, listed, member, resting_coach,
 }
-import ./hit { Plan }
-import ./invitations
 import ./main { play }
-import ./people
 
 with scenarios
 
@@ -47,7 +44,7 @@ test "only two different players who are both free can be introduced" {
       == "There's no such player."
     expect reason(coach, []) == "Choose at least one pair."
 
-    coach.client.send(Server.people.set_disabled(ed.id, true))
+    coach.disables(ed)
     introduce(coach, cy, di)
     for (other, why) in [
       (flo, "flo hasn't joined yet."),
@@ -69,7 +66,7 @@ test "two players can't be introduced until the hit that they've planned begins 
     _ = match each(0..3) {
       0 => ann.invites(ben, 168h)
       1 => booked(ben, ann, 168h)
-      else => ann.client.send(Server.invitations.record(ben.id, Plan { starts: Clock.now() - 1h }))
+      else => ann.records(ben, 1h)
     }
 
     wait(168h - 1m)

@@ -3,12 +3,11 @@ import server/backend
 import server/saved_state
 import server/scenarios { anonymous, kill, start, wait }
 import ../share/impression { Impression }
-import ./club { Member, booked, change_profile, head_coach, invitation_to, member }
+import ./club { booked, change_profile, head_coach, invitation_to, member, record_of }
 import ./hits
 import ./impressions
 import ./main { play }
 import ./partners
-import ./people
 import ./state { Player, empty_club }
 
 with scenarios
@@ -90,7 +89,7 @@ test "someone who has left can't be invited, and their hits are over" {
   play(() => {
     (ann, bo) = (member("ann"), member("bo"))
     (_, id) = (booked(bo, ann), bo.invites(ann, 8h))
-    head_coach().client.send(Server.people.set_disabled(bo.id, true))
+    head_coach().disables(bo)
     expect ann.hits().map(hit => hit.stage) == [:partner_left, :partner_left]
     expect ann.refusal(Server.invitations.accept(id)) == "Your partner has left the club."
     expect ann.refusal(invitation_to(bo)) == "bo has left the club."
@@ -149,14 +148,10 @@ test "a hit can be recorded for a week afterward, and its guest has a week to co
   play(() => {
     (ann, bo) = (member("ann"), member("bo"))
     for starts in [Clock.now() + 1m, Clock.now() - 24h * 7 - 1m] {
-      expect ann.refusal(Server.invitations.record(bo.id, Plan { starts }))
-        == "Choose a time in the last 7 days."
+      expect ann.refusal(record_of(bo, starts)) == "Choose a time in the last 7 days."
     }
 
-    _ = ann.client.send(Server.invitations.record(bo.id, Plan {
-      starts: Clock.now() - 24h * 7 + 1m,
-    }))
-
+    _ = ann.records(bo, 24h * 7 - 1m)
     wait(24h * 7 - 1m)
     expect bo.hits()[0].stage is :to_answer
     wait(1m)
@@ -183,10 +178,6 @@ test "a lapsed invitation can't double a recorded hit, even if the server's cloc
 // ## Six hours between a pair's hits
 
 const too_soon = "You already have a hit together that begins less than 6 hours from that time."
-
-fn record_of(guest: Member, starts: Moment) -> calls.ExportCall<Text> {
-  Server.invitations.record(guest.id, Plan { starts })
-}
 
 test "a pair who disagreed can't record the same hit again, to give new answers" {
   play(() => {

@@ -2,7 +2,6 @@ import test_tabs { css }
 import server/scenarios
 import ./club { head_coach, member, played }
 import ./main { play }
-import ./people
 
 with scenarios, test_tabs
 
@@ -71,7 +70,7 @@ test "someone who has left is marked in their band, and isn't waiting to be plac
   play(() => {
     (ann, bo, cy, coach) = (member("ann"), member("bo"), member("cy"), head_coach())
     _ = ann.matches(bo)
-    for id in [bo.id, cy.id] { coach.client.send(Server.people.set_disabled(id, true)) }
+    for leaver in [bo, cy] { coach.disables(leaver) }
     tab = coach.client.open_tab("/ladder")
     expect tab.texts(css(".band .names .name")) == ["ann", "bo (left)"]
     expect tab.texts(css("#unplaced .name")) == ["Head coach"]

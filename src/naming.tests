@@ -101,9 +101,7 @@ test "a name stays its owner's, even once they're disabled, until they change it
   play(() => {
     (ann, ben) = (member("ann"), member("ben"))
     expect renaming(ann, "Ann Lee") is none and renaming(ann, "ANN LEE") is none
-    if each(false, true) {
-      head_coach().client.send(Server.people.set_disabled(ann.id, true))
-    }
+    if each(false, true) { head_coach().disables(ann) }
 
     for name in ["Ann Lee", "An\u{200b}n Lee", "Ann\u{3164}Lee", "An\u{3164}n Lee"] {
       expect renaming(ben, name) == taken

@@ -4,7 +4,6 @@ import ./club { booked, card_id, cells, introduce, introduced, mail_to, member, 
 import ./introductions
 import ./invitations
 import ./main { play }
-import ./people
 import ./recommendations
 import ./review
 
@@ -83,9 +82,9 @@ test "a hit that has begun waits for a result, and is closed while a player has 
   play(() => {
     (ann, ben, coach) = introduced()
     (_, leaver) = (played(ann, ben), each(copy ann, copy ben))
-    coach.client.send(Server.people.set_disabled(leaver.id, true))
+    coach.disables(leaver)
     expect cells(coach) == ["Arranged", "Closed, as a player has left"]
-    coach.client.send(Server.people.set_disabled(leaver.id, false))
+    coach.enables(leaver)
     expect cells(coach) == ["Arranged", "Waiting for an agreed result", "Remind"]
   })
 }

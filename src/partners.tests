@@ -7,7 +7,6 @@ import ./hit { Plan }
 import ./impressions
 import ./invitations
 import ./main { play }
-import ./people
 import ./state { Player, empty_club }
 
 with scenarios
@@ -15,7 +14,7 @@ with scenarios
 test "a player sees everyone else who is still at the club" with test_tabs {
   play(() => {
     (_, _, di) = (joined("cy"), joined("bo"), member("di"))
-    head_coach().client.send(Server.people.set_disabled(di.id, true))
+    head_coach().disables(di)
     tab = open_tab("/partners")
     join_by_form(tab, "ann")
     expect tab.texts(css("td .name")) == ["bo", "cy", "Head coach"]
@@ -102,7 +101,7 @@ test "someone who has left isn't suggested, but still links the others" {
   play(() => {
     (ann, bo, cy, di) = (member("ann"), member("bo"), member("cy"), member("di"))
     _ = (ann.matches(bo), bo.matches(cy), cy.matches(di))
-    head_coach().client.send(Server.people.set_disabled(cy.id, true))
+    head_coach().disables(cy)
     expect suggested_to(ann) == ["di"] and mates_of(ann) == ["bo", "di"]
   })
 }

@@ -45,10 +45,9 @@ test "a coach can't give a role, or change their equals or an admin" with scenar
 test "an admin can disable another, even the first, but not themselves" with scenarios {
   play(() => {
     (ann, first) = (member("ann", :admin), head_coach())
-    ann.client.send(Server.people.set_disabled(first.id, true))
+    ann.disables(first)
     expect first.client.send(Server.people.list()) fails e and e.kind is :signed_out
-    expect ann.client.send(Server.people.set_disabled(ann.id, true)) fails e
-      and e.kind is :forbidden
+    expect ann.disables(ann) fails e and e.kind is :forbidden
   })
 }
 
@@ -58,7 +57,7 @@ test "someone whose invitation is deleted or disabled isn't offered as a partner
     (ann, bo, _) = (admin.adds("ann"), admin.adds("bo"), admin.adds("cy"))
     anonymous().send(Server.reset.set_password(mailed_code("cy", since), "a-password"))
     admin.client.send(Server.people.withdraw(ann.id))
-    admin.client.send(Server.people.set_disabled(bo.id, true))
+    admin.disables(bo)
     _ = admin.client.post_call(Server.people.invite("bo", "bo@example.com", :player))
     expect admin.client.send(Server.partners.everyone()).map(partner => partner.name) == ["cy"]
   })
@@ -73,8 +72,7 @@ test "only an unused invitation can be deleted, and that person then can't be in
     admin.client.send(Server.people.withdraw(bo.id))
     expect ann.refusal(invitation_to(bo)) == "bo has left the club."
     expect admin.client.send(Server.people.withdraw(bo.id)) fails e and e.kind is :not_found
-    expect admin.client.send(Server.people.set_disabled(bo.id, false)) fails e
-      and e.kind is :not_found
+    expect admin.enables(bo) fails e and e.kind is :not_found
     expect admin.client.send(Server.people.withdraw(ann.id)) fails e and e.code == "in_use"
     expect admin.client.send(Server.partners.everyone()).map(partner => partner.name) == ["ann"]
   })

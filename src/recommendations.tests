@@ -7,11 +7,9 @@ import ./club {
   Member, booked, card_id, cards, change_profile, introduce, introduced, introducing, listed,
   member, signed_in,
 }
-import ./hit { Plan }
 import ./introductions
 import ./invitations
 import ./main { play }
-import ./people
 import ./state { Player, empty_club }
 
 with scenarios
@@ -42,7 +40,7 @@ test "a card outlasts an invitation that lapses and hits with others, but not a 
     _ = (ann.invites(ben), booked(ann, cy), booked(cy, ben))
     wait(1h)
     expect cards([ann, ben]) == ["ben", "ann"]
-    id = ann.client.send(Server.invitations.record(ben.id, Plan { starts: Clock.now() - 7h }))
+    id = ann.records(ben, 7h)
     expect cards([ann, ben]) == ["", ""]
     ben.client.send(Server.invitations.accept(id))
     expect listed(coach) == ["ann with ben: Arranged"]
@@ -71,10 +69,8 @@ test "each way of ending an introduction takes both cards away for good, and cha
         "Withdrawn"
       }
       else => {
-        for is_disabled in [true, false] {
-          coach.client.send(Server.people.set_disabled(player.id, is_disabled))
-        }
-
+        coach.disables(player)
+        coach.enables(player)
         "Withdrawn"
       }
     }
@@ -100,7 +96,7 @@ test "saving other details, or enabling someone who isn't disabled, ends nothing
   play(() => {
     (ann, ben, coach) = introduced()
     change_profile(ann, own => { own.name = "Ann Lee" })
-    coach.client.send(Server.people.set_disabled(ben.id, false))
+    coach.enables(ben)
     expect cards([ann, ben]) == ["ben", "Ann Lee"]
   })
 }

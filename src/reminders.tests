@@ -7,11 +7,9 @@ import server/scenarios {
 import ./club {
   Member, booked, cells, change_profile, introduced, listed, mail_to, member, outcomes, played,
 }
-import ./hit { Plan }
 import ./introductions
 import ./invitations
 import ./main { play }
-import ./people
 
 with scenarios
 
@@ -70,7 +68,7 @@ test "a reminder is refused unless the introduction's hit is waiting for a resul
       }
       else => {
         _ = played(ann, ben)
-        coach.client.send(Server.people.set_disabled(ben.id, true))
+        coach.disables(ben)
         "One of them has left the club."
       }
     }
@@ -95,7 +93,7 @@ test "only those who still owe their impression are reminded" {
 test "a player can't remind, and of two coaches who do at once, only one sends it" {
   play(() => {
     ((ann, ben, coach), cy, zoe) = (introduced(), member("cy"), member("zoe", :coach))
-    hit_id = ann.client.send(Server.invitations.record(ben.id, Plan { starts: Clock.now() - 24h }))
+    hit_id = ann.records(ben, 24h)
     ben.client.send(Server.invitations.accept(hit_id))
     change_profile(ben, own => { own.wants_mail = false })
     (call, since) = (reminding(coach), checkpoint())
@@ -135,7 +133,7 @@ test "a reminder outlasts a relay that's down, and is then only sent if it's sti
         [[], []]
       }
       else => {
-        coach.client.send(Server.people.set_disabled(ben.id, true))
+        coach.disables(ben)
         [[], []]
       }
     }

@@ -6,7 +6,6 @@ import ./club {
 }
 import ./main { play }
 import ./partners
-import ./people
 import ./recommendations
 import ./review
 
@@ -53,7 +52,7 @@ test "no pair is proposed if just one reaches the other, even through someone wh
     expect shown_to(coach) == ["ann 3", "ben 0", "cy 0", "di -3"]
     _ = member("ed")
     expect shown_to(coach) == ["ben 0 with ed 0", "ann 3", "cy 0", "di -3"]
-    coach.client.send(Server.people.set_disabled(ben.id, true))
+    coach.disables(ben)
     expect shown_to(coach) == ["cy 0 with ed 0", "ann 3", "di -3"]
     introduce(coach, ann, di)
     expect cards([ann, di]) == ["di", "ann"]
@@ -108,10 +107,8 @@ test "a pair is proposed again after 90 days, though they can be introduced by h
     expect listed(last)[0] == "ann with ben: Lapsed" and shown_to(last) == ["ann 0", "ben 0"]
 
     introduce(last, ann, ben)
-    for is_disabled in [true, false] {
-      last.client.send(Server.people.set_disabled(ben.id, is_disabled))
-    }
-
+    last.disables(ben)
+    last.enables(ben)
     expect listed(last)
       == ["ann with ben: Withdrawn", "ann with ben: Lapsed", "ann with ben: Passed"]
     expect cards([

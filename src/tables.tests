@@ -3,7 +3,6 @@ import test_tabs { BrowserTab, css }
 import server/scenarios { wait }
 import ./club { change_profile, head_coach, member, played }
 import ./main { play }
-import ./people
 import ./review
 
 with scenarios, test_tabs
@@ -41,7 +40,7 @@ test "every table finds a row by any of the words in it" {
       own.is_available = false
     })
 
-    coach.client.send(Server.people.set_disabled(di.id, true))
+    coach.disables(di)
     _ = coach.adds("ed")
 
     address = each("/partners", "/history", "/results", "/people")

@@ -1,9 +1,8 @@
 import server/scenarios { anonymous, checkpoint, last_as_reply, set_peer, wait }
 import ../club {
   booked, card_id, cards, change_profile, head_coach, inbox, introduce, introducing, invitation_to,
-  mail_to, mailed_code, member, played,
+  mail_to, mailed_code, member, played, record_of,
 }
-import ../hit { Plan }
 import ../introductions
 import ../invitations
 import ../ladder
@@ -111,10 +110,7 @@ test "someone whom the coach has invited is only a partner once they've used the
     expect coach.client.send(Server.people.list()).any(it => it.name == "Cy Dunn" and it.is_invited)
     expect coach.client.send(Server.ladder.standings()).unplaced == ["Cy Dunn", "Head coach", "ben"]
     expect ben.client.send(Server.partners.everyone()).map(it => it.name) == ["Head coach"]
-    for call in [
-      invitation_to(cy),
-      Server.invitations.record(cy.id, Plan { starts: Clock.now() - 1h }),
-    ] {
+    for call in [invitation_to(cy), record_of(cy, Clock.now() - 1h)] {
       expect ben.refusal(call) == "Cy Dunn hasn't joined yet."
     }
 
@@ -159,7 +155,7 @@ test "a round that's refused mails nobody, and nor does the end of an introducti
       0 => ben.client.send(Server.recommendations.pass(card_id(ben)))
       1 => change_profile(ben, own => { own.is_available = false })
       2 => coach.client.send(Server.introductions.withdraw(card_id(ben)))
-      3 => coach.client.send(Server.people.set_disabled(ben.id, true))
+      3 => coach.disables(ben)
       else => wait(336h)
     }
 

@@ -3,7 +3,6 @@ import server/scenarios {
   Behavior, Checkpoint, checkpoint, kill, set_peer, set_peer_behavior, start, wait,
 }
 import ../club { Member, booked, head_coach, inbox, member }
-import ../hit { Plan }
 import ../impressions
 import ../invitations
 import ../main { play }
@@ -154,8 +153,7 @@ fn take_turn(player: Member, partner: Member, name: Str, is_keen: Bool, number: 
       return "has invited you to a hit."
     }
     (_, false) => {
-      plan = Plan { starts: Clock.now() - 8h * (number + 1) }
-      _ = player.client.send(Server.invitations.record(partner.id, plan))
+      _ = player.records(partner, 8h * (number + 1))
       return "asks you to confirm that you've had a hit."
     }
   }
