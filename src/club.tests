@@ -186,10 +186,10 @@ pub fn inbox(name: Str, since: Checkpoint) -> List<Text> {
   sent.map(call => Text(last_as_reply([call]).body.lines()[0]))
 }
 
-// The same once the mail has had time to go, in alphabetical order.
+// The same once the mail has had time to go.
 pub fn mail_to(name: Str, since: Checkpoint) -> List<Text> {
   wait(30s)
-  inbox(name, since).sorted()
+  inbox(name, since)
 }
 
 // Returns the code in the newest mail to them, which starts with that or with a link that ends in

@@ -22,15 +22,15 @@ test "each player is told what the other has done about a hit" {
     bo.client.send(Server.invitations.withdraw(bo.invites(ann)))
     ann.client.send(Server.invitations.call_off(booked(ann, bo)))
     expect mail_to("ann", since) == [
-      "bo has confirmed your hit.",
       "bo has declined your invitation.",
       "bo has invited you to a hit.",
       "bo has withdrawn their invitation.",
+      "bo has confirmed your hit.",
     ]
     expect mail_to("bo", since) == [
+      "ann has invited you to a hit.",
+      "ann has invited you to a hit.",
       "ann has called off a hit with you.",
-      "ann has invited you to a hit.",
-      "ann has invited you to a hit.",
     ]
   })
 }
