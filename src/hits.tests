@@ -79,6 +79,16 @@ test "a nuisance's invitations leave the home screen, and hits that fell through
   })
 }
 
+test "the home screen has the last three hits, newest first" {
+  play(() => {
+    ann = member("ann")
+    for name in ["cy", "bo", "ed", "di"] { ann.says(played(ann, member(name)), :even) }
+    tab = ann.client.open_tab("/")
+    expect tab.is_visible("Nothing is planned. Invite someone for a hit.")
+    expect tab.texts(css("#lately h3")) == ["di", "ed", "bo"]
+  })
+}
+
 test "void invitations don't push a hit out of Lately, where one that lapsed stays" {
   play(() => {
     (ann, ben, cy, di) = (member("ann"), member("ben"), member("cy"), member("di"))

@@ -112,13 +112,3 @@ test "both players are asked once the hit begins, and see both answers at the en
     expect bo.texts(css(".said")) == ["You found them about even. They found you stronger."]
   })
 }
-
-test "the home screen has the last three hits, newest first" with test_tabs {
-  play(() => {
-    ann = member("ann")
-    for name in ["cy", "bo", "ed", "di"] { ann.says(played(ann, member(name)), :even) }
-    tab = ann.client.open_tab("/")
-    expect tab.is_visible("Nothing is planned. Invite someone for a hit.")
-    expect tab.texts(css("#lately h3")) == ["di", "ed", "bo"]
-  })
-}

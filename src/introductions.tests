@@ -2,7 +2,7 @@ import tasks
 import test_tabs { css }
 import server/scenarios { anonymous, kill, start, wait }
 import ./club {
-  Member, booked, cards, head_coach, introduce, introducing, listed, member, resting_coach,
+  Member, booked, cards, head_coach, introduce, introducing, listed, member, played, resting_coach,
 }
 import ./main { play }
 
@@ -141,6 +141,31 @@ test "of two players with one name, the one who was picked is introduced" with t
     tab.press("enter")
     tab.click("Introduce")
     expect cards([heads[picked], heads[1 - picked]]) == ["ann", ""]
+  })
+}
+
+test "a rematch reads like any introduction, and only its result ends the loop" with test_tabs {
+  play(() => {
+    (ann, ben, cy, di, coach) =
+      (member("ann"), member("ben"), member("cy"), member("di"), resting_coach())
+    _ = (ann.outplays(ben), ben.matches(cy), cy.matches(di), di.matches(ann))
+    tab = coach.client.open_tab("/ladder")
+    expect tab.count(css("button", text: "Recommend a rematch")) == 4
+    tab.click("Recommend a rematch: ann was stronger than ben")
+    expect listed(coach) == ["ann with ben: Open"]
+    expect ann.client.open_tab("/").texts(css("#recommendation :is(h2, p, button)"))
+      == ["Your coach recommends a hit with ben", "Invite", "No thanks"]
+    tab.click("Recommend a rematch: ben was even with cy")
+    expect tab.screen().contains("ben already has an open introduction.")
+
+    id = played(ann, ben)
+    ann.says(id, :even)
+    tab.reload()
+    expect tab.is_visible("This band contradicts itself")
+      and listed(coach) == ["ann with ben: Arranged"]
+    ben.says(id, :even)
+    tab.reload()
+    expect not tab.is_visible("This band contradicts itself")
   })
 }
 

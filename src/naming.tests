@@ -1,7 +1,7 @@
 // Choosing a name, as someone joins, edits their profile or is invited by a coach.
 import calls { Edit }
 import tasks
-import test_tabs { open_tab }
+import test_tabs { css, open_tab }
 import server/backend
 import server/saved_state
 import server/scenarios { TestClient, anonymous, checkpoint, start, wait }
@@ -156,6 +156,18 @@ test "the profile and a coach's invitation show the reason beside the name" with
     tab.type("Their email", "cy@example.com")
     tab.click("Invite")
     expect tab.is_visible(taken) and tab.attribute("Their name", "aria-invalid") == "true"
+  })
+}
+
+test "a name can't turn the coach's list of results backward, or be invisible there"
+    with test_tabs {
+  play(() => {
+    (ann, bo) = (member("ann"), member("bo"))
+    _ = ann.outplays(bo)
+    change_profile(ann, own => { own.name = "ann\u{202e}" })
+    change_profile(bo, own => { own.name = "\u{3164}" })
+    expect head_coach().client.open_tab("/results").texts(css(".summary"))
+      == ["ann was stronger than Unnamed player"]
   })
 }
 

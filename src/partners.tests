@@ -2,7 +2,7 @@ import test_tabs { css, open_tab }
 import server/backend
 import server/saved_state
 import server/scenarios { anonymous }
-import ./club { Member, booked, head_coach, join_by_form, joined, member, played }
+import ./club { Member, booked, change_profile, head_coach, join_by_form, joined, member, played }
 import ./hit { Plan }
 import ./impressions
 import ./invitations
@@ -106,6 +106,16 @@ test "someone who has left isn't suggested, but still links the others" {
   })
 }
 
+test "Partners says when someone has given no times" with test_tabs {
+  play(() => {
+    (ann, bo, _) = (member("ann"), member("bo"), member("cy"))
+    change_profile(bo, own => { own.times = [:sundays] })
+    tab = ann.client.open_tab("/partners")
+    tab.resize(390, 800)
+    expect tab.texts(css("td .times")) == ["Sundays", "No times given", "No times given"]
+  })
+}
+
 test "the list of players counts the hits that were played with each" with test_tabs {
   play(() => {
     (ann, bo, cy) = (member("ann"), member("bo"), member("cy"))
@@ -114,6 +124,19 @@ test "the list of players counts the hits that were played with each" with test_
     tab = ann.client.open_tab("/partners")
     expect tab.texts(css(".together")) == ["2", "0", "0"]
     expect tab.count(css("td .badge")) == 1
+  })
+}
+
+test "those who play at the same times are suggested first" with test_tabs {
+  play(() => {
+    (ann, bo, cy, di) = (member("ann"), member("bo"), member("cy"), member("di"))
+    _ = (ann.matches(bo), bo.matches(cy), cy.matches(di))
+    change_profile(ann, own => { own.times = [:saturdays, :sundays] })
+    change_profile(cy, own => { own.times = [:weekday_mornings] })
+    change_profile(di, own => { own.times = [:weekday_evenings, :sundays, :sundays] })
+    tab = ann.client.open_tab("/")
+    expect tab.texts(css("#suggestions .name")) == ["di", "cy"]
+    expect tab.texts(css("#suggestions .times")) == ["Sundays"]
   })
 }
 

@@ -1,6 +1,7 @@
 import test_tabs
 import server/scenarios { anonymous, checkpoint }
-import ./club { head_coach, invitation_to, mailed_code, member, signed_in }
+import ./club { head_coach, invitation_to, mail_to, mailed_code, member, record_of, signed_in }
+import ./ladder
 import ./main { play }
 import ./partners
 import ./people
@@ -48,6 +49,29 @@ test "an admin can disable another, even the first, but not themselves" with sce
     ann.disables(first)
     expect first.client.send(Server.people.list()) fails e and e.kind is :signed_out
     expect ann.disables(ann) fails e and e.kind is :forbidden
+  })
+}
+
+test "someone whom the coach has invited is only a partner once they've used the link"
+    with scenarios {
+  play(() => {
+    (ben, coach, before) = (member("ben"), head_coach(), checkpoint())
+    cy = coach.adds("Cy Dunn", "cy")
+    (code, since) = (mailed_code("cy", before), checkpoint())
+    expect coach.client.send(Server.people.list()).any(it => it.name == "Cy Dunn" and it.is_invited)
+    expect coach.client.send(Server.ladder.standings()).unplaced == ["Cy Dunn", "Head coach", "ben"]
+    expect ben.client.send(Server.partners.everyone()).map(it => it.name) == ["Head coach"]
+    for call in [invitation_to(cy), record_of(cy, Clock.now() - 1h)] {
+      expect ben.refusal(call) == "Cy Dunn hasn't joined yet."
+    }
+
+    expect mail_to("cy", since).is_empty() and ben.hits().is_empty()
+
+    anonymous().send(Server.reset.set_password(code, "a-password"))
+    expect ben.client.send(Server.partners.everyone()).map(it => it.name)
+      == ["Head coach", "Cy Dunn"]
+    _ = ben.invites(cy)
+    expect mail_to("cy", since) == ["ben has invited you to a hit."]
   })
 }
 

@@ -52,16 +52,6 @@ test "every screen fits a phone, with the widest names that are allowed" {
   })
 }
 
-test "Partners says when someone has given no times" {
-  play(() => {
-    (ann, bo, _) = (member("ann"), member("bo"), member("cy"))
-    change_profile(bo, own => { own.times = [:sundays] })
-    tab = ann.client.open_tab("/partners")
-    tab.resize(390, 800)
-    expect tab.texts(css("td .times")) == ["Sundays", "No times given", "No times given"]
-  })
-}
-
 test "an empty Coming up takes one line, even on a small phone" {
   set_time_limit(120s)
   play(() => {

@@ -1,6 +1,6 @@
 import test_tabs { css }
 import server/scenarios
-import ./club { change_profile, head_coach, invitation_to, member }
+import ./club { change_profile, invitation_to, member }
 import ./main { play }
 
 with scenarios, test_tabs
@@ -20,19 +20,6 @@ test "a player's name and usual times are shown to the others" {
   })
 }
 
-test "those who play at the same times are suggested first" {
-  play(() => {
-    (ann, bo, cy, di) = (member("ann"), member("bo"), member("cy"), member("di"))
-    _ = (ann.matches(bo), bo.matches(cy), cy.matches(di))
-    change_profile(ann, own => { own.times = [:saturdays, :sundays] })
-    change_profile(cy, own => { own.times = [:weekday_mornings] })
-    change_profile(di, own => { own.times = [:weekday_evenings, :sundays, :sundays] })
-    tab = ann.client.open_tab("/")
-    expect tab.texts(css("#suggestions .name")) == ["di", "cy"]
-    expect tab.texts(css("#suggestions .times")) == ["Sundays"]
-  })
-}
-
 test "someone who is taking a break isn't suggested, and can't be invited" {
   play(() => {
     (ann, bo, cy) = (member("ann"), member("bo"), member("cy"))
@@ -43,16 +30,5 @@ test "someone who is taking a break isn't suggested, and can't be invited" {
     }
 
     expect ann.refusal(invitation_to(cy)) == "cy isn't taking invitations just now."
-  })
-}
-
-test "a name can't turn the coach's list of results backward, or be invisible there" {
-  play(() => {
-    (ann, bo) = (member("ann"), member("bo"))
-    _ = ann.outplays(bo)
-    change_profile(ann, own => { own.name = "ann\u{202e}" })
-    change_profile(bo, own => { own.name = "\u{3164}" })
-    expect head_coach().client.open_tab("/results").texts(css(".summary"))
-      == ["ann was stronger than Unnamed player"]
   })
 }

@@ -180,48 +180,6 @@ test "a round that the coach has begun on stays put, and they're told if it can'
   })
 }
 
-test "a pair stays unticked when a new name puts the other player first" with test_tabs {
-  play(() => {
-    (ann, ben, cy, di, coach) = four_and_coach()
-    tab = coach.client.open_tab("/introductions")
-    tab.click("ann with ben")
-    change_profile(ann, own => { own.name = "Beth Ann" })
-    wait(5s)
-    tab.click("Show the new round")
-    expect not tab.is_checked("ben with Beth Ann")
-    tab.click("Send 1 introduction")
-    expect cards([ann, ben, cy, di]) == ["", "", "di", "cy"]
-
-    tab.click("ben with Beth Ann")
-    tab.click("Send 1 introduction")
-    expect listed(coach) == ["ben with Beth Ann: Open", "cy with di: Open"]
-  })
-}
-
-test "a rematch reads like any introduction, and only its result ends the loop" with test_tabs {
-  play(() => {
-    (ann, ben, cy, di, coach) = four_and_coach()
-    _ = (ann.outplays(ben), ben.matches(cy), cy.matches(di), di.matches(ann))
-    tab = coach.client.open_tab("/ladder")
-    expect tab.count(css("button", text: "Recommend a rematch")) == 4
-    tab.click("Recommend a rematch: ann was stronger than ben")
-    expect listed(coach) == ["ann with ben: Open"]
-    expect ann.client.open_tab("/").texts(css("#recommendation :is(h2, p, button)"))
-      == ["Your coach recommends a hit with ben", "Invite", "No thanks"]
-    tab.click("Recommend a rematch: ben was even with cy")
-    expect tab.screen().contains("ben already has an open introduction.")
-
-    id = played(ann, ben)
-    ann.says(id, :even)
-    tab.reload()
-    expect tab.is_visible("This band contradicts itself")
-      and listed(coach) == ["ann with ben: Arranged"]
-    ben.says(id, :even)
-    tab.reload()
-    expect not tab.is_visible("This band contradicts itself")
-  })
-}
-
 test "what's ticked is what's sent, once, even after a reload and a lost reply" with test_tabs {
   play(() => {
     (_, _, _, _, coach) = four_and_coach()

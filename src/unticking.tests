@@ -1,7 +1,7 @@
 // Whatever happens in the club while the coach has the round open, their choices hold.
 import test_tabs { BrowserTab, css }
 import server/scenarios { start, wait }
-import ./club { change_profile, member, resting_coach }
+import ./club { cards, change_profile, listed, member, resting_coach }
 import ./introductions
 import ./main { play }
 
@@ -30,6 +30,25 @@ fn labels(tab: BrowserTab) -> List<Text> {
 
 fn show_new_round(tab: BrowserTab) {
   if tab.is_visible("Show the new round") { tab.click("Show the new round") }
+}
+
+test "a pair stays unticked when a new name puts the other player first" {
+  play(() => {
+    (ann, ben, cy, di, coach) =
+      (member("ann"), member("ben"), member("cy"), member("di"), resting_coach())
+    tab = coach.client.open_tab("/introductions")
+    tab.click("ann with ben")
+    change_profile(ann, own => { own.name = "Beth Ann" })
+    wait(5s)
+    tab.click("Show the new round")
+    expect not tab.is_checked("ben with Beth Ann")
+    tab.click("Send 1 introduction")
+    expect cards([ann, ben, cy, di]) == ["", "", "di", "cy"]
+
+    tab.click("ben with Beth Ann")
+    tab.click("Send 1 introduction")
+    expect listed(coach) == ["ben with Beth Ann: Open", "cy with di: Open"]
+  })
 }
 
 test "a pair is ticked, and is sent, exactly when the coach hasn't left it unticked" (

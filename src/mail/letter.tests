@@ -1,16 +1,13 @@
-import server/scenarios { anonymous, checkpoint, last_as_reply, set_peer, wait }
+// Who is mailed, and what the mail says. mail_order.tests is about when it goes.
+import server/scenarios { checkpoint, last_as_reply, set_peer, wait }
 import ../club {
   booked, card_id, cards, change_profile, head_coach, inbox, introduce, introducing, invitation_to,
-  mail_to, mailed_code, member, played, record_of,
+  mail_to, mailed_code, member, played,
 }
 import ../introductions
 import ../invitations
-import ../ladder
 import ../main { play }
-import ../partners
-import ../people
 import ../recommendations
-import ../reset
 
 with scenarios
 
@@ -99,28 +96,6 @@ test "someone who hasn't used a coach's invitation gets no mail about hits" {
     (_, since) = (mailed_code("cy", before), checkpoint())
     _ = ben.client.post_call(invitation_to(cy))
     expect mail_to("cy", since) == []
-  })
-}
-
-test "someone whom the coach has invited is only a partner once they've used the link" {
-  play(() => {
-    (ben, coach, before) = (member("ben"), head_coach(), checkpoint())
-    cy = coach.adds("Cy Dunn", "cy")
-    (code, since) = (mailed_code("cy", before), checkpoint())
-    expect coach.client.send(Server.people.list()).any(it => it.name == "Cy Dunn" and it.is_invited)
-    expect coach.client.send(Server.ladder.standings()).unplaced == ["Cy Dunn", "Head coach", "ben"]
-    expect ben.client.send(Server.partners.everyone()).map(it => it.name) == ["Head coach"]
-    for call in [invitation_to(cy), record_of(cy, Clock.now() - 1h)] {
-      expect ben.refusal(call) == "Cy Dunn hasn't joined yet."
-    }
-
-    expect mail_to("cy", since).is_empty() and ben.hits().is_empty()
-
-    anonymous().send(Server.reset.set_password(code, "a-password"))
-    expect ben.client.send(Server.partners.everyone()).map(it => it.name)
-      == ["Head coach", "Cy Dunn"]
-    _ = ben.invites(cy)
-    expect mail_to("cy", since) == ["ben has invited you to a hit."]
   })
 }
 
