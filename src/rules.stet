@@ -1,6 +1,19 @@
-// The tests behind `State.rules`. Each compares the State before a change with the one after it.
-// They spell out who plays and when, so that a slip in one of Hit's helpers would break a rule.
+// The checks behind `State.rules`, in the same order. Each compares the State before a change with
+// the one after it. They spell out who plays and when, so that a slip in one of Hit's helpers would
+// break a rule.
 part of state
+
+// ## Players
+
+fn changes_own_player(before: State, after: State, tx: saved_state.Tx) -> Bool {
+  tx.role >= Role.coach.rank()
+    or after.players.all_changes(before.players, (id, _, _) => id == tx.user_id)
+}
+
+// Hits and results refer to these rows, so each screen that showed one would then fail.
+fn removes_no_player(before: State, after: State) -> Bool {
+  after.players.all_changes(before.players, (_, _, row) => row is not none)
+}
 
 // A name that's already saved isn't judged, so its owner can still change their other details.
 fn chooses_free_names(before: State, after: State, tx: saved_state.Tx) -> Bool {
@@ -15,6 +28,8 @@ fn chooses_free_names(before: State, after: State, tx: saved_state.Tx) -> Bool {
       or (objection_to(name) is none and not after.is_name_taken(tx.members, id, name))
   })
 }
+
+// ## Hits
 
 fn invites_in_own_name(before: State, after: State, user_id: Str) -> Bool {
   after.hits.all_changes(before.hits, (_, old_hit, new_hit) => {
@@ -70,6 +85,8 @@ fn spaces_hits_out(before: State, after: State) -> Bool {
   })
 }
 
+// ## Impressions and results
+
 fn speaks_for_self(before: State, after: State, user_id: Str, now: Moment) -> Bool {
   after.impressions.all_changes(before.impressions, ((hit_id, player), _, new_row) => {
     given = new_row else return true
@@ -80,6 +97,10 @@ fn speaks_for_self(before: State, after: State, user_id: Str, now: Moment) -> Bo
       and played.status is :accepted
       and played.plan.starts <= now
   })
+}
+
+fn changes_no_impression(before: State, after: State) -> Bool {
+  after.impressions.all_old_rows(before.impressions, _ => false)
 }
 
 // This can be broken from either side, by saving an impression or by changing a result.
@@ -103,6 +124,25 @@ fn has_right_result(club: State, hit_id: Str) -> Bool {
 fn unsealed(club: State, hit_id: Str, player: Str) -> Impression? {
   sealed = try club.impressions.get((hit_id, player))
   sealed.read(private_rows.read_as(sealed.owner))
+}
+
+// ## Setting results aside
+
+fn sets_aside_as_coach(before: State, after: State, tx: saved_state.Tx) -> Bool {
+  tx.role >= Role.coach.rank()
+    or after.set_asides.all_changes(before.set_asides, (_, _, _) => false)
+}
+
+fn sets_aside_in_own_name(before: State, after: State, tx: saved_state.Tx) -> Bool {
+  after.set_asides.all_changes(before.set_asides, (_, _, row) => {
+    row is none or row == SetAside { coach: tx.user_id, at: tx.now }
+  })
+}
+
+fn sets_aside_contradicted(before: State, after: State) -> Bool {
+  after.set_asides.all_changes(before.set_asides, (id, _, row) => {
+    row is none or before.is_contradicted(id)
+  })
 }
 
 // ## Introductions

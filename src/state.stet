@@ -275,157 +275,162 @@ pub State is saved_state.Stored {
   staff_role = Role.coach.rank()  // The lowest rank for an export that takes `Staff`.
 
   // This runs after every change, whichever mutation, job or sign-up made it. If a rule is broken,
-  // nothing is saved. state.tests breaks each rule on purpose.
+  // nothing is saved. Each rule has a check in rules.stet, and state.tests breaks it on purpose.
+  // The list can't be split into helpers, since a `proved require` only covers every change if it's
+  // in this function.
   fn rules(before: State, after: State, edit tx: saved_state.Tx) {
+    // A new table won't compile until it's listed here, so that its rules aren't forgotten.
     State {
-      players,
+      players: _,
       hits: _,
-      impressions,
+      impressions: _,
       results: _,
-      set_asides,
+      set_asides: _,
       introductions: _,
       reminders: _,
       unsent: _,
     } = after
 
-    is_coach = tx.role >= Role.coach.rank()
+    // ## Players
 
-    only_own_row = players.all_changes(before.players, (id, _, _) => id == tx.user_id)
-    kept_players = tx.keeps_rule("only a coach can change another player", only_own_row or is_coach)
-    proved require kept_players
+    players_edit_own_rows =
+      tx.keeps_rule("only a coach can change another player", changes_own_player(before, after, tx))
+    proved require players_edit_own_rows
 
-    // Hits and results refer to these rows, so each screen that showed one would then fail.
-    kept_rows = tx.keeps_rule(
-      "a player is never removed",
-      players.all_changes(before.players, (_, _, row) => row is not none),
-    )
-    proved require kept_rows
+    players_are_never_removed =
+      tx.keeps_rule("a player is never removed", removes_no_player(before, after))
+    proved require players_are_never_removed
 
-    kept_choices = tx.keeps_rule(
+    new_names_are_free = tx.keeps_rule(
       "nobody chooses a name that's taken, kept for the head coach, or like a web address",
       chooses_free_names(before, after, tx),
     )
-    proved require kept_choices
+    proved require new_names_are_free
 
-    kept_names = tx.keeps_rule(
+    // ## Hits
+
+    hosts_send_own_invitations = tx.keeps_rule(
       "nobody invites in someone else's name",
       invites_in_own_name(before, after, tx.user_id),
     )
-    proved require kept_names
+    proved require hosts_send_own_invitations
 
-    kept_guests = tx.keeps_rule(
+    guests_have_joined = tx.keeps_rule(
       "no hit is sent to someone who has yet to use a coach's invitation",
       waits_for_guests_to_join(before, after, tx.members),
     )
-    proved require kept_guests
+    proved require guests_have_joined
 
-    kept_plans = tx.keeps_rule("a hit's players and plan never change", keeps_plans(before, after))
-    proved require kept_plans
+    plans_are_fixed =
+      tx.keeps_rule("a hit's players and plan never change", keeps_plans(before, after))
+    proved require plans_are_fixed
 
-    kept_steps = tx.keeps_rule(
+    right_player_answers = tx.keeps_rule(
       "only the right player answers or ends a hit",
       takes_own_steps(before, after, tx.user_id),
     )
-    proved require kept_steps
+    proved require right_player_answers
 
-    kept_times = tx.keeps_rule(
+    hits_are_spaced_out = tx.keeps_rule(
       "no hit is accepted less than 6 hours from another accepted hit of the same pair",
       spaces_hits_out(before, after),
     )
-    proved require kept_times
+    proved require hits_are_spaced_out
 
-    kept_voices = tx.keeps_rule(
+    // ## Impressions and results
+
+    impressions_are_own = tx.keeps_rule(
       "a player gives only their own impression, of a hit that they've played",
       speaks_for_self(before, after, tx.user_id, tx.now),
     )
-    proved require kept_voices
+    proved require impressions_are_own
 
-    kept_impressions = tx.keeps_rule(
-      "an impression is final",
-      impressions.all_old_rows(before.impressions, _ => false),
-    )
-    proved require kept_impressions
+    impressions_are_final =
+      tx.keeps_rule("an impression is final", changes_no_impression(before, after))
+    proved require impressions_are_final
 
-    kept_results = tx.keeps_rule(
+    results_follow_impressions = tx.keeps_rule(
       "a hit has a result exactly when both impressions agree",
       results_match_impressions(before, after),
     )
-    proved require kept_results
+    proved require results_follow_impressions
 
-    kept_coach = tx.keeps_rule(
+    // ## Setting results aside
+
+    only_coaches_set_aside = tx.keeps_rule(
       "only a coach sets a result aside or restores it",
-      is_coach or set_asides.all_changes(before.set_asides, (_, _, _) => false),
+      sets_aside_as_coach(before, after, tx),
     )
-    proved require kept_coach
+    proved require only_coaches_set_aside
 
-    kept_signatures = tx.keeps_rule(
+    set_asides_are_signed = tx.keeps_rule(
       "a result is set aside in the name of the coach who did it",
-      set_asides.all_changes(
-        before.set_asides,
-        (_, _, row) => row is none or row == SetAside { coach: tx.user_id, at: tx.now },
-      ),
+      sets_aside_in_own_name(before, after, tx),
     )
-    proved require kept_signatures
+    proved require set_asides_are_signed
 
-    kept_reasons = tx.keeps_rule(
+    set_asides_are_contradicted = tx.keeps_rule(
       "a result is only set aside while it's part of a contradiction",
-      set_asides.all_changes(
-        before.set_asides,
-        (id, _, row) => row is none or before.is_contradicted(id),
-      ),
+      sets_aside_contradicted(before, after),
     )
-    proved require kept_reasons
+    proved require set_asides_are_contradicted
 
-    kept_one_each =
+    // ## Introductions
+
+    one_open_introduction_each =
       tx.keeps_rule("nobody has two open introductions", opens_one_each(before, after))
-    proved require kept_one_each
+    proved require one_open_introduction_each
 
-    kept_introducers = tx.keeps_rule(
+    only_coaches_introduce = tx.keeps_rule(
       "only a coach introduces players, in their own name",
       introduces_as_coach(before, after, tx),
     )
-    proved require kept_introducers
+    proved require only_coaches_introduce
 
-    kept_pairs = tx.keeps_rule(
+    introduced_players_are_free = tx.keeps_rule(
       "only players who are free and have no hit planned together are introduced",
       introduces_free_players(before, after, tx),
     )
-    proved require kept_pairs
+    proved require introduced_players_are_free
 
-    kept_tennis = tx.keeps_rule(
+    introducing_changes_no_hit = tx.keeps_rule(
       "an introduction never creates or changes a hit, a result or a band",
       introduces_and_no_more(before, after),
     )
-    proved require kept_tennis
+    proved require introducing_changes_no_hit
 
-    kept_endings = tx.keeps_rule(
+    endings_have_reasons = tx.keeps_rule(
       "an introduction only ends for the reason that it gives, and never reopens",
       ends_for_a_reason(before, after, tx),
     )
-    proved require kept_endings
+    proved require endings_have_reasons
 
-    kept_cards = tx.keeps_rule(
+    introductions_end_when_due = tx.keeps_rule(
       "an introduction ends once its hit is accepted, or a player stops taking invitations",
       ends_when_due(before, after),
     )
-    proved require kept_cards
+    proved require introductions_end_when_due
 
-    kept_reminders = tx.keeps_rule(
+    // ## Reminders
+
+    coaches_remind_once = tx.keeps_rule(
       "only a coach sends a reminder, and only one for a hit that has begun and has no result",
       reminds_once(before, after, tx),
     )
-    proved require kept_reminders
+    proved require coaches_remind_once
 
-    kept_quiet = tx.keeps_rule(
+    reminding_changes_no_hit = tx.keeps_rule(
       "a reminder changes no hit, result or introduction",
       reminds_and_no_more(before, after),
     )
-    proved require kept_quiet
+    proved require reminding_changes_no_hit
 
-    kept_order = tx.keeps_rule(
+    // ## Mail
+
+    news_stays_in_order = tx.keeps_rule(
       "news only joins the back of its line, and only leaves from the front",
       keeps_news_in_order(before, after),
     )
-    proved require kept_order
+    proved require news_stays_in_order
   }
 }
