@@ -3,6 +3,7 @@ import ./introduction { Pair }
 import ./ranking/circles { Circle, find_cures }
 import ./ranking/evidence { Evidence }
 import ./state { State }
+import ./wording { result_summary }
 
 // A result which says that `from` is even with the next player, or stronger. If it `is_cure`,
 // setting it aside ends the whole loop.
@@ -31,7 +32,7 @@ pub fn describe(db: State, part: Evidence, found: [Circle]) -> List<Contradictio
         hit_id: agreed.hit_id,
         pair: Pair { one: part.players[step.from], other: part.players[step.to] },
         from: db.player(part.players[step.from]).name(),
-        summary: db.summary(part.players[step.from], part.players[step.to], agreed.is_even),
+        summary: result_summary(db, part.players[step.from], part.players[step.to], agreed.is_even),
         is_even: agreed.is_even,
         played_at: agreed.played_at,
         is_cure: cures.has(step.link),

@@ -29,15 +29,20 @@ pub fn Introduction.progress(self, now: Moment) -> Progress {
   if @saved_as is :open and now - @at >= 24h * days_open { :lapsed } else { @saved_as }
 }
 
-// Whether it's saved as open, and introduces `player` to `partner`, or to anyone if that's none.
-pub fn Introduction.is_open_to(self, player: Str, partner: Str? = none) -> Bool {
-  @saved_as is :open
-    and (@one == player or @other == player)
-    and (partner is none or partner == @partner_of(player))
+// Whether it's saved as open, and this is one of its players.
+pub fn Introduction.is_open_to(self, player: Str) -> Bool {
+  @saved_as is :open and (@one == player or @other == player)
 }
 
+pub type Ending = arranged(hit_id: Text) | passed | withdrawn | lapsed
+
 // If it has already lapsed, that's how it ended.
-pub fn Introduction.ended(self, ending: Progress, now: Moment, hit_id: Text?) -> Introduction {
+pub fn Introduction.ended(self, ending: Ending, now: Moment) -> Introduction {
   if @progress(now) is not :open { return Introduction { ..self, saved_as: @progress(now) } }
-  Introduction { ..self, saved_as: ending, hit_id }
+  match ending {
+    :arranged(hit_id) => Introduction { ..self, saved_as: :arranged, hit_id }
+    :passed => Introduction { ..self, saved_as: :passed }
+    :withdrawn => Introduction { ..self, saved_as: :withdrawn }
+    :lapsed => Introduction { ..self, saved_as: :lapsed }
+  }
 }

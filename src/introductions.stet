@@ -5,6 +5,7 @@ import server/backend { Now, Staff, Tx }
 import server/members { Members }
 import ../share/progress { Progress }
 import ./access
+import ./endings
 import ./introduction { Introduction, Pair }
 import ./mail/introduction_mail
 import ./mail/reminder_mail
@@ -24,8 +25,8 @@ export mutation send(_: Staff, edit db: State, edit tx: Tx, pairs: List<Pair>) {
     for player in [pair.one, pair.other] { paired.add(player) }
 
     // These have lapsed. Unless that's saved, setting the clock back could give someone two.
-    db.end_introduction(pair.one, :lapsed, tx.now)
-    db.end_introduction(pair.other, :lapsed, tx.now)
+    endings.end_for_player(edit db, pair.one, :lapsed, tx.now)
+    endings.end_for_player(edit db, pair.other, :lapsed, tx.now)
     prove every id: Text {
       is_sent_or_kept(old db, db, tx.members, tx.user_id, tx.now, id)
     }
@@ -88,7 +89,7 @@ fn check_may_introduce(db: State, accounts: Members, now: Moment, pair: Pair, pa
 
 export mutation withdraw(coach: Staff, edit db: State, edit tx: Tx, id: Text) {
   made = access.introduction_to_withdraw(db, coach, tx.now, id)
-  db.introductions.put(id, Introduction { ..made, saved_as: :withdrawn })
+  endings.end(edit db, id, made, :withdrawn, tx.now)
 }
 
 // This does the same whoever has answered, even both, so that the coach learns nothing from it.

@@ -2,6 +2,7 @@
 import calls
 import server/backend { Tx, User }
 import ./access { HitAction, OwnHit }
+import ./endings
 import ./hit { Hit, Plan, Status, min_hours_apart }
 import ./mail/partner_mail
 import ./state { State }
@@ -87,7 +88,7 @@ export mutation accept(user: User, edit db: State, edit tx: Tx, id: Text) {
   if is_taken { fail calls.invalid(double_booked) }
 
   db.hits.put(id, Hit { ..hit, status: :accepted })
-  db.end_introduction(hit.host, :arranged, tx.now, partner: hit.guest, hit_id: id)
+  endings.end_for_hit(edit db, id, hit, tx.now)
   partner_mail.tell(edit db, edit tx, hit, :accepted)
 }
 

@@ -1,5 +1,6 @@
 // What follows when a player leaves the club, or comes back.
 import server/backend { Tx }
+import ./endings
 import ./mail/news { Envelope, Unsent }
 import ./mail/partner_mail
 import ./state { State }
@@ -7,7 +8,7 @@ import ./state { State }
 pub fn set_has_left(edit db: State, edit tx: Tx, id: Str, has_left: Bool) {
   if db.player(id).has_left != has_left { announce(edit db, edit tx, id, has_left) }
   _ = db.players.update(id, player => { player.has_left = has_left })
-  if has_left { db.end_introduction(id, :withdrawn, tx.now) }
+  if has_left { endings.end_for_player(edit db, id, :withdrawn, tx.now) }
 }
 
 // Queues one mail to each partner who is expecting to play this player.

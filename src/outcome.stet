@@ -4,6 +4,7 @@ import fields
 import ./hit { Hit }
 import ./introduction { Introduction }
 import ./state { State }
+import ./wording { result_summary }
 
 pub type Outcome = booked(Moment) | waiting | reminded | closed | called_off | agreed(Text)
 
@@ -50,7 +51,7 @@ pub fn outcome_of(db: State, now: Moment, hit_id: Str, hit: Hit) -> Outcome {
   claim (result is :closed) == (has_lost_a_player and not is_settled)
 
   if db.results.get(hit_id) is some(agreed) {
-    return :agreed(db.summary(agreed.first, agreed.second, agreed.is_even))
+    return :agreed(result_summary(db, agreed.first, agreed.second, agreed.is_even))
   }
 
   if hit.status is :called_off { return :called_off }

@@ -3,6 +3,7 @@ import calls { Edit }
 import server/backend { Tx, User }
 import ../share/play_time { PlayTime }
 import ./account { UserName }
+import ./endings
 import ./naming
 import ./state { Player, State }
 
@@ -27,6 +28,6 @@ export mutation save(user: User, edit db: State, edit tx: Tx, change: Edit<Profi
   player.is_available = is_available
   player.wants_mail = wants_mail
   naming.save_player(edit db, tx.members, user.id, player)
-  if not is_available { db.end_introduction(tx.user_id, :passed, tx.now) }
+  if not is_available { endings.end_for_player(edit db, tx.user_id, :passed, tx.now) }
   Profile(player)
 }

@@ -2,7 +2,7 @@
 import server/backend { Now, Tx, User }
 import ../share/play_time { PlayTime }
 import ./access
-import ./introduction { Introduction }
+import ./endings
 import ./partners { Partner }
 import ./state { State }
 
@@ -30,5 +30,5 @@ export query mine(user: User, db: State, now: Now) -> Recommendation? {
 // Says "No thanks".
 export mutation pass(user: User, edit db: State, edit tx: Tx, id: Text) {
   made = access.introduction_to_pass(db, user, tx.now, id)
-  db.introductions.put(id, Introduction { ..made, saved_as: :passed })
+  endings.end(edit db, id, made, :passed, tx.now)
 }

@@ -7,6 +7,7 @@ import ./club {
   Member, booked, card_id, cards, change_profile, introduce, introduced, introducing, listed,
   member, signed_in,
 }
+import ./introduction { Introduction }
 import ./introductions
 import ./invitations
 import ./main { play }
@@ -141,7 +142,7 @@ test "an introduction lapses after exactly 14 days, and stays lapsed once that's
 
   var late = fake_tx("ann", sent + 336h)
   expect pass(ann, edit db, edit late, "id") fails _
-  db.end_introduction("ben", :withdrawn, sent + 336h)
+  endings.end_for_player(edit db, "ben", :withdrawn, sent + 336h)
   expect db.introductions.get("id")?.saved_as == :lapsed and mine(ann, db, sent) is none
 }
 

@@ -7,6 +7,7 @@ import ./access
 import ./ranking/evidence { Evidence }
 import ./result { Result }
 import ./state { SetAside, State }
+import ./wording { result_summary }
 
 pub data Decision { coach: Text, at: Moment }
 
@@ -36,7 +37,7 @@ pub fn listed(db: State, saved: [Result]) -> List<ListedResult> {
   contradicted = Evidence(db.results_in_use()).contradicted()
   saved.map(agreed => ListedResult {
     id: agreed.hit_id,
-    summary: db.summary(agreed.first, agreed.second, agreed.is_even),
+    summary: result_summary(db, agreed.first, agreed.second, agreed.is_even),
     played_at: agreed.played_at,
     usage: usages[agreed.hit_id],
     is_contradicted: contradicted.has(agreed.hit_id),

@@ -11,7 +11,6 @@ import server/saved_state
 import server/store
 import ../share/impression { Impression }
 import ../share/play_time { PlayTime }
-import ../share/progress { Progress }
 import ../share/usage { Usage }
 import ./hit { Hit }
 import ./introduction { Introduction }
@@ -118,12 +117,6 @@ pub fn State.is_name_taken(self, accounts: members.Members, id: Str, name: Shown
   namesakes.any(other => other != id and accounts.get(other) is not none)
 }
 
-// A result in words, given its players' ids.
-pub fn State.summary(self, first: Str, second: Str, is_even: Bool) -> Text {
-  relation = if is_even { "even with" } else { "stronger than" }
-  "{@player(first).label()} was {relation} {@player(second).label()}"
-}
-
 // The results that the bands are made from.
 pub fn State.results_in_use(self) -> List<Result> {
   // Each is a saved result that hasn't been set aside, and its pair has no later one.
@@ -214,46 +207,6 @@ pub fn State.open_introduction(self, player: Str, now: Moment) -> (Text, Introdu
     .all_with_key(it => it.open_to, player)
     .to_list()
     .first_where(((_, made)) => made.progress(now) is :open)
-}
-
-// Ends this player's introduction, if they have one, and if it's to `partner` when that's given.
-pub fn State.end_introduction(
-  edit self,
-  player: Str,
-  ending: Progress,
-  now: Moment,
-  partner: Str? = none,
-  hit_id: Text? = none,
-) {
-  proved require ending is not :open
-  spec was = old @introductions
-  claim every id: Text {
-    @introductions.row(id) == was.row(id).map(made => if made.is_open_to(player, partner) {
-      made.ended(ending, now, hit_id)
-    } else {
-      made
-    })
-  }
-
-  claim every (_, made) in saved_as_open(self, player) {
-    partner is some(other) and not made.is_between(player, other)
-  }
-
-  found = @introductions
-    .all_with_key(it => it.open_to, player)
-    .to_list()
-    .filter(((_, made)) => made.is_open_to(player, partner))
-  for done, (id, made) in found {
-    invariant every key: Text {
-      @introductions.row(key) == was.row(key).map(row => if found[..done].has((key, row)) {
-        row.ended(ending, now, hit_id)
-      } else {
-        row
-      })
-    }
-
-    @introductions.put(id, made.ended(ending, now, hit_id))
-  }
 }
 
 pub const database = saved_state.Database<State>.new()
