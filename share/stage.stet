@@ -1,4 +1,4 @@
-// Where a hit has got to, from the side of one of its players.
+// Where a hit has got to, from the side of one of its players. src/hit_stage.stet works it out.
 pub table Stage | label: Str                     | tone: Literal {
   to_answer     | "Your reply is due"            | "warning"
   sent          | "Waiting for a reply"          | ""
@@ -13,7 +13,8 @@ pub table Stage | label: Str                     | tone: Literal {
   partner_left  | "They've left the club"        | "danger"
 }
 
-// Whether the two are still expecting to meet.
-pub fn Stage.is_planned(self) -> Bool { self is :to_answer | :sent | :booked }
+// Unlike `Hit.is_planned`, this is false while the partner has left.
+pub fn Stage.expects_to_meet(self) -> Bool { self is :to_answer | :sent | :booked }
 
-pub fn Stage.is_played(self) -> Bool { self is :to_rate | :waiting | :finished }
+// Unlike `Hit.is_played`, this is false while the partner has left, unless both have answered.
+pub fn Stage.has_met(self) -> Bool { self is :to_rate | :waiting | :finished }

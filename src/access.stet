@@ -5,6 +5,7 @@ import server/backend { Staff, User }
 import server/members { Members }
 import ../share/stage { Stage }
 import ./hit { Hit }
+import ./hit_stage { stage_of }
 import ./introduction { Introduction }
 import ./outcome { arranged_hit, outcome_of }
 import ./ranking/evidence { Evidence, are_joined }
@@ -64,7 +65,7 @@ pub fn own_hits(db: State, user: User, now: Moment) -> List<OwnHit> {
     id,
     hit,
     partner_id: hit.partner_of(user.id),
-    stage: stage_of(db, user, now, id, hit),
+    stage: stage_of(db, user.id, now, id, hit),
   })
 }
 
@@ -84,7 +85,7 @@ pub type HitAction = accept | decline | withdraw | call_off | rate
 // Returns the hit if the user may do `action` to it now. Otherwise the page shows why they may not.
 pub fn hit_for(db: State, user: User, now: Moment, id: Str, action: HitAction) -> Hit {
   if db.hits.get(id) is some(hit) and hit.has_player(user.id) {
-    if refusal(stage_of(db, user, now, id, hit), action) is some(reason) {
+    if refusal(stage_of(db, user.id, now, id, hit), action) is some(reason) {
       fail calls.forbidden(reason)
     }
 
@@ -92,22 +93,6 @@ pub fn hit_for(db: State, user: User, now: Moment, id: Str, action: HitAction) -
   }
 
   fail calls.not_found("That isn't one of your hits.")
-}
-
-fn stage_of(db: State, user: User, now: Moment, id: Str, hit: Hit) -> Stage {
-  partner_id = hit.partner_of(user.id)
-  has_rated = db.has_rated(id, user.id)
-  match hit.status {
-    :declined => :declined
-    :withdrawn => :withdrawn
-    :called_off => :called_off
-    :accepted if has_rated and db.has_rated(id, partner_id) => :finished
-    _ if db.player(partner_id).has_left => :partner_left
-    :accepted if has_rated => :waiting
-    :accepted => if hit.is_played(now) { :to_rate } else { :booked }
-    :invited if now >= hit.reply_deadline() => :lapsed
-    :invited => if user.id == hit.guest { :to_answer } else { :sent }
-  }
 }
 
 // The first row that matches wins.

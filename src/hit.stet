@@ -21,10 +21,10 @@ pub fn Hit.partner_of(self, id: Str) -> Str {
   if @host == id { @guest } else { @host }
 }
 
-// Whether both players agreed to it, and its time has come.
+// Whether both players agreed to it, and its time has come, even if one of them has left.
 pub fn Hit.is_played(self, now: Moment) -> Bool { @status is :accepted and @plan.starts <= now }
 
-// Whether it can still be accepted, or has been and is still to come.
+// Whether it can still be accepted, or has been and is still to come, even if a player has left.
 pub fn Hit.is_planned(self, now: Moment) -> Bool {
   (@status is :invited and now < @reply_deadline()) or (@status is :accepted and now < @plan.starts)
 }

@@ -76,7 +76,7 @@ export query agenda(user: User, db: State, now: Now) -> Agenda {
     if access.is_void_invitation(db, user, hit.id) { continue }
     if hit.stage is :to_answer | :to_rate {
       sorted.my_turn.push(hit)
-    } else if hit.stage.is_planned() or hit.plan.starts > now {
+    } else if hit.stage.expects_to_meet() or hit.plan.starts > now {
       sorted.coming_up.push(hit)
     } else {
       sorted.lately.push(hit)

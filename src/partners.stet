@@ -25,8 +25,8 @@ pub fn Partner.new(id: Str, player: Player, my_hits: [OwnHit]) -> Partner {
     name: player.name(),
     times: player.times,
     is_available: player.is_available,
-    hits_together: my_hits.count(own => own.partner_id == id and own.stage.is_played()),
-    is_planned: my_hits.any(own => own.partner_id == id and own.stage.is_planned()),
+    hits_together: my_hits.count(own => own.partner_id == id and own.stage.has_met()),
+    is_planned: my_hits.any(own => own.partner_id == id and own.stage.expects_to_meet()),
   }
 }
 
@@ -56,14 +56,14 @@ fn at_the_club(user: User, db: State, now: Now) -> List<Partner> {
   my_hits = access.own_hits(db, user, now)
   prove every own in my_hits {
     if is_clubmate(db, user.id, own.partner_id) {
-      (own.stage.is_played() or own.stage.is_planned()) == is_on(own.hit, now)
+      (own.stage.has_met() or own.stage.expects_to_meet()) == is_on(own.hit, now)
     }
   }
 
   prove every id: Text {
     if is_clubmate(db, user.id, id) {
       have_met_or_will(db, user.id, id, now) == any own in my_hits {
-        own.partner_id == id and (own.stage.is_played() or own.stage.is_planned())
+        own.partner_id == id and (own.stage.has_met() or own.stage.expects_to_meet())
       }
     }
   }

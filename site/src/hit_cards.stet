@@ -29,7 +29,7 @@ pub view HitCard(hit: ShownHit) {
       if hit.is_recorded and hit.stage is :sent {
         <p>"You'll be asked how it felt once they confirm that you played."</p>
       }
-      if hit.stage.is_planned() and not @plan.note.is_blank() {
+      if hit.stage.expects_to_meet() and not @plan.note.is_blank() {
         <p class="note">"“{@plan.note}”"</p>
       }
       if hit.i_said is some(mine) {
