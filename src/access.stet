@@ -69,17 +69,6 @@ pub fn own_hits(db: State, user: User, now: Moment) -> List<OwnHit> {
   })
 }
 
-// Whether the user was invited to this hit, and it came to nothing before they accepted. One that
-// they let lapse doesn't count, unless its sender has left.
-pub fn is_void_invitation(db: State, user: User, id: Str) -> Bool {
-  hit = db.hits.get(id) else return false
-  hit.guest == user.id and match hit.status {
-    :withdrawn | :declined => true
-    :invited => db.player(hit.host).has_left
-    :accepted | :called_off => false
-  }
-}
-
 pub type HitAction = accept | decline | withdraw | call_off | rate
 
 // Returns the hit if the user may do `action` to it now. Otherwise the page shows why they may not.

@@ -31,9 +31,7 @@ export query mine(user: User, db: State, now: Now) -> List<ShownHit> {
 
   claim succeeds and every listed in result { db.hits.row(listed.id)?.plan == listed.plan }
 
-  my_hits = access.own_hits(db, user, now).sorted_by(own => own.hit.plan.starts)
-  usages = db.usages(my_hits.filter_map(own => db.results.get(own.id)))
-  my_hits.map(own => shown(db, user, own, usages.get(own.id)))
+  show_all(db, user, access.own_hits(db, user, now))
 }
 
 pub data Agenda {
@@ -45,6 +43,7 @@ pub data Agenda {
 const lately_size = 3
 
 // A hit that has fallen through stays in `coming_up` until its time, so that nobody turns up to it.
+// So does an invitation for its sender, but its guest is no longer shown one that's void.
 export query agenda(user: User, db: State, now: Now) -> Agenda {
   // An accepted hit stays on the home screen until its time, even if it has fallen through. So does
   // any invitation but one that's void.
@@ -62,30 +61,35 @@ export query agenda(user: User, db: State, now: Now) -> Agenda {
     db.hits.row(card.id) is some(hit) and not is_void_for(db, user.id, hit)
   }
 
-  var sorted = Agenda {}
-  all = mine(user, db, now)
-  for done, hit in all {
-    invariant every seen in all[..done] {
-      if db.hits.row(seen.id) is some(saved)
-          and now < saved.plan.starts
-          and not is_void_for(db, user.id, saved) {
-        sorted.my_turn.has(seen) or sorted.coming_up.has(seen)
-      }
-    }
-
-    if access.is_void_invitation(db, user, hit.id) { continue }
-    if hit.stage is :to_answer | :to_rate {
-      sorted.my_turn.push(hit)
-    } else if hit.stage.expects_to_meet() or hit.plan.starts > now {
-      sorted.coming_up.push(hit)
-    } else {
-      sorted.lately.push(hit)
-    }
+  kept = access.own_hits(db, user, now).filter(own => not is_void_invitation(own))
+  prove every own in kept {
+    db.hits.row(own.id) == own.hit and not is_void_for(db, user.id, own.hit)
   }
 
-  sorted.lately.reverse()
-  sorted.lately.truncate(lately_size)
-  sorted
+  cards = show_all(db, user, kept)
+  past = cards.filter(card => heading_of(card, now) is :lately)
+  Agenda {
+    my_turn: cards.filter(card => heading_of(card, now) is :my_turn),
+    coming_up: cards.filter(card => heading_of(card, now) is :coming_up),
+    lately: past[max(past.size - lately_size, 0)..].reversed(),
+  }
+}
+
+type Heading = my_turn | coming_up | lately
+
+fn heading_of(card: ShownHit, now: Moment) -> Heading {
+  if card.stage is :to_answer | :to_rate { return :my_turn }
+  if card.stage.expects_to_meet() or card.plan.starts > now { :coming_up } else { :lately }
+}
+
+// Whether the partner sent it, and it came to nothing before it was accepted. One that its guest
+// let lapse doesn't count, unless its sender has left.
+fn is_void_invitation(own: OwnHit) -> Bool {
+  own.hit.host == own.partner_id and match own.hit.status {
+    :withdrawn | :declined => true
+    :invited => own.stage is :partner_left
+    :accepted | :called_off => false
+  }
 }
 
 // An invitation is void for its guest once it's withdrawn or declined, or while it's unanswered and
@@ -94,6 +98,21 @@ spec fn is_void_for(db: State, player: Str, hit: Hit) -> Bool {
   hit.guest == player
     and (hit.status is :withdrawn | :declined
       or (hit.status is :invited and db.players.row(hit.host)?.has_left == true))
+}
+
+// The earliest comes first. `my_hits` has to include each that has a result.
+fn show_all(db: State, user: User, my_hits: [OwnHit]) -> List<ShownHit> {
+  claim every own in my_hits {
+    any card in result { card.id == own.id and card.plan == own.hit.plan }
+  }
+
+  claim every card in result {
+    any own in my_hits { card.id == own.id and card.plan == own.hit.plan }
+  }
+
+  in_order = my_hits.sorted_by(own => own.hit.plan.starts)
+  usages = db.usages(in_order.filter_map(own => db.results.get(own.id)))
+  in_order.map(own => shown(db, user, own, usages.get(own.id)))
 }
 
 fn shown(db: State, user: User, own: OwnHit, usage: Usage?) -> ShownHit {
@@ -110,7 +129,8 @@ fn shown(db: State, user: User, own: OwnHit, usage: Usage?) -> ShownHit {
 }
 
 // Until the user has given their own impression of a hit, what anyone has said of it makes no
-// difference to their list of hits. Nothing calls this, since it's only here to be proved.
+// difference to their list of hits, or to any that are `chosen` for the home screen. Nothing calls
+// this, since it's only here to be proved.
 pub fn keeps_impressions_sealed(
   user: User,
   edit db: State,
@@ -118,12 +138,14 @@ pub fn keeps_impressions_sealed(
   hit_id: Text,
   player: Text,
   other: Impression,
+  chosen: List<OwnHit>,
 ) -> Bool fails nothing {
   claim result
 
   if db.has_rated(hit_id, user.id) or not db.has_rated(hit_id, player) { return true }
 
-  before = mine(user, db, now) catch _ { return false }
+  own_before = access.own_hits(db, user, now)
+  before = (mine(user, db, now), show_all(db, user, chosen)) catch _ { return false }
   spec was = db
   db.seal(hit_id, player, other)
   prove every id: Text {
@@ -138,6 +160,8 @@ pub fn keeps_impressions_sealed(
 
   prove every id: Text { db.players.row(id)?.name() == was.players.row(id)?.name() }
 
-  after = mine(user, db, now) catch _ { return false }
+  own_after = access.own_hits(db, user, now)
+  prove own_before == own_after
+  after = (mine(user, db, now), show_all(db, user, chosen)) catch _ { return false }
   before == after
 }

@@ -31,7 +31,7 @@ claim never uses private_rows.read_as except [state.State.impression, state.Stat
 
 // So no query reads one, except through a player's list of their own hits. Nor can one unlock an
 // impression by answering it in a copy of the State.
-claim never uses state.State.impression except [hits.mine, impressions.give]
+claim never uses state.State.impression except [hits.show_all, impressions.give]
 claim never uses state.State.seal except [impressions.give]
 
 // Another mutation could give an answer, look at the outcome, and then undo it by failing. This
