@@ -29,19 +29,21 @@ pub data Loop {
 }
 
 // Groups that no result connects can't be compared, so each has a ladder of its own.
-pub data Standings {
+pub data Ranking {
   ladders: List<Ladder> = [],
   loops: List<Loop> = [],
   unplaced: List<Text>,
   result_count: Int,
 }
 
-export query standings(coach: Staff, db: State) -> Standings {
+// A query's name is its address, so this keeps its old one. It has nothing to do with a player's
+// standing in a round.
+export query standings(coach: Staff, db: State) -> Ranking {
   arrange(db, access.whole_club(db, coach))
 }
 
-pub fn arrange(db: State, club: Evidence) -> Standings {
-  var found = Standings { unplaced: unplaced(db, club), result_count: club.results.size }
+pub fn arrange(db: State, club: Evidence) -> Ranking {
+  var found = Ranking { unplaced: unplaced(db, club), result_count: club.results.size }
   for part in club.parts() { add_part(edit found, db, part) }
   found
 }
@@ -53,7 +55,7 @@ fn unplaced(db: State, club: Evidence) -> List<Text> {
   rows.map(((_, player)) => Text(player.name())).sorted()
 }
 
-fn add_part(edit found: Standings, db: State, part: Evidence) {
+fn add_part(edit found: Ranking, db: State, part: Evidence) {
   loop_of = find_loops(part.network)
   spans = find_spans(part.network, loop_of)
   roster = Roster(db, part)

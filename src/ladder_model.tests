@@ -4,7 +4,7 @@ import server/backend { fake_user }
 import ../share/usage { Usage }
 import ./hit { Hit, Plan }
 import ./hits
-import ./ladder { Band, Loop, Standings }
+import ./ladder { Band, Loop, Ranking }
 import ./ranking/evidence { Evidence }
 import ./ranking/rungs { Span }
 import ./result { Result }
@@ -127,7 +127,7 @@ fn usage_on(day: Int, games: [Game]) -> Usage {
 
 type Place = unplaced | flagged(Band, in_loop: Int) | ranked(Band, ladder: Int, rung: Int)
 
-fn place_of(who: Who, club: Standings) -> Place {
+fn place_of(who: Who, club: Ranking) -> Place {
   var places = club.unplaced.filter(name => name == who.name).map(_ => Place.unplaced)
   for number, each in club.loops {
     for band in each.bands {
@@ -147,7 +147,7 @@ fn place_of(who: Who, club: Standings) -> Place {
   places[0]
 }
 
-fn check_place(who: Who, club: Standings, used: [Game]) {
+fn check_place(who: Who, club: Ranking, used: [Game]) {
   match place_of(who, club) {
     :unplaced => {
       expect not used.any(game => game.first == who or game.second == who)

@@ -3,11 +3,11 @@ import fields
 import locale
 import extra/data_table
 import ../../src/hits { ShownHit }
-import ./hit_cards { Outcome, outcome_text }
+import ./hit_cards { HitBadge, badge_text }
 import ./layout { NameTag, Shell }
 
 // The search only reads a row's fields, so these hold the words that the cells show.
-data Row { hit: ShownHit, mine: Text, theirs: Text, outcome: Text }
+data Row { hit: ShownHit, mine: Text, theirs: Text, badge: Text }
 Row is fields.Fields
 
 fn Row.new(hit: ShownHit) -> Row {
@@ -15,7 +15,7 @@ fn Row.new(hit: ShownHit) -> Row {
     hit,
     mine: hit.i_said?.label else "–",
     theirs: hit.they_said?.label else "–",
-    outcome: outcome_text(hit),
+    badge: badge_text(hit),
   }
 }
 
@@ -27,7 +27,7 @@ view HistoryScreen() at "/history" in Shell {
     data_table.column("hit.plan.starts", "When"),
     data_table.column("hit.i_said", "You found them", also_shows: ["mine"]),
     data_table.column("hit.they_said", "They found you", also_shows: ["theirs"]),
-    data_table.column("outcome", "Outcome", sortable: false),
+    data_table.column("badge", "Outcome", sortable: false),
   ]
   live table =
     data_table.table(@rows, row => row.hit.id, @columns, default_sort: "-hit.plan.starts")
@@ -50,6 +50,6 @@ view HitCell(row: Row, field: Str) {
     "hit.plan.starts" => <time>{locale.date_time(row.hit.plan.starts)}</time>
     "hit.i_said" => <span class="mine">{row.mine}</span>
     "hit.they_said" => <span class="theirs">{row.theirs}</span>
-    else => <Outcome hit={row.hit}/>
+    else => <HitBadge hit={row.hit}/>
   }
 }

@@ -66,7 +66,7 @@ view NextStep(hit: ShownHit) {
         </button>
       }
       :sent => {
-        <Outcome hit={hit}/>
+        <HitBadge hit={hit}/>
         <button
           class="ghost small"
           aria-label="Withdraw the invitation to {hit.partner}"
@@ -76,21 +76,21 @@ view NextStep(hit: ShownHit) {
         </button>
       }
       :booked => {
-        <Outcome hit={hit}/>
+        <HitBadge hit={hit}/>
         <CallOff hit={hit} label="Call off"/>
       }
-      else => <Outcome hit={hit}/>
+      else => <HitBadge hit={hit}/>
     }
   </div>
 }
 
-pub fn outcome_text(hit: ShownHit) -> Text {
+pub fn badge_text(hit: ShownHit) -> Text {
   hit.usage?.label
     else if hit.stage is :finished { "You saw it differently" } else { hit.stage.label }
 }
 
-pub view Outcome(hit: ShownHit) {
-  <span class="badge {hit.usage?.tone else hit.stage.tone}">{outcome_text(hit)}</span>
+pub view HitBadge(hit: ShownHit) {
+  <span class="badge {hit.usage?.tone else hit.stage.tone}">{badge_text(hit)}</span>
 }
 
 view CallOff(hit: ShownHit, label: Str) {

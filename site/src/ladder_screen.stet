@@ -1,5 +1,5 @@
 // The coach's view of the whole club.
-import ../../src/ladder { Ladder, Standings }
+import ../../src/ladder { Ladder, Ranking }
 import ./band_card { BandCard, Names }
 import ./layout { Shell }
 import ./loop_card { LoopCard }
@@ -28,7 +28,7 @@ view LadderScreen() at "/ladder" in Shell {
   }
 }
 
-view Totals(club: Standings) {
+view Totals(club: Ranking) {
   live ranked = club.ladders.sum(each => each.rungs.sum(rung => rung.bands.size))
   live flagged = club.loops.sum(each => each.bands.size)
 
