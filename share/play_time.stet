@@ -6,3 +6,15 @@ pub table PlayTime   | label: Str {
   saturdays          | "Saturdays"
   sundays            | "Sundays"
 }
+
+// The times that two players both have, in the order of the first's.
+pub fn shared_times(one: [PlayTime], other: [PlayTime]) -> List<PlayTime> {
+  one.filter(time => other.has(time))
+}
+
+// This makes no list, since a round asks it of every two players.
+pub fn share_a_time(one: [PlayTime], other: [PlayTime]) -> Bool {
+  claim result == not shared_times(one, other).is_empty()
+
+  one.any(time => other.has(time))
+}

@@ -9,11 +9,11 @@ import server/scenarios {
 }
 import ../share/impression { Impression }
 import ../share/joining { anyone_may_join }
+import ../share/pair { Pair }
 import ./account
 import ./hit { Plan }
 import ./hits { ShownHit }
 import ./impressions
-import ./introduction { Pair }
 import ./introductions
 import ./invitations
 import ./outcome { Outcome }

@@ -1,5 +1,5 @@
 // What the coach is shown of why a loop is flagged.
-import ./introduction { Pair }
+import ../share/pair { Pair }
 import ./ranking/circles { Circle, find_cures }
 import ./ranking/evidence { Evidence }
 import ./state { State }

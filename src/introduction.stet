@@ -1,9 +1,6 @@
 // An introduction is a coach's recommendation that two players have a hit.
 import ../share/progress { Progress }
 
-// Two players' ids, as a coach sends them.
-pub data Pair { one: Text, other: Text }
-
 // Nothing is saved at the moment when one lapses, so ask `progress` whether it's still open.
 pub data Introduction {
   one: Text,

@@ -3,10 +3,11 @@ import calls
 import fields
 import server/backend { Now, Staff, Tx }
 import server/members { Members }
+import ../share/pair { Pair }
 import ../share/progress { Progress }
 import ./access
 import ./endings
-import ./introduction { Introduction, Pair }
+import ./introduction { Introduction }
 import ./mail/introduction_mail
 import ./mail/reminder_mail
 import ./outcome { Outcome, arranged_hit, outcome_of }

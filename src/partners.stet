@@ -2,7 +2,7 @@
 import fields
 import server/backend { Now, User }
 import server/http
-import ../share/play_time { PlayTime }
+import ../share/play_time { PlayTime, shared_times }
 import ./access { OwnHit }
 import ./hit { Hit }
 import ./ranking/evidence { are_joined }
@@ -97,7 +97,7 @@ export query my_band(user: User, db: State, now: Now) -> MyBand {
     .map(partner => Suggestion {
       partner,
       through: band[partner.id].map(id => db.player(id).name()).sorted(),
-      shared_times: partner.times.filter(time => my_times.has(time)),
+      shared_times: shared_times(partner.times, my_times),
     })
 
   // Those who are free at the same times come first. After that, the more partners that two players

@@ -1,6 +1,6 @@
 // A player's side of an introduction.
 import server/backend { Now, Tx, User }
-import ../share/play_time { PlayTime }
+import ../share/play_time { PlayTime, shared_times }
 import ./access
 import ./endings
 import ./partners { Partner }
@@ -24,7 +24,7 @@ export query mine(user: User, db: State, now: Now) -> Recommendation? {
   partner = Partner(partner_id, db.player(partner_id), access.own_hits(db, user, now))
   if partner.is_planned { return none }
   my_times = db.player(user.id).times
-  Recommendation { id, partner, shared_times: partner.times.filter(time => my_times.has(time)) }
+  Recommendation { id, partner, shared_times: shared_times(partner.times, my_times) }
 }
 
 // Says "No thanks".

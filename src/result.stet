@@ -1,5 +1,6 @@
 // A result is what both players of a hit agreed on.
 import ../share/impression { Impression }
+import ../share/pair { Pair }
 import ./hit { Hit }
 
 // Unless the game was even, `first` is the stronger player.
@@ -48,10 +49,12 @@ pub fn Result.partner_of(self, player: Str) -> Text? {
 }
 
 // Its two players, in an order that doesn't depend on who was stronger or who invited whom.
-pub fn Result.pair(self) -> (Text, Text) {
-  claim result.0 <= result.1 and (result == (@first, @second) or result == (@second, @first))
+pub fn Result.pair(self) -> Pair {
+  claim result.one <= result.other
+    and (result == Pair { one: @first, other: @second }
+      or result == Pair { one: @second, other: @first })
 
-  if @first < @second { (@first, @second) } else { (@second, @first) }
+  Pair.in_id_order(@first, @second)
 }
 
 // Each pair's latest result, unless its hit is among those `set_aside`.
@@ -91,13 +94,13 @@ spec fn is_last_of_pair(last: Result, results: [Result]) -> Bool {
 }
 
 // Each pair's latest result. That goes by when they played, and not by when they answered.
-fn latest_by_pair(results: [Result]) -> Map<(Text, Text), Result> {
+fn latest_by_pair(results: [Result]) -> Map<Pair, Result> {
   claim every pair, kept in result { results.has(kept) and kept.pair() == pair }
   claim every other in results {
     result.get(other.pair()) is some(kept) and other.played_at <= kept.played_at
   }
 
-  var latest = Map<(Text, Text), Result>()
+  var latest = Map<Pair, Result>()
   for next in results {
     if latest.get(next.pair()) is some(kept) and kept.played_at > next.played_at { continue }
     latest[next.pair()] = next

@@ -3,7 +3,7 @@ import text_search
 import unicode
 import server/backend { Now, Staff }
 import server/http
-import ../share/play_time { PlayTime }
+import ../share/play_time { PlayTime, share_a_time }
 import ./access
 import ./ranking/evidence { Evidence }
 import ./ranking/reach { Reach }
@@ -85,7 +85,7 @@ fn possible_pairs(db: State, reach: Reach, entrants: [Entrant], now: Moment) -> 
   var found = List<(Size, Size)>()
   for later, other in entrants {
     for earlier, one in entrants[..later] {
-      if share_a_time(one.times, other.times)
+      if have_time_to_meet(one.times, other.times)
           and not acquainted.has((earlier, later))
           and not reach.is_one_way(one.shown.id, other.shown.id) {
         found.push((earlier, later))
@@ -99,8 +99,9 @@ fn possible_pairs(db: State, reach: Reach, entrants: [Entrant], now: Moment) -> 
   })
 }
 
-fn share_a_time(one: [PlayTime], other: [PlayTime]) -> Bool {
-  one.is_empty() or other.is_empty() or one.any(time => other.has(time))
+// Someone who has given no times might play at any.
+fn have_time_to_meet(one: [PlayTime], other: [PlayTime]) -> Bool {
+  one.is_empty() or other.is_empty() or share_a_time(one, other)
 }
 
 // Those who have tried each other, have a hit planned, or were introduced lately. This goes by

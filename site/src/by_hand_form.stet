@@ -2,7 +2,7 @@
 import text_search
 import widgets/combobox { Option }
 import widgets/toasts
-import ../../src/introduction { Pair }
+import ../../share/pair { Pair }
 import ../../src/introductions
 import ../../src/round { FreePlayer }
 

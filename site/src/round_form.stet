@@ -1,17 +1,17 @@
 // The pairs that the app proposes, for the coach to untick and send.
 import widgets/toasts
-import ../../src/introduction { Pair }
+import ../../share/pair { Pair }
 import ../../src/introductions
 import ../../src/round { FreePlayer, Proposal, Round }
 
 pub view RoundForm(latest: Round) {
   // Once the coach has begun to choose, a new pair mustn't slip in among those that are ticked.
   var held: Round? = none
-  var unticked: List<PairKey> = []
+  var unticked: List<Pair> = []
   live shown = @held else latest
   live ticked = @shown.pairs.filter(pair => not @unticked.has(key_of(pair))).map(ids_of)
 
-  fn set_ticked(pair: PairKey, is_ticked: Bool) {
+  fn set_ticked(pair: Pair, is_ticked: Bool) {
     if @held is none { @held = latest }
     if is_ticked { @unticked.retain(other => other != pair) } else { @unticked.push(pair) }
   }
@@ -79,16 +79,7 @@ pub view RoundForm(latest: Round) {
 fn ids_of(pair: Proposal) -> Pair { Pair { one: pair.one.id, other: pair.other.id } }
 
 // A new name can put the other player first, so a pair is remembered in the order of its ids.
-data PairKey { lower: Text, higher: Text } where lower <= higher
-
-fn key_of(pair: Proposal) -> PairKey {
-  (one, other) = (pair.one.id, pair.other.id)
-  if one < other {
-    PairKey { lower: one, higher: other }
-  } else {
-    PairKey { lower: other, higher: one }
-  }
-}
+fn key_of(pair: Proposal) -> Pair { Pair.in_id_order(pair.one.id, pair.other.id) }
 
 view Standing(player: FreePlayer) {
   <strong>{player.name}</strong>

@@ -1,7 +1,7 @@
 // The mail that tells two players that the coach has introduced them.
 import server/backend { Tx }
 import server/jobs
-import ../introduction { Pair }
+import ../../share/pair { Pair }
 import ../state { database }
 import ./letter
 import ./mail_settings { Mailer }
