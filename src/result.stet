@@ -68,11 +68,6 @@ pub fn in_use(results: [Result], set_aside: Set<Text>) -> List<Result> {
     }
   }
 
-  // A result that's later than all of its pair's others is used, unless it has been set aside.
-  claim every last in results {
-    if is_last_of_pair(last, results) and not set_aside.has(last.hit_id) { result.has(last) }
-  }
-
   // Even if two of a pair's hits began together, the pair has at most one result in use, and it
   // only has none if one of its latest has been set aside.
   claim result.all_distinct(used => used.pair())
@@ -85,12 +80,6 @@ pub fn in_use(results: [Result], set_aside: Set<Text>) -> List<Result> {
   }
 
   latest_by_pair(results).values().filter(latest => not set_aside.has(latest.hit_id))
-}
-
-spec fn is_last_of_pair(last: Result, results: [Result]) -> Bool {
-  every other in results {
-    other == last or other.pair() != last.pair() or other.played_at < last.played_at
-  }
 }
 
 // Each pair's latest result. That goes by when they played, and not by when they answered.
