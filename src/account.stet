@@ -3,12 +3,10 @@ import calls
 import server/backend { Password, Session, User }
 import ../share/joining { anyone_may_join }
 import ./mail/account_mail
-import ./name { shown_name }
+import ./name { UserName, shown_name }
 import ./naming
 import ./roles { Role }
 import ./state { Player, State, database }
-
-pub type UserName = name.UserName
 
 pub data Me { name: Text, is_coach: Bool, is_admin: Bool }
 
@@ -21,9 +19,8 @@ export query me(user: User, db: State) -> Me {
 }
 
 // The page calls this twice: the first call mails a code, and the second brings it. Without that, a
-// stranger could take someone's address, and be given their records by staff who go by it. The
-// function that's passed last runs in the transaction that adds the user. It can refuse them or
-// save rows.
+// stranger could join with someone else's address, and have the club's mail sent to them. The
+// player's row is saved in the transaction that adds their account, so a refused name undoes both.
 export mutation join(
   edit session: Session,
   name: UserName,

@@ -8,10 +8,9 @@ import fields
 import server/backend { After, Staff, Tx }
 import server/members
 import server/password_reset
-import ./account { UserName }
 import ./leaving
 import ./mail/account_mail
-import ./name { head_coach_name }
+import ./name { UserName, head_coach_name }
 import ./naming
 import ./roles { Role }
 import ./state { Player, State, database }

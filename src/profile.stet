@@ -2,8 +2,8 @@
 import calls { Edit }
 import server/backend { Tx, User }
 import ../share/play_time { PlayTime }
-import ./account { UserName }
 import ./endings
+import ./name { UserName }
 import ./naming
 import ./state { Player, State }
 

@@ -4,7 +4,7 @@ import calls
 
 pub type Role = player | coach | admin
 
-// The gap is for roles that you add later, since a saved rank can't change its meaning.
+// These are saved with the accounts, so they can't be renumbered.
 pub table Role.rank(self) -> Int {
   :player => 0
   :coach  => 1
