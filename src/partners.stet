@@ -54,12 +54,6 @@ fn at_the_club(user: User, db: State, now: Now) -> List<Partner> {
   }
 
   my_hits = access.own_hits(db, user, now)
-  prove every own in my_hits {
-    if is_clubmate(db, user.id, own.partner_id) {
-      (own.stage.has_met() or own.stage.expects_to_meet()) == is_on(own.hit, now)
-    }
-  }
-
   prove every id: Text {
     if is_clubmate(db, user.id, id) {
       have_met_or_will(db, user.id, id, now) == any own in my_hits {

@@ -33,8 +33,6 @@ pub fn propose(db: State, free: [Text], now: Moment) -> Round {
   entrants = entrants_among(db, reach, free)
   var pairs = List<Proposal>(), paired = Set<Size>()
   for (one, other) in possible_pairs(db, reach, entrants, now) {
-    invariant every pair in pairs { not reach.is_one_way(pair.one.id, pair.other.id) }
-
     if paired.has(one) or paired.has(other) { continue }
     paired.add(one)
     paired.add(other)

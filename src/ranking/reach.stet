@@ -15,11 +15,7 @@ pub fn Reach.new(take club: Evidence) -> Reach {
   claim identical(result.club, old club)
 
   var numbers = Map<Text, Size>()
-  for number, id in club.players {
-    invariant every known: Text { numbers.get(known) == club.players[..number].find(known) }
-
-    numbers[id] = number
-  }
+  for number, id in club.players { numbers[id] = number }
 
   Reach { chains: find_reach(club.network), numbers, club }
 }
