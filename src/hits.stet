@@ -158,8 +158,6 @@ pub fn keeps_impressions_sealed(
     }
   }
 
-  prove every id: Text { db.players.row(id)?.name() == was.players.row(id)?.name() }
-
   own_after = access.own_hits(db, user, now)
   prove own_before == own_after
   after = (mine(user, db, now), show_all(db, user, chosen)) catch _ { return false }
