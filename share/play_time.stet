@@ -13,7 +13,7 @@ pub fn shared_times(one: [PlayTime], other: [PlayTime]) -> List<PlayTime> {
 }
 
 // This makes no list, since a round asks it of every two players.
-pub fn share_a_time(one: [PlayTime], other: [PlayTime]) -> Bool {
+pub inline fn share_a_time(one: [PlayTime], other: [PlayTime]) -> Bool {
   claim result == not shared_times(one, other).is_empty()
 
   one.any(time => other.has(time))
