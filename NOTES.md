@@ -57,7 +57,7 @@ Names:
 - A name is judged when someone joins, changes it or is invited by a coach, and a refusal's reason is shown beside it. It's judged as it's shown, ignoring case and invisible characters. A blank such as U+3164 is read both as a space and as nothing. Accents count.
 - Someone who is joining learns that a name is taken only once they've given the right code, with which they can try any number of others. They're told of the other refusals at once.
 - A name is free again once its owner changes it, or their invitation from a coach is withdrawn.
-- Every admin who is added at start-up is called "Head coach". They, and anyone else whose saved name would now be refused, can keep it while they save their other details. Changing it at all, even its case, is choosing a new one, and can't be undone.
+- Every admin who is added at start-up is called "Head coach". They, and anyone else whose saved name would now be refused, can keep it while they save their other details. Changing it at all, even its case, is choosing a new one, so a head coach who takes another can't change it back.
 
 Hits:
 - An invitation is for a time in the next 90 days, and lapses if it isn't answered by then. A hit from the last 7 days can be recorded afterward, and the partner has 7 days to confirm it. Its place can have 60 characters, and its note 300.
