@@ -158,6 +158,9 @@ pub fn keeps_impressions_sealed(
     }
   }
 
+  // Without this, comparing both lists takes the prover its longest search.
+  prove every id: Text { db.players.row(id)?.name() == was.players.row(id)?.name() }
+
   own_after = access.own_hits(db, user, now)
   prove own_before == own_after
   after = (mine(user, db, now), show_all(db, user, chosen)) catch _ { return false }
